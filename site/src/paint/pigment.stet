@@ -1,0 +1,92 @@
+// The pigment model. A color is turned into a Paint, paints mix by taking a plain average, and the
+// average is turned back into a color. Two things make that behave like paint and not like light.
+//
+// - A paint absorbs light, so mixing multiplies what each one reflects. A Paint therefore holds
+//   tones, which are logarithms of the screen's levels.
+// - Blue and yellow pigments both reflect more green than they seem to. A Paint counts that hidden
+//   green too, and it shows once the blue and the yellow have canceled each other out.
+import ./color { Color }
+
+const lightest = 4095
+
+// Even a black pigment reflects a little. Without this, a trace of black would swamp any mixture.
+const glare = 0.3
+
+// The hidden green of the strongest blue or yellow, in parts of `green_unit`.
+const most_hidden_green = 90
+const green_unit = 256
+
+type Tone = Int where 0 <= it <= lightest
+
+// Green is in finer units than red and blue, so that its hidden part comes off again exactly.
+pub data Paint { red: i32, green: i32, blue: i32 }
+pub Paint is Ordered
+
+const tones: List<Tone> = List.filled_by(256, tone_of_level)
+const levels: List<u8> = List.filled_by(lightest + 1, level_of_tone)
+
+fn tone_of(level: u8) -> Tone {
+  claim levels[result] == level
+
+  tones[level]
+}
+
+fn tone_of_level(level: Int) -> Tone {
+  share = (F64(level) / 255.0 / glare).log1p() / (1.0 / glare).log1p()
+  (share * F64(lightest)).round().to_int_clamped(0, lightest)
+}
+
+fn level_of_tone(tone: Int) -> u8 {
+  share = glare * (F64(tone) / F64(lightest) * (1.0 / glare).log1p()).expm1()
+  u8((share * 255.0).round().to_int_clamped(0, 255))
+}
+
+// A paint's green is its visible green times `gain`, plus `lift`. A blue hides green whatever its
+// shade. A warm color hides it in proportion to its own, so yellow hides a lot and red hides none.
+data HiddenGreen { gain: Int, lift: Int }
+
+fn hidden_green(red: Tone, blue: Tone) -> HiddenGreen {
+  claim green_unit <= result.gain <= green_unit + most_hidden_green
+  claim 0 <= result.lift <= most_hidden_green * lightest
+
+  lean = (red - blue).abs()
+  amount = min(lean * lean * most_hidden_green / (lightest * lightest), most_hidden_green)
+  if red > blue { return HiddenGreen { gain: green_unit + amount, lift: 0 } }
+  HiddenGreen { gain: green_unit, lift: amount * lightest }
+}
+
+pub fn Paint.of(color: Color) -> Paint {
+  (red, blue) = (tone_of(color.red), tone_of(color.blue))
+  hidden = hidden_green(red, blue)
+  green = tone_of(color.green) * hidden.gain + hidden.lift
+  Paint { red: i32(red), green: i32(green), blue: i32(blue) }
+}
+
+// A mixture can hold more green than the screen can show, and then it shows as much as it can.
+pub fn Paint.color(self) -> Color {
+  (red, blue) = (Int(@red).clamp(0, lightest), Int(@blue).clamp(0, lightest))
+  hidden = hidden_green(red, blue)
+  green = ((Int(@green) - hidden.lift) / hidden.gain).clamp(0, lightest)
+  Color { red: levels[red], green: levels[green], blue: levels[blue] }
+}
+
+// A mixture of `whole` parts, of which `part` are the second paint.
+pub fn mix(first: Paint, second: Paint, part: Int, whole: Int) -> Paint {
+  require 0 <= part <= whole, whole > 0
+
+  claim if first == second or part == 0 { result == first }
+  claim if part == whole { result == second }
+
+  Paint {
+    red: between(first.red, second.red, part, whole),
+    green: between(first.green, second.green, part, whole),
+    blue: between(first.blue, second.blue, part, whole),
+  }
+}
+
+fn between(from: Int, to: Int, part: Int, whole: Int) -> i32 {
+  i32(from + (to - from) * part / whole)
+}
+
+// Paint that hasn't been mixed shows exactly the color that it was made from.
+pub proof fn unmixed_paint_keeps_its_color(color: Color) { claim Paint.of(color).color() == color }
