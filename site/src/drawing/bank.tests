@@ -1,0 +1,30 @@
+import ../paint/color { rgb }
+
+const red = rgb(0xff0000)
+const yellow = rgb(0xffff00)
+const orange = rgb(0xff5300)
+
+// The stops are out of order on purpose.
+const red_to_yellow = Bank {
+  stops: [Stop { along: 7500, color: yellow }, Stop { along: 2500, color: red }],
+}
+
+fn is_about(a: Color, b: Color) -> Bool {
+  a.red == b.red and a.blue == b.blue and (Int(a.green) - b.green).abs() <= 1
+}
+
+test "a bank has each stop's color at that stop, and a mixture between two" (is_loop: Bool) {
+  expect red_to_yellow.paint_at(2500, is_loop).color() == red
+  expect red_to_yellow.paint_at(7500, is_loop).color() == yellow
+  expect is_about(red_to_yellow.paint_at(5000, is_loop).color(), orange)
+}
+
+test "an open line keeps its outermost colors to its ends" {
+  expect red_to_yellow.paint_at(0, false).color() == red
+  expect red_to_yellow.paint_at(line_end, false).color() == yellow
+}
+
+test "a loop's colors have no seam where it closes" {
+  expect is_about(red_to_yellow.paint_at(0, true).color(), orange)
+  expect is_about(red_to_yellow.paint_at(line_end, true).color(), orange)
+}

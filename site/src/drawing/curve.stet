@@ -1,0 +1,116 @@
+// The smooth path through a line's knots, as a chain of short straight pieces.
+import ./bank { Along, line_end }
+import ./line { Line, Side }
+import ./vector { Vector }
+
+// Pieces of about this length look like a curve.
+const piece_length = 3.0
+
+// `distance` is measured along the curve, and `span` is the index of the knot that came last.
+pub data Sample { point: Vector, distance: F64, span: Int }
+
+// A loop's last sample is at the same point as its first.
+pub data Curve { samples: List<Sample> } where samples.size >= 2
+
+// A place on a curve. `heading` is a step of length 1 along it.
+pub data Place { point: Vector, heading: Vector, along: Along, span: Int }
+
+pub fn Place.beside(self, side: Side, distance: F64) -> Vector {
+  @point + @heading.turned_left() * (if side == :left { distance } else { -distance })
+}
+
+pub fn Place.side_of(self, point: Vector) -> Side {
+  if (point - @point).dot(@heading.turned_left()) >= 0.0 { :left } else { :right }
+}
+
+pub fn Curve.of(line: Line) -> Curve {
+  var last = Sample { point: line.knots[0].point(), distance: 0.0, span: 0 }
+  var samples: List<Sample> = [last]
+  for span in 0..line.knots.size - (if line.is_loop { 0 } else { 1 }) {
+    arc = Arc.between(line, span, (span + 1) % line.knots.size)
+    steps = (arc.start.distance_to(arc.end) / piece_length).ceil().to_int_clamped(1, 2000)
+    for step in 1..=steps {
+      point = if step == steps { arc.end } else { arc.point_at(F64(step) / F64(steps)) }
+      last = Sample { point, distance: last.distance + last.point.distance_to(point), span }
+      samples.push(last)
+    }
+  }
+
+  Curve { samples }
+}
+
+pub fn Curve.length(self) -> F64 { @samples[@samples.size - 1].distance }
+
+// The place that's `share` of the way along the piece that ends at the sample `index`.
+pub fn Curve.place_in_piece(self, index: Int, share: F64) -> Place {
+  (start, end) = (@samples[index - 1], @samples[index])
+  distance = start.distance + (end.distance - start.distance) * share
+  Place {
+    point: start.point + (end.point - start.point) * share,
+    heading: (end.point - start.point).unit(),
+    along: (distance / max(@length(), 1.0) * F64(line_end)).round().to_int_clamped(0, line_end),
+    span: end.span,
+  }
+}
+
+pub fn Curve.place_at(self, along: Along) -> Place {
+  distance = @length() * F64(along) / F64(line_end)
+  index = @samples.partition_point(it => it.distance < distance).clamp(1, @samples.size - 1)
+  (start, end) = (@samples[index - 1].distance, @samples[index].distance)
+  @place_in_piece(index, if end > start { (distance - start) / (end - start) } else { 0.0 })
+}
+
+pub fn Curve.place_nearest(self, point: Vector) -> Place {
+  var nearest = @place_in_piece(1, 0.0)
+  for index in 1..@samples.size {
+    share = point.share_along(@samples[index - 1].point, @samples[index].point)
+    place = @place_in_piece(index, share)
+    if place.point.distance_to(point) < nearest.point.distance_to(point) { nearest = place }
+  }
+
+  nearest
+}
+
+// The cubic Bézier curve from one knot to the next.
+data Arc { start: Vector, leaving: Vector, arriving: Vector, end: Vector }
+
+fn Arc.between(line: Line, from: Int, to: Int) -> Arc {
+  (start, end) = (line.knots[from].point(), line.knots[to].point())
+  chord = end - start
+  (first, second) = (heading_at(line, from), heading_at(line, to))
+
+  // An end that's free to point anywhere mirrors the other, which gives an even bend.
+  leaving = first else mirrored(second else chord.unit(), chord.unit())
+  arriving = second else mirrored(leaving, chord.unit())
+  Arc {
+    start,
+    leaving: start + leaving * handle_length(leaving, chord),
+    arriving: end - arriving * handle_length(arriving, chord),
+    end,
+  }
+}
+
+fn Arc.point_at(self, t: F64) -> Vector {
+  u = 1.0 - t
+  (@start * u + @leaving * (3.0 * t)) * (u * u) + (@arriving * (3.0 * u) + @end * t) * (t * t)
+}
+
+// The direction of the line as it passes a knot. There's none at a corner or a loose end.
+fn heading_at(line: Line, index: Int) -> Vector? {
+  count = line.knots.size
+  is_loose_end = not line.is_loop and (index == 0 or index == count - 1)
+  if is_loose_end or line.knots[index].is_corner { return none }
+  here = line.knots[index].point()
+  back = here - line.knots[(index + count - 1) % count].point()
+  ahead = line.knots[(index + 1) % count].point() - here
+
+  // The nearer neighbor counts for more, so that the line doesn't swing wide between close knots.
+  (back.unit() * ahead.length().sqrt() + ahead.unit() * back.length().sqrt()).unit()
+}
+
+fn mirrored(heading: Vector, axis: Vector) -> Vector { axis * (2.0 * heading.dot(axis)) - heading }
+
+// With handles of this length, knots that lie on a circle give that circle.
+fn handle_length(heading: Vector, chord: Vector) -> F64 {
+  chord.length() / (1.5 + 1.5 * max(heading.dot(chord.unit()), 0.0))
+}

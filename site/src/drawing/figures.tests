@@ -1,0 +1,33 @@
+// Lines for tests to draw with.
+import ../paint/color { Color, rgb }
+import ./bank { Bank }
+import ./line { Knot, Line }
+
+pub const red = rgb(0xd7263d)
+pub const blue = rgb(0x1f4fd1)
+pub const yellow = rgb(0xffd91f)
+pub const white = rgb(0xffffff)
+
+// A line of straight pieces.
+pub fn through(points: [(Int, Int)], left: Color = red, right: Color = blue) -> Line {
+  Line {
+    knots: points.map(((x, y)) => Knot { x, y, is_corner: true }),
+    left: Bank.of(left),
+    right: Bank.of(right),
+  }
+}
+
+// It runs clockwise, so its right bank is the inner one.
+pub fn circle(x: Int, y: Int, radius: Int, inside: Color = blue, outside: Color = red) -> Line {
+  Line {
+    knots: [
+      Knot { x, y: y - radius },
+      Knot { x: x + radius, y },
+      Knot { x, y: y + radius },
+      Knot { x: x - radius, y },
+    ],
+    is_loop: true,
+    left: Bank.of(outside),
+    right: Bank.of(inside),
+  }
+}
