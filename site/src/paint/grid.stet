@@ -1,0 +1,15 @@
+// The page is painted as a grid of square cells, which are numbered row by row.
+import ../drawing/line { page_height, page_width }
+
+// Lines are laid over the grid in whole numbers of these fine units, so nothing is left to
+// rounding.
+pub const fine_per_unit = 20
+
+// The side of a cell, in fine units.
+pub type CellSize = Int where 8 <= it <= 1000
+
+pub data Grid { cell_size: CellSize }
+
+pub fn Grid.columns(self) -> Int { (page_width * fine_per_unit).ceil_div(@cell_size) }
+pub fn Grid.rows(self) -> Int { (page_height * fine_per_unit).ceil_div(@cell_size) }
+pub fn Grid.cells_per_unit(self) -> F64 { F64(fine_per_unit) / F64(@cell_size) }

@@ -1,0 +1,71 @@
+// A sheet is the grid with the lines laid over it. It says where the walls are, and which bank
+// each cell beside a line takes its paint from.
+import ../drawing/line { Line }
+import ./crossings { Crossing, all_crossings, precision }
+import ./grid { Grid }
+import ./pigment { Paint }
+
+pub type Wall = open | soft | hard
+
+// Distances within a cell are measured in these parts of its side.
+pub const cell_parts = 128
+
+// The bank that's nearest to a cell's center, and the step to the cell on its other side.
+pub data Shore { paint: Paint, softness: u8, distance: u8, step_across: i16 }
+
+pub data Cell {
+  right: Wall = :open,
+  below: Wall = :open,
+  shore: Shore? = none,
+  // How firmly the banks hold this cell to their paint, where a neighbor's pull is 1.
+  pull: F32 = 0.0,
+}
+
+pub data Sheet { columns: Size, cells: List<Cell> }
+
+pub fn Sheet.of(lines: [Line], grid: Grid) -> Sheet { Sheet.cut(all_crossings(lines, grid), grid) }
+
+fn Sheet.cut(crossings: [Crossing], grid: Grid) -> Sheet {
+  columns = grid.columns()
+  var cells = List.filled(columns * grid.rows(), Cell {})
+
+  // The last cell of a row is numbered next to the first of the following row, so wall them apart.
+  for row in 1..=grid.rows() { cells[row * columns - 1].right = :hard }
+
+  for on_link in crossings.chunks_by(crossing => (crossing.near_cell, crossing.far_cell)) {
+    (first, last) = (on_link[0], on_link[on_link.size - 1])
+    (near, far) = (first.near_cell, first.far_cell)
+    wall = if on_link.any(crossing => crossing.softness == 0) { Wall.hard } else { :soft }
+    if far == near + 1 { cells[near].right = wall } else { cells[near].below = wall }
+
+    // Of several lines that cross one link, each cell sees only the one that's nearest to it.
+    (to_first, to_last) = (parts_along(first, grid), cell_parts - parts_along(last, grid))
+    cells[near].touch(shore_of(first.near_paint, first.softness, to_first, far - near))
+    cells[far].touch(shore_of(last.far_paint, last.softness, to_last, near - far))
+  }
+
+  Sheet { columns, cells }
+}
+
+fn parts_along(crossing: Crossing, grid: Grid) -> Int {
+  crossing.offset * cell_parts / (precision * grid.cell_size)
+}
+
+fn shore_of(paint: Paint, softness: Int, distance: Int, step: Int) -> Shore {
+  Shore { paint, softness: u8(softness), distance: u8(distance), step_across: i16(step) }
+}
+
+// A bank pulls harder the closer it is, up to a limit that keeps the arithmetic well behaved.
+fn Cell.touch(edit self, shore: Shore) {
+  @pull += F32(cell_parts) / F32(max(shore.distance, cell_parts / 16))
+  if shore.distance < (@shore?.distance else 255) { @shore = shore }
+}
+
+// Whether paint can get from a cell to the one on its right. Only a hard line stops it altogether.
+pub fn Sheet.is_open_right(self, index: Size) -> Bool {
+  index + 1 < @cells.size and @cells[index].right != :hard
+}
+
+pub fn Sheet.is_open_below(self, index: Size) -> Bool {
+  index + @columns < @cells.size and @cells[index].below != :hard
+}
