@@ -1,0 +1,114 @@
+// Works out where paint comes to rest in a mesh: each node ends up as the weighted average of its
+// neighbors and of its own target. Averaging again and again would take a million rounds to cross
+// the page, so this is a multigrid solver, which leaves the long distances to coarser meshes.
+import ./mesh { Mesh }
+
+// Four amounts that spread together. They're an array so that one instruction can handle them all.
+pub data Wash { amounts: [F32; 4] = [0.0; 4] }
+pub Wash is vector
+
+// A coarse mesh's errors spread over many pixels, and it's cheap to correct, so it gets more care.
+table corrections_for(node_count: Int) -> Int {
+  0..=5_000   => 6
+  0..=300_000 => 2
+  else        => 1
+}
+
+// Every group of linked nodes needs at least one that has a pull.
+pub fn settle(take mesh: Mesh, take targets: List<Wash>) -> List<Wash> {
+  require targets.size == mesh.nodes.size
+
+  var levels: List<Level> = [Level.of(mesh)]
+  levels[0].load_targets(targets)
+  while not levels[levels.size - 1].mesh.links.is_empty() {
+    coarser = levels[levels.size - 1].coarser()
+    levels.push(coarser)
+  }
+
+  // Each mesh starts from the answer of the next coarser one.
+  for depth in reverse 0..levels.size {
+    if depth + 1 < levels.size { levels.edit_two(depth, depth + 1, Level.add_from) }
+    for _ in 0..corrections_for(levels[depth].values.size) { correct(edit levels[depth..]) }
+  }
+
+  levels[0].values.take()
+}
+
+// A node's load is its target times its pull, and its `ease` is 1 over all the weights on it.
+data Level {
+  mesh: Mesh,
+  eases: List<F32>,
+  loads: List<Wash>,
+  values: List<Wash>,
+  parents: List<u32> = [],
+}
+
+fn Level.of(take mesh: Mesh) -> Level {
+  eases = mesh.nodes.map(node => 1.0 / (node.pull + mesh.links_of(node).sum(link => link.weight)))
+  size = mesh.nodes.size
+  Level { mesh, eases, loads: List.filled(size, Wash {}), values: List.filled(size, Wash {}) }
+}
+
+fn Level.load_targets(edit self, targets: [Wash]) {
+  for index, node in @mesh.nodes { @loads[index] = targets[index] * node.pull }
+}
+
+// Makes the next coarser level, whose targets are the averages of this one's.
+fn Level.coarser(edit self) -> Level {
+  mesh.Coarsening { mesh: merged, parents } = @mesh.coarsened()
+  var totals = List.filled(merged.nodes.size, Wash {})
+  var pulls = List.filled(merged.nodes.size, F32(0))
+  for index, parent in parents {
+    totals[parent] += @loads[index]
+    pulls[parent] += @mesh.nodes[index].pull
+  }
+
+  for parent, pull in pulls {
+    if pull > 0.0 { totals[parent] /= pull }
+  }
+
+  @parents = parents
+  var level = Level.of(merged)
+  level.load_targets(totals)
+  level
+}
+
+// Brings the first level's values closer to rest. Relaxing removes the fine part of their error,
+// and the coarser levels work out the broad part.
+fn correct(edit levels: [Level]) {
+  levels[0].relax()
+  if levels.size == 1 { return }
+  levels.edit_two(0, 1, Level.hand_error_to)
+  correct(edit levels[1..])
+
+  // A second try makes up for the coarser mesh's roughness, and costs little if it's much smaller.
+  if levels[1].values.size * 3 <= levels[0].values.size { correct(edit levels[1..]) }
+  levels.edit_two(0, 1, Level.add_from)
+  levels[0].relax()
+  levels[0].relax()
+}
+
+fn Level.relax(edit self) { relax(@mesh, @eases, @loads, edit @values) }
+
+simd fn relax(mesh: Mesh, eases: [F32], loads: [Wash], edit values: [Wash]) {
+  for index, node in mesh.nodes {
+    var total = loads[index]
+    for link in mesh.links_of(node) { total += values[link.to] * link.weight }
+    values[index] = total * eases[index]
+  }
+}
+
+simd fn Level.hand_error_to(edit self, edit coarser: Level) {
+  coarser.values.fill(Wash {})
+  coarser.loads.fill(Wash {})
+  for index, node in @mesh.nodes {
+    value = @values[index]
+    var unrest = @loads[index] - value * node.pull
+    for link in @mesh.links_of(node) { unrest += (@values[link.to] - value) * link.weight }
+    coarser.loads[@parents[index]] += unrest
+  }
+}
+
+simd fn Level.add_from(edit self, edit coarser: Level) {
+  for index, parent in @parents { @values[index] += coarser.values[parent] }
+}

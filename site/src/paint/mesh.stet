@@ -1,0 +1,85 @@
+// A mesh is a set of nodes that pull on each other through links. It starts with a node for each
+// cell, and can be made coarser and coarser, which is how paint gets across the page quickly.
+pub data Link { to: u32, weight: F32 }
+
+// `pull` is how firmly a node is held to a paint of its own.
+pub data Node { x: u16, y: u16, pull: F32, first_link: u32, links_end: u32 }
+
+pub data Mesh { nodes: List<Node> = [], links: List<Link> = [] }
+
+pub inline fn Mesh.links_of(self, node: Node) -> [Link] { @links[node.first_link..node.links_end] }
+
+// Adds a node, which gets all the links that have been added since the last one.
+pub inline fn Mesh.finish_node(edit self, x: u16, y: u16, pull: F32) {
+  @nodes.push(Node { x, y, pull, first_link: @links_taken(), links_end: u32(@links.size) })
+}
+
+inline fn Mesh.links_taken(self) -> u32 { @nodes.last()?.links_end else 0 }
+
+// `parents` says which node of the coarser mesh each node of the finer one has become part of.
+pub data Coarsening { mesh: Mesh, parents: List<u32> }
+
+// A merged node is farther from the banks that hold it, so their pull meets this much resistance.
+const added_resistance: F32 = 0.2
+
+// Merges the nodes in each square of two by two. Those that a wall separates are kept apart, so a
+// wall is as tight in the coarsest mesh as in the finest.
+pub fn Mesh.coarsened(self) -> Coarsening {
+  var parents = List.filled(@nodes.size, no_parent), members = List<u32>(), ends = List<u32>()
+  members.reserve(@nodes.size)
+  for index in 0..@nodes.size {
+    if parents[index] != no_parent { continue }
+    @gather(u32(index), u32(ends.size), edit parents, edit members)
+    ends.push(u32(members.size))
+  }
+
+  var mesh = Mesh {}, start: u32 = 0
+  for end in ends {
+    mesh.add_merged(self, members[start..end], parents)
+    start = end
+  }
+
+  Coarsening { mesh, parents }
+}
+
+const no_parent = u32.max_value()
+
+// Gives `parent` to a node and to all that it's linked to within its square, and lists them.
+fn Mesh.gather(self, seed: u32, parent: u32, edit parents: [u32], edit members: List<u32>) {
+  (x, y) = (@nodes[seed].x / 2, @nodes[seed].y / 2)
+  var next = members.size
+  parents[seed] = parent
+  members.push(seed)
+  while next < members.size {
+    for link in @links_of(@nodes[members[next]]) {
+      other = @nodes[link.to]
+      if other.x / 2 == x and other.y / 2 == y and parents[link.to] == no_parent {
+        parents[link.to] = parent
+        members.push(link.to)
+      }
+    }
+
+    next += 1
+  }
+}
+
+fn Mesh.add_merged(edit self, fine: Mesh, members: [u32], parents: [u32]) {
+  var pull = F32(0)
+  first_link = @links_taken()
+  for member in members {
+    pull += fine.nodes[member].pull
+    for link in fine.links_of(fine.nodes[member]) {
+      to = parents[link.to]
+      if to == parents[member] { continue }
+
+      // Merged nodes are twice as far apart, so each link between them is half as strong.
+      match @links[first_link..].find_where(it => it.to == to) {
+        some(at) => @links[first_link + at].weight += link.weight / 2
+        none => @links.push(Link { to, weight: link.weight / 2 })
+      }
+    }
+  }
+
+  corner = fine.nodes[members[0]]
+  @finish_node(corner.x / 2, corner.y / 2, pull / (1.0 + pull * added_resistance))
+}

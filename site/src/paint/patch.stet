@@ -1,0 +1,74 @@
+// A patch is one area, cut out of its sheet. It's painted with no knowledge of the rest, which is
+// why no color can leak into it.
+import ./color { rgb }
+import ./diffusion { Wash, settle }
+import ./mesh { Link, Mesh }
+import ./pigment { Paint }
+import ./sheet { Cell, Wall }
+
+// `indexes` are the cells' numbers on a sheet of this many columns, in order.
+pub data Patch { columns: Size, indexes: List<Size>, cells: List<Cell> }
+
+pub const paper = rgb(0xf7f3ea)
+
+// Gives the paint of each of the patch's cells.
+pub fn Patch.paints(self) -> List<Paint> {
+  // Only an empty page has no bank at all.
+  first = @cells.first_where(cell => cell.shore is not none)?.shore?.paint else Paint.of(paper)
+  if @cells.all(cell => if cell.shore is some(shore) { shore.paint == first } else { true }) {
+    return List.filled(@cells.size, first)
+  }
+
+  @spread().map(paint_in)
+}
+
+// Spreads the banks' paint as if every line were hard.
+fn Patch.spread(self) -> List<Wash> {
+  mesh = @mesh(wall => wall == :open, index => @cells[index].pull)
+  settle(mesh, @cells.map(wash_of))
+}
+
+fn wash_of(cell: Cell) -> Wash {
+  shore = cell.shore else return Wash {}
+  paint = shore.paint
+  Wash { amounts: [F32(paint.red), F32(paint.green), F32(paint.blue), F32(shore.softness)] }
+}
+
+fn paint_in(wash: Wash) -> Paint {
+  [red, green, blue, _] = wash.amounts
+  Paint { red: rounded(red), green: rounded(green), blue: rounded(blue) }
+}
+
+fn rounded(amount: F32) -> i32 { i32((amount + 0.5).to_int_clamped(0, i32.max_value())) }
+
+// Links each cell to the neighbors that it can pass paint to.
+fn Patch.mesh(self, lets_through: fn(Wall) -> Bool, pull_of: fn(Int) -> F32) -> Mesh {
+  var mesh = Mesh {}
+  mesh.nodes.reserve(@cells.size)
+  mesh.links.reserve(4 * @cells.size)
+
+  // The cells are in order, so those above and below are found by two cursors that only advance.
+  var above = 0, below = 0
+  for at, index in @indexes {
+    while @indexes[above] + @columns < index { above += 1 }
+    while below + 1 < @indexes.size and @indexes[below] < index + @columns { below += 1 }
+    if @indexes[above] + @columns == index and lets_through(@cells[above].below) {
+      mesh.links.push(link_to(above))
+    }
+
+    if @indexes[below] == index + @columns and lets_through(@cells[at].below) {
+      mesh.links.push(link_to(below))
+    }
+
+    if at + 1 < @indexes.size and lets_through(@cells[at].right) {
+      mesh.links.push(link_to(at + 1))
+    }
+
+    if at > 0 and lets_through(@cells[at - 1].right) { mesh.links.push(link_to(at - 1)) }
+    mesh.finish_node(u16(index % @columns), u16(index / @columns), pull_of(at))
+  }
+
+  mesh
+}
+
+fn link_to(node: Int) -> Link { Link { to: u32(node), weight: 1.0 } }
