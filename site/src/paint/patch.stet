@@ -39,7 +39,9 @@ fn paint_in(wash: Wash) -> Paint {
   Paint { red: rounded(red), green: rounded(green), blue: rounded(blue) }
 }
 
-fn rounded(amount: F32) -> i32 { i32((amount + 0.5).to_int_clamped(0, i32.max_value())) }
+fn rounded(amount: F32) -> i32 {
+  i32((amount + 0.5).floor().to_int() else panic("paint is finite"))
+}
 
 // Links each cell to the neighbors that it can pass paint to.
 fn Patch.mesh(self, lets_through: fn(Wall) -> Bool, pull_of: fn(Int) -> F32) -> Mesh {

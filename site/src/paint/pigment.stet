@@ -13,8 +13,9 @@ const lightest = 4095
 const glare = 0.3
 
 // The hidden green of the strongest blue or yellow, in parts of `green_unit`.
-const most_hidden_green = 90
-const green_unit = 256
+const most_hidden_green = 370
+const green_unit = 1024
+const easing = 1500
 
 type Tone = Int where 0 <= it <= lightest
 
@@ -42,16 +43,23 @@ fn level_of_tone(tone: Int) -> u8 {
 }
 
 // A paint's green is its visible green times `gain`, plus `lift`. A blue hides green whatever its
-// shade. A warm color hides it in proportion to its own, so yellow hides a lot and red hides none.
+// shade. Among warm colors, yellow hides as much as blue, orange hides little, and red swallows
+// more than it seems to, which keeps its purples clean.
 data HiddenGreen { gain: Int, lift: Int }
 
 fn hidden_green(red: Tone, blue: Tone) -> HiddenGreen {
-  claim green_unit <= result.gain <= green_unit + most_hidden_green
-  claim 0 <= result.lift <= most_hidden_green * lightest
+  claim green_unit <= result.gain <= green_unit + 2 * most_hidden_green
+  claim result.lift.abs() <= most_hidden_green * lightest
 
+  // The amount is nearly in proportion to how far the color leans from gray, so thinning a paint
+  // with white uncovers little green. It eases off near gray, or gradients would have a crease.
   lean = (red - blue).abs()
-  amount = min(lean * lean * most_hidden_green / (lightest * lightest), most_hidden_green)
-  if red > blue { return HiddenGreen { gain: green_unit + amount, lift: 0 } }
+  eased = lean * lean / (lean + easing) * (lightest + easing) / lightest
+  amount = min(eased * most_hidden_green / lightest, most_hidden_green)
+  if red > blue {
+    return HiddenGreen { gain: green_unit + 2 * amount, lift: -amount * lightest }
+  }
+
   HiddenGreen { gain: green_unit, lift: amount * lightest }
 }
 

@@ -16,6 +16,11 @@ test "a pale yellow makes green too, though it takes more of it" {
   expect Int(mixed.green) > Int(max(mixed.red, mixed.blue)) + 15
 }
 
+test "yellow that's shaded with gray stays close to yellow" {
+  mixed = half_and_half(0xffff00, 0xa0a0a0)
+  expect 0 <= Int(mixed.green) - mixed.red < 25
+}
+
 test "red and yellow meet in orange" {
   mixed = half_and_half(0xff0000, 0xffff00)
   expect mixed.red == 255 and 70 < mixed.green < 150 and mixed.blue == 0
