@@ -19,6 +19,21 @@ pub fn Color.from_hex(text: Str) -> Color? {
   rgb(try u32.of(try digits.parse_digits(16)))
 }
 
+// How two colors look together when the other covers `part` of a pixel. This mixes light, not
+// paint.
+pub fn Color.blended(self, other: Color, part: Int, whole: Int) -> Color {
+  Color {
+    red: blended_level(@red, other.red, part, whole),
+    green: blended_level(@green, other.green, part, whole),
+    blue: blended_level(@blue, other.blue, part, whole),
+  }
+}
+
+fn blended_level(from: Int, to: Int, part: Int, whole: Int) -> u8 {
+  u8(from + (to - from) * part / whole)
+}
+
+expect rgb(0x00ff80).blended(rgb(0x64ff00), 1, 4) == rgb(0x19ff60)
 expect rgb(0x0a80ff).hex() == "#0a80ff"
 expect Color.from_hex("#fff") is none
 expect Color.from_hex("#12345g") is none

@@ -13,7 +13,7 @@ import ./pigment { Paint }
 type Way = across | down
 
 // Offsets and slopes are multiplied by this, which is enough to tell any two different ones apart.
-pub const precision = 1 << 32
+pub const precision = 1 << 30
 
 // Sorting crossings puts those of each link together, in the order that paint would meet them.
 pub data Crossing {

@@ -3,10 +3,10 @@ import ../drawing/line { page_height, page_width }
 
 // Lines are laid over the grid in whole numbers of these fine units, so nothing is left to
 // rounding.
-pub const fine_per_unit = 20
+pub const fine_per_unit = 1000
 
 // The side of a cell, in fine units.
-pub type CellSize = Int where 8 <= it <= 1000
+pub type CellSize = Int where 500 <= it <= 50_000
 
 pub data Grid { cell_size: CellSize }
 

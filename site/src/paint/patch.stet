@@ -7,9 +7,12 @@ import ./pigment { Paint }
 import ./sheet { Cell, Wall }
 
 // `indexes` are the cells' numbers on a sheet of this many columns, in order.
-pub data Patch { columns: Size, indexes: List<Size>, cells: List<Cell> }
+pub data Patch { columns: Size, cells_per_unit: F64, indexes: List<Size>, cells: List<Cell> }
 
 pub const paper = rgb(0xf7f3ea)
+
+// How far a blur reaches, in page units, for each step of softness.
+const blur_per_softness = 0.6
 
 // Gives the paint of each of the patch's cells.
 pub fn Patch.paints(self) -> List<Paint> {
@@ -19,7 +22,9 @@ pub fn Patch.paints(self) -> List<Paint> {
     return List.filled(@cells.size, first)
   }
 
-  @spread().map(paint_in)
+  sharp = @spread()
+  has_soft_line = @cells.any(cell => cell.right == :soft or cell.below == :soft)
+  (if has_soft_line { @softened(sharp) } else { sharp }).map(paint_in)
 }
 
 // Spreads the banks' paint as if every line were hard.
@@ -27,6 +32,23 @@ fn Patch.spread(self) -> List<Wash> {
   mesh = @mesh(wall => wall == :open, index => @cells[index].pull)
   settle(mesh, @cells.map(wash_of))
 }
+
+// Blurs the paint across soft lines, but never across hard ones. Softness has spread from the banks
+// along with their paint, and the less of it a cell has, the harder it holds on to its sharp color.
+fn Patch.softened(self, take sharp: List<Wash>) -> List<Wash> {
+  cells_per_softness = F32(blur_per_softness * @cells_per_unit)
+  mesh = @mesh(
+    wall => wall != :hard,
+    index => {
+      blur = softness_in(sharp[index]) * cells_per_softness
+      1.0 / (blur * blur + 0.001)
+    },
+  )
+
+  settle(mesh, sharp)
+}
+
+fn softness_in(wash: Wash) -> F32 { wash.amounts[3] }
 
 fn wash_of(cell: Cell) -> Wash {
   shore = cell.shore else return Wash {}

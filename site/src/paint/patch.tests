@@ -4,13 +4,14 @@ import ../drawing/line { Line }
 import ./grid { Grid }
 import ./sheet { Sheet }
 
-const coarse = Grid { cell_size: 400 }
+const coarse = Grid { cell_size: 20_000 }
 
 // A patch needn't be connected, so a whole sheet will do for one.
 fn whole_page(lines: [Line]) -> Patch {
   sheet = Sheet.of(lines, coarse)
   Patch {
     columns: sheet.columns,
+    cells_per_unit: sheet.cells_per_unit,
     indexes: List.filled_by(sheet.cells.size, i => i),
     cells: sheet.cells,
   }

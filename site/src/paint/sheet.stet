@@ -1,6 +1,7 @@
 // A sheet is the grid with the lines laid over it. It says where the walls are, and which bank
 // each cell beside a line takes its paint from.
 import ../drawing/line { Line }
+import ./color { Color }
 import ./crossings { Crossing, all_crossings, precision }
 import ./grid { Grid }
 import ./pigment { Paint }
@@ -10,8 +11,8 @@ pub type Wall = open | soft | hard
 // Distances within a cell are measured in these parts of its side.
 pub const cell_parts = 128
 
-// The bank that's nearest to a cell's center, and the step to the cell on its other side.
-pub data Shore { paint: Paint, softness: u8, distance: u8, step_across: i16 }
+// The bank that's nearest to a cell's center. `beyond` is the color on that line's other side.
+pub data Shore { paint: Paint, softness: u8, distance: u8, beyond: Color }
 
 pub data Cell {
   right: Wall = :open,
@@ -21,7 +22,7 @@ pub data Cell {
   pull: F32 = 0.0,
 }
 
-pub data Sheet { columns: Size, cells: List<Cell> }
+pub data Sheet { columns: Size, cells_per_unit: F64, cells: List<Cell> }
 
 pub fn Sheet.of(lines: [Line], grid: Grid) -> Sheet { Sheet.cut(all_crossings(lines, grid), grid) }
 
@@ -40,25 +41,30 @@ fn Sheet.cut(crossings: [Crossing], grid: Grid) -> Sheet {
 
     // Of several lines that cross one link, each cell sees only the one that's nearest to it.
     (to_first, to_last) = (parts_along(first, grid), cell_parts - parts_along(last, grid))
-    cells[near].touch(shore_of(first.near_paint, first.softness, to_first, far - near))
-    cells[far].touch(shore_of(last.far_paint, last.softness, to_last, near - far))
+    cells[near].touch(shore_of(first.near_paint, first.far_paint, first.softness, to_first))
+    cells[far].touch(shore_of(last.far_paint, last.near_paint, last.softness, to_last))
   }
 
-  Sheet { columns, cells }
+  Sheet { columns, cells_per_unit: grid.cells_per_unit(), cells }
 }
 
 fn parts_along(crossing: Crossing, grid: Grid) -> Int {
   crossing.offset * cell_parts / (precision * grid.cell_size)
 }
 
-fn shore_of(paint: Paint, softness: Int, distance: Int, step: Int) -> Shore {
-  Shore { paint, softness: u8(softness), distance: u8(distance), step_across: i16(step) }
+fn shore_of(paint: Paint, beyond: Paint, softness: Int, distance: Int) -> Shore {
+  Shore { paint, softness: u8(softness), distance: u8(distance), beyond: beyond.color() }
 }
 
 // A bank pulls harder the closer it is, up to a limit that keeps the arithmetic well behaved.
 fn Cell.touch(edit self, shore: Shore) {
   @pull += F32(cell_parts) / F32(max(shore.distance, cell_parts / 16))
   if shore.distance < (@shore?.distance else 255) { @shore = shore }
+}
+
+// Whether a hard line passes within half a cell of the center, and so through the cell's pixel.
+pub fn Cell.is_on_edge(self) -> Bool {
+  @shore is some(shore) and shore.softness == 0 and shore.distance < cell_parts / 2
 }
 
 // Whether paint can get from a cell to the one on its right. Only a hard line stops it altogether.

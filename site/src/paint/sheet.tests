@@ -2,7 +2,7 @@ import ../drawing/figures { blue, red, through, white, yellow }
 import ./color { Color }
 
 // The cells are 50 units wide, so their centers are at 25, 75 and so on, and a row has 24 of them.
-const coarse = Grid { cell_size: 1000 }
+const coarse = Grid { cell_size: 50_000 }
 
 fn Sheet.at(self, column: Int, row: Int) -> Cell { @cells[row * @columns + column] }
 

@@ -1,0 +1,158 @@
+import ../drawing/bank { Bank }
+import ../drawing/curve { Curve }
+import ../drawing/figures { blue, circle, red, through, white, yellow }
+import ../drawing/line { Knot, Softness }
+import ../drawing/vector { Vector }
+
+// Each pixel is 10 units wide.
+const small = Grid { cell_size: 10_000 }
+
+// Each pixel is 50 units wide, with its center on a multiple of 25.
+const tiny = Grid { cell_size: 50_000 }
+
+test "blue and yellow lines meet in green" {
+  picture = picture_of(
+    [
+      through([(100, 0), (100, 800)], blue, blue),
+      through([(1100, 0), (1100, 800)], yellow, yellow),
+    ],
+    small,
+  )
+
+  middle = picture.color_at(60, 40)
+  expect Int(middle.green) > Int(max(middle.red, middle.blue)) + 60
+  expect picture.color_at(5, 40) == blue and picture.color_at(115, 40) == yellow
+}
+
+// How many pixels of a column are visibly neither of a level line's two colors.
+fn blend_width(softness: Softness) -> Int {
+  level = Line { ..through([(0, 400), (1200, 400)], white, blue), softness }
+  picture = picture_of([level], small)
+  List.filled_by(80, row => picture.color_at(60, row).red).count(it => blue.red + 10 < it < 245)
+}
+
+test "the softer a line is, the wider its colors blend" {
+  expect blend_width(0) == 0
+  expect 2 <= blend_width(10) < blend_width(40) < blend_width(100) < 50
+}
+
+test "a soft line's blur stops at a hard line" {
+  soft = Line { ..through([(0, 380), (1200, 380)], red, yellow), softness: 100 }
+  picture = picture_of([soft, through([(0, 400), (1200, 400)], yellow, blue)], small)
+  for row in 40..80 { expect picture.color_at(60, row) == blue }
+}
+
+test "a pixel that a line runs through shows both of its colors" {
+  picture = picture_of([through([(0, 403), (1200, 403)], white, blue)], small)
+  expect picture.color_at(60, 39) == white and picture.color_at(60, 41) == blue
+  expect blue.red < picture.color_at(60, 40).red < 128
+}
+
+// These lines often run through centers, along links, and through each other's knots.
+type Step = Int where 0 <= it <= 32
+
+data Scribble {
+  points: [(Step, Step); 3],
+  left: Color,
+  right: Color,
+  softness: Softness,
+  is_curved: Bool,
+}
+
+fn Scribble.line(self) -> Line {
+  Line {
+    knots: @points.map(((x, y)) => Knot { x: 25 * x, y: 25 * y, is_corner: not @is_curved }),
+    left: Bank.of(@left),
+    right: Bank.of(@right),
+    softness: @softness,
+  }
+}
+
+test "the order of the lines makes no difference" (scribbles: [Scribble; 4], shift: u8) {
+  lines = scribbles.map(Scribble.line)
+  var shuffled = lines.reversed()
+  shuffled.rotate_left(shift % 4)
+  expect picture_of(shuffled, tiny) == picture_of(lines, tiny)
+}
+
+// The pixels that are wholly within a circle round the middle of the page, or wholly outside it.
+fn pixels_where(picture: Picture, is_wanted: fn(F64) -> Bool) -> List<Color> {
+  var found = List<Color>()
+  for row in 0..picture.height {
+    for column in 0..picture.width {
+      center = Vector { x: F64(column * 50 + 25), y: F64(row * 50 + 25) }
+      if is_wanted(center.distance_to(Vector { x: 600.0, y: 400.0 })) {
+        found.push(picture.color_at(column, row))
+      }
+    }
+  }
+
+  found
+}
+
+test "a ring keeps its color exactly, whatever is drawn outside it" (
+  color: Color,
+  scribbles: [Scribble; 4],
+) {
+  middle = Vector { x: 600.0, y: 400.0 }
+  var lines = scribbles.map(Scribble.line)
+  lines.retain(it => Curve.of(it).place_nearest(middle).point.distance_to(middle) > 176.0)
+  lines.push(circle(600, 400, 175, inside: color))
+  inner = pixels_where(picture_of(lines, tiny), distance => distance < 145.0)
+  expect inner.size == 24 and inner.all(it => it == color)
+}
+
+test "no color gets into a ring, even from lines that cross it" (scribbles: [Scribble; 3]) {
+  // A scribble can only bring its own colors inside, and here those are all white.
+  var lines = scribbles.map(it => Scribble { ..it, left: white, right: white }.line())
+  lines.push(circle(600, 400, 275, inside: white, outside: red))
+  inner = pixels_where(picture_of(lines, tiny), distance => distance < 245.0)
+  expect inner.all(it => it == white)
+}
+
+test "no color gets out of a ring" (scribbles: [Scribble; 3]) {
+  var lines = scribbles.map(it => Scribble { ..it, left: white, right: white }.line())
+  lines.push(circle(600, 400, 275, inside: red, outside: white))
+  outer = pixels_where(picture_of(lines, tiny), distance => distance > 305.0)
+  expect outer.all(it => it == white)
+}
+
+test "a triangle holds its color, however its sides meet the grid" (corners: [(Step, Step); 3]) {
+  [a, b, c] = corners.map(((x, y)) => (25 * x, 25 * y)) else return
+  if turn(a, b, c) == 0 { return }
+  (inner, outer) = if turn(a, b, c) > 0 { (blue, red) } else { (red, blue) }
+  triangle = Line { ..through([a, b, c], left: red, right: blue), is_loop: true }
+  paints = paints_of(Sheet.of([triangle], tiny))
+
+  // A triangle that slips between all the centers leaves the page bare.
+  if paints.all(paint => paint.color() == patch.paper) { return }
+  for index, paint in paints {
+    center = (index % 24 * 50 + 25, index / 24 * 50 + 25)
+    turns =
+      [turn(a, b, center), turn(b, c, center), turn(c, a, center)].map(it => it * turn(a, b, c))
+    if turns.all(it => it > 0) { expect paint.color() == inner }
+    if turns.any(it => it < 0) { expect paint.color() == outer }
+  }
+}
+
+test "the sides of a needle don't swap places at its tip" {
+  needle = Line {
+    ..through([(225, 75), (25, 100), (0, 100)], left: red, right: blue),
+    is_loop: true,
+  }
+
+  expect paints_of(Sheet.of([needle], tiny)).all(paint => paint.color() == red)
+}
+
+test "a smoothed edge takes no color from beyond a second line" {
+  lines = [
+    through([(0, 380), (1200, 380)], white, white),
+    through([(0, 410), (1200, 410)], white, red),
+  ]
+  expect picture_of(lines, tiny).color_at(12, 7) == white
+}
+
+// This is positive if the way from a to b and on to c turns right.
+fn turn(a: (Int, Int), b: (Int, Int), c: (Int, Int)) -> Int {
+  (b.0 - a.0) * (c.1 - a.1) - (b.1 - a.1) * (c.0 - a.0)
+}
