@@ -1,135 +1,66 @@
 // Divides a sheet into areas. Two cells are in the same area if paint can get from one to the other
 // without crossing a hard line.
+import ./flood { are_joined, area_numbers, is_sealed }
 import ./sheet { Sheet }
 
-pub spec fn are_joined(sheet: Sheet, a: Size, b: Size) -> Bool {
-  leads_to(sheet, a, b) or leads_to(sheet, b, a)
-}
-
-spec fn leads_to(sheet: Sheet, from: Size, to: Size) -> Bool {
-  (to == from + 1 and sheet.is_open_right(from))
-    or (to == from + sheet.columns and sheet.is_open_below(from))
-}
-
-// Whether hard lines and the page's edges go all the way round the cells that `inside` marks.
-pub spec fn is_sealed(sheet: Sheet, inside: [Bool]) -> Bool {
-  inside.size == sheet.cells.size and every a in 0..inside.size {
-    every b in 0..inside.size {
-      if are_joined(sheet, a, b) { inside[a] == inside[b] }
-    }
-  }
-}
-
-const unnumbered = -1
-
-// Gives each cell the number of its area.
-pub fn area_numbers(sheet: Sheet) -> List<Int> {
-  claim result.size == sheet.cells.size
-  claim every number in result { number >= 0 }
-
-  // An area goes on until it meets a hard line, and never goes past one.
-  claim ends_only_at_walls(sheet, result)
-  claim every inside: List<Bool> {
-    if is_sealed(sheet, inside) { stays_within(inside, result) }
-  }
-
-  var numbers = List.filled(sheet.cells.size, unnumbered), count = 0
-  for seed in 0..sheet.cells.size {
-    invariant numbers.size == sheet.cells.size and count >= 0
-    invariant every number in numbers { unnumbered <= number < count }
-    invariant every cell in 0..seed { numbers[cell] >= 0 }
-    invariant ends_only_at_walls(sheet, numbers)
-    invariant every inside: List<Bool> {
-      if is_sealed(sheet, inside) { stays_within(inside, numbers) }
-    }
-
-    if numbers[seed] != unnumbered { continue }
-    flood(sheet, edit numbers, seed, count)
-    count += 1
-  }
-
-  numbers
-}
-
-pub spec fn ends_only_at_walls(sheet: Sheet, numbers: [Int]) -> Bool {
-  every a in 0..numbers.size {
-    every b in 0..numbers.size {
-      if are_joined(sheet, a, b) { numbers[a] == numbers[b] }
-    }
-  }
-}
-
-pub spec fn stays_within(inside: [Bool], numbers: [Int]) -> Bool {
-  inside.size == numbers.size and every a in 0..numbers.size {
-    every b in 0..numbers.size {
-      if numbers[a] == numbers[b] and numbers[a] >= 0 { inside[a] == inside[b] }
-    }
-  }
-}
-
-// Gives a number that's not yet in use to `seed`, and to every cell that paint can reach from it.
-fn flood(sheet: Sheet, edit numbers: List<Int>, seed: Size, number: Int) {
-  proved require numbers.size == sheet.cells.size and seed < numbers.size
-  proved require numbers[seed] == unnumbered and number >= 0
-  proved require every other in numbers { other < number }
-  proved require ends_only_at_walls(sheet, numbers)
-  claim has_grown_from(sheet, old numbers, numbers, seed, number)
-  claim ends_only_at_walls(sheet, numbers)
-
-  var frontier: List<Size> = [seed]
-  numbers[seed] = number
-  loop {
-    invariant has_grown_from(sheet, old numbers, numbers, seed, number)
-    invariant every waiting in frontier { waiting < numbers.size and numbers[waiting] == number }
-    invariant every a in 0..numbers.size {
-      every b in 0..numbers.size {
-        if are_joined(sheet, a, b) and numbers[a] == number {
-          numbers[b] == number or frontier.has(a)
-        }
+// An area lists its cells in order. Paint has no way out of it, and no wall divides it in two.
+pub spec fn is_area(sheet: Sheet, cells: [Size]) -> Bool {
+  is_ascending(cells)
+    and cells.size > 0
+    and every cell in cells { cell < sheet.cells.size }
+    and every cell in cells {
+      every other in 0..sheet.cells.size {
+        if are_joined(sheet, cell, other) { cells.has(other) }
       }
-    }
-
-    cell = frontier.pop() else break
-    for neighbor in neighbors(sheet, cell) {
-      if numbers[neighbor] != unnumbered { continue }
-      numbers[neighbor] = number
-      frontier.push(neighbor)
-    }
-  }
-}
-
-// Only cells that had no number have been given this one, and no hard line parts them from `seed`.
-spec fn has_grown_from(sheet: Sheet, before: [Int], after: [Int], seed: Size, number: Int) -> Bool {
-  before.size == after.size == sheet.cells.size
-    and seed < after.size
-    and after[seed] == number
-    and every cell in 0..after.size {
-      after[cell] == before[cell] or (before[cell] == unnumbered and after[cell] == number)
     }
     and every inside: List<Bool> {
       if is_sealed(sheet, inside) {
-        every cell in 0..after.size {
-          if after[cell] == number { inside[cell] == inside[seed] }
-        }
+        every cell in cells { inside[cell] == inside[cells[0]] }
       }
     }
 }
 
-// The cell itself stands in for a neighbor that's behind a wall.
-inline fn neighbors(sheet: Sheet, cell: Size) -> [Size; 4] {
-  require cell < sheet.cells.size
+pub spec fn is_ascending(cells: [Size]) -> Bool {
+  every later in 0..cells.size {
+    every earlier in 0..later { cells[earlier] < cells[later] }
+  }
+}
 
-  columns = sheet.columns
-  [
-    if cell >= columns and sheet.is_open_below(cell - columns) { cell - columns } else { cell },
-    if sheet.is_open_below(cell) { cell + columns } else { cell },
-    if cell >= 1 and sheet.is_open_right(cell - 1) { cell - 1 } else { cell },
-    if sheet.is_open_right(cell) { cell + 1 } else { cell },
-  ]
+pub fn areas_of(sheet: Sheet) -> List<List<Size>> {
+  claim every area in result { area.is_empty() or is_area(sheet, area) }
+  claim every cell in 0..sheet.cells.size {
+    any area in result { area.has(cell) }
+  }
+
+  numbers = area_numbers(sheet)
+  areas = cells_by_area(numbers)
+  prove every cell in 0..sheet.cells.size { areas[numbers[cell]].has(cell) }
+  areas
+}
+
+// A cell is in only one area.
+pub proof fn areas_never_overlap(sheet: Sheet, a: [Size], b: [Size], shared: Size) {
+  require is_area(sheet, a), is_area(sheet, b), a.has(shared), b.has(shared)
+
+  claim a == b
+
+  is_no_larger(sheet, a, b, shared)
+  is_no_larger(sheet, b, a, shared)
+  same_members_sorted(a, b, (x, y) => x < y)
+}
+
+proof fn is_no_larger(sheet: Sheet, a: [Size], b: [Size], shared: Size) {
+  require is_area(sheet, a), is_area(sheet, b), a.has(shared), b.has(shared)
+
+  claim every cell in a { b.has(cell) }
+
+  in_b = List.filled_by(sheet.cells.size, cell => b.has(cell))
+  prove is_sealed(sheet, in_b)
+  prove every cell in a { in_b[cell] == in_b[shared] }
 }
 
 // Lists the cells that have each number, in order.
-pub fn cells_by_area(numbers: [Int]) -> List<List<Size>> {
+fn cells_by_area(numbers: [Int]) -> List<List<Size>> {
   proved require every number in numbers { number >= 0 }
   claim every number in numbers { number < result.size }
   claim every number, cells in result { lists_in_order(cells, numbers, number) }
@@ -145,10 +76,8 @@ pub fn cells_by_area(numbers: [Int]) -> List<List<Size>> {
   areas
 }
 
-pub spec fn lists_in_order(cells: [Size], numbers: [Int], number: Int) -> Bool {
-  every later in 0..cells.size {
-    every earlier in 0..later { cells[earlier] < cells[later] }
-  }
+spec fn lists_in_order(cells: [Size], numbers: [Int], number: Int) -> Bool {
+  is_ascending(cells)
     and every cell in cells { cell < numbers.size and numbers[cell] == number }
     and every cell in 0..numbers.size {
       if numbers[cell] == number { cells.has(cell) }

@@ -4,7 +4,7 @@ import ./grid { Grid }
 
 // Each of these cells is 50 units wide, and there are 24 by 16 of them.
 fn area_sizes(lines: [Line]) -> List<Int> {
-  cells_by_area(area_numbers(Sheet.of(lines, Grid { cell_size: 50_000 }))).map(cells => cells.size)
+  areas_of(Sheet.of(lines, Grid { cell_size: 50_000 })).map(cells => cells.size)
 }
 
 test "a hard line from edge to edge divides the page" {

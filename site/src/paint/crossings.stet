@@ -28,7 +28,6 @@ pub data Crossing {
 
 pub Crossing is Ordered
 
-// The lines' order is forgotten here, and nothing after this could depend on it.
 pub fn all_crossings(lines: [Line], grid: Grid) -> List<Crossing> {
   lines.flat_map(line => crossings_of(line, grid)).sorted()
 }

@@ -12,4 +12,3 @@ pub data Grid { cell_size: CellSize }
 
 pub fn Grid.columns(self) -> Int { (page_width * fine_per_unit).ceil_div(@cell_size) }
 pub fn Grid.rows(self) -> Int { (page_height * fine_per_unit).ceil_div(@cell_size) }
-pub fn Grid.cells_per_unit(self) -> F64 { F64(fine_per_unit) / F64(@cell_size) }

@@ -2,12 +2,13 @@
 // why no color can leak into it.
 import ./color { rgb }
 import ./diffusion { Wash, settle }
+import ./grid { CellSize, fine_per_unit }
 import ./mesh { Link, Mesh }
 import ./pigment { Paint }
-import ./sheet { Cell, Wall }
+import ./sheet { Cell, Wall, cell_parts }
 
 // `indexes` are the cells' numbers on a sheet of this many columns, in order.
-pub data Patch { columns: Size, cells_per_unit: F64, indexes: List<Size>, cells: List<Cell> }
+pub data Patch { columns: Size, cell_size: CellSize, indexes: List<Size>, cells: List<Cell> }
 
 pub const paper = rgb(0xf7f3ea)
 
@@ -16,6 +17,12 @@ const blur_per_softness = 0.6
 
 // Gives the paint of each of the patch's cells.
 pub fn Patch.paints(self) -> List<Paint> {
+  claim every paint: Paint {
+    if is_bordered_only_by(@cells, paint) {
+      result.size == @cells.size and result.all(it => it == paint)
+    }
+  }
+
   // Only an empty page has no bank at all.
   first = @cells.first_where(cell => cell.shore is not none)?.shore?.paint else Paint.of(paper)
   if @cells.all(cell => if cell.shore is some(shore) { shore.paint == first } else { true }) {
@@ -27,16 +34,22 @@ pub fn Patch.paints(self) -> List<Paint> {
   (if has_soft_line { @softened(sharp) } else { sharp }).map(paint_in)
 }
 
+pub spec fn is_bordered_only_by(cells: [Cell], paint: Paint) -> Bool {
+  any cell in cells { cell.shore is not none } and every cell in cells {
+    if cell.shore is some(shore) { shore.paint == paint }
+  }
+}
+
 // Spreads the banks' paint as if every line were hard.
 fn Patch.spread(self) -> List<Wash> {
-  mesh = @mesh(wall => wall == :open, index => @cells[index].pull)
+  mesh = @mesh(wall => wall == :open, index => F32(@cells[index].pull) / F32(cell_parts))
   settle(mesh, @cells.map(wash_of))
 }
 
 // Blurs the paint across soft lines, but never across hard ones. Softness has spread from the banks
 // along with their paint, and the less of it a cell has, the harder it holds on to its sharp color.
 fn Patch.softened(self, take sharp: List<Wash>) -> List<Wash> {
-  cells_per_softness = F32(blur_per_softness * @cells_per_unit)
+  cells_per_softness = F32(blur_per_softness * F64(fine_per_unit) / F64(@cell_size))
   mesh = @mesh(
     wall => wall != :hard,
     index => {

@@ -11,7 +11,7 @@ fn whole_page(lines: [Line]) -> Patch {
   sheet = Sheet.of(lines, coarse)
   Patch {
     columns: sheet.columns,
-    cells_per_unit: sheet.cells_per_unit,
+    cell_size: sheet.cell_size,
     indexes: List.filled_by(sheet.cells.size, i => i),
     cells: sheet.cells,
   }
@@ -22,7 +22,7 @@ fn averaged(patch: Patch) -> List<Wash> {
   var washes = List.filled(patch.cells.size, Wash {})
   for _ in 0..900 {
     for at, cell in patch.cells {
-      var total = wash_of(cell) * cell.pull, weight = cell.pull
+      var weight = F32(cell.pull) / F32(cell_parts), total = wash_of(cell) * weight
       for other in [at - patch.columns, at - 1, at + 1, at + patch.columns] {
         if not (0 <= other < washes.size) { continue }
         first = patch.cells[min(at, other)]

@@ -1,6 +1,6 @@
 // Turns lines into a picture. The brief's three rules are proved in rules.stet.
 import ../drawing/line { Line }
-import ./areas { area_numbers, cells_by_area }
+import ./areas { areas_never_overlap, areas_of, is_area, is_ascending }
 import ./color { Color }
 import ./grid { Grid }
 import ./patch { Patch }
@@ -11,37 +11,113 @@ import ./sheet { Cell, Sheet, cell_parts }
 pub data Picture { width: Size, height: Size, bytes: List<u8> }
 
 export fn picture_of(lines: List<Line>, grid: Grid) -> Picture {
-  sheet = Sheet.of(lines, grid)
-  paints = paints_of(sheet)
-  var bytes = List<u8>()
-  bytes.reserve(4 * paints.size)
-  for index, cell in sheet.cells {
-    color = pixel_color(cell, paints[index])
-    bytes.extend([color.red, color.green, color.blue, 255])
-  }
-
-  Picture { width: grid.columns(), height: grid.rows(), bytes }
+  // The lines' order is forgotten here, so nothing after this can depend on it.
+  sheet = Sheet.of(lines.sorted(), grid)
+  Picture { width: grid.columns(), height: grid.rows(), bytes: bytes_of(sheet) }
 }
 
 pub fn Picture.color_at(self, column: Int, row: Int) -> Color {
-  at = 4 * (row * @width + column)
-  Color { red: @bytes[at], green: @bytes[at + 1], blue: @bytes[at + 2] }
+  pixel(@bytes, row * @width + column)
+}
+
+pub fn pixel(bytes: [u8], index: Size) -> Color {
+  Color { red: bytes[4 * index], green: bytes[4 * index + 1], blue: bytes[4 * index + 2] }
+}
+
+pub fn bytes_of(sheet: Sheet) -> List<u8> {
+  claim every area: List<Size> {
+    if is_area(sheet, area) {
+      paints_alone(sheet, area) is some(alone) and every at, cell in area {
+        at < alone.size and shows(result, cell, pixel_color(sheet.cells[cell], alone[at]))
+      }
+    }
+  }
+
+  paints = paints_of(sheet)
+  var bytes = List.filled(4 * paints.size, u8(255))
+  for index, cell in sheet.cells {
+    invariant bytes.size == 4 * paints.size
+    invariant every done in 0..index {
+      shows(bytes, done, pixel_color(sheet.cells[done], paints[done]))
+    }
+
+    color = pixel_color(cell, paints[index])
+    bytes[4 * index] = color.red
+    bytes[4 * index + 1] = color.green
+    bytes[4 * index + 2] = color.blue
+  }
+
+  bytes
+}
+
+spec fn shows(bytes: [u8], index: Size, color: Color) -> Bool {
+  4 * index + 4 <= bytes.size and pixel(bytes, index) == color
 }
 
 // Paints each area by itself, and gives the paint of every cell.
-pub fn paints_of(sheet: Sheet) -> List<Paint> {
+fn paints_of(sheet: Sheet) -> List<Paint> {
+  claim result.size == sheet.cells.size
+  claim every area: List<Size> {
+    if is_area(sheet, area) { is_painted_alone(sheet, area, result) }
+  }
+
   var paints = List.filled(sheet.cells.size, Paint { red: 0, green: 0, blue: 0 })
-  for area in cells_by_area(area_numbers(sheet)) {
-    for at, paint in cut_out(sheet, area).paints() { paints[area[at]] = paint }
+  areas = areas_of(sheet)
+  for number, area in areas {
+    invariant paints.size == sheet.cells.size
+    invariant every other: List<Size> {
+      if is_area(sheet, other) and any done in 0..number { areas[done].has(other[0]) } {
+        is_painted_alone(sheet, other, paints)
+      }
+    }
+
+    prove every other: List<Size> {
+      if is_area(sheet, other) {
+        every cell in other {
+          if area.has(cell) { other == area }
+        }
+      }
+    } by {
+      prove every cell in other {
+        if area.has(cell) { other == area }
+      } by {
+        areas_never_overlap(sheet, other, area, cell)
+      }
+    }
+
+    paint_area(sheet, area, edit paints)
   }
 
   paints
 }
 
+fn paint_area(sheet: Sheet, area: [Size], edit paints: List<Paint>) {
+  proved require paints.size == sheet.cells.size
+  proved require is_ascending(area)
+
+  claim paints.size == sheet.cells.size and is_painted_alone(sheet, area, paints)
+  claim every cell in 0..paints.size { area.has(cell) or paints[cell] == (old paints)[cell] }
+
+  painted = cut_out(sheet, area).paints()
+  for at, cell in area { paints[cell] = painted[at] }
+}
+
+spec fn is_painted_alone(sheet: Sheet, area: [Size], paints: [Paint]) -> Bool {
+  paints_alone(sheet, area) is some(painted)
+    and every at, cell in area { cell < paints.size and painted.get(at) == paints[cell] }
+}
+
+// To a proof, this is none if the call doesn't return.
+pub fn paints_alone(sheet: Sheet, area: [Size]) -> List<Paint>? { cut_out(sheet, area).paints() }
+
 pub fn cut_out(sheet: Sheet, area: [Size]) -> Patch {
+  claim result.columns == sheet.columns and result.cell_size == sheet.cell_size
+  claim result.indexes == area and result.cells.size == area.size
+  claim every at, cell in area { sheet.cells.get(cell) == result.cells[at] }
+
   Patch {
     columns: sheet.columns,
-    cells_per_unit: sheet.cells_per_unit,
+    cell_size: sheet.cell_size,
     indexes: area.list(),
     cells: area.map(index => sheet.cells[index]),
   }

@@ -3,7 +3,7 @@
 import ../drawing/line { Line }
 import ./color { Color }
 import ./crossings { Crossing, all_crossings, precision }
-import ./grid { Grid }
+import ./grid { CellSize, Grid }
 import ./pigment { Paint }
 
 pub type Wall = open | soft | hard
@@ -18,11 +18,11 @@ pub data Cell {
   right: Wall = :open,
   below: Wall = :open,
   shore: Shore? = none,
-  // How firmly the banks hold this cell to their paint, where a neighbor's pull is 1.
-  pull: F32 = 0.0,
+  // How firmly the banks hold this cell to their paint, where a neighbor's pull is `cell_parts`.
+  pull: u16 = 0,
 }
 
-pub data Sheet { columns: Size, cells_per_unit: F64, cells: List<Cell> }
+pub data Sheet { columns: Size, cell_size: CellSize, cells: List<Cell> }
 
 pub fn Sheet.of(lines: [Line], grid: Grid) -> Sheet { Sheet.cut(all_crossings(lines, grid), grid) }
 
@@ -45,7 +45,7 @@ fn Sheet.cut(crossings: [Crossing], grid: Grid) -> Sheet {
     cells[far].touch(shore_of(last.far_paint, last.near_paint, last.softness, to_last))
   }
 
-  Sheet { columns, cells_per_unit: grid.cells_per_unit(), cells }
+  Sheet { columns, cell_size: grid.cell_size, cells }
 }
 
 fn parts_along(crossing: Crossing, grid: Grid) -> Int {
@@ -58,7 +58,7 @@ fn shore_of(paint: Paint, beyond: Paint, softness: Int, distance: Int) -> Shore 
 
 // A bank pulls harder the closer it is, up to a limit that keeps the arithmetic well behaved.
 fn Cell.touch(edit self, shore: Shore) {
-  @pull += F32(cell_parts) / F32(max(shore.distance, cell_parts / 16))
+  @pull += u16(cell_parts * cell_parts / max(Int(shore.distance), cell_parts / 16))
   if shore.distance < (@shore?.distance else 255) { @shore = shore }
 }
 

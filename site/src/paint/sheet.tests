@@ -12,7 +12,7 @@ test "a line that runs to the right has its left bank above it" {
   sheet = Sheet.of([through([(0, 85), (1200, 85)], left: red, right: blue)], coarse)
   expect sheet.at(3, 1).below == :hard and sheet.at(3, 1).right == :open
   expect sheet.at(3, 1).color() == red and sheet.at(3, 2).color() == blue
-  expect sheet.at(3, 1).pull > 3.0 * sheet.at(3, 2).pull
+  expect sheet.at(3, 1).pull > 3 * sheet.at(3, 2).pull
   expect sheet.at(3, 0) == Cell {}
 }
 

@@ -1,0 +1,89 @@
+// The brief's three rules, proved of the bytes that go to the canvas.
+import ../drawing/line { Line }
+import ./areas { is_area }
+import ./color { Color }
+import ./grid { Grid }
+import ./patch { is_bordered_only_by }
+import ./picture { bytes_of, cut_out, paints_alone, picture_of, pixel }
+import ./pigment { Paint, unmixed_paint_keeps_its_color }
+import ./sheet { Sheet }
+
+// Color never leaks across an unbroken hard line. Take two sheets that have an area in common, with
+// the same banks facing into it. However they differ outside it, all its pixels are the same.
+pub proof fn nothing_leaks_in(a: Sheet, b: Sheet, area: List<Size>) {
+  require a.columns == b.columns, a.cell_size == b.cell_size
+  require is_area(a, area), is_area(b, area)
+  require every cell in area { a.cells[cell] == b.cells[cell] }
+  require bytes_of(a) returns _, bytes_of(b) returns _
+
+  claim every cell in area { pixel(bytes_of(a), cell) == pixel(bytes_of(b), cell) }
+
+  prove bytes_of(a).size > 0 and bytes_of(b).size > 0
+  prove paints_alone(a, area) is not none and paints_alone(b, area) is not none
+  prove cut_out(a, area).cells == cut_out(b, area).cells
+  prove cut_out(a, area) == cut_out(b, area)
+  prove paints_alone(a, area) == paints_alone(b, area)
+}
+
+// An area that's bordered by a single color fills with exactly that color. The only pixels that
+// this leaves out are those that a hard line runs through.
+pub proof fn one_color_fills_exactly(sheet: Sheet, area: List<Size>, color: Color) {
+  require is_area(sheet, area), is_bordered_only_by(cut_out(sheet, area).cells, Paint.of(color))
+  require bytes_of(sheet) returns _
+
+  claim every cell in area {
+    sheet.cells[cell].is_on_edge() or pixel(bytes_of(sheet), cell) == color
+  }
+
+  prove bytes_of(sheet).size > 0
+  prove paints_alone(sheet, area) is some(paints) and paints.all(paint => paint == Paint.of(color))
+
+  unmixed_paint_keeps_its_color(color)
+}
+
+// The picture depends on which lines there are, and not on their order.
+pub proof fn order_is_ignored(lines: List<Line>, reordered: List<Line>, grid: Grid) {
+  require is_permutation(lines, reordered)
+  require picture_of(lines, grid) returns _, picture_of(reordered, grid) returns _
+
+  claim picture_of(lines, grid) == picture_of(reordered, grid)
+
+  one_sorted_order(lines, reordered)
+}
+
+proof fn one_sorted_order(a: List<Line>, b: List<Line>) {
+  require is_permutation(a, b)
+
+  claim a.sorted() == b.sorted()
+
+  prove every x: Line {
+    every y: Line { x < y or y < x or x == y }
+  }
+
+  prove every x: Line {
+    every y: Line { not (x < y and y < x) }
+  }
+
+  prove every x: Line {
+    every y: Line {
+      every z: Line {
+        if x < y and y < z { x < z }
+      }
+    }
+  }
+
+  prove is_strict_weak_order(a, (x, y) => x < y)
+  prove is_permutation(a.sorted(), b.sorted())
+
+  prove b.sorted().sorted((x, y) => x < y)
+  prove every i in 1..b.size { not (b.sorted()[i] < b.sorted()[i - 1]) }
+  prove every i in 1..b.size {
+    b.sorted()[i - 1] < b.sorted()[i] or b.sorted()[i - 1] == b.sorted()[i]
+  } by {
+    never_tie(b.sorted()[i - 1], b.sorted()[i])
+  }
+
+  permutation_sorted(a.sorted(), b.sorted(), (x, y) => x < y)
+}
+
+proof fn never_tie(x: Line, y: Line) { claim x < y or y < x or identical(x, y) }
