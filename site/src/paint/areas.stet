@@ -46,7 +46,6 @@ pub proof fn areas_never_overlap(sheet: Sheet, a: [Size], b: [Size], shared: Siz
 
   is_no_larger(sheet, a, b, shared)
   is_no_larger(sheet, b, a, shared)
-  same_members_sorted(a, b, (x, y) => x < y)
 }
 
 proof fn is_no_larger(sheet: Sheet, a: [Size], b: [Size], shared: Size) {
@@ -56,7 +55,6 @@ proof fn is_no_larger(sheet: Sheet, a: [Size], b: [Size], shared: Size) {
 
   in_b = List.filled_by(sheet.cells.size, cell => b.has(cell))
   prove is_sealed(sheet, in_b)
-  prove every cell in a { in_b[cell] == in_b[shared] }
 }
 
 // Lists the cells that have each number, in order.
@@ -67,7 +65,6 @@ fn cells_by_area(numbers: [Int]) -> List<List<Size>> {
 
   var areas = List.filled((numbers.max() else -1) + 1, List<Size>())
   for cell, number in numbers {
-    invariant every other in numbers { other < areas.size }
     invariant every other, cells in areas { lists_in_order(cells, numbers[..cell], other) }
 
     areas[number].push(cell)

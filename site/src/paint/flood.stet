@@ -34,14 +34,6 @@ pub fn area_numbers(sheet: Sheet) -> List<Int> {
 
   var numbers = List.filled(sheet.cells.size, unnumbered), count = 0
   for seed in 0..sheet.cells.size {
-    invariant numbers.size == sheet.cells.size and count >= 0
-    invariant every number in numbers { unnumbered <= number < count }
-    invariant every cell in 0..seed { numbers[cell] >= 0 }
-    invariant ends_only_at_walls(sheet, numbers)
-    invariant every inside: List<Bool> {
-      if is_sealed(sheet, inside) { stays_within(inside, numbers) }
-    }
-
     if numbers[seed] != unnumbered { continue }
     flood(sheet, edit numbers, seed, count)
     count += 1

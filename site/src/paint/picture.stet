@@ -36,7 +36,6 @@ pub fn bytes_of(sheet: Sheet) -> List<u8> {
   paints = paints_of(sheet)
   var bytes = List.filled(4 * paints.size, u8(255))
   for index, cell in sheet.cells {
-    invariant bytes.size == 4 * paints.size
     invariant every done in 0..index {
       shows(bytes, done, pixel_color(sheet.cells[done], paints[done]))
     }
@@ -64,7 +63,6 @@ fn paints_of(sheet: Sheet) -> List<Paint> {
   var paints = List.filled(sheet.cells.size, Paint { red: 0, green: 0, blue: 0 })
   areas = areas_of(sheet)
   for number, area in areas {
-    invariant paints.size == sheet.cells.size
     invariant every other: List<Size> {
       if is_area(sheet, other) and any done in 0..number { areas[done].has(other[0]) } {
         is_painted_alone(sheet, other, paints)

@@ -20,9 +20,9 @@ pub proof fn nothing_leaks_in(a: Sheet, b: Sheet, area: List<Size>) {
 
   prove bytes_of(a).size > 0 and bytes_of(b).size > 0
   prove paints_alone(a, area) is not none and paints_alone(b, area) is not none
-  prove cut_out(a, area).cells == cut_out(b, area).cells
+
+  // Each area is painted from its own cut-out, and these two are the same.
   prove cut_out(a, area) == cut_out(b, area)
-  prove paints_alone(a, area) == paints_alone(b, area)
 }
 
 // An area that's bordered by a single color fills with exactly that color. The only pixels that
@@ -34,9 +34,6 @@ pub proof fn one_color_fills_exactly(sheet: Sheet, area: List<Size>, color: Colo
   claim every cell in area {
     sheet.cells[cell].is_on_edge() or pixel(bytes_of(sheet), cell) == color
   }
-
-  prove bytes_of(sheet).size > 0
-  prove paints_alone(sheet, area) is some(paints) and paints.all(paint => paint == Paint.of(color))
 
   unmixed_paint_keeps_its_color(color)
 }
@@ -61,10 +58,6 @@ proof fn one_sorted_order(a: List<Line>, b: List<Line>) {
   }
 
   prove every x: Line {
-    every y: Line { not (x < y and y < x) }
-  }
-
-  prove every x: Line {
     every y: Line {
       every z: Line {
         if x < y and y < z { x < z }
@@ -77,13 +70,4 @@ proof fn one_sorted_order(a: List<Line>, b: List<Line>) {
 
   prove b.sorted().sorted((x, y) => x < y)
   prove every i in 1..b.size { not (b.sorted()[i] < b.sorted()[i - 1]) }
-  prove every i in 1..b.size {
-    b.sorted()[i - 1] < b.sorted()[i] or b.sorted()[i - 1] == b.sorted()[i]
-  } by {
-    never_tie(b.sorted()[i - 1], b.sorted()[i])
-  }
-
-  permutation_sorted(a.sorted(), b.sorted(), (x, y) => x < y)
 }
-
-proof fn never_tie(x: Line, y: Line) { claim x < y or y < x or identical(x, y) }
