@@ -1,0 +1,6 @@
+// The page's state.
+import ../examples/examples { Example }
+
+pub var lines = Example.dunes.lines()
+
+pub fn open_example(example: Example) { @lines = example.lines() }
