@@ -1,0 +1,131 @@
+// A trail is the path of the pointer. This turns one into a few knots, whose curve follows it
+// closely but leaves out the hand's tremble. The lengths here are in pixels of the screen, and
+// `pixel` is the size of one in page units.
+import ../drawing/curve { Curve }
+import ../drawing/line { Knot, Line, page_height, page_width }
+import ../drawing/vector { Vector }
+
+const spacing = 4.0
+const tolerance = 3.5
+
+// A stroke that ends this close to its start is a loop, and one that ends this close to the page's
+// edge goes all the way to it. A small gap would let paint through.
+pub const closing_reach = 20.0
+const edge_reach = 12.0
+
+// These two count points, which are `spacing` apart.
+const corner_arm = 4
+const longest_overshoot = 15
+
+// Gives a line like `style` the trail's shape. A trail that went nowhere makes no line.
+pub fn fitted(style: Line, trail: [Vector], pixel: F64) -> Line? {
+  var points = evenly_spaced(trail, spacing * pixel)
+  if points.size < 3 { return none }
+  loop_end = closing_index(points, pixel)
+  match loop_end {
+    some(end) => points.truncate(end - corner_arm / 2)
+    none => for end in [0, points.size - 1] { points[end] = snapped_to_edge(points[end], pixel) }
+  }
+
+  is_loop = loop_end is not none
+  corners = corners_of(points, is_loop)
+  var chosen = corners + [0]
+  if not is_loop { chosen.push(points.size - 1) }
+  if chosen.all(index => index == 0) { chosen.push(points.size / 2) }
+  loop {
+    chosen.sort()
+    chosen.dedup()
+    knots = chosen.map(index => Knot.at(points[index], is_corner: corners.has(index)))
+    line = Line { ..style, knots, is_loop }
+    strays = strays_from(Curve.of(line), points, chosen, tolerance * pixel)
+    if strays.is_empty() { return line }
+    chosen.extend(strays)
+  }
+}
+
+// Whether the stroke would become a loop if it ended now.
+pub fn would_close(trail: [Vector], pixel: F64) -> Bool {
+  closing_index(evenly_spaced(trail, spacing * pixel), pixel) is not none
+}
+
+fn evenly_spaced(trail: [Vector], gap: F64) -> List<Vector> {
+  var last = trail.first() else return []
+  var points: List<Vector> = [last]
+  for point in trail {
+    while last.distance_to(point) >= gap {
+      last += (point - last).unit() * gap
+      points.push(last)
+    }
+  }
+
+  points[points.size - 1] = trail[trail.size - 1]
+  points
+}
+
+// Where the trail comes back to its start, if it does so at or shortly before its end.
+fn closing_index(points: [Vector], pixel: F64) -> Int? {
+  start = try points.first()
+  reach = closing_reach * pixel
+  farthest = try points.find_max_by(point => point.distance_to(start))
+  if points[farthest].distance_to(start) < 1.5 * reach { return none }
+  tail = max(farthest, points.size - longest_overshoot)
+  nearest = tail + (try points[tail..].find_min_by(point => point.distance_to(start)))
+  if points[nearest].distance_to(start) <= reach { nearest } else { none }
+}
+
+fn snapped_to_edge(point: Vector, pixel: F64) -> Vector {
+  reach = edge_reach * pixel
+  Vector {
+    x: snapped(point.x, F64(page_width), reach),
+    y: snapped(point.y, F64(page_height), reach),
+  }
+}
+
+fn snapped(value: F64, far_edge: F64, reach: F64) -> F64 {
+  if 0.0 < value < reach { return 0.0 }
+  if far_edge - reach < value < far_edge { far_edge } else { value }
+}
+
+// The points where the trail turns by more than 60 degrees, and more than it does nearby.
+fn corners_of(points: [Vector], is_loop: Bool) -> List<Int> {
+  var corners = List<Int>()
+  last = points.size - 1
+  if is_loop and last > corner_arm {
+    arriving = points[last] - points[last - corner_arm]
+    if arriving.unit().dot((points[corner_arm] - points[0]).unit()) < 0.5 { corners.push(0) }
+  }
+
+  straightness = List.filled_by(points.size, index => straightness_at(points, index))
+  for index in corner_arm..points.size - corner_arm {
+    nearby = straightness[index - corner_arm..index + corner_arm + 1]
+    if straightness[index] < 0.5 and nearby.find_min_by(it => it) == corner_arm {
+      corners.push(index)
+    }
+  }
+
+  corners
+}
+
+// This is 1 where the trail goes straight on, and -1 where it doubles back.
+fn straightness_at(points: [Vector], index: Int) -> F64 {
+  if not (corner_arm <= index < points.size - corner_arm) { return 1.0 }
+  arriving = points[index] - points[index - corner_arm]
+  arriving.unit().dot((points[index + corner_arm] - points[index]).unit())
+}
+
+// For each span of the curve that misses the trail, the point that it misses by the most.
+fn strays_from(path: Curve, points: [Vector], chosen: [Int], allowed: F64) -> List<Int> {
+  var strays = List<Int>()
+  for span, samples in path.samples.chunks_by(sample => sample.span) {
+    first = chosen[span] + 1
+    misses = points[first..chosen.get(span + 1) else points.size].map(
+      point => samples.map(sample => sample.point.distance_to(point)).min() else 0.0
+    )
+
+    // The curve's samples are a little way apart, so even a perfect fit seems to miss slightly.
+    worst = misses.find_max_by(it => it) else continue
+    if misses[worst] > max(allowed, 2.5) { strays.push(first + worst) }
+  }
+
+  strays
+}

@@ -1,0 +1,62 @@
+import math { tau }
+import ../drawing/figures { through }
+
+fn fit(points: [(Int, Int)]) -> Line? {
+  fitted(through([(0, 0), (1, 1)]), points.map(((x, y)) => Vector { x: F64(x), y: F64(y) }), 1.0)
+}
+
+fn knots_of(points: [(Int, Int)]) -> List<(Int, Int)> {
+  (fit(points) else return []).knots.map(knot => (knot.x, knot.y))
+}
+
+// Part of a circle, by an unsteady hand.
+fn shaky_arc(turns: F64) -> List<(Int, Int)> {
+  List.filled_by(101, step => {
+    (angle, radius) = (tau * turns * F64(step) / 100.0, 150.0 + F64(step % 3))
+    (400 + (radius * angle.cos()).to_int_clamped(), 400 + (radius * angle.sin()).to_int_clamped())
+  })
+}
+
+test "a click makes no line" {
+  expect fit([]) is none and fit([(50, 50)]) is none and fit([(50, 50), (52, 53)]) is none
+}
+
+test "a trembling straight stroke keeps only its ends" {
+  expect knots_of(List.filled_by(41, step => (100 + 10 * step, 300 + step % 2 * 2)))
+    == [(100, 300), (500, 300)]
+}
+
+test "a circle closes, whether the hand stops short or overshoots" {
+  line = fit(shaky_arc(each(0.985, 1.0, 1.04))) else panic("it's long enough")
+  expect line.is_loop and line.knots.size <= 6 and line.knots.all(knot => not knot.is_corner)
+  for sample in Curve.of(line).samples {
+    expect sample.point.distance_to(Vector { x: 400.0, y: 400.0 }).is_near(151.0, 5.0)
+  }
+}
+
+test "a wide gap stays open, and so does a short hook" {
+  expect fit(shaky_arc(0.9))?.is_loop == false
+  expect fit([(100, 100), (115, 100), (105, 108)])?.is_loop == false
+}
+
+test "a square keeps its four corners" {
+  square = fit([(100, 100), (300, 100), (300, 300), (100, 300), (100, 104)]) else panic("no line")
+  expect square.is_loop and square.knots.size == 4 and square.knots.all(knot => knot.is_corner)
+}
+
+test "an end that's close to the page's edge goes all the way" {
+  expect knots_of([(8, 300), (1193, 300)]) == [(0, 300), (1200, 300)]
+  expect knots_of([(30, 300), (1215, 300)]) == [(30, 300), (1215, 300)]
+}
+
+type Spot = Int where 20 <= it <= 400
+
+test "any stroke is followed closely" (spots: [(Spot, Spot); 6]) {
+  points = spots.map(((x, y)) => (Int(x), Int(y)))
+  line = fit(points) else return
+  if line.is_loop { return }
+  path = Curve.of(line)
+  for point in evenly_spaced(points.map(((x, y)) => Vector { x: F64(x), y: F64(y) }), spacing) {
+    expect path.place_nearest(point).point.distance_to(point) <= tolerance
+  }
+}
