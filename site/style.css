@@ -1,5 +1,55 @@
 @import "stet/look";
 
-/* The build works out the page's colors from this one. `stet doc PAGE-PARTS.look` has the other settings, and the classes. */
-@palette { color: #2a5bd7 }
-canvas { width: 900px; aspect-ratio: 3 / 2 }
+/* The room is dark and gray, so that the only colors to judge are the painting's. */
+@palette { color: #f2b84b; gray: neutral }
+
+:root {
+  --font-heading: "Iowan Old Style", "Palatino Linotype", Palatino, Georgia, serif;
+  --panel: #1c1b20;
+  --room: #121115;
+}
+
+body { margin: 0; background: var(--room); }
+
+.studio {
+  display: grid;
+  grid-template: "bar bar" auto "main tools" minmax(0, 1fr) / minmax(0, 1fr) 304px;
+  height: 100dvh;
+  background: var(--room);
+}
+
+main { grid-area: main; display: flex; flex-direction: column; }
+
+.stage-room { flex: 1; display: grid; place-items: center; container-type: size; overflow: clip; }
+
+aside {
+  grid-area: tools;
+  display: flex;
+  flex-direction: column;
+  gap: 18px;
+  padding: 16px;
+  overflow-y: auto;
+  border-left: 1px solid var(--border);
+  background: var(--panel);
+}
+
+aside section { display: flex; flex-direction: column; gap: 14px; }
+
+aside h2 {
+  margin: 0;
+  color: var(--muted-foreground);
+  font: 600 0.72rem var(--font-sans);
+  letter-spacing: 0.08em;
+  text-transform: uppercase;
+}
+
+.slider { display: grid; grid-template-columns: 1fr auto; gap: 2px; font-size: 0.875rem; }
+.slider output { color: var(--muted-foreground); font-variant-numeric: tabular-nums; }
+.slider input { grid-column: 1 / -1; width: 100%; margin: 0; }
+
+/* On a narrow screen the tools scroll below the painting, which stays in view. */
+@media (max-width: 760px) and (orientation: portrait) {
+  .studio { grid-template: "bar" auto "main" auto "tools" minmax(0, 1fr) / minmax(0, 1fr); }
+  .stage-room { flex: none; height: min(100vw * 860 / 1260, 50dvh); }
+  aside { border-left: 0; border-top: 1px solid var(--border); }
+}

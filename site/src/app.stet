@@ -1,16 +1,18 @@
 import site
-import ./examples/examples { Example }
-import ./page/easel { Easel }
-import ./page/studio
+import widgets/tooltips
+import ./page/pen_panel { PenPanel }
+import ./page/stage { Stage }
+import ./page/top_bar { TopBar }
 
 const config = site.Config { base: "./", wasm: ["site/src/paint/picture"] }
 
 view Page() {
-  <main>
-    <h1>"Two Colors to Every Line"</h1>
-    for example in Example.all {
-      <button on.click={studio.open_example(example)}>{example.title}</button>
-    }
-    <Easel/>
-  </main>
+  <div class="studio dark">
+    <TopBar/>
+    <main>
+      <div class="stage-room"><Stage/></div>
+    </main>
+    <aside aria-label="Tools"><PenPanel/></aside>
+    <tooltips.Tooltips/>
+  </div>
 }

@@ -1,13 +1,53 @@
 // What the page tests do and look at. Positions are in page units.
-import test_tabs { BrowserTab, becomes_true, role }
+import test_tabs { BrowserTab, becomes_true, css, open_tab, role }
 import ./drawing/line { page_width }
-import ./paint/color { Color }
+import ./paint/color { Color, rgb }
+
+// These are the palette's.
+pub const red = rgb(0xd7263d)
+pub const yellow = rgb(0xffd21f)
+pub const blue = rgb(0x1435b8)
+pub const white = rgb(0xffffff)
+
+pub fn surface() -> Text { css(".stage > svg") }
+
+// A blank page, and a pen that's red on its left and blue on its right.
+pub fn blank_page() -> BrowserTab {
+  tab = open_tab("/")
+  tab.click("Blank page")
+  tab.click("Pure red")
+  tab.click("Right color")
+  tab.click("Pure blue")
+  tab
+}
+
+// Presses at the first point, and moves through the rest without letting go.
+pub fn begin_drag(tab: BrowserTab, points: [(Int, Int)]) {
+  for index, (x, y) in points {
+    tab.point_at(surface(), F64(x), F64(y))
+    if index == 0 { tab.pointer_down() }
+  }
+}
+
+pub fn drag(tab: BrowserTab, points: [(Int, Int)]) {
+  begin_drag(tab, points)
+  tab.pointer_up()
+}
+
+// A line from edge to edge, with red above it and blue below.
+pub fn draw_horizon(tab: BrowserTab, y: Int = 400) { drag(tab, [(-10, y), (600, y), (1210, y)]) }
 
 // The color of the finished painting at a point.
-pub fn color_at(tab: BrowserTab, x: F64, y: F64) -> Color {
+pub fn color_at(tab: BrowserTab, x: Int, y: Int) -> Color {
   canvas = role(:img, "The painting")
   expect becomes_true(2s, () => tab.attribute(canvas, "aria-busy") == "false")
+  color_now_at(tab, x, y)
+}
+
+// The color that shows at this moment, which may be a draft's.
+pub fn color_now_at(tab: BrowserTab, x: Int, y: Int) -> Color {
+  canvas = role(:img, "The painting")
   scale = tab.bounding_box(canvas).width / F64(page_width)
-  seen = tab.color_at(canvas, x * scale, y * scale)
+  seen = tab.color_at(canvas, F64(x) * scale, F64(y) * scale)
   Color { red: u8(seen.r), green: u8(seen.g), blue: u8(seen.b) }
 }

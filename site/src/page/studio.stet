@@ -1,6 +1,62 @@
-// The page's state.
+// The page's state, and all that changes it.
+import ../drawing/line { Line, Side, Softness }
+import ../editing/editor { Editor }
+import ../editing/gesture { Gesture, Pointer }
+import ../editing/pen { Pen }
 import ../examples/examples { Example }
+import ../paint/color { Color, rgb }
 
-pub var lines = Example.dunes.lines()
+pub var editor = Editor(Example.dunes.lines())
+pub live lines = @editor.lines
 
-pub fn open_example(example: Example) { @lines = example.lines() }
+pub var pen = Pen { left: rgb(0xffe9a8), right: rgb(0x6b3580) }
+pub var pen_side = Side.left
+
+// Only one pointer acts at a time, so a resting palm or a second finger can't disturb a stroke.
+pub data Drag { pointer_id: Int, gesture: Gesture }
+pub var drag: Drag? = none
+
+pub fn press(id: Int, pointer: Pointer) {
+  if @drag?.pointer_id != id and @drag is not none { return }
+  finish_changes()
+  @drag = Drag { pointer_id: id, gesture: :sketch(@pen, [pointer.point]) }
+}
+
+pub fn move(id: Int, pointer: Pointer) {
+  if edit @drag is some(drag) and drag.pointer_id == id { drag.gesture.drag(edit @editor, pointer) }
+}
+
+pub fn release(id: Int, pointer: Pointer) {
+  if @drag?.pointer_id != id { return }
+  if @drag.take() is some(drag) { drag.gesture.finish(edit @editor, pointer) }
+}
+
+pub fn cancel_drag() {
+  if @drag.take() is not none { @editor.revert() }
+}
+
+// Every command begins with this, so that it never acts on a change that's half made.
+fn finish_changes() {
+  cancel_drag()
+  @editor.commit()
+}
+
+// In the middle of a drag, the drag is all that's taken back.
+pub fn undo() {
+  if @drag is none { @editor.undo() } else { cancel_drag() }
+}
+
+pub fn redo() {
+  finish_changes()
+  @editor.redo()
+}
+
+pub fn open(lines: [Line]) {
+  finish_changes()
+  @editor.open(lines.list())
+}
+
+pub fn choose_pen_side(side: Side) { @pen_side = side }
+pub fn set_pen_color(color: Color) { @pen.color(@pen_side) = color }
+pub fn set_pen_softness(softness: Softness) { @pen.softness = softness }
+pub fn swap_pen_colors() { (@pen.left, @pen.right) = (@pen.right, @pen.left) }

@@ -1,0 +1,15 @@
+.swatches { display: grid; grid-template-columns: repeat(8, 1fr); gap: 4px; }
+.swatches button { position: relative; aspect-ratio: 1; min-height: 0; padding: 0; border-radius: 6px; }
+.swatches button:hover { scale: 1.1; }
+.swatches button[aria-pressed="true"] { outline: 2px solid white; outline-offset: 1px; }
+
+.chip-fill {
+  position: absolute;
+  inset: 0;
+  border-radius: inherit;
+  box-shadow: inset 0 0 0 1px rgb(255 255 255 / 0.14);
+}
+
+.mixers { display: flex; gap: 6px; }
+.mixers button { flex: 1; padding-inline: 6px; }
+.mixers input { flex: none; width: 40px; height: auto; min-height: 0; padding: 2px; }

@@ -1,0 +1,101 @@
+// The controls that several panels share.
+import icons { Icon }
+import ../drawing/line { Softness, softest }
+import ../paint/color { Color, rgb }
+import ../paint/pigment { Paint, mix }
+
+data Swatch { key name: Text, color: Color }
+
+// Each column of the palette is a hue, from its palest to its darkest.
+const tone_names = ["Pale", "Light", "Pure", "Dark"]
+
+const hues: List<(Text, [u32; 4])> = [
+  ("red", [0xffd3cc, 0xf7857d, 0xd7263d, 0x641220]),
+  ("orange", [0xffe0bd, 0xffb070, 0xf0702a, 0x6b3a1c]),
+  ("yellow", [0xfff6d6, 0xffe9a8, 0xffd21f, 0x9c7418]),
+  ("green", [0xdcf2c9, 0x9cd47a, 0x2f9450, 0x143d2b]),
+  ("teal", [0xd2f5ef, 0x7fd8d0, 0x13909c, 0x123c48]),
+  ("blue", [0xd6e6ff, 0x86b0f5, 0x1435b8, 0x101f5c]),
+  ("violet", [0xf2dcf7, 0xd596d9, 0x7a3596, 0x2b1b52]),
+]
+
+const grays: List<Swatch> = [
+  Swatch { name: "White", color: rgb(0xffffff) },
+  Swatch { name: "Light gray", color: rgb(0xb8b5b0) },
+  Swatch { name: "Dark gray", color: rgb(0x5c5a5e) },
+  Swatch { name: "Black", color: rgb(0x0d0c12) },
+]
+
+const swatches: List<Swatch> = List.filled_by(4, row_of_swatches).flatten()
+
+fn row_of_swatches(tone: Int) -> List<Swatch> {
+  hues.map(((hue, codes)) => Swatch { name: "{tone_names[tone]} {hue}", color: rgb(codes[tone]) })
+    + [grays[tone]]
+}
+
+// Light is a little warm and shadow a little cool, as a painter would have them.
+fn lighter(shade: Color) -> Color { mix(Paint.of(shade), Paint.of(rgb(0xfffdf5)), 1, 5).color() }
+fn darker(shade: Color) -> Color { mix(Paint.of(shade), Paint.of(rgb(0x0a0814)), 1, 7).color() }
+
+// `on.pick` comes for each color that's tried, and `on.done` once the choice has been made.
+pub view Palette(current: Color, on.pick: Color, on.done) {
+  fn choose(chosen: Color) {
+    on.pick(chosen)
+    on.done()
+  }
+
+  <div class="swatches" role="group" aria-label="Palette">
+    for swatch in swatches {
+      <button
+        class="plain"
+        aria-label={swatch.name}
+        aria-pressed={swatch.color == current}
+        on.click={choose(swatch.color)}
+      >
+        <Chip shade={swatch.color}/>
+      </button>
+    }
+  </div>
+  <div class="mixers">
+    <input
+      type="color"
+      aria-label="Any color"
+      data-tip="Any color"
+      value={current.hex()}
+      on.input={if Color.from_hex(value) is some(chosen) { on.pick(chosen) }}
+      on.change={on.done()}
+    />
+    <button class="small" on.click={choose(lighter(current))}>
+      <Icon name={icons.sun}/>"Lighter"
+    </button>
+    <button class="small" on.click={choose(darker(current))}>
+      <Icon name={icons.moon}/>"Darker"
+    </button>
+  </div>
+}
+
+// Fills its parent with a color.
+pub view Chip(shade: Color) {
+  <span
+    class="chip-fill"
+    style.background-color="rgb({shade.red} {shade.green} {shade.blue})"
+  ></span>
+}
+
+pub view SoftnessSlider(softness: Softness, on.slide: Softness, on.done) {
+  <div class="slider">
+    <label for="softness">"Softness"</label>
+    <output for="softness">
+      if softness == 0 { "Hard" } else { "{softness}" }
+    </output>
+    <input
+      id="softness"
+      type="range"
+      min="0"
+      max={softest}
+      value={softness}
+      on.input={on.slide(value)}
+      on.change={on.done()}
+    />
+  </div>
+}

@@ -1,0 +1,25 @@
+/* The stage is the 1200 by 800 page and a margin of 30, as large as its parent has room for. */
+.stage {
+  position: relative;
+  width: min(100cqw, 100cqh * 1260 / 860);
+  aspect-ratio: 1260 / 860;
+  user-select: none;
+}
+
+.page {
+  position: absolute;
+  inset: calc(100% * 30 / 860) calc(100% * 30 / 1260);
+  background: #f7f3ea;
+  box-shadow: 0 10px 40px rgb(0 0 0 / 0.55), 0 0 0 1px rgb(255 255 255 / 0.06);
+}
+
+.page :global(canvas) { position: absolute; width: 100%; height: 100%; }
+
+svg {
+  position: absolute;
+  width: 100%;
+  height: 100%;
+  overflow: visible;
+  touch-action: none;
+  cursor: crosshair;
+}
