@@ -22,6 +22,17 @@ main { grid-area: main; display: flex; flex-direction: column; }
 
 .stage-room { flex: 1; display: grid; place-items: center; container-type: size; overflow: clip; }
 
+.hint {
+  min-height: 2lh;
+  margin: 0;
+  padding: 0 20px 6px;
+  box-sizing: content-box;
+  color: var(--muted-foreground);
+  font-size: 0.875rem;
+  text-align: center;
+  text-wrap: balance;
+}
+
 aside {
   grid-area: tools;
   display: flex;

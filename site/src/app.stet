@@ -2,6 +2,8 @@ import site
 import widgets/tooltips
 import ./page/pen_panel { PenPanel }
 import ./page/stage { Stage }
+import ./page/studio
+import ./page/tool_bar { ToolBar }
 import ./page/top_bar { TopBar }
 
 const config = site.Config { base: "./", wasm: ["site/src/paint/picture"] }
@@ -11,8 +13,12 @@ view Page() {
     <TopBar/>
     <main>
       <div class="stage-room"><Stage/></div>
+      <p class="hint">{studio.tool.hint}</p>
     </main>
-    <aside aria-label="Tools"><PenPanel/></aside>
+    <aside aria-label="Tools">
+      <ToolBar/>
+      if studio.tool == :draw { <PenPanel/> }
+    </aside>
     <tooltips.Tooltips/>
   </div>
 }

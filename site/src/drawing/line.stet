@@ -44,6 +44,6 @@ pub data Line {
 pub Line is Ordered
 pub Line is Json
 
-pub fn Line.bank(self, side: Side) -> read Bank {
+pub fn Line.bank(self, side: Side) -> edit Bank {
   if side == :left { @left } else { @right }
 }

@@ -1,13 +1,33 @@
 // What pressing, dragging and letting go do to the lines.
-import ../drawing/line { Line }
+import ../drawing/curve { Curve }
+import ../drawing/line { Knot, Line }
 import ../drawing/vector { Vector }
+import ./aim { Pointer, handle_under, selection_at, spot_under }
 import ./editor { Editor }
 import ./pen { Pen }
+import ./reshape { add_knot, move_by }
 
-// `pixel` is the size of one of the screen's pixels, in page units.
-pub data Pointer { point: Vector, pixel: F64, is_finger: Bool = false, has_shift: Bool = false }
+pub type Gesture = sketch(pen: Pen, points: List<Vector>) | hold(Grip)
 
-pub type Gesture = sketch(pen: Pen, points: List<Vector>)
+// The selected line, or one of its handles, in the hand. `before` is that line at the press.
+pub data Grip { part: Part, before: Line, pressed_at: Vector, has_moved: Bool = false }
+pub type Part = whole_line | knot(index: Size) | stop(handle: Vector)
+
+// A press that wanders by fewer pixels than this is only a click, and moves nothing.
+const slack = 3.0
+
+// Selects what the pointer is on, and takes hold of it.
+pub fn grab(edit editor: Editor, pointer: Pointer) -> Gesture? {
+  var part = Part.whole_line
+  if handle_under(editor, pointer) is some((point, selection)) {
+    part = if selection.knot is some(index) { :knot(index) } else { :stop(point) }
+    editor.select(selection)
+  } else {
+    editor.select(spot_under(editor.lines, pointer).map(spot => selection_at(editor.lines, spot)))
+  }
+
+  :hold(Grip { part, before: try editor.selected_line(), pressed_at: pointer.point })
+}
 
 pub fn Gesture.drag(edit self, edit editor: Editor, pointer: Pointer) {
   match edit self {
@@ -17,7 +37,30 @@ pub fn Gesture.drag(edit self, edit editor: Editor, pointer: Pointer) {
       if points.last() != pointer.point { points.push(pointer.point) }
       preview_added(edit editor, pen.rough_line(points))
     }
+    :hold(grip) => {
+      shift = pointer.point - grip.pressed_at
+      if shift.length() > slack * pointer.pixel { grip.has_moved = true }
+      if grip.has_moved { grip.carry(edit editor, shift) }
+    }
   }
+}
+
+fn Grip.carry(self, edit editor: Editor, shift: Vector) {
+  editor.change_line((edit held, edit selection) => {
+    held = copy @before
+    match @part {
+      :whole_line =>
+        move_by(edit held, shift.x.round().to_int_clamped(), shift.y.round().to_int_clamped())
+      :knot(index) => {
+        knot = @before.knots[index]
+        held.knots[index] = Knot.at(knot.point() + shift, is_corner: knot.is_corner)
+      }
+      :stop(handle) => {
+        along = Curve.of(@before).place_nearest(handle + shift).along
+        held.bank(selection.side).stops[selection.stop].along = along
+      }
+    }
+  })
 }
 
 pub fn Gesture.finish(self, edit editor: Editor, pointer: Pointer) {
@@ -32,4 +75,15 @@ fn preview_added(edit editor: Editor, added: Line?) {
   var lines = copy editor.committed
   if added is some(line) { lines.push(line) }
   editor.preview(lines)
+}
+
+// A double click on a line adds a knot there.
+pub fn add_knot_under(edit editor: Editor, pointer: Pointer) {
+  if handle_under(editor, pointer) is not none { return }
+  spot = spot_under(editor.lines, pointer) else return
+  editor.select(selection_at(editor.lines, spot))
+  editor.change_line(
+    (edit held, edit selection) => selection.knot = add_knot(edit held, spot.place)
+  )
+  editor.commit()
 }

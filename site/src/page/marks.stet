@@ -1,10 +1,71 @@
 // What's drawn over the painting to show its lines. `pixel` is a screen pixel in page units.
+import ../drawing/curve { Curve, Place }
+import ../drawing/line { Line, Side }
 import ../drawing/vector { Vector }
+import ../editing/aim { handle_point }
+import ../editing/editor { Selection }
 import ../editing/trail { closing_reach, would_close }
+import ../paint/color { Color }
 import ./studio
 
 pub view Marks(pixel: F64) {
   if studio.drag?.gesture is some(:sketch(_, points)) { <Sketch points={points} pixel={pixel}/> }
+  if studio.tool == :adjust {
+    for index, each_line in studio.lines key index {
+      <Outline shown={each_line} is_selected={studio.editor.selection?.line == index}/>
+    }
+  }
+  if studio.editor.selection is some(selection)
+      and studio.editor.selected_line() is some(selected) {
+    <Handles selected={selected} selection={selection} pixel={pixel}/>
+  }
+}
+
+view Outline(shown: Line, is_selected: Bool) {
+  live points = Curve.of(shown).samples.map(sample => sample.point)
+
+  <Wire points={@points} class="outline" class.selected={is_selected}/>
+}
+
+view Handles(selected: Line, selection: Selection, pixel: F64) {
+  live path = Curve.of(selected)
+
+  for side in Side.all {
+    for index, stop in selected.bank(side).stops key index {
+      <Pin
+        place={@path.place_at(stop.along)}
+        side={side}
+        shade={stop.color}
+        pixel={pixel}
+        class.current={selection.side == side and selection.stop == index}
+      />
+    }
+  }
+  for index, knot in selected.knots key index {
+    <rect
+      class="knot"
+      class.current={selection.knot == index}
+      x={F64(knot.x) - 4.5 * pixel}
+      y={F64(knot.y) - 4.5 * pixel}
+      width={9.0 * pixel}
+      height={9.0 * pixel}
+      rx={if knot.is_corner { 0.0 } else { 4.5 * pixel }}
+    />
+  }
+}
+
+// A color, on a short stalk from its place on the line.
+view Pin(place: Place, side: Side, shade: Color, pixel: F64, ...g) {
+  head = handle_point(place, side, pixel)
+  <g class="pin" ...>
+    <line x1={place.point.x} y1={place.point.y} x2={head.x} y2={head.y}/>
+    <circle
+      cx={head.x}
+      cy={head.y}
+      r={8.0 * pixel}
+      fill="rgb({shade.red} {shade.green} {shade.blue})"
+    />
+  </g>
 }
 
 // The ring at the start of a stroke fills in when letting go would close it.
@@ -26,6 +87,7 @@ view Wire(points: [Vector], ...g) {
   live path = points.map(point => "{point.x.to_fixed(1)},{point.y.to_fixed(1)}").join(" ")
 
   <g class="wire" ...>
+    <polyline class="reach" points={@path}/>
     <polyline class="under" points={@path}/>
     <polyline points={@path}/>
   </g>

@@ -21,5 +21,6 @@ svg {
   height: 100%;
   overflow: visible;
   touch-action: none;
-  cursor: crosshair;
 }
+
+.tool-draw { cursor: crosshair; }

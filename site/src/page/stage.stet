@@ -3,7 +3,7 @@
 import browser
 import ../drawing/line { page_height, page_width }
 import ../drawing/vector { Vector }
-import ../editing/gesture { Pointer }
+import ../editing/aim { Pointer }
 import ./easel { Easel }
 import ./marks
 import ./studio
@@ -26,11 +26,13 @@ pub view Stage() {
     <div class="page"><Easel/></div>
     <svg
       viewBox="{-margin} {-margin} {stage_width} {stage_height}"
+      class="tool-{studio.tool.name}"
       role="group"
       aria-label="Drawing surface"
       on.pointerdown={if event.button == 0 { studio.press(event.id, pointer_of(event)) }}
       on.pointermove={studio.move(event.id, pointer_of(event))}
       on.pointerup={studio.release(event.id, pointer_of(event))}
+      on.dblclick={studio.double_click(pointer_of(event))}
       on.pointercancel={if studio.drag?.pointer_id == event.id { studio.cancel_drag() }}
     >
       <marks.Marks pixel={@pixel}/>

@@ -1,14 +1,17 @@
 // The page's state, and all that changes it.
 import ../drawing/line { Line, Side, Softness }
+import ../editing/aim { Pointer }
 import ../editing/editor { Editor }
-import ../editing/gesture { Gesture, Pointer }
+import ../editing/gesture { Gesture, add_knot_under, grab }
 import ../editing/pen { Pen }
+import ../editing/tool { Tool }
 import ../examples/examples { Example }
 import ../paint/color { Color, rgb }
 
 pub var editor = Editor(Example.dunes.lines())
 pub live lines = @editor.lines
 
+pub var tool = Tool.draw
 pub var pen = Pen { left: rgb(0xffe9a8), right: rgb(0x6b3580) }
 pub var pen_side = Side.left
 
@@ -19,7 +22,16 @@ pub var drag: Drag? = none
 pub fn press(id: Int, pointer: Pointer) {
   if @drag?.pointer_id != id and @drag is not none { return }
   finish_changes()
-  @drag = Drag { pointer_id: id, gesture: :sketch(@pen, [pointer.point]) }
+  begun: Gesture? = match @tool {
+    :draw => :sketch(@pen, [pointer.point])
+    :adjust => grab(edit @editor, pointer)
+  }
+
+  @drag = begun.map(it => Drag { pointer_id: id, gesture: it })
+}
+
+pub fn double_click(pointer: Pointer) {
+  if @tool == :adjust and @drag is none { add_knot_under(edit @editor, pointer) }
 }
 
 pub fn move(id: Int, pointer: Pointer) {
@@ -54,6 +66,12 @@ pub fn redo() {
 pub fn open(lines: [Line]) {
   finish_changes()
   @editor.open(lines.list())
+}
+
+pub fn choose_tool(chosen: Tool) {
+  finish_changes()
+  @tool = chosen
+  if chosen != :adjust { @editor.select(none) }
 }
 
 pub fn choose_pen_side(side: Side) { @pen_side = side }
