@@ -1,0 +1,87 @@
+// What the panel and the keyboard can do to the selected line.
+import ../drawing/bank { Along }
+import ../drawing/line { Line, Side, Softness }
+import ../paint/color { Color }
+import ./editor { Editor, Selection }
+import ./recolor { add_stop, roomiest_place }
+import ./reshape { move_by }
+
+pub type Change =
+  | set_color(Color)
+  | slide_color(Along)
+  | add_color(Side)
+  | remove_color
+  | swap_sides
+  | set_softness(Softness)
+  | toggle_loop
+  | toggle_corner
+  | remove_knot
+  | nudge(dx: Int, dy: Int)
+
+// A bank keeps at least one color, a line at least two knots, and a loop at least three.
+pub fn Change.is_possible(self, editor: Editor) -> Bool {
+  (some(selection), some(selected)) = (editor.selection, editor.selected_line()) else return false
+  match self {
+    :remove_color => selected.bank(selection.side).stops.size > 1
+    :toggle_loop => selected.is_loop or selected.knots.size > 2
+    :toggle_corner => selection.knot is not none
+    :remove_knot =>
+      selection.knot is not none and selected.knots.size > (if selected.is_loop { 3 } else { 2 })
+    else => true
+  }
+}
+
+pub fn Change.preview(self, edit editor: Editor) {
+  if not @is_possible(editor) { return }
+  editor.change_line((edit selected, edit selection) => @apply(edit selected, edit selection))
+}
+
+fn Change.apply(self, edit it: Line, edit selection: Selection) {
+  match self {
+    :set_color(shade) => it.bank(selection.side).stops[selection.stop].color = shade
+    :slide_color(along) => it.bank(selection.side).stops[selection.stop].along = along
+    :add_color(side) => {
+      (along, is_loop) = (roomiest_place(it.bank(side)), it.is_loop)
+      selection = Selection {
+        line: selection.line,
+        side,
+        stop: add_stop(edit it.bank(side), along, is_loop),
+      }
+    }
+    :remove_color => {
+      it.bank(selection.side).stops.remove(selection.stop)
+      selection.stop = 0
+    }
+    :swap_sides => {
+      (it.left, it.right) = (it.right, it.left)
+      selection.side = if selection.side == :left { :right } else { :left }
+    }
+    :set_softness(softness) => it.softness = softness
+    :toggle_loop => it.is_loop = not it.is_loop
+    :toggle_corner => if selection.knot is some(at) {
+      it.knots[at].is_corner = not it.knots[at].is_corner
+    }
+    :remove_knot => if selection.knot.take() is some(at) { it.knots.remove(at) }
+    :nudge(dx, dy) => move_by(edit it, dx, dy)
+  }
+}
+
+pub fn delete_selected(edit editor: Editor) {
+  selection = editor.selection else return
+  var lines = copy editor.lines
+  lines.remove(selection.line)
+  editor.open(lines)
+}
+
+// The copy goes a little toward the middle of the page, so that it's never hidden by the original.
+pub fn duplicate_selected(edit editor: Editor) {
+  var twin = editor.selected_line() else return
+  start = twin.knots[0]
+  move_by(
+    edit twin,
+    if start.x < line.page_width / 2 { 30 } else { -30 },
+    if start.y < line.page_height / 2 { 30 } else { -30 },
+  )
+  editor.open(editor.lines + [twin])
+  editor.select(Selection { line: editor.lines.size - 1 })
+}

@@ -1,0 +1,67 @@
+import ../drawing/bank { Stop }
+import ../drawing/figures { blue, circle, red, through, yellow }
+
+fn selecting(chosen: Line) -> Editor {
+  var editor = Editor([chosen])
+  editor.select(Selection { line: 0 })
+  editor
+}
+
+test "a new color in the middle of a plain bank leaves both ends as they were" {
+  var editor = selecting(through([(0, 0), (100, 0)], right: blue))
+  for step in [Change.add_color(:right), :set_color(yellow)] { step.preview(edit editor) }
+  expect editor.lines[0].right.stops == [
+    Stop { along: 0, color: blue },
+    Stop { along: 10_000, color: blue },
+    Stop { along: 5000, color: yellow },
+  ]
+}
+
+test "on a loop, the old color stays on the far side" {
+  var editor = selecting(circle(300, 300, 50, outside: red))
+  for step in [Change.add_color(:left), :set_color(yellow)] { step.preview(edit editor) }
+  expect editor.lines[0].left.stops
+    == [Stop { along: 0, color: red }, Stop { along: 5000, color: yellow }]
+}
+
+test "the last color and the last two knots can't be removed" {
+  var editor = selecting(through([(0, 0), (100, 0)]))
+  editor.select(Selection { line: 0, knot: 1 })
+  for step in [Change.remove_color, :remove_knot, :toggle_loop] { step.preview(edit editor) }
+  expect editor.lines == editor.committed
+}
+
+type Small = Int where 0 <= it <= 3
+
+type Step =
+  | change(Change)
+  | pick(line: Small, side: Side, stop: Small, knot: Small?)
+  | duplicate
+  | delete
+
+test "undo goes back through any edits, and redo goes forward again" (steps: List<Step>) {
+  var editor = selecting(circle(300, 300, 50))
+  var versions: List<List<Line>> = [editor.lines]
+  for step in steps.first_items(100) {
+    match step {
+      :change(it) => it.preview(edit editor)
+      :pick(index, side, stop, knot) =>
+        editor.select(Selection { line: index, side, stop, knot: knot.map(it => Size(it)) })
+      :duplicate => duplicate_selected(edit editor)
+      :delete => delete_selected(edit editor)
+    }
+
+    editor.commit()
+    if versions.last() != editor.lines { versions.push(editor.lines) }
+  }
+
+  for version in reverse versions {
+    expect editor.lines == version
+    editor.undo()
+  }
+
+  for version in versions {
+    expect editor.lines == version
+    editor.redo()
+  }
+}

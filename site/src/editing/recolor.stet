@@ -1,0 +1,27 @@
+// Changes to the colors along a line.
+import ../drawing/bank { Along, Bank, Stop, line_end }
+
+// Adds a stop that has the color that's already there, and returns its index.
+pub fn add_stop(edit colors: Bank, along: Along, is_loop: Bool) -> Size {
+  color = colors.paint_at(along, is_loop).color()
+
+  // A bank of one color has a single stop. That's moved out of the way first, or a new color would
+  // take over everything on its far side.
+  if colors.stops.size == 1 {
+    places: List<Along> = if is_loop { [(along + line_end / 2) % line_end] } else { [0, line_end] }
+    kept = places.filter(place => (place - along).abs() > line_end / 20)
+    colors = Bank { stops: kept.map(place => Stop { along: place, color }) }
+  }
+
+  colors.stops.push(Stop { along, color })
+  colors.stops.size - 1
+}
+
+// The middle of the longest stretch that has no stop.
+pub fn roomiest_place(colors: Bank) -> Along {
+  if colors.stops.size == 1 { return line_end / 2 }
+  marks = (colors.stops.map(stop => Int(stop.along)) + [0, line_end]).sorted()
+  gaps = List.filled_by(marks.size - 1, at => (marks[at], marks[at + 1]))
+  (start, end) = gaps.max_by(((from, to)) => to - from) else (0, line_end)
+  (start + end) / 2
+}
