@@ -1,5 +1,6 @@
 import site
 import widgets/tooltips
+import ./page/line_panel { LinePanel }
 import ./page/pen_panel { PenPanel }
 import ./page/stage { Stage }
 import ./page/studio
@@ -17,7 +18,10 @@ view Page() {
     </main>
     <aside aria-label="Tools">
       <ToolBar/>
-      if studio.tool == :draw { <PenPanel/> }
+      match studio.tool {
+        :draw => <PenPanel/>
+        :adjust => <LinePanel/>
+      }
     </aside>
     <tooltips.Tooltips/>
   </div>

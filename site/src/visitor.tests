@@ -37,6 +37,15 @@ pub fn drag(tab: BrowserTab, points: [(Int, Int)]) {
 // A line from edge to edge, with red above it and blue below.
 pub fn draw_horizon(tab: BrowserTab, y: Int = 400) { drag(tab, [(-10, y), (600, y), (1210, y)]) }
 
+// Draws that line and selects it, from its red side.
+pub fn selected_horizon() -> BrowserTab {
+  tab = blank_page()
+  draw_horizon(tab)
+  tab.click("Adjust")
+  drag(tab, [(300, 396)])
+  tab
+}
+
 // The color of the finished painting at a point.
 pub fn color_at(tab: BrowserTab, x: Int, y: Int) -> Color {
   canvas = role(:img, "The painting")

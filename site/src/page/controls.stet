@@ -99,3 +99,7 @@ pub view SoftnessSlider(softness: Softness, on.slide: Softness, on.done) {
     />
   </div>
 }
+
+pub view IconButton(label: Str, icon: icons.Drawing, ...button) {
+  <button class="ghost icon" aria-label={label} data-tip={label} ...><Icon name={icon}/></button>
+}

@@ -1,7 +1,8 @@
 // The page's state, and all that changes it.
 import ../drawing/line { Line, Side, Softness }
 import ../editing/aim { Pointer }
-import ../editing/editor { Editor }
+import ../editing/change { Change, delete_selected, duplicate_selected }
+import ../editing/editor { Editor, Selection }
 import ../editing/gesture { Gesture, add_knot_under, grab }
 import ../editing/pen { Pen }
 import ../editing/tool { Tool }
@@ -66,6 +67,37 @@ pub fn redo() {
 pub fn open(lines: [Line]) {
   finish_changes()
   @editor.open(lines.list())
+}
+
+pub fn select(selection: Selection?) {
+  finish_changes()
+  @editor.select(selection)
+}
+
+// A slider previews each value that it passes, and commits when it's let go.
+pub fn preview(step: Change) {
+  cancel_drag()
+  step.preview(edit @editor)
+}
+
+pub fn commit() {
+  if @drag is none { @editor.commit() }
+}
+
+pub fn make(step: Change) {
+  finish_changes()
+  preview(step)
+  commit()
+}
+
+pub fn delete_line() {
+  finish_changes()
+  delete_selected(edit @editor)
+}
+
+pub fn duplicate_line() {
+  finish_changes()
+  duplicate_selected(edit @editor)
 }
 
 pub fn choose_tool(chosen: Tool) {

@@ -1,5 +1,6 @@
 import icons { Icon }
 import ../examples/examples { Example }
+import ./controls { IconButton }
 import ./studio
 
 pub view TopBar() {
@@ -22,8 +23,4 @@ pub view TopBar() {
       <button on.click={studio.open(example.lines())}>{example.title}</button>
     }
   </header>
-}
-
-view IconButton(label: Str, icon: icons.Drawing, ...button) {
-  <button class="ghost icon" aria-label={label} data-tip={label} ...><Icon name={icon}/></button>
 }
