@@ -1,5 +1,6 @@
 import site
 import widgets/tooltips
+import ./page/brush_panel { BrushPanel }
 import ./page/line_panel { LinePanel }
 import ./page/pen_panel { PenPanel }
 import ./page/stage { Stage }
@@ -9,18 +10,25 @@ import ./page/top_bar { TopBar }
 
 const config = site.Config { base: "./", wasm: ["site/src/paint/picture"] }
 
+live hint = if studio.is_sampling {
+  "Click the painting to take its color there."
+} else {
+  studio.tool.hint
+}
+
 view Page() {
   <div class="studio dark">
     <TopBar/>
     <main>
       <div class="stage-room"><Stage/></div>
-      <p class="hint">{studio.tool.hint}</p>
+      <p class="hint">{@hint}</p>
     </main>
     <aside aria-label="Tools">
       <ToolBar/>
       match studio.tool {
         :draw => <PenPanel/>
         :adjust => <LinePanel/>
+        :recolor => <BrushPanel/>
       }
     </aside>
     <tooltips.Tooltips/>

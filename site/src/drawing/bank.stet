@@ -32,6 +32,10 @@ pub fn Bank.paint_at(self, along: Along, is_loop: Bool) -> Paint {
   mix(Paint.of(behind.color), Paint.of(ahead.color), passed, max(whole, 1))
 }
 
+pub fn Bank.nearest_stop(self, along: Along) -> Size {
+  @stops.find_min_by(stop => (stop.along - along).abs()) else panic("a bank has a stop")
+}
+
 // The distance from one place to another, going on round from the end to the start if need be.
 fn way_forward(from: Along, to: Along) -> Int {
   if from <= to { to - from } else { to - from + line_end + 1 }

@@ -54,7 +54,6 @@ pub fn handle_under(editor: Editor, pointer: Pointer) -> (Vector, Selection)? {
 
 // Selects a spot's line, along with the color on its bank that's nearest to it.
 pub fn selection_at(lines: [Line], spot: Spot) -> Selection {
-  stops = lines[spot.line].bank(spot.side).stops
-  nearest = stops.find_min_by(stop => (stop.along - spot.place.along).abs()) else 0
+  nearest = lines[spot.line].bank(spot.side).nearest_stop(spot.place.along)
   Selection { line: spot.line, side: spot.side, stop: nearest }
 }

@@ -1,10 +1,12 @@
 // What pressing, dragging and letting go do to the lines.
+import ../drawing/bank { line_end }
 import ../drawing/curve { Curve }
 import ../drawing/line { Knot, Line }
 import ../drawing/vector { Vector }
-import ./aim { Pointer, handle_under, selection_at, spot_under }
+import ./aim { Pointer, handle_under, nearest_spot, selection_at, spot_under }
 import ./editor { Editor }
 import ./pen { Pen }
+import ./recolor { Brush }
 import ./reshape { add_knot, move_by }
 
 pub type Gesture = sketch(pen: Pen, points: List<Vector>) | hold(Grip)
@@ -27,6 +29,24 @@ pub fn grab(edit editor: Editor, pointer: Pointer) -> Gesture? {
   }
 
   :hold(Grip { part, before: try editor.selected_line(), pressed_at: pointer.point })
+}
+
+// Colors the bank that's nearest to the pointer, and takes hold of that color to slide it along.
+pub fn dab(edit editor: Editor, brush: Brush, pointer: Pointer) -> Gesture? {
+  spot = try nearest_spot(editor.lines, pointer.point)
+  editor.select(selection_at(editor.lines, spot))
+  editor.change_line((edit held, edit selection) => {
+    reach = pointer.reach() / max(Curve.of(held).length(), 1.0) * F64(line_end)
+    is_loop = held.is_loop
+    selection.stop =
+      brush.dab(edit held.bank(spot.side), spot.place.along, reach.to_int_clamped(), is_loop)
+  })
+
+  :hold(Grip {
+    part: :stop(pointer.point),
+    before: try editor.selected_line(),
+    pressed_at: pointer.point,
+  })
 }
 
 pub fn Gesture.drag(edit self, edit editor: Editor, pointer: Pointer) {

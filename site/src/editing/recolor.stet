@@ -1,5 +1,26 @@
 // Changes to the colors along a line.
 import ../drawing/bank { Along, Bank, Stop, line_end }
+import ../paint/color { Color }
+
+// What the Recolor tool puts on a bank.
+pub data Brush { color: Color, covers_whole_side: Bool = false }
+
+// Colors one place of a bank, and returns the index of its stop. A stop that's within `reach` is
+// used again, so that stops don't pile up.
+pub fn Brush.dab(self, edit colors: Bank, along: Along, reach: Int, is_loop: Bool) -> Size {
+  claim colors.stops.get(result)?.color == @color
+
+  if @covers_whole_side {
+    colors = Bank.of(@color)
+    return 0
+  }
+
+  nearest = colors.nearest_stop(along)
+  is_in_reach = colors.stops.size > 1 and (colors.stops[nearest].along - along).abs() <= reach
+  index = if is_in_reach { nearest } else { add_stop(edit colors, along, is_loop) }
+  colors.stops[index].color = @color
+  index
+}
 
 // Adds a stop that has the color that's already there, and returns its index.
 pub fn add_stop(edit colors: Bank, along: Along, is_loop: Bool) -> Size {

@@ -12,4 +12,6 @@
 
 .mixers { display: flex; gap: 6px; }
 .mixers button { flex: 1; padding-inline: 6px; }
+.mixers .icon { flex: none; }
+.mixers [aria-pressed="true"] { background: var(--primary); color: var(--primary-foreground); }
 .mixers input { flex: none; width: 40px; height: auto; min-height: 0; padding: 2px; }

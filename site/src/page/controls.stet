@@ -3,6 +3,7 @@ import icons { Icon }
 import ../drawing/line { Softness, softest }
 import ../paint/color { Color, rgb }
 import ../paint/pigment { Paint, mix }
+import ./studio
 
 data Swatch { key name: Text, color: Color }
 
@@ -37,20 +38,14 @@ fn row_of_swatches(tone: Int) -> List<Swatch> {
 fn lighter(shade: Color) -> Color { mix(Paint.of(shade), Paint.of(rgb(0xfffdf5)), 1, 5).color() }
 fn darker(shade: Color) -> Color { mix(Paint.of(shade), Paint.of(rgb(0x0a0814)), 1, 7).color() }
 
-// `on.pick` comes for each color that's tried, and `on.done` once the choice has been made.
-pub view Palette(current: Color, on.pick: Color, on.done) {
-  fn choose(chosen: Color) {
-    on.pick(chosen)
-    on.done()
-  }
-
+pub view Palette(current: Color) {
   <div class="swatches" role="group" aria-label="Palette">
     for swatch in swatches {
       <button
         class="plain"
         aria-label={swatch.name}
         aria-pressed={swatch.color == current}
-        on.click={choose(swatch.color)}
+        on.click={studio.choose_color(swatch.color)}
       >
         <Chip shade={swatch.color}/>
       </button>
@@ -62,13 +57,20 @@ pub view Palette(current: Color, on.pick: Color, on.done) {
       aria-label="Any color"
       data-tip="Any color"
       value={current.hex()}
-      on.input={if Color.from_hex(value) is some(chosen) { on.pick(chosen) }}
-      on.change={on.done()}
+      on.input={if Color.from_hex(value) is some(chosen) { studio.try_color(chosen) }}
+      on.change={studio.commit()}
     />
-    <button class="small" on.click={choose(lighter(current))}>
+    <IconButton
+      label="Take a color from the painting"
+      icon={icons.pipette}
+      class="small"
+      aria-pressed={studio.is_sampling}
+      on.click={studio.toggle_sampling()}
+    />
+    <button class="small" on.click={studio.choose_color(lighter(current))}>
       <Icon name={icons.sun}/>"Lighter"
     </button>
-    <button class="small" on.click={choose(darker(current))}>
+    <button class="small" on.click={studio.choose_color(darker(current))}>
       <Icon name={icons.moon}/>"Darker"
     </button>
   </div>

@@ -3,9 +3,11 @@
 // worker, so the pointer never waits for them.
 import browser
 import worker
-import ../drawing/line { Line }
+import ../drawing/line { Line, page_height, page_width }
+import ../drawing/vector { Vector }
+import ../paint/color { Color }
 import ../paint/grid { Grid }
-import ../paint/picture { Picture, picture_of }
+import ../paint/picture { Picture, picture_of, pixel }
 import ./studio
 
 const draft_grid = Grid { cell_size: 3200 }
@@ -48,6 +50,14 @@ task finish {
 // If the worker's script can't be fetched, it's better to keep the page waiting than to not paint.
 pub fn painted(lines: List<Line>, detail: Grid) -> Picture {
   await worker.run(() => picture_of(lines, detail)) else picture_of(lines, detail)
+}
+
+// The color that shows at a point of the page. There's none beyond its edges.
+pub fn color_shown_at(point: Vector) -> Color? {
+  canvas: HTMLCanvasElement = document.element("canvas#painting")
+  column = try (point.x / F64(page_width) * F64(canvas.width)).floor().to_int(0, canvas.width - 1)
+  row = try (point.y / F64(page_height) * F64(canvas.height)).floor().to_int(0, canvas.height - 1)
+  pixel((try canvas.get_context("2d")).get_image_data(column, row, 1, 1).data.list(), 0)
 }
 
 fn show(picture: Picture) { put_picture(document.element("canvas#painting"), picture) }

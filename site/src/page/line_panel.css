@@ -2,7 +2,7 @@ header { display: flex; align-items: center; margin-block: -6px; }
 header h2 { flex: 1; }
 
 .ribbon-row { display: flex; align-items: center; font-size: 0.8rem; }
-.ribbon-row > span { width: 44px; }
+.ribbon-row > span { width: 48px; }
 
 .ribbon { position: relative; flex: 1; height: 34px; margin-right: 12px; }
 .ribbon svg { position: absolute; width: 100%; height: 100%; }
@@ -10,8 +10,8 @@ header h2 { flex: 1; }
 .stop {
   position: absolute;
   top: 50%;
-  width: 18px;
-  height: 18px;
+  width: 14px;
+  height: 14px;
   min-height: 0;
   padding: 0;
   translate: -50% -50%;
@@ -19,7 +19,7 @@ header h2 { flex: 1; }
   box-shadow: 0 0 0 1.5px white, 0 0 0 2.5px rgb(0 0 0 / 0.5);
 }
 
-.stop[aria-pressed="true"] { z-index: 1; box-shadow: 0 0 0 3.5px var(--primary), 0 0 0 5px #141318; }
+.stop[aria-pressed="true"] { z-index: 1; box-shadow: 0 0 0 3px var(--primary), 0 0 0 4.5px #141318; }
 
 .pairs { display: grid; grid-template-columns: 1fr 1fr; gap: 6px; }
 .whole { grid-column: 1 / -1; }

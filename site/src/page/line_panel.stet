@@ -51,11 +51,7 @@ view Colors(selected: Line, selection: Selection) {
         on.change={studio.commit()}
       />
     </div>
-    <Palette
-      current={stop.color}
-      on.pick={studio.preview(:set_color(value))}
-      on.done={studio.commit()}
-    />
+    <Palette current={stop.color}/>
   </section>
 }
 

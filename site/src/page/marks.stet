@@ -2,23 +2,45 @@
 import ../drawing/curve { Curve, Place }
 import ../drawing/line { Line, Side }
 import ../drawing/vector { Vector }
-import ../editing/aim { handle_point }
+import ../editing/aim { handle_point, nearest_spot }
 import ../editing/editor { Selection }
 import ../editing/trail { closing_reach, would_close }
 import ../paint/color { Color }
 import ./studio
 
-pub view Marks(pixel: F64) {
-  if studio.drag?.gesture is some(:sketch(_, points)) { <Sketch points={points} pixel={pixel}/> }
-  if studio.tool == :adjust {
+pub view Marks(pixel: F64, hover: Vector?) {
+  if studio.tool != :draw {
     for index, each_line in studio.lines key index {
       <Outline shown={each_line} is_selected={studio.editor.selection?.line == index}/>
     }
   }
   if studio.editor.selection is some(selection)
       and studio.editor.selected_line() is some(selected) {
-    <Handles selected={selected} selection={selection} pixel={pixel}/>
+    <Pins selected={selected} selection={selection} pixel={pixel}/>
+    if studio.tool == :adjust {
+      <Knots selected={selected} selection={selection} pixel={pixel}/>
+    }
   }
+  if studio.drag?.gesture is some(:sketch(_, points)) { <Sketch points={points} pixel={pixel}/> }
+  if studio.tool == :recolor
+      and studio.drag is none
+      and not studio.is_sampling
+      and hover is some(point) {
+    <NextDab point={point} pixel={pixel}/>
+  }
+}
+
+// Shows where a click would put the brush's color.
+view NextDab(point: Vector, pixel: F64) {
+  spot = nearest_spot(studio.lines, point) else return
+
+  <Pin
+    class="next-dab"
+    place={spot.place}
+    side={spot.side}
+    shade={studio.brush.color}
+    pixel={pixel}
+  />
 }
 
 view Outline(shown: Line, is_selected: Bool) {
@@ -27,7 +49,7 @@ view Outline(shown: Line, is_selected: Bool) {
   <Wire points={@points} class="outline" class.selected={is_selected}/>
 }
 
-view Handles(selected: Line, selection: Selection, pixel: F64) {
+view Pins(selected: Line, selection: Selection, pixel: F64) {
   live path = Curve.of(selected)
 
   for side in Side.all {
@@ -41,6 +63,9 @@ view Handles(selected: Line, selection: Selection, pixel: F64) {
       />
     }
   }
+}
+
+view Knots(selected: Line, selection: Selection, pixel: F64) {
   for index, knot in selected.knots key index {
     <rect
       class="knot"

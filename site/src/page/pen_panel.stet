@@ -32,11 +32,7 @@ pub view PenPanel() {
         <Icon name={icons.arrow_up_down}/>
       </button>
     </div>
-    <Palette
-      current={studio.pen.color(studio.pen_side)}
-      on.pick={studio.set_pen_color(value)}
-      on.done={}
-    />
+    <Palette current={studio.pen.color(studio.pen_side)}/>
     <SoftnessSlider
       softness={studio.pen.softness}
       on.slide={studio.set_pen_softness(value)}

@@ -23,4 +23,5 @@ svg {
   touch-action: none;
 }
 
-.tool-draw { cursor: crosshair; }
+.tool-draw, .tool-recolor, .sampling { cursor: crosshair; }
+svg:is(.tool-recolor, .sampling) :global(*) { pointer-events: none; }

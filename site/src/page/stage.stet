@@ -4,7 +4,7 @@ import browser
 import ../drawing/line { page_height, page_width }
 import ../drawing/vector { Vector }
 import ../editing/aim { Pointer }
-import ./easel { Easel }
+import ./easel { Easel, color_shown_at }
 import ./marks
 import ./studio
 
@@ -15,6 +15,7 @@ const stage_height = F64(page_height) + 2.0 * margin
 pub view Stage() {
   // The size of a screen pixel in page units, which keeps marks the same size on any screen.
   var pixel = 1.0
+  var hover: Vector? = none
 
   <div
     class="stage"
@@ -27,17 +28,28 @@ pub view Stage() {
     <svg
       viewBox="{-margin} {-margin} {stage_width} {stage_height}"
       class="tool-{studio.tool.name}"
+      class.sampling={studio.is_sampling}
       role="group"
       aria-label="Drawing surface"
-      on.pointerdown={if event.button == 0 { studio.press(event.id, pointer_of(event)) }}
-      on.pointermove={studio.move(event.id, pointer_of(event))}
+      on.pointerdown={if event.button == 0 { press(event) }}
+      on.pointermove={
+        @hover = pointer_of(event).point
+        studio.move(event.id, pointer_of(event))
+      }
+      on.pointerleave={@hover = none}
       on.pointerup={studio.release(event.id, pointer_of(event))}
       on.dblclick={studio.double_click(pointer_of(event))}
       on.pointercancel={if studio.drag?.pointer_id == event.id { studio.cancel_drag() }}
     >
-      <marks.Marks pixel={@pixel}/>
+      <marks.Marks pixel={@pixel} hover={@hover}/>
     </svg>
   </div>
+}
+
+fn press(event: PointerEvent) {
+  pointer = pointer_of(event)
+  if not studio.is_sampling { return studio.press(event.id, pointer) }
+  if color_shown_at(pointer.point) is some(sample) { studio.choose_color(sample) }
 }
 
 // A pointer that leaves the stage is held at its edge, so nothing can be dragged out of reach.

@@ -3,8 +3,9 @@ import ../drawing/line { Line, Side, Softness }
 import ../editing/aim { Pointer }
 import ../editing/change { Change, delete_selected, duplicate_selected }
 import ../editing/editor { Editor, Selection }
-import ../editing/gesture { Gesture, add_knot_under, grab }
+import ../editing/gesture { Gesture, add_knot_under, dab, grab }
 import ../editing/pen { Pen }
+import ../editing/recolor { Brush }
 import ../editing/tool { Tool }
 import ../examples/examples { Example }
 import ../paint/color { Color, rgb }
@@ -15,6 +16,10 @@ pub live lines = @editor.lines
 pub var tool = Tool.draw
 pub var pen = Pen { left: rgb(0xffe9a8), right: rgb(0x6b3580) }
 pub var pen_side = Side.left
+pub var brush = Brush { color: rgb(0x13909c) }
+
+// While this is on, the next press takes a color from the painting, and does nothing else.
+pub var is_sampling = false
 
 // Only one pointer acts at a time, so a resting palm or a second finger can't disturb a stroke.
 pub data Drag { pointer_id: Int, gesture: Gesture }
@@ -26,6 +31,7 @@ pub fn press(id: Int, pointer: Pointer) {
   begun: Gesture? = match @tool {
     :draw => :sketch(@pen, [pointer.point])
     :adjust => grab(edit @editor, pointer)
+    :recolor => dab(edit @editor, @brush, pointer)
   }
 
   @drag = begun.map(it => Drag { pointer_id: id, gesture: it })
@@ -51,12 +57,15 @@ pub fn cancel_drag() {
 // Every command begins with this, so that it never acts on a change that's half made.
 fn finish_changes() {
   cancel_drag()
+  @is_sampling = false
   @editor.commit()
 }
 
 // In the middle of a drag, the drag is all that's taken back.
 pub fn undo() {
-  if @drag is none { @editor.undo() } else { cancel_drag() }
+  was_dragging = @drag is not none
+  finish_changes()
+  if not was_dragging { @editor.undo() }
 }
 
 pub fn redo() {
@@ -106,7 +115,23 @@ pub fn choose_tool(chosen: Tool) {
   if chosen != :adjust { @editor.select(none) }
 }
 
+// The palette's color goes to whatever the tool in hand has chosen.
+pub fn try_color(color: Color) {
+  @is_sampling = false
+  match @tool {
+    :draw => @pen.color(@pen_side) = color
+    :adjust => preview(:set_color(color))
+    :recolor => @brush.color = color
+  }
+}
+
+pub fn choose_color(color: Color) {
+  try_color(color)
+  commit()
+}
+
+pub fn toggle_sampling() { @is_sampling = not @is_sampling }
+pub fn set_brush_cover(is_whole_side: Bool) { @brush.covers_whole_side = is_whole_side }
 pub fn choose_pen_side(side: Side) { @pen_side = side }
-pub fn set_pen_color(color: Color) { @pen.color(@pen_side) = color }
 pub fn set_pen_softness(softness: Softness) { @pen.softness = softness }
 pub fn swap_pen_colors() { (@pen.left, @pen.right) = (@pen.right, @pen.left) }

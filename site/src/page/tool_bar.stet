@@ -14,6 +14,7 @@ pub view ToolBar() {
 }
 
 table icon_of(choice: Tool) -> icons.Drawing {
-  :draw   => icons.pencil
-  :adjust => icons.spline_pointer
+  :draw    => icons.pencil
+  :adjust  => icons.spline_pointer
+  :recolor => icons.paintbrush
 }
