@@ -6,6 +6,7 @@ with test_tabs
 
 test "blue and yellow meet in green, and each side of the page is exactly its bank's color" {
   tab = open_tab("/")
+  tab.click("New")
   tab.click("Blue meets yellow")
   expect color_at(tab, 50, 400) == rgb(0x101f5c)
   expect color_at(tab, 1150, 400) == rgb(0xfff6d6)

@@ -14,6 +14,7 @@ pub fn surface() -> Text { css(".stage > svg") }
 // A blank page, and a pen that's red on its left and blue on its right.
 pub fn blank_page() -> BrowserTab {
   tab = open_tab("/")
+  tab.click("New")
   tab.click("Blank page")
   tab.click("Pure red")
   tab.click("Right color")

@@ -76,6 +76,9 @@ pub fn redo() {
 pub fn open(lines: [Line]) {
   finish_changes()
   @editor.open(lines.list())
+
+  // The other tools have nothing to work on in a blank page.
+  if lines.is_empty() { @tool = :draw }
 }
 
 pub fn select(selection: Selection?) {

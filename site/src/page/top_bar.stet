@@ -1,9 +1,11 @@
 import icons { Icon }
-import ../examples/examples { Example }
 import ./controls { IconButton }
+import ./gallery { Gallery }
 import ./studio
 
 pub view TopBar() {
+  var shows_gallery = false
+
   <header>
     <h1><img src="icon.svg" alt=""/><span>"Two Colors to Every Line"</span></h1>
     <IconButton
@@ -18,9 +20,9 @@ pub view TopBar() {
       disabled={not studio.editor.can_redo()}
       on.click={studio.redo()}
     />
-    <button on.click={studio.open([])}>"Blank page"</button>
-    for example in Example.all {
-      <button on.click={studio.open(example.lines())}>{example.title}</button>
-    }
+    <button class="ghost" aria-label="New" on.click={@shows_gallery = true}>
+      <Icon name={icons.images}/><span class="wide-only">"New"</span>
+    </button>
   </header>
+  if @shows_gallery { <Gallery on.close={@shows_gallery = false}/> }
 }

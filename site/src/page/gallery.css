@@ -1,0 +1,11 @@
+.gallery { width: min(760px, 100vw - 24px); max-width: none; }
+
+header { display: flex; align-items: center; justify-content: space-between; }
+h2 { margin: 0; font-weight: 500; }
+
+.tiles { display: grid; grid-template-columns: repeat(auto-fill, minmax(min(200px, 40%), 1fr)); gap: 16px; }
+
+.tile { display: flex; flex-direction: column; align-items: start; gap: 0; height: auto; padding: 0; background: none; }
+.tile canvas { width: 100%; aspect-ratio: 3 / 2; margin-bottom: 6px; border-radius: 8px; background: var(--muted); }
+.tile:hover canvas { outline: 2px solid var(--primary); outline-offset: 2px; }
+.tile small { color: var(--muted-foreground); }

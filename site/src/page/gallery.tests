@@ -1,0 +1,33 @@
+import test_tabs { css, open_tab, role, wait }
+import ../visitor { blank_page, color_at, draw_horizon, red }
+
+with test_tabs
+
+test "the gallery shows each example, and says how many lines it takes" {
+  tab = open_tab("/")
+  tab.click("New")
+  expect tab.texts(css(".tile small")) == ["All yours", "10 lines", "9 lines", "5 lines", "2 lines"]
+  wait(1s)
+  seen = tab.color_at(css(".tile:last-child canvas"), 5.0, 60.0)
+  expect (seen.r, seen.g, seen.b) == (0x10, 0x1f, 0x5c)
+  tab.press("escape")
+  expect tab.count(role(:dialog)) == 0 and tab.is_disabled("Undo")
+}
+
+test "undo brings back the painting that an example replaced" {
+  tab = blank_page()
+  draw_horizon(tab)
+  tab.click("New")
+  tab.click("Silk")
+  expect color_at(tab, 600, 100) != red
+  tab.click("Undo")
+  expect color_at(tab, 600, 100) == red
+}
+
+test "a blank page comes with the pen in hand" {
+  tab = open_tab("/")
+  tab.click("Adjust")
+  tab.click("New")
+  tab.click("Blank page")
+  expect tab.attribute("Draw", "aria-pressed") == "true"
+}
