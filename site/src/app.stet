@@ -1,4 +1,5 @@
 import site
+import widgets/toasts
 import widgets/tooltips
 import ./page/brush_panel { BrushPanel }
 import ./page/line_panel { LinePanel }
@@ -31,6 +32,7 @@ view Page() {
         :recolor => <BrushPanel/>
       }
     </aside>
+    <toasts.ToastList/>
     <tooltips.Tooltips/>
   </div>
 }

@@ -1,4 +1,6 @@
 // The page's state, and all that changes it.
+import storage
+import ../drawing/drawing { Drawing }
 import ../drawing/line { Line, Side, Softness }
 import ../editing/aim { Pointer }
 import ../editing/change { Change, delete_selected, duplicate_selected }
@@ -10,8 +12,27 @@ import ../editing/tool { Tool }
 import ../examples/examples { Example }
 import ../paint/color { Color, rgb }
 
-pub var editor = Editor(Example.dunes.lines())
+live saved = storage.slot(
+  "painting",
+  Drawing { lines: Example.dunes.lines() },
+  on.outside_change: follow_other_tab(),
+)
+
+pub var editor = Editor(@saved.value.lines)
 pub live lines = @editor.lines
+live committed = @editor.committed
+
+task save {
+  restart on @committed
+
+  if @committed != @saved.value.lines { @saved.set(Drawing { lines: @committed }) }
+}
+
+// The history starts again, or Undo would erase what was done in the other tab.
+fn follow_other_tab() {
+  @drag = none
+  @editor = Editor(@saved.value.lines)
+}
 
 pub var tool = Tool.draw
 pub var pen = Pen { left: rgb(0xffe9a8), right: rgb(0x6b3580) }

@@ -1,5 +1,8 @@
 import icons { Icon }
+import uploads
+import widgets/menus
 import ./controls { IconButton }
+import ./files
 import ./gallery { Gallery }
 import ./studio
 
@@ -23,6 +26,26 @@ pub view TopBar() {
     <button class="ghost" aria-label="New" on.click={@shows_gallery = true}>
       <Icon name={icons.images}/><span class="wide-only">"New"</span>
     </button>
+    <uploads.FileButton
+      class="ghost"
+      aria-label="Open"
+      accept=".json,application/json"
+      multiple={false}
+      on.files={for file in value { files.open_file(file) }}
+    >
+      <Icon name={icons.folder_open}/>
+      <span class="wide-only">"Open"</span>
+    </uploads.FileButton>
+    <menus.Menu class="ghost" aria-label="Save" aria-busy={files.download_picture.running}>
+      view label() {
+        <Icon name={icons.download}/>
+        <span class="wide-only">"Save"</span>
+      }
+      <menus.MenuItem on.click={files.download_picture()}>"The picture, as a PNG"</menus.MenuItem>
+      <menus.MenuItem on.click={files.download_lines()}>
+        "The lines, to open again later"
+      </menus.MenuItem>
+    </menus.Menu>
   </header>
   if @shows_gallery { <Gallery on.close={@shows_gallery = false}/> }
 }

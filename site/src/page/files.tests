@@ -1,0 +1,65 @@
+import test_tabs { becomes_true, css, open_tab, wait }
+import ../paint/patch { paper }
+import ../visitor { begin_drag, blank_page, blue, color_at, draw_horizon, red, yellow }
+
+with test_tabs
+
+test "the painting is still there after a reload, without a stroke that wasn't finished" {
+  tab = blank_page()
+  draw_horizon(tab)
+  begin_drag(tab, [(1210, 200), (-10, 200)])
+  tab.reload()
+  expect color_at(tab, 600, 100) == red and color_at(tab, 600, 700) == blue
+}
+
+test "two tabs show the same painting, and neither can undo the other's work" {
+  set_time_limit(120s)
+  first = blank_page()
+  draw_horizon(first)
+  second = open_tab("/")
+  second.click("Pure yellow")
+  draw_horizon(second, y: 200)
+  expect becomes_true(2s, () => first.is_disabled("Undo"))
+  expect color_at(first, 600, 100) == yellow and color_at(first, 600, 700) == blue
+}
+
+test "saved text that can't be read gives the first painting" {
+  tab = blank_page()
+  tab.store(:local, "painting", `{"lines":[{"knots":[]}]}`, is_heard: false)
+  tab.reload()
+  tab.click("Adjust")
+  expect tab.count(css(".outline")) == 10
+}
+
+test "saved lines open again as the same painting" {
+  tab = blank_page()
+  draw_horizon(tab, y: 300)
+  tab.click("Save")
+  tab.click("The lines, to open again later")
+  tab.click("Undo")
+  expect color_at(tab, 600, 100) == paper
+  tab.add_file("painting.json", "application/json", tab.downloads()[0].body)
+  tab.type(css("input[type=file]"), "painting.json")
+  wait(100ms)
+  expect color_at(tab, 600, 298) == red and color_at(tab, 600, 302) == blue
+}
+
+test "a file of another kind is refused, and the painting stays" {
+  tab = blank_page()
+  draw_horizon(tab)
+  tab.add_file("notes.json", "application/json", [0xff, 0xfe])
+  tab.type(css("input[type=file]"), "notes.json")
+  expect becomes_true(1s, () => tab.is_visible("That file isn't a painting from this page."))
+  expect color_at(tab, 600, 100) == red
+}
+
+test "the picture is saved at full size, even while the page shows a draft" {
+  tab = blank_page()
+  draw_horizon(tab)
+  tab.click("Save")
+  tab.click("The picture, as a PNG")
+  expect becomes_true(5s, () => tab.downloads().size == 1)
+  png = tab.downloads()[0]
+  expect png.name == "painting.png" and png.body[1..4] == "PNG".bytes
+  expect png.body.be32(16) == 1200 and png.body.be32(20) == 800
+}
