@@ -22,16 +22,18 @@ main { grid-area: main; display: flex; flex-direction: column; }
 
 .stage-room { flex: 1; display: grid; place-items: center; container-type: size; overflow: clip; }
 
-.hint {
-  min-height: 2lh;
+main > footer {
+  display: flex;
+  align-items: center;
+  gap: 24px;
+  height: 56px;
   margin: 0;
-  padding: 0 20px 6px;
-  box-sizing: content-box;
-  color: var(--muted-foreground);
+  padding: 0 24px 8px;
   font-size: 0.875rem;
-  text-align: center;
-  text-wrap: balance;
 }
+
+main > footer label { flex: none; }
+.hint { flex: 1; margin: 0; color: var(--muted-foreground); line-height: 1.35; }
 
 aside {
   grid-area: tools;
@@ -62,5 +64,7 @@ aside h2 {
 @media (max-width: 760px) and (orientation: portrait) {
   .studio { grid-template: "bar" auto "main" auto "tools" minmax(0, 1fr) / minmax(0, 1fr); }
   .stage-room { flex: none; height: min(100vw * 860 / 1260, 50dvh); }
+  main > footer { flex-direction: column; align-items: start; gap: 4px; height: auto; padding: 0 16px 10px; font-size: 0.8rem; }
+  .hint { flex: none; min-height: 2lh; }
   aside { border-left: 0; border-top: 1px solid var(--border); }
 }

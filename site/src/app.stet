@@ -22,7 +22,22 @@ view Page() {
     <TopBar/>
     <main>
       <div class="stage-room"><Stage/></div>
-      <p class="hint">{@hint}</p>
+      <footer>
+        <p class="hint">{@hint}</p>
+        <label>
+          <input
+            type="checkbox"
+            role="switch"
+            checked={studio.shows_bare_lines}
+            on.change={studio.toggle_bare_lines()}
+          />
+          if studio.lines.size < 2 {
+            "Show just the lines"
+          } else {
+            "Show just the {studio.lines.size} lines"
+          }
+        </label>
+      </footer>
     </main>
     <aside aria-label="Tools">
       <ToolBar/>

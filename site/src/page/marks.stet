@@ -109,11 +109,15 @@ view Sketch(points: [Vector], pixel: F64) {
 
 // A light line on a dark one shows on any color.
 view Wire(points: [Vector], ...g) {
-  live path = points.map(point => "{point.x.to_fixed(1)},{point.y.to_fixed(1)}").join(" ")
+  live path = points_text(points)
 
   <g class="wire" ...>
     <polyline class="reach" points={@path}/>
     <polyline class="under" points={@path}/>
     <polyline points={@path}/>
   </g>
+}
+
+pub fn points_text(points: [Vector]) -> Text {
+  points.map(point => "{point.x.to_fixed(1)},{point.y.to_fixed(1)}").join(" ")
 }

@@ -15,7 +15,7 @@
 
 .page :global(canvas) { position: absolute; width: 100%; height: 100%; }
 
-svg {
+.stage > svg {
   position: absolute;
   width: 100%;
   height: 100%;

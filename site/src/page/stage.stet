@@ -4,6 +4,7 @@ import browser
 import ../drawing/line { page_height, page_width }
 import ../drawing/vector { Vector }
 import ../editing/aim { Pointer }
+import ./bare_lines { BareLines }
 import ./easel { Easel, color_shown_at }
 import ./marks
 import ./studio
@@ -24,7 +25,10 @@ pub view Stage() {
         .observe(element)
     }
   >
-    <div class="page"><Easel/></div>
+    <div class="page">
+      <Easel/>
+      if studio.shows_bare_lines { <BareLines/> }
+    </div>
     <svg
       viewBox="{-margin} {-margin} {stage_width} {stage_height}"
       class="tool-{studio.tool.name}"

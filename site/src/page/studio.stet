@@ -41,6 +41,7 @@ pub var brush = Brush { color: rgb(0x13909c) }
 
 // While this is on, the next press takes a color from the painting, and does nothing else.
 pub var is_sampling = false
+pub var shows_bare_lines = false
 
 // Only one pointer acts at a time, so a resting palm or a second finger can't disturb a stroke.
 pub data Drag { pointer_id: Int, gesture: Gesture }
@@ -154,7 +155,16 @@ pub fn choose_color(color: Color) {
   commit()
 }
 
-pub fn toggle_sampling() { @is_sampling = not @is_sampling }
+pub fn toggle_sampling() {
+  @is_sampling = not @is_sampling
+  @shows_bare_lines = false
+}
+
+pub fn toggle_bare_lines() {
+  @shows_bare_lines = not @shows_bare_lines
+  @is_sampling = false
+}
+
 pub fn set_brush_cover(is_whole_side: Bool) { @brush.covers_whole_side = is_whole_side }
 pub fn choose_pen_side(side: Side) { @pen_side = side }
 pub fn set_pen_softness(softness: Softness) { @pen.softness = softness }
