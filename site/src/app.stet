@@ -2,6 +2,7 @@ import site
 import widgets/toasts
 import widgets/tooltips
 import ./page/brush_panel { BrushPanel }
+import ./page/keys
 import ./page/line_panel { LinePanel }
 import ./page/pen_panel { PenPanel }
 import ./page/stage { Stage }
@@ -18,7 +19,7 @@ live hint = if studio.is_sampling {
 }
 
 view Page() {
-  <div class="studio dark">
+  <div class="studio dark" on.keydown={keys.press(event)}>
     <TopBar/>
     <main>
       <div class="stage-room"><Stage/></div>

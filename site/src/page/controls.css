@@ -15,3 +15,6 @@
 .mixers .icon { flex: none; }
 .mixers [aria-pressed="true"] { background: var(--primary); color: var(--primary-foreground); }
 .mixers input { flex: none; width: 40px; height: auto; min-height: 0; padding: 2px; }
+
+header { display: flex; align-items: center; justify-content: space-between; }
+h2 { margin: 0; font: 500 1.3rem var(--font-heading); }

@@ -105,3 +105,13 @@ pub view SoftnessSlider(softness: Softness, on.slide: Softness, on.done) {
 pub view IconButton(label: Str, icon: icons.Drawing, ...button) {
   <button class="ghost icon" aria-label={label} data-tip={label} ...><Icon name={icon}/></button>
 }
+
+// The button has no tooltip, which would open with the dialog and take its first Escape.
+pub view DialogHeader(title: Str, on.close) {
+  <header>
+    <h2>{title}</h2>
+    <button class="ghost icon" aria-label="Close" on.click={on.close()}>
+      <Icon name={icons.x}/>
+    </button>
+  </header>
+}

@@ -1,8 +1,5 @@
 .gallery { width: min(760px, 100vw - 24px); max-width: none; }
 
-header { display: flex; align-items: center; justify-content: space-between; }
-h2 { margin: 0; font-weight: 500; }
-
 .tiles { display: grid; grid-template-columns: repeat(auto-fill, minmax(min(200px, 40%), 1fr)); gap: 16px; }
 
 .tile { display: flex; flex-direction: column; align-items: start; gap: 0; height: auto; padding: 0; background: none; }

@@ -1,11 +1,10 @@
 // Offers a blank page or an example to start from.
 import browser
-import icons
 import widgets/dialog
 import ../drawing/line { Line }
 import ../examples/examples { Example }
 import ../paint/grid { Grid }
-import ./controls { IconButton }
+import ./controls { DialogHeader }
 import ./easel { painted, put_picture }
 import ./studio
 
@@ -13,10 +12,7 @@ const thumbnail_grid = Grid { cell_size: 3200 }
 
 pub view Gallery(on.close) {
   <dialog.Dialog class="gallery" aria-label="New painting" on.close={on.close()}>
-    <header>
-      <h2>"New painting"</h2>
-      <IconButton label="Close" icon={icons.x} on.click={on.close()}/>
-    </header>
+    <DialogHeader title="New painting" on.close={on.close()}/>
     <div class="tiles">
       <Tile title="Blank page" lines={[]} autofocus on.open={on.close()}/>
       for example in Example.all {

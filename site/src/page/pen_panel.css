@@ -31,3 +31,5 @@
   filter: drop-shadow(0 0 1px black);
   pointer-events: none;
 }
+
+.about { margin: auto 0 0; font-size: 0.875rem; }

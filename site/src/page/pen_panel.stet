@@ -39,4 +39,7 @@ pub view PenPanel() {
       on.done={}
     />
   </section>
+  <p class="muted about">
+    "Each line has a color on either side. The colors spread until another line stops them, and mix like paint where they meet."
+  </p>
 }

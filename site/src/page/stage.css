@@ -21,7 +21,10 @@
   height: 100%;
   overflow: visible;
   touch-action: none;
+  outline: none;
 }
+
+.stage:has(> svg:focus-visible) .page { outline: 1px solid rgb(255 255 255 / 0.4); outline-offset: 4px; }
 
 .tool-draw, .tool-recolor, .sampling { cursor: crosshair; }
 svg:is(.tool-recolor, .sampling) :global(*) { pointer-events: none; }

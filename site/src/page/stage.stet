@@ -6,6 +6,7 @@ import ../drawing/vector { Vector }
 import ../editing/aim { Pointer }
 import ./bare_lines { BareLines }
 import ./easel { Easel, color_shown_at }
+import ./keys
 import ./marks
 import ./studio
 
@@ -33,6 +34,8 @@ pub view Stage() {
       viewBox="{-margin} {-margin} {stage_width} {stage_height}"
       class="tool-{studio.tool.name}"
       class.sampling={studio.is_sampling}
+      id="surface"
+      tabindex="0"
       role="group"
       aria-label="Drawing surface"
       on.pointerdown={if event.button == 0 { press(event) }}
@@ -42,6 +45,8 @@ pub view Stage() {
       }
       on.pointerleave={@hover = none}
       on.pointerup={studio.release(event.id, pointer_of(event))}
+      on.keydown={keys.nudge(event)}
+      on.keyup={studio.commit()}
       on.dblclick={studio.double_click(pointer_of(event))}
       on.pointercancel={if studio.drag?.pointer_id == event.id { studio.cancel_drag() }}
     >

@@ -90,6 +90,11 @@ pub fn undo() {
   if not was_dragging { @editor.undo() }
 }
 
+// Cancels what's under way. If nothing is, it lets go of the selection.
+pub fn back_out() {
+  if @drag is none and not @is_sampling { select(none) } else { finish_changes() }
+}
+
 pub fn redo() {
   finish_changes()
   @editor.redo()

@@ -22,5 +22,6 @@ h1 img { width: 28px; height: 28px; }
 
 @media (max-width: 760px) {
   header { gap: 0; padding-inline: 10px; }
+  header :global(button) { flex: none; width: 36px; padding-inline: 0; }
   h1 { font-size: 0.9rem; gap: 8px; }
 }

@@ -4,10 +4,12 @@ import widgets/menus
 import ./controls { IconButton }
 import ./files
 import ./gallery { Gallery }
+import ./help { Help }
 import ./studio
 
 pub view TopBar() {
   var shows_gallery = false
+  var shows_help = false
 
   <header>
     <h1><img src="icon.svg" alt=""/><span>"Two Colors to Every Line"</span></h1>
@@ -46,6 +48,12 @@ pub view TopBar() {
         "The lines, to open again later"
       </menus.MenuItem>
     </menus.Menu>
+    <IconButton
+      label="How to paint"
+      icon={icons.circle_question_mark}
+      on.click={@shows_help = true}
+    />
   </header>
+  if @shows_help { <Help on.close={@shows_help = false}/> }
   if @shows_gallery { <Gallery on.close={@shows_gallery = false}/> }
 }

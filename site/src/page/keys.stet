@@ -1,0 +1,90 @@
+// The keyboard's shortcuts.
+import widgets/shortcuts { Command }
+import ../editing/change { Change }
+import ../editing/editor { Selection }
+import ../editing/tool { Tool }
+import ./studio
+
+pub type Shortcut =
+  | use_tool(Tool)
+  | swap
+  | bare_lines
+  | next_line
+  | previous_line
+  | duplicate
+  | delete
+  | undo
+  | redo
+  | cancel
+
+pub const commands: List<Command<Shortcut>> = [
+  Command { id: :use_tool(:draw), label: "Draw", keys: "d" },
+  Command { id: :use_tool(:adjust), label: "Adjust", keys: "a" },
+  Command { id: :use_tool(:recolor), label: "Recolor", keys: "r" },
+  Command { id: :swap, label: "Swap left and right", keys: "x" },
+  Command { id: :bare_lines, label: "Show just the lines", keys: "l" },
+  Command { id: :next_line, label: "Select the next line", keys: "n" },
+  Command { id: :previous_line, label: "Select the line before", keys: "p" },
+  Command { id: :duplicate, label: "Duplicate the line", keys: "mod+d" },
+  Command { id: :delete, label: "Delete the point or line", keys: "backspace" },
+  Command { id: :undo, label: "Undo", keys: "mod+z" },
+  Command { id: :redo, label: "Redo", keys: "mod+shift+z" },
+  Command { id: :cancel, label: "Cancel, or deselect", keys: "escape" },
+]
+
+// These work too, for those who expect them, but would only clutter the help.
+const synonyms: List<Command<Shortcut>> = [
+  Command { id: :delete, label: "Delete", keys: "delete" },
+  Command { id: :redo, label: "Redo", keys: "mod+y" },
+]
+
+var listener = shortcuts.Listener()
+
+pub fn press(event: KeyEvent) {
+  shortcut = @listener.press(event, commands + synonyms) else return
+  match shortcut {
+    :use_tool(chosen) => studio.choose_tool(chosen)
+    :swap => if studio.tool == :draw { studio.swap_pen_colors() } else { studio.make(:swap_sides) }
+    :bare_lines => studio.toggle_bare_lines()
+    :next_line => select_neighbor(1)
+    :previous_line => select_neighbor(-1)
+    :duplicate => if studio.tool == :adjust { studio.duplicate_line() }
+    :delete => if studio.tool == :adjust { delete() }
+    :undo => studio.undo()
+    :redo => studio.redo()
+    :cancel => studio.back_out()
+  }
+}
+
+fn select_neighbor(step: Int) {
+  studio.choose_tool(:adjust)
+  if studio.lines.is_empty() { return }
+  wanted = studio.editor.selection.map(selection => selection.line + step) else min(step, 0)
+  studio.select(Selection { line: wanted.floor_mod(studio.lines.size) })
+  Window.focus("surface")
+}
+
+fn delete() {
+  if studio.editor.selection?.knot is none {
+    studio.delete_line()
+  } else {
+    studio.make(:remove_knot)
+  }
+}
+
+// The arrows only nudge a line while the painting has the focus, since sliders need them too. A
+// key that's held down makes one step of the history, which is committed when it's let go.
+pub fn nudge(event: KeyEvent) {
+  distance = if event.shift { 10 } else { 1 }
+  step: Change = match event.key {
+    "ArrowLeft" => :nudge(-distance, 0)
+    "ArrowRight" => :nudge(distance, 0)
+    "ArrowUp" => :nudge(0, -distance)
+    "ArrowDown" => :nudge(0, distance)
+    else => return
+  }
+
+  if studio.tool != :adjust or event.alt or event.meta { return }
+  event.prevent_default()
+  studio.preview(step)
+}

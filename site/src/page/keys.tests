@@ -1,0 +1,66 @@
+import test_tabs { css, open_tab, role }
+import ../paint/patch { paper }
+import ../visitor {
+  begin_drag, blank_page, blue, color_at, drag, draw_horizon, red, selected_horizon, surface,
+}
+
+with test_tabs
+
+test "Escape, Undo or another tool cancels a stroke, and leaves the earlier ones" {
+  tab = blank_page()
+  draw_horizon(tab)
+  begin_drag(tab, [(1210, 200), (-10, 200)])
+  tab.press(each("escape", "ctrl+z", "a"))
+  tab.point_at(surface(), 500.0, 250.0)
+  tab.pointer_up()
+  expect color_at(tab, 600, 100) == red and tab.is_disabled("Redo")
+}
+
+test "deleting a line in the middle of dragging it is one step to undo" {
+  tab = selected_horizon()
+  begin_drag(tab, [(300, 400), (300, 600)])
+  tab.press("delete")
+  tab.point_at(surface(), 300.0, 650.0)
+  tab.pointer_up()
+  expect color_at(tab, 600, 100) == paper
+  tab.press("ctrl+z")
+  expect color_at(tab, 600, 398) == red and color_at(tab, 600, 402) == blue
+}
+
+test "a line can be selected, nudged and flipped without a pointer" {
+  tab = blank_page()
+  draw_horizon(tab)
+  tab.press("n")
+  for _ in 0..3 { tab.press("shift+down") }
+  tab.press("x")
+  expect color_at(tab, 600, 428) == blue and color_at(tab, 600, 432) == red
+  tab.press("escape")
+  expect tab.count(css(".knot")) == 0
+}
+
+test "an arrow that's held down is one step to undo" {
+  tab = selected_horizon()
+  tab.key_down("down")
+  for _ in 0..9 { tab.key_repeat("down") }
+  tab.key_up("down")
+  expect color_at(tab, 600, 408) == red
+  tab.click("Undo")
+  expect color_at(tab, 600, 402) == blue
+}
+
+test "Shift keeps a stroke straight" {
+  tab = blank_page()
+  tab.key_down("shift")
+  drag(tab, [(-10, 400), (600, 100), (1210, 400)])
+  tab.key_up("shift")
+  expect color_at(tab, 600, 300) == red
+}
+
+test "keys don't reach the painting from behind the help" {
+  tab = selected_horizon()
+  tab.click("How to paint")
+  expect tab.has_text(role(:dialog), "Select the next line")
+  tab.press("delete")
+  tab.press("escape")
+  expect tab.count(role(:dialog)) == 0 and tab.count(css(".knot")) == 2
+}
