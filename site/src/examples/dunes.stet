@@ -48,7 +48,7 @@ const near_dune: List<Line> = [
     fade([0xffd08a, 0xf58a4e]),
   ),
   open(
-    [(760, 548), (790, 600), (672, 668), (696, 738), (560, 800)],
+    [(760, 548), (790, 600), (672, 668), (684, 740), (640, 800)],
     fade([0xffd48f, 0xffa85c, 0xe0603c]),
     fade([0x4a2460, 0x2a1850, 0x1a1240]),
   ),

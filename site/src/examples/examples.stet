@@ -2,11 +2,13 @@
 import ../drawing/line { Line }
 import ./dunes
 import ./fruit
+import ./leaf
 import ./shorthand { fade, flat, open }
 
 pub table Example | title: Str {
   dunes           | "Dunes at dusk"
   fruit           | "A pear and a plum"
+  leaf            | "Dew on a leaf"
   silk            | "Silk"
   green           | "Blue meets yellow"
 }
@@ -15,6 +17,7 @@ pub fn Example.lines(self) -> List<Line> {
   match self {
     :dunes => dunes.lines
     :fruit => fruit.lines
+    :leaf => leaf.lines
     :silk => silk
     :green => green
   }

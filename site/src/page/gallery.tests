@@ -6,7 +6,8 @@ with test_tabs
 test "the gallery shows each example, and says how many lines it takes" {
   tab = open_tab("/")
   tab.click("New")
-  expect tab.texts(css(".tile small")) == ["All yours", "10 lines", "9 lines", "5 lines", "2 lines"]
+  expect tab.texts(css(".tile small"))
+    == ["All yours", "10 lines", "9 lines", "5 lines", "5 lines", "2 lines"]
   wait(1s)
   seen = tab.color_at(css(".tile:last-child canvas"), 5.0, 60.0)
   expect (seen.r, seen.g, seen.b) == (0x10, 0x1f, 0x5c)
