@@ -32,8 +32,13 @@ pub fn Bank.paint_at(self, along: Along, is_loop: Bool) -> Paint {
   mix(Paint.of(behind.color), Paint.of(ahead.color), passed, max(whole, 1))
 }
 
-pub fn Bank.nearest_stop(self, along: Along) -> Size {
-  @stops.find_min_by(stop => (stop.along - along).abs()) else panic("a bank has a stop")
+pub fn Bank.nearest_stop(self, along: Along, is_loop: Bool) -> Size {
+  @stops.find_min_by(stop => gap_between(stop.along, along, is_loop))
+    else panic("a bank has a stop")
+}
+
+pub fn gap_between(a: Along, b: Along, is_loop: Bool) -> Int {
+  if is_loop { min(way_forward(a, b), way_forward(b, a)) } else { (a - b).abs() }
 }
 
 // The distance from one place to another, going on round from the end to the start if need be.

@@ -28,3 +28,8 @@ test "a loop's colors have no seam where it closes" {
   expect is_about(red_to_yellow.paint_at(0, true).color(), orange)
   expect is_about(red_to_yellow.paint_at(line_end, true).color(), orange)
 }
+
+test "on a loop, the nearest stop may be across the seam" {
+  seamed = Bank { stops: [Stop { along: 3000, color: red }, Stop { along: 9900, color: yellow }] }
+  expect seamed.nearest_stop(100, true) == 1 and seamed.nearest_stop(100, false) == 0
+}

@@ -54,6 +54,7 @@ pub fn handle_under(editor: Editor, pointer: Pointer) -> (Vector, Selection)? {
 
 // Selects a spot's line, along with the color on its bank that's nearest to it.
 pub fn selection_at(lines: [Line], spot: Spot) -> Selection {
-  nearest = lines[spot.line].bank(spot.side).nearest_stop(spot.place.along)
+  found = lines[spot.line]
+  nearest = found.bank(spot.side).nearest_stop(spot.place.along, found.is_loop)
   Selection { line: spot.line, side: spot.side, stop: nearest }
 }

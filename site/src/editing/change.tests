@@ -17,11 +17,14 @@ test "a new color in the middle of a plain bank leaves both ends as they were" {
   ]
 }
 
-test "on a loop, the old color stays on the far side" {
+test "on a loop, the old color stays a quarter of the way round on either side" {
   var editor = selecting(circle(300, 300, 50, outside: red))
   for step in [Change.add_color(:left), :set_color(yellow)] { step.preview(edit editor) }
-  expect editor.lines[0].left.stops
-    == [Stop { along: 0, color: red }, Stop { along: 5000, color: yellow }]
+  expect editor.lines[0].left.stops == [
+    Stop { along: 7500, color: red },
+    Stop { along: 2500, color: red },
+    Stop { along: 5000, color: yellow },
+  ]
 }
 
 test "the last color and the last two knots can't be removed" {

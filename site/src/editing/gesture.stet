@@ -36,7 +36,7 @@ pub fn dab(edit editor: Editor, brush: Brush, pointer: Pointer) -> Gesture? {
   spot = try nearest_spot(editor.lines, pointer.point)
   editor.select(selection_at(editor.lines, spot))
   editor.change_line((edit held, edit selection) => {
-    reach = pointer.reach() / max(Curve.of(held).length(), 1.0) * F64(line_end)
+    reach = 2.0 * pointer.reach() / max(Curve.of(held).length(), 1.0) * F64(line_end)
     is_loop = held.is_loop
     selection.stop =
       brush.dab(edit held.bank(spot.side), spot.place.along, reach.to_int_clamped(), is_loop)

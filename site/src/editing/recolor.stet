@@ -1,5 +1,5 @@
 // Changes to the colors along a line.
-import ../drawing/bank { Along, Bank, Stop, line_end }
+import ../drawing/bank { Along, Bank, Stop, gap_between, line_end }
 import ../paint/color { Color }
 
 // What the Recolor tool puts on a bank.
@@ -15,8 +15,8 @@ pub fn Brush.dab(self, edit colors: Bank, along: Along, reach: Int, is_loop: Boo
     return 0
   }
 
-  nearest = colors.nearest_stop(along)
-  is_in_reach = colors.stops.size > 1 and (colors.stops[nearest].along - along).abs() <= reach
+  nearest = colors.nearest_stop(along, is_loop)
+  is_in_reach = colors.stops.size > 1 and gap_between(colors.stops[nearest].along, along, is_loop) <= reach
   index = if is_in_reach { nearest } else { add_stop(edit colors, along, is_loop) }
   colors.stops[index].color = @color
   index
@@ -26,10 +26,11 @@ pub fn Brush.dab(self, edit colors: Bank, along: Along, reach: Int, is_loop: Boo
 pub fn add_stop(edit colors: Bank, along: Along, is_loop: Bool) -> Size {
   color = colors.paint_at(along, is_loop).color()
 
-  // A bank of one color has a single stop. That's moved out of the way first, or a new color would
-  // take over everything on its far side.
+  // A bank of one color has a single stop. That's split to either side first, or a new color would
+  // take over everything beyond it. A loop's far side is left free, since that's where shade goes.
   if colors.stops.size == 1 {
-    places: List<Along> = if is_loop { [(along + line_end / 2) % line_end] } else { [0, line_end] }
+    quarters: List<Along> = [1, 3].map(count => (along + count * line_end / 4) % line_end)
+    places: List<Along> = if is_loop { quarters } else { [0, line_end] }
     kept = places.filter(place => (place - along).abs() > line_end / 20)
     colors = Bank { stops: kept.map(place => Stop { along: place, color }) }
   }
