@@ -20,7 +20,7 @@ body { margin: 0; background: var(--room); }
 
 main { grid-area: main; display: flex; flex-direction: column; }
 
-.stage-room { flex: 1; display: grid; place-items: center; container-type: size; overflow: clip; }
+.stage-room { flex: 1; display: grid; place-items: center; container-type: size; }
 
 main > footer {
   display: flex;
@@ -59,6 +59,10 @@ aside h2 {
 .slider { display: grid; grid-template-columns: 1fr auto; gap: 2px; font-size: 0.875rem; }
 .slider output { color: var(--muted-foreground); font-variant-numeric: tabular-nums; }
 .slider input { grid-column: 1 / -1; width: 100%; margin: 0; }
+
+@media (max-height: 500px) {
+  main > footer { height: 44px; gap: 12px; padding: 0 12px; font-size: 0.75rem; }
+}
 
 /* On a narrow screen the tools scroll below the painting, which stays in view. */
 @media (max-width: 760px) and (orientation: portrait) {

@@ -19,7 +19,6 @@
   position: absolute;
   width: 100%;
   height: 100%;
-  overflow: visible;
   touch-action: none;
   outline: none;
 }
