@@ -16,7 +16,8 @@ pub fn Brush.dab(self, edit colors: Bank, along: Along, reach: Int, is_loop: Boo
   }
 
   nearest = colors.nearest_stop(along, is_loop)
-  is_in_reach = colors.stops.size > 1 and gap_between(colors.stops[nearest].along, along, is_loop) <= reach
+  is_in_reach =
+    colors.stops.size > 1 and gap_between(colors.stops[nearest].along, along, is_loop) <= reach
   index = if is_in_reach { nearest } else { add_stop(edit colors, along, is_loop) }
   colors.stops[index].color = @color
   index

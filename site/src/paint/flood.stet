@@ -6,8 +6,9 @@ pub spec fn are_joined(sheet: Sheet, a: Size, b: Size) -> Bool {
 }
 
 spec fn leads_to(sheet: Sheet, from: Size, to: Size) -> Bool {
-  (to == from + 1 and sheet.is_open_right(from))
-    or (to == from + sheet.columns and sheet.is_open_below(from))
+  if from >= sheet.cells.size or to >= sheet.cells.size { return false }
+  (to == from + 1 and sheet.cells[from].right != :hard)
+    or (to == from + sheet.columns and sheet.cells[from].below != :hard)
 }
 
 // Whether hard lines and the page's edges go all the way round the cells that `inside` marks.

@@ -16,15 +16,12 @@ export fn picture_of(lines: List<Line>, grid: Grid) -> Picture {
   Picture { width: grid.columns(), height: grid.rows(), bytes: bytes_of(sheet) }
 }
 
-pub fn Picture.color_at(self, column: Int, row: Int) -> Color {
-  pixel(@bytes, row * @width + column)
-}
-
 pub fn pixel(bytes: [u8], index: Size) -> Color {
   Color { red: bytes[4 * index], green: bytes[4 * index + 1], blue: bytes[4 * index + 2] }
 }
 
 pub fn bytes_of(sheet: Sheet) -> List<u8> {
+  // Every area shows just what it would if it were cut out and painted alone.
   claim every area: List<Size> {
     if is_area(sheet, area) {
       paints_alone(sheet, area) is some(alone) and every at, cell in area {

@@ -10,6 +10,8 @@ const small = Grid { cell_size: 10_000 }
 // Each pixel is 50 units wide, with its center on a multiple of 25.
 const tiny = Grid { cell_size: 50_000 }
 
+fn Picture.color_at(self, column: Int, row: Int) -> Color { pixel(@bytes, row * @width + column) }
+
 test "blue and yellow lines meet in green" {
   picture = picture_of(
     [

@@ -15,6 +15,8 @@ const glare = 0.3
 // The hidden green of the strongest blue or yellow, in parts of `green_unit`.
 const most_hidden_green = 370
 const green_unit = 1024
+
+// The gap between red and blue, in tones, below which a color hides hardly any green.
 const easing = 1500
 
 type Tone = Int where 0 <= it <= lightest

@@ -48,6 +48,7 @@ pub proof fn order_is_ignored(lines: List<Line>, reordered: List<Line>, grid: Gr
   one_sorted_order(lines, reordered)
 }
 
+// Two different lines never tie, so the same lines always sort the same way.
 proof fn one_sorted_order(a: List<Line>, b: List<Line>) {
   require is_permutation(a, b)
 
