@@ -64,3 +64,12 @@ test "keys don't reach the painting from behind the help" {
   tab.press("escape")
   expect tab.count(role(:dialog)) == 0 and tab.count(css(".knot")) == 2
 }
+
+test "N and P go through the lines in opposite directions" {
+  tab = blank_page()
+  for y in [200, 400, 600] { draw_horizon(tab, y: y) }
+  for (key, y) in [("p", 600.0), ("p", 400.0), ("n", 600.0), ("n", 200.0)] {
+    tab.press(key)
+    expect (tab.attribute(css(".pin.current line"), "y1")?.to_float() else 0.0).is_near(y, 1.0)
+  }
+}

@@ -29,11 +29,13 @@ test "a stroke that nearly returns to its start closes, and holds its color exac
   expect color_at(tab, 310, 210) == red and color_at(tab, 290, 208) == blue
 }
 
-test "the painting follows a stroke while it's still being drawn" {
+test "the painting follows a stroke as a draft, and is finished once it stops" {
   tab = blank_page()
   begin_drag(tab, [(-10, 400), (1210, 400)])
   wait(50ms)
-  expect color_now_at(tab, 600, 100) == red
+  expect color_now_at(tab, 600, 100) == red and tab.attribute(css("#painting"), "width") == "375"
+  tab.pointer_up()
+  expect color_at(tab, 600, 100) == red and tab.attribute(css("#painting"), "width") == "1200"
 }
 
 test "a click draws nothing" {

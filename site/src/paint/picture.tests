@@ -38,6 +38,15 @@ test "the softer a line is, the wider its colors blend" {
   expect 2 <= blend_width(10) < blend_width(40) < blend_width(100) < 50
 }
 
+test "a draft is as soft as the finished picture" {
+  level = Line { ..through([(0, 400), (1200, 400)], white, blue), softness: 100 }
+
+  // Each of these pixels has its center at 435 units down the page.
+  coarse = picture_of([level], Grid { cell_size: 30_000 }).color_at(20, 14)
+  fine = picture_of([level], small).color_at(60, 43)
+  expect fine.red > blue.red + 20 and (Int(coarse.red) - fine.red).abs() <= 3
+}
+
 test "a soft line's blur stops at a hard line" {
   soft = Line { ..through([(0, 380), (1200, 380)], red, yellow), softness: 100 }
   picture = picture_of([soft, through([(0, 400), (1200, 400)], yellow, blue)], small)
