@@ -17,6 +17,8 @@ export fn picture_of(lines: List<Line>, grid: Grid) -> Picture {
 }
 
 pub fn pixel(bytes: [u8], index: Size) -> Color {
+  require 4 * index + 4 <= bytes.size
+
   Color { red: bytes[4 * index], green: bytes[4 * index + 1], blue: bytes[4 * index + 2] }
 }
 

@@ -39,9 +39,8 @@ test "the softer a line is, the wider its colors blend" {
 }
 
 test "a draft is as soft as the finished picture" {
-  level = Line { ..through([(0, 400), (1200, 400)], white, blue), softness: 100 }
-
-  // Each of these pixels has its center at 435 units down the page.
+  // On both grids the line runs between two rows, and the pixel's center is 45 units below it.
+  level = Line { ..through([(0, 390), (1200, 390)], white, blue), softness: 100 }
   coarse = picture_of([level], Grid { cell_size: 30_000 }).color_at(20, 14)
   fine = picture_of([level], small).color_at(60, 43)
   expect fine.red > blue.red + 20 and (Int(coarse.red) - fine.red).abs() <= 3
