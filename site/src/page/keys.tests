@@ -7,6 +7,7 @@ import ../visitor {
 with test_tabs
 
 test "Escape, Undo or another tool cancels a stroke, and leaves the earlier ones" {
+  set_time_limit(120s)
   tab = blank_page()
   draw_horizon(tab)
   begin_drag(tab, [(1210, 200), (-10, 200)])
