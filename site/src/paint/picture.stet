@@ -5,7 +5,7 @@ import ./color { Color }
 import ./grid { Grid }
 import ./patch { Patch }
 import ./pigment { Paint }
-import ./sheet { Cell, Sheet, cell_parts }
+import ./sheet { Sheet, cell_parts }
 
 // There are four bytes for each pixel, as a canvas takes them.
 pub data Picture { width: Size, height: Size, bytes: List<u8> }
@@ -27,19 +27,17 @@ pub fn bytes_of(sheet: Sheet) -> List<u8> {
   claim every area: List<Size> {
     if is_area(sheet, area) {
       paints_alone(sheet, area) is some(alone) and every at, cell in area {
-        at < alone.size and shows(result, cell, pixel_color(sheet.cells[cell], alone[at]))
+        at < alone.size and shows(result, cell, pixel_color(sheet, cell, alone[at]))
       }
     }
   }
 
   paints = paints_of(sheet)
   var bytes = List.filled(4 * paints.size, u8(255))
-  for index, cell in sheet.cells {
-    invariant every done in 0..index {
-      shows(bytes, done, pixel_color(sheet.cells[done], paints[done]))
-    }
+  for index, paint in paints {
+    invariant every done in 0..index { shows(bytes, done, pixel_color(sheet, done, paints[done])) }
 
-    color = pixel_color(cell, paints[index])
+    color = pixel_color(sheet, index, paint)
     bytes[4 * index] = color.red
     bytes[4 * index + 1] = color.green
     bytes[4 * index + 2] = color.blue
@@ -122,9 +120,12 @@ pub fn cut_out(sheet: Sheet, area: [Size]) -> Patch {
 
 // A pixel that a hard line runs through is partly on each side of it, and shows some of both.
 // Without that, edges would be jagged.
-pub fn pixel_color(cell: Cell, paint: Paint) -> Color {
+pub fn pixel_color(sheet: Sheet, index: Size, paint: Paint) -> Color {
+  require index < sheet.cells.size
+
+  cell = sheet.cells[index]
   if cell.is_on_edge() and cell.shore is some(shore) {
-    return paint.color().blended(shore.beyond, cell_parts / 2 - shore.distance, cell_parts)
+    return paint.color().blended(sheet.beyond[index], cell_parts / 2 - shore.distance, cell_parts)
   }
 
   paint.color()

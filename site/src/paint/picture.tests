@@ -127,6 +127,21 @@ test "no color gets out of a ring" (scribbles: [Scribble; 3]) {
   expect outer.all(it => it == white)
 }
 
+test "a ring's outer colors change nothing in an inside of many colors" (
+  inside: Bank,
+  outsides: (Bank, Bank),
+  scribbles: [Scribble; 3],
+) {
+  ring = Line { ..circle(600, 400, 275), right: inside }
+  others = scribbles.map(Scribble.line) + [through([(500, 400), (700, 420)], yellow, white)]
+  [before, after] = [outsides.0, outsides.1].map(left => {
+    picture = picture_of(others + [Line { ..ring, left }], tiny)
+    pixels_where(picture, distance => distance < 245.0)
+  }) else panic("there are two")
+
+  expect before == after
+}
+
 test "a triangle holds its color, however its sides meet the grid" (corners: [(Step, Step); 3]) {
   [a, b, c] = corners.map(((x, y)) => (25 * x, 25 * y)) else return
   if turn(a, b, c) == 0 { return }

@@ -1,7 +1,7 @@
 // A sheet is the grid with the lines laid over it. It says where the walls are, and which bank
 // each cell beside a line takes its paint from.
 import ../drawing/line { Line }
-import ./color { Color }
+import ./color { Color, rgb }
 import ./crossings { Crossing, all_crossings, precision }
 import ./grid { CellSize, Grid }
 import ./pigment { Paint }
@@ -11,8 +11,8 @@ pub type Wall = open | soft | hard
 // Distances within a cell are measured in these parts of its side.
 pub const cell_parts = 128
 
-// The bank that's nearest to a cell's center. `beyond` is the color on that line's other side.
-pub data Shore { paint: Paint, softness: u8, distance: u8, beyond: Color }
+// The bank that's nearest to a cell's center.
+pub data Shore { paint: Paint, softness: u8, distance: u8 }
 
 pub data Cell {
   right: Wall = :open,
@@ -22,13 +22,17 @@ pub data Cell {
   pull: u16 = 0,
 }
 
-pub data Sheet { columns: Size, cell_size: CellSize, cells: List<Cell> }
+// `beyond` has the color on the far side of each cell's shore. It's kept out of the cells, which are
+// all that the spreading sees, and is only for smoothing edges.
+pub data Sheet { columns: Size, cell_size: CellSize, cells: List<Cell>, beyond: List<Color> }
+  where beyond.size == cells.size
 
 pub fn Sheet.of(lines: [Line], grid: Grid) -> Sheet { Sheet.cut(all_crossings(lines, grid), grid) }
 
 fn Sheet.cut(crossings: [Crossing], grid: Grid) -> Sheet {
   columns = grid.columns()
   var cells = List.filled(columns * grid.rows(), Cell {})
+  var beyond = List.filled(cells.size, rgb(0))
 
   // The last cell of a row is numbered next to the first of the following row, so wall them apart.
   for row in 1..=grid.rows() { cells[row * columns - 1].right = :hard }
@@ -41,25 +45,33 @@ fn Sheet.cut(crossings: [Crossing], grid: Grid) -> Sheet {
 
     // Of several lines that cross one link, each cell sees only the one that's nearest to it.
     (to_first, to_last) = (parts_along(first, grid), cell_parts - parts_along(last, grid))
-    cells[near].touch(shore_of(first.near_paint, first.far_paint, first.softness, to_first))
-    cells[far].touch(shore_of(last.far_paint, last.near_paint, last.softness, to_last))
+    if cells[near].touch(shore_of(first.near_paint, first.softness, to_first)) {
+      beyond[near] = first.far_paint.color()
+    }
+
+    if cells[far].touch(shore_of(last.far_paint, last.softness, to_last)) {
+      beyond[far] = last.near_paint.color()
+    }
   }
 
-  Sheet { columns, cell_size: grid.cell_size, cells }
+  Sheet { columns, cell_size: grid.cell_size, cells, beyond }
 }
 
 fn parts_along(crossing: Crossing, grid: Grid) -> Int {
   crossing.offset * cell_parts / (precision * grid.cell_size)
 }
 
-fn shore_of(paint: Paint, beyond: Paint, softness: Int, distance: Int) -> Shore {
-  Shore { paint, softness: u8(softness), distance: u8(distance), beyond: beyond.color() }
+fn shore_of(paint: Paint, softness: Int, distance: Int) -> Shore {
+  Shore { paint, softness: u8(softness), distance: u8(distance) }
 }
 
 // A bank pulls harder the closer it is, up to a limit that keeps the arithmetic well behaved.
-fn Cell.touch(edit self, shore: Shore) {
+// Returns whether this is now the cell's shore.
+fn Cell.touch(edit self, shore: Shore) -> Bool {
   @pull += u16(cell_parts * cell_parts / max(Int(shore.distance), cell_parts / 16))
-  if shore.distance < (@shore?.distance else 255) { @shore = shore }
+  is_nearest = shore.distance < (@shore?.distance else 255)
+  if is_nearest { @shore = shore }
+  is_nearest
 }
 
 // Whether a hard line passes within half a cell of the center, and so through the cell's pixel.
