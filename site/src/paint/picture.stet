@@ -11,6 +11,10 @@ import ./sheet { Sheet, cell_parts }
 pub data Picture { width: Size, height: Size, bytes: List<u8> }
 
 export fn picture_of(lines: List<Line>, grid: Grid) -> Picture {
+  // A canvas gets just the bytes that it needs, and nothing behind it shows through.
+  claim result.width == grid.columns() and result.height == grid.rows()
+  claim result.bytes.size == 4 * result.width * result.height and is_opaque(result.bytes)
+
   // The lines' order is forgotten here, so nothing after this can depend on it.
   sheet = Sheet.of(lines.sorted(), grid)
   Picture { width: grid.columns(), height: grid.rows(), bytes: bytes_of(sheet) }
@@ -23,6 +27,8 @@ pub fn pixel(bytes: [u8], index: Size) -> Color {
 }
 
 pub fn bytes_of(sheet: Sheet) -> List<u8> {
+  claim result.size == 4 * sheet.cells.size and is_opaque(result)
+
   // Every area shows just what it would if it were cut out and painted alone.
   claim every area: List<Size> {
     if is_area(sheet, area) {
@@ -44,6 +50,10 @@ pub fn bytes_of(sheet: Sheet) -> List<u8> {
   }
 
   bytes
+}
+
+spec fn is_opaque(bytes: [u8]) -> Bool {
+  every index in 0..bytes.size / 4 { bytes[4 * index + 3] == 255 }
 }
 
 spec fn shows(bytes: [u8], index: Size, color: Color) -> Bool {
