@@ -13,6 +13,12 @@ test "a hard line from edge to edge divides the page" {
   expect area_sizes([through([(100, 0), (100, 800)])]) == [32, 352]
 }
 
+test "a line from edge to edge divides the page, even if cells don't fit it evenly" {
+  grid = Grid { cell_size: each(7000, 9600, 13_001, 49_000) }
+  across = through(each([(0, 100), (1200, 100)], [(100, 0), (100, 800)]))
+  expect areas_of(Sheet.of([across], grid)).size == 2
+}
+
 test "a line with a gap divides nothing, and nor does a soft one" {
   expect area_sizes([through([(0, 100), (1100, 100)])]) == [384]
   expect area_sizes([Line { ..circle(600, 400, 100), softness: 1 }]) == [384]

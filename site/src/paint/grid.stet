@@ -10,5 +10,9 @@ pub type CellSize = Int where 500 <= it <= 50_000
 
 pub data Grid { cell_size: CellSize }
 
-pub fn Grid.columns(self) -> Int { (page_width * fine_per_unit).ceil_div(@cell_size) }
-pub fn Grid.rows(self) -> Int { (page_height * fine_per_unit).ceil_div(@cell_size) }
+pub fn Grid.columns(self) -> Int { @cells_in(page_width * fine_per_unit) }
+pub fn Grid.rows(self) -> Int { @cells_in(page_height * fine_per_unit) }
+
+// A cell counts only if its center is on the page. Otherwise paint could go through it, round the
+// end of a line that stops at the page's edge.
+fn Grid.cells_in(self, length: Int) -> Int { (length - @cell_size / 2).ceil_div(@cell_size) }

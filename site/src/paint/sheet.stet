@@ -22,8 +22,8 @@ pub data Cell {
   pull: u16 = 0,
 }
 
-// `beyond` has the color on the far side of each cell's shore. It's kept out of the cells, which are
-// all that the spreading sees, and is only for smoothing edges.
+// `beyond` has the color on the far side of each cell's shore. It's kept out of the cells, which
+// are all that the spreading sees, and is only for smoothing edges.
 pub data Sheet { columns: Size, cell_size: CellSize, cells: List<Cell>, beyond: List<Color> }
   where beyond.size == cells.size
 
