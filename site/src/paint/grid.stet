@@ -16,3 +16,30 @@ pub fn Grid.rows(self) -> Int { @cells_in(page_height * fine_per_unit) }
 // A cell counts only if its center is on the page. Otherwise paint could go through it, round the
 // end of a line that stops at the page's edge.
 fn Grid.cells_in(self, length: Int) -> Int { (length - @cell_size / 2).ceil_div(@cell_size) }
+
+// A point in fine units. No curve swings nearly as far as this from its knots.
+pub const farthest = 10_000 * fine_per_unit
+pub type Fine = Int where -farthest <= it <= farthest
+pub data Point { x: Fine, y: Fine }
+
+// Where a cell is in the grid.
+pub data Square { column: Int, row: Int }
+
+pub fn Grid.has(self, square: Square) -> Bool {
+  0 <= square.column < @columns() and 0 <= square.row < @rows()
+}
+
+pub fn Grid.center(self, square: Square) -> Point {
+  require @has(square)
+
+  half = @cell_size / 2
+  Point { x: square.column * @cell_size + half, y: square.row * @cell_size + half }
+}
+
+pub type Direction = up | left | right | down
+
+// The way from the center of one cell to the center of the next.
+pub data Link { from: Square, direction: Direction }
+
+pub fn Link.is_level(self) -> Bool { @direction is :left | :right }
+pub fn Link.is_forward(self) -> Bool { @direction is :right | :down }

@@ -4,8 +4,9 @@ import ./color { rgb }
 import ./diffusion { Wash, settle }
 import ./grid { CellSize, fine_per_unit }
 import ./mesh { Link, Mesh }
+import ./outlook { cell_parts }
 import ./pigment { Paint }
-import ./sheet { Cell, Wall, cell_parts }
+import ./sheet { Cell, Wall }
 
 // `indexes` are the cells' numbers on a sheet of this many columns, in order.
 pub data Patch { columns: Size, cell_size: CellSize, indexes: List<Size>, cells: List<Cell> }

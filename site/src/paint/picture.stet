@@ -3,9 +3,10 @@ import ../drawing/line { Line }
 import ./areas { areas_never_overlap, areas_of, is_area, is_ascending }
 import ./color { Color }
 import ./grid { Grid }
+import ./outlook { cell_parts }
 import ./patch { Patch }
 import ./pigment { Paint }
-import ./sheet { Sheet, cell_parts }
+import ./sheet { Sheet }
 
 // There are four bytes for each pixel, as a canvas takes them.
 pub data Picture { width: Size, height: Size, bytes: List<u8> }

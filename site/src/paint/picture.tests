@@ -142,6 +142,17 @@ test "a ring's outer colors change nothing in an inside of many colors" (
   expect before == after
 }
 
+test "where two rings lie exactly on each other, their outer colors don't choose the inner one" {
+  softness = each(0, 50)
+  [before, after] = [(red, white), (white, red)].map(((first, second)) => {
+    twin = Line { ..circle(600, 400, 275, inside: yellow, outside: second), softness }
+    picture = picture_of([circle(600, 400, 275, inside: blue, outside: first), twin], tiny)
+    pixels_where(picture, distance => distance < 245.0)
+  }) else panic("there are two")
+
+  expect before == after
+}
+
 test "a triangle holds its color, however its sides meet the grid" (corners: [(Step, Step); 3]) {
   [a, b, c] = corners.map(((x, y)) => (25 * x, 25 * y)) else return
   if turn(a, b, c) == 0 { return }

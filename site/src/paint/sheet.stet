@@ -2,21 +2,16 @@
 // each cell beside a line takes its paint from.
 import ../drawing/line { Line }
 import ./color { Color, rgb }
-import ./crossings { Crossing, all_crossings, precision }
-import ./grid { CellSize, Grid }
-import ./pigment { Paint }
+import ./grid { CellSize, Grid, Square }
+import ./outlook { Outlook, Shore, Sight, Surroundings, cell_parts, survey }
+import ./pieces { all_pieces }
 
 pub type Wall = open | soft | hard
-
-// Distances within a cell are measured in these parts of its side.
-pub const cell_parts = 128
-
-// The bank that's nearest to a cell's center.
-pub data Shore { paint: Paint, softness: u8, distance: u8 }
 
 pub data Cell {
   right: Wall = :open,
   below: Wall = :open,
+  // The bank that's nearest to the center.
   shore: Shore? = none,
   // How firmly the banks hold this cell to their paint, where a neighbor's pull is `cell_parts`.
   pull: u16 = 0,
@@ -27,9 +22,11 @@ pub data Cell {
 pub data Sheet { columns: Size, cell_size: CellSize, cells: List<Cell>, beyond: List<Color> }
   where beyond.size == cells.size
 
-pub fn Sheet.of(lines: [Line], grid: Grid) -> Sheet { Sheet.cut(all_crossings(lines, grid), grid) }
+pub fn Sheet.of(lines: [Line], grid: Grid) -> Sheet {
+  Sheet.cut(survey(all_pieces(lines), grid), grid)
+}
 
-fn Sheet.cut(crossings: [Crossing], grid: Grid) -> Sheet {
+fn Sheet.cut(seen: Map<Square, Surroundings>, grid: Grid) -> Sheet {
   columns = grid.columns()
   var cells = List.filled(columns * grid.rows(), Cell {})
   var beyond = List.filled(cells.size, rgb(0))
@@ -37,41 +34,44 @@ fn Sheet.cut(crossings: [Crossing], grid: Grid) -> Sheet {
   // The last cell of a row is numbered next to the first of the following row, so wall them apart.
   for row in 1..=grid.rows() { cells[row * columns - 1].right = :hard }
 
-  for on_link in crossings.chunks_by(crossing => (crossing.near_cell, crossing.far_cell)) {
-    (first, last) = (on_link[0], on_link[on_link.size - 1])
-    (near, far) = (first.near_cell, first.far_cell)
-    wall = if on_link.any(crossing => crossing.softness == 0) { Wall.hard } else { :soft }
-    if far == near + 1 { cells[near].right = wall } else { cells[near].below = wall }
-
-    // Of several lines that cross one link, each cell sees only the one that's nearest to it.
-    (to_first, to_last) = (parts_along(first, grid), cell_parts - parts_along(last, grid))
-    if cells[near].touch(shore_of(first.near_paint, first.softness, to_first)) {
-      beyond[near] = first.far_paint.color()
-    }
-
-    if cells[far].touch(shore_of(last.far_paint, last.softness, to_last)) {
-      beyond[far] = last.near_paint.color()
-    }
+  for square, around in seen {
+    index = square.row * columns + square.column
+    cells[index] = Cell.amid(around, is_last_in_row: square.column == columns - 1)
+    if nearest_of(around) is some(sight) { beyond[index] = sight.beyond }
   }
 
   Sheet { columns, cell_size: grid.cell_size, cells, beyond }
 }
 
-fn parts_along(crossing: Crossing, grid: Grid) -> Int {
-  crossing.offset * cell_parts / (precision * grid.cell_size)
+fn Cell.amid(around: Surroundings, is_last_in_row: Bool) -> Cell {
+  Cell {
+    right: if is_last_in_row { :hard } else { wall_of(around.right) },
+    below: wall_of(around.down),
+    shore: nearest_of(around)?.shore,
+    pull: pull_of(around.up) + pull_of(around.left) + pull_of(around.right) + pull_of(around.down),
+  }
 }
 
-fn shore_of(paint: Paint, softness: Int, distance: Int) -> Shore {
-  Shore { paint, softness: u8(softness), distance: u8(distance) }
+fn nearest_of(around: Surroundings) -> Sight? {
+  nearer(
+    nearer(around.up?.nearest, around.left?.nearest),
+    nearer(around.right?.nearest, around.down?.nearest),
+  )
+}
+
+fn nearer(a: Sight?, b: Sight?) -> Sight? {
+  (first, second) = (a else return b, b else return a)
+  if second.shore.distance < first.shore.distance { second } else { first }
+}
+
+fn wall_of(outlook: Outlook?) -> Wall {
+  if (outlook else return :open).is_blocked { :hard } else { :soft }
 }
 
 // A bank pulls harder the closer it is, up to a limit that keeps the arithmetic well behaved.
-// Returns whether this is now the cell's shore.
-fn Cell.touch(edit self, shore: Shore) -> Bool {
-  @pull += u16(cell_parts * cell_parts / max(Int(shore.distance), cell_parts / 16))
-  is_nearest = shore.distance < (@shore?.distance else 255)
-  if is_nearest { @shore = shore }
-  is_nearest
+fn pull_of(outlook: Outlook?) -> u16 {
+  distance = outlook?.nearest.shore.distance else return 0
+  u16(cell_parts * cell_parts / max(Int(distance), cell_parts / 16))
 }
 
 // Whether a hard line passes within half a cell of the center, and so through the cell's pixel.

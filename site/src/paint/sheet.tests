@@ -1,5 +1,6 @@
 import ../drawing/figures { blue, red, through, white, yellow }
 import ./color { Color }
+import ./crossings { links_crossed }
 
 // The cells are 50 units wide, so their centers are at 25, 75 and so on, and a row has 24 of them.
 const coarse = Grid { cell_size: 50_000 }
@@ -38,7 +39,11 @@ test "a closed line leaves no gap, even where it runs through centers" (
   corners: [(Step, Step); 5],
 ) {
   outline = Line { ..through(corners.map(((x, y)) => (25 * x + 50, 25 * y + 50))), is_loop: true }
-  crossed = all_crossings([outline], coarse).map(it => (it.near_cell, it.far_cell))
+  links = all_pieces([outline]).flat_map(piece => links_crossed(piece, coarse))
+  crossed = links.filter(link => link.is_forward()).map(link => {
+    near = link.from.row * 24 + link.from.column
+    (near, near + (if link.is_level() { 1 } else { 24 }))
+  })
 
   // A line that comes into a square of four links has to leave it again.
   for at in 0..24 * 15 {
