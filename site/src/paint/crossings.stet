@@ -3,47 +3,133 @@
 //
 // A line could also run exactly through a center, and slip between two links. To rule that out,
 // each center counts as being a hair to the right of where it is, and a far finer hair lower.
-import ./grid { Grid, Link, Point, Square }
+import ./geometry { crosses, is_in_grid }
+import ./grid { Fine, Grid, Link, Point, Square, most_cells }
 import ./pieces { Piece }
 
 type Way = across | down
 
 // Each link is listed from both of its ends.
 pub fn links_crossed(piece: Piece, grid: Grid) -> List<Link> {
+  claim every link: Link {
+    result.has(link) == crosses(piece.start, piece.end, link, grid)
+  }
+
   var found = List<Link>()
-  add_crossings(edit found, piece.start, piece.end, grid, :across)
-  add_crossings(edit found, transposed(piece.start), transposed(piece.end), grid, :down)
+  add_crossings(edit found, piece, grid, :across)
+  add_crossings(edit found, piece, grid, :down)
   found
 }
 
-fn transposed(point: Point) -> Point { Point { x: point.y, y: point.x } }
+// A lane is a row of the grid for the links that lead across, and a column for those that lead
+// down.
+fn add_crossings(edit found: List<Link>, piece: Piece, grid: Grid, way: Way) {
+  claim every link: Link {
+    found.has(link)
+      == ((old found).has(link)
+        or (way_of(link) == way and crosses(piece.start, piece.end, link, grid)))
+  }
 
-// This is written for the links that lead across. For those that lead down, the piece comes
-// transposed, so that a "row" here is a column of the grid.
-fn add_crossings(edit found: List<Link>, a: Point, b: Point, grid: Grid, way: Way) {
+  (a, b) = (facing(piece.start, way), facing(piece.end, way))
   (start, end) = if a.y <= b.y { (a, b) } else { (b, a) }
-  (dx, dy) = (end.x - start.x, end.y - start.y)
-  (size, half) = (grid.cell_size, grid.cell_size / 2)
-  (columns, rows) = if way == :across {
+  (length, lanes) = if way == :across {
     (grid.columns(), grid.rows())
   } else {
     (grid.rows(), grid.columns())
   }
 
   // A piece that runs exactly through a center passes just before it, or else just after it.
-  nudge = if way == :across or dx <= 0 { 1 } else { 0 }
-  first_row = max((start.y - half).ceil_div(size), 0)
-  for row in first_row..min((end.y - half).ceil_div(size), rows) {
-    // This is where the piece meets the row, from the row's first center, multiplied by dy.
-    reach = (start.x - half) * dy + (row * size + half - start.y) * dx
-    column = (reach - nudge).floor_div(size * dy)
-    if not (0 <= column < columns - 1) { continue }
-    if way == :across {
-      found.push(Link { from: Square { column, row }, direction: :right })
-      found.push(Link { from: Square { column: column + 1, row }, direction: :left })
-    } else {
-      found.push(Link { from: Square { column: row, row: column }, direction: :down })
-      found.push(Link { from: Square { column: row, row: column + 1 }, direction: :up })
+  nudge = if way == :across or end.x <= start.x { 1 } else { 0 }
+  for lane in max(first_center_from(start.y, grid), 0)..min(first_center_from(end.y, grid), lanes) {
+    invariant every link: Link {
+      found.has(link)
+        == ((old found).has(link)
+          or (way_of(link) == way
+            and lane_of(link) < lane
+            and crosses(piece.start, piece.end, link, grid)))
     }
+
+    step = last_center_before(start, end, lane, nudge, grid)
+    prove every link: Link {
+      if way_of(link) == way and lane_of(link) == lane and is_in_grid(link, grid) {
+        crosses(piece.start, piece.end, link, grid) == (step_of(link) == step)
+      }
+    } by {
+      crosses_between_centers(piece, start, end, link, grid, nudge)
+    }
+
+    if not (0 <= step < length - 1) { continue }
+    if way == :across {
+      found.push(Link { from: Square { column: step, row: lane }, direction: :right })
+      found.push(Link { from: Square { column: step + 1, row: lane }, direction: :left })
+    } else {
+      found.push(Link { from: Square { column: lane, row: step }, direction: :down })
+      found.push(Link { from: Square { column: lane, row: step + 1 }, direction: :up })
+    }
+  }
+}
+
+// Swaps x and y if need be, so that the lanes run along x.
+fn facing(point: Point, way: Way) -> Point {
+  if way == :across { point } else { Point { x: point.y, y: point.x } }
+}
+
+fn first_center_from(position: Fine, grid: Grid) -> Int {
+  claim every n in 0..=most_cells { (n >= result) == (grid.center_at(n) >= position) }
+
+  (position - grid.cell_size / 2).ceil_div(grid.cell_size)
+}
+
+fn last_center_before(start: Point, end: Point, lane: Int, nudge: Int, grid: Grid) -> Int {
+  require start.y < end.y, 0 <= lane <= most_cells, 0 <= nudge <= 1
+  claim every n in 0..=most_cells { (n <= result) == (lead(start, end, lane, n, grid) >= nudge) }
+
+  (dx, dy) = (end.x - start.x, end.y - start.y)
+
+  // This is where the piece meets the lane, from the lane's first center, multiplied by dy.
+  reach = (start.x - grid.center_at(0)) * dy + (grid.center_at(lane) - start.y) * dx
+  (reach - nudge).floor_div(grid.cell_size * dy)
+}
+
+spec fn way_of(link: Link) -> Way {
+  if link.is_level() { :across } else { :down }
+}
+
+spec fn lane_of(link: Link) -> Int {
+  if link.is_level() { link.from.row } else { link.from.column }
+}
+
+// How far along its lane a link begins, whichever end it's seen from.
+spec fn step_of(link: Link) -> Int {
+  (if link.is_level() { link.from.column } else { link.from.row })
+    - (if link.is_forward() { 0 } else { 1 })
+}
+
+// This is positive if the piece meets a lane beyond that lane's nth center.
+spec fn lead(start: Point, end: Point, lane: Int, n: Int, grid: Grid) -> Int {
+  require 0 <= lane <= most_cells, 0 <= n <= most_cells
+
+  (end.x - start.x) * (grid.center_at(lane) - start.y)
+    - (end.y - start.y) * (grid.center_at(n) - start.x)
+}
+
+proof fn crosses_between_centers(
+  piece: Piece,
+  start: Point,
+  end: Point,
+  link: Link,
+  grid: Grid,
+  nudge: Int,
+) {
+  require is_in_grid(link, grid)
+  require [start, end] == [facing(piece.start, way_of(link)), facing(piece.end, way_of(link))]
+    or [end, start] == [facing(piece.start, way_of(link)), facing(piece.end, way_of(link))]
+  require start.y <= grid.center_at(lane_of(link)) < end.y
+  require nudge == if link.is_level() or end.x <= start.x { 1 } else { 0 }
+
+  claim crosses(piece.start, piece.end, link, grid)
+      == ((lead(start, end, lane_of(link), step_of(link), grid) >= nudge)
+        != (lead(start, end, lane_of(link), step_of(link) + 1, grid) >= nudge)) by {
+    cases link.direction
   }
 }

@@ -8,6 +8,9 @@ pub const fine_per_unit = 1000
 // The side of a cell, in fine units.
 pub type CellSize = Int where 500 <= it <= 50_000
 
+// No row or column has more cells than this.
+pub const most_cells = 2400
+
 pub data Grid { cell_size: CellSize }
 
 pub fn Grid.columns(self) -> Int { @cells_in(page_width * fine_per_unit) }
@@ -15,7 +18,13 @@ pub fn Grid.rows(self) -> Int { @cells_in(page_height * fine_per_unit) }
 
 // A cell counts only if its center is on the page. Otherwise paint could go through it, round the
 // end of a line that stops at the page's edge.
-fn Grid.cells_in(self, length: Int) -> Int { (length - @cell_size / 2).ceil_div(@cell_size) }
+fn Grid.cells_in(self, length: Int) -> Int {
+  require 100_000 <= length <= page_width * fine_per_unit
+  claim 2 <= result <= most_cells
+  claim every count in 0..result { 0 < @center_at(count) < length }
+
+  (length - @cell_size / 2).ceil_div(@cell_size)
+}
 
 // A point in fine units. No curve swings nearly as far as this from its knots.
 pub const farthest = 10_000 * fine_per_unit
@@ -32,8 +41,14 @@ pub fn Grid.has(self, square: Square) -> Bool {
 pub fn Grid.center(self, square: Square) -> Point {
   require @has(square)
 
-  half = @cell_size / 2
-  Point { x: square.column * @cell_size + half, y: square.row * @cell_size + half }
+  Point { x: @center_at(square.column), y: @center_at(square.row) }
+}
+
+// How far the centers of a column are from the left edge, or those of a row from the top.
+pub fn Grid.center_at(self, count: Int) -> Int {
+  require 0 <= count <= most_cells
+
+  count * @cell_size + @cell_size / 2
 }
 
 pub type Direction = up | left | right | down
