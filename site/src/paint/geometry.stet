@@ -1,6 +1,8 @@
 // What it means for a piece to cross a link, in plain geometry. This is only for claims, and shares
 // nothing with the code that finds the crossings.
 import ./grid { Grid, Link, Point, Square }
+import ./pieces { Piece }
+import ./pigment { Paint }
 
 // This is negative for a point on the left of the way from `start` to `end`, and grows with the
 // distance from it.
@@ -40,4 +42,56 @@ pub spec fn crosses(start: Point, end: Point, link: Link, grid: Grid) -> Bool {
   }
 
   is_straddled and is_on_left(start, end, here) != is_on_left(start, end, there)
+}
+
+// The bank that faces a cell is the one on whose side its center is.
+pub spec fn paint_facing(piece: Piece, square: Square, grid: Grid) -> Paint {
+  require grid.has(square)
+
+  if is_on_left(piece.start, piece.end, grid.center(square)) { piece.left } else { piece.right }
+}
+
+// Whether a piece crosses the half of a link that's within its first cell's pixel.
+pub spec fn runs_through(piece: Piece, link: Link, grid: Grid) -> Bool {
+  crosses(piece.start, piece.end, link, grid)
+    and turn(piece.start, piece.end, grid.center(link.from)).abs()
+      < turn(piece.start, piece.end, grid.center(neighbor(link))).abs()
+}
+
+// Whether paint that goes along a link would meet `first` and only later `second`. If they meet it
+// at one point, what counts is which comes first a hair lower, or a hair to the right.
+pub spec fn hides(first: Piece, second: Piece, link: Link, grid: Grid) -> Bool {
+  if not crosses(first.start, first.end, link, grid) { return false }
+  if not crosses(second.start, second.end, link, grid) { return false }
+  if depth(first, link, grid) != depth(second, link, grid) {
+    return depth(first, link, grid) < depth(second, link, grid)
+  }
+
+  lean(first, link) < lean(second, link)
+}
+
+// How far along a link a piece crosses it, to a billionth of a fine unit.
+pub spec fn depth(piece: Piece, link: Link, grid: Grid) -> Int {
+  require grid.has(link.from), run(piece, link) != 0
+
+  turn(piece.start, piece.end, grid.center(link.from)).abs() * (1 << 30) / run(piece, link).abs()
+}
+
+pub spec fn lean(piece: Piece, link: Link) -> Int {
+  require run(piece, link) != 0
+
+  (dx, dy) = (piece.end.x - piece.start.x, piece.end.y - piece.start.y)
+  rise = match link.direction {
+    :up => -dy
+    :left => -dx
+    :right => dx
+    :down => dy
+  }
+
+  rise * (1 << 30) / run(piece, link)
+}
+
+// How far a piece goes at right angles to a link.
+pub spec fn run(piece: Piece, link: Link) -> Int {
+  if link.is_level() { piece.end.y - piece.start.y } else { piece.end.x - piece.start.x }
 }

@@ -1,6 +1,7 @@
 // What each cell sees along its links. Of several lines that cross one, it sees only the nearest.
 import ./color { Color }
 import ./crossings { links_crossed }
+import ./geometry { crosses, depth, lean, neighbor, paint_facing, run, runs_through, turn }
 import ./grid { Direction, Grid, Link, Square }
 import ./pieces { Piece }
 import ./pigment { Paint }
@@ -48,15 +49,63 @@ fn Surroundings.add(edit self, direction: Direction, sight: Sight) {
 
 // This leaves out the cells that see nothing, which is most of them.
 pub fn survey(pieces: [Piece], grid: Grid) -> Map<Square, Surroundings> {
+  claim is_survey_of(result, pieces, grid)
+
   var seen = Map<Square, Surroundings>()
-  for piece in pieces {
-    for link in links_crossed(piece, grid) {
+  for done, piece in pieces {
+    invariant is_survey_of(seen, pieces[..done], grid)
+
+    links = links_crossed(piece, grid)
+    for at, link in links {
+      invariant every square, _ in seen { grid.has(square) }
+      invariant every other: Link {
+        sums_up(
+          outlook_along(seen, other),
+          pieces[..if links[..at].has(other) { done + 1 } else { done }],
+          other,
+          grid,
+        )
+      }
+
       seen.get_or_insert(link.from, Surroundings {})
         .add(link.direction, Sight.of(piece, link, grid))
     }
   }
 
   seen
+}
+
+pub spec fn is_survey_of(seen: Map<Square, Surroundings>, pieces: [Piece], grid: Grid) -> Bool {
+  every square, _ in seen { grid.has(square) }
+    and every link: Link { sums_up(outlook_along(seen, link), pieces, link, grid) }
+}
+
+pub spec fn outlook_along(seen: Map<Square, Surroundings>, link: Link) -> Outlook? {
+  around = try seen.get(link.from)
+  match link.direction {
+    :up => around.up
+    :left => around.left
+    :right => around.right
+    :down => around.down
+  }
+}
+
+// Whether an outlook shows the nearest of the pieces that cross its link, and knows of any hard
+// one.
+pub spec fn sums_up(outlook: Outlook?, pieces: [Piece], link: Link, grid: Grid) -> Bool {
+  found = outlook
+    else return every piece in pieces { not crosses(piece.start, piece.end, link, grid) }
+  any piece in pieces {
+    crosses(piece.start, piece.end, link, grid) and Sight.of(piece, link, grid) == found.nearest
+  }
+    and every piece in pieces {
+      if crosses(piece.start, piece.end, link, grid) {
+        not (Sight.of(piece, link, grid) < found.nearest)
+      }
+    }
+    and found.is_blocked == any piece in pieces {
+      piece.softness == 0 and crosses(piece.start, piece.end, link, grid)
+    }
 }
 
 fn with_sight(outlook: Outlook?, sight: Sight) -> Outlook {
@@ -69,27 +118,49 @@ fn with_sight(outlook: Outlook?, sight: Sight) -> Outlook {
 }
 
 pub fn Sight.of(piece: Piece, link: Link, grid: Grid) -> Sight {
+  proved require crosses(piece.start, piece.end, link, grid)
+  claim never panics
+  claim result.shore.paint == paint_facing(piece, link.from, grid)
+  claim result.beyond == paint_facing(piece, neighbor(link), grid).color()
+  claim result.shore.softness == piece.softness
+  claim result.depth == depth(piece, link, grid) and result.lean == lean(piece, link)
+  claim if result.shore.distance < cell_parts / 2 { runs_through(piece, link, grid) }
+
   center = grid.center(link.from)
   (dx, dy) = (piece.end.x - piece.start.x, piece.end.y - piece.start.y)
   (along, across) = if link.is_level() { (dx, dy) } else { (dy, dx) }
   is_with_link = (across > 0) == link.is_forward()
   shows_right_bank = is_with_link == link.is_level()
 
-  // This is how far away the piece is, multiplied by `run`.
+  proof meets_within_a_cell(piece, link, grid)
+
+  // This is how far away the piece is, multiplied by `span`.
   reach = (dx * (center.y - piece.start.y) - dy * (center.x - piece.start.x)).abs()
-  run = across.abs()
+  span = across.abs()
 
   // The two ends of a link round opposite ways, so that their distances add up to its length.
-  (parts, whole) = (reach * cell_parts, run * grid.cell_size)
+  (parts, whole) = (reach * cell_parts, span * grid.cell_size)
   distance = if link.is_forward() { parts / whole } else { parts.ceil_div(whole) }
   Sight {
-    depth: Int(i128(reach) * precision / run),
-    lean: (if is_with_link { along } else { -along }) * precision / run,
+    depth: Int(i128(reach) * precision / span),
+    lean: (if is_with_link { along } else { -along }) * precision / span,
     shore: Shore {
       softness: u8(piece.softness),
       paint: if shows_right_bank { piece.right } else { piece.left },
       distance: u8(distance),
     },
     beyond: (if shows_right_bank { piece.left } else { piece.right }).color(),
+  }
+}
+
+// The two centers are on opposite sides of the piece, so their distances from it add up to a cell.
+proof fn meets_within_a_cell(piece: Piece, link: Link, grid: Grid) {
+  require crosses(piece.start, piece.end, link, grid)
+
+  claim run(piece, link) != 0
+  claim turn(piece.start, piece.end, grid.center(link.from)).abs()
+        + turn(piece.start, piece.end, grid.center(neighbor(link))).abs()
+      == run(piece, link).abs() * grid.cell_size by {
+    cases link.direction
   }
 }
