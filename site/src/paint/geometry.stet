@@ -44,6 +44,12 @@ pub spec fn crosses(start: Point, end: Point, link: Link, grid: Grid) -> Bool {
   is_straddled and is_on_left(start, end, here) != is_on_left(start, end, there)
 }
 
+pub spec fn is_blocked(link: Link, pieces: [Piece], grid: Grid) -> Bool {
+  any piece in pieces {
+    piece.softness == 0 and crosses(piece.start, piece.end, link, grid)
+  }
+}
+
 // The bank that faces a cell is the one on whose side its center is.
 pub spec fn paint_facing(piece: Piece, square: Square, grid: Grid) -> Paint {
   require grid.has(square)

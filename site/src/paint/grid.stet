@@ -38,6 +38,23 @@ pub fn Grid.has(self, square: Square) -> Bool {
   0 <= square.column < @columns() and 0 <= square.row < @rows()
 }
 
+pub fn Grid.cell_count(self) -> Size { @columns() * @rows() }
+
+pub fn Grid.index_of(self, square: Square) -> Size {
+  require @has(square)
+  claim result < @cell_count() and @square_at(result) == square
+
+  square.row * @columns() + square.column
+}
+
+pub spec fn Grid.square_at(self, index: Size) -> Square {
+  claim if index < @cell_count() {
+    @has(result) and result.row * @columns() + result.column == index
+  }
+
+  Square { column: index % @columns(), row: index / @columns() }
+}
+
 pub fn Grid.center(self, square: Square) -> Point {
   require @has(square)
 

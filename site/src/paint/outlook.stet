@@ -1,7 +1,9 @@
 // What each cell sees along its links. Of several lines that cross one, it sees only the nearest.
 import ./color { Color }
 import ./crossings { links_crossed }
-import ./geometry { crosses, depth, lean, neighbor, paint_facing, run, runs_through, turn }
+import ./geometry {
+  crosses, depth, is_blocked, lean, neighbor, paint_facing, run, runs_through, turn,
+}
 import ./grid { Direction, Grid, Link, Square }
 import ./pieces { Piece }
 import ./pigment { Paint }
@@ -103,9 +105,7 @@ pub spec fn sums_up(outlook: Outlook?, pieces: [Piece], link: Link, grid: Grid) 
         not (Sight.of(piece, link, grid) < found.nearest)
       }
     }
-    and found.is_blocked == any piece in pieces {
-      piece.softness == 0 and crosses(piece.start, piece.end, link, grid)
-    }
+    and found.is_blocked == is_blocked(link, pieces, grid)
 }
 
 fn with_sight(outlook: Outlook?, sight: Sight) -> Outlook {

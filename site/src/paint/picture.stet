@@ -16,8 +16,7 @@ export fn picture_of(lines: List<Line>, grid: Grid) -> Picture {
   claim result.width == grid.columns() and result.height == grid.rows()
   claim result.bytes.size == 4 * result.width * result.height and is_opaque(result.bytes)
 
-  // The lines' order is forgotten here, so nothing after this can depend on it.
-  sheet = Sheet.of(lines.sorted(), grid)
+  sheet = Sheet.of(lines, grid)
   Picture { width: grid.columns(), height: grid.rows(), bytes: bytes_of(sheet) }
 }
 

@@ -7,7 +7,8 @@ import ./pigment { Paint }
 
 pub data Piece { start: Point, end: Point, left: Paint, right: Paint, softness: Softness }
 
-pub fn all_pieces(lines: [Line]) -> List<Piece> { lines.flat_map(pieces_of) }
+// The lines' order is forgotten here, so nothing after this can depend on it.
+pub fn all_pieces(lines: [Line]) -> List<Piece> { lines.sorted().flat_map(pieces_of) }
 
 pub fn pieces_of(line: Line) -> List<Piece> {
   curve = Curve.of(line)

@@ -26,21 +26,76 @@ pub fn Sheet.of(lines: [Line], grid: Grid) -> Sheet {
   Sheet.cut(survey(all_pieces(lines), grid), grid)
 }
 
-fn Sheet.cut(seen: Map<Square, Surroundings>, grid: Grid) -> Sheet {
+pub fn Sheet.cut(seen: Map<Square, Surroundings>, grid: Grid) -> Sheet {
+  proved require every square, _ in seen { grid.has(square) }
+  claim is_cut_from(result, seen, grid)
+
   columns = grid.columns()
-  var cells = List.filled(columns * grid.rows(), Cell {})
+  var cells = List.filled(grid.cell_count(), Cell {})
   var beyond = List.filled(cells.size, rgb(0))
 
   // The last cell of a row is numbered next to the first of the following row, so wall them apart.
-  for row in 1..=grid.rows() { cells[row * columns - 1].right = :hard }
+  for row in 0..grid.rows() {
+    invariant every index, cell in cells {
+      cell == Cell {
+        right: if grid.square_at(index).column == columns - 1 and grid.square_at(index).row < row {
+          :hard
+        } else {
+          :open
+        },
+      }
+    }
+
+    cells[grid.index_of(Square { column: columns - 1, row })].right = :hard
+  }
 
   for square, around in seen {
-    index = square.row * columns + square.column
+    invariant every index, cell in cells {
+      is_amid(
+        cell,
+        beyond[index],
+        if _rest.has(grid.square_at(index)) {
+          Surroundings {}
+        } else {
+          surroundings_at(seen, index, grid)
+        },
+        grid.square_at(index).column == columns - 1,
+      )
+    }
+
+    index = grid.index_of(square)
     cells[index] = Cell.amid(around, is_last_in_row: square.column == columns - 1)
     if nearest_of(around) is some(sight) { beyond[index] = sight.beyond }
   }
 
   Sheet { columns, cell_size: grid.cell_size, cells, beyond }
+}
+
+pub spec fn is_cut_from(sheet: Sheet, seen: Map<Square, Surroundings>, grid: Grid) -> Bool {
+  sheet.columns == grid.columns()
+    and sheet.cell_size == grid.cell_size
+    and sheet.cells.size == grid.cell_count()
+    and every index, cell in sheet.cells {
+      is_amid(
+        cell,
+        sheet.beyond[index],
+        surroundings_at(seen, index, grid),
+        grid.square_at(index).column == grid.columns() - 1,
+      )
+    }
+}
+
+pub spec fn surroundings_at(
+  seen: Map<Square, Surroundings>,
+  index: Size,
+  grid: Grid,
+) -> Surroundings {
+  seen.get(grid.square_at(index)) else Surroundings {}
+}
+
+spec fn is_amid(cell: Cell, beyond: Color, around: Surroundings, is_last_in_row: Bool) -> Bool {
+  cell == Cell.amid(around, is_last_in_row)
+    and if nearest_of(around) is some(sight) { beyond == sight.beyond }
 }
 
 fn Cell.amid(around: Surroundings, is_last_in_row: Bool) -> Cell {

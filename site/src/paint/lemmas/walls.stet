@@ -1,0 +1,70 @@
+// A sheet's walls are just where the hard lines are.
+import ../flood { are_joined }
+import ../geometry { is_blocked, is_in_grid, neighbor }
+import ../grid { Grid, Link, Square }
+import ../outlook { Surroundings, is_survey_of, outlook_along, sums_up }
+import ../pieces { Piece }
+import ../sheet { Sheet, is_cut_from }
+
+// A sheet, with all that it was made from.
+pub data Laying { pieces: List<Piece>, grid: Grid, seen: Map<Square, Surroundings>, sheet: Sheet }
+
+pub spec fn Laying.is_sound(self) -> Bool {
+  is_survey_of(@seen, @pieces, @grid) and is_cut_from(@sheet, @seen, @grid)
+}
+
+pub proof fn joined_unless_blocked(laid: Laying, link: Link) {
+  require laid.is_sound(), is_in_grid(link, laid.grid)
+
+  claim are_joined(laid.sheet, laid.grid.index_of(link.from), laid.grid.index_of(neighbor(link)))
+    == not is_blocked(link, laid.pieces, laid.grid)
+
+  if link.is_forward() {
+    open_unless_blocked(laid, link)
+  } else {
+    back = Link { from: neighbor(link), direction: if link.is_level() { :right } else { :down } }
+    prove neighbor(back) == link.from
+    prove is_blocked(back, laid.pieces, laid.grid) == is_blocked(link, laid.pieces, laid.grid)
+    open_unless_blocked(laid, back)
+  }
+}
+
+proof fn open_unless_blocked(laid: Laying, link: Link) {
+  require laid.is_sound(), is_in_grid(link, laid.grid), link.is_forward()
+
+  claim are_joined(laid.sheet, laid.grid.index_of(link.from), laid.grid.index_of(neighbor(link)))
+    == not is_blocked(link, laid.pieces, laid.grid)
+
+  prove sums_up(outlook_along(laid.seen, link), laid.pieces, link, laid.grid)
+}
+
+// The link from one cell to another, supposing that they're neighbors.
+pub spec fn link_between(a: Size, b: Size, grid: Grid) -> Link {
+  Link {
+    from: grid.square_at(a),
+    direction: if b == a + 1 {
+      :right
+    } else if a == b + 1 {
+      :left
+    } else if a < b {
+      :down
+    } else {
+      :up
+    },
+  }
+}
+
+pub proof fn only_neighbors_are_joined(laid: Laying, a: Size, b: Size) {
+  require laid.is_sound(), are_joined(laid.sheet, a, b)
+
+  claim is_in_grid(link_between(a, b, laid.grid), laid.grid)
+  claim neighbor(link_between(a, b, laid.grid)) == laid.grid.square_at(b)
+  claim not is_blocked(link_between(a, b, laid.grid), laid.pieces, laid.grid)
+
+  link = link_between(a, b, laid.grid)
+  prove is_in_grid(link, laid.grid) and neighbor(link) == laid.grid.square_at(b) by {
+    cases link.direction
+  }
+
+  joined_unless_blocked(laid, link)
+}
