@@ -24,9 +24,14 @@ pub fn Place.side_of(self, point: Vector) -> Side {
 }
 
 pub fn Curve.of(line: Line) -> Curve {
+  claim identical(result.samples[0].point, line.knots[0].point())
+  claim identical(result.samples[result.samples.size - 1].point, line.last_knot().point())
+
   var last = Sample { point: line.knots[0].point(), distance: 0.0, span: 0 }
   var samples: List<Sample> = [last]
   for span in 0..line.knots.size - (if line.is_loop { 0 } else { 1 }) {
+    invariant identical(samples[samples.size - 1].point, line.knots[span % line.knots.size].point())
+
     arc = Arc.between(line, span, (span + 1) % line.knots.size)
     steps = (arc.start.distance_to(arc.end) / piece_length).ceil().to_int_clamped(1, 2000)
     for step in 1..=steps {

@@ -44,6 +44,11 @@ pub data Line {
 pub Line is Ordered
 pub Line is Json
 
+// The knot where a line stops. A loop stops where it began.
+pub spec fn Line.last_knot(self) -> Knot {
+  @knots[if @is_loop { 0 } else { @knots.size - 1 }]
+}
+
 pub fn Line.bank(self, side: Side) -> edit Bank {
   if side == :left { @left } else { @right }
 }

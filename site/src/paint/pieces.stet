@@ -1,6 +1,7 @@
 // Cuts lines into the short straight pieces that are laid over the grid.
+import ../drawing/bank { Bank }
 import ../drawing/curve { Curve }
-import ../drawing/line { Line, Softness }
+import ../drawing/line { Coordinate, Knot, Line, Softness }
 import ../drawing/vector { Vector }
 import ./grid { Fine, Point, farthest, fine_per_unit }
 import ./pigment { Paint }
@@ -8,9 +9,34 @@ import ./pigment { Paint }
 pub data Piece { start: Point, end: Point, left: Paint, right: Paint, softness: Softness }
 
 // The lines' order is forgotten here, so nothing after this can depend on it.
-pub fn all_pieces(lines: [Line]) -> List<Piece> { lines.sorted().flat_map(pieces_of) }
+pub fn all_pieces(lines: [Line]) -> List<Piece> {
+  // Every line is there, and nothing else is.
+  claim every line in lines {
+    every piece in pieces_of(line) { result.has(piece) }
+  }
+
+  claim every piece in result {
+    any line in lines { pieces_of(line).has(piece) }
+  }
+
+  lines.sorted().flat_map(pieces_of)
+}
 
 pub fn pieces_of(line: Line) -> List<Piece> {
+  // The pieces go from the line's first knot to its last, with no break.
+  claim result.size > 0 and every at in 1..result.size { result[at - 1].end == result[at].start }
+  claim is_at(result[0].start, line.knots[0])
+    and is_at(result[result.size - 1].end, line.last_knot())
+  claim every piece in result {
+    piece.softness == line.softness
+      and keeps_one_color(line.left, piece.left)
+      and keeps_one_color(line.right, piece.right)
+  }
+
+  proof whole_units_are_exact(line.knots[0].x)
+  proof whole_units_are_exact(line.knots[0].y)
+  proof whole_units_are_exact(line.last_knot().x)
+  proof whole_units_are_exact(line.last_knot().y)
   curve = Curve.of(line)
   List.filled_by(curve.samples.size - 1, index => {
     along = curve.place_in_piece(index + 1, 0.5).along
@@ -24,10 +50,26 @@ pub fn pieces_of(line: Line) -> List<Piece> {
   })
 }
 
+pub spec fn is_at(point: Point, knot: Knot) -> Bool {
+  point.x == knot.x * fine_per_unit and point.y == knot.y * fine_per_unit
+}
+
+pub spec fn keeps_one_color(bank: Bank, paint: Paint) -> Bool {
+  if bank.stops.all(stop => stop.color == bank.stops[0].color) {
+    paint == Paint.of(bank.stops[0].color)
+  }
+}
+
 fn nearest_point(point: Vector) -> Point {
   Point { x: nearest_fine(point.x), y: nearest_fine(point.y) }
 }
 
 fn nearest_fine(units: F64) -> Fine {
   (units * F64(fine_per_unit)).round().to_int_clamped(-farthest, farthest)
+}
+
+proof fn whole_units_are_exact(units: Coordinate) {
+  claim nearest_fine(F64(units)) == units * fine_per_unit
+
+  prove ((F64(units) * 1000.0) - F64(units * 1000)).abs() <= 0.001
 }

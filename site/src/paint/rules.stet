@@ -3,10 +3,38 @@ import ../drawing/line { Line }
 import ./areas { is_area }
 import ./color { Color }
 import ./grid { Grid }
+import ./lemmas/fences { Fence }
+import ./lemmas/walls { Laying, fence_seals, is_inside }
+import ./outlook { survey }
 import ./patch { is_bordered_only_by }
 import ./picture { bytes_of, cut_out, paints_alone, picture_of, pixel }
+import ./pieces { all_pieces, pieces_of }
 import ./pigment { Paint, unmixed_paint_keeps_its_color }
 import ./sheet { Sheet }
+
+// Color never leaks across an unbroken hard line. First, hard lines divide the page into areas: no
+// area has cells on both sides of a fence. That may be one line or several, which may cross each
+// other and may use the page's edge.
+pub proof fn no_area_spans_a_fence(lines: List<Line>, grid: Grid, fence: Fence, area: List<Size>) {
+  require Sheet.of(lines, grid) returns _
+  require fence.is_made_of(all_pieces(lines)), is_area(Sheet.of(lines, grid), area)
+
+  claim every cell in area {
+    is_inside(fence, cell, grid) == is_inside(fence, area[0], grid)
+  }
+
+  pieces = all_pieces(lines)
+  laid = Laying { pieces, grid, seen: survey(pieces, grid), sheet: Sheet.of(lines, grid) }
+  fence_seals(laid, fence)
+}
+
+// Any hard loop makes such a fence, whatever else is on the page.
+pub proof fn a_hard_loop_is_a_fence(lines: List<Line>, ring: Line) {
+  require lines.has(ring), ring.is_loop, ring.softness == 0
+  require all_pieces(lines) returns _, pieces_of(ring) returns _
+
+  claim Fence.along(pieces_of(ring)).is_made_of(all_pieces(lines))
+}
 
 // Color never leaks across an unbroken hard line. Take two sheets that have an area in common, with
 // the same banks facing into it. However they differ outside it, all its pixels are the same.

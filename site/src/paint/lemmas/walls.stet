@@ -1,10 +1,11 @@
 // A sheet's walls are just where the hard lines are.
-import ../flood { are_joined }
+import ../flood { are_joined, is_sealed }
 import ../geometry { is_blocked, is_in_grid, neighbor }
 import ../grid { Grid, Link, Square }
 import ../outlook { Surroundings, is_survey_of, outlook_along, sums_up }
 import ../pieces { Piece }
 import ../sheet { Sheet, is_cut_from }
+import ./fences { Fence, open_link_stays_on_one_side }
 
 // A sheet, with all that it was made from.
 pub data Laying { pieces: List<Piece>, grid: Grid, seen: Map<Square, Surroundings>, sheet: Sheet }
@@ -67,4 +68,28 @@ pub proof fn only_neighbors_are_joined(laid: Laying, a: Size, b: Size) {
   }
 
   joined_unless_blocked(laid, link)
+}
+
+pub spec fn is_inside(fence: Fence, cell: Size, grid: Grid) -> Bool {
+  cell < grid.cell_count() and fence.encloses(grid.center(grid.square_at(cell)))
+}
+
+pub proof fn fence_seals(laid: Laying, fence: Fence) {
+  require laid.is_sound(), fence.is_made_of(laid.pieces)
+
+  claim is_sealed(
+    laid.sheet,
+    List.filled_by(laid.sheet.cells.size, cell => is_inside(fence, cell, laid.grid)),
+  )
+
+  prove every a in 0..laid.sheet.cells.size {
+    every b in 0..laid.sheet.cells.size {
+      if are_joined(laid.sheet, a, b) {
+        is_inside(fence, a, laid.grid) == is_inside(fence, b, laid.grid)
+      }
+    }
+  } by {
+    only_neighbors_are_joined(laid, a, b)
+    open_link_stays_on_one_side(fence, laid.pieces, link_between(a, b, laid.grid), laid.grid)
+  }
 }
