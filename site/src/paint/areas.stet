@@ -38,6 +38,14 @@ pub fn areas_of(sheet: Sheet) -> List<List<Size>> {
   areas
 }
 
+pub proof fn area_fits(sheet: Sheet, area: [Size]) {
+  require is_area(sheet, area)
+
+  claim area.size <= sheet.cells.size
+
+  prove every at in 0..area.size { at <= area[at] }
+}
+
 // A cell is in only one area.
 pub proof fn areas_never_overlap(sheet: Sheet, a: [Size], b: [Size], shared: Size) {
   require is_area(sheet, a), is_area(sheet, b), a.has(shared), b.has(shared)

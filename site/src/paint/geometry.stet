@@ -1,6 +1,6 @@
 // What it means for a piece to cross a link, in plain geometry. This is only for claims, and shares
 // nothing with the code that finds the crossings.
-import ./grid { Grid, Link, Point, Square }
+import ./grid { Direction, Grid, Link, Point, Square }
 import ./pieces { Piece }
 import ./pigment { Paint }
 
@@ -100,4 +100,22 @@ pub spec fn lean(piece: Piece, link: Link) -> Int {
 // How far a piece goes at right angles to a link.
 pub spec fn run(piece: Piece, link: Link) -> Int {
   if link.is_level() { piece.end.y - piece.start.y } else { piece.end.x - piece.start.x }
+}
+
+// A piece is in view along a link if it crosses it, and no hard piece is in the way.
+pub spec fn is_in_view(piece: Piece, pieces: [Piece], link: Link, grid: Grid) -> Bool {
+  crosses(piece.start, piece.end, link, grid)
+    and every other in pieces { other.softness > 0 or not hides(other, piece, link, grid) }
+}
+
+pub spec fn link_from(cell: Size, direction: Direction, grid: Grid) -> Link {
+  Link { from: grid.square_at(cell), direction }
+}
+
+pub spec fn is_on_a_hard_line(cell: Size, pieces: [Piece], grid: Grid) -> Bool {
+  any direction: Direction {
+    any piece in pieces {
+      piece.softness == 0 and runs_through(piece, link_from(cell, direction, grid), grid)
+    }
+  }
 }

@@ -1,8 +1,12 @@
 // The brief's three rules, proved of the bytes that go to the canvas.
 import ../drawing/line { Line }
-import ./areas { is_area }
+import ./areas { area_fits, is_area }
 import ./color { Color }
+import ./geometry { is_on_a_hard_line }
 import ./grid { Grid }
+import ./lemmas/banks {
+  edges_are_on_hard_lines, is_beside_a_line, sees_only, shore_is_a_bank_in_view,
+}
 import ./lemmas/fences { Fence }
 import ./lemmas/walls { Laying, fence_seals, is_inside }
 import ./outlook { survey }
@@ -59,14 +63,61 @@ pub proof fn nothing_leaks_in(a: Sheet, b: Sheet, area: List<Size>) {
 
 // An area that's bordered by a single color fills with exactly that color. The only pixels that
 // this leaves out are those that a hard line runs through.
-pub proof fn one_color_fills_exactly(sheet: Sheet, area: List<Size>, color: Color) {
-  require is_area(sheet, area), is_bordered_only_by(cut_out(sheet, area).cells, Paint.of(color))
+pub proof fn one_color_fills_exactly(
+  lines: List<Line>,
+  grid: Grid,
+  area: List<Size>,
+  color: Color,
+) {
+  require picture_of(lines, grid) returns _, is_area(Sheet.of(lines, grid), area)
+  require sees_only(Paint.of(color), area, all_pieces(lines), grid)
+
+  claim every cell in area {
+    pixel(picture_of(lines, grid).bytes, cell) == color
+      or is_on_a_hard_line(cell, all_pieces(lines), grid)
+  }
+
+  pieces = all_pieces(lines)
+  laid = Laying { pieces, grid, seen: survey(pieces, grid), sheet: Sheet.of(lines, grid) }
+  prove every cell in area {
+    if laid.sheet.cells[cell].shore is some(shore) {
+      shore.paint == Paint.of(color)
+    } else {
+      not is_beside_a_line(cell, pieces, grid)
+    }
+  } by {
+    shore_is_a_bank_in_view(laid, cell, Paint.of(color))
+  }
+
+  prove every cell in area {
+    if laid.sheet.cells[cell].is_on_edge() { is_on_a_hard_line(cell, pieces, grid) }
+  } by {
+    edges_are_on_hard_lines(laid, cell)
+  }
+
+  area_fits(laid.sheet, area)
+  one_shore_fills_exactly(laid.sheet, area, color)
+  prove picture_of(lines, grid).bytes == bytes_of(laid.sheet)
+  prove every cell in area {
+    laid.sheet.cells[cell].is_on_edge() or pixel(picture_of(lines, grid).bytes, cell) == color
+  }
+}
+
+proof fn one_shore_fills_exactly(sheet: Sheet, area: List<Size>, color: Color) {
+  require is_area(sheet, area), any cell in area { sheet.cells[cell].shore is not none }
+  require every cell in area {
+    if sheet.cells[cell].shore is some(shore) { shore.paint == Paint.of(color) }
+  }
+
   require bytes_of(sheet) returns _
 
   claim every cell in area {
     sheet.cells[cell].is_on_edge() or pixel(bytes_of(sheet), cell) == color
   }
 
+  area_fits(sheet, area)
+  prove bytes_of(sheet).size > 0 and paints_alone(sheet, area) is not none
+  prove is_bordered_only_by(cut_out(sheet, area).cells, Paint.of(color))
   unmixed_paint_keeps_its_color(color)
 }
 

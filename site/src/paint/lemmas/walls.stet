@@ -2,7 +2,7 @@
 import ../flood { are_joined, is_sealed }
 import ../geometry { is_blocked, is_in_grid, neighbor }
 import ../grid { Grid, Link, Square }
-import ../outlook { Surroundings, is_survey_of, outlook_along, sums_up }
+import ../outlook { Outlook, Surroundings, is_survey_of, outlook_along, sums_up }
 import ../pieces { Piece }
 import ../sheet { Sheet, is_cut_from }
 import ./fences { Fence, open_link_stays_on_one_side }
@@ -13,6 +13,8 @@ pub data Laying { pieces: List<Piece>, grid: Grid, seen: Map<Square, Surrounding
 pub spec fn Laying.is_sound(self) -> Bool {
   is_survey_of(@seen, @pieces, @grid) and is_cut_from(@sheet, @seen, @grid)
 }
+
+pub spec fn Laying.outlook(self, link: Link) -> Outlook? { outlook_along(@seen, link) }
 
 pub proof fn joined_unless_blocked(laid: Laying, link: Link) {
   require laid.is_sound(), is_in_grid(link, laid.grid)
@@ -36,7 +38,7 @@ proof fn open_unless_blocked(laid: Laying, link: Link) {
   claim are_joined(laid.sheet, laid.grid.index_of(link.from), laid.grid.index_of(neighbor(link)))
     == not is_blocked(link, laid.pieces, laid.grid)
 
-  prove sums_up(outlook_along(laid.seen, link), laid.pieces, link, laid.grid)
+  prove sums_up(laid.outlook(link), laid.pieces, link, laid.grid)
 }
 
 // The link from one cell to another, supposing that they're neighbors.
