@@ -8,12 +8,13 @@ import ./lemmas/banks {
   edges_are_on_hard_lines, is_beside_a_line, sees_only, shore_is_a_bank_in_view,
 }
 import ./lemmas/fences { Fence }
+import ./lemmas/likeness { areas_alike, cells_alike, look_alike_from }
+import ./lemmas/pixels { one_shore_fills_exactly, same_cells_same_pixels }
 import ./lemmas/walls { Laying, fence_seals, is_inside }
 import ./outlook { survey }
-import ./patch { is_bordered_only_by }
-import ./picture { bytes_of, cut_out, paints_alone, picture_of, pixel }
+import ./picture { bytes_of, picture_of, pixel }
 import ./pieces { all_pieces, pieces_of }
-import ./pigment { Paint, unmixed_paint_keeps_its_color }
+import ./pigment { Paint }
 import ./sheet { Sheet }
 
 // Color never leaks across an unbroken hard line. First, hard lines divide the page into areas: no
@@ -40,25 +41,37 @@ pub proof fn a_hard_loop_is_a_fence(lines: List<Line>, ring: Line) {
   claim Fence.along(pieces_of(ring)).is_made_of(all_pieces(lines))
 }
 
-// Color never leaks across an unbroken hard line. Take two sheets that have an area in common, with
-// the same banks facing into it. However they differ outside it, all its pixels are the same.
-// Only a pixel that a hard line runs through may show the color on that line's far side.
-pub proof fn nothing_leaks_in(a: Sheet, b: Sheet, area: List<Size>) {
-  require a.columns == b.columns, a.cell_size == b.cell_size
-  require is_area(a, area), is_area(b, area)
-  require every cell in area { a.cells[cell] == b.cells[cell] }
-  require bytes_of(a) returns _, bytes_of(b) returns _
+// Second, nothing gets into an area. Two drawings that look the same from inside one give it the
+// same pixels, however they differ elsewhere, and whatever is on the far side of the lines round
+// it. Only a pixel that a hard line runs through shows some of that far side.
+pub proof fn nothing_leaks_in(lines: List<Line>, others: List<Line>, grid: Grid, area: List<Size>) {
+  require picture_of(lines, grid) returns _, picture_of(others, grid) returns _
+  require is_area(Sheet.of(lines, grid), area)
+  require look_alike_from(area, all_pieces(lines), all_pieces(others), grid)
 
   claim every cell in area {
-    pixel(bytes_of(a), cell) == pixel(bytes_of(b), cell)
-      or (a.cells[cell].is_on_edge() and a.beyond[cell] != b.beyond[cell])
+    pixel(picture_of(lines, grid).bytes, cell) == pixel(picture_of(others, grid).bytes, cell)
+      or is_on_a_hard_line(cell, all_pieces(lines), grid)
   }
 
-  prove bytes_of(a).size > 0 and bytes_of(b).size > 0
-  prove paints_alone(a, area) is not none and paints_alone(b, area) is not none
+  (first, second) = (all_pieces(lines), all_pieces(others))
+  a = Laying { pieces: first, grid, seen: survey(first, grid), sheet: Sheet.of(lines, grid) }
+  b = Laying { pieces: second, grid, seen: survey(second, grid), sheet: Sheet.of(others, grid) }
+  areas_alike(a, b, area)
+  area_fits(a.sheet, area)
+  prove every cell in area { a.sheet.cells[cell] == b.sheet.cells[cell] } by {
+    cells_alike(a, b, cell)
+  }
 
-  // Each area is painted from its own cut-out, and these two are the same.
-  prove cut_out(a, area) == cut_out(b, area)
+  prove every cell in area {
+    if a.sheet.cells[cell].is_on_edge() { is_on_a_hard_line(cell, first, grid) }
+  } by {
+    edges_are_on_hard_lines(a, cell)
+  }
+
+  same_cells_same_pixels(a.sheet, b.sheet, area)
+  prove picture_of(lines, grid).bytes == bytes_of(a.sheet)
+  prove picture_of(others, grid).bytes == bytes_of(b.sheet)
 }
 
 // An area that's bordered by a single color fills with exactly that color. The only pixels that
@@ -101,24 +114,6 @@ pub proof fn one_color_fills_exactly(
   prove every cell in area {
     laid.sheet.cells[cell].is_on_edge() or pixel(picture_of(lines, grid).bytes, cell) == color
   }
-}
-
-proof fn one_shore_fills_exactly(sheet: Sheet, area: List<Size>, color: Color) {
-  require is_area(sheet, area), any cell in area { sheet.cells[cell].shore is not none }
-  require every cell in area {
-    if sheet.cells[cell].shore is some(shore) { shore.paint == Paint.of(color) }
-  }
-
-  require bytes_of(sheet) returns _
-
-  claim every cell in area {
-    sheet.cells[cell].is_on_edge() or pixel(bytes_of(sheet), cell) == color
-  }
-
-  area_fits(sheet, area)
-  prove bytes_of(sheet).size > 0 and paints_alone(sheet, area) is not none
-  prove is_bordered_only_by(cut_out(sheet, area).cells, Paint.of(color))
-  unmixed_paint_keeps_its_color(color)
 }
 
 // The picture depends on which lines there are, and not on their order.

@@ -33,13 +33,13 @@ pub spec fn shows_only(paint: Paint, pieces: [Piece], link: Link, grid: Grid) ->
 }
 
 // Whether a sight is that of a piece that's in view.
-spec fn is_true_sight(sight: Sight, pieces: [Piece], link: Link, grid: Grid) -> Bool {
+pub spec fn is_true_sight(sight: Sight, pieces: [Piece], link: Link, grid: Grid) -> Bool {
   any piece in pieces {
     is_in_view(piece, pieces, link, grid) and Sight.of(piece, link, grid) == sight
   }
 }
 
-proof fn nearest_is_in_view(laid: Laying, link: Link) {
+pub proof fn nearest_is_in_view(laid: Laying, link: Link) {
   require laid.is_sound()
 
   claim sums_up(laid.outlook(link), laid.pieces, link, laid.grid)
