@@ -5,9 +5,8 @@ import ./sheet { Sheet }
 
 // An area lists its cells in order. Paint has no way out of it, and no wall divides it in two.
 pub spec fn is_area(sheet: Sheet, cells: [Size]) -> Bool {
-  is_ascending(cells)
+  is_within(sheet, cells)
     and cells.size > 0
-    and every cell in cells { cell < sheet.cells.size }
     and every cell in cells {
       every other in 0..sheet.cells.size {
         if are_joined(sheet, cell, other) { cells.has(other) }
@@ -18,6 +17,10 @@ pub spec fn is_area(sheet: Sheet, cells: [Size]) -> Bool {
         every cell in cells { inside[cell] == inside[cells[0]] }
       }
     }
+}
+
+pub spec fn is_within(sheet: Sheet, cells: [Size]) -> Bool {
+  is_ascending(cells) and every cell in cells { cell < sheet.cells.size }
 }
 
 pub spec fn is_ascending(cells: [Size]) -> Bool {
@@ -39,7 +42,7 @@ pub fn areas_of(sheet: Sheet) -> List<List<Size>> {
 }
 
 pub proof fn area_fits(sheet: Sheet, area: [Size]) {
-  require is_area(sheet, area)
+  require is_within(sheet, area)
 
   claim area.size <= sheet.cells.size
 

@@ -4,7 +4,7 @@
 // A line could also run exactly through a center, and slip between two links. To rule that out,
 // each center counts as being a hair to the right of where it is, and a far finer hair lower.
 import ./geometry { crosses, is_in_grid }
-import ./grid { Fine, Grid, Link, Point, Square, most_cells }
+import ./grid { Fine, Grid, Link, Point, Square, longest_row }
 import ./pieces { Piece }
 
 type Way = across | down
@@ -75,14 +75,14 @@ fn facing(point: Point, way: Way) -> Point {
 }
 
 fn first_center_from(position: Fine, grid: Grid) -> Int {
-  claim every n in 0..=most_cells { (n >= result) == (grid.center_at(n) >= position) }
+  claim every n in 0..=longest_row { (n >= result) == (grid.center_at(n) >= position) }
 
   (position - grid.cell_size / 2).ceil_div(grid.cell_size)
 }
 
 fn last_center_before(start: Point, end: Point, lane: Int, nudge: Int, grid: Grid) -> Int {
-  require start.y < end.y, 0 <= lane <= most_cells, 0 <= nudge <= 1
-  claim every n in 0..=most_cells { (n <= result) == (lead(start, end, lane, n, grid) >= nudge) }
+  require start.y < end.y, 0 <= lane <= longest_row, 0 <= nudge <= 1
+  claim every n in 0..=longest_row { (n <= result) == (lead(start, end, lane, n, grid) >= nudge) }
 
   (dx, dy) = (end.x - start.x, end.y - start.y)
 
@@ -107,7 +107,7 @@ spec fn step_of(link: Link) -> Int {
 
 // This is positive if the piece meets a lane beyond that lane's nth center.
 spec fn lead(start: Point, end: Point, lane: Int, n: Int, grid: Grid) -> Int {
-  require 0 <= lane <= most_cells, 0 <= n <= most_cells
+  require 0 <= lane <= longest_row, 0 <= n <= longest_row
 
   (end.x - start.x) * (grid.center_at(lane) - start.y)
     - (end.y - start.y) * (grid.center_at(n) - start.x)

@@ -17,18 +17,33 @@ table corrections_for(node_count: Int) -> Int {
 // Every group of linked nodes needs at least one that has a pull.
 pub fn settle(take mesh: Mesh, take targets: List<Wash>) -> List<Wash> {
   require targets.size == mesh.nodes.size
+  proved require mesh.is_whole()
+  claim never panics except ["deep recursion"]
+  claim terminates
+  claim result.size == old mesh.nodes.size
 
   var levels: List<Level> = [Level.of(mesh)]
   levels[0].load_targets(targets)
-  while not levels[levels.size - 1].mesh.links.is_empty() {
+
+  // A node's coordinates have 16 bits, so by then all that are linked have been merged.
+  for _ in 0..16 {
+    invariant are_stacked(levels) and levels[0].values.size == old mesh.nodes.size
+
+    if levels[levels.size - 1].mesh.links.is_empty() { break }
     coarser = levels[levels.size - 1].coarser()
     levels.push(coarser)
   }
 
   // Each mesh starts from the answer of the next coarser one.
   for depth in reverse 0..levels.size {
+    invariant are_stacked(levels) and levels[0].values.size == old mesh.nodes.size
+
     if depth + 1 < levels.size { levels.edit_two(depth, depth + 1, Level.add_from) }
-    for _ in 0..corrections_for(levels[depth].values.size) { correct(edit levels[depth..]) }
+    for _ in 0..corrections_for(levels[depth].values.size) {
+      invariant are_stacked(levels) and levels[0].values.size == old mesh.nodes.size
+
+      correct(edit levels[depth..])
+    }
   }
 
   levels[0].values.take()
@@ -43,6 +58,28 @@ data Level {
   parents: List<u32> = [],
 }
 
+spec fn Level.is_whole(self) -> Bool {
+  @mesh.is_whole() and @eases.size == @loads.size == @values.size == @mesh.nodes.size
+}
+
+spec fn Level.rests_on(self, coarser: Level) -> Bool {
+  @parents.size == @values.size and every parent in @parents { parent < coarser.values.size }
+}
+
+// Each level is a coarser copy of the one before it.
+spec fn are_stacked(levels: [Level]) -> Bool {
+  levels.size > 0
+    and every level in levels { level.is_whole() }
+    and every at in 1..levels.size { levels[at - 1].rests_on(levels[at]) }
+}
+
+// Only the amounts have changed.
+spec fn Level.is_shaped_like(self, before: Level) -> Bool {
+  identical(self, Level { ..before, loads: @loads, values: @values })
+    and @loads.size == before.loads.size
+    and @values.size == before.values.size
+}
+
 fn Level.of(take mesh: Mesh) -> Level {
   eases = mesh.nodes.map(node => 1.0 / (node.pull + mesh.links_of(node).sum(link => link.weight)))
   size = mesh.nodes.size
@@ -55,6 +92,11 @@ fn Level.load_targets(edit self, targets: [Wash]) {
 
 // Makes the next coarser level, whose targets are the averages of this one's.
 fn Level.coarser(edit self) -> Level {
+  proved require @is_whole()
+  claim never panics
+  claim result.is_whole() and @rests_on(result)
+  claim identical(self, Level { ..old self, parents: @parents })
+
   mesh.Coarsening { mesh: merged, parents } = @mesh.coarsened()
   var totals = List.filled(merged.nodes.size, Wash {})
   var pulls = List.filled(merged.nodes.size, F32(0))
@@ -76,6 +118,11 @@ fn Level.coarser(edit self) -> Level {
 // Brings the first level's values closer to rest. Relaxing removes the fine part of their error,
 // and the coarser levels work out the broad part.
 fn correct(edit levels: [Level]) {
+  proved require are_stacked(levels)
+  decreases levels.size
+  claim never panics except ["deep recursion"]
+  claim every at, level in levels { level.is_shaped_like((old levels)[at]) }
+
   levels[0].relax()
   if levels.size == 1 { return }
   levels.edit_two(0, 1, Level.hand_error_to)
@@ -88,7 +135,13 @@ fn correct(edit levels: [Level]) {
   levels[0].relax()
 }
 
-fn Level.relax(edit self) { relax(@mesh, @eases, @loads, edit @values) }
+fn Level.relax(edit self) {
+  proved require @is_whole()
+  claim never panics
+  claim @is_shaped_like(old self)
+
+  relax(@mesh, @eases, @loads, edit @values)
+}
 
 simd fn relax(mesh: Mesh, eases: [F32], loads: [Wash], edit values: [Wash]) {
   for index, node in mesh.nodes {
@@ -99,6 +152,10 @@ simd fn relax(mesh: Mesh, eases: [F32], loads: [Wash], edit values: [Wash]) {
 }
 
 simd fn Level.hand_error_to(edit self, edit coarser: Level) {
+  proved require @is_whole() and coarser.is_whole() and @rests_on(coarser)
+  claim never panics
+  claim @is_shaped_like(old self) and coarser.is_shaped_like(old coarser)
+
   coarser.values.fill(Wash {})
   coarser.loads.fill(Wash {})
   for index, node in @mesh.nodes {
@@ -110,5 +167,9 @@ simd fn Level.hand_error_to(edit self, edit coarser: Level) {
 }
 
 simd fn Level.add_from(edit self, edit coarser: Level) {
+  proved require @rests_on(coarser)
+  claim never panics
+  claim @is_shaped_like(old self) and coarser.is_shaped_like(old coarser)
+
   for index, parent in @parents { @values[index] += coarser.values[parent] }
 }

@@ -71,6 +71,7 @@ fn flood(sheet: Sheet, edit numbers: List<Int>, seed: Size, number: Int) {
   var frontier: List<Size> = [seed]
   numbers[seed] = number
   loop {
+    decreases 2 * numbers.count(it => it == unnumbered) + frontier.size
     invariant has_grown_from(sheet, old numbers, numbers, seed, number)
     invariant every waiting in frontier { waiting < numbers.size and numbers[waiting] == number }
     invariant every a in 0..numbers.size {

@@ -8,8 +8,9 @@ pub const fine_per_unit = 1000
 // The side of a cell, in fine units.
 pub type CellSize = Int where 500 <= it <= 50_000
 
-// No row or column has more cells than this.
-pub const most_cells = 2400
+// These are the finest grid's.
+pub const longest_row = 2400
+pub const most_cells = longest_row * 1600
 
 pub data Grid { cell_size: CellSize }
 
@@ -20,7 +21,7 @@ pub fn Grid.rows(self) -> Int { @cells_in(page_height * fine_per_unit) }
 // end of a line that stops at the page's edge.
 fn Grid.cells_in(self, length: Int) -> Int {
   require 100_000 <= length <= page_width * fine_per_unit
-  claim 2 <= result <= most_cells
+  claim 2 <= result <= longest_row
   claim every count in 0..result { 0 < @center_at(count) < length }
 
   (length - @cell_size / 2).ceil_div(@cell_size)
@@ -38,7 +39,11 @@ pub fn Grid.has(self, square: Square) -> Bool {
   0 <= square.column < @columns() and 0 <= square.row < @rows()
 }
 
-pub fn Grid.cell_count(self) -> Size { @columns() * @rows() }
+pub fn Grid.cell_count(self) -> Size {
+  claim result <= most_cells
+
+  @columns() * @rows()
+}
 
 pub fn Grid.index_of(self, square: Square) -> Size {
   require @has(square)
@@ -63,7 +68,7 @@ pub fn Grid.center(self, square: Square) -> Point {
 
 // How far the centers of a column are from the left edge, or those of a row from the top.
 pub fn Grid.center_at(self, count: Int) -> Int {
-  require 0 <= count <= most_cells
+  require 0 <= count <= longest_row
 
   count * @cell_size + @cell_size / 2
 }

@@ -1,11 +1,31 @@
 // A mesh is a set of nodes that pull on each other through links. It starts with a node for each
 // cell, and can be made coarser and coarser, which is how paint gets across the page quickly.
+import ./grid { most_cells }
+
 pub data Link { to: u32, weight: F32 }
 
 // `pull` is how firmly a node is held to a paint of its own.
 pub data Node { x: u16, y: u16, pull: F32, first_link: u32, links_end: u32 }
 
 pub data Mesh { nodes: List<Node> = [], links: List<Link> = [] }
+
+// Every link belongs to one node, and leads to a node that's there.
+pub spec fn Mesh.is_whole(self) -> Bool {
+  @nodes.size <= most_cells
+    and @links.size <= 4 * most_cells
+    and @nodes.sum(link_count) == @links.size
+    and every node in @nodes { node.first_link <= node.links_end <= @links.size }
+    and every link in @links { link.to < @nodes.size }
+}
+
+// Whether every link so far has been given to a node.
+pub spec fn Mesh.is_between_nodes(self) -> Bool {
+  @links_taken() == @links.size
+    and @nodes.sum(link_count) == @links.size
+    and every node in @nodes { node.first_link <= node.links_end <= @links.size }
+}
+
+spec fn link_count(node: Node) -> Int { Int(node.links_end) - node.first_link }
 
 pub inline fn Mesh.links_of(self, node: Node) -> [Link] { @links[node.first_link..node.links_end] }
 
@@ -25,16 +45,37 @@ const added_resistance: F32 = 0.2
 // Merges the nodes in each square of two by two. Those that a wall separates are kept apart, so a
 // wall is as tight in the coarsest mesh as in the finest.
 pub fn Mesh.coarsened(self) -> Coarsening {
+  proved require @is_whole()
+  claim never panics
+  claim terminates
+  claim result.mesh.is_whole() and result.parents.size == @nodes.size
+  claim every parent in result.parents { parent < result.mesh.nodes.size }
+
   var parents = List.filled(@nodes.size, no_parent), members = List<u32>(), ends = List<u32>()
   members.reserve(@nodes.size)
   for index in 0..@nodes.size {
+    invariant @lists_members(members, parents, ends.size) and ends.size <= index
+    invariant every done in 0..index { parents[done] != no_parent }
+    invariant (ends.last() else 0) == members.size
+    invariant every at, end in ends {
+      (if at == 0 { 0 } else { ends[at - 1] }) < end <= members.size
+    }
+
     if parents[index] != no_parent { continue }
     @gather(u32(index), u32(ends.size), edit parents, edit members)
     ends.push(u32(members.size))
   }
 
   var mesh = Mesh {}, start: u32 = 0
-  for end in ends {
+  proof has_no_more_links(self, members, parents, ends.size)
+  for at, end in ends {
+    invariant start == (if at == 0 { 0 } else { ends[at - 1] }) and mesh.nodes.size == at
+    invariant mesh.is_between_nodes() and mesh.links.size <= @links_among(members[..start])
+    invariant every link in mesh.links { link.to < ends.size }
+
+    prove @links_among(members[..end])
+      == @links_among(members[..start]) + @links_among(members[start..end])
+    prove @links_among(members[..end]) <= @links_among(members)
     mesh.add_merged(self, members[start..end], parents)
     start = end
   }
@@ -44,16 +85,75 @@ pub fn Mesh.coarsened(self) -> Coarsening {
 
 const no_parent = u32.max_value()
 
+// `members` lists the nodes that have one of `count` parents, and lists each only once.
+spec fn Mesh.lists_members(self, members: [u32], parents: [u32], count: Int) -> Bool {
+  parents.size == @nodes.size
+    and every parent in parents { parent == no_parent or parent < count }
+    and every member in members { member < parents.size and parents[member] != no_parent }
+    and members.size == parents.count(it => it != no_parent)
+    and @links_among(members) == @links_with_parents(parents, parents.size)
+}
+
+spec fn Mesh.links_among(self, members: [u32]) -> Int { members.sum(member => @links_at(member)) }
+
+spec fn Mesh.links_at(self, index: Int) -> Int {
+  node = @nodes.get(index) else return 0
+  max(link_count(node), 0)
+}
+
+spec fn Mesh.links_with_parents(self, parents: [u32], end: Int) -> Int {
+  require 0 <= end <= parents.size
+
+  if end == 0 { return 0 }
+  @links_with_parents(parents, end - 1)
+    + if parents[end - 1] == no_parent { 0 } else { @links_at(end - 1) }
+}
+
+proof fn one_more_parent(mesh: Mesh, parents: [u32], index: Int, parent: u32, end: Int) {
+  require 0 <= index < parents.size,
+    0 <= end <= parents.size,
+    parents[index] == no_parent,
+    parent != no_parent
+
+  claim mesh.links_with_parents(parents.with_item_at(index, parent), end)
+    == mesh.links_with_parents(parents, end) + if index < end { mesh.links_at(index) } else { 0 }
+}
+
+proof fn has_no_more_links(mesh: Mesh, members: [u32], parents: [u32], count: Int) {
+  require mesh.is_whole(), mesh.lists_members(members, parents, count)
+
+  claim mesh.links_among(members) <= mesh.links.size
+
+  prove every end in 0..=parents.size {
+    mesh.links_with_parents(parents, end) <= mesh.nodes[..end].sum(link_count)
+  }
+}
+
 // Gives `parent` to a node and to all that it's linked to within its square, and lists them.
 fn Mesh.gather(self, seed: u32, parent: u32, edit parents: [u32], edit members: List<u32>) {
+  proved require @is_whole() and @lists_members(members, parents, parent) and parent < most_cells
+  proved require seed < parents.size and parents[seed] == no_parent
+  claim never panics
+  claim terminates
+  claim @lists_members(members, parents, parent + 1) and members.size > old members.size
+  claim parents[seed] != no_parent
+    and every at, before in old parents { before == no_parent or parents[at] == before }
+
   (x, y) = (@nodes[seed].x / 2, @nodes[seed].y / 2)
   var next = members.size
+  proof one_more_parent(self, parents, seed, parent, parents.size)
   parents[seed] = parent
   members.push(seed)
   while next < members.size {
+    decreases @nodes.size - next
+    invariant @lists_members(members, parents, parent + 1)
+
     for link in @links_of(@nodes[members[next]]) {
+      invariant @lists_members(members, parents, parent + 1)
+
       other = @nodes[link.to]
       if other.x / 2 == x and other.y / 2 == y and parents[link.to] == no_parent {
+        proof one_more_parent(self, parents, link.to, parent, parents.size)
         parents[link.to] = parent
         members.push(link.to)
       }
@@ -64,11 +164,25 @@ fn Mesh.gather(self, seed: u32, parent: u32, edit parents: [u32], edit members: 
 }
 
 fn Mesh.add_merged(edit self, fine: Mesh, members: [u32], parents: [u32]) {
+  proved require fine.is_whole() and parents.size == fine.nodes.size and @is_between_nodes()
+  proved require members.size > 0 and every member in members { member < fine.nodes.size }
+  proved require @links.size + fine.links_among(members) <= 4 * most_cells
+  claim never panics
+  claim @is_between_nodes() and @nodes.size == old @nodes.size + 1
+  claim @links.size <= old @links.size + fine.links_among(members)
+  claim every at, link in @links { parents.has(link.to) or (old @links).get(at)?.to == link.to }
+
   var pull = F32(0)
   first_link = @links_taken()
-  for member in members {
+  for done, member in members {
+    invariant first_link <= @links.size <= first_link + fine.links_among(members[..done])
+    invariant every at, it in @links { parents.has(it.to) or (old @links).get(at)?.to == it.to }
+
     pull += fine.nodes[member].pull
-    for link in fine.links_of(fine.nodes[member]) {
+    for passed, link in fine.links_of(fine.nodes[member]) {
+      invariant first_link <= @links.size <= first_link + fine.links_among(members[..done]) + passed
+      invariant every at, it in @links { parents.has(it.to) or (old @links).get(at)?.to == it.to }
+
       to = parents[link.to]
       if to == parents[member] { continue }
 

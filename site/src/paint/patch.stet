@@ -1,8 +1,9 @@
 // A patch is one area, cut out of its sheet. It's painted with no knowledge of the rest, which is
 // why no color can leak into it.
+import ./areas { is_ascending }
 import ./color { rgb }
 import ./diffusion { Wash, settle }
-import ./grid { CellSize, fine_per_unit }
+import ./grid { CellSize, fine_per_unit, longest_row, most_cells }
 import ./mesh { Link, Mesh }
 import ./outlook { cell_parts }
 import ./pigment { Paint }
@@ -11,6 +12,14 @@ import ./sheet { Cell, Wall }
 // `indexes` are the cells' numbers on a sheet of this many columns, in order.
 pub data Patch { columns: Size, cell_size: CellSize, indexes: List<Size>, cells: List<Cell> }
 
+// The cells are in order, and are few enough for a mesh to number.
+pub spec fn Patch.is_whole(self) -> Bool {
+  @cells.size == @indexes.size <= most_cells
+    and is_ascending(@indexes)
+    and 0 < @columns <= longest_row
+    and every index in @indexes { index < @columns * longest_row }
+}
+
 pub const paper = rgb(0xf7f3ea)
 
 // How far a blur reaches, in page units, for each step of softness.
@@ -18,6 +27,9 @@ const blur_per_softness = 0.6
 
 // Gives the paint of each of the patch's cells.
 pub fn Patch.paints(self) -> List<Paint> {
+  proved require @is_whole()
+  claim never panics except [rounded, "deep recursion"]
+  claim result.size == @cells.size
   claim every paint: Paint {
     if is_bordered_only_by(@cells, paint) {
       result.size == @cells.size and result.all(it => it == paint)
@@ -43,6 +55,8 @@ pub spec fn is_bordered_only_by(cells: [Cell], paint: Paint) -> Bool {
 
 // Spreads the banks' paint as if every line were hard.
 fn Patch.spread(self) -> List<Wash> {
+  proved require @is_whole()
+
   mesh = @mesh(wall => wall == :open, index => F32(@cells[index].pull) / F32(cell_parts))
   settle(mesh, @cells.map(wash_of))
 }
@@ -50,6 +64,8 @@ fn Patch.spread(self) -> List<Wash> {
 // Blurs the paint across soft lines, but never across hard ones. Softness has spread from the banks
 // along with their paint, and the less of it a cell has, the harder it holds on to its sharp color.
 fn Patch.softened(self, take sharp: List<Wash>) -> List<Wash> {
+  proved require @is_whole() and sharp.size == @cells.size
+
   cells_per_softness = F32(blur_per_softness * F64(fine_per_unit) / F64(@cell_size))
   mesh = @mesh(
     wall => wall != :hard,
@@ -75,12 +91,15 @@ fn paint_in(wash: Wash) -> Paint {
   Paint { red: rounded(red), green: rounded(green), blue: rounded(blue) }
 }
 
-fn rounded(amount: F32) -> i32 {
+pub fn rounded(amount: F32) -> i32 {
   i32((amount + 0.5).floor().to_int() else panic("paint is finite"))
 }
 
 // Links each cell to the neighbors that it can pass paint to.
-fn Patch.mesh(self, lets_through: fn(Wall) -> Bool, pull_of: fn(Int) -> F32) -> Mesh {
+inline fn Patch.mesh(self, lets_through: fn(Wall) -> Bool, pull_of: fn(Int) -> F32) -> Mesh {
+  proved require @is_whole()
+  claim result.is_whole() and result.nodes.size == @cells.size
+
   var mesh = Mesh {}
   mesh.nodes.reserve(@cells.size)
   mesh.links.reserve(4 * @cells.size)
@@ -88,6 +107,10 @@ fn Patch.mesh(self, lets_through: fn(Wall) -> Bool, pull_of: fn(Int) -> F32) -> 
   // The cells are in order, so those above and below are found by two cursors that only advance.
   var above = 0, below = 0
   for at, index in @indexes {
+    invariant mesh.is_between_nodes() and mesh.nodes.size == at and mesh.links.size <= 4 * at
+    invariant every link in mesh.links { link.to < @cells.size }
+    invariant 0 <= above <= at and 0 <= below and (below == 0 or below < @indexes.size)
+
     while @indexes[above] + @columns < index { above += 1 }
     while below + 1 < @indexes.size and @indexes[below] < index + @columns { below += 1 }
     if @indexes[above] + @columns == index and lets_through(@cells[above].below) {

@@ -1,10 +1,10 @@
 // Turns lines into a picture. The brief's three rules are proved in rules.stet.
 import ../drawing/line { Line }
-import ./areas { areas_never_overlap, areas_of, is_area, is_ascending }
+import ./areas { area_fits, areas_never_overlap, areas_of, is_area, is_within }
 import ./color { Color }
 import ./grid { Grid }
 import ./outlook { cell_parts }
-import ./patch { Patch }
+import ./patch { Patch, rounded }
 import ./pigment { Paint }
 import ./sheet { Sheet }
 
@@ -12,6 +12,10 @@ import ./sheet { Sheet }
 pub data Picture { width: Size, height: Size, bytes: List<u8> }
 
 export fn picture_of(lines: List<Line>, grid: Grid) -> Picture {
+  // Painting always ends. The only panic that isn't ruled out is for paint that isn't finite.
+  claim terminates
+  claim never panics except [rounded, "deep recursion"]
+
   // A canvas gets just the bytes that it needs, and nothing behind it shows through.
   claim result.width == grid.columns() and result.height == grid.rows()
   claim result.bytes.size == 4 * result.width * result.height and is_opaque(result.bytes)
@@ -98,7 +102,7 @@ fn paints_of(sheet: Sheet) -> List<Paint> {
 
 fn paint_area(sheet: Sheet, area: [Size], edit paints: List<Paint>) {
   proved require paints.size == sheet.cells.size
-  proved require is_ascending(area)
+  proved require is_within(sheet, area)
 
   claim paints.size == sheet.cells.size and is_painted_alone(sheet, area, paints)
   claim every cell in 0..paints.size { area.has(cell) or paints[cell] == (old paints)[cell] }
@@ -108,18 +112,26 @@ fn paint_area(sheet: Sheet, area: [Size], edit paints: List<Paint>) {
 }
 
 spec fn is_painted_alone(sheet: Sheet, area: [Size], paints: [Paint]) -> Bool {
-  paints_alone(sheet, area) is some(painted)
+  is_within(sheet, area)
+    and paints_alone(sheet, area) is some(painted)
     and every at, cell in area { cell < paints.size and painted.get(at) == paints[cell] }
 }
 
 // To a proof, this is none if the call doesn't return.
-pub fn paints_alone(sheet: Sheet, area: [Size]) -> List<Paint>? { cut_out(sheet, area).paints() }
+pub fn paints_alone(sheet: Sheet, area: [Size]) -> List<Paint>? {
+  proved require is_within(sheet, area)
+
+  cut_out(sheet, area).paints()
+}
 
 pub fn cut_out(sheet: Sheet, area: [Size]) -> Patch {
+  proved require is_within(sheet, area)
+  claim result.is_whole()
   claim result.columns == sheet.columns and result.cell_size == sheet.cell_size
   claim result.indexes == area and result.cells.size == area.size
   claim every at, cell in area { sheet.cells.get(cell) == result.cells[at] }
 
+  proof area_fits(sheet, area)
   Patch {
     columns: sheet.columns,
     cell_size: sheet.cell_size,

@@ -2,7 +2,7 @@
 // each cell beside a line takes its paint from.
 import ../drawing/line { Line }
 import ./color { Color, rgb }
-import ./grid { CellSize, Grid, Square }
+import ./grid { CellSize, Grid, Square, longest_row, most_cells }
 import ./outlook { Outlook, Shore, Sight, Surroundings, cell_parts, survey }
 import ./pieces { all_pieces }
 
@@ -21,6 +21,8 @@ pub data Cell {
 // are all that the spreading sees, and is only for smoothing edges.
 pub data Sheet { columns: Size, cell_size: CellSize, cells: List<Cell>, beyond: List<Color> }
   where beyond.size == cells.size
+    and 0 < columns <= longest_row
+    and cells.size <= min(columns * longest_row, most_cells)
 
 pub fn Sheet.of(lines: [Line], grid: Grid) -> Sheet {
   Sheet.cut(survey(all_pieces(lines), grid), grid)
