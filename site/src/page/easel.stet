@@ -6,12 +6,9 @@ import worker
 import ../drawing/line { Line, page_height, page_width }
 import ../drawing/vector { Vector }
 import ../paint/color { Color }
-import ../paint/grid { Grid }
+import ../paint/grid { Grid, draft_grid, finished_grid }
 import ../paint/picture { Picture, picture_of, pixel }
 import ./studio
-
-const draft_grid = Grid { cell_size: 3200 }
-pub const finished_grid = Grid { cell_size: 1000 }
 
 // The lines that the canvas was last painted from, and whether that was in full detail.
 var shown: List<Line>? = none

@@ -3,7 +3,8 @@ import browser
 import json
 import widgets/toasts
 import ../drawing/drawing { Drawing }
-import ./easel { finished_grid, painted, put_picture }
+import ../paint/grid { finished_grid }
+import ./easel { painted, put_picture }
 import ./studio
 
 // This paints its own picture, since the one on the page may still be a draft.

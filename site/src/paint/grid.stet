@@ -14,6 +14,10 @@ pub const most_cells = longest_row * 1600
 
 pub data Grid { cell_size: CellSize }
 
+// The page paints on these two.
+pub const draft_grid = Grid { cell_size: 3200 }
+pub const finished_grid = Grid { cell_size: 1000 }
+
 pub fn Grid.columns(self) -> Int { @cells_in(page_width * fine_per_unit) }
 pub fn Grid.rows(self) -> Int { @cells_in(page_height * fine_per_unit) }
 

@@ -1,0 +1,166 @@
+// The rules again, on the grids that the page paints with. These tests work out what's inside a
+// wall in their own way, so they also check that the claims' geometry means what it says.
+import random
+import ../drawing/bank { Bank, Stop, line_end }
+import ../drawing/figures { blue, circle, red, through, white, yellow }
+import ../drawing/line { Coordinate, Knot, page_height, page_width }
+import ../drawing/vector { Vector }
+import ./color { rgb }
+import ./grid { draft_grid, finished_grid }
+import ./pigment { mix }
+
+fn center_of(column: Int, row: Int, grid: Grid) -> Vector {
+  Vector { x: F64(column) + 0.5, y: F64(row) + 0.5 } * width_of_cell(grid)
+}
+
+fn width_of_cell(grid: Grid) -> F64 { F64(grid.cell_size) / 1000.0 }
+
+// How far a point is to the right of a straight line, in page units.
+fn clearance(point: Vector, wall: Line) -> F64 {
+  (start, end) = (wall.knots[0].point(), wall.knots[1].point())
+  (start - point).dot((end - start).unit().turned_left())
+}
+
+// The ends of this line are on opposite edges of the page, or beyond them.
+data Chord {
+  is_upright: Bool,
+  is_reversed: Bool,
+  ends: (Coordinate, Coordinate),
+  overhangs: (u8, u8),
+}
+
+fn Chord.line(self, left: Bank, right: Bank) -> Line {
+  length = if @is_upright { page_height } else { page_width }
+  var points = [(-Int(@overhangs.0), Int(@ends.0)), (length + @overhangs.1, Int(@ends.1))]
+  if @is_reversed { points.reverse() }
+  Line { ..through(points.map(((x, y)) => if @is_upright { (y, x) } else { (x, y) })), left, right }
+}
+
+test "a cell sees the bank on its own side of a line, however the line meets the grid" (
+  chord: Chord,
+  outer: Bank,
+) {
+  grid = each(draft_grid, finished_grid)
+  wall = chord.line(left: outer, right: Bank.of(blue))
+  for square, around in survey(all_pieces([wall]), grid) {
+    depth = clearance(center_of(square.column, square.row, grid), wall)
+    expect depth.abs() <= width_of_cell(grid) + 0.001
+    for outlook in [around.up, around.left, around.right, around.down].filter_map(it => it) {
+      expect outlook.is_blocked
+      if depth > 0.001 { expect outlook.nearest.shore.paint == Paint.of(blue) }
+      if depth < -0.001 { expect outlook.nearest.beyond == blue }
+    }
+  }
+}
+
+test "each cell along a bank of several colors gets the mixture for its own place" {
+  grid = each(draft_grid, finished_grid)
+
+  // The line starts off the page, so these stops are at x = 150 and x = 1050.
+  left = Bank { stops: [Stop { along: 9000, color: white }, Stop { along: 3000, color: blue }] }
+  sheet = Sheet.of([Line { ..through([(-300, 32), (1200, 32)]), left }], grid)
+  row_above = 32_000 / grid.cell_size - 1
+  for column in 0..sheet.columns {
+    shore = sheet.cells[row_above * sheet.columns + column].shore else panic("it's beside the line")
+
+    // A piece is 3 units long, and has the paint of its middle.
+    x = center_of(column, row_above, grid).x.to_int_clamped()
+    expect blue_to_white(x - 2).red <= shore.paint.red <= blue_to_white(x + 3).red
+  }
+}
+
+fn blue_to_white(x: Int) -> Paint {
+  mix(Paint.of(blue), Paint.of(white), (x - 150).clamp(0, 900), 900)
+}
+
+fn any_bank(edit dice: random.Rng) -> Bank {
+  Bank {
+    stops: List.filled_by(2 + dice.below(3), _ => Stop {
+      along: dice.below(line_end + 1),
+      color: rgb(u32(dice.below(1 << 24))),
+    }),
+  }
+}
+
+// These lines have the middle of the page on their right, and with the page's edges they enclose
+// it.
+fn walls_round_middle(count: Int, edit dice: random.Rng) -> List<Line> {
+  List.filled_by(count, at => {
+    overhangs = (u8(dice.below(2) * 200), u8(dice.below(2) * 77))
+    ends = (dice.below(500) - 200, dice.below(300))
+    chord = match at {
+      0 => Chord { is_upright: false, is_reversed: false, ends, overhangs }
+      1 => Chord { is_upright: true, is_reversed: true, ends, overhangs }
+      2 => Chord {
+        is_upright: false,
+        is_reversed: true,
+        ends: (800 - ends.0, 800 - ends.1),
+        overhangs,
+      }
+      else => Chord {
+        is_upright: true,
+        is_reversed: false,
+        ends: (1200 - ends.0, 1200 - ends.1),
+        overhangs,
+      }
+    }
+
+    chord.line(left: any_bank(edit dice), right: any_bank(edit dice))
+  })
+}
+
+// The pixels on the right of all the walls, apart from those that a wall runs through.
+fn pixels_within(walls: [Line], lines: List<Line>, grid: Grid) -> List<Color> {
+  picture = picture_of(lines, grid)
+  var found = List<Color>()
+  for row in 0..picture.height {
+    for column in 0..picture.width {
+      center = center_of(column, row, grid)
+      if walls.all(wall => clearance(center, wall) > 0.501 * width_of_cell(grid)) {
+        found.push(pixel(picture.bytes, row * picture.width + column))
+      }
+    }
+  }
+
+  found
+}
+
+// Lines that keep to the left of the first wall, however close to it they come.
+fn clutter_beyond(wall: Line, edit dice: random.Rng) -> List<Line> {
+  [(1, 0), (2, 100), (40, 30)].map(((gap, softness)) => Line {
+    knots: wall.knots.map(knot => Knot { ..knot, y: knot.y - gap }),
+    left: any_bank(edit dice),
+    right: any_bank(edit dice),
+    softness,
+  })
+}
+
+const trials = [
+  (draft_grid, 1),
+  (draft_grid, 2),
+  (draft_grid, 3),
+  (draft_grid, 4),
+  (finished_grid, 3),
+]
+
+test "lines that cross, and the page's edges, hold one color exactly" {
+  set_time_limit(120s)
+  (grid, count) = trials[each(0..trials.size)]
+  var dice = random.new(u64(count))
+  walls = walls_round_middle(count, edit dice).map(wall => Line { ..wall, right: Bank.of(yellow) })
+  inner = pixels_within(walls, walls + clutter_beyond(walls[0], edit dice), grid)
+  expect inner.size > grid.cell_count() / 5 and inner.all(it => it == yellow)
+}
+
+test "an area of many colors ignores its walls' outer colors, and all that's beyond them" {
+  set_time_limit(120s)
+  (grid, count) = trials[each(0..trials.size)]
+  var dice = random.new(u64(10 + count))
+  walls = walls_round_middle(count, edit dice)
+  glow = Line { ..circle(600, 400, 60, red, white), softness: 80 }
+  repainted = walls.map(wall => Line { ..wall, left: any_bank(edit dice) })
+  before = pixels_within(walls, walls + [glow], grid)
+  expect Set.of(before).size > 1000
+  expect pixels_within(walls, repainted + [glow] + clutter_beyond(walls[0], edit dice), grid)
+    == before
+}
