@@ -7,6 +7,11 @@ import ./mesh { Mesh }
 pub data Wash { amounts: [F32; 4] = [0.0; 4] }
 pub Wash is vector
 
+pub inline fn Wash.times(self, other: Wash) -> Wash {
+  ([a, b, c, d], [e, f, g, h]) = (@amounts, other.amounts)
+  Wash { amounts: [a * e, b * f, c * g, d * h] }
+}
+
 // A coarse mesh's errors spread over many pixels, and it's cheap to correct, so it gets more care.
 table corrections_for(node_count: Int) -> Int {
   0..=5_000   => 6
@@ -22,7 +27,7 @@ pub fn settle(take mesh: Mesh, take targets: List<Wash>) -> List<Wash> {
   claim terminates
   claim result.size == old mesh.nodes.size
 
-  var levels: List<Level> = [Level.of(mesh)]
+  var levels: List<Level> = [Level.of(mesh, finer_pulls: [])]
   levels[0].load_targets(targets)
 
   // A node's coordinates have 16 bits, so by then all that are linked have been merged.
@@ -56,6 +61,8 @@ data Level {
   loads: List<Wash>,
   values: List<Wash>,
   parents: List<u32> = [],
+  // What each node's members pulled in the finer level, before merging weakened them.
+  finer_pulls: List<F32>,
 }
 
 spec fn Level.is_whole(self) -> Bool {
@@ -63,7 +70,9 @@ spec fn Level.is_whole(self) -> Bool {
 }
 
 spec fn Level.rests_on(self, coarser: Level) -> Bool {
-  @parents.size == @values.size and every parent in @parents { parent < coarser.values.size }
+  coarser.finer_pulls.size == coarser.values.size
+    and @parents.size == @values.size
+    and every parent in @parents { parent < coarser.values.size }
 }
 
 // Each level is a coarser copy of the one before it.
@@ -80,10 +89,16 @@ spec fn Level.is_shaped_like(self, before: Level) -> Bool {
     and @values.size == before.values.size
 }
 
-fn Level.of(take mesh: Mesh) -> Level {
+fn Level.of(take mesh: Mesh, take finer_pulls: List<F32>) -> Level {
   eases = mesh.nodes.map(node => 1.0 / (node.pull + mesh.links_of(node).sum(link => link.weight)))
   size = mesh.nodes.size
-  Level { mesh, eases, loads: List.filled(size, Wash {}), values: List.filled(size, Wash {}) }
+  Level {
+    mesh,
+    eases,
+    finer_pulls,
+    loads: List.filled(size, Wash {}),
+    values: List.filled(size, Wash {}),
+  }
 }
 
 fn Level.load_targets(edit self, targets: [Wash]) {
@@ -110,7 +125,7 @@ fn Level.coarser(edit self) -> Level {
   }
 
   @parents = parents
-  var level = Level.of(merged)
+  var level = Level.of(merged, finer_pulls: pulls)
   level.load_targets(totals)
   level
 }
@@ -129,7 +144,12 @@ fn correct(edit levels: [Level]) {
   correct(edit levels[1..])
 
   // A second try makes up for the coarser mesh's roughness, and costs little if it's much smaller.
-  if levels[1].values.size * 3 <= levels[0].values.size { correct(edit levels[1..]) }
+  if levels[1].values.size * 3 <= levels[0].values.size {
+    correct(edit levels[1..])
+  } else {
+    levels[1].rein_in()
+  }
+
   levels.edit_two(0, 1, Level.add_from)
   levels[0].relax()
   levels[0].relax()
@@ -164,6 +184,37 @@ simd fn Level.hand_error_to(edit self, edit coarser: Level) {
     for link in @mesh.links_of(node) { unrest += (@values[link.to] - value) * link.weight }
     coarser.loads[@parents[index]] += unrest
   }
+}
+
+// A coarser level's correction overshoots, by up to twice, and a second try takes that back.
+// Without one, the overshoots of several levels would multiply, and the paint could run away. So
+// this scales a correction down if it would add more strain to the finer level than it relieves.
+simd fn Level.rein_in(edit self) {
+  proved require @is_whole() and @finer_pulls.size == @values.size
+  claim never panics
+  claim @is_shaped_like(old self)
+
+  var relief = Wash {}, strain = Wash {}
+  for index, node in @mesh.nodes {
+    value = @values[index]
+    var force = value * @finer_pulls[index]
+
+    // The finer level's links are twice as strong as these.
+    for link in @mesh.links_of(node) { force += (value - @values[link.to]) * (2.0 * link.weight) }
+    strain += force * value
+    relief += @loads[index] * value * 2.0
+  }
+
+  var share = Wash {}
+  for at in 0..4 {
+    share.amounts[at] = safe_share(relief.amounts[at], strain.amounts[at])
+  }
+
+  for edit value in @values { value = value * share }
+}
+
+fn safe_share(relief: F32, strain: F32) -> F32 {
+  if relief >= strain { 1.0 } else if relief > 0.0 { relief / strain } else { 0.0 }
 }
 
 simd fn Level.add_from(edit self, edit coarser: Level) {

@@ -2,6 +2,7 @@ import ../drawing/bank { Bank, Stop }
 import ../drawing/figures { blue, circle, red, through, white, yellow }
 import ../drawing/line { Line }
 import ./grid { Grid }
+import ./model { largest_difference }
 import ./sheet { Sheet }
 
 const coarse = Grid { cell_size: 20_000 }
@@ -37,16 +38,6 @@ fn averaged(patch: Patch) -> List<Wash> {
   }
 
   washes
-}
-
-fn largest_difference(a: Paint, b: Paint) -> Int {
-  (first, second) = (a.color(), b.color())
-  gaps = [
-    Int(first.red) - second.red,
-    Int(first.green) - second.green,
-    Int(first.blue) - second.blue,
-  ]
-  gaps.map(gap => gap.abs()).max() else 0
 }
 
 const two_tone = Bank {

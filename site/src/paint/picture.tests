@@ -3,6 +3,9 @@ import ../drawing/curve { Curve }
 import ../drawing/figures { blue, circle, red, through, white, yellow }
 import ../drawing/line { Knot, Softness }
 import ../drawing/vector { Vector }
+import ./color { rgb }
+import ./grid { draft_grid }
+import ./model { largest_difference, modeled_paints }
 
 // Each pixel is 10 units wide.
 const small = Grid { cell_size: 10_000 }
@@ -191,4 +194,27 @@ test "a smoothed edge takes no color from beyond a second line" {
 // This is positive if the way from a to b and on to c turns right.
 fn turn(a: (Int, Int), b: (Int, Int), c: (Int, Int)) -> Int {
   (b.0 - a.0) * (c.1 - a.1) - (b.1 - a.1) * (c.0 - a.0)
+}
+
+// The most that any pixel differs from the slow model's, in levels of 255.
+fn error_in(lines: [Line], grid: Grid) -> Int {
+  sheet = Sheet.of(lines, grid)
+  (fast, slow) = (paints_of(sheet), modeled_paints(sheet))
+  List.filled_by(fast.size, at => largest_difference(fast[at], slow[at])).max() else 0
+}
+
+fn zigzag(start: (Int, Int), knots: Int, height: Int, left: u32, right: u32) -> Line {
+  points = List.filled_by(knots, at => (start.0 + 9 * at, start.1 + at % 2 * height))
+  Line { ..through(points, rgb(left), rgb(right)), is_loop: true, softness: 1 }
+}
+
+// The solver once ran away on these. The first made it panic, and the second got wild colors.
+const zigzags = [
+  zigzag((884, 469), 16, 273, 0xaef919, 0x6516cf),
+  zigzag((853, 351), 44, 39, 0x4d7873, 0x5ad716),
+]
+
+test "paint settles round a tight zigzag" {
+  set_time_limit(120s)
+  expect error_in([zigzags[each(0..zigzags.size)]], draft_grid) <= 2
 }
