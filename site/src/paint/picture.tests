@@ -3,9 +3,11 @@ import ../drawing/curve { Curve }
 import ../drawing/figures { blue, circle, red, through, white, yellow }
 import ../drawing/line { Knot, Softness }
 import ../drawing/vector { Vector }
+import ../examples/examples { Example }
 import ./color { rgb }
-import ./grid { draft_grid }
+import ./grid { draft_grid, finished_grid }
 import ./model { largest_difference, modeled_paints }
+import ./pigment { mix }
 
 // Each pixel is 10 units wide.
 const small = Grid { cell_size: 10_000 }
@@ -217,4 +219,72 @@ const zigzags = [
 test "paint settles round a tight zigzag" {
   set_time_limit(120s)
   expect error_in([zigzags[each(0..zigzags.size)]], draft_grid) <= 2
+}
+
+test "each example's draft is spread and softened as the model says" {
+  set_time_limit(120s)
+  expect error_in(Example.all[each(0..Example.all.size)].lines(), draft_grid) <= 1
+}
+
+// The model would take minutes on the finished grid. This one is just fine enough for an area to
+// get the solver's settings for its largest meshes.
+test "an area of over 300,000 cells is spread and softened as the model says" {
+  set_time_limit(5m)
+  grid = Grid { cell_size: 1740 }
+  lines = [
+    through([(0, 200), (1100, 220), (100, 330), (1100, 380)], yellow, blue),
+    Line { ..circle(300, 600, 120, white, red), softness: 60 },
+    Line { ..through([(700, 500), (1000, 790)], blue, white), softness: 10 },
+  ]
+
+  expect areas_of(Sheet.of(lines, grid)).any(area => area.size > 300_000)
+
+  // Such a mesh is corrected only once, for speed. A second time would bring this down to 1.
+  expect error_in(lines, grid) <= 4
+}
+
+// The paint that's this share of the way from blue to yellow.
+fn toward_yellow(share: F64) -> Paint {
+  mix(Paint.of(blue), Paint.of(yellow), (share * 10_000.0).to_int_clamped(0, 10_000), 10_000)
+}
+
+test "in a finished picture, paint between two rings follows the exact answer, a logarithm" {
+  set_time_limit(120s)
+  rings = [circle(600, 400, 20, outside: blue), circle(600, 400, 390, inside: yellow)]
+  for index, paint in paints_of(Sheet.of(rings, finished_grid)) {
+    radius = Vector { x: F64(index % 1200) - 599.5, y: F64(index / 1200) - 399.5 }.length()
+    if not (21.0 < radius < 389.0) { continue }
+    expect largest_difference(paint, toward_yellow((radius / 20.0).ln() / 19.5.ln())) <= 2
+  }
+}
+
+test "in a finished picture, a soft line's blur dies away exponentially" {
+  set_time_limit(120s)
+
+  // A narrow blur is only a few pixels wide, so the grid follows it less closely.
+  (softness, allowed) = each((5, 4), (100, 1))
+  level = Line { ..through([(0, 400), (1200, 400)], blue, yellow), softness }
+  for index, paint in paints_of(Sheet.of([level], finished_grid)) {
+    below = F64(index / 1200) - 399.5
+    far_share = 0.5 * (-below.abs() / (0.6 * F64(softness))).exp()
+    expect largest_difference(
+      paint,
+      toward_yellow(if below < 0.0 { far_share } else { 1.0 - far_share }),
+    ) <= allowed
+  }
+}
+
+data Zigzag { start: (Step, Step), pitch: Step, height: u8, is_loop: Bool, softness: Softness }
+
+test "no zigzag makes paint stray beyond that of its banks" (shape: Zigzag) {
+  points = List.filled_by(
+    24,
+    at => (30 * shape.start.0 + shape.pitch * at, 20 * shape.start.1 + at % 2 * shape.height),
+  )
+  line = Line { ..through(points, blue, yellow), is_loop: shape.is_loop, softness: shape.softness }
+  sheet = Sheet.of([line], Grid { cell_size: 16_000 })
+  if sheet.cells.all(cell => cell.shore is none) { return }
+
+  // One level of the screen's is about 16 of a paint's.
+  expect paints_of(sheet).all(it => Paint.of(blue).red - 16 <= it.red <= Paint.of(yellow).red + 16)
 }
