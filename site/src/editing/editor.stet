@@ -7,6 +7,11 @@ import ../drawing/line { Line, Side }
 pub data Selection { line: Size, side: Side = :left, stop: Size = 0, knot: Size? = none }
 
 fn Selection.fits(self, lines: [Line]) -> Bool {
+  claim result
+    == (@line < lines.size
+      and @stop < (if @side == :left { lines[@line].left } else { lines[@line].right }).stops.size
+      and if @knot is some(at) { at < lines[@line].knots.size })
+
   line = lines.get(@line) else return false
   @stop < line.bank(@side).stops.size and (@knot else 0) < line.knots.size
 }

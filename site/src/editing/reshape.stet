@@ -11,6 +11,14 @@ pub fn move_by(edit line: Line, dx: Int, dy: Int) {
   claim every at, knot in line.knots {
     knot.x - (old line.knots)[at].x == line.knots[0].x - (old line.knots)[0].x
       and knot.y - (old line.knots)[at].y == line.knots[0].y - (old line.knots)[0].y
+      and knot.is_corner == (old line.knots)[at].is_corner
+  }
+
+  // It goes the whole way if that leaves it on the page.
+  claim if every knot in old line.knots {
+    0 <= knot.x + dx <= page_width and 0 <= knot.y + dy <= page_height
+  } {
+    line.knots[0].x == (old line.knots)[0].x + dx and line.knots[0].y == (old line.knots)[0].y + dy
   }
 
   across = allowed_shift(line.knots.map(knot => Int(knot.x)), dx, page_width)
