@@ -128,8 +128,6 @@ proof fn crosses_between_centers(
   require nudge == if link.is_level() or end.x <= start.x { 1 } else { 0 }
 
   claim crosses(piece.start, piece.end, link, grid)
-      == ((lead(start, end, lane_of(link), step_of(link), grid) >= nudge)
-        != (lead(start, end, lane_of(link), step_of(link) + 1, grid) >= nudge)) by {
-    cases link.direction
-  }
+    == ((lead(start, end, lane_of(link), step_of(link), grid) >= nudge)
+      != (lead(start, end, lane_of(link), step_of(link) + 1, grid) >= nudge))
 }

@@ -2,6 +2,8 @@
 // cell, and can be made coarser and coarser, which is how paint gets across the page quickly.
 import ./grid { most_cells }
 
+part lemmas/merging
+
 pub data Link { to: u32, weight: F32 }
 
 // `pull` is how firmly a node is held to a paint of its own.
@@ -54,7 +56,6 @@ pub fn Mesh.coarsened(self) -> Coarsening {
   var parents = List.filled(@nodes.size, no_parent), members = List<u32>(), ends = List<u32>()
   members.reserve(@nodes.size)
   for index in 0..@nodes.size {
-    invariant @lists_members(members, parents, ends.size) and ends.size <= index
     invariant every done in 0..index { parents[done] != no_parent }
     invariant (ends.last() else 0) == members.size
     invariant every at, end in ends {
@@ -85,50 +86,6 @@ pub fn Mesh.coarsened(self) -> Coarsening {
 
 const no_parent = u32.max_value()
 
-// `members` lists the nodes that have one of `count` parents, and lists each only once.
-spec fn Mesh.lists_members(self, members: [u32], parents: [u32], count: Int) -> Bool {
-  parents.size == @nodes.size
-    and every parent in parents { parent == no_parent or parent < count }
-    and every member in members { member < parents.size and parents[member] != no_parent }
-    and members.size == parents.count(it => it != no_parent)
-    and @links_among(members) == @links_with_parents(parents, parents.size)
-}
-
-spec fn Mesh.links_among(self, members: [u32]) -> Int { members.sum(member => @links_at(member)) }
-
-spec fn Mesh.links_at(self, index: Int) -> Int {
-  node = @nodes.get(index) else return 0
-  max(link_count(node), 0)
-}
-
-spec fn Mesh.links_with_parents(self, parents: [u32], end: Int) -> Int {
-  require 0 <= end <= parents.size
-
-  if end == 0 { return 0 }
-  @links_with_parents(parents, end - 1)
-    + if parents[end - 1] == no_parent { 0 } else { @links_at(end - 1) }
-}
-
-proof fn one_more_parent(mesh: Mesh, parents: [u32], index: Int, parent: u32, end: Int) {
-  require 0 <= index < parents.size,
-    0 <= end <= parents.size,
-    parents[index] == no_parent,
-    parent != no_parent
-
-  claim mesh.links_with_parents(parents.with_item_at(index, parent), end)
-    == mesh.links_with_parents(parents, end) + if index < end { mesh.links_at(index) } else { 0 }
-}
-
-proof fn has_no_more_links(mesh: Mesh, members: [u32], parents: [u32], count: Int) {
-  require mesh.is_whole(), mesh.lists_members(members, parents, count)
-
-  claim mesh.links_among(members) <= mesh.links.size
-
-  prove every end in 0..=parents.size {
-    mesh.links_with_parents(parents, end) <= mesh.nodes[..end].sum(link_count)
-  }
-}
-
 // Gives `parent` to a node and to all that it's linked to within its square, and lists them.
 fn Mesh.gather(self, seed: u32, parent: u32, edit parents: [u32], edit members: List<u32>) {
   proved require @is_whole() and @lists_members(members, parents, parent) and parent < most_cells
@@ -141,7 +98,6 @@ fn Mesh.gather(self, seed: u32, parent: u32, edit parents: [u32], edit members: 
 
   (x, y) = (@nodes[seed].x / 2, @nodes[seed].y / 2)
   var next = members.size
-  proof one_more_parent(self, parents, seed, parent, parents.size)
   parents[seed] = parent
   members.push(seed)
   while next < members.size {
@@ -149,8 +105,6 @@ fn Mesh.gather(self, seed: u32, parent: u32, edit parents: [u32], edit members: 
     invariant @lists_members(members, parents, parent + 1)
 
     for link in @links_of(@nodes[members[next]]) {
-      invariant @lists_members(members, parents, parent + 1)
-
       other = @nodes[link.to]
       if other.x / 2 == x and other.y / 2 == y and parents[link.to] == no_parent {
         proof one_more_parent(self, parents, link.to, parent, parents.size)
@@ -179,10 +133,7 @@ fn Mesh.add_merged(edit self, fine: Mesh, members: [u32], parents: [u32]) {
     invariant every at, it in @links { parents.has(it.to) or (old @links).get(at)?.to == it.to }
 
     pull += fine.nodes[member].pull
-    for passed, link in fine.links_of(fine.nodes[member]) {
-      invariant first_link <= @links.size <= first_link + fine.links_among(members[..done]) + passed
-      invariant every at, it in @links { parents.has(it.to) or (old @links).get(at)?.to == it.to }
-
+    for link in fine.links_of(fine.nodes[member]) {
       to = parents[link.to]
       if to == parents[member] { continue }
 

@@ -1,6 +1,6 @@
 // A slow model of the spreading and the softening. It shares no code with the meshes or the
-// multigrid solver: it works on the whole sheet, in F64, by conjugate gradients, and stops only when
-// there's next to no error left.
+// multigrid solver: it works on the whole sheet, in F64, by conjugate gradients, and stops only
+// when there's next to no error left.
 import ./areas { areas_of }
 import ./pigment { Paint }
 import ./sheet { Sheet, Wall }
@@ -10,7 +10,10 @@ Amounts is vector
 
 // Green is in finer units than red and blue, and softness is in coarser ones.
 inline fn Amounts.dot(self, other: Amounts) -> F64 {
-  @red * other.red + @green * other.green * 1e-6 + @blue * other.blue + @softness * other.softness * 1e3
+  @red * other.red
+    + @green * other.green * 1e-6
+    + @blue * other.blue
+    + @softness * other.softness * 1e3
 }
 
 // A cell is at rest when it's the weighted average of its target and the neighbors that it reaches.
@@ -19,21 +22,38 @@ data Spring { pull: F64, target: Amounts, reaches_right: Bool, reaches_below: Bo
 pub fn modeled_paints(sheet: Sheet) -> List<Paint> {
   var amounts = at_rest(sheet.columns, sheet.cells.map(cell => {
     target = match cell.shore {
-      some(shore) => Amounts { red: F64(shore.paint.red), green: F64(shore.paint.green), blue: F64(shore.paint.blue), softness: F64(shore.softness) }
+      some(shore) => Amounts {
+        red: F64(shore.paint.red),
+        green: F64(shore.paint.green),
+        blue: F64(shore.paint.blue),
+        softness: F64(shore.softness),
+      }
       none => Amounts {}
     }
 
-    Spring { pull: F64(cell.pull) / 128.0, target, reaches_right: cell.right == :open, reaches_below: cell.below == :open }
+    Spring {
+      pull: F64(cell.pull) / 128.0,
+      target,
+      reaches_right: cell.right == :open,
+      reaches_below: cell.below == :open,
+    }
   }))
 
   // Only an area with a soft line in it is blurred.
-  soft_areas = areas_of(sheet).filter(area => area.any(at => sheet.cells[at].right == :soft or sheet.cells[at].below == :soft))
+  soft_areas = areas_of(sheet).filter(
+    area => area.any(at => sheet.cells[at].right == :soft or sheet.cells[at].below == :soft)
+  )
   if not soft_areas.is_empty() {
     blurred = at_rest(sheet.columns, List.filled_by(amounts.size, at => {
       // Each step of softness blurs by 600 fine units.
       blur = amounts[at].softness * 600.0 / F64(sheet.cell_size)
       cell = sheet.cells[at]
-      Spring { pull: 1.0 / (blur * blur + 0.001), target: amounts[at], reaches_right: cell.right != :hard, reaches_below: cell.below != :hard }
+      Spring {
+        pull: 1.0 / (blur * blur + 0.001),
+        target: amounts[at],
+        reaches_right: cell.right != :hard,
+        reaches_below: cell.below != :hard,
+      }
     }))
 
     for at in soft_areas.flatten() { amounts[at] = blurred[at] }
@@ -42,7 +62,9 @@ pub fn modeled_paints(sheet: Sheet) -> List<Paint> {
   amounts.map(it => Paint { red: whole(it.red), green: whole(it.green), blue: whole(it.blue) })
 }
 
-fn whole(amount: F64) -> i32 { i32(amount.round().to_int() else panic("the model diverged")) }
+fn whole(amount: F64) -> i32 {
+  i32(amount.round().to_int() else panic("the model diverged"))
+}
 
 fn at_rest(columns: Size, springs: [Spring]) -> List<Amounts> {
   eases = springs.map(spring => 1.0 / (spring.pull + 4.0))
@@ -59,8 +81,14 @@ fn at_rest(columns: Size, springs: [Spring]) -> List<Amounts> {
       var force = here * spring.pull
       if spring.reaches_right { force += here - heading[at + 1] }
       if at > 0 and springs[at - 1].reaches_right { force += here - heading[at - 1] }
-      if spring.reaches_below and at + columns < springs.size { force += here - heading[at + columns] }
-      if at >= columns and springs[at - columns].reaches_below { force += here - heading[at - columns] }
+      if spring.reaches_below and at + columns < springs.size {
+        force += here - heading[at + columns]
+      }
+
+      if at >= columns and springs[at - columns].reaches_below {
+        force += here - heading[at - columns]
+      }
+
       forces[at] = force
       stiffness += force.dot(here)
     }

@@ -159,8 +159,6 @@ proof fn meets_within_a_cell(piece: Piece, link: Link, grid: Grid) {
 
   claim run(piece, link) != 0
   claim turn(piece.start, piece.end, grid.center(link.from)).abs()
-        + turn(piece.start, piece.end, grid.center(neighbor(link))).abs()
-      == run(piece, link).abs() * grid.cell_size by {
-    cases link.direction
-  }
+      + turn(piece.start, piece.end, grid.center(neighbor(link))).abs()
+    == run(piece, link).abs() * grid.cell_size
 }

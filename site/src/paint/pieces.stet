@@ -33,6 +33,7 @@ pub fn pieces_of(line: Line) -> List<Piece> {
       and keeps_one_color(line.right, piece.right)
   }
 
+  // Rounding doesn't move either end.
   proof whole_units_are_exact(line.knots[0].x)
   proof whole_units_are_exact(line.knots[0].y)
   proof whole_units_are_exact(line.last_knot().x)

@@ -108,12 +108,8 @@ pub proof fn one_color_fills_exactly(
     edges_are_on_hard_lines(laid, cell)
   }
 
-  area_fits(laid.sheet, area)
   one_shore_fills_exactly(laid.sheet, area, color)
   prove picture_of(lines, grid).bytes == bytes_of(laid.sheet)
-  prove every cell in area {
-    laid.sheet.cells[cell].is_on_edge() or pixel(picture_of(lines, grid).bytes, cell) == color
-  }
 }
 
 // The picture depends on which lines there are, and not on their order.

@@ -1,12 +1,11 @@
 // A cell gets its paint from the banks that are in view of it, and from nothing else.
 import ../geometry {
-  crosses, hides, is_blocked, is_in_view, is_on_a_hard_line, link_from, paint_facing, runs_through,
+  crosses, hides, is_blocked, is_in_view, is_on_a_hard_line, link_from, paint_facing,
 }
 import ../grid { Direction, Grid, Link }
 import ../outlook { Sight, sums_up }
 import ../pieces { Piece }
 import ../pigment { Paint }
-import ../sheet { surroundings_at }
 import ./walls { Laying }
 
 // Whether some line passes a cell, and every bank that's in view of the area has this paint.
@@ -58,15 +57,6 @@ proof fn looks_all_round(laid: Laying, cell: Size) {
   } else {
     every direction: Direction { laid.outlook(link_from(cell, direction, laid.grid)) is none }
   }
-
-  prove laid.outlook(link_from(cell, :up, laid.grid))
-    == surroundings_at(laid.seen, cell, laid.grid).up
-  prove laid.outlook(link_from(cell, :left, laid.grid))
-    == surroundings_at(laid.seen, cell, laid.grid).left
-  prove laid.outlook(link_from(cell, :right, laid.grid))
-    == surroundings_at(laid.seen, cell, laid.grid).right
-  prove laid.outlook(link_from(cell, :down, laid.grid))
-    == surroundings_at(laid.seen, cell, laid.grid).down
 }
 
 pub proof fn shore_is_a_bank_in_view(laid: Laying, cell: Size, paint: Paint) {
@@ -81,7 +71,6 @@ pub proof fn shore_is_a_bank_in_view(laid: Laying, cell: Size, paint: Paint) {
     not is_beside_a_line(cell, laid.pieces, laid.grid)
   }
 
-  looks_all_round(laid, cell)
   prove every direction: Direction {
     if laid.outlook(link_from(cell, direction, laid.grid)) is some(found) {
       found.nearest.shore.paint == paint
@@ -101,16 +90,4 @@ pub proof fn edges_are_on_hard_lines(laid: Laying, cell: Size) {
   claim if laid.sheet.cells[cell].is_on_edge() { is_on_a_hard_line(cell, laid.pieces, laid.grid) }
 
   looks_all_round(laid, cell)
-  prove every direction: Direction {
-    if laid.outlook(link_from(cell, direction, laid.grid)) is some(found)
-        and found.nearest.shore.softness == 0
-        and found.nearest.shore.distance < 64 {
-      any piece in laid.pieces {
-        piece.softness == 0
-          and runs_through(piece, link_from(cell, direction, laid.grid), laid.grid)
-      }
-    }
-  } by {
-    nearest_is_in_view(laid, link_from(cell, direction, laid.grid))
-  }
 }

@@ -98,7 +98,6 @@ pub proof fn open_link_stays_on_one_side(fence: Fence, pieces: [Piece], link: Li
   (here, there, whole) = (grid.center(link.from), grid.center(neighbor(link)), fence.whole)
   prove every rail in fence.rails { misses(rail, whole, here, there) } by {
     if is_off_page(rail.start, rail.end) { off_page_rail_misses(rail.start, rail.end, link, grid) }
-    prove not crosses(rail.start, rail.end, link, grid)
     stretch_misses(rail, whole, here, there)
   }
 
@@ -144,8 +143,9 @@ proof fn stretch_misses(rail: Rail, whole: Int, here: Point, there: Point) {
     stays_between(rail.start.x, rail.end.x, rail.from, whole, here.x)
     stays_between(rail.start.x, rail.end.x, rail.to, whole, here.x)
     stays_between(rail.start.y, rail.end.y, rail.from, whole, here.y)
+
+    // So both of the stretch's ends are within the piece, in x and in y.
     stays_between(rail.start.y, rail.end.y, rail.to, whole, here.y)
-    prove (here.y * whole == there.y * whole) == (here.y == there.y)
   }
 }
 
@@ -166,8 +166,6 @@ proof fn stretch_has_same_sides(rail: Rail, whole: Int, point: Point) {
 
   (a, b, length) = (rail.post(rail.from, whole), rail.post(rail.to, whole), rail.to - rail.from)
   prove bend(a, b, scaled(point, whole)) == length * (whole * turn(rail.start, rail.end, point))
-  prove b.x - a.x == length * (rail.end.x - rail.start.x)
-    and b.y - a.y == length * (rail.end.y - rail.start.y)
 }
 
 // Rails that miss a link pass west of both its ends or of neither, except where they start or stop
@@ -208,6 +206,7 @@ proof fn one_rail(a: Post, b: Post, here: Post, there: Post) {
   claim (passes_west_of(a, b, here) != passes_west_of(a, b, there))
     == (is_in_strip(a, here, there) != is_in_strip(b, here, there))
 
+  // Wherever the rail isn't level with both ends of the link, their sides follow from its box.
   side_is_plain(a, b, here)
   side_is_plain(a, b, there)
 }

@@ -120,6 +120,8 @@ pub proof fn areas_alike(a: Laying, b: Laying, area: [Size]) {
     link = link_between(cell, other, a.grid)
     prove link == link_from(cell, link.direction, a.grid)
     if are_joined(a.sheet, cell, other) { stays_joined(a, b, cell, other) }
+
+    // The same goes the other way round.
     if are_joined(b.sheet, cell, other) { stays_joined(b, a, cell, other) }
   }
 

@@ -18,9 +18,6 @@ pub proof fn same_cells_same_pixels(a: Sheet, b: Sheet, area: List<Size>) {
       or (a.cells[cell].is_on_edge() and a.beyond[cell] != b.beyond[cell])
   }
 
-  prove bytes_of(a).size > 0 and bytes_of(b).size > 0
-  prove paints_alone(a, area) is not none and paints_alone(b, area) is not none
-
   // Each area is painted from its own cut-out, and these two are the same.
   prove cut_out(a, area) == cut_out(b, area)
 }
@@ -38,7 +35,6 @@ pub proof fn one_shore_fills_exactly(sheet: Sheet, area: List<Size>, color: Colo
   }
 
   area_fits(sheet, area)
-  prove bytes_of(sheet).size > 0 and paints_alone(sheet, area) is not none
   prove is_bordered_only_by(cut_out(sheet, area).cells, Paint.of(color))
   unmixed_paint_keeps_its_color(color)
 }

@@ -2,7 +2,7 @@
 import ../flood { are_joined, is_sealed }
 import ../geometry { is_blocked, is_in_grid, neighbor }
 import ../grid { Grid, Link, Square }
-import ../outlook { Outlook, Surroundings, is_survey_of, outlook_along, sums_up }
+import ../outlook { Outlook, Surroundings, is_survey_of, outlook_along }
 import ../pieces { Piece }
 import ../sheet { Sheet, is_cut_from }
 import ./fences { Fence, open_link_stays_on_one_side }
@@ -22,23 +22,12 @@ pub proof fn joined_unless_blocked(laid: Laying, link: Link) {
   claim are_joined(laid.sheet, laid.grid.index_of(link.from), laid.grid.index_of(neighbor(link)))
     == not is_blocked(link, laid.pieces, laid.grid)
 
-  if link.is_forward() {
-    open_unless_blocked(laid, link)
-  } else {
+  // A wall is kept by the cell above it or on its left, so the other cell has to look back.
+  if not link.is_forward() {
     back = Link { from: neighbor(link), direction: if link.is_level() { :right } else { :down } }
     prove neighbor(back) == link.from
     prove is_blocked(back, laid.pieces, laid.grid) == is_blocked(link, laid.pieces, laid.grid)
-    open_unless_blocked(laid, back)
   }
-}
-
-proof fn open_unless_blocked(laid: Laying, link: Link) {
-  require laid.is_sound(), is_in_grid(link, laid.grid), link.is_forward()
-
-  claim are_joined(laid.sheet, laid.grid.index_of(link.from), laid.grid.index_of(neighbor(link)))
-    == not is_blocked(link, laid.pieces, laid.grid)
-
-  prove sums_up(laid.outlook(link), laid.pieces, link, laid.grid)
 }
 
 // The link from one cell to another, supposing that they're neighbors.
@@ -65,10 +54,6 @@ pub proof fn only_neighbors_are_joined(laid: Laying, a: Size, b: Size) {
   claim not is_blocked(link_between(a, b, laid.grid), laid.pieces, laid.grid)
 
   link = link_between(a, b, laid.grid)
-  prove is_in_grid(link, laid.grid) and neighbor(link) == laid.grid.square_at(b) by {
-    cases link.direction
-  }
-
   joined_unless_blocked(laid, link)
 }
 
