@@ -12,7 +12,7 @@ import ./sheet { Sheet }
 pub data Picture { width: Size, height: Size, bytes: List<u8> }
 
 export fn picture_of(lines: List<Line>, grid: Grid) -> Picture {
-  // Painting always ends. The only panic that isn't ruled out is for paint that isn't finite.
+  // Painting always ends. The only panic that isn't ruled out is for a solver that runs away.
   claim terminates
   claim never panics except [rounded, "deep recursion"]
 

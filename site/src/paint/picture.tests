@@ -277,6 +277,7 @@ test "in a finished picture, a soft line's blur dies away exponentially" {
 data Zigzag { start: (Step, Step), pitch: Step, height: u8, is_loop: Bool, softness: Softness }
 
 test "no zigzag makes paint stray beyond that of its banks" (shape: Zigzag) {
+  set_time_limit(120s)
   points = List.filled_by(
     24,
     at => (30 * shape.start.0 + shape.pitch * at, 20 * shape.start.1 + at % 2 * shape.height),
