@@ -29,6 +29,12 @@ test "a stroke that nearly returns to its start closes, and holds its color exac
   expect color_at(tab, 310, 210) == red and color_at(tab, 290, 208) == blue
 }
 
+test "a stroke along the top of the page gives it the color on its lower side" {
+  tab = blank_page()
+  drag(tab, [(5, 4), (1195, 4)])
+  expect color_at(tab, 600, 400) == blue
+}
+
 test "the painting follows a stroke as a draft, and is finished once it stops" {
   tab = blank_page()
   begin_drag(tab, [(-10, 400), (1210, 400)])
