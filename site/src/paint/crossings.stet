@@ -3,7 +3,7 @@
 //
 // A line could also run exactly through a center, and slip between two links. To rule that out,
 // each center counts as being a hair to the right of where it is, and a far finer hair lower.
-import ./geometry { crosses, is_in_grid }
+import ./geometry { crosses, is_in_grid, is_on_page, passes_a_center }
 import ./grid { Fine, Grid, Link, Point, Square, longest_row }
 import ./pieces { Piece }
 
@@ -13,6 +13,11 @@ type Way = across | down
 pub fn links_crossed(piece: Piece, grid: Grid) -> List<Link> {
   claim every link: Link {
     result.has(link) == crosses(piece.start, piece.end, link, grid)
+  }
+
+  // No line on the page goes unseen, even at its very edge, unless it's too short to pass a center.
+  claim if is_on_page(piece.start) and is_on_page(piece.end) and passes_a_center(piece, grid) {
+    result.size > 0
   }
 
   var found = List<Link>()

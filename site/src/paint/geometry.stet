@@ -1,6 +1,7 @@
 // What it means for a piece to cross a link, in plain geometry. This is only for claims, and shares
 // nothing with the code that finds the crossings.
-import ./grid { Direction, Grid, Link, Point, Square }
+import ../drawing/line { page_height, page_width }
+import ./grid { Direction, Grid, Link, Point, Square, fine_per_unit }
 import ./pieces { Piece }
 import ./pigment { Paint }
 
@@ -42,6 +43,20 @@ pub spec fn crosses(start: Point, end: Point, link: Link, grid: Grid) -> Bool {
   }
 
   is_straddled and is_on_left(start, end, here) != is_on_left(start, end, there)
+}
+
+pub spec fn is_on_page(point: Point) -> Bool {
+  0 <= point.x <= page_width * fine_per_unit and 0 <= point.y <= page_height * fine_per_unit
+}
+
+// Whether a piece's ends are on opposite sides of some row's centers, or of some column's.
+pub spec fn passes_a_center(piece: Piece, grid: Grid) -> Bool {
+  any row in 0..grid.rows() {
+    (piece.start.y <= grid.center_at(row)) != (piece.end.y <= grid.center_at(row))
+  }
+    or any column in 0..grid.columns() {
+      (piece.start.x <= grid.center_at(column)) != (piece.end.x <= grid.center_at(column))
+    }
 }
 
 pub spec fn is_blocked(link: Link, pieces: [Piece], grid: Grid) -> Bool {

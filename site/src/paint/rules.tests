@@ -164,3 +164,33 @@ test "an area of many colors ignores its walls' outer colors, and all that's bey
   expect pixels_within(walls, repainted + [glow] + clutter_beyond(walls[0], edit dice), grid)
     == before
 }
+
+// How far a side of a frame is from the page's edge. It's often on it, or within a pixel of it.
+type Inset = Int where 0 <= it <= 4
+
+test "a frame fills with its inner color, however close it is to the page's edge" (
+  insets: [Inset; 4],
+  color: Color,
+) {
+  [west, north, east, south] = insets
+  (right, bottom) = (page_width - east, page_height - south)
+  corners = [(west, north), (right, north), (right, bottom), (west, bottom)]
+  frame = Line { ..through(corners, left: red, right: color), is_loop: true }
+  grid = Grid { cell_size: each(7000, 20_000) }
+  sides = List.filled_by(4, at => through([corners[at], corners[(at + 1) % 4]]))
+  expect pixels_within(sides, [frame], grid).all(it => it == color)
+}
+
+test "a line on any edge of the page paints as it would from just inside that edge" {
+  corners = [(0, 0), (page_width, 0), (page_width, page_height), (0, page_height)]
+  inner_corners = [(1, 1), (1199, 1), (1199, 799), (1, 799)]
+  (at, softness) = (each(0..4), each(0, 100))
+  right = Bank { stops: [Stop { along: 4000, color: white }, Stop { along: 6000, color: blue }] }
+  [on_edge, inside] = [corners, inner_corners].map(points => {
+    edge = Line { ..through([points[at], points[(at + 1) % 4]]), right, softness }
+    picture_of([edge, circle(600, 400, 100, outside: yellow)], Grid { cell_size: 16_000 })
+  }) else panic("there are two")
+
+  for index, level in on_edge.bytes { expect (Int(level) - inside.bytes[index]).abs() <= 3 }
+  expect pixel(on_edge.bytes, 0) != yellow
+}
