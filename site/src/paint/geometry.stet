@@ -34,7 +34,7 @@ pub spec fn is_in_grid(link: Link, grid: Grid) -> Bool {
 
 // Two segments cross if each has its ends on opposite sides of the other.
 pub spec fn crosses(start: Point, end: Point, link: Link, grid: Grid) -> Bool {
-  if not is_in_grid(link, grid) { return false }
+  if not grid.has(link.from) { return false }
   (here, there) = (grid.center(link.from), grid.center(neighbor(link)))
   is_straddled = if here.y == there.y {
     (start.y <= here.y) != (end.y <= here.y)
@@ -45,8 +45,11 @@ pub spec fn crosses(start: Point, end: Point, link: Link, grid: Grid) -> Bool {
   is_straddled and is_on_left(start, end, here) != is_on_left(start, end, there)
 }
 
-pub spec fn is_on_page(point: Point) -> Bool {
-  0 <= point.x <= page_width * fine_per_unit and 0 <= point.y <= page_height * fine_per_unit
+// The page's own edges count as on it.
+pub spec fn is_on_page(piece: Piece) -> Bool {
+  every point in [piece.start, piece.end] {
+    0 <= point.x <= page_width * fine_per_unit and 0 <= point.y <= page_height * fine_per_unit
+  }
 }
 
 // Whether a piece's ends are on opposite sides of some row's centers, or of some column's.
@@ -67,7 +70,7 @@ pub spec fn is_blocked(link: Link, pieces: [Piece], grid: Grid) -> Bool {
 
 // The bank that faces a cell is the one on whose side its center is.
 pub spec fn paint_facing(piece: Piece, square: Square, grid: Grid) -> Paint {
-  require grid.has(square)
+  require -1 <= square.column <= grid.columns(), -1 <= square.row <= grid.rows()
 
   if is_on_left(piece.start, piece.end, grid.center(square)) { piece.left } else { piece.right }
 }

@@ -27,6 +27,7 @@ fn Grid.cells_in(self, length: Int) -> Int {
   require 100_000 <= length <= page_width * fine_per_unit
   claim 2 <= result <= longest_row
   claim every count in 0..result { 0 < @center_at(count) < length }
+  claim @center_at(-1) < 0 and @center_at(result) >= length
 
   (length - @cell_size / 2).ceil_div(@cell_size)
 }
@@ -64,22 +65,24 @@ pub spec fn Grid.square_at(self, index: Size) -> Square {
   Square { column: index % @columns(), row: index / @columns() }
 }
 
+// The squares just beyond the page's edge have centers too, though they aren't painted.
 pub fn Grid.center(self, square: Square) -> Point {
-  require @has(square)
+  require -1 <= square.column <= @columns(), -1 <= square.row <= @rows()
 
   Point { x: @center_at(square.column), y: @center_at(square.row) }
 }
 
 // How far the centers of a column are from the left edge, or those of a row from the top.
 pub fn Grid.center_at(self, count: Int) -> Int {
-  require 0 <= count <= longest_row
+  require -1 <= count <= longest_row
 
   count * @cell_size + @cell_size / 2
 }
 
 pub type Direction = up | left | right | down
 
-// The way from the center of one cell to the center of the next.
+// The way from the center of one cell to the center of the next. A cell at the page's edge has a
+// link that leads off the page, by which it sees a line that lies along that edge.
 pub data Link { from: Square, direction: Direction }
 
 pub fn Link.is_level(self) -> Bool { @direction is :left | :right }

@@ -39,10 +39,9 @@ pub fn modeled_paints(sheet: Sheet) -> List<Paint> {
     }
   }))
 
-  // Only an area with a soft line in it is blurred.
-  soft_areas = areas_of(sheet).filter(
-    area => area.any(at => sheet.cells[at].right == :soft or sheet.cells[at].below == :soft)
-  )
+  // Only an area with a soft bank in view is blurred.
+  soft_areas = areas_of(sheet)
+    .filter(area => area.any(at => sheet.cells[at].shore is some(shore) and shore.softness > 0))
   if not soft_areas.is_empty() {
     blurred = at_rest(sheet.columns, List.filled_by(amounts.size, at => {
       // Each step of softness blurs by 600 fine units.

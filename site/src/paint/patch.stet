@@ -36,14 +36,14 @@ pub fn Patch.paints(self) -> List<Paint> {
     }
   }
 
-  // Only an empty page has no bank at all.
+  // Only a page that no line touches has no bank at all.
   first = @cells.first_where(cell => cell.shore is not none)?.shore?.paint else Paint.of(paper)
   if @cells.all(cell => if cell.shore is some(shore) { shore.paint == first } else { true }) {
     return List.filled(@cells.size, first)
   }
 
   sharp = @spread()
-  has_soft_line = @cells.any(cell => cell.right == :soft or cell.below == :soft)
+  has_soft_line = @cells.any(cell => (cell.shore?.softness else 0) > 0)
   (if has_soft_line { @softened(sharp) } else { sharp }).map(paint_in)
 }
 

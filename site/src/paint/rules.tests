@@ -183,11 +183,14 @@ test "a frame fills with its inner color, however close it is to the page's edge
 
 test "a line on any edge of the page paints as it would from just inside that edge" {
   corners = [(0, 0), (page_width, 0), (page_width, page_height), (0, page_height)]
-  inner_corners = [(1, 1), (1199, 1), (1199, 799), (1, 799)]
   (at, softness) = (each(0..4), each(0, 100))
-  right = Bank { stops: [Stop { along: 4000, color: white }, Stop { along: 6000, color: blue }] }
-  [on_edge, inside] = [corners, inner_corners].map(points => {
-    edge = Line { ..through([points[at], points[(at + 1) % 4]]), right, softness }
+  (dx, dy) = [(0, 1), (-1, 0), (0, -1), (1, 0)][at]
+
+  // Both banks are alike, since a pixel that the inner line runs through shows a little of each.
+  bank = Bank { stops: [Stop { along: 4000, color: white }, Stop { along: 6000, color: blue }] }
+  [on_edge, inside] = [0, 1].map(inset => {
+    ends = [corners[at], corners[(at + 1) % 4]].map(((x, y)) => (x + inset * dx, y + inset * dy))
+    edge = Line { ..through(ends), left: bank, right: bank, softness }
     picture_of([edge, circle(600, 400, 100, outside: yellow)], Grid { cell_size: 16_000 })
   }) else panic("there are two")
 
