@@ -34,6 +34,16 @@ test "a second click at the same spot replaces the color, and a drag slides it" 
   expect tab.count(css(".stop")) == 4 and tab.is_visible("#ffffff on the right at 75%")
 }
 
+test "a click beyond a sharp tip colors the outside of the shape" {
+  tab = blank_page()
+  drag(tab, [(400, 500), (600, 200), (800, 500), (400, 500)])
+  tab.click("Recolor")
+  tab.click("Pure yellow")
+  tab.click("The whole side")
+  drag(tab, [(each(535, 665), 150)])
+  expect color_at(tab, 100, 100) == yellow and color_at(tab, 600, 400) == blue
+}
+
 test "the brush can cover a whole side" {
   tab = yellow_brush()
   tab.click("The whole side")
