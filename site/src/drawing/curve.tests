@@ -31,3 +31,29 @@ test "any curve passes through every knot, and a loop ends where it began" (line
 
   if line.is_loop { expect curve.samples.last()?.point == curve.samples[0].point }
 }
+
+type Step = Int where 0 <= it <= 20
+
+// This is positive if the way from a to b and on to c turns right.
+fn turn(a: (Int, Int), b: (Int, Int), c: (Int, Int)) -> Int {
+  (b.0 - a.0) * (c.1 - a.1) - (b.1 - a.1) * (c.0 - a.0)
+}
+
+test "every point inside a triangle is on one side of it, and every point outside on the other" (
+  corners: [(Step, Step); 3],
+  has_doubled_knot: Bool,
+) {
+  [a, b, c] = corners.map(((x, y)) => (10 * x, 10 * y)) else return
+  if turn(a, b, c) == 0 { return }
+  (inner, outer) = if turn(a, b, c) > 0 { (Side.right, Side.left) } else { (Side.left, Side.right) }
+  knots: List<(Int, Int)> = if has_doubled_knot { [a, b, b, c] } else { [a, b, c] }
+  curve = Curve.of(Line { ..through(knots), is_loop: true })
+  for at in 0..100 {
+    spot = (at % 10 * 31 - 40, at / 10 * 31 - 40)
+    point = Vector { x: F64(spot.0), y: F64(spot.1) }
+    side = curve.place_nearest(point).side_of(point)
+    turns = [turn(a, b, spot), turn(b, c, spot), turn(c, a, spot)].map(it => it * turn(a, b, c))
+    if turns.all(it => it > 0) { expect side == inner }
+    if turns.any(it => it < 0) { expect side == outer }
+  }
+}
