@@ -6,6 +6,9 @@ import ./vector { Vector }
 // Pieces of about this length look like a curve.
 const piece_length = 3.0
 
+// A length below this comes only from rounding.
+const negligible = 1e-6
+
 // `distance` is measured along the curve, and `span` is the index of the knot that came last.
 pub data Sample { point: Vector, distance: F64, span: Int }
 
@@ -66,14 +69,21 @@ pub fn Curve.place_at(self, along: Along) -> Place {
 }
 
 pub fn Curve.place_nearest(self, point: Vector) -> Place {
-  var nearest = @place_in_piece(1, 0.0)
-  for index in 1..@samples.size {
-    share = point.share_along(@samples[index - 1].point, @samples[index].point)
-    place = @place_in_piece(index, share)
-    if place.point.distance_to(point) < nearest.point.distance_to(point) { nearest = place }
+  places = List.filled_by(@samples.size - 1, at => {
+    @place_in_piece(at + 1, point.share_along(@samples[at].point, @samples[at + 1].point))
+  })
+
+  nearest = places.min_by(it => it.point.distance_to(point)) else panic("a curve has a piece")
+
+  // At a corner, the heading is midway between those of the pieces that meet there. By either one
+  // alone, a point beyond a sharp tip could seem to be inside it.
+  var heading = Vector {}
+  for place in places {
+    if place.point.distance_to(nearest.point) < negligible { heading += place.heading }
   }
 
-  nearest
+  // The headings cancel out where a line doubles back exactly.
+  if heading.length() < negligible { nearest } else { Place { ..nearest, heading: heading.unit() } }
 }
 
 // The cubic Bézier curve from one knot to the next.
