@@ -29,6 +29,12 @@ test "a stroke that nearly returns to its start closes, and holds its color exac
   expect color_at(tab, 310, 210) == red and color_at(tab, 290, 208) == blue
 }
 
+test "a thin shape's inner color stays inside it" {
+  tab = blank_page()
+  drag(tab, [(300, 400), (400, 396), (500, 400), (400, 404), (300, 400)])
+  expect color_at(tab, 400, 100) == red and color_at(tab, 400, 700) == red
+}
+
 test "a stroke along the top of the page gives it the color on its lower side" {
   tab = blank_page()
   drag(tab, [(5, 4), (1195, 4)])
