@@ -1,5 +1,8 @@
 import math { tau }
-import ../drawing/figures { through }
+import ../drawing/figures { red, through }
+import ../paint/areas { areas_of }
+import ../paint/grid { draft_grid }
+import ../paint/sheet { Sheet }
 
 fn fit(points: [(Int, Int)]) -> Line? {
   fitted(through([(0, 0), (1, 1)]), points.map(((x, y)) => Vector { x: F64(x), y: F64(y) }), 1.0)
@@ -59,4 +62,36 @@ test "any stroke is followed closely" (spots: [(Spot, Spot); 6]) {
   for point in evenly_spaced(points.map(((x, y)) => Vector { x: F64(x), y: F64(y) }), spacing) {
     expect path.place_nearest(point).point.distance_to(point) <= tolerance
   }
+}
+
+const middle = Vector { x: 600.0, y: 400.0 }
+
+type Degrees = Int where 0 <= it < 360
+type Length = Int where 40 <= it <= 200
+type Width = Int where 4 <= it <= 10
+type Percent = Int where 0 <= it <= 20
+
+// A long, curved oval, in pixels of the screen. It's drawn clockwise, from any point of it.
+data Blade { length: Length, width: Width, bend: Percent, tilt: Degrees, start: Degrees }
+
+fn Blade.trail(self, pixel: F64) -> List<Vector> {
+  tilt = tau * F64(@tilt) / 360.0
+  ahead = Vector { x: tilt.cos(), y: tilt.sin() } * pixel
+  List.filled_by(361, step => {
+    angle = tau * F64(@start + step) / 360.0
+    sag = F64(@length * @bend) / 100.0 * angle.cos() * angle.cos()
+    middle
+      + ahead * (F64(@length) / 2.0 * angle.cos())
+      - ahead.turned_left() * (F64(@width) / 2.0 * angle.sin() + sag)
+  })
+}
+
+test "a closed stroke shows only its outer color to the rest of the page" (blade: Blade) {
+  set_time_limit(120s)
+  pixel = each(1.3, 3.5)
+  outline = fitted(through([(0, 0), (1, 1)], left: red), blade.trail(pixel), pixel)
+    else panic("it's long enough")
+  sheet = Sheet.of([outline], draft_grid)
+  outside = areas_of(sheet).first_where(area => area.first() == 0) else panic("it has a corner")
+  expect outside.filter_map(at => sheet.cells[at].shore).all(shore => shore.paint.color() == red)
 }
