@@ -29,6 +29,7 @@ pub fn fitted(style: Line, trail: [Vector], pixel: F64) -> Line? {
 
   is_loop = loop_end is not none
   corners = corners_of(points, is_loop)
+  is_outline = is_loop and not crosses_itself(points + [points[0]])
   var chosen = corners + [0]
   if not is_loop { chosen.push(points.size - 1) }
   if chosen.all(index => index == 0) { chosen.push(points.size / 2) }
@@ -37,7 +38,18 @@ pub fn fitted(style: Line, trail: [Vector], pixel: F64) -> Line? {
     chosen.dedup()
     knots = chosen.map(index => Knot.at(points[index], is_corner: corners.has(index)))
     line = Line { ..style, knots, is_loop }
-    strays = strays_from(Curve.of(line), points, chosen, tolerance * pixel)
+    path = Curve.of(line)
+
+    // The curve's samples are a little way apart, so even a perfect fit seems to miss slightly.
+    var strays = strays_from(path, points, chosen, max(tolerance * pixel, 2.5))
+
+    // A thin shape needs a closer fit. If its sides met or crossed, its inner color would face out.
+    if strays.is_empty()
+        and is_outline
+        and (knots.size < 3 or crosses_itself(path.samples.map(sample => sample.point))) {
+      strays = strays_from(path, points, chosen, 0.0)
+    }
+
     if strays.is_empty() { return line }
     chosen.extend(strays)
   }
@@ -71,6 +83,23 @@ fn closing_index(points: [Vector], pixel: F64) -> Int? {
   tail = max(farthest, points.size - longest_overshoot)
   nearest = tail + (try points[tail..].find_min_by(point => point.distance_to(start)))
   if points[nearest].distance_to(start) <= reach { nearest } else { none }
+}
+
+fn crosses_itself(path: [Vector]) -> Bool {
+  for later in 1..path.size {
+    for earlier in 1..later - 1 {
+      (a, b, c, d) = (path[earlier - 1], path[earlier], path[later - 1], path[later])
+      if separates(a, b, c, d) and separates(c, d, a, b) { return true }
+    }
+  }
+
+  false
+}
+
+// Whether two points are on opposite sides of the way from `start` to `end`, beyond any rounding.
+fn separates(start: Vector, end: Vector, first: Vector, second: Vector) -> Bool {
+  across = (end - start).turned_left()
+  (first - start).dot(across) * (second - start).dot(across) < -1e-9
 }
 
 fn snapped_to_edge(point: Vector, pixel: F64) -> Vector {
@@ -122,9 +151,8 @@ fn strays_from(path: Curve, points: [Vector], chosen: [Int], allowed: F64) -> Li
       point => samples.map(sample => sample.point.distance_to(point)).min() else 0.0
     )
 
-    // The curve's samples are a little way apart, so even a perfect fit seems to miss slightly.
     worst = misses.find_max_by(it => it) else continue
-    if misses[worst] > max(allowed, 2.5) { strays.push(first + worst) }
+    if misses[worst] > allowed { strays.push(first + worst) }
   }
 
   strays
