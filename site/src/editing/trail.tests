@@ -95,3 +95,30 @@ test "a closed stroke shows only its outer color to the rest of the page" (blade
   outside = areas_of(sheet).first_where(area => area.first() == 0) else panic("it has a corner")
   expect outside.filter_map(at => sheet.cells[at].shore).all(shore => shore.paint.color() == red)
 }
+
+// A circle that's drawn clockwise, and then `overshoot` farther. The lengths are in pixels.
+fn fit_circle(diameter: Int, overshoot: Int, pixel: F64 = 1.0) -> Line {
+  radius = F64(diameter) / 2.0
+  trail = List.filled_by(201, step => {
+    angle = (tau + F64(overshoot) / radius) * F64(step) / 200.0
+    middle + Vector { x: angle.cos(), y: angle.sin() } * (radius * pixel)
+  })
+
+  fitted(through([(0, 0), (1, 1)]), trail, pixel) else panic("it's long enough")
+}
+
+// Whether a line is a loop that goes clockwise round the middle of the page, and never turns back.
+fn goes_once_round(it: Line) -> Bool {
+  spokes = Curve.of(it).samples.map(sample => sample.point - middle)
+  steps = List.filled_by(spokes.size - 1, at => {
+    spokes[at].dot(spokes[at + 1].turned_left()).atan2(spokes[at].dot(spokes[at + 1]))
+  })
+
+  it.is_loop and steps.all(step => step >= 0.0) and steps.sum().is_near(tau, 0.001)
+}
+
+test "a small circle closes" { expect goes_once_round(fit_circle(24, 0)) }
+
+test "a circle that overshoots a long way doesn't double back" {
+  expect goes_once_round(fit_circle(100, 75))
+}
