@@ -122,3 +122,17 @@ test "a small circle closes" { expect goes_once_round(fit_circle(24, 0)) }
 test "a circle that overshoots a long way doesn't double back" {
   expect goes_once_round(fit_circle(100, 75))
 }
+
+type Diameter = Int where 14 <= it <= 200
+type Overshoot = Int where -3 <= it <= 100
+
+test "a circle of any size closes, and goes round just once" (
+  diameter: Diameter,
+  wanted: Overshoot,
+) {
+  overshoot = min(wanted, diameter)
+  ring = fit_circle(diameter, overshoot, pixel: each(1.3, 3.5))
+
+  // A stroke that goes on much farther may be meant as a spiral, and needn't close.
+  if overshoot <= 60 or ring.is_loop { expect goes_once_round(ring) }
+}
