@@ -12,6 +12,7 @@ const tolerance = 3.5
 // edge goes all the way to it. A small gap would let paint through.
 pub const closing_reach = 20.0
 const edge_reach = 12.0
+const smallest_loop = 12.0
 
 // These two count points, which are `spacing` apart.
 const corner_arm = 4
@@ -77,12 +78,20 @@ fn evenly_spaced(trail: [Vector], gap: F64) -> List<Vector> {
 // Where the trail comes back to its start, if it does so at or shortly before its end.
 fn closing_index(points: [Vector], pixel: F64) -> Int? {
   start = try points.first()
-  reach = closing_reach * pixel
-  farthest = try points.find_max_by(point => point.distance_to(start))
-  if points[farthest].distance_to(start) < 1.5 * reach { return none }
+  distances = points.map(point => point.distance_to(start) / pixel)
+  farthest = try distances.find_max_by(it => it)
+  size = distances[farthest]
+  if size < smallest_loop { return none }
+
+  // All of a small stroke is near its start, so it has to come back closer, or a hook would close.
+  reach = if size < 1.5 * closing_reach { size / 3.0 } else { closing_reach }
   tail = max(farthest, points.size - longest_overshoot)
-  nearest = tail + (try points[tail..].find_min_by(point => point.distance_to(start)))
-  if points[nearest].distance_to(start) <= reach { nearest } else { none }
+  var nearest = tail + (try distances[tail..].find_min_by(it => it))
+  if distances[nearest] > reach { return none }
+
+  // The trail may have passed its start just before that, and the loop mustn't double back to it.
+  while nearest > farthest and distances[nearest - 1] < distances[nearest] { nearest -= 1 }
+  nearest
 }
 
 fn crosses_itself(path: [Vector]) -> Bool {

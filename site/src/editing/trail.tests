@@ -136,3 +136,10 @@ test "a circle of any size closes, and goes round just once" (
   // A stroke that goes on much farther may be meant as a spiral, and needn't close.
   if overshoot <= 60 or ring.is_loop { expect goes_once_round(ring) }
 }
+
+type Near = Int where 0 <= it <= 30
+
+test "a small scribble's knots stay within it" (spots: [(Near, Near); 5]) {
+  knots = knots_of(spots.map(((x, y)) => (100 + x, 100 + y)))
+  expect knots.all(((x, y)) => 100 <= x <= 130 and 100 <= y <= 130)
+}
