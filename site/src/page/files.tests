@@ -1,6 +1,8 @@
 import test_tabs { becomes_true, css, open_tab, wait }
 import ../paint/patch { paper }
-import ../visitor { begin_drag, blank_page, blue, color_at, draw_horizon, red, yellow }
+import ../visitor {
+  begin_drag, blank_page, blue, color_at, draw_horizon, red, selected_horizon, yellow,
+}
 
 with test_tabs
 
@@ -10,6 +12,14 @@ test "the painting is still there after a reload, without a stroke that wasn't f
   begin_drag(tab, [(1210, 200), (-10, 200)])
   tab.reload()
   expect color_at(tab, 600, 100) == red and color_at(tab, 600, 700) == blue
+}
+
+test "a nudge is kept even if the page never hears its key let go" {
+  tab = selected_horizon()
+  tab.key_down("down")
+  for _ in 0..9 { tab.key_repeat("down") }
+  tab.reload()
+  expect color_at(tab, 600, 408) == red
 }
 
 test "two tabs show the same painting, and neither can undo the other's work" {
