@@ -22,6 +22,9 @@ pub var editor = Editor(@saved.value.lines)
 pub live lines = @editor.lines
 live committed = @editor.committed
 
+// Whatever the page shows is saved, unless it's still in the hand.
+tested claim @drag is not none or @saved.has_failed or @saved.value.lines == @lines
+
 task save {
   restart on @committed
 
