@@ -20,15 +20,18 @@ live saved = storage.slot(
 
 pub var editor = Editor(@saved.value.lines)
 pub live lines = @editor.lines
-live committed = @editor.committed
+
+// A drag can still be canceled. Any other change is saved at once, since the event that would
+// commit it may never come.
+live settled = if @drag is none { @lines } else { @editor.committed }
 
 // Whatever the page shows is saved, unless it's still in the hand.
 tested claim @drag is not none or @saved.has_failed or @saved.value.lines == @lines
 
 task save {
-  restart on @committed
+  restart on @settled
 
-  if @committed != @saved.value.lines { @saved.set(Drawing { lines: @committed }) }
+  if @settled != @saved.value.lines { @saved.set(Drawing { lines: @settled }) }
 }
 
 // The history starts again, or Undo would erase what was done in the other tab.
