@@ -22,6 +22,13 @@ test "a nudge is kept even if the page never hears its key let go" {
   expect color_at(tab, 600, 408) == red
 }
 
+// A page test can't kill its browser, but this is the only area that's put back after that.
+test "the painting is kept where it outlasts a crash" {
+  tab = blank_page()
+  draw_horizon(tab, y: 321)
+  expect tab.stored(:unsent, "painting")?.contains(`"y":321`) == true
+}
+
 test "two tabs show the same painting, and neither can undo the other's work" {
   set_time_limit(120s)
   first = blank_page()
