@@ -1,4 +1,5 @@
-import test_tabs { becomes_true, css, open_tab, wait }
+import test_tabs { becomes_true, css, open_blank_tab, open_tab, wait }
+import ../drawing/figures { through }
 import ../paint/patch { paper }
 import ../visitor {
   begin_drag, blank_page, blue, color_at, draw_horizon, red, selected_horizon, yellow,
@@ -29,6 +30,18 @@ test "the painting is kept where it outlasts a crash" {
   expect tab.stored(:unsent, "painting")?.contains(`"y":321`) == true
 }
 
+test "a painting that an earlier version saved is still there, and can be changed" {
+  tab = open_blank_tab()
+  earlier = Drawing { lines: [through([(0, 400), (1200, 400)], left: yellow, right: blue)] }
+  tab.store(:local, "painting", json.encode(earlier))
+  tab.visit("/")
+  expect color_at(tab, 600, 100) == yellow
+  tab.press("n")
+  tab.press("x")
+  tab.reload()
+  expect color_at(tab, 600, 100) == blue
+}
+
 test "two tabs show the same painting, and neither can undo the other's work" {
   set_time_limit(120s)
   first = blank_page()
@@ -42,7 +55,7 @@ test "two tabs show the same painting, and neither can undo the other's work" {
 
 test "saved text that can't be read gives the first painting" {
   tab = blank_page()
-  tab.store(:local, "painting", `{"lines":[{"knots":[]}]}`, is_heard: false)
+  tab.store(:unsent, "painting", `{"lines":[{"knots":[]}]}`, is_heard: false)
   tab.reload()
   tab.click("Adjust")
   expect tab.count(css(".outline")) == 10

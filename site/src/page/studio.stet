@@ -12,9 +12,13 @@ import ../editing/tool { Tool }
 import ../examples/examples { Example }
 import ../paint/color { Color, rgb }
 
+// Earlier versions of the page saved here, where a crash could undo the last minute's work.
+live saved_before = storage.slot("painting", Drawing { lines: Example.dunes.lines() })
+
 live saved = storage.slot(
   "painting",
-  Drawing { lines: Example.dunes.lines() },
+  @saved_before.value,
+  area: :unsent,
   on.outside_change: follow_other_tab(),
 )
 
