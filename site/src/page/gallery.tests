@@ -32,3 +32,14 @@ test "a blank page comes with the pen in hand" {
   tab.click("Blank page")
   expect tab.attribute("Draw", "aria-pressed") == "true"
 }
+
+test "a painting that an example replaced can be had back after a reload" {
+  tab = blank_page()
+  draw_horizon(tab)
+  tab.click("New")
+  tab.click("Silk")
+  tab.reload()
+  tab.click("New")
+  tab.click("Painting 1")
+  expect color_at(tab, 600, 100) == red
+}
