@@ -1,4 +1,4 @@
-import test_tabs { css, open_tab, role, wait }
+import test_tabs { becomes_true, css, open_tab, role, wait }
 import ../visitor { blank_page, color_at, draw_horizon, red }
 
 with test_tabs
@@ -42,4 +42,25 @@ test "a painting that an example replaced can be had back after a reload" {
   tab.click("New")
   tab.click("Painting 1")
   expect color_at(tab, 600, 100) == red
+}
+
+test "however a painting is replaced, and in whichever tab, it can be had back" {
+  set_time_limit(3m)
+  first = blank_page()
+  draw_horizon(first)
+  second = open_tab("/")
+  tile = each(some("Blank page"), some("Silk"), none)
+  if tile is some(title) {
+    second.click("New")
+    second.click(title)
+  } else {
+    second.add_file("empty.json", "application/json", `{"lines":[]}`.bytes)
+    second.type(css("input[type=file]"), "empty.json")
+  }
+
+  expect becomes_true(2s, () => first.is_disabled("Undo"))
+  second.close()
+  first.click("New")
+  first.click("Painting 1")
+  expect color_at(first, 600, 100) == red
 }
