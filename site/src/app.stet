@@ -1,4 +1,5 @@
 import site
+import widgets/dialog
 import widgets/toasts
 import widgets/tooltips
 import ./page/brush_panel { BrushPanel }
@@ -48,6 +49,7 @@ view Page() {
         :recolor => <BrushPanel/>
       }
     </aside>
+    <dialog.ConfirmDialog/>
     <toasts.ToastList/>
     <tooltips.Tooltips/>
   </div>

@@ -1,11 +1,13 @@
-// Offers a blank page or an example to start from.
+// Offers a blank page, an example or an earlier painting to start from.
 import browser
+import icons
 import widgets/dialog
 import ../drawing/line { Line }
 import ../examples/examples { Example }
 import ../paint/grid { Grid }
-import ./controls { DialogHeader }
+import ./controls { DialogHeader, IconButton }
 import ./easel { painted, put_picture }
+import ./shelf
 import ./studio
 
 const thumbnail_grid = Grid { cell_size: 3200 }
@@ -19,7 +21,23 @@ pub view Gallery(on.close) {
         <Tile title={example.title} lines={example.lines()} on.open={on.close()}/>
       }
     </div>
-    <p class="muted">"This replaces what's on the page. Undo brings it back."</p>
+    <p class="muted">"This replaces what's on the page. A painting of your own is kept here."</p>
+    if not shelf.paintings.is_empty() {
+      <h3>"Your earlier paintings"</h3>
+    }
+    <div class="tiles" tabindex="-1">
+      for index, kept in shelf.paintings {
+        <div class="kept">
+          <Tile title="Painting {index + 1}" lines={kept.lines} on.open={on.close()}/>
+          <IconButton
+            label="Discard painting {index + 1}"
+            icon={icons.trash_2}
+            class="small"
+            on.click={shelf.discard(kept.id)}
+          />
+        </div>
+      }
+    </div>
   </dialog.Dialog>
 }
 

@@ -64,3 +64,29 @@ test "however a painting is replaced, and in whichever tab, it can be had back" 
   first.click("Painting 1")
   expect color_at(first, 600, 100) == red
 }
+
+test "each painting is kept once, an example isn't kept, and discarding one asks first" {
+  set_time_limit(120s)
+  tab = blank_page()
+  draw_horizon(tab)
+  for title in ["Silk", "Painting 1", "Blank page"] {
+    tab.click("New")
+    tab.click(title)
+  }
+
+  for y in [200, 600] { draw_horizon(tab, y: y) }
+  tab.click("New")
+  tab.click("Silk")
+  tab.click("New")
+  expect tab.texts(css(".kept small")) == ["1 line", "2 lines"]
+
+  tab.click("Discard painting 1")
+  tab.click("Cancel")
+  expect tab.count(css(".kept")) == 2
+  tab.click("Discard painting 1")
+  tab.click("Discard")
+  wait(1s)
+  tab.reload()
+  tab.click("New")
+  expect tab.texts(css(".kept small")) == ["2 lines"]
+}

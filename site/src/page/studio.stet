@@ -11,6 +11,7 @@ import ../editing/recolor { Brush }
 import ../editing/tool { Tool }
 import ../examples/examples { Example }
 import ../paint/color { Color, rgb }
+import ./shelf
 
 // Earlier versions of the page saved here, where a crash could undo the last minute's work.
 live saved_before = storage.slot("painting", Drawing { lines: Example.dunes.lines() })
@@ -112,6 +113,7 @@ pub fn redo() {
 
 pub fn open(lines: [Line]) {
   finish_changes()
+  shelf.keep(@lines)
   @editor.open(lines.list())
 
   // The other tools have nothing to work on in a blank page.
