@@ -74,6 +74,27 @@ test "saved lines open again as the same painting" {
   expect color_at(tab, 600, 298) == red and color_at(tab, 600, 302) == blue
 }
 
+test "a very large painting that was saved opens again, once it's been asked about" {
+  set_time_limit(3m)
+  tab = open_tab("/")
+  hatching = List.filled_by(840, at => through([(0, at % 400), (1200, at % 400)], blue, blue))
+  tab.store(:unsent, "painting", json.encode(Drawing { lines: hatching }))
+  tab.click("Save")
+  tab.click("The lines, to open again later")
+  tab.add_file("painting.json", "application/json", tab.downloads()[0].body)
+  tab.click("New")
+  tab.click("Blank page")
+  for (answer, label) in [
+    ("Cancel", "Show just the lines"),
+    ("Open it", "Show just the 840 lines"),
+  ] {
+    tab.type(css("input[type=file]"), "painting.json")
+    expect becomes_true(2s, () => tab.is_visible("Open this very large painting?"))
+    tab.click(answer)
+    expect tab.is_visible(label)
+  }
+}
+
 test "a file of another kind is refused, and the painting stays" {
   tab = blank_page()
   draw_horizon(tab)
