@@ -1,8 +1,8 @@
 import ./figures { through }
 
-test "any line reads back from its file" (saved: Line) {
-  text = json.encode(Drawing { lines: [saved] })
-  expect json.try_decode<Drawing>(text)?.lines == some([saved])
+test "any painting reads back from its file, however large it is" (line: Line) {
+  saved = Drawing { lines: List.filled(each(1, 300), line) }
+  expect Drawing.from_file(json.encode(saved)) == saved
 }
 
 test "a file that's damaged, or far too large, is refused" {
