@@ -5,19 +5,13 @@ import ./line { Line }
 pub data Drawing { lines: List<Line> }
 pub Drawing is Json { is_saved = true }
 
-pub table Problem | message: Str {
-  unreadable      | "That file isn't a painting from this page."
-  too_large       | "That painting has more lines than this page can paint."
-}
+pub fn Drawing.from_file(text: Str) -> Drawing? { json.try_decode<Drawing>(text) }
 
-// This is hundreds of times round the page. A file with far more would hang the browser.
-const most_length = 1_000_000.0
+// This is hundreds of times round the page, and takes a few seconds to paint. A file with far more
+// could hang the browser.
+const usual_length = 1_000_000.0
 
-pub fn Drawing.from_file(text: Str) -> Drawing fails Problem {
-  found = json.try_decode<Drawing>(text) else fail :unreadable
-  if found.lines.sum(length_of) > most_length { fail :too_large }
-  found
-}
+pub fn Drawing.is_very_large(self) -> Bool { @lines.sum(length_of) > usual_length }
 
 fn length_of(it: Line) -> F64 {
   var length = 0.0

@@ -1,6 +1,7 @@
 // Gets paintings into and out of the page.
 import browser
 import json
+import widgets/dialog
 import widgets/toasts
 import ../drawing/drawing { Drawing }
 import ../paint/grid { finished_grid }
@@ -29,9 +30,15 @@ pub action open_file(file: File) {
   restart if running
 
   text = await Files.read_text(file) else ""
-  opened = Drawing.from_file(text) catch problem {
-    return toasts.show(problem.message, kind: :error)
-  }
+  opened = Drawing.from_file(text)
+    else return toasts.show("That file isn't a painting from this page.", kind: :error)
 
-  studio.open(opened.lines)
+  // It isn't refused, since it may be someone's only copy of what they drew here.
+  is_wanted = not opened.is_very_large()
+    or await dialog.confirm(
+      "Open this very large painting?",
+      detail: "The page may be slow, or stop responding for a while.",
+      accept: "Open it",
+    )
+  if is_wanted { studio.open(opened.lines) }
 }
