@@ -39,6 +39,13 @@ test "a line can be selected, nudged and flipped without a pointer" {
   expect tab.count(css(".knot")) == 0
 }
 
+test "a line can be made and bent without a pointer" {
+  tab = blank_page()
+  for key in ["i", "shift+i", "shift+up", "shift+up"] { tab.press(key) }
+  expect tab.count(css(".knot")) == 3
+  expect color_at(tab, 600, 378).red > 200 and color_at(tab, 600, 382).red < 40
+}
+
 test "an arrow that's held down is one step to undo" {
   tab = selected_horizon()
   tab.key_down("down")
