@@ -1,4 +1,4 @@
-import test_tabs { css, open_tab, role }
+import test_tabs { BrowserTab, css, open_tab, role }
 import ../paint/patch { paper }
 import ../visitor {
   begin_drag, blank_page, blue, color_at, drag, draw_horizon, red, selected_horizon, surface,
@@ -80,4 +80,42 @@ test "N and P go through the lines in opposite directions" {
     tab.press(key)
     expect (tab.attribute(css(".pin.current line"), "y1")?.to_float() else 0.0).is_near(y, 1.0)
   }
+}
+
+// Each pair makes the same change to a selected line that runs from (400, 400) to (800, 400).
+const drags_and_keys: List<(List<(Int, Int)>, List<Text>)> = [
+  ([(500, 400), (510, 420)], ["shift+right", "shift+down", "shift+down"]),
+  ([(400, 400), (390, 389)], [".", "shift+left", "shift+up", "up"]),
+  ([(800, 400), (820, 400)], [",", "shift+right", "shift+right"]),
+  ([(500, 400), (500, 410)], [".", ".", ".", "shift+down"]),
+]
+
+test "the keyboard can shape a line just as the pointer can" {
+  set_time_limit(3m)
+  tab = blank_page()
+  drag(tab, [(400, 400), (800, 400)])
+  drawn = tab.stored(:unsent, "painting")
+  tab.press("ctrl+z")
+  tab.press("i")
+  expect tab.stored(:unsent, "painting") == drawn
+
+  for (points, presses) in drags_and_keys {
+    drag(tab, points)
+    dragged = tab.stored(:unsent, "painting")
+    for key in ["ctrl+z", "n"] + presses { tab.press(key) }
+    expect dragged != drawn and tab.stored(:unsent, "painting") == dragged
+    for _ in presses.filter(key => key != "." and key != ",") { tab.press("ctrl+z") }
+    tab.press("n")
+  }
+
+  // A double click's place is only known to a pixel of the screen, which is 1.3 units here.
+  tab.point_at(surface(), 600.0, 400.0)
+  tab.double_click(surface())
+  clicked = selected_knot_x(tab)
+  for key in ["ctrl+z", "n", "shift+i"] { tab.press(key) }
+  expect tab.count(css(".knot")) == 3 and selected_knot_x(tab).is_near(clicked, 1.3)
+}
+
+fn selected_knot_x(tab: BrowserTab) -> F64 {
+  tab.attribute(css(".knot.current"), "x")?.to_float() else panic("no knot is selected")
 }
