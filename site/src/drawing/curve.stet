@@ -68,6 +68,12 @@ pub fn Curve.place_at(self, along: Along) -> Place {
   @place_in_piece(index, if end > start { (distance - start) / (end - start) } else { 0.0 })
 }
 
+// The place that's midway from a knot to the next.
+pub fn Curve.middle_of(self, span: Int) -> Place {
+  ends = List.filled_by(@samples.size - 1, at => at + 1).filter(at => @samples[at].span == span)
+  @place_in_piece(ends[ends.size / 2], if ends.size % 2 == 0 { 0.0 } else { 0.5 })
+}
+
 pub fn Curve.place_nearest(self, point: Vector) -> Place {
   places = List.filled_by(@samples.size - 1, at => {
     @place_in_piece(at + 1, point.share_along(@samples[at].point, @samples[at + 1].point))

@@ -1,10 +1,12 @@
 // What the panel and the keyboard can do to the selected line.
 import ../drawing/bank { Along }
+import ../drawing/curve { Curve }
 import ../drawing/line { Line, Side, Softness }
+import ../drawing/vector { Vector }
 import ../paint/color { Color }
 import ./editor { Editor, Selection }
 import ./recolor { add_stop, roomiest_place }
-import ./reshape { move_by }
+import ./reshape { add_knot, move_by }
 
 pub type Change =
   | set_color(Color)
@@ -15,6 +17,7 @@ pub type Change =
   | set_softness(Softness)
   | toggle_loop
   | toggle_corner
+  | add_knot
   | remove_knot
   | nudge(dx: Int, dy: Int)
 
@@ -61,8 +64,17 @@ fn Change.apply(self, edit it: Line, edit selection: Selection) {
     :toggle_corner => if selection.knot is some(at) {
       it.knots[at].is_corner = not it.knots[at].is_corner
     }
+    :add_knot => {
+      // It goes after the selected knot, or before it if that's the line's end.
+      span = min(selection.knot else 0, it.knots.size - (if it.is_loop { 1 } else { 2 }))
+      place = Curve.of(it).middle_of(span)
+      selection.knot = add_knot(edit it, place)
+    }
     :remove_knot => if selection.knot.take() is some(at) { it.knots.remove(at) }
-    :nudge(dx, dy) => move_by(edit it, dx, dy)
+    :nudge(dx, dy) => match selection.knot {
+      some(at) => it.knots[at] = it.knots[at].shifted(Vector { x: F64(dx), y: F64(dy) })
+      none => move_by(edit it, dx, dy)
+    }
   }
 }
 
@@ -82,6 +94,10 @@ pub fn duplicate_selected(edit editor: Editor) {
     if start.x < line.page_width / 2 { 30 } else { -30 },
     if start.y < line.page_height / 2 { 30 } else { -30 },
   )
-  editor.open(editor.lines + [twin])
+  add_selected(edit editor, twin)
+}
+
+pub fn add_selected(edit editor: Editor, added: Line) {
+  editor.open(editor.lines + [added])
   editor.select(Selection { line: editor.lines.size - 1 })
 }

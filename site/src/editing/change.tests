@@ -68,3 +68,11 @@ test "undo goes back through any edits, and redo goes forward again" (steps: Lis
     editor.redo()
   }
 }
+
+test "a new knot goes midway to the next one, round a loop too, or back from a line's end" {
+  (is_loop, index, x, y) = each((true, 3, 50, 40), (false, 2, 100, 40))
+  var editor = selecting(Line { ..through([(0, 0), (100, 0), (100, 80)]), is_loop })
+  editor.select(Selection { line: 0, knot: 2 })
+  Change.add_knot.preview(edit editor)
+  expect editor.selection?.knot == index and editor.lines[0].knots[index] == line.Knot { x, y }
+}

@@ -1,7 +1,7 @@
 // What pressing, dragging and letting go do to the lines.
 import ../drawing/bank { line_end }
 import ../drawing/curve { Curve }
-import ../drawing/line { Knot, Line }
+import ../drawing/line { Line }
 import ../drawing/vector { Vector }
 import ./aim { Pointer, handle_under, nearest_spot, selection_at, spot_under }
 import ./editor { Editor }
@@ -71,10 +71,7 @@ fn Grip.carry(self, edit editor: Editor, shift: Vector) {
     match @part {
       :whole_line =>
         move_by(edit held, shift.x.round().to_int_clamped(), shift.y.round().to_int_clamped())
-      :knot(index) => {
-        knot = @before.knots[index]
-        held.knots[index] = Knot.at(knot.point() + shift, is_corner: knot.is_corner)
-      }
+      :knot(index) => held.knots[index] = @before.knots[index].shifted(shift)
       :stop(handle) => {
         along = Curve.of(@before).place_nearest(handle + shift).along
         held.bank(selection.side).stops[selection.stop].along = along

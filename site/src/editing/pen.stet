@@ -1,6 +1,6 @@
 // The colors and softness that the next line will have.
 import ../drawing/bank { Bank }
-import ../drawing/line { Knot, Line, Side, Softness }
+import ../drawing/line { Knot, Line, Side, Softness, page_height, page_width }
 import ../drawing/vector { Vector }
 import ../paint/color { Color }
 import ./trail { fitted }
@@ -14,12 +14,16 @@ pub fn Pen.color(self, side: Side) -> edit Color {
 // The line while it's still being drawn, which follows the pointer exactly.
 pub fn Pen.rough_line(self, points: [Vector]) -> Line? {
   if points.size < 2 { return none }
-  Line {
-    knots: points.map(point => Knot.at(point, is_corner: true)),
-    left: Bank.of(@left),
-    right: Bank.of(@right),
-    softness: @softness,
-  }
+  @line_through(points.map(point => Knot.at(point, is_corner: true)))
+}
+
+// A level line in the middle of the page, for the keyboard to shape.
+pub fn Pen.plain_line(self) -> Line {
+  @line_through([1, 2].map(third => Knot { x: third * page_width / 3, y: page_height / 2 }))
+}
+
+fn Pen.line_through(self, take knots: List<Knot>) -> Line {
+  Line { knots, left: Bank.of(@left), right: Bank.of(@right), softness: @softness }
 }
 
 pub fn Pen.finished_line(self, points: [Vector], pixel: F64) -> Line? {

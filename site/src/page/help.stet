@@ -21,7 +21,7 @@ pub view Help(on.close) {
         </li>
         <li>
           <strong>"Change your mind. "</strong>
-          "With Adjust, any line can be moved, bent or softened, and the arrow keys nudge it. The order that you draw in never matters."
+          "With Adjust, any line can be moved, bent or softened, and the arrow keys nudge it or its selected point. The order that you draw in never matters."
         </li>
       </ol>
       <shortcuts.Sheet commands={keys.commands}/>

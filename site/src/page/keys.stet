@@ -9,8 +9,12 @@ pub type Shortcut =
   | use_tool(Tool)
   | swap
   | bare_lines
+  | insert_line
   | next_line
   | previous_line
+  | next_point
+  | previous_point
+  | insert_point
   | duplicate
   | delete
   | undo
@@ -23,8 +27,12 @@ pub const commands: List<Command<Shortcut>> = [
   Command { id: :use_tool(:recolor), label: "Recolor", keys: "r" },
   Command { id: :swap, label: "Swap left and right", keys: "x" },
   Command { id: :bare_lines, label: "Show just the lines", keys: "l" },
+  Command { id: :insert_line, label: "Insert a line", keys: "i" },
   Command { id: :next_line, label: "Select the next line", keys: "n" },
   Command { id: :previous_line, label: "Select the line before", keys: "p" },
+  Command { id: :next_point, label: "Select the next point", keys: "." },
+  Command { id: :previous_point, label: "Select the point before", keys: "," },
+  Command { id: :insert_point, label: "Insert a point", keys: "shift+i" },
   Command { id: :duplicate, label: "Duplicate the line", keys: "mod+d" },
   Command { id: :delete, label: "Delete the point or line", keys: "backspace" },
   Command { id: :undo, label: "Undo", keys: "mod+z" },
@@ -46,8 +54,18 @@ pub fn press(event: KeyEvent) {
     :use_tool(chosen) => studio.choose_tool(chosen)
     :swap => if studio.tool == :draw { studio.swap_pen_colors() } else { studio.make(:swap_sides) }
     :bare_lines => studio.toggle_bare_lines()
+    :insert_line => {
+      studio.insert_line()
+      Window.focus("surface")
+    }
     :next_line => select_neighbor(1)
     :previous_line => select_neighbor(-1)
+    :next_point => if studio.tool == :adjust { select_point(1) }
+    :previous_point => if studio.tool == :adjust { select_point(-1) }
+    :insert_point => if studio.tool == :adjust {
+      studio.make(:add_knot)
+      Window.focus("surface")
+    }
     :duplicate => if studio.tool == :adjust { studio.duplicate_line() }
     :delete => if studio.tool == :adjust { delete() }
     :undo => studio.undo()
@@ -64,6 +82,15 @@ fn select_neighbor(step: Int) {
   Window.focus("surface")
 }
 
+// Going past either end selects the whole line again.
+fn select_point(step: Int) {
+  selection = studio.editor.selection else return
+  count = studio.lines[selection.line].knots.size
+  wanted = ((selection.knot else count) + step).floor_mod(count + 1)
+  studio.select(Selection { ..selection, knot: if wanted < count { wanted } else { none } })
+  Window.focus("surface")
+}
+
 fn delete() {
   if studio.editor.selection?.knot is none {
     studio.delete_line()
@@ -72,8 +99,8 @@ fn delete() {
   }
 }
 
-// The arrows only nudge a line while the painting has the focus, since sliders need them too. A
-// key that's held down makes one step of the history, which is committed when it's let go.
+// The arrows only nudge a line or a point while the painting has the focus, since sliders need them
+// too. A key that's held down makes one step of the history, which is committed when it's let go.
 pub fn nudge(event: KeyEvent) {
   distance = if event.shift { 10 } else { 1 }
   step: Change = match event.key {

@@ -3,7 +3,7 @@ import storage
 import ../drawing/drawing { Drawing }
 import ../drawing/line { Line, Side, Softness }
 import ../editing/aim { Pointer }
-import ../editing/change { Change, delete_selected, duplicate_selected }
+import ../editing/change { Change, add_selected, delete_selected, duplicate_selected }
 import ../editing/editor { Editor, Selection }
 import ../editing/gesture { Gesture, add_knot_under, dab, grab }
 import ../editing/pen { Pen }
@@ -139,6 +139,11 @@ pub fn make(step: Change) {
   finish_changes()
   preview(step)
   commit()
+}
+
+pub fn insert_line() {
+  choose_tool(:adjust)
+  add_selected(edit @editor, @pen.plain_line())
 }
 
 pub fn delete_line() {
