@@ -26,7 +26,9 @@ fn nearest_coordinate(value: F64) -> Coordinate {
 
 pub fn Knot.point(self) -> Vector { Vector { x: F64(@x), y: F64(@y) } }
 
-pub fn Knot.shifted(self, shift: Vector) -> Knot { Knot.at(@point() + shift, is_corner: @is_corner) }
+pub fn Knot.shifted(self, shift: Vector) -> Knot {
+  Knot.at(@point() + shift, is_corner: @is_corner)
+}
 
 // A line is hard at 0. Otherwise its two colors blend across it, and more so the softer it is.
 pub const softest = 100

@@ -1,5 +1,5 @@
-// Keeps each painting that New or Open has replaced, since Undo doesn't outlast a reload or a change
-// in another tab.
+// Keeps each painting that New or Open has replaced, since Undo doesn't outlast a reload or a
+// change in another tab.
 import page
 import storage
 import widgets/dialog
@@ -12,7 +12,8 @@ live records = storage.records<Drawing>("shelf")
 pub data Kept { key id: Text, lines: List<Line> }
 
 // An id begins with the time, so the oldest comes first.
-pub live paintings = @records.all.map((id, it) => Kept { id, lines: it.lines }).sorted_by(it => it.id[..])
+pub live paintings =
+  @records.all.map((id, it) => Kept { id, lines: it.lines }).sorted_by(it => it.id[..])
 
 pub fn keep(lines: [Line]) {
   is_in_gallery = lines.is_empty()

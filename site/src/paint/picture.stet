@@ -145,10 +145,21 @@ pub fn cut_out(sheet: Sheet, area: [Size]) -> Patch {
 pub fn pixel_color(sheet: Sheet, index: Size, paint: Paint) -> Color {
   require index < sheet.cells.size
 
+  // Even such a pixel is at least half its own area's color, and has nothing but the far bank's
+  // too.
+  claim is_mostly(result.red, paint.color().red, sheet.beyond[index].red)
+    and is_mostly(result.green, paint.color().green, sheet.beyond[index].green)
+    and is_mostly(result.blue, paint.color().blue, sheet.beyond[index].blue)
+
   cell = sheet.cells[index]
   if cell.is_on_edge() and cell.shore is some(shore) {
     return paint.color().blended(sheet.beyond[index], cell_parts / 2 - shore.distance, cell_parts)
   }
 
   paint.color()
+}
+
+// Whether a level is between two others, and no nearer to the second.
+spec fn is_mostly(level: Int, own: Int, other: Int) -> Bool {
+  min(own, other) <= level <= max(own, other) and (level - own).abs() <= (level - other).abs()
 }
