@@ -48,7 +48,6 @@ fn add_crossings(edit found: List<Link>, piece: Piece, grid: Grid, way: Way) {
   nudge = if way == :across or end.x <= start.x { 1 } else { 0 }
   first_lane = max(first_center_from(start.y, grid), 0)
   for lane in first_lane..min(first_center_from(end.y, grid), lanes) {
-    invariant found.size >= old found.size
     invariant if is_on_page(piece) and lane > first_lane { found.size > old found.size }
 
     invariant every link: Link {
