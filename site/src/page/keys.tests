@@ -73,6 +73,17 @@ test "keys don't reach the painting from behind the help" {
   expect tab.count(role(:dialog)) == 0 and tab.count(css(".knot")) == 2
 }
 
+test "Delete doesn't reach the painting from behind the Save menu" {
+  tab = selected_horizon()
+  tab.click("Save")
+  for key in ["delete", "backspace"] { tab.press(key) }
+  expect tab.count(role(:menu)) == 1 and tab.count(css(".outline")) == 1
+  tab.press("escape")
+  expect tab.count(role(:menu)) == 0 and tab.count(css(".knot")) == 2
+  tab.press("delete")
+  expect tab.count(css(".outline")) == 0
+}
+
 test "N and P go through the lines in opposite directions" {
   tab = blank_page()
   for y in [200, 400, 600] { draw_horizon(tab, y: y) }
