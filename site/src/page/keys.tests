@@ -84,6 +84,33 @@ test "Delete doesn't reach the painting from behind the Save menu" {
   expect tab.count(css(".outline")) == 0
 }
 
+// The clicks that open each menu and dialog. The last removes the button that had the focus.
+const ways_to_cover: List<List<Text>> = [
+  ["Save"],
+  ["How to paint"],
+  ["New"],
+  ["New", "Discard painting 1"],
+  ["New", "Discard painting 1", "Discard"],
+]
+
+test "no shortcut or arrow changes the painting behind any menu or dialog" {
+  set_time_limit(3m)
+  tab = blank_page()
+  draw_horizon(tab)
+  for target in ["New", "Silk"] { tab.click(target) }
+
+  // This leaves a line selected, and something both to undo and to redo.
+  for key in ["i", "down", "ctrl+z"] { tab.press(key) }
+  before = tab.stored(:unsent, "painting")
+  for target in ways_to_cover[each(0..ways_to_cover.size)] { tab.click(target) }
+  presses = (commands + synonyms).filter(it => it.id != :cancel).map(it => Text(it.keys))
+  for key in presses + ["left", "up", "shift+right", "shift+down"] {
+    tab.press(key.replace("mod", "ctrl"))
+    expect tab.count(role(:menu)) + tab.count(role(:dialog)) > 0
+    expect tab.stored(:unsent, "painting") == before and tab.count(css(".knot")) == 2
+  }
+}
+
 test "N and P go through the lines in opposite directions" {
   tab = blank_page()
   for y in [200, 400, 600] { draw_horizon(tab, y: y) }
