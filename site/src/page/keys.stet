@@ -1,4 +1,5 @@
 // The keyboard's shortcuts.
+import browser
 import widgets/shortcuts { Command }
 import ../editing/change { Change }
 import ../editing/editor { Selection }
@@ -48,7 +49,13 @@ const synonyms: List<Command<Shortcut>> = [
 
 var listener = shortcuts.Listener()
 
+// An open menu or dialog has the keyboard to itself, wherever the focus is.
+fn is_covered() -> Bool {
+  document.query_selector("[role=menu], dialog[open]") is not none
+}
+
 pub fn press(event: KeyEvent) {
+  if is_covered() { return }
   shortcut = @listener.press(event, commands + synonyms) else return
   match shortcut {
     :use_tool(chosen) => studio.choose_tool(chosen)
@@ -111,7 +118,7 @@ pub fn nudge(event: KeyEvent) {
     else => return
   }
 
-  if studio.tool != :adjust or event.alt or event.meta { return }
+  if studio.tool != :adjust or event.alt or event.meta or is_covered() { return }
   event.prevent_default()
   studio.preview(step)
 }

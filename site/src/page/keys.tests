@@ -84,6 +84,14 @@ test "Delete doesn't reach the painting from behind the Save menu" {
   expect tab.count(css(".outline")) == 0
 }
 
+test "an arrow doesn't nudge from behind the Save menu, even if the painting has the focus" {
+  tab = selected_horizon()
+  before = tab.stored(:unsent, "painting")
+  tab.click("Save")
+  tab.press_in(surface(), "down")
+  expect tab.count(role(:menu)) == 1 and tab.stored(:unsent, "painting") == before
+}
+
 // The clicks that open each menu and dialog. The last removes the button that had the focus.
 const ways_to_cover: List<List<Text>> = [
   ["Save"],
