@@ -5,8 +5,10 @@ import ../drawing/bank { Bank, Stop, line_end }
 import ../drawing/figures { blue, circle, red, through, white, yellow }
 import ../drawing/line { Coordinate, Knot, page_height, page_width }
 import ../drawing/vector { Vector }
+import ../visitor
 import ./color { rgb }
 import ./grid { draft_grid, finished_grid }
+import ./model { largest_difference }
 import ./pigment { mix }
 
 fn center_of(column: Int, row: Int, grid: Grid) -> Vector {
@@ -71,6 +73,14 @@ test "each cell along a bank of several colors gets the mixture for its own plac
 
 fn blue_to_white(x: Int) -> Paint {
   mix(Paint.of(blue), Paint.of(white), (x - 150).clamp(0, 900), 900)
+}
+
+test "two colors at one place on a bank make a sharp change there" {
+  left = Bank { stops: [red, visitor.blue].map(color => Stop { along: 5000, color }) }
+  picture = picture_of([Line { ..through([(0, 400), (1200, 400)]), left }], finished_grid)
+  for (x, color) in [(300, red), (900, visitor.blue)] {
+    expect largest_difference(Paint.of(pixel(picture.bytes, 398 * 1200 + x)), Paint.of(color)) <= 4
+  }
 }
 
 fn any_bank(edit dice: random.Rng) -> Bank {
