@@ -11,7 +11,8 @@ pub data Stop { along: Along, color: Color }
 pub Stop is Ordered
 pub Stop is Json
 
-// The stops are in no particular order, so each keeps its index as it's dragged past another.
+// The stops are in order of age, oldest first, so each keeps its index as it's dragged past
+// another.
 pub data Bank { stops: List<Stop> } where stops.size >= 1
 pub Bank is Ordered
 pub Bank is Json
@@ -23,6 +24,15 @@ pub fn Bank.of(color: Color) -> Bank { Bank { stops: [Stop { along: line_end / 2
 pub fn Bank.paint_at(self, along: Along, is_loop: Bool) -> Paint {
   claim if @stops.all(stop => stop.color == @stops[0].color) { result == Paint.of(@stops[0].color) }
 
+  // The bank leaves each place in the newest of its colors there, and arrives in the oldest.
+  claim every from, left_in in @stops {
+    every to, reached_in in @stops {
+      if @is_newest_there(from) and @is_oldest_there(to) {
+        @goes_between(left_in, reached_in, along, is_loop, result)
+      }
+    }
+  }
+
   behind = @stops.min_by(stop => way_forward(stop.along, along)) else panic("a bank has a stop")
   ahead = @stops.min_by(stop => way_forward(along, stop.along)) else panic("a bank has a stop")
   if not is_loop and behind.along > along { return Paint.of(ahead.color) }
@@ -30,6 +40,42 @@ pub fn Bank.paint_at(self, along: Along, is_loop: Bool) -> Paint {
   passed = way_forward(behind.along, along)
   whole = passed + way_forward(along, ahead.along)
   mix(Paint.of(behind.color), Paint.of(ahead.color), passed, max(whole, 1))
+}
+
+spec fn Bank.is_oldest_there(self, index: Size) -> Bool {
+  index < @stops.size and every earlier in 0..index { @stops[earlier].along != @stops[index].along }
+}
+
+spec fn Bank.is_newest_there(self, index: Size) -> Bool {
+  every later in index + 1..@stops.size { @stops[later].along != @stops[index].along }
+}
+
+// Whether `paint` is right for `along`, if that's in a stretch from one stop to the next. The
+// stretch from the last stop to the first is in two parts, which only a loop joins.
+spec fn Bank.goes_between(
+  self,
+  from: Stop,
+  to: Stop,
+  along: Along,
+  is_loop: Bool,
+  paint: Paint,
+) -> Bool {
+  (first, second) = (Paint.of(from.color), Paint.of(to.color))
+  if from.along < to.along {
+    if @stops.any(stop => from.along < stop.along < to.along) { return true }
+    if not (from.along <= along < to.along) { return true }
+    return paint == mix(first, second, along - from.along, to.along - from.along)
+  }
+
+  if @stops.any(stop => stop.along > from.along or stop.along < to.along) { return true }
+  if to.along <= along < from.along { return true }
+  if not is_loop {
+    return paint == if along < to.along { second } else { first }
+  }
+
+  lap = line_end + 1
+  passed = along - from.along + if along < to.along { lap } else { 0 }
+  paint == mix(first, second, passed, to.along + lap - from.along)
 }
 
 pub fn Bank.nearest_stop(self, along: Along, is_loop: Bool) -> Size {
