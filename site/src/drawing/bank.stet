@@ -33,7 +33,8 @@ pub fn Bank.paint_at(self, along: Along, is_loop: Bool) -> Paint {
     }
   }
 
-  behind = @stops.min_by(stop => way_forward(stop.along, along)) else panic("a bank has a stop")
+  nearest = @stops.min_by(stop => way_forward(stop.along, along)) else panic("a bank has a stop")
+  behind = @stops.last_where(stop => stop.along == nearest.along) else panic("a stop is there")
   ahead = @stops.min_by(stop => way_forward(along, stop.along)) else panic("a bank has a stop")
   if not is_loop and behind.along > along { return Paint.of(ahead.color) }
   if not is_loop and ahead.along < along { return Paint.of(behind.color) }

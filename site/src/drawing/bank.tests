@@ -29,6 +29,20 @@ test "a loop's colors have no seam where it closes" {
   expect is_about(red_to_yellow.paint_at(line_end, true).color(), orange)
 }
 
+test "a bank arrives in the oldest of the colors at a place, and leaves in the newest" {
+  crowded = Bank { stops: [red, orange, yellow].map(color => Stop { along: 5000, color }) }
+  is_loop = each(false, true)
+  expect is_about(crowded.paint_at(4999, is_loop).color(), red)
+  expect crowded.paint_at(5000, is_loop).color() == yellow
+
+  // A loop has to get back from the one to the other, and is halfway there at its seam.
+  expect is_about(crowded.paint_at(0, is_loop).color(), if is_loop { orange } else { red })
+  expect is_about(
+    crowded.paint_at(line_end, is_loop).color(),
+    if is_loop { orange } else { yellow },
+  )
+}
+
 test "on a loop, the nearest stop may be across the seam" {
   seamed = Bank { stops: [Stop { along: 3000, color: red }, Stop { along: 9900, color: yellow }] }
   expect seamed.nearest_stop(100, true) == 1 and seamed.nearest_stop(100, false) == 0
