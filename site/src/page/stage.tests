@@ -1,5 +1,10 @@
-import test_tabs { BrowserTab, css }
-import ../visitor { begin_drag, blank_page, blue, color_at, drag, draw_horizon, red, surface }
+import json
+import test_tabs { BrowserTab, css, open_tab }
+import ../drawing/drawing { Drawing }
+import ../drawing/figures { through }
+import ../visitor {
+  begin_drag, blank_page, blue, color_at, drag, draw_horizon, red, surface, yellow,
+}
 
 with test_tabs
 
@@ -57,4 +62,53 @@ test "a drag that the browser cancels puts the line back" {
   expect color_at(tab, 900, 500) == red
   tab.cancel_touch()
   expect color_at(tab, 900, 500) == blue
+}
+
+// The selected line runs from (0, 400) to (1200, 400), with blue above it and yellow below.
+fn selected_ground() -> BrowserTab {
+  tab = open_tab("/")
+  tab.resize(1280, 800)
+  ground = through([(0, 400), (1200, 400)], left: blue, right: yellow)
+  tab.store(:unsent, "painting", json.encode(Drawing { lines: [ground] }))
+  tab.press("n")
+  tab
+}
+
+fn saved_knots(tab: BrowserTab) -> List<(Int, Int)> {
+  saved = Drawing.from_file(tab.stored(:unsent, "painting") else "") else panic("it's saved")
+  saved.lines[0].knots.map(knot => (Int(knot.x), Int(knot.y)))
+}
+
+test "a horizon that's lowered by an unsteady hand keeps the sky out of the ground" {
+  set_time_limit(120s)
+  tab = selected_ground()
+  begin_drag(tab, [(300, 400), (310, 430), (300 + each(30, -30), 460)])
+  for x in [2, 600, 1197] {
+    expect color_at(tab, x, 456) == blue and color_at(tab, x, 464) == yellow
+  }
+
+  tab.pointer_up()
+  expect saved_knots(tab) == [(0, 460), (1200, 460)]
+  tab.click("Undo")
+  expect saved_knots(tab) == [(0, 400), (1200, 400)] and tab.is_disabled("Undo")
+}
+
+test "a long drag or an arrow key takes a horizon off the edge" {
+  tab = selected_ground()
+  drag(tab, [(300, 400), (330, 460), (400, 460)])
+  expect saved_knots(tab) == [(100, 460), (1300, 460)]
+  for key in ["ctrl+z", "right"] { tab.press(key) }
+  expect saved_knots(tab) == [(1, 400), (1201, 400)]
+}
+
+test "an end that's dragged near the edge snaps to it" {
+  set_time_limit(120s)
+  tab = selected_ground()
+  (dragged_to, landing) = each((6, 0), (100, 100))
+  begin_drag(tab, [(0, 400), (dragged_to, 300)])
+  expect (color_at(tab, 2, 310) == yellow) == (landing == 0)
+  tab.pointer_up()
+  expect saved_knots(tab) == [(landing, 300), (1200, 400)]
+  tab.click("Undo")
+  expect saved_knots(tab) == [(0, 400), (1200, 400)] and tab.is_disabled("Undo")
 }
