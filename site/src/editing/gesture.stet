@@ -1,13 +1,14 @@
 // What pressing, dragging and letting go do to the lines.
 import ../drawing/bank { line_end }
 import ../drawing/curve { Curve }
-import ../drawing/line { Line }
+import ../drawing/line { Knot, Line }
 import ../drawing/vector { Vector }
 import ./aim { Pointer, handle_under, nearest_spot, selection_at, spot_under }
 import ./editor { Editor }
 import ./pen { Pen }
 import ./recolor { Brush }
-import ./reshape { add_knot, move_by }
+import ./reshape { add_knot, drag_by }
+import ./trail { snapped_to_edge }
 
 pub type Gesture = sketch(pen: Pen, points: List<Vector>) | hold(Grip)
 
@@ -60,18 +61,24 @@ pub fn Gesture.drag(edit self, edit editor: Editor, pointer: Pointer) {
     :hold(grip) => {
       shift = pointer.point - grip.pressed_at
       if shift.length() > slack * pointer.pixel { grip.has_moved = true }
-      if grip.has_moved { grip.carry(edit editor, shift) }
+      if grip.has_moved { grip.carry(edit editor, shift, pointer.pixel) }
     }
   }
 }
 
-fn Grip.carry(self, edit editor: Editor, shift: Vector) {
+fn Grip.carry(self, edit editor: Editor, shift: Vector, pixel: F64) {
   editor.change_line((edit held, edit selection) => {
     held = copy @before
     match @part {
       :whole_line =>
-        move_by(edit held, shift.x.round().to_int_clamped(), shift.y.round().to_int_clamped())
-      :knot(index) => held.knots[index] = @before.knots[index].shifted(shift)
+        drag_by(edit held, shift.x.round().to_int_clamped(), shift.y.round().to_int_clamped())
+      :knot(index) => {
+        knot = @before.knots[index]
+        var point = knot.point() + shift
+        is_end = not held.is_loop and (index == 0 or index == held.knots.size - 1)
+        if is_end { point = snapped_to_edge(point, pixel) }
+        held.knots[index] = Knot.at(point, is_corner: knot.is_corner)
+      }
       :stop(handle) => {
         along = Curve.of(@before).place_nearest(handle + shift).along
         held.bank(selection.side).stops[selection.stop].along = along

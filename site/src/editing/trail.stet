@@ -111,7 +111,7 @@ fn separates(start: Vector, end: Vector, first: Vector, second: Vector) -> Bool 
   (first - start).dot(across) * (second - start).dot(across) < -1e-9
 }
 
-fn snapped_to_edge(point: Vector, pixel: F64) -> Vector {
+pub fn snapped_to_edge(point: Vector, pixel: F64) -> Vector {
   reach = edge_reach * pixel
   Vector {
     x: snapped(point.x, F64(page_width), reach),
