@@ -1,6 +1,6 @@
 // The smooth path through a line's knots, as a chain of short straight pieces.
 import ./bank { Along, line_end }
-import ./line { Line, Side }
+import ./line { Knot, Line, Side }
 import ./vector { Vector }
 
 // Pieces of about this length look like a curve.
@@ -29,6 +29,9 @@ pub fn Place.side_of(self, point: Vector) -> Side {
 pub fn Curve.of(line: Line) -> Curve {
   claim identical(result.samples[0].point, line.knots[0].point())
   claim identical(result.samples[result.samples.size - 1].point, line.last_knot().point())
+  claim result.samples[0].span == 0
+  claim result.samples[result.samples.size - 1].span
+    == line.knots.size - (if line.is_loop { 1 } else { 2 })
 
   var last = Sample { point: line.knots[0].point(), distance: 0.0, span: 0 }
   var samples: List<Sample> = [last]
@@ -38,7 +41,7 @@ pub fn Curve.of(line: Line) -> Curve {
     arc = Arc.between(line, span, (span + 1) % line.knots.size)
     steps = (arc.start.distance_to(arc.end) / piece_length).ceil().to_int_clamped(1, 2000)
     for step in 1..=steps {
-      point = if step == steps { arc.end } else { arc.point_at(F64(step) / F64(steps)) }
+      point = if step == steps { arc.end } else { arc.point_at(step, steps) }
       last = Sample { point, distance: last.distance + last.point.distance_to(point), span }
       samples.push(last)
     }
@@ -92,6 +95,23 @@ pub fn Curve.place_nearest(self, point: Vector) -> Place {
   if heading.length() < negligible { nearest } else { Place { ..nearest, heading: heading.unit() } }
 }
 
+// The knots at the ends of a span, if the curve runs straight from the one to the other.
+pub fn straight_ends(line: Line, span: Int) -> (Knot, Knot)? {
+  from = span.floor_mod(line.knots.size)
+  to = (from + 1) % line.knots.size
+  if curves_at(line, from) or curves_at(line, to) { return none }
+  (line.knots[from], line.knots[to])
+}
+
+// A smooth knot curves the spans on either side, unless it's in line with its neighbors.
+fn curves_at(line: Line, index: Int) -> Bool {
+  count = line.knots.size
+  (back, here) = (line.knots[(index + count - 1) % count], line.knots[index])
+  ahead = line.knots[(index + 1) % count]
+  (here.x - back.x) * (ahead.y - here.y) != (here.y - back.y) * (ahead.x - here.x)
+    and heading_at(line, index) is not none
+}
+
 // The cubic Bézier curve from one knot to the next.
 data Arc { start: Vector, leaving: Vector, arriving: Vector, end: Vector }
 
@@ -111,8 +131,9 @@ fn Arc.between(line: Line, from: Int, to: Int) -> Arc {
   }
 }
 
-fn Arc.point_at(self, t: F64) -> Vector {
-  u = 1.0 - t
+// This gives the very same point if the arc is drawn from its other end.
+fn Arc.point_at(self, step: Int, steps: Int) -> Vector {
+  (t, u) = (F64(step) / F64(steps), F64(steps - step) / F64(steps))
   (@start * u + @leaving * (3.0 * t)) * (u * u) + (@arriving * (3.0 * u) + @end * t) * (t * t)
 }
 

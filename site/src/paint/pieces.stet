@@ -1,8 +1,9 @@
 // Cuts lines into the short straight pieces that are laid over the grid.
 import ../drawing/bank { Bank }
-import ../drawing/curve { Curve }
+import ../drawing/curve { Curve, Sample, straight_ends }
 import ../drawing/line { Coordinate, Knot, Line, Softness }
 import ../drawing/vector { Vector }
+import ./geometry { turn }
 import ./grid { Fine, Point, farthest, fine_per_unit }
 import ./pigment { Paint }
 
@@ -39,11 +40,12 @@ pub fn pieces_of(line: Line) -> List<Piece> {
   proof whole_units_are_exact(line.last_knot().x)
   proof whole_units_are_exact(line.last_knot().y)
   curve = Curve.of(line)
-  List.filled_by(curve.samples.size - 1, index => {
+  points = curve.samples.map(sample => point_of(sample, line))
+  List.filled_by(points.size - 1, index => {
     along = curve.place_in_piece(index + 1, 0.5).along
     Piece {
-      start: nearest_point(curve.samples[index].point),
-      end: nearest_point(curve.samples[index + 1].point),
+      start: points[index],
+      end: points[index + 1],
       left: line.left.paint_at(along, line.is_loop),
       right: line.right.paint_at(along, line.is_loop),
       softness: line.softness,
@@ -59,6 +61,30 @@ pub spec fn keeps_one_color(bank: Bank, paint: Paint) -> Bool {
   if bank.stops.all(stop => stop.color == bank.stops[0].color) {
     paint == Paint.of(bank.stops[0].color)
   }
+}
+
+// Rounding mustn't take a point off a straight side. Two lines that share that side would then
+// weave through each other, and each would show on both sides.
+fn point_of(sample: Sample, line: Line) -> Point {
+  claim if straight_ends(line, sample.span) is some((from, to)) {
+    turn(point_at(from), point_at(to), result) == 0
+  }
+
+  point = nearest_point(sample.point)
+  (from, to) = straight_ends(line, sample.span) else return point
+  (start, dx, dy) = (point_at(from), to.x - from.x, to.y - from.y)
+  (x, y) = (point.x - start.x, point.y - start.y)
+  if x * dy == y * dx { return point }
+
+  // Each step of dx and dy fine units is exactly on the side. It takes `fine_per_unit` of them to
+  // reach its end, and a smooth line that doubles back overshoots by less than as many again.
+  nearest = F64(x * dx + y * dy) / F64(dx * dx + dy * dy)
+  steps = nearest.round().to_int_clamped(-fine_per_unit, 2 * fine_per_unit)
+  Point { x: start.x + steps * dx, y: start.y + steps * dy }
+}
+
+fn point_at(knot: Knot) -> Point {
+  Point { x: knot.x * fine_per_unit, y: knot.y * fine_per_unit }
 }
 
 fn nearest_point(point: Vector) -> Point {
