@@ -83,7 +83,8 @@ pub spec fn runs_through(piece: Piece, link: Link, grid: Grid) -> Bool {
 }
 
 // Whether paint that goes along a link would meet `first` and only later `second`. If they meet it
-// at one point, what counts is which comes first a hair lower, or a hair to the right.
+// at one point, what counts is which comes first a hair lower, or a hair to the right. If they lie
+// exactly on each other, a hard one comes before a soft one, and then the one that's less set back.
 pub spec fn hides(first: Piece, second: Piece, link: Link, grid: Grid) -> Bool {
   if not crosses(first.start, first.end, link, grid) { return false }
   if not crosses(second.start, second.end, link, grid) { return false }
@@ -91,7 +92,21 @@ pub spec fn hides(first: Piece, second: Piece, link: Link, grid: Grid) -> Bool {
     return depth(first, link, grid) < depth(second, link, grid)
   }
 
-  lean(first, link) < lean(second, link)
+  if lean(first, link) != lean(second, link) { return lean(first, link) < lean(second, link) }
+  first.softness == 0
+    and (second.softness > 0 or setback(first, link.from, grid) < setback(second, link.from, grid))
+}
+
+// How many hairs further from a cell a piece counts as lying than where it's drawn.
+pub spec fn setback(piece: Piece, square: Square, grid: Grid) -> Int {
+  require grid.has(square)
+
+  if is_on_left(piece.start, piece.end, grid.center(square)) { piece.inset } else { -piece.inset }
+}
+
+// Whether both ends of a piece are exactly in line with another piece.
+pub spec fn lies_along(piece: Piece, other: Piece) -> Bool {
+  turn(other.start, other.end, piece.start) == 0 and turn(other.start, other.end, piece.end) == 0
 }
 
 // How far along a link a piece crosses it, to a billionth of a fine unit.
@@ -104,15 +119,18 @@ pub spec fn depth(piece: Piece, link: Link, grid: Grid) -> Int {
 pub spec fn lean(piece: Piece, link: Link) -> Int {
   require run(piece, link) != 0
 
+  rise(piece, link) * (1 << 30) / run(piece, link)
+}
+
+// How far a piece goes in a link's direction.
+pub spec fn rise(piece: Piece, link: Link) -> Int {
   (dx, dy) = (piece.end.x - piece.start.x, piece.end.y - piece.start.y)
-  rise = match link.direction {
+  match link.direction {
     :up => -dy
     :left => -dx
     :right => dx
     :down => dy
   }
-
-  rise * (1 << 30) / run(piece, link)
 }
 
 // How far a piece goes at right angles to a link.

@@ -2,9 +2,10 @@
 import ./color { Color }
 import ./crossings { links_crossed }
 import ./geometry {
-  crosses, depth, is_blocked, lean, neighbor, paint_facing, run, runs_through, turn,
+  crosses, depth, is_blocked, lean, neighbor, paint_facing, run, runs_through, setback, turn,
 }
 import ./grid { Direction, Grid, Link, Square }
+import ./inset { most_hairs }
 import ./pieces { Piece }
 import ./pigment { Paint }
 
@@ -14,15 +15,18 @@ pub const cell_parts = 128
 // Depths and leans are multiplied by this, which is enough to tell any two different ones apart.
 pub const precision = 1 << 30
 
+const behind_any_hard_line = most_hairs + 1
+
 // A bank that faces a cell.
 pub data Shore { softness: u8, paint: Paint, distance: u8 }
 pub Shore is Ordered
 
-// Sights sort in the order that paint would meet them. Lines can also lie exactly on each other.
-// The color on their far side, `beyond`, comes last so that it never decides which shore is seen.
+// Sights sort in the order that paint would meet them, and their shores settle any tie. The color
+// on their far side, `beyond`, comes last so that it never decides which shore is seen.
 pub data Sight {
-  depth: Int,  // From the cell's center, in fine units.
-  lean: Int,   // How much deeper the line gets, a hair to one side.
+  depth: Int,    // From the cell's center, in fine units.
+  lean: Int,     // How much deeper the line gets, a hair to one side.
+  setback: Int,  // How far it is behind any others that it lies exactly on.
   shore: Shore,
   beyond: Color,
 }
@@ -124,6 +128,8 @@ pub fn Sight.of(piece: Piece, link: Link, grid: Grid) -> Sight {
   claim result.beyond == paint_facing(piece, neighbor(link), grid).color()
   claim result.shore.softness == piece.softness
   claim result.depth == depth(piece, link, grid) and result.lean == lean(piece, link)
+  claim result.setback
+    == if piece.softness == 0 { setback(piece, link.from, grid) } else { behind_any_hard_line }
   claim if result.shore.distance < cell_parts / 2 { runs_through(piece, link, grid) }
 
   center = grid.center(link.from)
@@ -144,6 +150,13 @@ pub fn Sight.of(piece: Piece, link: Link, grid: Grid) -> Sight {
   Sight {
     depth: Int(i128(reach) * precision / span),
     lean: (if is_with_link { along } else { -along }) * precision / span,
+    setback: if piece.softness > 0 {
+      behind_any_hard_line
+    } else if shows_right_bank {
+      -piece.inset
+    } else {
+      piece.inset
+    },
     shore: Shore {
       softness: u8(piece.softness),
       paint: if shows_right_bank { piece.right } else { piece.left },

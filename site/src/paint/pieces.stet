@@ -5,9 +5,17 @@ import ../drawing/line { Coordinate, Knot, Line, Softness }
 import ../drawing/vector { Vector }
 import ./geometry { turn }
 import ./grid { Fine, Point, farthest, fine_per_unit }
+import ./inset { Inset, inset_of }
 import ./pigment { Paint }
 
-pub data Piece { start: Point, end: Point, left: Paint, right: Paint, softness: Softness }
+pub data Piece {
+  start: Point,
+  end: Point,
+  left: Paint,
+  right: Paint,
+  softness: Softness,
+  inset: Inset,
+}
 
 // The lines' order is forgotten here, so nothing after this can depend on it.
 pub fn all_pieces(lines: [Line]) -> List<Piece> {
@@ -20,6 +28,7 @@ pub fn all_pieces(lines: [Line]) -> List<Piece> {
     any line in lines { pieces_of(line).has(piece) }
   }
 
+  prove every line in lines { lines.sorted().has(line) }
   lines.sorted().flat_map(pieces_of)
 }
 
@@ -34,6 +43,9 @@ pub fn pieces_of(line: Line) -> List<Piece> {
       and keeps_one_color(line.right, piece.right)
   }
 
+  // An open line stays where it's drawn, and so does a soft one.
+  claim every piece in result { piece.inset == 0 or (line.is_loop and line.softness == 0) }
+
   // Rounding doesn't move either end.
   proof whole_units_are_exact(line.knots[0].x)
   proof whole_units_are_exact(line.knots[0].y)
@@ -41,6 +53,10 @@ pub fn pieces_of(line: Line) -> List<Piece> {
   proof whole_units_are_exact(line.last_knot().y)
   curve = Curve.of(line)
   points = curve.samples.map(sample => point_of(sample, line))
+  prove is_at(points[0], line.knots[0])
+  prove is_at(nearest_point(curve.samples[points.size - 1].point), line.last_knot())
+  prove is_at(points[points.size - 1], line.last_knot())
+  inset = if line.is_loop and line.softness == 0 { inset_of(points) } else { 0 }
   List.filled_by(points.size - 1, index => {
     along = curve.place_in_piece(index + 1, 0.5).along
     Piece {
@@ -49,6 +65,7 @@ pub fn pieces_of(line: Line) -> List<Piece> {
       left: line.left.paint_at(along, line.is_loop),
       right: line.right.paint_at(along, line.is_loop),
       softness: line.softness,
+      inset,
     }
   })
 }
@@ -68,6 +85,13 @@ pub spec fn keeps_one_color(bank: Bank, paint: Paint) -> Bool {
 fn point_of(sample: Sample, line: Line) -> Point {
   claim if straight_ends(line, sample.span) is some((from, to)) {
     turn(point_at(from), point_at(to), result) == 0
+  }
+
+  // The knots at the ends of the span stay where they are.
+  claim every at in [sample.span, sample.span + 1] {
+    if is_at(nearest_point(sample.point), line.knots[at.floor_mod(line.knots.size)]) {
+      result == nearest_point(sample.point)
+    }
   }
 
   point = nearest_point(sample.point)

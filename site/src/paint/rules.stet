@@ -2,18 +2,19 @@
 import ../drawing/line { Line }
 import ./areas { area_fits, is_area }
 import ./color { Color }
-import ./geometry { is_on_a_hard_line }
-import ./grid { Grid }
+import ./geometry { crosses, is_in_view, is_on_a_hard_line, lies_along, setback }
+import ./grid { Grid, Link }
 import ./lemmas/banks {
   edges_are_on_hard_lines, is_beside_a_line, sees_only, shore_is_a_bank_in_view,
 }
 import ./lemmas/fences { Fence }
 import ./lemmas/likeness { areas_alike, cells_alike, look_alike_from }
 import ./lemmas/pixels { one_shore_fills_exactly, same_cells_same_pixels }
+import ./lemmas/touching { meet_a_link_together }
 import ./lemmas/walls { Laying, fence_seals, is_inside }
 import ./outlook { survey }
 import ./picture { bytes_of, picture_of, pixel }
-import ./pieces { all_pieces, pieces_of }
+import ./pieces { Piece, all_pieces, pieces_of }
 import ./pigment { Paint }
 import ./sheet { Sheet }
 
@@ -72,6 +73,25 @@ pub proof fn nothing_leaks_in(lines: List<Line>, others: List<Line>, grid: Grid,
   same_cells_same_pixels(a.sheet, b.sheet, area)
   prove picture_of(lines, grid).bytes == bytes_of(a.sheet)
   prove picture_of(others, grid).bytes == bytes_of(b.sheet)
+}
+
+// A line that lies exactly along a wall is behind it, unless it's hard and counts as lying at least
+// as near. From inside a loop, that's only so of a loop that's no larger, and whose inside is there
+// too.
+pub proof fn a_wall_hides_what_lies_along_it(
+  wall: Piece,
+  other: Piece,
+  pieces: List<Piece>,
+  link: Link,
+  grid: Grid,
+) {
+  require pieces.has(wall), wall.softness == 0, crosses(wall.start, wall.end, link, grid)
+  require lies_along(other, wall)
+  require other.softness > 0 or setback(wall, link.from, grid) < setback(other, link.from, grid)
+
+  claim not is_in_view(other, pieces, link, grid)
+
+  if crosses(other.start, other.end, link, grid) { meet_a_link_together(wall, other, link, grid) }
 }
 
 // An area that's bordered by a single color fills with exactly that color. The only pixels that

@@ -89,6 +89,17 @@ test "a square against the inside of a box keeps its color, and so does all that
   expect_fills_however_drawn(yellow_square, around, white)
 }
 
+test "a hard loop beats a soft line that lies on it, from outside too" {
+  soft = Line { ..shape(box(300, 300, 500, 500), red, outside: white), softness: 40 }
+  lines = [yellow_square, Line { ..soft, is_loop: each(false, true) }]
+  expect_fills(lines, draft_grid, [yellow_square], blue)
+}
+
+test "between loops of the same area, the colors on each side settle it" {
+  lines = [yellow_square, shape(box(300, 300, 500, 500), red, outside: white)]
+  expect_fills(lines, draft_grid, [lines[1]], blue)
+}
+
 type Lean = Int where -60 <= it <= 60
 type Stride = Int where 15 <= it <= 60
 

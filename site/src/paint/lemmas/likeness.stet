@@ -24,7 +24,8 @@ spec fn has_twins(pieces: [Piece], others: [Piece], link: Link, grid: Grid) -> B
   every piece in pieces {
     if is_in_view(piece, pieces, link, grid) {
       any twin in others {
-        twin.start == piece.start
+        is_in_view(twin, others, link, grid)
+          and twin.start == piece.start
           and twin.end == piece.end
           and twin.softness == piece.softness
           and paint_facing(twin, link.from, grid) == paint_facing(piece, link.from, grid)
@@ -53,8 +54,11 @@ proof fn blocked_alike(a: [Piece], b: [Piece], link: Link, grid: Grid) {
   a_wall_is_in_view(b, link, grid)
 }
 
-// Orders sights by all but the color on their far side.
-spec fn is_before(a: Sight, b: Sight) -> Bool { Sight { ..a, beyond: b.beyond } < b }
+// Orders sights by all but the color on their far side, and their setback, which only decides
+// what's in view.
+spec fn is_before(a: Sight, b: Sight) -> Bool {
+  Sight { ..a, setback: b.setback, beyond: b.beyond } < b
+}
 
 proof fn sees_no_farther(a: Laying, b: Laying, link: Link) {
   require a.is_sound(), b.is_sound(), a.grid == b.grid, has_twins(a.pieces, b.pieces, link, a.grid)
