@@ -28,8 +28,13 @@ pub fn all_pieces(lines: [Line]) -> List<Piece> {
     any line in lines { pieces_of(line).has(piece) }
   }
 
-  prove every line in lines { lines.sorted().has(line) }
-  lines.sorted().flat_map(pieces_of)
+  sorted = lines.sorted()
+  pieces = sorted.flat_map(pieces_of)
+  prove every line in sorted {
+    every piece in pieces_of(line) { pieces.has(piece) }
+  }
+
+  pieces
 }
 
 pub fn pieces_of(line: Line) -> List<Piece> {

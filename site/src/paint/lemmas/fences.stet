@@ -142,6 +142,8 @@ proof fn stretch_misses(rail: Rail, whole: Int, here: Point, there: Point) {
     stretch_has_same_sides(rail, whole, there)
     stays_between(rail.start.x, rail.end.x, rail.from, whole, here.x)
     stays_between(rail.start.x, rail.end.x, rail.to, whole, here.x)
+
+    // The same goes for y.
     stays_between(rail.start.y, rail.end.y, rail.from, whole, here.y)
 
     // So both of the stretch's ends are within the piece, in x and in y.
@@ -208,6 +210,8 @@ proof fn one_rail(a: Post, b: Post, here: Post, there: Post) {
 
   // Wherever the rail isn't level with both ends of the link, their sides follow from its box.
   side_is_plain(a, b, here)
+
+  // The same goes for the link's other end.
   side_is_plain(a, b, there)
 }
 
