@@ -51,18 +51,44 @@ test "a line slides along the edge that its end is on, until it's pulled 40 unit
   expect moved == edge.line(points.map(((along, depth)) => (along + aside, depth + pulled)))
 }
 
-test "an edge doesn't hold a loop, a middle point, or an end that isn't on it" (inward: Drift) {
+test "an edge doesn't hold a loop, a middle point, or an end that's inside it" (inward: Drift) {
   edge = Edge.all[each(0..4)]
   (is_loop, points) = each(
     (true, [(300, 0), (300, 200), (500, 0)]),
     (false, [(300, 200), (300, 0), (500, 300)]),
-    (false, [(300, 1), (300, 200), (500, -1)]),
-    (false, [(-10, 0), (300, 40), (300, 300)]),
+    (false, [(300, 1), (300, 200), (500, 1)]),
+    (false, [(-30, 0), (300, 40), (300, 300)]),
   )
 
   held = edge.line(points, is_loop: is_loop)
   expect dragged(held, edge.point(300, 60), edge.point(320, 60 + inward))
     == edge.line(points.map(((along, depth)) => (along + 20, depth + inward)), is_loop: is_loop)
+}
+
+type Overhang = Int where 1 <= it <= 30
+
+test "an end in the margin stops on the edge, until it's pulled 40 units in" (
+  overhang: Overhang,
+  drawn_landing: Drift,
+) {
+  (edge, landing) = (Edge.all[each(0..4)], each(drawn_landing, 1, 39, 40))
+  var points = [(300, -overhang), (300, 200), (500, 300)]
+  if each(false, true) { points.reverse() }
+  moved = dragged(edge.line(points), edge.point(300, 60), edge.point(320, 60 + overhang + landing))
+  pulled = overhang + if 0 < landing < 40 { 0 } else { landing }
+  expect moved == edge.line(points.map(((along, depth)) => (along + 20, depth + pulled)))
+}
+
+test "an end that stays off the page isn't held, and one that comes in by a corner stops there" {
+  slope = through([(-20, -20), (300, 300)])
+  expect dragged(slope, (100, 100), (130, 100)) == through([(10, -20), (330, 300)])
+  expect dragged(slope, (100, 100), (130, 130)) == through([(0, 0), (320, 320)])
+}
+
+test "stopping one end on the edge doesn't leave the other just inside it" {
+  points = [(-20, 100), (300, 100), (0, 300)]
+  hook = through(each(points, points.reversed()))
+  expect dragged(hook, (60, 100), (105, 100)) == hook
 }
 
 test "each of two edges holds a line by itself" {

@@ -38,9 +38,9 @@ const edge_hold = 40
 pub fn drag_by(edit line: Line, dx: Int, dy: Int) {
   claim is_only_moved(old line, line)
 
-  // With no end on an edge, it goes the whole way if that leaves it on the page.
+  // It goes the whole way if that leaves it on the page, and opens no narrow gap.
   claim if (line.is_loop or every end in [old line.knots[0], old line.last_knot()] {
-    end.x != 0 and end.x != page_width and end.y != 0 and end.y != page_height
+    opens_no_narrow_gap(end, end.x + dx, end.y + dy)
   })
       and every knot in old line.knots {
         0 <= knot.x + dx <= page_width and 0 <= knot.y + dy <= page_height
@@ -48,39 +48,61 @@ pub fn drag_by(edit line: Line, dx: Int, dy: Int) {
     line.knots[0].x == (old line.knots)[0].x + dx and line.knots[0].y == (old line.knots)[0].y + dy
   }
 
-  // A drag never opens a narrow gap between an edge and an end that was on it.
+  // A drag never opens a narrow gap between an edge and an end that was on it or beyond it.
   claim line.is_loop or every at in [0, line.knots.size - 1] {
-    opens_no_narrow_gap((old line.knots)[at], line.knots[at])
+    opens_no_narrow_gap((old line.knots)[at], line.knots[at].x, line.knots[at].y)
   }
 
   var free = copy line
   move_by(edit free, dx, dy)
-  var across = free.knots[0].x - line.knots[0].x, down = free.knots[0].y - line.knots[0].y
-  for end in [line.knots[0], line.knots[line.knots.size - 1]] {
-    if line.is_loop or not is_on_page(end) { continue }
-    if is_held(end.x, across, page_width) { across = 0 }
-    if is_held(end.y, down, page_height) { down = 0 }
-  }
-
+  (across, down) =
+    held_shift(ends_of(line), free.knots[0].x - line.knots[0].x, free.knots[0].y - line.knots[0].y)
   move_by(edit line, across, down)
 }
 
-fn is_on_page(knot: Knot) -> Bool { 0 <= knot.x <= page_width and 0 <= knot.y <= page_height }
-
-fn is_held(coordinate: Int, shift: Int, page_size: Int) -> Bool {
-  (coordinate == 0 and 0 < shift < edge_hold)
-    or (coordinate == page_size and -edge_hold < shift < 0)
+fn ends_of(line: Line) -> List<Knot> {
+  if line.is_loop { [] } else { [line.knots[0], line.knots[line.knots.size - 1]] }
 }
 
-spec fn opens_no_narrow_gap(before: Knot, after: Knot) -> Bool {
-  if 0 <= before.x <= page_width and 0 <= before.y <= page_height {
+// Stopping one end on an edge can leave another just inside it, so this goes on until none is.
+fn held_shift(ends: [Knot], dx: Int, dy: Int) -> (Int, Int) {
+  var across = dx, down = dy
+  loop {
+    var next_across = across, next_down = down
+    for end in ends {
+      if not is_on_page(end.x, end.y) and not is_on_page(end.x + across, end.y + down) { continue }
+      next_across = shorter(next_across, stopped_at_edge(end.x, across, page_width))
+      next_down = shorter(next_down, stopped_at_edge(end.y, down, page_height))
+    }
+
+    if (next_across, next_down) == (across, down) { return (across, down) }
+    (across, down) = (next_across, next_down)
+  }
+}
+
+fn is_on_page(x: Int, y: Int) -> Bool { 0 <= x <= page_width and 0 <= y <= page_height }
+
+fn shorter(a: Int, b: Int) -> Int {
+  if a.abs() <= b.abs() { a } else { b }
+}
+
+fn stopped_at_edge(coordinate: Int, shift: Int, page_size: Int) -> Int {
+  landing = coordinate + shift
+  if coordinate <= 0 and 0 < landing < edge_hold { return -coordinate }
+  is_just_inside = page_size - edge_hold < landing < page_size
+  if coordinate >= page_size and is_just_inside { page_size - coordinate } else { shift }
+}
+
+spec fn opens_no_narrow_gap(end: Knot, x: Int, y: Int) -> Bool {
+  if (0 <= end.x <= page_width and 0 <= end.y <= page_height)
+      or (0 <= x <= page_width and 0 <= y <= page_height) {
     every (gap_before, gap) in [
-      (before.x, after.x),
-      (before.y, after.y),
-      (page_width - before.x, page_width - after.x),
-      (page_height - before.y, page_height - after.y),
+      (Int(end.x), x),
+      (Int(end.y), y),
+      (page_width - end.x, page_width - x),
+      (page_height - end.y, page_height - y),
     ] {
-      if gap_before == 0 { gap <= 0 or gap >= 40 }
+      if gap_before <= 0 { gap <= 0 or gap >= 40 }
     }
   }
 }
