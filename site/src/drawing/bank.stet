@@ -2,14 +2,23 @@
 import json { Json }
 import ../paint/color { Color }
 import ../paint/pigment { Paint, mix }
+import ../paint/tint { Clearness, Tint }
 
 // A place on a line, from 0 at its start to `line_end`.
 pub const line_end = 10_000
 pub type Along = Int where 0 <= it <= line_end
 
-pub data Stop { along: Along, color: Color }
+// A stop is only partly clear if it was added where a color fades to Clear.
+pub data Stop { along: Along, color: Color, clearness: Clearness = 0 }
 pub Stop is Ordered
 pub Stop is Json
+
+pub fn Stop.of(along: Along, tint: Tint) -> Stop {
+  Stop { along, color: tint.color, clearness: tint.clearness }
+}
+
+pub fn Stop.tint(self) -> Tint { Tint { color: @color, clearness: @clearness } }
+pub fn Stop.paint(self) -> Paint { Paint.of_tint(@tint()) }
 
 // The stops are in order of age, oldest first, so each keeps its index as it's dragged past
 // another.
@@ -17,12 +26,13 @@ pub data Bank { stops: List<Stop> } where stops.size >= 1
 pub Bank is Ordered
 pub Bank is Json
 
-pub fn Bank.of(color: Color) -> Bank { Bank { stops: [Stop { along: line_end / 2, color }] } }
+pub fn Bank.of(color: Color) -> Bank { Bank.of_tint(Tint { color }) }
+pub fn Bank.of_tint(tint: Tint) -> Bank { Bank { stops: [Stop.of(line_end / 2, tint)] } }
 
 // Between two stops, their paints are mixed. Past the last one, an open line keeps that stop's
 // paint, and a loop goes on round to the first.
 pub fn Bank.paint_at(self, along: Along, is_loop: Bool) -> Paint {
-  claim if @stops.all(stop => stop.color == @stops[0].color) { result == Paint.of(@stops[0].color) }
+  claim if @stops.all(stop => stop.tint() == @stops[0].tint()) { result == @stops[0].paint() }
 
   // The bank leaves each place in the newest of its colors there, and arrives in the oldest.
   claim every from, left_in in @stops {
@@ -36,11 +46,11 @@ pub fn Bank.paint_at(self, along: Along, is_loop: Bool) -> Paint {
   nearest = @stops.min_by(stop => way_forward(stop.along, along)) else panic("a bank has a stop")
   behind = @stops.last_where(stop => stop.along == nearest.along) else panic("a stop is there")
   ahead = @stops.min_by(stop => way_forward(along, stop.along)) else panic("a bank has a stop")
-  if not is_loop and behind.along > along { return Paint.of(ahead.color) }
-  if not is_loop and ahead.along < along { return Paint.of(behind.color) }
+  if not is_loop and behind.along > along { return ahead.paint() }
+  if not is_loop and ahead.along < along { return behind.paint() }
   passed = way_forward(behind.along, along)
   whole = passed + way_forward(along, ahead.along)
-  mix(Paint.of(behind.color), Paint.of(ahead.color), passed, max(whole, 1))
+  mix(behind.paint(), ahead.paint(), passed, max(whole, 1))
 }
 
 spec fn Bank.is_oldest_there(self, index: Size) -> Bool {
@@ -61,7 +71,7 @@ spec fn Bank.goes_between(
   is_loop: Bool,
   paint: Paint,
 ) -> Bool {
-  (first, second) = (Paint.of(from.color), Paint.of(to.color))
+  (first, second) = (from.paint(), to.paint())
   if from.along < to.along {
     if @stops.any(stop => from.along < stop.along < to.along) { return true }
     if not (from.along <= along < to.along) { return true }

@@ -1,4 +1,5 @@
 import ../paint/color { rgb }
+import ../paint/tint { clear }
 
 const red = rgb(0xff0000)
 const yellow = rgb(0xffff00)
@@ -46,4 +47,11 @@ test "a bank arrives in the oldest of the colors at a place, and leaves in the n
 test "on a loop, the nearest stop may be across the seam" {
   seamed = Bank { stops: [Stop { along: 3000, color: red }, Stop { along: 9900, color: yellow }] }
   expect seamed.nearest_stop(100, true) == 1 and seamed.nearest_stop(100, false) == 0
+}
+
+test "a color fades to Clear along a bank, and stays the same color as it thins" {
+  fading = Bank { stops: [Stop { along: 0, color: yellow }, Stop.of(8000, clear)] }
+  thin = fading.paint_at(2000, false).tint()
+  expect thin.clearness == 1024 and is_about(thin.color, yellow)
+  expect fading.paint_at(9000, false).tint() == clear
 }

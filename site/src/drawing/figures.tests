@@ -31,3 +31,9 @@ pub fn circle(x: Int, y: Int, radius: Int, inside: Color = blue, outside: Color 
     right: Bank.of(inside),
   }
 }
+
+// The most that two colors differ by, in red, green or blue.
+pub fn levels_apart(a: Color, b: Color) -> Int {
+  gaps = [Int(a.red) - b.red, Int(a.green) - b.green, Int(a.blue) - b.blue]
+  gaps.map(gap => gap.abs()).max() else 0
+}

@@ -80,8 +80,8 @@ pub spec fn is_at(point: Point, knot: Knot) -> Bool {
 }
 
 pub spec fn keeps_one_color(bank: Bank, paint: Paint) -> Bool {
-  if bank.stops.all(stop => stop.color == bank.stops[0].color) {
-    paint == Paint.of(bank.stops[0].color)
+  if bank.stops.all(stop => stop.tint() == bank.stops[0].tint()) {
+    paint == bank.stops[0].paint()
   }
 }
 

@@ -5,7 +5,11 @@
 //   tones, which are logarithms of the screen's levels.
 // - Blue and yellow pigments both reflect more green than they seem to. A Paint counts that hidden
 //   green too, and it shows once the blue and the yellow have canceled each other out.
+//
+// Clear is a paint with no pigment in it. It thins whatever it's mixed with, and leaves that much
+// room for the color that's behind.
 import ./color { Color }
+import ./tint { Tint, clear, fully_clear }
 
 const lightest = 4095
 
@@ -22,8 +26,10 @@ const easing = 1500
 type Tone = Int where 0 <= it <= lightest
 
 // Green is in finer units than red and blue, so that its hidden part comes off again exactly.
-pub data Paint { red: i32, green: i32, blue: i32 }
+pub data Paint { red: i32, green: i32, blue: i32, clearness: i32 = 0 }
 pub Paint is Ordered
+
+pub const clear_paint = Paint { red: 0, green: 0, blue: 0, clearness: fully_clear }
 
 const tones: List<Tone> = List.filled_by(256, tone_of_level)
 const levels: List<u8> = List.filled_by(lightest + 1, level_of_tone)
@@ -72,12 +78,47 @@ pub fn Paint.of(color: Color) -> Paint {
   Paint { red: i32(red), green: i32(green), blue: i32(blue) }
 }
 
-// A mixture can hold more green than the screen can show, and then it shows as much as it can.
+pub fn Paint.of_tint(tint: Tint) -> Paint {
+  claim if tint.clearness == 0 { result == Paint.of(tint.color) }
+  claim if tint.is_clear() { result == clear_paint }
+
+  mix(Paint.of(tint.color), clear_paint, tint.clearness, fully_clear)
+}
+
+// The color of the pigment alone, however thin it is.
 pub fn Paint.color(self) -> Color {
-  (red, blue) = (Int(@red).clamp(0, lightest), Int(@blue).clamp(0, lightest))
+  if @clearness == 0 { return color_of(@red, @green, @blue) }
+  cover = fully_clear - Int(@clearness)
+  if cover <= 0 { return clear.color }
+  color_of(
+    Int(@red) * fully_clear / cover,
+    Int(@green) * fully_clear / cover,
+    Int(@blue) * fully_clear / cover,
+  )
+}
+
+// The solver can overshoot a little, in clearness as it can in color.
+pub fn Paint.tint(self) -> Tint {
+  Tint { color: @color(), clearness: u16(@clearness.clamp(0, fully_clear)) }
+}
+
+// A mixture can hold more green than the screen can show, and then it shows as much as it can.
+fn color_of(red_amount: Int, green_amount: Int, blue_amount: Int) -> Color {
+  (red, blue) = (red_amount.clamp(0, lightest), blue_amount.clamp(0, lightest))
   hidden = hidden_green(red, blue)
-  green = ((Int(@green) - hidden.lift) / hidden.gain).clamp(0, lightest)
+  green = ((green_amount - hidden.lift) / hidden.gain).clamp(0, lightest)
   Color { red: levels[red], green: levels[green], blue: levels[blue] }
+}
+
+// Thin paint mixes with what's behind it, in proportion to how much it covers.
+pub fn seen_over(tint: Tint, behind: Color) -> Color {
+  claim result == mix(Paint.of(tint.color), Paint.of(behind), tint.clearness, fully_clear).color()
+  claim if tint.clearness == 0 { result == tint.color }
+  claim if tint.is_clear() { result == behind }
+
+  if tint.clearness == 0 { return tint.color }
+  if tint.is_clear() { return behind }
+  mix(Paint.of(tint.color), Paint.of(behind), tint.clearness, fully_clear).color()
 }
 
 // A mixture of `whole` parts, of which `part` are the second paint.
@@ -91,6 +132,7 @@ pub fn mix(first: Paint, second: Paint, part: Int, whole: Int) -> Paint {
     red: between(first.red, second.red, part, whole),
     green: between(first.green, second.green, part, whole),
     blue: between(first.blue, second.blue, part, whole),
+    clearness: between(first.clearness, second.clearness, part, whole),
   }
 }
 

@@ -1,3 +1,4 @@
+import ../drawing/figures { levels_apart }
 import ./color { rgb }
 
 fn half_and_half(first: u32, second: u32) -> Color {
@@ -38,4 +39,23 @@ test "black and white meet in a gray that's darker than their average" {
 
 test "a color that's mixed with itself stays as it is" (color: Color, part: u8) {
   expect mix(Paint.of(color), Paint.of(color), part, 255).color() == color
+}
+
+// Up to seven eighths of the mixture is Clear. Any thinner, and its color hardly shows.
+type Eighths = Int where 0 <= it <= 7
+
+test "Clear thins a color, and doesn't tint it" (color: Color, part: Eighths) {
+  thin = mix(Paint.of(color), clear_paint, part, 8).tint()
+  expect thin.clearness == part * 512 and levels_apart(thin.color, color) <= 1
+}
+
+test "thin yellow is green over blue, and pale over paper" {
+  thin = Tint { color: rgb(0xffd21f), clearness: 2048 }
+  expect levels_apart(seen_over(thin, rgb(0x1435b8)), Color { red: 102, green: 185, blue: 91 }) <= 1
+  expect levels_apart(seen_over(thin, rgb(0xf7f3ea)), Color { red: 251, green: 231, blue: 106 })
+    <= 1
+}
+
+test "thin paint over its own color changes nothing" (tint: Tint) {
+  expect seen_over(tint, tint.color) == tint.color
 }

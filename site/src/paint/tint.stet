@@ -1,0 +1,15 @@
+// A color that may have been thinned with Clear.
+import ./color { Color, rgb }
+
+// How much of what's behind shows through. The steps are finer than a screen's levels, or a shadow
+// would have bands.
+pub const fully_clear = 4096
+pub type Clearness = u16 where it <= fully_clear
+
+pub data Tint { color: Color, clearness: Clearness = 0 }
+pub Tint is Ordered
+
+// Clear's color never shows.
+pub const clear = Tint { color: rgb(0), clearness: fully_clear }
+
+pub fn Tint.is_clear(self) -> Bool { @clearness == fully_clear }
