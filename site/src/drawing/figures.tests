@@ -1,5 +1,6 @@
 // Lines for tests to draw with.
 import ../paint/color { Color, rgb }
+import ../paint/tint { clear }
 import ./bank { Bank }
 import ./line { Knot, Line }
 
@@ -37,3 +38,8 @@ pub fn levels_apart(a: Color, b: Color) -> Int {
   gaps = [Int(a.red) - b.red, Int(a.green) - b.green, Int(a.blue) - b.blue]
   gaps.map(gap => gap.abs()).max() else 0
 }
+
+pub const clear_bank = Bank.of_tint(clear)
+
+// The line with Clear on its left, which is the outside of a clockwise loop.
+pub fn cleared(it: Line) -> Line { Line { ..it, left: clear_bank } }

@@ -1,11 +1,20 @@
 // A slow model of the spreading and the softening. It shares no code with the meshes or the
 // multigrid solver: it works on the whole sheet, in F64, by conjugate gradients, and stops only
 // when there's next to no error left.
+import ../drawing/figures { levels_apart }
 import ./areas { areas_of }
-import ./pigment { Paint }
+import ./color { rgb }
+import ./pigment { Paint, seen_over }
 import ./sheet { Sheet, Wall }
 
-data Amounts { red: F64 = 0.0, green: F64 = 0.0, blue: F64 = 0.0, softness: F64 = 0.0 }
+data Amounts {
+  red: F64 = 0.0,
+  green: F64 = 0.0,
+  blue: F64 = 0.0,
+  clearness: F64 = 0.0,
+  softness: F64 = 0.0,
+}
+
 Amounts is vector
 
 // Green is in finer units than red and blue, and softness is in coarser ones.
@@ -13,6 +22,7 @@ inline fn Amounts.dot(self, other: Amounts) -> F64 {
   @red * other.red
     + @green * other.green * 1e-6
     + @blue * other.blue
+    + @clearness * other.clearness
     + @softness * other.softness * 1e3
 }
 
@@ -26,6 +36,7 @@ pub fn modeled_paints(sheet: Sheet) -> List<Paint> {
         red: F64(shore.paint.red),
         green: F64(shore.paint.green),
         blue: F64(shore.paint.blue),
+        clearness: F64(shore.paint.clearness),
         softness: F64(shore.softness),
       }
       none => Amounts {}
@@ -58,7 +69,12 @@ pub fn modeled_paints(sheet: Sheet) -> List<Paint> {
     for at in soft_areas.flatten() { amounts[at] = blurred[at] }
   }
 
-  amounts.map(it => Paint { red: whole(it.red), green: whole(it.green), blue: whole(it.blue) })
+  amounts.map(it => Paint {
+    red: whole(it.red),
+    green: whole(it.green),
+    blue: whole(it.blue),
+    clearness: whole(it.clearness),
+  })
 }
 
 fn whole(amount: F64) -> i32 {
@@ -108,12 +124,11 @@ fn at_rest(columns: Size, springs: [Spring]) -> List<Amounts> {
   values
 }
 
+// Thin paint is judged over both black and white.
 pub fn largest_difference(a: Paint, b: Paint) -> Int {
-  (first, second) = (a.color(), b.color())
-  gaps = [
-    Int(first.red) - second.red,
-    Int(first.green) - second.green,
-    Int(first.blue) - second.blue,
-  ]
-  gaps.map(gap => gap.abs()).max() else 0
+  if a.clearness == 0 and b.clearness == 0 { return levels_apart(a.color(), b.color()) }
+  gaps = [rgb(0), rgb(0xffffff)].map(
+    behind => levels_apart(seen_over(a.tint(), behind), seen_over(b.tint(), behind))
+  )
+  max(gaps[0], gaps[1])
 }

@@ -36,15 +36,17 @@ pub fn Patch.paints(self) -> List<Paint> {
     }
   }
 
+  // With no Clear on its banks, nothing thins an area's paint.
+  claim if is_bordered_by_colors(@cells) { result.all(it => it.clearness == 0) }
+
   // Only a page that no line touches has no bank at all.
   first = @cells.first_where(cell => cell.shore is not none)?.shore?.paint else Paint.of(paper)
   if @cells.all(cell => if cell.shore is some(shore) { shore.paint == first } else { true }) {
     return List.filled(@cells.size, first)
   }
 
-  sharp = @spread()
-  has_soft_line = @cells.any(cell => (cell.shore?.softness else 0) > 0)
-  (if has_soft_line { @softened(sharp) } else { sharp }).map(paint_in)
+  has_clear = @cells.any(cell => (cell.shore?.paint.clearness else 0) != 0)
+  @washes(has_clear).map(wash => paint_in(wash, has_clear))
 }
 
 pub spec fn is_bordered_only_by(cells: [Cell], paint: Paint) -> Bool {
@@ -53,24 +55,44 @@ pub spec fn is_bordered_only_by(cells: [Cell], paint: Paint) -> Bool {
   }
 }
 
+pub spec fn is_bordered_by_colors(cells: [Cell]) -> Bool {
+  any cell in cells { cell.shore is not none } and every cell in cells {
+    if cell.shore is some(shore) { shore.paint.clearness == 0 }
+  }
+}
+
+// A wash has room for one amount beside red, green and blue. So it takes two spreadings only if an
+// area has both a soft line and some Clear.
+type Fourth = clearness | softness
+
+fn Patch.washes(self, has_clear: Bool) -> List<Wash> {
+  proved require @is_whole()
+
+  if @cells.all(cell => (cell.shore?.softness else 0) == 0) { return @spread(:clearness) }
+  var sharp = @spread(:softness)
+  softnesses = sharp.map(wash => wash.amounts[3])
+  if has_clear { sharp = @spread(:clearness) }
+  @softened(sharp, softnesses)
+}
+
 // Spreads the banks' paint as if every line were hard.
-fn Patch.spread(self) -> List<Wash> {
+fn Patch.spread(self, fourth: Fourth) -> List<Wash> {
   proved require @is_whole()
 
   mesh = @mesh(wall => wall == :open, index => F32(@cells[index].pull) / F32(cell_parts))
-  settle(mesh, @cells.map(wash_of))
+  settle(mesh, @cells.map(cell => wash_of(cell, fourth)))
 }
 
 // Blurs the paint across soft lines, but never across hard ones. Softness has spread from the banks
 // along with their paint, and the less of it a cell has, the harder it holds on to its sharp color.
-fn Patch.softened(self, take sharp: List<Wash>) -> List<Wash> {
-  proved require @is_whole() and sharp.size == @cells.size
+fn Patch.softened(self, take sharp: List<Wash>, softnesses: [F32]) -> List<Wash> {
+  proved require @is_whole() and sharp.size == softnesses.size == @cells.size
 
   cells_per_softness = F32(blur_per_softness * F64(fine_per_unit) / F64(@cell_size))
   mesh = @mesh(
     wall => wall != :hard,
     index => {
-      blur = softness_in(sharp[index]) * cells_per_softness
+      blur = softnesses[index] * cells_per_softness
       1.0 / (blur * blur + 0.001)
     },
   )
@@ -78,17 +100,21 @@ fn Patch.softened(self, take sharp: List<Wash>) -> List<Wash> {
   settle(mesh, sharp)
 }
 
-fn softness_in(wash: Wash) -> F32 { wash.amounts[3] }
-
-fn wash_of(cell: Cell) -> Wash {
+fn wash_of(cell: Cell, fourth: Fourth) -> Wash {
   shore = cell.shore else return Wash {}
   paint = shore.paint
-  Wash { amounts: [F32(paint.red), F32(paint.green), F32(paint.blue), F32(shore.softness)] }
+  last = if fourth == :clearness { F32(paint.clearness) } else { F32(shore.softness) }
+  Wash { amounts: [F32(paint.red), F32(paint.green), F32(paint.blue), last] }
 }
 
-fn paint_in(wash: Wash) -> Paint {
-  [red, green, blue, _] = wash.amounts
-  Paint { red: rounded(red), green: rounded(green), blue: rounded(blue) }
+fn paint_in(wash: Wash, has_clear: Bool) -> Paint {
+  [red, green, blue, last] = wash.amounts
+  Paint {
+    red: rounded(red),
+    green: rounded(green),
+    blue: rounded(blue),
+    clearness: if has_clear { rounded(last) } else { 0 },
+  }
 }
 
 pub fn rounded(amount: F32) -> i32 {

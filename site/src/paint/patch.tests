@@ -23,7 +23,7 @@ fn averaged(patch: Patch) -> List<Wash> {
   var washes = List.filled(patch.cells.size, Wash {})
   for _ in 0..900 {
     for at, cell in patch.cells {
-      var weight = F32(cell.pull) / F32(cell_parts), total = wash_of(cell) * weight
+      var weight = F32(cell.pull) / F32(cell_parts), total = wash_of(cell, :clearness) * weight
       for other in [at - patch.columns, at - 1, at + 1, at + patch.columns] {
         if not (0 <= other < washes.size) { continue }
         first = patch.cells[min(at, other)]
@@ -56,7 +56,7 @@ const scenes: List<List<Line>> = [
 
 test "paint settles where endless averaging would leave it" {
   patch = whole_page(scenes[each(0..scenes.size)])
-  (fast, slow) = (patch.paints(), averaged(patch).map(paint_in))
+  (fast, slow) = (patch.paints(), averaged(patch).map(wash => paint_in(wash, true)))
   worst = List.filled_by(fast.size, at => largest_difference(fast[at], slow[at])).max() else 0
   expect worst <= 2
 }

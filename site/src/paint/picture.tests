@@ -1,13 +1,13 @@
 import ../drawing/bank { Bank }
 import ../drawing/curve { Curve }
-import ../drawing/figures { blue, circle, red, through, white, yellow }
+import ../drawing/figures { blue, circle, cleared, levels_apart, red, through, white, yellow }
 import ../drawing/line { Knot, Softness }
 import ../drawing/vector { Vector }
 import ../examples/examples { Example }
 import ./color { rgb }
 import ./grid { draft_grid, finished_grid }
 import ./model { largest_difference, modeled_paints }
-import ./pigment { mix }
+import ./pigment { mix, seen_over }
 
 // Each pixel is 10 units wide.
 const small = Grid { cell_size: 10_000 }
@@ -224,6 +224,27 @@ test "paint settles round a tight zigzag" {
 test "each example's draft is spread and softened as the model says" {
   set_time_limit(120s)
   expect error_in(Example.all[each(0..Example.all.size)].lines(), draft_grid) <= 1
+}
+
+test "Clear is spread and softened as the model says" {
+  set_time_limit(120s)
+  lines = [
+    cleared(through([(0, 200), (1100, 220), (100, 330), (1100, 380)], right: yellow)),
+    Line { ..cleared(circle(300, 600, 120, inside: rgb(0))), softness: each(0, 60) },
+    through([(700, 500), (1000, 790)], blue, white),
+  ]
+
+  // The solver is as close as it is with white in place of Clear, which is 1 level. Thin paint is
+  // rounded once more, before it's mixed with what's behind it.
+  expect error_in(lines, draft_grid) <= 2
+}
+
+test "however a color spreads into Clear, it keeps its hue" (scribbles: [Scribble; 3]) {
+  color = scribbles[0].right
+  lines = scribbles.map(it => cleared(Scribble { ..it, right: color }.line()))
+  for paint in paints_of(Sheet.of(lines + [circle(600, 400, 100, color, color)], tiny)) {
+    expect levels_apart(seen_over(paint.tint(), color), color) <= 1
+  }
 }
 
 // The model would take minutes on the finished grid. This one is just fine enough for an area to

@@ -80,9 +80,7 @@ pub spec fn is_at(point: Point, knot: Knot) -> Bool {
 }
 
 pub spec fn keeps_one_color(bank: Bank, paint: Paint) -> Bool {
-  if bank.stops.all(stop => stop.tint() == bank.stops[0].tint()) {
-    paint == bank.stops[0].paint()
-  }
+  if bank.stops.all(stop => stop.tint() == bank.stops[0].tint()) { paint == bank.stops[0].paint() }
 }
 
 // Rounding mustn't take a point off a straight side. Two lines that share that side would then
