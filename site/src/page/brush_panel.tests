@@ -1,5 +1,5 @@
 import test_tabs { BrowserTab, css }
-import ../paint/patch { paper }
+import ../paint/picture { paper }
 import ../visitor {
   blank_page, blue, color_at, drag, draw_horizon, red, selected_horizon, surface, yellow,
 }

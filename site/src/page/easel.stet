@@ -6,8 +6,9 @@ import worker
 import ../drawing/line { Line, page_height, page_width }
 import ../drawing/vector { Vector }
 import ../paint/color { Color }
+import ../paint/film { Film }
 import ../paint/grid { Grid, draft_grid, finished_grid }
-import ../paint/picture { Picture, picture_of, pixel }
+import ../paint/picture { Picture, film_of, picture_from, pixel }
 import ./studio
 
 // The lines that the canvas was last painted from, and whether that was in full detail.
@@ -46,7 +47,8 @@ task finish {
 
 // If the worker's script can't be fetched, it's better to keep the page waiting than to not paint.
 pub fn painted(lines: List<Line>, detail: Grid) -> Picture {
-  await worker.run(() => picture_of(lines, detail)) else picture_of(lines, detail)
+  films: List<Film> = [await worker.run(() => film_of(lines, detail)) else film_of(lines, detail)]
+  await worker.run(() => picture_from(films, detail)) else picture_from(films, detail)
 }
 
 // The color that shows at a point of the page. There's none beyond its edges.

@@ -1,6 +1,6 @@
 import test_tabs { becomes_true, css, open_blank_tab, open_tab, wait }
 import ../drawing/figures { through }
-import ../paint/patch { paper }
+import ../paint/picture { paper }
 import ../visitor {
   begin_drag, blank_page, blue, color_at, draw_horizon, red, selected_horizon, yellow,
 }

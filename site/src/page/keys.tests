@@ -1,5 +1,5 @@
 import test_tabs { BrowserTab, css, open_tab, role }
-import ../paint/patch { paper }
+import ../paint/picture { paper }
 import ../visitor {
   begin_drag, blank_page, blue, color_at, drag, draw_horizon, red, selected_horizon, surface,
 }

@@ -1,5 +1,5 @@
 import test_tabs { css }
-import ../paint/patch { paper }
+import ../paint/picture { paper }
 import ../visitor { blank_page, blue, color_at, drag, red, selected_horizon, surface, yellow }
 
 with test_tabs

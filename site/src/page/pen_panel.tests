@@ -1,6 +1,6 @@
 import test_tabs { css, wait }
 import ../paint/color { rgb }
-import ../paint/patch { paper }
+import ../paint/picture { paper }
 import ../visitor {
   begin_drag, blank_page, blue, color_at, color_now_at, drag, draw_horizon, red, surface,
 }

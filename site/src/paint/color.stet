@@ -10,6 +10,13 @@ pub fn rgb(code: u32) -> Color {
   Color { red: u8.wrap(code >> 16), green: u8.wrap(code >> 8), blue: u8.wrap(code) }
 }
 
+// The number that `rgb` makes this color from.
+pub fn Color.code(self) -> u32 {
+  claim result < 1 << 24 and rgb(result) == self
+
+  (u32(@red) << 16) | (u32(@green) << 8) | @blue
+}
+
 pub fn Color.hex(self) -> Text { "#{Int(@red).hex(2)}{Int(@green).hex(2)}{Int(@blue).hex(2)}" }
 
 // Reads what `hex` writes, which is also what a color field holds.

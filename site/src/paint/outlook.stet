@@ -1,5 +1,4 @@
 // What each cell sees along its links. Of several lines that cross one, it sees only the nearest.
-import ./color { Color }
 import ./crossings { links_crossed }
 import ./geometry {
   crosses, depth, is_blocked, lean, neighbor, paint_facing, run, runs_through, setback, turn,
@@ -8,6 +7,7 @@ import ./grid { Direction, Grid, Link, Square }
 import ./inset { most_hairs }
 import ./pieces { Piece }
 import ./pigment { Paint }
+import ./tint { Tint }
 
 // Distances within a cell are measured in these parts of its side.
 pub const cell_parts = 128
@@ -28,7 +28,7 @@ pub data Sight {
   lean: Int,     // How much deeper the line gets, a hair to one side.
   setback: Int,  // How far it is behind any others that it lies exactly on.
   shore: Shore,
-  beyond: Color,
+  beyond: Tint,
 }
 
 pub Sight is Ordered
@@ -125,7 +125,7 @@ pub fn Sight.of(piece: Piece, link: Link, grid: Grid) -> Sight {
   proved require crosses(piece.start, piece.end, link, grid)
   claim never panics
   claim result.shore.paint == paint_facing(piece, link.from, grid)
-  claim result.beyond == paint_facing(piece, neighbor(link), grid).color()
+  claim result.beyond == paint_facing(piece, neighbor(link), grid).tint()
   claim result.shore.softness == piece.softness
   claim result.depth == depth(piece, link, grid) and result.lean == lean(piece, link)
   claim result.setback
@@ -162,7 +162,7 @@ pub fn Sight.of(piece: Piece, link: Link, grid: Grid) -> Sight {
       paint: if shows_right_bank { piece.right } else { piece.left },
       distance: u8(distance),
     },
-    beyond: (if shows_right_bank { piece.left } else { piece.right }).color(),
+    beyond: (if shows_right_bank { piece.left } else { piece.right }).tint(),
   }
 }
 

@@ -1,12 +1,11 @@
 // A patch is one area, cut out of its sheet. It's painted with no knowledge of the rest, which is
 // why no color can leak into it.
 import ./areas { is_ascending }
-import ./color { rgb }
 import ./diffusion { Wash, settle }
 import ./grid { CellSize, fine_per_unit, longest_row, most_cells }
 import ./mesh { Link, Mesh }
 import ./outlook { cell_parts }
-import ./pigment { Paint }
+import ./pigment { Paint, clear_paint }
 import ./sheet { Cell, Wall }
 
 // `indexes` are the cells' numbers on a sheet of this many columns, in order.
@@ -19,8 +18,6 @@ pub spec fn Patch.is_whole(self) -> Bool {
     and 0 < @columns <= longest_row
     and every index in @indexes { index < @columns * longest_row }
 }
-
-pub const paper = rgb(0xf7f3ea)
 
 // How far a blur reaches, in page units, for each step of softness.
 const blur_per_softness = 0.6
@@ -36,11 +33,13 @@ pub fn Patch.paints(self) -> List<Paint> {
     }
   }
 
+  claim if has_no_color(@cells) { result.all(it => it == clear_paint) }
+
   // With no Clear on its banks, nothing thins an area's paint.
   claim if is_bordered_by_colors(@cells) { result.all(it => it.clearness == 0) }
 
-  // Only a page that no line touches has no bank at all.
-  first = @cells.first_where(cell => cell.shore is not none)?.shore?.paint else Paint.of(paper)
+  // Only a layer with no line on the page has no bank at all.
+  first = @cells.first_where(cell => cell.shore is not none)?.shore?.paint else clear_paint
   if @cells.all(cell => if cell.shore is some(shore) { shore.paint == first } else { true }) {
     return List.filled(@cells.size, first)
   }
@@ -52,6 +51,12 @@ pub fn Patch.paints(self) -> List<Paint> {
 pub spec fn is_bordered_only_by(cells: [Cell], paint: Paint) -> Bool {
   any cell in cells { cell.shore is not none } and every cell in cells {
     if cell.shore is some(shore) { shore.paint == paint }
+  }
+}
+
+pub spec fn has_no_color(cells: [Cell]) -> Bool {
+  every cell in cells {
+    if cell.shore is some(shore) { shore.paint == clear_paint }
   }
 }
 

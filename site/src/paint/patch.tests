@@ -61,6 +61,6 @@ test "paint settles where endless averaging would leave it" {
   expect worst <= 2
 }
 
-test "an empty page is bare paper" {
-  expect whole_page([]).paints().all(paint => paint.color() == paper)
+test "an empty layer is Clear all over" {
+  expect whole_page([]).paints().all(paint => paint.tint().is_clear())
 }

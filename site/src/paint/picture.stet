@@ -1,27 +1,64 @@
-// Turns lines into a picture. The brief's three rules are proved in rules.stet.
+// Turns each layer's lines into a film, and the films into a picture. The rules that this keeps are
+// proved in rules.stet.
 import ../drawing/line { Line }
 import ./areas { area_fits, areas_never_overlap, areas_of, is_area, is_within }
-import ./color { Color }
+import ./color { Color, rgb }
+import ./film { Film, Speck }
 import ./grid { Grid }
 import ./outlook { cell_parts }
 import ./patch { Patch, rounded }
 import ./pigment { Paint }
 import ./sheet { Sheet }
 
+pub const paper = rgb(0xf7f3ea)
+
 // There are four bytes for each pixel, as a canvas takes them.
 pub data Picture { width: Size, height: Size, bytes: List<u8> }
 
-export fn picture_of(lines: List<Line>, grid: Grid) -> Picture {
+export fn film_of(lines: List<Line>, grid: Grid) -> Film {
   // Painting always ends. The only panic that isn't ruled out is for a solver that runs away.
   claim terminates
   claim never panics except [rounded, "deep recursion"]
+  claim result.size() == grid.cell_count()
+
+  film_on(Sheet.of(lines, grid))
+}
+
+// Lays films on the paper, from back to front.
+export fn picture_from(films: List<Film>, grid: Grid) -> Picture {
+  require films.all(film => film.size() == grid.cell_count())
+  claim terminates
+  claim never panics
 
   // A canvas gets just the bytes that it needs, and nothing behind it shows through.
   claim result.width == grid.columns() and result.height == grid.rows()
   claim result.bytes.size == 4 * result.width * result.height and is_opaque(result.bytes)
+  claim every cell in 0..grid.cell_count() { shows(result.bytes, cell, seen_through(films, cell)) }
 
-  sheet = Sheet.of(lines, grid)
-  Picture { width: grid.columns(), height: grid.rows(), bytes: bytes_of(sheet) }
+  var bytes = List.filled(4 * grid.cell_count(), u8(255))
+  for cell in 0..grid.cell_count() {
+    invariant every done in 0..cell { shows(bytes, done, seen_through(films, done)) }
+
+    var color = paper
+    for depth, film in films {
+      invariant color == seen_through(films[..depth], cell)
+
+      color = film.at(cell).over(color)
+    }
+
+    bytes[4 * cell] = color.red
+    bytes[4 * cell + 1] = color.green
+    bytes[4 * cell + 2] = color.blue
+  }
+
+  Picture { width: grid.columns(), height: grid.rows(), bytes }
+}
+
+// The front film goes over all that the others show together.
+pub spec fn seen_through(films: [Film], cell: Size) -> Color {
+  front = films.last() else return paper
+  behind = seen_through(films[..films.size - 1], cell)
+  if cell < front.size() { front.at(cell).over(behind) } else { behind }
 }
 
 pub fn pixel(bytes: [u8], index: Size) -> Color {
@@ -30,38 +67,28 @@ pub fn pixel(bytes: [u8], index: Size) -> Color {
   Color { red: bytes[4 * index], green: bytes[4 * index + 1], blue: bytes[4 * index + 2] }
 }
 
-pub fn bytes_of(sheet: Sheet) -> List<u8> {
-  claim result.size == 4 * sheet.cells.size and is_opaque(result)
-
-  // Every area shows just what it would if it were cut out and painted alone.
-  claim every area: List<Size> {
-    if is_area(sheet, area) {
-      paints_alone(sheet, area) is some(alone) and every at, cell in area {
-        at < alone.size and shows(result, cell, pixel_color(sheet, cell, alone[at]))
-      }
-    }
-  }
-
-  paints = paints_of(sheet)
-  var bytes = List.filled(4 * paints.size, u8(255))
-  for index, paint in paints {
-    invariant every done in 0..index { shows(bytes, done, pixel_color(sheet, done, paints[done])) }
-
-    color = pixel_color(sheet, index, paint)
-    bytes[4 * index] = color.red
-    bytes[4 * index + 1] = color.green
-    bytes[4 * index + 2] = color.blue
-  }
-
-  bytes
-}
-
 spec fn is_opaque(bytes: [u8]) -> Bool {
   every index in 0..bytes.size / 4 { bytes[4 * index + 3] == 255 }
 }
 
 spec fn shows(bytes: [u8], index: Size, color: Color) -> Bool {
   4 * index + 4 <= bytes.size and pixel(bytes, index) == color
+}
+
+pub fn film_on(sheet: Sheet) -> Film {
+  claim result.size() == sheet.cells.size
+
+  // Every area shows just what it would if it were cut out and painted alone.
+  claim every area: List<Size> {
+    if is_area(sheet, area) {
+      paints_alone(sheet, area) is some(alone) and every at, cell in area {
+        at < alone.size and result.at(cell) == speck_of(sheet, cell, alone[at])
+      }
+    }
+  }
+
+  paints = paints_of(sheet)
+  Film.filled_by(paints.size, index => speck_of(sheet, index, paints[index]))
 }
 
 // Paints each area by itself, and gives the paint of every cell.
@@ -142,24 +169,16 @@ pub fn cut_out(sheet: Sheet, area: [Size]) -> Patch {
 
 // A pixel that a hard line runs through is partly on each side of it, and shows some of both.
 // Without that, edges would be jagged.
-pub fn pixel_color(sheet: Sheet, index: Size, paint: Paint) -> Color {
+pub fn speck_of(sheet: Sheet, index: Size, paint: Paint) -> Speck {
   require index < sheet.cells.size
-
-  // Even such a pixel is at least half its own area's color, and has nothing but the far bank's
-  // too.
-  claim is_mostly(result.red, paint.color().red, sheet.beyond[index].red)
-    and is_mostly(result.green, paint.color().green, sheet.beyond[index].green)
-    and is_mostly(result.blue, paint.color().blue, sheet.beyond[index].blue)
+  claim result.own == paint.tint()
+  claim result == Speck.plain(paint.tint()) or result.far == sheet.beyond[index]
 
   cell = sheet.cells[index]
   if cell.is_on_edge() and cell.shore is some(shore) {
-    return paint.color().blended(sheet.beyond[index], cell_parts / 2 - shore.distance, cell_parts)
+    far_part = u8(cell_parts / 2 - shore.distance)
+    return Speck { own: paint.tint(), far: sheet.beyond[index], far_part }
   }
 
-  paint.color()
-}
-
-// Whether a level is between two others, and no nearer to the second.
-spec fn is_mostly(level: Int, own: Int, other: Int) -> Bool {
-  min(own, other) <= level <= max(own, other) and (level - own).abs() <= (level - other).abs()
+  Speck.plain(paint.tint())
 }

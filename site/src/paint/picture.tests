@@ -4,7 +4,6 @@ import ../drawing/figures { blue, circle, cleared, levels_apart, red, through, w
 import ../drawing/line { Knot, Softness }
 import ../drawing/vector { Vector }
 import ../examples/examples { Example }
-import ./color { rgb }
 import ./grid { draft_grid, finished_grid }
 import ./model { largest_difference, modeled_paints }
 import ./pigment { mix, seen_over }
@@ -14,6 +13,11 @@ const small = Grid { cell_size: 10_000 }
 
 // Each pixel is 50 units wide, with its center on a multiple of 25.
 const tiny = Grid { cell_size: 50_000 }
+
+// A painting of one layer.
+pub fn picture_of(lines: List<Line>, grid: Grid) -> Picture {
+  picture_from([film_of(lines, grid)], grid)
+}
 
 fn Picture.color_at(self, column: Int, row: Int) -> Color { pixel(@bytes, row * @width + column) }
 
@@ -166,7 +170,7 @@ test "a triangle holds its color, however its sides meet the grid" (corners: [(S
   paints = paints_of(Sheet.of([triangle], tiny))
 
   // A triangle that slips between all the centers leaves the page bare.
-  if paints.all(paint => paint.color() == patch.paper) { return }
+  if paints.all(paint => paint.tint().is_clear()) { return }
   for index, paint in paints {
     center = (index % 24 * 50 + 25, index / 24 * 50 + 25)
     turns =

@@ -1,7 +1,9 @@
-// The brief's three rules, proved of the bytes that go to the canvas.
+// The rules of painting, proved of the bytes that go to the canvas. `lines` are one layer's, and
+// `films` are those of all the layers that show, from back to front.
 import ../drawing/line { Line }
 import ./areas { area_fits, is_area }
 import ./color { Color }
+import ./film { Film }
 import ./geometry { crosses, is_in_view, is_on_a_hard_line, lies_along, setback }
 import ./grid { Grid, Link }
 import ./lemmas/banks {
@@ -10,10 +12,11 @@ import ./lemmas/banks {
 import ./lemmas/fences { Fence }
 import ./lemmas/likeness { areas_alike, cells_alike, look_alike_from }
 import ./lemmas/pixels { one_shore_fills_exactly, same_cells_same_pixels }
+import ./lemmas/stacks { same_in_front }
 import ./lemmas/touching { meet_a_link_together }
 import ./lemmas/walls { Laying, fence_seals, is_inside }
 import ./outlook { survey }
-import ./picture { bytes_of, picture_of, pixel }
+import ./picture { film_of, film_on, picture_from, pixel, seen_through }
 import ./pieces { Piece, all_pieces, pieces_of }
 import ./pigment { Paint }
 import ./sheet { Sheet }
@@ -45,13 +48,25 @@ pub proof fn a_hard_loop_is_a_fence(lines: List<Line>, ring: Line) {
 // Second, nothing gets into an area. Two drawings that look the same from inside one give it the
 // same pixels, however they differ elsewhere, and whatever is on the far side of the lines round
 // it. Only a pixel that a hard line runs through shows some of that far side.
-pub proof fn nothing_leaks_in(lines: List<Line>, others: List<Line>, grid: Grid, area: List<Size>) {
-  require picture_of(lines, grid) returns _, picture_of(others, grid) returns _
+pub proof fn nothing_leaks_in(
+  lines: List<Line>,
+  others: List<Line>,
+  grid: Grid,
+  area: List<Size>,
+  films: List<Film>,
+  other_films: List<Film>,
+  depth: Size,
+) {
+  require film_of(lines, grid) returns _, film_of(others, grid) returns _
+  require all_fit(films, grid), depth < films.size, films[depth] == film_of(lines, grid)
+  require all_fit(other_films, grid),
+    other_films == films.with_item_at(depth, film_of(others, grid))
   require is_area(Sheet.of(lines, grid), area)
   require look_alike_from(area, all_pieces(lines), all_pieces(others), grid)
 
   claim every cell in area {
-    pixel(picture_of(lines, grid).bytes, cell) == pixel(picture_of(others, grid).bytes, cell)
+    pixel(picture_from(films, grid).bytes, cell)
+        == pixel(picture_from(other_films, grid).bytes, cell)
       or is_on_a_hard_line(cell, all_pieces(lines), grid)
   }
 
@@ -71,8 +86,17 @@ pub proof fn nothing_leaks_in(lines: List<Line>, others: List<Line>, grid: Grid,
   }
 
   same_cells_same_pixels(a.sheet, b.sheet, area)
-  prove picture_of(lines, grid).bytes == bytes_of(a.sheet)
-  prove picture_of(others, grid).bytes == bytes_of(b.sheet)
+  prove film_of(lines, grid) == film_on(a.sheet)
+  prove film_of(others, grid) == film_on(b.sheet)
+  prove every cell in area {
+    a.sheet.cells[cell].is_on_edge() or seen_through(films, cell) == seen_through(other_films, cell)
+  } by {
+    same_in_front(films, other_films, depth + 1, depth + 1, cell)
+  }
+}
+
+spec fn all_fit(films: [Film], grid: Grid) -> Bool {
+  every film in films { film.size() == grid.cell_count() }
 }
 
 // A line that lies exactly along a wall is behind it, unless it's hard and counts as lying at least
@@ -94,19 +118,21 @@ pub proof fn a_wall_hides_what_lies_along_it(
   if crosses(other.start, other.end, link, grid) { meet_a_link_together(wall, other, link, grid) }
 }
 
-// An area that's bordered by a single color fills with exactly that color. The only pixels that
-// this leaves out are those that a hard line runs through.
+// An area that's bordered by a single color fills with exactly that color, whatever is behind it.
+// The only pixels that this leaves out are those that a hard line runs through.
 pub proof fn one_color_fills_exactly(
   lines: List<Line>,
   grid: Grid,
   area: List<Size>,
   color: Color,
+  films: List<Film>,
 ) {
-  require picture_of(lines, grid) returns _, is_area(Sheet.of(lines, grid), area)
+  require film_of(lines, grid) returns _, is_area(Sheet.of(lines, grid), area)
+  require all_fit(films, grid), films.last() == film_of(lines, grid)
   require sees_only(Paint.of(color), area, all_pieces(lines), grid)
 
   claim every cell in area {
-    pixel(picture_of(lines, grid).bytes, cell) == color
+    pixel(picture_from(films, grid).bytes, cell) == color
       or is_on_a_hard_line(cell, all_pieces(lines), grid)
   }
 
@@ -129,15 +155,16 @@ pub proof fn one_color_fills_exactly(
   }
 
   one_shore_fills_exactly(laid.sheet, area, color)
-  prove picture_of(lines, grid).bytes == bytes_of(laid.sheet)
+  prove film_of(lines, grid) == film_on(laid.sheet)
 }
 
-// The picture depends on which lines there are, and not on their order.
+// A film depends on which lines its layer has, and not on their order. The picture is made from
+// nothing but the films.
 pub proof fn order_is_ignored(lines: List<Line>, reordered: List<Line>, grid: Grid) {
   require is_permutation(lines, reordered)
-  require picture_of(lines, grid) returns _, picture_of(reordered, grid) returns _
+  require film_of(lines, grid) returns _, film_of(reordered, grid) returns _
 
-  claim picture_of(lines, grid) == picture_of(reordered, grid)
+  claim film_of(lines, grid) == film_of(reordered, grid)
 
   one_sorted_order(lines, reordered)
 }

@@ -9,7 +9,9 @@ import ../visitor
 import ./color { rgb }
 import ./grid { draft_grid, finished_grid }
 import ./model { largest_difference }
+import ./picture { picture_of }
 import ./pigment { mix }
+import ./tint { Tint }
 
 fn center_of(column: Int, row: Int, grid: Grid) -> Vector {
   Vector { x: F64(column) + 0.5, y: F64(row) + 0.5 } * width_of_cell(grid)
@@ -50,7 +52,7 @@ test "a cell sees the bank on its own side of a line, however the line meets the
     for outlook in [around.up, around.left, around.right, around.down].filter_map(it => it) {
       expect outlook.is_blocked
       if depth > 0.001 { expect outlook.nearest.shore.paint == Paint.of(blue) }
-      if depth < -0.001 { expect outlook.nearest.beyond == blue }
+      if depth < -0.001 { expect outlook.nearest.beyond == Tint { color: blue } }
     }
   }
 }

@@ -1,10 +1,10 @@
 // A sheet is the grid with the lines laid over it. It says where the walls are, and which bank
 // each cell beside a line takes its paint from.
 import ../drawing/line { Line }
-import ./color { Color, rgb }
 import ./grid { CellSize, Grid, Square, longest_row, most_cells }
 import ./outlook { Outlook, Shore, Sight, Surroundings, cell_parts, survey }
 import ./pieces { all_pieces }
+import ./tint { Tint, clear }
 
 pub type Wall = open | soft | hard
 
@@ -19,7 +19,7 @@ pub data Cell {
 
 // `beyond` has the color on the far side of each cell's shore. It's kept out of the cells, which
 // are all that the spreading sees, and is only for smoothing edges.
-pub data Sheet { columns: Size, cell_size: CellSize, cells: List<Cell>, beyond: List<Color> }
+pub data Sheet { columns: Size, cell_size: CellSize, cells: List<Cell>, beyond: List<Tint> }
   where beyond.size == cells.size
     and 0 < columns <= longest_row
     and cells.size <= min(columns * longest_row, most_cells)
@@ -34,7 +34,7 @@ pub fn Sheet.cut(seen: Map<Square, Surroundings>, grid: Grid) -> Sheet {
 
   columns = grid.columns()
   var cells = List.filled(grid.cell_count(), Cell {})
-  var beyond = List.filled(cells.size, rgb(0))
+  var beyond = List.filled(cells.size, clear)
 
   // The last cell of a row is numbered next to the first of the following row, so wall them apart.
   for row in 0..grid.rows() {
@@ -95,7 +95,7 @@ pub spec fn surroundings_at(
   seen.get(grid.square_at(index)) else Surroundings {}
 }
 
-spec fn is_amid(cell: Cell, beyond: Color, around: Surroundings, is_last_in_row: Bool) -> Bool {
+spec fn is_amid(cell: Cell, beyond: Tint, around: Surroundings, is_last_in_row: Bool) -> Bool {
   cell == Cell.amid(around, is_last_in_row)
     and if nearest_of(around) is some(sight) { beyond == sight.beyond }
 }

@@ -1,20 +1,22 @@
 // An area's pixels follow from its own cells.
 import ../areas { area_fits, is_area }
 import ../color { Color }
+import ../film { Speck }
 import ../patch { is_bordered_only_by }
-import ../picture { bytes_of, cut_out, paints_alone, pixel }
+import ../picture { cut_out, film_on, paints_alone }
 import ../pigment { Paint, unmixed_paint_keeps_its_color }
 import ../sheet { Sheet }
+import ../tint { Tint }
 
 // A pixel that a hard line runs through also depends on the color of that line's far side.
 pub proof fn same_cells_same_pixels(a: Sheet, b: Sheet, area: List<Size>) {
   require a.columns == b.columns, a.cell_size == b.cell_size
   require is_area(a, area), is_area(b, area)
   require every cell in area { a.cells[cell] == b.cells[cell] }
-  require bytes_of(a) returns _, bytes_of(b) returns _
+  require film_on(a) returns _, film_on(b) returns _
 
   claim every cell in area {
-    pixel(bytes_of(a), cell) == pixel(bytes_of(b), cell)
+    film_on(a).at(cell) == film_on(b).at(cell)
       or (a.cells[cell].is_on_edge() and a.beyond[cell] != b.beyond[cell])
   }
 
@@ -28,10 +30,10 @@ pub proof fn one_shore_fills_exactly(sheet: Sheet, area: List<Size>, color: Colo
     if sheet.cells[cell].shore is some(shore) { shore.paint == Paint.of(color) }
   }
 
-  require bytes_of(sheet) returns _
+  require film_on(sheet) returns _
 
   claim every cell in area {
-    sheet.cells[cell].is_on_edge() or pixel(bytes_of(sheet), cell) == color
+    sheet.cells[cell].is_on_edge() or film_on(sheet).at(cell) == Speck.plain(Tint { color })
   }
 
   area_fits(sheet, area)
