@@ -19,6 +19,8 @@ live hint = if studio.is_sampling {
   studio.tool.hint
 }
 
+live line_count = studio.showing.sum(lines => lines.size)
+
 view Page() {
   <div class="studio dark" on.keydown={keys.press(event)}>
     <TopBar/>
@@ -33,11 +35,7 @@ view Page() {
             checked={studio.shows_bare_lines}
             on.change={studio.toggle_bare_lines()}
           />
-          if studio.lines.size < 2 {
-            "Show just the lines"
-          } else {
-            "Show just the {studio.lines.size} lines"
-          }
+          if @line_count < 2 { "Show just the lines" } else { "Show just the {@line_count} lines" }
         </label>
       </footer>
     </main>

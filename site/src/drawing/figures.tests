@@ -2,6 +2,7 @@
 import ../paint/color { Color, rgb }
 import ../paint/tint { clear }
 import ./bank { Bank }
+import ./drawing { Drawing, Layer }
 import ./line { Knot, Line }
 
 pub const red = rgb(0xd7263d)
@@ -43,3 +44,8 @@ pub const clear_bank = Bank.of_tint(clear)
 
 // The line with Clear on its left, which is the outside of a clockwise loop.
 pub fn cleared(it: Line) -> Line { Line { ..it, left: clear_bank } }
+
+// The layers are numbered from the back.
+pub fn layered(layers: [List<Line>]) -> Drawing {
+  Drawing { layers: List.filled_by(layers.size, at => Layer { number: at + 1, lines: layers[at] }) }
+}

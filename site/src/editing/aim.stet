@@ -34,7 +34,7 @@ pub fn handle_point(place: Place, side: Side, pixel: F64) -> Vector {
 // What the selection would be after a press on one of the selected line's knots or colors.
 pub fn handle_under(editor: Editor, pointer: Pointer) -> (Vector, Selection)? {
   selection = try editor.selection
-  selected = editor.lines[selection.line]
+  selected = editor.lines()[selection.line]
   path = Curve.of(selected)
   var handles = List<(Vector, Selection)>()
   for index, knot in selected.knots {

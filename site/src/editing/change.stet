@@ -80,9 +80,9 @@ fn Change.apply(self, edit it: Line, edit selection: Selection) {
 
 pub fn delete_selected(edit editor: Editor) {
   selection = editor.selection else return
-  var lines = copy editor.lines
+  var lines = editor.lines().list()
   lines.remove(selection.line)
-  editor.open(lines)
+  editor.replace_lines(lines)
 }
 
 // The copy goes a little toward the middle of the page, so that it's never hidden by the original.
@@ -98,6 +98,7 @@ pub fn duplicate_selected(edit editor: Editor) {
 }
 
 pub fn add_selected(edit editor: Editor, added: Line) {
-  editor.open(editor.lines + [added])
-  editor.select(Selection { line: editor.lines.size - 1 })
+  index = editor.lines().size
+  editor.replace_lines(editor.lines() + [added])
+  editor.select(Selection { line: index })
 }

@@ -1,8 +1,9 @@
 import ../drawing/bank { Stop }
+import ../drawing/drawing { Drawing }
 import ../drawing/figures { blue, circle, red, through, yellow }
 
 fn selecting(chosen: Line) -> Editor {
-  var editor = Editor([chosen])
+  var editor = Editor(Drawing.of([chosen]))
   editor.select(Selection { line: 0 })
   editor
 }
@@ -10,7 +11,7 @@ fn selecting(chosen: Line) -> Editor {
 test "a new color in the middle of a plain bank leaves both ends as they were" {
   var editor = selecting(through([(0, 0), (100, 0)], right: blue))
   for step in [Change.add_color(:right), :set_color(yellow)] { step.preview(edit editor) }
-  expect editor.lines[0].right.stops == [
+  expect editor.lines()[0].right.stops == [
     Stop { along: 0, color: blue },
     Stop { along: 10_000, color: blue },
     Stop { along: 5000, color: yellow },
@@ -20,7 +21,7 @@ test "a new color in the middle of a plain bank leaves both ends as they were" {
 test "on a loop, the old color stays a quarter of the way round on either side" {
   var editor = selecting(circle(300, 300, 50, outside: red))
   for step in [Change.add_color(:left), :set_color(yellow)] { step.preview(edit editor) }
-  expect editor.lines[0].left.stops == [
+  expect editor.lines()[0].left.stops == [
     Stop { along: 7500, color: red },
     Stop { along: 2500, color: red },
     Stop { along: 5000, color: yellow },
@@ -31,7 +32,7 @@ test "the last color and the last two knots can't be removed" {
   var editor = selecting(through([(0, 0), (100, 0)]))
   editor.select(Selection { line: 0, knot: 1 })
   for step in [Change.remove_color, :remove_knot, :toggle_loop] { step.preview(edit editor) }
-  expect editor.lines == editor.committed
+  expect editor.drawing == editor.committed
 }
 
 type Small = Int where 0 <= it <= 3
@@ -44,7 +45,7 @@ type Step =
 
 test "undo goes back through any edits, and redo goes forward again" (steps: List<Step>) {
   var editor = selecting(circle(300, 300, 50))
-  var versions: List<List<Line>> = [editor.lines]
+  var versions: List<List<Line>> = [editor.lines().list()]
   for step in steps.first_items(100) {
     match step {
       :change(it) => it.preview(edit editor)
@@ -55,16 +56,16 @@ test "undo goes back through any edits, and redo goes forward again" (steps: Lis
     }
 
     editor.commit()
-    if versions.last() != editor.lines { versions.push(editor.lines) }
+    if versions.last() != editor.lines().list() { versions.push(editor.lines().list()) }
   }
 
   for version in reverse versions {
-    expect editor.lines == version
+    expect editor.lines() == version
     editor.undo()
   }
 
   for version in versions {
-    expect editor.lines == version
+    expect editor.lines() == version
     editor.redo()
   }
 }
@@ -74,5 +75,5 @@ test "a new knot goes midway to the next one, round a loop too, or back from a l
   var editor = selecting(Line { ..through([(0, 0), (100, 0), (100, 80)]), is_loop })
   editor.select(Selection { line: 0, knot: 2 })
   Change.add_knot.preview(edit editor)
-  expect editor.selection?.knot == index and editor.lines[0].knots[index] == line.Knot { x, y }
+  expect editor.selection?.knot == index and editor.lines()[0].knots[index] == line.Knot { x, y }
 }

@@ -26,7 +26,9 @@ pub fn grab(edit editor: Editor, pointer: Pointer) -> Gesture? {
     part = if selection.knot is some(index) { :knot(index) } else { :stop(point) }
     editor.select(selection)
   } else {
-    editor.select(spot_under(editor.lines, pointer).map(spot => selection_at(editor.lines, spot)))
+    editor.select(
+      spot_under(editor.lines(), pointer).map(spot => selection_at(editor.lines(), spot))
+    )
   }
 
   :hold(Grip { part, before: try editor.selected_line(), pressed_at: pointer.point })
@@ -34,8 +36,8 @@ pub fn grab(edit editor: Editor, pointer: Pointer) -> Gesture? {
 
 // Colors the bank that's nearest to the pointer, and takes hold of that color to slide it along.
 pub fn dab(edit editor: Editor, brush: Brush, pointer: Pointer) -> Gesture? {
-  spot = try nearest_spot(editor.lines, pointer.point)
-  editor.select(selection_at(editor.lines, spot))
+  spot = try nearest_spot(editor.lines(), pointer.point)
+  editor.select(selection_at(editor.lines(), spot))
   editor.change_line((edit held, edit selection) => {
     reach = 2.0 * pointer.reach() / max(Curve.of(held).length(), 1.0) * F64(line_end)
     is_loop = held.is_loop
@@ -96,7 +98,7 @@ pub fn Gesture.finish(self, edit editor: Editor, pointer: Pointer) {
 }
 
 fn preview_added(edit editor: Editor, added: Line?) {
-  var lines = copy editor.committed
+  var lines = editor.committed_lines().list()
   if added is some(line) { lines.push(line) }
   editor.preview(lines)
 }
@@ -104,8 +106,8 @@ fn preview_added(edit editor: Editor, added: Line?) {
 // A double click on a line adds a knot there.
 pub fn add_knot_under(edit editor: Editor, pointer: Pointer) {
   if handle_under(editor, pointer) is not none { return }
-  spot = spot_under(editor.lines, pointer) else return
-  editor.select(selection_at(editor.lines, spot))
+  spot = spot_under(editor.lines(), pointer) else return
+  editor.select(selection_at(editor.lines(), spot))
   editor.change_line(
     (edit held, edit selection) => selection.knot = add_knot(edit held, spot.place)
   )

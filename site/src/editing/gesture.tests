@@ -1,3 +1,4 @@
+import ../drawing/drawing { Drawing }
 import ../drawing/figures { blue, red, through }
 import ./editor { Selection }
 
@@ -23,7 +24,7 @@ fn vector_of(point: (Int, Int)) -> Vector { Vector { x: F64(point.0), y: F64(poi
 
 // The line as it shows before the pointer lets go. The pointer goes by way of the page's middle.
 fn dragged(held: Line, from: (Int, Int), to: (Int, Int), pixel: F64 = 1.0) -> Line {
-  var editor = Editor([held])
+  var editor = Editor(Drawing.of([held]))
   editor.select(Selection { line: 0 })
   var gesture =
     grab(edit editor, Pointer { point: vector_of(from), pixel }) else panic("it's on the line")
@@ -31,11 +32,11 @@ fn dragged(held: Line, from: (Int, Int), to: (Int, Int), pixel: F64 = 1.0) -> Li
     gesture.drag(edit editor, Pointer { point: vector_of(point), pixel })
   }
 
-  shown = copy editor.lines[0]
+  shown = copy editor.lines()[0]
   gesture.finish(edit editor, Pointer { point: vector_of(to), pixel })
-  expect editor.lines == [shown]
+  expect editor.lines() == [shown]
   editor.undo()
-  expect editor.lines == [held] and not editor.can_undo()
+  expect editor.lines() == [held] and not editor.can_undo()
   shown
 }
 

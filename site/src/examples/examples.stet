@@ -1,4 +1,5 @@
 // Paintings to start from.
+import ../drawing/drawing { Drawing }
 import ../drawing/line { Line }
 import ./dunes
 import ./fruit
@@ -13,13 +14,13 @@ pub table Example | title: Str {
   green           | "Blue meets yellow"
 }
 
-pub fn Example.lines(self) -> List<Line> {
+pub fn Example.drawing(self) -> Drawing {
   match self {
-    :dunes => dunes.lines
-    :fruit => fruit.lines
-    :leaf => leaf.lines
-    :silk => silk
-    :green => green
+    :dunes => Drawing.of(dunes.lines)
+    :fruit => Drawing.of(fruit.lines)
+    :leaf => Drawing.of(leaf.lines)
+    :silk => Drawing.of(silk)
+    :green => Drawing.of(green)
   }
 }
 

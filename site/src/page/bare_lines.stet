@@ -11,7 +11,7 @@ const bank_width = 7.0
 
 pub view BareLines() {
   <svg class="bare" viewBox="0 0 {page_width} {page_height}" role="img" aria-label="The bare lines">
-    for index, each_line in studio.lines key index { <BareLine shown={each_line}/> }
+    for index, each_line in studio.showing.flatten() key index { <BareLine shown={each_line}/> }
   </svg>
 }
 

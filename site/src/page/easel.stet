@@ -11,11 +11,11 @@ import ../paint/grid { Grid, draft_grid, finished_grid }
 import ../paint/picture { Picture, film_of, picture_from, pixel }
 import ./studio
 
-// The lines that the canvas was last painted from, and whether that was in full detail.
-var shown: List<Line>? = none
+// The layers that the canvas was last painted from, and whether that was in full detail.
+var shown: List<List<Line>>? = none
 var is_detailed = false
 
-live is_current = @shown == studio.lines
+live is_current = @shown == studio.showing
 
 pub view Easel() {
   <canvas
@@ -31,9 +31,9 @@ pub view Easel() {
 fn keep_drafting() {
   loop {
     await until not @is_current
-    lines = studio.lines
-    show(await painted(lines, draft_grid))
-    (@shown, @is_detailed) = (lines, false)
+    layers = studio.showing
+    show(await painted(layers, draft_grid))
+    (@shown, @is_detailed) = (layers, false)
   }
 }
 
@@ -41,14 +41,30 @@ task finish {
   run while @is_current and not @is_detailed
 
   await sleep(120ms)
-  show(await painted(studio.lines, finished_grid))
+  show(await painted(studio.showing, finished_grid))
   @is_detailed = true
 }
 
 // If the worker's script can't be fetched, it's better to keep the page waiting than to not paint.
-pub fn painted(lines: List<Line>, detail: Grid) -> Picture {
-  films: List<Film> = [await worker.run(() => film_of(lines, detail)) else film_of(lines, detail)]
+pub fn painted(layers: List<List<Line>>, detail: Grid) -> Picture {
+  var films = List<Film>()
+  for lines in layers { films.push(await film_for(lines, detail)) }
   await worker.run(() => picture_from(films, detail)) else picture_from(films, detail)
+}
+
+// The films of the layers that are on the page, so that a change to one doesn't repaint the rest.
+data KeptFilm { lines: List<Line>, detail: Grid, film: Film }
+var kept_films = List<KeptFilm>()
+
+fn film_for(lines: List<Line>, detail: Grid) -> Film {
+  if @kept_films.first_where(it => it.detail == detail and it.lines == lines) is some(kept) {
+    return kept.film
+  }
+
+  film = await worker.run(() => film_of(lines, detail)) else film_of(lines, detail)
+  @kept_films.push(KeptFilm { lines, detail, film })
+  @kept_films.retain(it => studio.drawing.layers.any(layer => layer.lines == it.lines))
+  film
 }
 
 // The color that shows at a point of the page. There's none beyond its edges.

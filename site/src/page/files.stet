@@ -12,7 +12,7 @@ import ./studio
 pub action download_picture() {
   skip if running
 
-  picture = await painted(studio.lines, finished_grid)
+  picture = await painted(studio.showing, finished_grid)
   canvas = document.create_element("canvas")
   put_picture(canvas, picture)
   match await canvas.blob("image/png") {
@@ -22,7 +22,7 @@ pub action download_picture() {
 }
 
 pub fn download_lines() {
-  text = json.encode(Drawing { lines: studio.lines })
+  text = json.encode(studio.drawing)
   Files.download(File([text], "painting.json", type: "application/json"))
 }
 
@@ -40,5 +40,5 @@ pub action open_file(file: File) {
       detail: "The page may be slow, or stop responding for a while.",
       accept: "Open it",
     )
-  if is_wanted { studio.open(opened.lines) }
+  if is_wanted { studio.open(opened) }
 }

@@ -32,8 +32,8 @@ test "the painting is kept where it outlasts a crash" {
 
 test "a painting that an earlier version saved is still there, and can be changed" {
   tab = open_blank_tab()
-  earlier = Drawing { lines: [through([(0, 400), (1200, 400)], left: yellow, right: blue)] }
-  tab.store(:local, "painting", json.encode(earlier))
+  earlier = through([(0, 400), (1200, 400)], left: yellow, right: blue)
+  tab.store(:local, "painting", json.fill(`{"lines": [?]}`, earlier))
   tab.visit("/")
   expect color_at(tab, 600, 100) == yellow
   tab.press("n")
@@ -78,7 +78,7 @@ test "a very large painting that was saved opens again, once it's been asked abo
   set_time_limit(3m)
   tab = open_tab("/")
   hatching = List.filled_by(840, at => through([(0, at % 400), (1200, at % 400)], blue, blue))
-  tab.store(:unsent, "painting", json.encode(Drawing { lines: hatching }))
+  tab.store(:unsent, "painting", json.encode(Drawing.of(hatching)))
   tab.click("Save")
   tab.click("The lines, to open again later")
   tab.add_file("painting.json", "application/json", tab.downloads()[0].body)

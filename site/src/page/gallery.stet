@@ -2,7 +2,7 @@
 import browser
 import icons
 import widgets/dialog
-import ../drawing/line { Line }
+import ../drawing/drawing { Drawing }
 import ../examples/examples { Example }
 import ../paint/grid { Grid }
 import ./controls { DialogHeader, IconButton }
@@ -16,9 +16,9 @@ pub view Gallery(on.close) {
   <dialog.Dialog class="gallery" aria-label="New painting" on.close={on.close()}>
     <DialogHeader title="New painting" on.close={on.close()}/>
     <div class="tiles">
-      <Tile title="Blank page" lines={[]} autofocus on.open={on.close()}/>
+      <Tile title="Blank page" drawing={Drawing.of([])} autofocus on.open={on.close()}/>
       for example in Example.all {
-        <Tile title={example.title} lines={example.lines()} on.open={on.close()}/>
+        <Tile title={example.title} drawing={example.drawing()} on.open={on.close()}/>
       }
     </div>
     <p class="muted">"This replaces what's on the page. A painting of your own is kept here."</p>
@@ -28,7 +28,7 @@ pub view Gallery(on.close) {
     <div class="tiles" tabindex="-1">
       for index, kept in shelf.paintings {
         <div class="kept">
-          <Tile title="Painting {index + 1}" lines={kept.lines} on.open={on.close()}/>
+          <Tile title="Painting {index + 1}" drawing={kept.drawing} on.open={on.close()}/>
           <IconButton
             label="Discard painting {index + 1}"
             icon={icons.trash_2}
@@ -41,17 +41,21 @@ pub view Gallery(on.close) {
   </dialog.Dialog>
 }
 
-view Tile(title: Text, lines: List<Line>, on.open, ...button) {
+view Tile(title: Text, drawing: Drawing, on.open, ...button) {
   fn open() {
-    studio.open(lines)
+    studio.open(drawing)
     on.open()
   }
 
   <button class="plain tile" aria-label={title} on.click={open()} ...>
-    <canvas on.mount={put_picture(element, await painted(lines, thumbnail_grid))}></canvas>
+    <canvas
+      on.mount={put_picture(element, await painted(drawing.showing(), thumbnail_grid))}
+    ></canvas>
     <strong>{title}</strong>
     <small>
-      if lines.is_empty() { "All yours" } else { {lines.size.with_noun("line", "lines")} }
+      count = drawing.line_count()
+      if count == 0 { "All yours" } else { {count.with_noun("line", "lines")} }
+      if drawing.layers.size > 1 { " in {drawing.layers.size} layers" }
     </small>
   </button>
 }

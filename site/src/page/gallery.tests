@@ -1,5 +1,6 @@
+import json
 import test_tabs { becomes_true, css, open_tab, role, wait }
-import ../visitor { blank_page, color_at, draw_horizon, red }
+import ../visitor { blank_page, color_at, draw_horizon, horizon, red, saved_drawing }
 
 with test_tabs
 
@@ -89,4 +90,13 @@ test "each painting is kept once, an example isn't kept, and discarding one asks
   tab.reload()
   tab.click("New")
   expect tab.texts(css(".kept small")) == ["2 lines"]
+}
+
+test "a painting that was kept before there were layers opens as one layer" {
+  tab = open_tab("/")
+  tab.store_file("shelf/1", json.fill(`{"lines": [?]}`, horizon).bytes)
+  tab.reload()
+  tab.click("New")
+  tab.click("Painting 1")
+  expect saved_drawing(tab) == Drawing.of([horizon]) and color_at(tab, 600, 700) == red
 }

@@ -4,23 +4,22 @@ import page
 import storage
 import widgets/dialog
 import ../drawing/drawing { Drawing }
-import ../drawing/line { Line }
 import ../examples/examples { Example }
 
 live records = storage.records<Drawing>("shelf")
 
-pub data Kept { key id: Text, lines: List<Line> }
+pub data Kept { key id: Text, drawing: Drawing }
 
 // An id begins with the time, so the oldest comes first.
 pub live paintings =
-  @records.all.map((id, it) => Kept { id, lines: it.lines }).sorted_by(it => it.id[..])
+  @records.all.map((id, drawing) => Kept { id, drawing }).sorted_by(it => it.id[..])
 
-pub fn keep(lines: [Line]) {
-  is_in_gallery = lines.is_empty()
-    or Example.all.any(example => example.lines() == lines)
-    or @paintings.any(kept => kept.lines == lines)
+pub fn keep(drawing: Drawing) {
+  is_in_gallery = drawing.line_count() == 0
+    or Example.all.any(example => example.drawing() == drawing)
+    or @paintings.any(kept => kept.drawing == drawing)
   if is_in_gallery { return }
-  @records.set("{Clock.now().ms().zero_pad(15)}-{page.uuid()}", Drawing { lines: lines.list() })
+  @records.set("{Clock.now().ms().zero_pad(15)}-{page.uuid()}", drawing)
 }
 
 pub action discard(id: Text) {

@@ -69,14 +69,14 @@ fn selected_ground() -> BrowserTab {
   tab = open_tab("/")
   tab.resize(1280, 800)
   ground = through([(0, 400), (1200, 400)], left: blue, right: yellow)
-  tab.store(:unsent, "painting", json.encode(Drawing { lines: [ground] }))
+  tab.store(:unsent, "painting", json.encode(Drawing.of([ground])))
   tab.press("n")
   tab
 }
 
 fn saved_knots(tab: BrowserTab) -> List<(Int, Int)> {
   saved = Drawing.from_file(tab.stored(:unsent, "painting") else "") else panic("it's saved")
-  saved.lines[0].knots.map(knot => (Int(knot.x), Int(knot.y)))
+  saved.layers[0].lines[0].knots.map(knot => (Int(knot.x), Int(knot.y)))
 }
 
 test "a horizon that's lowered by an unsteady hand keeps the sky out of the ground" {

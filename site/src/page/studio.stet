@@ -1,7 +1,7 @@
 // The page's state, and all that changes it.
 import storage
 import ../drawing/drawing { Drawing }
-import ../drawing/line { Line, Side, Softness }
+import ../drawing/line { Side, Softness }
 import ../editing/aim { Pointer }
 import ../editing/change { Change, add_selected, delete_selected, duplicate_selected }
 import ../editing/editor { Editor, Selection }
@@ -14,7 +14,7 @@ import ../paint/color { Color, rgb }
 import ./shelf
 
 // Earlier versions of the page saved here, where a crash could undo the last minute's work.
-live saved_before = storage.slot("painting", Drawing { lines: Example.dunes.lines() })
+live saved_before = storage.slot("painting", Example.dunes.drawing())
 
 live saved = storage.slot(
   "painting",
@@ -23,26 +23,32 @@ live saved = storage.slot(
   on.outside_change: follow_other_tab(),
 )
 
-pub var editor = Editor(@saved.value.lines)
-pub live lines = @editor.lines
+pub var editor = Editor(@saved.value)
+pub live drawing = @editor.drawing
+
+// These are the lines that the tools reach, and those of each layer that's in the picture.
+pub live lines = @editor.lines().list()
+pub live showing = @drawing.showing()
 
 // A drag can still be canceled. Any other change is saved at once, since the event that would
 // commit it may never come.
-live settled = if @drag is none { @lines } else { @editor.committed }
+live settled = if @drag is none { @drawing } else { @editor.committed }
 
 // Whatever the page shows is saved, unless it's still in the hand.
-tested claim @drag is not none or @saved.has_failed or @saved.value.lines == @lines
+tested claim @drag is not none or @saved.has_failed or @saved.value == @drawing
 
 task save {
   restart on @settled
 
-  if @settled != @saved.value.lines { @saved.set(Drawing { lines: @settled }) }
+  if @settled != @saved.value { @saved.set(@settled) }
 }
 
 // The history starts again, or Undo would erase what was done in the other tab.
 fn follow_other_tab() {
   @drag = none
-  @editor = Editor(@saved.value.lines)
+  current = @editor.layer().number
+  @editor = Editor(@saved.value)
+  @editor.choose_layer(current)
 }
 
 pub var tool = Tool.draw
@@ -111,13 +117,13 @@ pub fn redo() {
   @editor.redo()
 }
 
-pub fn open(lines: [Line]) {
+pub fn open(opened: Drawing) {
   finish_changes()
-  shelf.keep(@lines)
-  @editor.open(lines.list())
+  shelf.keep(@drawing)
+  @editor.open(opened)
 
   // The other tools have nothing to work on in a blank page.
-  if lines.is_empty() { @tool = :draw }
+  if opened.line_count() == 0 { @tool = :draw }
 }
 
 pub fn select(selection: Selection?) {

@@ -16,11 +16,11 @@ const twins: List<Line> = [
 
 // The checksums are of the draft and the finished picture, as the page painted them then.
 const paintings: List<(List<Line>, u32, u32)> = [
-  (Example.dunes.lines(), 872944496, 3593773020),
-  (Example.fruit.lines(), 3325646348, 3774219526),
-  (Example.leaf.lines(), 3084831436, 4042452015),
-  (Example.silk.lines(), 3864929114, 1896844605),
-  (Example.green.lines(), 1294388803, 2596250346),
+  (Example.dunes.drawing().layers[0].lines, 872944496, 3593773020),
+  (Example.fruit.drawing().layers[0].lines, 3325646348, 3774219526),
+  (Example.leaf.drawing().layers[0].lines, 3084831436, 4042452015),
+  (Example.silk.drawing().layers[0].lines, 3864929114, 1896844605),
+  (Example.green.drawing().layers[0].lines, 1294388803, 2596250346),
   (twins, 1223839677, 693954350),
   ([], 926821212, 342756921),
 ]

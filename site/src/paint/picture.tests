@@ -227,7 +227,8 @@ test "paint settles round a tight zigzag" {
 
 test "each example's draft is spread and softened as the model says" {
   set_time_limit(120s)
-  expect error_in(Example.all[each(0..Example.all.size)].lines(), draft_grid) <= 1
+  layers = Example.all.flat_map(example => example.drawing().layers)
+  expect error_in(layers[each(0..layers.size)].lines, draft_grid) <= 1
 }
 
 test "Clear is spread and softened as the model says" {
