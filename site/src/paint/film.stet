@@ -15,7 +15,7 @@ pub fn Speck.plain(tint: Tint) -> Speck { Speck { own: tint, far: tint, far_part
 
 // Each side of a hard line goes over what's behind by itself, and only then do the two share the
 // pixel. As one thin paint, the edge of a yellow shape would be green against blue.
-pub fn Speck.over(self, behind: Color) -> Color {
+pub inline fn Speck.over(self, behind: Color) -> Color {
   // A pixel is at least half its own side's color, and has nothing but the far side's too.
   spec own = seen_over(@own, behind)
   spec far = seen_over(@far, behind)

@@ -4,7 +4,7 @@ import ../drawing/line { Line }
 import ./areas { area_fits, areas_never_overlap, areas_of, is_area, is_within }
 import ./color { Color, rgb }
 import ./film { Film, Speck }
-import ./grid { Grid }
+import ./grid { Grid, most_cells }
 import ./outlook { cell_parts }
 import ./patch { Patch, rounded }
 import ./pigment { Paint }
@@ -35,23 +35,40 @@ export fn picture_from(films: List<Film>, grid: Grid) -> Picture {
   claim result.bytes.size == 4 * result.width * result.height and is_opaque(result.bytes)
   claim every cell in 0..grid.cell_count() { shows(result.bytes, cell, seen_through(films, cell)) }
 
-  var bytes = List.filled(4 * grid.cell_count(), u8(255))
-  for cell in 0..grid.cell_count() {
-    invariant every done in 0..cell { shows(bytes, done, seen_through(films, done)) }
+  var colors = List.filled(grid.cell_count(), paper)
+  for depth, film in films {
+    invariant colors.size == grid.cell_count()
+    invariant every cell, color in colors { color == seen_through(films[..depth], cell) }
 
-    var color = paper
-    for depth, film in films {
-      invariant color == seen_through(films[..depth], cell)
+    lay(film, edit colors)
+  }
 
-      color = film.at(cell).over(color)
-    }
+  bytes = bytes_of(colors)
+  Picture { width: grid.columns(), height: grid.rows(), bytes }
+}
+
+fn lay(film: Film, edit colors: [Color]) {
+  proved require film.size() == colors.size
+  claim every cell, color in colors { color == film.at(cell).over((old colors)[cell]) }
+
+  for cell in 0..colors.size { colors[cell] = film.at(cell).over(colors[cell]) }
+}
+
+fn bytes_of(colors: [Color]) -> List<u8> {
+  proved require colors.size <= most_cells
+  claim result.size == 4 * colors.size and is_opaque(result)
+  claim every cell, color in colors { shows(result, cell, color) }
+
+  var bytes = List.filled(4 * colors.size, u8(255))
+  for cell, color in colors {
+    invariant every done in 0..cell { shows(bytes, done, colors[done]) }
 
     bytes[4 * cell] = color.red
     bytes[4 * cell + 1] = color.green
     bytes[4 * cell + 2] = color.blue
   }
 
-  Picture { width: grid.columns(), height: grid.rows(), bytes }
+  bytes
 }
 
 // The front film goes over all that the others show together.

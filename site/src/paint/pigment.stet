@@ -59,16 +59,24 @@ fn hidden_green(red: Tone, blue: Tone) -> HiddenGreen {
   claim green_unit <= result.gain <= green_unit + 2 * most_hidden_green
   claim result.lift.abs() <= most_hidden_green * lightest
 
-  // The amount is nearly in proportion to how far the color leans from gray, so thinning a paint
-  // with white uncovers little green. It eases off near gray, or gradients would have a crease.
-  lean = (red - blue).abs()
-  eased = lean * lean / (lean + easing) * (lightest + easing) / lightest
-  amount = min(eased * most_hidden_green / lightest, most_hidden_green)
+  amount = hidden_amounts[(red - blue).abs()]
   if red > blue {
     return HiddenGreen { gain: green_unit + 2 * amount, lift: -amount * lightest }
   }
 
   HiddenGreen { gain: green_unit, lift: amount * lightest }
+}
+
+type HiddenAmount = Int where 0 <= it <= most_hidden_green
+
+// This is a table, since every pixel of thin paint needs it three times.
+const hidden_amounts: List<HiddenAmount> = List.filled_by(lightest + 1, hidden_amount)
+
+// The amount is nearly in proportion to how far the color leans from gray, so thinning a paint
+// with white uncovers little green. It eases off near gray, or gradients would have a crease.
+fn hidden_amount(lean: Int) -> HiddenAmount {
+  eased = lean * lean / (lean + easing) * (lightest + easing) / lightest
+  min(eased * most_hidden_green / lightest, most_hidden_green)
 }
 
 pub fn Paint.of(color: Color) -> Paint {
@@ -111,7 +119,7 @@ fn color_of(red_amount: Int, green_amount: Int, blue_amount: Int) -> Color {
 }
 
 // Thin paint mixes with what's behind it, in proportion to how much it covers.
-pub fn seen_over(tint: Tint, behind: Color) -> Color {
+pub inline fn seen_over(tint: Tint, behind: Color) -> Color {
   claim result == mix(Paint.of(tint.color), Paint.of(behind), tint.clearness, fully_clear).color()
   claim if tint.clearness == 0 { result == tint.color }
   claim if tint.is_clear() { result == behind }
