@@ -34,9 +34,11 @@ main > footer {
 
 main > footer label { flex: none; }
 .hint { flex: 1; margin: 0; color: var(--muted-foreground); line-height: 1.35; }
+.hint.warning { color: var(--primary); font-weight: 600; }
 
 aside {
   grid-area: tools;
+  scrollbar-width: thin;
   display: flex;
   flex-direction: column;
   gap: 18px;
@@ -45,6 +47,8 @@ aside {
   border-left: 1px solid var(--border);
   background: var(--panel);
 }
+
+.tool-panel { display: flex; flex-direction: column; gap: 18px; scrollbar-width: thin; }
 
 aside section { display: flex; flex-direction: column; gap: 14px; }
 
@@ -56,9 +60,18 @@ aside h2 {
   text-transform: uppercase;
 }
 
+/* Clear shows as these checks, which can't be taken for white. */
+.checks { background: repeating-conic-gradient(#8b8992 0 25%, #4d4b54 0 50%) 0 0 / 10px 10px; }
+
 .slider { display: grid; grid-template-columns: 1fr auto; gap: 2px; font-size: 0.875rem; }
 .slider output { color: var(--muted-foreground); font-variant-numeric: tabular-nums; }
 .slider input { grid-column: 1 / -1; width: 100%; margin: 0; }
+
+/* Where there's room, the layers stay in view below the tool's panel, and each scrolls by itself. */
+@media (min-width: 761px) and (min-height: 640px) {
+  .tool-panel { flex: 1; margin: -8px -16px -18px; padding: 8px 16px 12px; overflow-y: auto; }
+  .layer-list { max-height: 26dvh; overflow-y: auto; }
+}
 
 @media (max-height: 500px) {
   main > footer { height: 44px; gap: 12px; padding: 0 12px; font-size: 0.75rem; }

@@ -4,6 +4,7 @@ import widgets/toasts
 import widgets/tooltips
 import ./page/brush_panel { BrushPanel }
 import ./page/keys
+import ./page/layers_panel { LayersPanel }
 import ./page/line_panel { LinePanel }
 import ./page/pen_panel { PenPanel }
 import ./page/stage { Stage }
@@ -13,8 +14,12 @@ import ./page/top_bar { TopBar }
 
 const config = site.Config { base: "./", wasm: ["site/src/paint/picture"] }
 
-live hint = if studio.is_sampling {
+live layer = studio.editor.layer()
+
+live hint: Text = if studio.is_sampling {
   "Click the painting to take its color there."
+} else if @layer.is_hidden {
+  "{@layer.name()} is hidden, so nothing in it can be changed. Show it, or choose another layer."
 } else {
   studio.tool.hint
 }
@@ -27,7 +32,7 @@ view Page() {
     <main>
       <div class="stage-room"><Stage/></div>
       <footer>
-        <p class="hint">{@hint}</p>
+        <p class="hint" class.warning={@layer.is_hidden} role="status">{@hint}</p>
         <label>
           <input
             type="checkbox"
@@ -41,11 +46,14 @@ view Page() {
     </main>
     <aside aria-label="Tools">
       <ToolBar/>
-      match studio.tool {
-        :draw => <PenPanel/>
-        :adjust => <LinePanel/>
-        :recolor => <BrushPanel/>
-      }
+      <div class="tool-panel">
+        match studio.tool {
+          :draw => <PenPanel/>
+          :adjust => <LinePanel/>
+          :recolor => <BrushPanel/>
+        }
+      </div>
+      <LayersPanel/>
     </aside>
     <dialog.ConfirmDialog/>
     <toasts.ToastList/>

@@ -9,6 +9,7 @@ import ../paint/color { Color }
 import ../paint/film { Film }
 import ../paint/grid { Grid, draft_grid, finished_grid }
 import ../paint/picture { Picture, film_of, picture_from, pixel }
+import ../paint/thumbnail { thumbnail_of }
 import ./studio
 
 // The layers that the canvas was last painted from, and whether that was in full detail.
@@ -55,6 +56,12 @@ pub fn painted(layers: List<List<Line>>, detail: Grid) -> Picture {
 // The films of the layers that are on the page, so that a change to one doesn't repaint the rest.
 data KeptFilm { lines: List<Line>, detail: Grid, film: Film }
 var kept_films = List<KeptFilm>()
+
+// A layer's small picture is taken from its draft, so it waits for that to be painted.
+pub fn thumbnail_for(lines: List<Line>) -> Picture {
+  await until @is_current
+  thumbnail_of(await film_for(lines, draft_grid), draft_grid)
+}
 
 fn film_for(lines: List<Line>, detail: Grid) -> Film {
   if @kept_films.first_where(it => it.detail == detail and it.lines == lines) is some(kept) {

@@ -3,6 +3,7 @@ import browser
 import widgets/shortcuts { Command }
 import ../editing/change { Change }
 import ../editing/editor { Selection }
+import ../editing/layering { step_forward }
 import ../editing/tool { Tool }
 import ./studio
 
@@ -16,6 +17,10 @@ pub type Shortcut =
   | next_point
   | previous_point
   | insert_point
+  | choose_layer(step: Int)
+  | move_layer(places: Int)
+  | add_layer
+  | toggle_layer
   | duplicate
   | delete
   | undo
@@ -36,6 +41,12 @@ pub const commands: List<Command<Shortcut>> = [
   Command { id: :insert_point, label: "Insert a point", keys: "shift+i" },
   Command { id: :duplicate, label: "Duplicate the line", keys: "mod+d" },
   Command { id: :delete, label: "Delete the point or line", keys: "backspace" },
+  Command { id: :add_layer, label: "Add a layer", keys: "shift+l" },
+  Command { id: :choose_layer(1), label: "Choose the layer in front", keys: "f" },
+  Command { id: :choose_layer(-1), label: "Choose the layer behind", keys: "b" },
+  Command { id: :move_layer(1), label: "Move the layer forward", keys: "shift+f" },
+  Command { id: :move_layer(-1), label: "Move the layer back", keys: "shift+b" },
+  Command { id: :toggle_layer, label: "Hide or show the layer", keys: "h" },
   Command { id: :undo, label: "Undo", keys: "mod+z" },
   Command { id: :redo, label: "Redo", keys: "mod+shift+z" },
   Command { id: :cancel, label: "Cancel, or deselect", keys: "escape" },
@@ -75,6 +86,12 @@ pub fn press(event: KeyEvent) {
     }
     :duplicate => if studio.tool == :adjust { studio.duplicate_line() }
     :delete => if studio.tool == :adjust { delete() }
+    :add_layer => studio.change_layers(:add)
+    :choose_layer(step) => if studio.drawing.layers.get(studio.editor.depth + step) is some(layer) {
+      studio.choose_layer(layer.number)
+    }
+    :move_layer(places) => studio.change_layers(step_forward(studio.editor, places))
+    :toggle_layer => studio.change_layers(:toggle_hidden(studio.editor.layer().number))
     :undo => studio.undo()
     :redo => studio.redo()
     :cancel => studio.back_out()

@@ -12,6 +12,8 @@ pub view LinePanel() {
       and studio.editor.selected_line() is some(selected) {
     <Colors selected={selected} selection={selection}/>
     <Shape selected={selected} selection={selection}/>
+  } else if studio.editor.layer().is_hidden {
+    <p class="empty">"Show this layer to adjust its lines."</p>
   } else if studio.lines.is_empty() {
     <p class="empty">"There are no lines to adjust yet. Draw one first."</p>
   } else {

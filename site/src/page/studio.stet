@@ -6,6 +6,7 @@ import ../editing/aim { Pointer }
 import ../editing/change { Change, add_selected, delete_selected, duplicate_selected }
 import ../editing/editor { Editor, Selection }
 import ../editing/gesture { Gesture, add_knot_under, dab, grab }
+import ../editing/layering { LayerChange }
 import ../editing/pen { Pen }
 import ../editing/recolor { Brush }
 import ../editing/tool { Tool }
@@ -67,6 +68,7 @@ pub var drag: Drag? = none
 pub fn press(id: Int, pointer: Pointer) {
   if @drag?.pointer_id != id and @drag is not none { return }
   finish_changes()
+  if @editor.layer().is_hidden { return }
   begun: Gesture? = match @tool {
     :draw => :sketch(@pen, [pointer.point])
     :adjust => grab(edit @editor, pointer)
@@ -160,6 +162,16 @@ pub fn delete_line() {
 pub fn duplicate_line() {
   finish_changes()
   duplicate_selected(edit @editor)
+}
+
+pub fn choose_layer(number: Int) {
+  finish_changes()
+  @editor.choose_layer(number)
+}
+
+pub fn change_layers(step: LayerChange) {
+  finish_changes()
+  step.make(edit @editor)
 }
 
 pub fn choose_tool(chosen: Tool) {
