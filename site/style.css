@@ -7,6 +7,8 @@
   --font-heading: "Iowan Old Style", "Palatino Linotype", Palatino, Georgia, serif;
   --panel: #1c1b20;
   --room: #121115;
+  --light-check: #8b8992;
+  --dark-check: #4d4b54;
 }
 
 body { margin: 0; background: var(--room); }
@@ -61,7 +63,7 @@ aside h2 {
 }
 
 /* Clear shows as these checks, which can't be taken for white. */
-.checks { background: repeating-conic-gradient(#8b8992 0 25%, #4d4b54 0 50%) 0 0 / 10px 10px; }
+.checks { background: repeating-conic-gradient(var(--light-check) 0 25%, var(--dark-check) 0 50%) 0 0 / 10px 10px; }
 
 .slider { display: grid; grid-template-columns: 1fr auto; gap: 2px; font-size: 0.875rem; }
 .slider output { color: var(--muted-foreground); font-variant-numeric: tabular-nums; }

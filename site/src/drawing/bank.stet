@@ -17,6 +17,7 @@ pub fn Stop.of(along: Along, tint: Tint) -> Stop {
   Stop { along, color: tint.color, clearness: tint.clearness }
 }
 
+pub fn Stop.recolor(edit self, tint: Tint) { self = Stop.of(@along, tint) }
 pub fn Stop.tint(self) -> Tint { Tint { color: @color, clearness: @clearness } }
 pub fn Stop.paint(self) -> Paint { Paint.of_tint(@tint()) }
 

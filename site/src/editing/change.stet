@@ -3,13 +3,13 @@ import ../drawing/bank { Along }
 import ../drawing/curve { Curve }
 import ../drawing/line { Line, Side, Softness }
 import ../drawing/vector { Vector }
-import ../paint/color { Color }
+import ../paint/tint { Tint }
 import ./editor { Editor, Selection }
 import ./recolor { add_stop, roomiest_place }
 import ./reshape { add_knot, move_by }
 
 pub type Change =
-  | set_color(Color)
+  | set_color(Tint)
   | slide_color(Along)
   | add_color(Side)
   | remove_color
@@ -41,7 +41,7 @@ pub fn Change.preview(self, edit editor: Editor) {
 
 fn Change.apply(self, edit it: Line, edit selection: Selection) {
   match self {
-    :set_color(shade) => it.bank(selection.side).stops[selection.stop].color = shade
+    :set_color(shade) => it.bank(selection.side).stops[selection.stop].recolor(shade)
     :slide_color(along) => it.bank(selection.side).stops[selection.stop].along = along
     :add_color(side) => {
       (along, is_loop) = (roomiest_place(it.bank(side)), it.is_loop)

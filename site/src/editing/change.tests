@@ -1,6 +1,7 @@
-import ../drawing/bank { Stop }
+import ../drawing/bank { Bank, Stop }
 import ../drawing/drawing { Drawing }
 import ../drawing/figures { blue, circle, red, through, yellow }
+import ../paint/tint { clear }
 
 fn selecting(chosen: Line) -> Editor {
   var editor = Editor(Drawing.of([chosen]))
@@ -10,7 +11,10 @@ fn selecting(chosen: Line) -> Editor {
 
 test "a new color in the middle of a plain bank leaves both ends as they were" {
   var editor = selecting(through([(0, 0), (100, 0)], right: blue))
-  for step in [Change.add_color(:right), :set_color(yellow)] { step.preview(edit editor) }
+  for step in [Change.add_color(:right), :set_color(Tint { color: yellow })] {
+    step.preview(edit editor)
+  }
+
   expect editor.lines()[0].right.stops == [
     Stop { along: 0, color: blue },
     Stop { along: 10_000, color: blue },
@@ -20,12 +24,24 @@ test "a new color in the middle of a plain bank leaves both ends as they were" {
 
 test "on a loop, the old color stays a quarter of the way round on either side" {
   var editor = selecting(circle(300, 300, 50, outside: red))
-  for step in [Change.add_color(:left), :set_color(yellow)] { step.preview(edit editor) }
+  for step in [Change.add_color(:left), :set_color(Tint { color: yellow })] {
+    step.preview(edit editor)
+  }
+
   expect editor.lines()[0].left.stops == [
     Stop { along: 7500, color: red },
     Stop { along: 2500, color: red },
     Stop { along: 5000, color: yellow },
   ]
+}
+
+test "a color that's added where a bank fades to Clear is as thin as the paint there" {
+  fading = Bank { stops: [Stop { along: 0, color: blue }, Stop.of(10_000, clear)] }
+  var editor = selecting(Line { ..through([(0, 0), (100, 0)]), left: fading })
+  Change.add_color(:left).preview(edit editor)
+  expect editor.lines()[0].left.stops[2] == Stop { along: 5000, color: blue, clearness: 2048 }
+  Change.set_color(Tint { color: red }).preview(edit editor)
+  expect editor.lines()[0].left.stops[2] == Stop { along: 5000, color: red }
 }
 
 test "the last color and the last two knots can't be removed" {

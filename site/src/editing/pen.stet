@@ -2,12 +2,12 @@
 import ../drawing/bank { Bank }
 import ../drawing/line { Knot, Line, Side, Softness, page_height, page_width }
 import ../drawing/vector { Vector }
-import ../paint/color { Color }
+import ../paint/tint { Tint }
 import ./trail { fitted }
 
-pub data Pen { left: Color, right: Color, softness: Softness = 0 }
+pub data Pen { left: Tint, right: Tint, softness: Softness = 0 }
 
-pub fn Pen.color(self, side: Side) -> edit Color {
+pub fn Pen.color(self, side: Side) -> edit Tint {
   if side == :left { @left } else { @right }
 }
 
@@ -23,7 +23,7 @@ pub fn Pen.plain_line(self) -> Line {
 }
 
 fn Pen.line_through(self, take knots: List<Knot>) -> Line {
-  Line { knots, left: Bank.of(@left), right: Bank.of(@right), softness: @softness }
+  Line { knots, left: Bank.of_tint(@left), right: Bank.of_tint(@right), softness: @softness }
 }
 
 pub fn Pen.finished_line(self, points: [Vector], pixel: F64) -> Line? {

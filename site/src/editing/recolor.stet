@@ -1,17 +1,17 @@
 // Changes to the colors along a line.
 import ../drawing/bank { Along, Bank, Stop, gap_between, line_end }
-import ../paint/color { Color }
+import ../paint/tint { Tint }
 
 // What the Recolor tool puts on a bank.
-pub data Brush { color: Color, covers_whole_side: Bool = false }
+pub data Brush { color: Tint, covers_whole_side: Bool = false }
 
 // Colors one place of a bank, and returns the index of its stop. A stop that's within `reach` is
 // used again, so that stops don't pile up.
 pub fn Brush.dab(self, edit colors: Bank, along: Along, reach: Int, is_loop: Bool) -> Size {
-  claim colors.stops.get(result)?.color == @color
+  claim colors.stops.get(result).map(Stop.tint) == @color
 
   if @covers_whole_side {
-    colors = Bank.of(@color)
+    colors = Bank.of_tint(@color)
     return 0
   }
 
@@ -19,13 +19,13 @@ pub fn Brush.dab(self, edit colors: Bank, along: Along, reach: Int, is_loop: Boo
   is_in_reach =
     colors.stops.size > 1 and gap_between(colors.stops[nearest].along, along, is_loop) <= reach
   index = if is_in_reach { nearest } else { add_stop(edit colors, along, is_loop) }
-  colors.stops[index].color = @color
+  colors.stops[index].recolor(@color)
   index
 }
 
 // Adds a stop that has the color that's already there, and returns its index.
 pub fn add_stop(edit colors: Bank, along: Along, is_loop: Bool) -> Size {
-  color = colors.paint_at(along, is_loop).color()
+  tint = colors.paint_at(along, is_loop).tint()
 
   // A bank of one color has a single stop. That's split to either side first, or a new color would
   // take over everything beyond it. A loop's far side is left free, since that's where shade goes.
@@ -33,10 +33,10 @@ pub fn add_stop(edit colors: Bank, along: Along, is_loop: Bool) -> Size {
     quarters: List<Along> = [1, 3].map(count => (along + count * line_end / 4) % line_end)
     places: List<Along> = if is_loop { quarters } else { [0, line_end] }
     kept = places.filter(place => (place - along).abs() > line_end / 20)
-    colors = Bank { stops: kept.map(place => Stop { along: place, color }) }
+    colors = Bank { stops: kept.map(place => Stop.of(place, tint)) }
   }
 
-  colors.stops.push(Stop { along, color })
+  colors.stops.push(Stop.of(along, tint))
   colors.stops.size - 1
 }
 

@@ -3,6 +3,10 @@
 .swatches button:hover { scale: 1.1; }
 .swatches button[aria-pressed="true"] { outline: 2px solid white; outline-offset: 1px; }
 
+.swatches .clear { grid-column: 1 / -1; aspect-ratio: auto; height: 28px; }
+.swatches .clear:hover { scale: 1.02; }
+.name { position: relative; padding: 0 9px; border-radius: 1em; background: rgb(20 19 24 / 0.72); color: white; font-size: 0.78rem; font-weight: 600; }
+
 .chip-fill {
   position: absolute;
   inset: 0;
@@ -15,6 +19,9 @@
 .mixers .icon { flex: none; }
 .mixers [aria-pressed="true"] { background: var(--primary); color: var(--primary-foreground); }
 .mixers input { flex: none; width: 40px; height: auto; min-height: 0; padding: 2px; }
+
+.mixers .checks::-webkit-color-swatch { opacity: 0; }
+.mixers .checks::-moz-color-swatch { opacity: 0; }
 
 header { display: flex; align-items: center; justify-content: space-between; }
 h2 { margin: 0; font: 500 1.3rem var(--font-heading); }

@@ -3,6 +3,7 @@ import icons { Icon }
 import ../drawing/line { Softness, softest }
 import ../paint/color { Color, rgb }
 import ../paint/pigment { Paint, mix }
+import ../paint/tint { Tint, clear }
 import ./studio
 
 data Swatch { key name: Text, color: Color }
@@ -35,29 +36,43 @@ fn row_of_swatches(tone: Int) -> List<Swatch> {
 }
 
 // Light is a little warm and shadow a little cool, as a painter would have them.
-fn lighter(shade: Color) -> Color { mix(Paint.of(shade), Paint.of(rgb(0xfffdf5)), 1, 5).color() }
-fn darker(shade: Color) -> Color { mix(Paint.of(shade), Paint.of(rgb(0x0a0814)), 1, 7).color() }
+fn lighter(shade: Tint) -> Tint { with_some(shade, rgb(0xfffdf5), one_part_in: 5) }
+fn darker(shade: Tint) -> Tint { with_some(shade, rgb(0x0a0814), one_part_in: 7) }
 
-pub view Palette(current: Color) {
+fn with_some(shade: Tint, added: Color, one_part_in: Int) -> Tint {
+  Tint { ..shade, color: mix(Paint.of(shade.color), Paint.of(added), 1, one_part_in).color() }
+}
+
+pub view Palette(current: Tint) {
   <div class="swatches" role="group" aria-label="Palette">
     for swatch in swatches {
+      shade = Tint { color: swatch.color }
       <button
         class="plain"
         aria-label={swatch.name}
-        aria-pressed={swatch.color == current}
-        on.click={studio.choose_color(swatch.color)}
+        aria-pressed={shade == current}
+        on.click={studio.choose_color(shade)}
       >
-        <Chip shade={swatch.color}/>
+        <Chip shade={shade}/>
       </button>
     }
+    <button
+      class="plain clear"
+      aria-pressed={current.is_clear()}
+      on.click={studio.choose_color(clear)}
+    >
+      <Chip shade={clear}/>
+      <span class="name">"Clear"</span>
+    </button>
   </div>
   <div class="mixers">
     <input
       type="color"
       aria-label="Any color"
       data-tip="Any color"
-      value={current.hex()}
-      on.input={if Color.from_hex(value) is some(chosen) { studio.try_color(chosen) }}
+      class.checks={current.is_clear()}
+      value={current.color.hex()}
+      on.input={if Color.from_hex(value) is some(color) { studio.try_color(Tint { color }) }}
       on.change={studio.commit()}
     />
     <IconButton
@@ -67,20 +82,31 @@ pub view Palette(current: Color) {
       aria-pressed={studio.is_sampling}
       on.click={studio.toggle_sampling()}
     />
-    <button class="small" on.click={studio.choose_color(lighter(current))}>
+    <button
+      class="small"
+      disabled={current.is_clear()}
+      on.click={studio.choose_color(lighter(current))}
+    >
       <Icon name={icons.sun}/>"Lighter"
     </button>
-    <button class="small" on.click={studio.choose_color(darker(current))}>
+    <button
+      class="small"
+      disabled={current.is_clear()}
+      on.click={studio.choose_color(darker(current))}
+    >
       <Icon name={icons.moon}/>"Darker"
     </button>
   </div>
 }
 
 // Fills its parent with a color.
-pub view Chip(shade: Color) {
+pub view Chip(shade: Tint) {
+  color = shade.color
+
+  if shade.clearness > 0 { <span class="chip-fill checks"></span> }
   <span
     class="chip-fill"
-    style.background-color="rgb({shade.red} {shade.green} {shade.blue})"
+    style.background-color="rgb({color.red} {color.green} {color.blue} / {shade.opacity()})"
   ></span>
 }
 

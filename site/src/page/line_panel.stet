@@ -53,7 +53,7 @@ view Colors(selected: Line, selection: Selection) {
         on.change={studio.commit()}
       />
     </div>
-    <Palette current={stop.color}/>
+    <Palette current={stop.tint()}/>
   </section>
 }
 
@@ -67,14 +67,16 @@ view Ribbon(colors: Bank, is_loop: Bool, side: Side, selection: Selection) {
     <span class="muted">
       if side == :left { "Left" } else { "Right" }
     </span>
-    <div class="ribbon">
+    <div class="ribbon checks">
       <svg aria-hidden="true">
         <linearGradient id="ribbon-{side.name}">
           for step in 0..=ribbon_steps {
-            shade = colors.paint_at(step * line_end / ribbon_steps, is_loop).color()
+            tint = colors.paint_at(step * line_end / ribbon_steps, is_loop).tint()
+            shade = tint.color
             <stop
               offset={F64(step) / F64(ribbon_steps)}
               stop-color="rgb({shade.red} {shade.green} {shade.blue})"
+              stop-opacity={tint.opacity()}
             />
           }
         </linearGradient>
@@ -88,11 +90,11 @@ view Ribbon(colors: Bank, is_loop: Bool, side: Side, selection: Selection) {
         <button
           class="plain stop"
           style.left="{percent_of(stop.along)}%"
-          aria-label="{stop.color.hex()} on the {side.name} at {percent_of(stop.along)}%"
+          aria-label="{stop.tint().name()} on the {side.name} at {percent_of(stop.along)}%"
           aria-pressed={selection.side == side and selection.stop == index}
           on.click={studio.select(Selection { line: selection.line, side, stop: index })}
         >
-          <Chip shade={stop.color}/>
+          <Chip shade={stop.tint()}/>
         </button>
       }
     </div>

@@ -12,6 +12,9 @@ polyline, circle, line, rect { vector-effect: non-scaling-stroke; }
 .pin.current { stroke: var(--primary); }
 .pin.current circle { stroke-width: 3.5; }
 
+.dark-checks { fill: var(--dark-check); }
+.light-checks { fill: var(--light-check); }
+
 .next-dab circle { stroke-dasharray: 3 2; }
 
 .knot { fill: white; stroke: #141318; stroke-width: 1.25; }

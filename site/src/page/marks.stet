@@ -5,7 +5,7 @@ import ../drawing/vector { Vector }
 import ../editing/aim { handle_point, nearest_spot }
 import ../editing/editor { Selection }
 import ../editing/trail { closing_reach, would_close }
-import ../paint/color { Color }
+import ../paint/tint { Tint }
 import ./studio
 
 pub view Marks(pixel: F64, hover: Vector?) {
@@ -57,7 +57,7 @@ view Pins(selected: Line, selection: Selection, pixel: F64) {
       <Pin
         place={@path.place_at(stop.along)}
         side={side}
-        shade={stop.color}
+        shade={stop.tint()}
         pixel={pixel}
         class.current={selection.side == side and selection.stop == index}
       />
@@ -80,15 +80,23 @@ view Knots(selected: Line, selection: Selection, pixel: F64) {
 }
 
 // A color, on a short stalk from its place on the line.
-view Pin(place: Place, side: Side, shade: Color, pixel: F64, ...g) {
+view Pin(place: Place, side: Side, shade: Tint, pixel: F64, ...g) {
   head = handle_point(place, side, pixel)
+  (color, radius) = (shade.color, 8.0 * pixel)
   <g class="pin" ...>
     <line x1={place.point.x} y1={place.point.y} x2={head.x} y2={head.y}/>
+    if shade.clearness > 0 {
+      <g stroke="none" transform="translate({head.x} {head.y}) scale({radius})">
+        <path class="dark-checks" d="M 0 0 H -1 A 1 1 0 0 1 0 -1 V 1 A 1 1 0 0 0 1 0 Z"/>
+        <path class="light-checks" d="M 0 0 H 1 A 1 1 0 0 0 0 -1 V 1 A 1 1 0 0 1 -1 0 Z"/>
+      </g>
+    }
     <circle
       cx={head.x}
       cy={head.y}
-      r={8.0 * pixel}
-      fill="rgb({shade.red} {shade.green} {shade.blue})"
+      r={radius}
+      fill="rgb({color.red} {color.green} {color.blue})"
+      fill-opacity={shade.opacity()}
     />
   </g>
 }

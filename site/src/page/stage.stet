@@ -4,6 +4,7 @@ import browser
 import ../drawing/line { page_height, page_width }
 import ../drawing/vector { Vector }
 import ../editing/aim { Pointer }
+import ../paint/tint { Tint }
 import ./bare_lines { BareLines }
 import ./easel { Easel, color_shown_at }
 import ./keys
@@ -58,7 +59,7 @@ pub view Stage() {
 fn press(event: PointerEvent) {
   pointer = pointer_of(event)
   if not studio.is_sampling { return studio.press(event.id, pointer) }
-  if color_shown_at(pointer.point) is some(sample) { studio.choose_color(sample) }
+  if color_shown_at(pointer.point) is some(color) { studio.choose_color(Tint { color }) }
 }
 
 // A pointer that leaves the stage is held at its edge, so nothing can be dragged out of reach.

@@ -11,7 +11,8 @@ import ../editing/pen { Pen }
 import ../editing/recolor { Brush }
 import ../editing/tool { Tool }
 import ../examples/examples { Example }
-import ../paint/color { Color, rgb }
+import ../paint/color { rgb }
+import ../paint/tint { Tint }
 import ./shelf
 
 // Earlier versions of the page saved here, where a crash could undo the last minute's work.
@@ -53,9 +54,9 @@ fn follow_other_tab() {
 }
 
 pub var tool = Tool.draw
-pub var pen = Pen { left: rgb(0xffe9a8), right: rgb(0x6b3580) }
+pub var pen = Pen { left: Tint { color: rgb(0xffe9a8) }, right: Tint { color: rgb(0x6b3580) } }
 pub var pen_side = Side.left
-pub var brush = Brush { color: rgb(0x13909c) }
+pub var brush = Brush { color: Tint { color: rgb(0x13909c) } }
 
 // While this is on, the next press takes a color from the painting, and does nothing else.
 pub var is_sampling = false
@@ -181,7 +182,7 @@ pub fn choose_tool(chosen: Tool) {
 }
 
 // The palette's color goes to whatever the tool in hand has chosen.
-pub fn try_color(color: Color) {
+pub fn try_color(color: Tint) {
   @is_sampling = false
   match @tool {
     :draw => @pen.color(@pen_side) = color
@@ -190,7 +191,7 @@ pub fn try_color(color: Color) {
   }
 }
 
-pub fn choose_color(color: Color) {
+pub fn choose_color(color: Tint) {
   try_color(color)
   commit()
 }

@@ -2,7 +2,6 @@
 import ./film { Film }
 import ./grid { Grid, Square }
 import ./picture { Picture }
-import ./tint { fully_clear }
 
 // It takes one pixel from each square of this many by this many.
 const stride = 3
@@ -14,7 +13,7 @@ pub fn thumbnail_of(film: Film, grid: Grid) -> Picture {
     for column in 0..width {
       tint =
         film.at(grid.index_of(Square { column: column * stride + 1, row: row * stride + 1 })).own
-      opacity = u8(255 - Int(tint.clearness) * 255 / fully_clear)
+      opacity = u8((tint.opacity() * 255.0).round().to_int_clamped(0, 255))
       bytes.extend([tint.color.red, tint.color.green, tint.color.blue, opacity])
     }
   }

@@ -13,3 +13,11 @@ pub Tint is Ordered
 pub const clear = Tint { color: rgb(0), clearness: fully_clear }
 
 pub fn Tint.is_clear(self) -> Bool { @clearness == fully_clear }
+
+// How much of what's behind it hides, from 0 to 1.
+pub fn Tint.opacity(self) -> F64 { 1.0 - F64(@clearness) / F64(fully_clear) }
+
+pub fn Tint.name(self) -> Text {
+  if @is_clear() { return "Clear" }
+  if @clearness == 0 { @color.hex() } else { "Thin {@color.hex()}" }
+}
