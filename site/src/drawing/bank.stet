@@ -90,6 +90,8 @@ spec fn Bank.goes_between(
   paint == mix(first, second, passed, to.along + lap - from.along)
 }
 
+pub fn Bank.is_clear(self) -> Bool { @stops.all(stop => stop.tint().is_clear()) }
+
 pub fn Bank.nearest_stop(self, along: Along, is_loop: Bool) -> Size {
   @stops.find_min_by(stop => gap_between(stop.along, along, is_loop))
     else panic("a bank has a stop")

@@ -52,6 +52,16 @@ pub fn Curve.of(line: Line) -> Curve {
 
 pub fn Curve.length(self) -> F64 { @samples[@samples.size - 1].distance }
 
+// Whether a loop has its inside on its right. If it crosses itself, its larger part decides.
+pub fn Curve.is_clockwise(self) -> Bool {
+  var doubled_area = 0.0
+  for at in 1..@samples.size {
+    doubled_area += @samples[at - 1].point.dot(@samples[at].point.turned_left())
+  }
+
+  doubled_area >= 0.0
+}
+
 // The place that's `share` of the way along the piece that ends at the sample `index`.
 pub fn Curve.place_in_piece(self, index: Int, share: F64) -> Place {
   (start, end) = (@samples[index - 1], @samples[index])

@@ -5,7 +5,7 @@ import ../drawing/line { Line, Side, Softness }
 import ../drawing/vector { Vector }
 import ../paint/tint { Tint }
 import ./editor { Editor, Selection }
-import ./recolor { add_stop, roomiest_place }
+import ./recolor { add_stop, has_clear_only_inside, roomiest_place }
 import ./reshape { add_knot, move_by }
 
 pub type Change =
@@ -55,12 +55,12 @@ fn Change.apply(self, edit it: Line, edit selection: Selection) {
       it.bank(selection.side).stops.remove(selection.stop)
       selection.stop = 0
     }
-    :swap_sides => {
-      (it.left, it.right) = (it.right, it.left)
-      selection.side = if selection.side == :left { :right } else { :left }
-    }
+    :swap_sides => swap_sides(edit it, edit selection)
     :set_softness(softness) => it.softness = softness
-    :toggle_loop => it.is_loop = not it.is_loop
+    :toggle_loop => {
+      it.is_loop = not it.is_loop
+      if has_clear_only_inside(it) { swap_sides(edit it, edit selection) }
+    }
     :toggle_corner => if selection.knot is some(at) {
       it.knots[at].is_corner = not it.knots[at].is_corner
     }
@@ -76,6 +76,11 @@ fn Change.apply(self, edit it: Line, edit selection: Selection) {
       none => move_by(edit it, dx, dy)
     }
   }
+}
+
+fn swap_sides(edit it: Line, edit selection: Selection) {
+  (it.left, it.right) = (it.right, it.left)
+  selection.side = if selection.side == :left { :right } else { :left }
 }
 
 pub fn delete_selected(edit editor: Editor) {

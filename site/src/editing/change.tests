@@ -1,6 +1,6 @@
 import ../drawing/bank { Bank, Stop }
 import ../drawing/drawing { Drawing }
-import ../drawing/figures { blue, circle, red, through, yellow }
+import ../drawing/figures { blue, circle, clear_bank, red, through, yellow }
 import ../paint/tint { clear }
 
 fn selecting(chosen: Line) -> Editor {
@@ -42,6 +42,16 @@ test "a color that's added where a bank fades to Clear is as thin as the paint t
   expect editor.lines()[0].left.stops[2] == Stop { along: 5000, color: blue, clearness: 2048 }
   Change.set_color(Tint { color: red }).preview(edit editor)
   expect editor.lines()[0].left.stops[2] == Stop { along: 5000, color: red }
+}
+
+test "closing a line by hand puts Clear outside too, and swapping its sides makes a window" {
+  corner = Line { ..through([(0, 0), (100, 0), (100, 80)], left: red), right: clear_bank }
+  var editor = selecting(corner)
+  Change.toggle_loop.preview(edit editor)
+  expect editor.lines() == [Line { ..corner, is_loop: true, left: clear_bank, right: corner.left }]
+  expect editor.selection?.side == :right
+  for step in [Change.swap_sides, :nudge(0, 0)] { step.preview(edit editor) }
+  expect editor.lines() == [Line { ..corner, is_loop: true }]
 }
 
 test "the last color and the last two knots can't be removed" {

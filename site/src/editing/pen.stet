@@ -2,13 +2,19 @@
 import ../drawing/bank { Bank }
 import ../drawing/line { Knot, Line, Side, Softness, page_height, page_width }
 import ../drawing/vector { Vector }
-import ../paint/tint { Tint }
+import ../paint/tint { Tint, clear }
+import ./recolor { has_clear_only_inside }
 import ./trail { fitted }
 
 pub data Pen { left: Tint, right: Tint, softness: Softness = 0 }
 
 pub fn Pen.color(self, side: Side) -> edit Tint {
   if side == :left { @left } else { @right }
+}
+
+// A new layer is usually for a shape that leaves the layers behind it in view.
+pub fn Pen.ready_for_new_layer(edit self) {
+  if not @left.is_clear() and not @right.is_clear() { @left = clear }
 }
 
 // The line while it's still being drawn, which follows the pointer exactly.
@@ -27,5 +33,10 @@ fn Pen.line_through(self, take knots: List<Knot>) -> Line {
 }
 
 pub fn Pen.finished_line(self, points: [Vector], pixel: F64) -> Line? {
-  fitted(try @rough_line(points), points, pixel)
+  drawn = try fitted(try @rough_line(points), points, pixel)
+  if has_clear_only_inside(drawn) {
+    Line { ..drawn, left: drawn.right, right: drawn.left }
+  } else {
+    drawn
+  }
 }

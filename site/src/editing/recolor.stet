@@ -1,5 +1,7 @@
 // Changes to the colors along a line.
 import ../drawing/bank { Along, Bank, Stop, gap_between, line_end }
+import ../drawing/curve { Curve }
+import ../drawing/line { Line }
 import ../paint/tint { Tint }
 
 // What the Recolor tool puts on a bank.
@@ -38,6 +40,13 @@ pub fn add_stop(edit colors: Bank, along: Along, is_loop: Bool) -> Size {
 
   colors.stops.push(Stop.of(along, tint))
   colors.stops.size - 1
+}
+
+// A loop with just one Clear bank is closed with that outside, so this says whether to swap them.
+pub fn has_clear_only_inside(it: Line) -> Bool {
+  it.is_loop
+    and it.left.is_clear() != it.right.is_clear()
+    and it.right.is_clear() == Curve.of(it).is_clockwise()
 }
 
 // The middle of the longest stretch that has no stop.

@@ -1,8 +1,11 @@
+import math { tau }
 import test_tabs { css, wait }
+import ../drawing/figures { layered }
 import ../paint/color { rgb }
 import ../paint/picture { paper }
 import ../visitor {
-  begin_drag, blank_page, blue, color_at, color_now_at, drag, draw_horizon, red, surface,
+  begin_drag, blank_page, blue, color_at, color_now_at, drag, draw_horizon, horizon, page_with, red,
+  saved_drawing, surface, yellow,
 }
 
 with test_tabs
@@ -88,4 +91,27 @@ test "a second finger doesn't disturb a stroke, and a canceled touch leaves noth
   expect color_at(tab, 700, 160) == red and color_at(tab, 700, 410) == blue
   tab.cancel_touch()
   expect color_at(tab, 700, 160) == paper
+}
+
+test "in a new layer, a circle fills with the pen's color whichever way round it's drawn" {
+  set_time_limit(120s)
+  tab = page_with(layered([[horizon]]))
+  for target in ["Pure blue", "Right color", "Pure yellow", "Add a layer"] { tab.click(target) }
+  for (x, direction) in [(300.0, 1.0), (800.0, -1.0)] {
+    drag(tab, List.filled_by(25, step => {
+      angle = direction * tau * F64(step) / 24.0
+      ((x + 100.0 * angle.cos()).to_int_clamped(), (500.0 + 100.0 * angle.sin()).to_int_clamped())
+    }))
+  }
+
+  for x in [300, 800] {
+    expect [420, 499, 501, 580].all(y => color_at(tab, x, y) == yellow)
+    expect color_at(tab, x, 390) == blue and color_at(tab, x, 610) == red
+  }
+
+  expect saved_drawing(tab).layers[0].lines == [horizon]
+
+  // Swapping a circle's colors makes a window.
+  for key in ["ctrl+z", "n", "x"] { tab.press(key) }
+  expect color_at(tab, 300, 450) == blue and color_at(tab, 900, 100) == yellow
 }

@@ -172,6 +172,7 @@ pub fn choose_layer(number: Int) {
 
 pub fn change_layers(step: LayerChange) {
   finish_changes()
+  if step == :add and step.is_possible(@editor) { @pen.ready_for_new_layer() }
   step.make(edit @editor)
 }
 
