@@ -27,7 +27,11 @@ live hint: Text = if studio.is_sampling {
 live line_count = studio.showing.sum(lines => lines.size)
 
 view Page() {
-  <div class="studio dark" on.keydown={keys.press(event)}>
+  <div
+    class="studio dark"
+    on.keydown={keys.press(event)}
+    on.keyup={if studio.tool == :move { studio.commit() }}
+  >
     <TopBar/>
     <main>
       <div class="stage-room"><Stage/></div>
@@ -51,6 +55,9 @@ view Page() {
           :draw => <PenPanel/>
           :adjust => <LinePanel/>
           :recolor => <BrushPanel/>
+          :move => <p class="empty">
+            "All the lines in {@layer.name()} move together, so what they paint keeps its shading."
+          </p>
         }
       </div>
       <LayersPanel/>

@@ -34,7 +34,7 @@ test "the same strokes in another order give the same painting" {
 test "everything fits on a phone, with the whole painting in view" {
   tab = selected_horizon()
   tab.resize(360, 640)
-  for tool in ["Adjust", "Recolor", "Draw"] {
+  for tool in ["Adjust", "Recolor", "Move", "Draw"] {
     tab.click(tool)
     expect not tab.overflows_horizontally(css("html"))
     expect not tab.overflows_horizontally(css("aside"))

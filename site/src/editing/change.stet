@@ -6,7 +6,7 @@ import ../drawing/vector { Vector }
 import ../paint/tint { Tint }
 import ./editor { Editor, Selection }
 import ./recolor { add_stop, has_clear_only_inside, roomiest_place }
-import ./reshape { add_knot, move_by }
+import ./reshape { add_knot, move_all_by, move_by }
 
 pub type Change =
   | set_color(Tint)
@@ -81,6 +81,12 @@ fn Change.apply(self, edit it: Line, edit selection: Selection) {
 fn swap_sides(edit it: Line, edit selection: Selection) {
   (it.left, it.right) = (it.right, it.left)
   selection.side = if selection.side == :left { :right } else { :left }
+}
+
+pub fn nudge_layer(edit editor: Editor, dx: Int, dy: Int) {
+  var lines = editor.lines().list()
+  move_all_by(edit lines, dx, dy)
+  editor.preview(lines)
 }
 
 pub fn delete_selected(edit editor: Editor) {

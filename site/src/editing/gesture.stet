@@ -7,10 +7,14 @@ import ./aim { Pointer, handle_under, nearest_spot, selection_at, spot_under }
 import ./editor { Editor }
 import ./pen { Pen }
 import ./recolor { Brush }
-import ./reshape { add_knot, drag_by }
+import ./reshape { add_knot, drag_all_by, drag_by }
 import ./trail { snapped_to_edge }
 
-pub type Gesture = sketch(pen: Pen, points: List<Vector>) | hold(Grip)
+// A haul moves the whole of the current layer.
+pub type Gesture =
+  | sketch(pen: Pen, points: List<Vector>)
+  | hold(Grip)
+  | haul(pressed_at: Vector, has_moved: Bool)
 
 // The selected line, or one of its handles, in the hand. `before` is that line at the press.
 pub data Grip { part: Part, before: Line, pressed_at: Vector, has_moved: Bool = false }
@@ -65,15 +69,24 @@ pub fn Gesture.drag(edit self, edit editor: Editor, pointer: Pointer) {
       if shift.length() > slack * pointer.pixel { grip.has_moved = true }
       if grip.has_moved { grip.carry(edit editor, shift, pointer.pixel) }
     }
+    :haul(pressed_at, has_moved) => {
+      shift = pointer.point - pressed_at
+      if shift.length() > slack * pointer.pixel { has_moved = true }
+      if not has_moved { return }
+      var lines = editor.committed_lines().list()
+      drag_all_by(edit lines, whole_units(shift.x), whole_units(shift.y))
+      editor.preview(lines)
+    }
   }
 }
+
+fn whole_units(length: F64) -> Int { length.round().to_int_clamped() }
 
 fn Grip.carry(self, edit editor: Editor, shift: Vector, pixel: F64) {
   editor.change_line((edit held, edit selection) => {
     held = copy @before
     match @part {
-      :whole_line =>
-        drag_by(edit held, shift.x.round().to_int_clamped(), shift.y.round().to_int_clamped())
+      :whole_line => drag_by(edit held, whole_units(shift.x), whole_units(shift.y))
       :knot(index) => {
         knot = @before.knots[index]
         var point = knot.point() + shift

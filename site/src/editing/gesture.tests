@@ -107,7 +107,10 @@ test "an open line's end lands where a drawn one would, and no other point snaps
   held = edge.line([(200, 100), (400, 300), (600, 100)], is_loop: is_loop)
   from = (Int(held.knots[index].x), Int(held.knots[index].y))
   to = edge.point(250, depth)
-  stroke = Pen { left: Tint { color: red }, right: Tint { color: blue } }.finished_line([(600, 400), to].map(vector_of), pixel)
+  stroke = Pen { left: Tint { color: red }, right: Tint { color: blue } }.finished_line(
+    [(600, 400), to].map(vector_of),
+    pixel,
+  )
   drawn_end = stroke?.knots.last() else panic("the stroke is long enough")
   var expected = copy held
   landing = if is_loop or index == 1 { vector_of(to) } else { drawn_end.point() }

@@ -15,9 +15,18 @@ pub fn move_by(edit line: Line, dx: Int, dy: Int) {
     line.knots[0].x == (old line.knots)[0].x + dx and line.knots[0].y == (old line.knots)[0].y + dy
   }
 
-  across = allowed_shift(line.knots.map(knot => Int(knot.x)), dx, page_width)
-  down = allowed_shift(line.knots.map(knot => Int(knot.y)), dy, page_height)
-  line.knots = line.knots.map(knot => Knot { ..knot, x: knot.x + across, y: knot.y + down })
+  (across, down) = allowed_step(line, dx, dy)
+  line = shifted(line, across, down)
+}
+
+// Moves lines together, as far as every one of them may go.
+pub fn move_all_by(edit lines: List<Line>, dx: Int, dy: Int) {
+  (across, down) = shared_step(lines, dx, dy)
+  lines = lines.map(it => shifted(it, across, down))
+}
+
+fn shifted(take line: Line, dx: Int, dy: Int) -> Line {
+  Line { ..line, knots: line.knots.map(knot => Knot { ..knot, x: knot.x + dx, y: knot.y + dy }) }
 }
 
 // Moving never bends a line, and changes nothing else about it.
@@ -53,11 +62,16 @@ pub fn drag_by(edit line: Line, dx: Int, dy: Int) {
     opens_no_narrow_gap((old line.knots)[at], line.knots[at].x, line.knots[at].y)
   }
 
-  var free = copy line
-  move_by(edit free, dx, dy)
-  (across, down) =
-    held_shift(ends_of(line), free.knots[0].x - line.knots[0].x, free.knots[0].y - line.knots[0].y)
-  move_by(edit line, across, down)
+  (free_x, free_y) = allowed_step(line, dx, dy)
+  (across, down) = held_step(ends_of(line), free_x, free_y)
+  line = shifted(line, across, down)
+}
+
+// Moves lines together with the pointer. An edge that holds an end of one holds them all.
+pub fn drag_all_by(edit lines: List<Line>, dx: Int, dy: Int) {
+  (free_x, free_y) = shared_step(lines, dx, dy)
+  (across, down) = held_step(lines.flat_map(ends_of), free_x, free_y)
+  lines = lines.map(it => shifted(it, across, down))
 }
 
 fn ends_of(line: Line) -> List<Knot> {
@@ -65,7 +79,7 @@ fn ends_of(line: Line) -> List<Knot> {
 }
 
 // Stopping one end on an edge can leave another just inside it, so this goes on until none is.
-fn held_shift(ends: [Knot], dx: Int, dy: Int) -> (Int, Int) {
+fn held_step(ends: [Knot], dx: Int, dy: Int) -> (Int, Int) {
   var across = dx, down = dy
   loop {
     var next_across = across, next_down = down
@@ -105,6 +119,19 @@ spec fn opens_no_narrow_gap(end: Knot, x: Int, y: Int) -> Bool {
       if gap_before <= 0 { gap <= 0 or gap >= 40 }
     }
   }
+}
+
+// Each line can only shorten the step, and a shorter one still suits the lines before it.
+fn shared_step(lines: [Line], dx: Int, dy: Int) -> (Int, Int) {
+  var across = dx, down = dy
+  for line in lines { (across, down) = allowed_step(line, across, down) }
+  (across, down)
+}
+
+fn allowed_step(line: Line, dx: Int, dy: Int) -> (Int, Int) {
+  across = allowed_shift(line.knots.map(knot => Int(knot.x)), dx, page_width)
+  down = allowed_shift(line.knots.map(knot => Int(knot.y)), dy, page_height)
+  (across, down)
 }
 
 fn allowed_shift(coordinates: [Int], wanted: Int, page_size: Int) -> Int {

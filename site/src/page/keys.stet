@@ -1,7 +1,6 @@
 // The keyboard's shortcuts.
 import browser
 import widgets/shortcuts { Command }
-import ../editing/change { Change }
 import ../editing/editor { Selection }
 import ../editing/layering { step_forward }
 import ../editing/tool { Tool }
@@ -31,6 +30,7 @@ pub const commands: List<Command<Shortcut>> = [
   Command { id: :use_tool(:draw), label: "Draw", keys: "d" },
   Command { id: :use_tool(:adjust), label: "Adjust", keys: "a" },
   Command { id: :use_tool(:recolor), label: "Recolor", keys: "r" },
+  Command { id: :use_tool(:move), label: "Move the whole layer", keys: "m" },
   Command { id: :swap, label: "Swap left and right", keys: "x" },
   Command { id: :bare_lines, label: "Show just the lines", keys: "l" },
   Command { id: :insert_line, label: "Insert a line", keys: "i" },
@@ -60,13 +60,16 @@ const synonyms: List<Command<Shortcut>> = [
 
 var listener = shortcuts.Listener()
 
-// An open menu or dialog has the keyboard to itself, wherever the focus is.
+// An open menu or dialog has the keyboard to itself, wherever the focus is. So does a layer
+// that has been lifted by its handle.
 fn is_covered() -> Bool {
-  document.query_selector("[role=menu], dialog[open]") is not none
+  document.query_selector("[role=menu], dialog[open], .sortable-handle[aria-pressed=true]:focus")
+    is not none
 }
 
 pub fn press(event: KeyEvent) {
   if is_covered() { return }
+  if studio.tool == :move { nudge(event) }
   shortcut = @listener.press(event, commands + synonyms) else return
   match shortcut {
     :use_tool(chosen) => studio.choose_tool(chosen)
@@ -124,18 +127,19 @@ fn delete() {
 }
 
 // The arrows only nudge a line or a point while the painting has the focus, since sliders need them
-// too. A key that's held down makes one step of the history, which is committed when it's let go.
+// too. Move has no sliders, so there they work from anywhere.
+// A key that's held down makes one step of the history, which is committed when it's let go.
 pub fn nudge(event: KeyEvent) {
   distance = if event.shift { 10 } else { 1 }
-  step: Change = match event.key {
-    "ArrowLeft" => :nudge(-distance, 0)
-    "ArrowRight" => :nudge(distance, 0)
-    "ArrowUp" => :nudge(0, -distance)
-    "ArrowDown" => :nudge(0, distance)
+  (dx, dy) = match event.key {
+    "ArrowLeft" => (-distance, 0)
+    "ArrowRight" => (distance, 0)
+    "ArrowUp" => (0, -distance)
+    "ArrowDown" => (0, distance)
     else => return
   }
 
-  if studio.tool != :adjust or event.alt or event.meta or is_covered() { return }
+  if event.alt or event.meta or is_covered() { return }
   event.prevent_default()
-  studio.preview(step)
+  studio.nudge(dx, dy)
 }

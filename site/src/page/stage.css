@@ -26,4 +26,5 @@
 .stage:has(> svg:focus-visible) .page { outline: 1px solid rgb(255 255 255 / 0.4); outline-offset: 4px; }
 
 .tool-draw, .tool-recolor, .sampling { cursor: crosshair; }
-svg:is(.tool-recolor, .sampling) :global(*) { pointer-events: none; }
+.tool-move { cursor: move; }
+svg:is(.tool-recolor, .tool-move, .sampling) :global(*) { pointer-events: none; }

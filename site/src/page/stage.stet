@@ -46,7 +46,7 @@ pub view Stage() {
       }
       on.pointerleave={@hover = none}
       on.pointerup={studio.release(event.id, pointer_of(event))}
-      on.keydown={keys.nudge(event)}
+      on.keydown={if studio.tool == :adjust { keys.nudge(event) }}
       on.keyup={studio.commit()}
       on.dblclick={studio.double_click(pointer_of(event))}
       on.pointercancel={if studio.drag?.pointer_id == event.id { studio.cancel_drag() }}

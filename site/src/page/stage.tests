@@ -1,9 +1,11 @@
 import json
 import test_tabs { BrowserTab, css, open_tab }
 import ../drawing/drawing { Drawing }
-import ../drawing/figures { through }
+import ../drawing/figures { layered, through }
+import ../drawing/line { Line }
 import ../visitor {
-  begin_drag, blank_page, blue, color_at, drag, draw_horizon, red, surface, yellow,
+  begin_drag, blank_page, blue, color_at, drag, draw_horizon, box, horizon, page_with, red,
+  saved_drawing, square, surface, white, yellow,
 }
 
 with test_tabs
@@ -75,8 +77,7 @@ fn selected_ground() -> BrowserTab {
 }
 
 fn saved_knots(tab: BrowserTab) -> List<(Int, Int)> {
-  saved = Drawing.from_file(tab.stored(:unsent, "painting") else "") else panic("it's saved")
-  saved.layers[0].lines[0].knots.map(knot => (Int(knot.x), Int(knot.y)))
+  saved_drawing(tab).layers[0].lines[0].knots.map(knot => (Int(knot.x), Int(knot.y)))
 }
 
 test "a horizon that's lowered by an unsteady hand keeps the sky out of the ground" {
@@ -111,4 +112,55 @@ test "an end that's dragged near the edge snaps to it" {
   expect saved_knots(tab) == [(landing, 300), (1200, 400)]
   tab.click("Undo")
   expect saved_knots(tab) == [(0, 400), (1200, 400)] and tab.is_disabled("Undo")
+}
+
+test "an end in the margin stops on the edge, whether its line is dragged or its layer" {
+  set_time_limit(3m)
+  tab = page_with(layered([[through([(-20, 400), (1220, 400)], left: blue, right: yellow)]]))
+  tab.click(each("Adjust", "Move"))
+  for (dx, start) in [(30, 0), (10, -10), (100, 80)] {
+    drag(tab, [(300, 400), (300 + dx, 460)])
+    expect saved_knots(tab) == [(start, 460), (start + 1240, 460)]
+    if start <= 0 {
+      expect [2, 600, 1197].all(x => color_at(tab, x, 464) == yellow)
+    }
+
+    tab.click("Undo")
+  }
+}
+
+fn shine(x: Int, y: Int) -> Line {
+  Line { ..through([(x, y), (x + 50, y - 20)], white, white), softness: 20 }
+}
+
+test "dragging a layer moves all its lines and no others, and one Undo puts them back" {
+  before = layered([[horizon], [square, shine(350, 450)]])
+  tab = page_with(before)
+  tab.click("Move")
+  drag(tab, [(100, 700), (101, 701)])
+  expect tab.is_disabled("Undo")
+  drag(tab, [(100, 700), (900, 100), (500, 600)])
+  expect saved_drawing(tab)
+    == layered([[horizon], [box(700, 300, 900, 500, yellow), shine(750, 350)]])
+  expect color_at(tab, 400, 450) == blue and color_at(tab, 800, 503) == red
+  tab.click("Undo")
+  expect saved_drawing(tab) == before and tab.is_disabled("Undo")
+}
+
+test "the arrows nudge a layer from wherever the focus is, a step for each press" {
+  tab = page_with(layered([[horizon], [square, shine(350, 450)]]))
+  for target in ["Move", "Layer 1", "Layer 2"] { tab.click(target) }
+  tab.key_down("right")
+  for _ in 0..2 { tab.key_repeat("right") }
+  tab.key_up("right")
+  tab.press_in(surface(), "shift+up")
+  expect saved_drawing(tab)
+    == layered([[horizon], [box(303, 390, 503, 590, yellow), shine(353, 440)]])
+  tab.click("Undo")
+  expect saved_drawing(tab).layers[1].lines[1] == shine(353, 450)
+
+  // A layer that's lifted in the list has the arrows to itself.
+  tab.press_in("Move Layer 2", "space")
+  for key in ["down", "space"] { tab.press(key) }
+  expect saved_drawing(tab).layers[0].lines[1] == shine(353, 450)
 }

@@ -3,7 +3,7 @@ import storage
 import ../drawing/drawing { Drawing }
 import ../drawing/line { Side, Softness }
 import ../editing/aim { Pointer }
-import ../editing/change { Change, add_selected, delete_selected, duplicate_selected }
+import ../editing/change { Change, add_selected, delete_selected, duplicate_selected, nudge_layer }
 import ../editing/editor { Editor, Selection }
 import ../editing/gesture { Gesture, add_knot_under, dab, grab }
 import ../editing/layering { LayerChange }
@@ -74,6 +74,7 @@ pub fn press(id: Int, pointer: Pointer) {
     :draw => :sketch(@pen, [pointer.point])
     :adjust => grab(edit @editor, pointer)
     :recolor => dab(edit @editor, @brush, pointer)
+    :move => :haul(pointer.point, false)
   }
 
   @drag = begun.map(it => Drag { pointer_id: id, gesture: it })
@@ -140,6 +141,11 @@ pub fn preview(step: Change) {
   step.preview(edit @editor)
 }
 
+pub fn nudge(dx: Int, dy: Int) {
+  cancel_drag()
+  if @tool == :move { nudge_layer(edit @editor, dx, dy) } else { preview(:nudge(dx, dy)) }
+}
+
 pub fn commit() {
   if @drag is none { @editor.commit() }
 }
@@ -189,6 +195,7 @@ pub fn try_color(color: Tint) {
     :draw => @pen.color(@pen_side) = color
     :adjust => preview(:set_color(color))
     :recolor => @brush.color = color
+    :move => {}
   }
 }
 
