@@ -7,6 +7,7 @@ pub type LayerChange =
   | delete
   | move(number: LayerNumber, depth: Int)
   | toggle_hidden(number: LayerNumber)
+  | send_line(number: LayerNumber)
 
 // Moves the current layer forward by so many places.
 pub fn step_forward(editor: Editor, places: Int) -> LayerChange {
@@ -20,6 +21,9 @@ pub fn LayerChange.is_possible(self, editor: Editor) -> Bool {
     :delete => count > 1
     :move(number, depth) => editor.drawing.depth_of(number) is not none and 0 <= depth < count
     :toggle_hidden(number) => editor.drawing.depth_of(number) is not none
+    :send_line(number) => editor.selection is not none
+      and editor.drawing.depth_of(number) is some(depth)
+      and depth != editor.depth
   }
 }
 
@@ -36,6 +40,10 @@ pub fn LayerChange.make(self, edit editor: Editor) {
     :toggle_hidden(number) => {
       edit layer = layers[known_depth(editor.drawing, number)]
       layer.is_hidden = not layer.is_hidden
+    }
+    :send_line(number) => if editor.selection is some(selection) {
+      sent = layers[editor.depth].lines.remove(selection.line)
+      layers[known_depth(editor.drawing, number)].lines.push(sent)
     }
   }
 

@@ -35,6 +35,18 @@ test "the layer behind takes over from one that's deleted, until Undo brings tha
   expect editor.layer().number == deleted and editor.drawing == three_layers().drawing
 }
 
+test "a line that's sent to another layer leaves this one, and nothing stays selected" {
+  (small, large) = (circle(300, 300, 10), circle(300, 300, 20))
+  var editor = Editor(layered([[], [small, large]]))
+  for number in [2, 3, 1] { LayerChange.send_line(number).make(edit editor) }
+  editor.select(Selection { line: 0 })
+  for number in [2, 3] { LayerChange.send_line(number).make(edit editor) }
+  expect not editor.can_undo()
+  LayerChange.send_line(1).make(edit editor)
+  expect editor.drawing == layered([[small], [large]])
+  expect editor.depth == 1 and editor.selection is none
+}
+
 test "there are never more than eight layers, or fewer than one" {
   var editor = three_layers()
   for _ in 0..9 { LayerChange.add.make(edit editor) }

@@ -1,5 +1,6 @@
 // Changes the selected line.
 import icons { Icon }
+import widgets/menus
 import ../drawing/bank { Bank, line_end }
 import ../drawing/line { Line, Side }
 import ../editing/change { Change }
@@ -130,8 +131,22 @@ view Shape(selected: Line, selection: Selection) {
           if selected.is_loop { "Open the loop" } else { "Close into a loop" }
         </Action>
       }
+      if studio.drawing.layers.size > 1 { <SendMenu class="small whole"/> }
     </div>
   </section>
+}
+
+view SendMenu(...button) {
+  <menus.Menu ...>
+    view label() { <Icon name={icons.layers}/>"Send to another layer" }
+    for layer in studio.drawing.layers.reversed() {
+      if layer.number == studio.editor.layer().number { continue }
+      <menus.MenuItem on.click={studio.change_layers(:send_line(layer.number))}>
+        "To {layer.name()}"
+        if layer.is_hidden { ", which is hidden" }
+      </menus.MenuItem>
+    }
+  </menus.Menu>
 }
 
 view Action(step: Change, children: view(), ...button) {

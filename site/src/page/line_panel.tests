@@ -1,6 +1,10 @@
-import test_tabs { css }
+import test_tabs { css, role }
+import ../drawing/figures { layered }
 import ../paint/picture { paper }
-import ../visitor { blank_page, blue, color_at, drag, red, selected_horizon, surface, yellow }
+import ../visitor {
+  blank_page, blue, color_at, drag, horizon, page_with, red, saved_drawing, selected_horizon,
+  square, surface, yellow,
+}
 
 with test_tabs
 
@@ -68,4 +72,17 @@ test "closing a line seals it, and its points can be smoothed or removed" {
   expect color_at(tab, 720, 300) == blue
   tab.click("Remove point")
   expect tab.count(css(".knot")) == 3 and color_at(tab, 680, 220) == red
+}
+
+test "a line can be sent to another layer by keyboard, as one step" {
+  tab = page_with(layered([[square, horizon], [], []]))
+  for key in ["b", "h", "b", "n"] { tab.press(key) }
+  expect color_at(tab, 400, 450) != yellow
+  tab.press_in("Send to another layer", "enter")
+  expect tab.texts(role(:menuitem)) == ["To Layer 3", "To Layer 2, which is hidden"]
+  tab.press("enter")
+  expect saved_drawing(tab).layers.map(layer => layer.lines) == [[horizon], [], [square]]
+  expect color_at(tab, 400, 450) == yellow and tab.count(css(".knot")) == 0
+  tab.press("ctrl+z")
+  expect saved_drawing(tab).layers.map(layer => layer.lines) == [[square, horizon], [], []]
 }
