@@ -55,7 +55,7 @@ view Page() {
           :draw => <PenPanel/>
           :adjust => <LinePanel/>
           :recolor => <BrushPanel/>
-          :move => <p class="empty">
+          :move => <p class="muted">
             "All the lines in {@layer.name()} move together, so what they paint keeps its shading."
           </p>
         }

@@ -1,6 +1,10 @@
 import test_tabs { css, open_tab }
+import ./drawing/figures { layered }
 import ./paint/color { Color, rgb }
-import ./visitor { blank_page, color_at, drag, selected_horizon }
+import ./paint/picture { paper }
+import ./visitor {
+  blank_page, color_at, drag, horizon, page_with, selected_horizon, square, surface, yellow,
+}
 
 with test_tabs
 
@@ -46,4 +50,19 @@ test "everything fits on a phone, with the whole painting in view" {
 test "no run of clicks and keys breaks the page" {
   set_time_limit(120s)
   selected_horizon().run_random_steps(60)
+}
+
+test "eight layers can be worked with on a phone, while the painting stays in view" {
+  set_time_limit(120s)
+  tab = page_with(layered([[horizon], [square]]))
+  tab.resize(360, 640)
+  for _ in 0..6 { tab.click("Add a layer") }
+  for target in ["Hide layer 1", "Layer 2", "Move"] { tab.click(target) }
+  tab.finger_down(surface(), 400.0, 500.0)
+  tab.finger_move(surface(), 800.0, 300.0)
+  tab.finger_up()
+  expect color_at(tab, 800, 300) == yellow and color_at(tab, 400, 500) == paper
+  expect not tab.overflows_horizontally(css("html"))
+    and not tab.overflows_horizontally(css("aside"))
+  expect tab.bounding_box(css("#painting")).y >= 0.0
 }

@@ -1,6 +1,7 @@
 // Paintings to start from.
 import ../drawing/drawing { Drawing }
 import ../drawing/line { Line }
+import ./apple
 import ./dunes
 import ./fruit
 import ./leaf
@@ -8,6 +9,7 @@ import ./shorthand { fade, flat, open }
 
 pub table Example | title: Str {
   dunes           | "Dunes at dusk"
+  apple           | "An apple, in layers"
   fruit           | "A pear and a plum"
   leaf            | "Dew on a leaf"
   silk            | "Silk"
@@ -17,6 +19,7 @@ pub table Example | title: Str {
 pub fn Example.drawing(self) -> Drawing {
   match self {
     :dunes => Drawing.of(dunes.lines)
+    :apple => apple.painting
     :fruit => Drawing.of(fruit.lines)
     :leaf => Drawing.of(leaf.lines)
     :silk => Drawing.of(silk)

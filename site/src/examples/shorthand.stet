@@ -2,6 +2,7 @@
 import ../drawing/bank { Bank, Stop, line_end }
 import ../drawing/line { Knot, Line, Softness }
 import ../paint/color { rgb }
+import ../paint/tint { clear }
 
 pub fn open(points: [(Int, Int)], left: Bank, right: Bank, softness: Softness = 0) -> Line {
   Line { knots: points.map(((x, y)) => Knot { x, y }), left, right, softness }
@@ -13,6 +14,8 @@ pub fn ring(points: [(Int, Int)], outside: Bank, inside: Bank) -> Line {
 }
 
 pub fn flat(code: u32) -> Bank { Bank.of(rgb(code)) }
+
+pub const clear_bank = Bank.of_tint(clear)
 
 // Colors that are spaced evenly from a line's start to its end.
 pub fn fade(codes: [u32]) -> Bank { spaced(codes, codes.size - 1) }

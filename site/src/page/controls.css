@@ -3,7 +3,7 @@
 .swatches button:hover { scale: 1.1; }
 .swatches button[aria-pressed="true"] { outline: 2px solid white; outline-offset: 1px; }
 
-.swatches .clear { grid-column: 1 / -1; aspect-ratio: auto; height: 28px; }
+.swatches .clear { display: grid; place-content: center; grid-column: 1 / -1; aspect-ratio: auto; height: 28px; }
 .swatches .clear:hover { scale: 1.02; }
 .name { position: relative; padding: 0 9px; border-radius: 1em; background: rgb(20 19 24 / 0.72); color: white; font-size: 0.78rem; font-weight: 600; }
 

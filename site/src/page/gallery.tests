@@ -8,7 +8,7 @@ test "the gallery shows each example, and says how many lines it takes" {
   tab = open_tab("/")
   tab.click("New")
   expect tab.texts(css(".tile small"))
-    == ["All yours", "10 lines", "9 lines", "5 lines", "5 lines", "2 lines"]
+    == ["All yours", "10 lines", "9 lines in 3 layers", "9 lines", "5 lines", "5 lines", "2 lines"]
   wait(1s)
   seen = tab.color_at(css(".tile:last-child canvas"), 5.0, 60.0)
   expect (seen.r, seen.g, seen.b) == (0x10, 0x1f, 0x5c)
@@ -99,4 +99,14 @@ test "a painting that was kept before there were layers opens as one layer" {
   tab.click("New")
   tab.click("Painting 1")
   expect saved_drawing(tab) == Drawing.of([horizon]) and color_at(tab, 600, 700) == red
+}
+
+test "the apple stands in front of the table's edge, and casts a shadow" {
+  tab = open_tab("/")
+  for target in ["New", "An apple, in layers"] { tab.click(target) }
+  (on_edge, shaded) = (color_at(tab, 560, 470), color_at(tab, 800, 630))
+  for target in ["Hide layer 1", "Hide layer 2"] { tab.click(target) }
+  expect color_at(tab, 560, 470) == on_edge
+  tab.click("Show layer 1")
+  expect color_at(tab, 800, 630).red > Int(shaded.red) + 80
 }

@@ -20,6 +20,10 @@ pub view Help(on.close) {
           <strong>"Make it shine. "</strong>"Draw a short, soft line that's pale on both sides."
         </li>
         <li>
+          <strong>"Put it in front. "</strong>
+          "Add a layer, and outline a shape with Clear outside it. It hides only what's behind it, and Move takes it anywhere. For a shadow, draw a soft loop that's dark inside and Clear outside, in a layer of its own behind the shape."
+        </li>
+        <li>
           <strong>"Change your mind. "</strong>
           "With Adjust, any line can be moved, bent or softened, and the arrow keys nudge it or its selected point. The order that you draw in never matters."
         </li>

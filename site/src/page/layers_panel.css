@@ -1,7 +1,7 @@
 .layers { flex: none; gap: 4px; margin-inline: -16px; padding: 8px 16px 0; border-top: 1px solid var(--border); }
 
 .layers :global(ul) { gap: 0; scrollbar-width: thin; }
-.layers :global(.sortable-row) { gap: 2px; padding: 2px; border: 0; }
+.layers :global(.sortable-row) { gap: 2px; padding: 2px; border: 0; background: var(--panel); }
 
 header { display: flex; align-items: center; }
 header h2 { flex: 1; }

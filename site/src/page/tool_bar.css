@@ -3,5 +3,5 @@
 .segmented button[aria-pressed="true"] { background: var(--primary); color: var(--primary-foreground); }
 
 @media (max-width: 760px) {
-  .segmented button { flex-direction: row; gap: 6px; padding: 8px 0; }
+  .segmented button { flex-direction: row; gap: 4px; padding: 8px 0; font-size: 0.8rem; }
 }

@@ -17,5 +17,5 @@ table icon_of(choice: Tool) -> icons.Drawing {
   :draw    => icons.pencil
   :adjust  => icons.spline_pointer
   :recolor => icons.paintbrush
-  :move => icons.move
+  :move    => icons.move
 }
