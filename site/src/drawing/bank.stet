@@ -34,6 +34,7 @@ pub fn Bank.of_tint(tint: Tint) -> Bank { Bank { stops: [Stop.of(line_end / 2, t
 // paint, and a loop goes on round to the first.
 pub fn Bank.paint_at(self, along: Along, is_loop: Bool) -> Paint {
   claim if @stops.all(stop => stop.tint() == @stops[0].tint()) { result == @stops[0].paint() }
+  claim if @stops.all(stop => stop.clearness == 0) { result.clearness == 0 }
 
   // The bank leaves each place in the newest of its colors there, and arrives in the oldest.
   claim every from, left_in in @stops {

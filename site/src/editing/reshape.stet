@@ -21,6 +21,19 @@ pub fn move_by(edit line: Line, dx: Int, dy: Int) {
 
 // Moves lines together, as far as every one of them may go.
 pub fn move_all_by(edit lines: List<Line>, dx: Int, dy: Int) {
+  claim are_moved_together(old lines, lines)
+  claim every at, before in old lines {
+    may_move(
+      before,
+      lines[at].knots[0].x - before.knots[0].x,
+      lines[at].knots[0].y - before.knots[0].y,
+    )
+  }
+
+  claim if every it in old lines { may_move(it, dx, dy) } {
+    every at, it in lines { is_moved_by((old lines)[at], it, dx, dy) }
+  }
+
   (across, down) = shared_step(lines, dx, dy)
   lines = lines.map(it => shifted(it, across, down))
 }
@@ -39,6 +52,39 @@ spec fn is_only_moved(before: Line, after: Line) -> Bool {
         and knot.is_corner == before.knots[at].is_corner
     }
 }
+
+spec fn is_moved_by(before: Line, after: Line, dx: Int, dy: Int) -> Bool {
+  is_only_moved(before, after)
+    and after.knots[0].x == before.knots[0].x + dx
+    and after.knots[0].y == before.knots[0].y + dy
+}
+
+spec fn are_moved_together(before: [Line], after: [Line]) -> Bool {
+  after.size == before.size and every at, it in after {
+    is_moved_by(
+      before[at],
+      it,
+      after[0].knots[0].x - before[0].knots[0].x,
+      after[0].knots[0].y - before[0].knots[0].y,
+    )
+  }
+}
+
+// A line may go toward an edge until its last knot would cross it, or its first would be out of
+// range.
+spec fn may_move(line: Line, dx: Int, dy: Int) -> Bool {
+  every knot in line.knots {
+    least_coordinate <= knot.x + dx <= greatest_coordinate
+      and least_coordinate <= knot.y + dy <= greatest_coordinate
+  }
+    and (dx <= 0 or any knot in line.knots { knot.x + dx <= page_width })
+    and (dx >= 0 or any knot in line.knots { knot.x + dx >= 0 })
+    and (dy <= 0 or any knot in line.knots { knot.y + dy <= page_height })
+    and (dy >= 0 or any knot in line.knots { knot.y + dy >= 0 })
+}
+
+// Whether a shift is part of the way that was wanted, or all of it.
+spec fn is_part_of(shift: Int, wanted: Int) -> Bool { min(wanted, 0) <= shift <= max(wanted, 0) }
 
 // No hand drags quite straight, so an edge holds on to a line's end until it's pulled this far in.
 const edge_hold = 40
@@ -69,6 +115,27 @@ pub fn drag_by(edit line: Line, dx: Int, dy: Int) {
 
 // Moves lines together with the pointer. An edge that holds an end of one holds them all.
 pub fn drag_all_by(edit lines: List<Line>, dx: Int, dy: Int) {
+  claim are_moved_together(old lines, lines)
+  claim every at, before in old lines {
+    may_move(
+      before,
+      lines[at].knots[0].x - before.knots[0].x,
+      lines[at].knots[0].y - before.knots[0].y,
+    )
+  }
+
+  claim if every it in old lines { may_move(it, dx, dy) and leaves_no_gap(it, dx, dy) } {
+    every at, it in lines { is_moved_by((old lines)[at], it, dx, dy) }
+  }
+
+  claim every at, before in old lines {
+    leaves_no_gap(
+      before,
+      lines[at].knots[0].x - before.knots[0].x,
+      lines[at].knots[0].y - before.knots[0].y,
+    )
+  }
+
   (free_x, free_y) = shared_step(lines, dx, dy)
   (across, down) = held_step(lines.flat_map(ends_of), free_x, free_y)
   lines = lines.map(it => shifted(it, across, down))
@@ -80,10 +147,27 @@ fn ends_of(line: Line) -> List<Knot> {
 
 // Stopping one end on an edge can leave another just inside it, so this goes on until none is.
 fn held_step(ends: [Knot], dx: Int, dy: Int) -> (Int, Int) {
+  claim is_part_of(result.0, dx) and is_part_of(result.1, dy)
+  claim every end in ends { opens_no_narrow_gap(end, end.x + result.0, end.y + result.1) }
+  claim if every end in ends { opens_no_narrow_gap(end, end.x + dx, end.y + dy) } {
+    result == (dx, dy)
+  }
+
   var across = dx, down = dy
   loop {
+    decreases across.abs() + down.abs()
+    invariant is_part_of(across, dx) and is_part_of(down, dy)
+    invariant if every end in ends { opens_no_narrow_gap(end, end.x + dx, end.y + dy) } {
+      across == dx and down == dy
+    }
+
     var next_across = across, next_down = down
-    for end in ends {
+    for done, end in ends {
+      invariant is_part_of(next_across, across) and is_part_of(next_down, down)
+      invariant (next_across == across and next_down == down) == every other in ends[..done] {
+        opens_no_narrow_gap(other, other.x + across, other.y + down)
+      }
+
       if not is_on_page(end.x, end.y) and not is_on_page(end.x + across, end.y + down) { continue }
       next_across = shorter(next_across, stopped_at_edge(end.x, across, page_width))
       next_down = shorter(next_down, stopped_at_edge(end.y, down, page_height))
@@ -107,6 +191,12 @@ fn stopped_at_edge(coordinate: Int, shift: Int, page_size: Int) -> Int {
   if coordinate >= page_size and is_just_inside { page_size - coordinate } else { shift }
 }
 
+spec fn leaves_no_gap(line: Line, dx: Int, dy: Int) -> Bool {
+  line.is_loop or every end in [line.knots[0], line.last_knot()] {
+    opens_no_narrow_gap(end, end.x + dx, end.y + dy)
+  }
+}
+
 spec fn opens_no_narrow_gap(end: Knot, x: Int, y: Int) -> Bool {
   if (0 <= end.x <= page_width and 0 <= end.y <= page_height)
       or (0 <= x <= page_width and 0 <= y <= page_height) {
@@ -123,12 +213,24 @@ spec fn opens_no_narrow_gap(end: Knot, x: Int, y: Int) -> Bool {
 
 // Each line can only shorten the step, and a shorter one still suits the lines before it.
 fn shared_step(lines: [Line], dx: Int, dy: Int) -> (Int, Int) {
+  claim every line in lines { may_move(line, result.0, result.1) }
+  claim if every line in lines { may_move(line, dx, dy) } { result == (dx, dy) }
+
   var across = dx, down = dy
-  for line in lines { (across, down) = allowed_step(line, across, down) }
+  for done, line in lines {
+    invariant every other in lines[..done] { may_move(other, across, down) }
+    invariant if every other in lines { may_move(other, dx, dy) } { across == dx and down == dy }
+
+    (across, down) = allowed_step(line, across, down)
+  }
+
   (across, down)
 }
 
 fn allowed_step(line: Line, dx: Int, dy: Int) -> (Int, Int) {
+  claim may_move(line, result.0, result.1) and is_part_of(result.0, dx) and is_part_of(result.1, dy)
+  claim if may_move(line, dx, dy) { result == (dx, dy) }
+
   across = allowed_shift(line.knots.map(knot => Int(knot.x)), dx, page_width)
   down = allowed_shift(line.knots.map(knot => Int(knot.y)), dy, page_height)
   (across, down)

@@ -48,6 +48,11 @@ pub fn pieces_of(line: Line) -> List<Piece> {
       and keeps_one_color(line.right, piece.right)
   }
 
+  // Only a bank with some Clear on it gives any to a piece.
+  claim every piece in result {
+    adds_no_clear(line.left, piece.left) and adds_no_clear(line.right, piece.right)
+  }
+
   // An open line stays where it's drawn, and so does a soft one.
   claim every piece in result { piece.inset == 0 or (line.is_loop and line.softness == 0) }
 
@@ -81,6 +86,10 @@ pub spec fn is_at(point: Point, knot: Knot) -> Bool {
 
 pub spec fn keeps_one_color(bank: Bank, paint: Paint) -> Bool {
   if bank.stops.all(stop => stop.tint() == bank.stops[0].tint()) { paint == bank.stops[0].paint() }
+}
+
+spec fn adds_no_clear(bank: Bank, paint: Paint) -> Bool {
+  if bank.stops.all(stop => stop.clearness == 0) { paint.clearness == 0 }
 }
 
 // Rounding mustn't take a point off a straight side. Two lines that share that side would then

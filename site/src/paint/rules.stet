@@ -7,18 +7,21 @@ import ./film { Film }
 import ./geometry { crosses, is_in_view, is_on_a_hard_line, lies_along, setback }
 import ./grid { Grid, Link }
 import ./lemmas/banks {
-  edges_are_on_hard_lines, is_beside_a_line, sees_only, shore_is_a_bank_in_view,
+  edges_are_on_hard_lines, is_beside_a_line, sees_no_clear, sees_no_color, sees_only,
+  shore_has_no_clear, shore_is_a_bank_in_view,
 }
 import ./lemmas/fences { Fence }
 import ./lemmas/likeness { areas_alike, cells_alike, look_alike_from }
-import ./lemmas/pixels { one_shore_fills_exactly, same_cells_same_pixels }
+import ./lemmas/pixels {
+  clear_shores_leave_bare, colored_shores_cover, one_shore_fills_exactly, same_cells_same_pixels,
+}
 import ./lemmas/stacks { same_in_front }
 import ./lemmas/touching { meet_a_link_together }
 import ./lemmas/walls { Laying, fence_seals, is_inside }
 import ./outlook { survey }
 import ./picture { film_of, film_on, picture_from, pixel, seen_through }
 import ./pieces { Piece, all_pieces, pieces_of }
-import ./pigment { Paint }
+import ./pigment { Paint, clear_paint }
 import ./sheet { Sheet }
 
 // Color never leaks across an unbroken hard line. First, hard lines divide the page into areas: no
@@ -156,6 +159,92 @@ pub proof fn one_color_fills_exactly(
 
   one_shore_fills_exactly(laid.sheet, area, color)
   prove film_of(lines, grid) == film_on(laid.sheet)
+}
+
+// Where an area is bordered only by colors, nothing behind it shows: two stacks that are the same
+// from its layer forward give it the same pixels.
+pub proof fn colors_hide_what_is_behind(
+  lines: List<Line>,
+  grid: Grid,
+  area: List<Size>,
+  films: List<Film>,
+  other_films: List<Film>,
+  depth: Size,
+  other_depth: Size,
+) {
+  require film_of(lines, grid) returns _, is_area(Sheet.of(lines, grid), area)
+  require sees_no_clear(area, all_pieces(lines), grid)
+  require all_fit(films, grid), depth < films.size, films[depth] == film_of(lines, grid)
+  require all_fit(other_films, grid), other_depth < other_films.size
+  require other_films[other_depth..] == films[depth..]
+
+  claim every cell in area {
+    pixel(picture_from(films, grid).bytes, cell)
+        == pixel(picture_from(other_films, grid).bytes, cell)
+      or is_on_a_hard_line(cell, all_pieces(lines), grid)
+  }
+
+  pieces = all_pieces(lines)
+  laid = Laying { pieces, grid, seen: survey(pieces, grid), sheet: Sheet.of(lines, grid) }
+  prove every cell in area {
+    if laid.sheet.cells[cell].shore is some(shore) {
+      shore.paint.clearness == 0
+    } else {
+      not is_beside_a_line(cell, pieces, grid)
+    }
+  } by {
+    shore_has_no_clear(laid, cell)
+  }
+
+  colored_shores_cover(laid.sheet, area)
+  prove film_of(lines, grid) == film_on(laid.sheet)
+  prove every cell in area {
+    seen_through(films, cell) == seen_through(other_films, cell)
+      or is_on_a_hard_line(cell, pieces, grid)
+  } by {
+    edges_are_on_hard_lines(laid, cell)
+    same_in_front(films, other_films, depth + 1, other_depth + 1, cell)
+  }
+}
+
+// Where an area is bordered only by Clear, or by nothing, the picture is exactly as it would be
+// without that layer.
+pub proof fn clear_changes_nothing(
+  lines: List<Line>,
+  grid: Grid,
+  area: List<Size>,
+  films: List<Film>,
+  without: List<Film>,
+  depth: Size,
+) {
+  require film_of(lines, grid) returns _, is_area(Sheet.of(lines, grid), area)
+  require sees_no_color(area, all_pieces(lines), grid)
+  require all_fit(films, grid), depth < films.size, films[depth] == film_of(lines, grid)
+  require without == films[..depth] + films[depth + 1..]
+
+  claim every cell in area {
+    pixel(picture_from(films, grid).bytes, cell) == pixel(picture_from(without, grid).bytes, cell)
+      or is_on_a_hard_line(cell, all_pieces(lines), grid)
+  }
+
+  pieces = all_pieces(lines)
+  laid = Laying { pieces, grid, seen: survey(pieces, grid), sheet: Sheet.of(lines, grid) }
+  prove every cell in area {
+    if laid.sheet.cells[cell].shore is some(shore) { shore.paint == clear_paint }
+  } by {
+    shore_is_a_bank_in_view(laid, cell, clear_paint)
+  }
+
+  clear_shores_leave_bare(laid.sheet, area)
+  prove film_of(lines, grid) == film_on(laid.sheet)
+  prove without[..depth] == films[..depth]
+  prove every cell in area {
+    seen_through(films, cell) == seen_through(without, cell)
+      or is_on_a_hard_line(cell, pieces, grid)
+  } by {
+    edges_are_on_hard_lines(laid, cell)
+    same_in_front(films, without, depth + 1, depth, cell)
+  }
 }
 
 // A film depends on which lines its layer has, and not on their order. The picture is made from

@@ -5,7 +5,7 @@ import ../geometry {
 import ../grid { Direction, Grid, Link }
 import ../outlook { Sight, sums_up }
 import ../pieces { Piece }
-import ../pigment { Paint }
+import ../pigment { Paint, clear_paint }
 import ./walls { Laying }
 
 // Whether some line passes a cell, and every bank that's in view of the area has this paint.
@@ -14,6 +14,29 @@ pub spec fn sees_only(paint: Paint, area: [Size], pieces: [Piece], grid: Grid) -
     every direction: Direction {
       shows_only(paint, pieces, link_from(cell, direction, grid), grid)
     }
+  }
+}
+
+pub spec fn sees_no_color(area: [Size], pieces: [Piece], grid: Grid) -> Bool {
+  every cell in area {
+    every direction: Direction {
+      shows_only(clear_paint, pieces, link_from(cell, direction, grid), grid)
+    }
+  }
+}
+
+// Whether some line passes a cell, and no bank that's in view of the area has any Clear in it.
+pub spec fn sees_no_clear(area: [Size], pieces: [Piece], grid: Grid) -> Bool {
+  any cell in area { is_beside_a_line(cell, pieces, grid) } and every cell in area {
+    every direction: Direction {
+      shows_no_clear(pieces, link_from(cell, direction, grid), grid)
+    }
+  }
+}
+
+pub spec fn shows_no_clear(pieces: [Piece], link: Link, grid: Grid) -> Bool {
+  every piece in pieces {
+    if is_in_view(piece, pieces, link, grid) { paint_facing(piece, link.from, grid).clearness == 0 }
   }
 }
 
@@ -74,6 +97,32 @@ pub proof fn shore_is_a_bank_in_view(laid: Laying, cell: Size, paint: Paint) {
   prove every direction: Direction {
     if laid.outlook(link_from(cell, direction, laid.grid)) is some(found) {
       found.nearest.shore.paint == paint
+    } else {
+      every piece in laid.pieces {
+        not crosses(piece.start, piece.end, link_from(cell, direction, laid.grid), laid.grid)
+      }
+    }
+  } by {
+    nearest_is_in_view(laid, link_from(cell, direction, laid.grid))
+  }
+}
+
+pub proof fn shore_has_no_clear(laid: Laying, cell: Size) {
+  require laid.is_sound(), cell < laid.sheet.cells.size
+  require every direction: Direction {
+    shows_no_clear(laid.pieces, link_from(cell, direction, laid.grid), laid.grid)
+  }
+
+  claim if laid.sheet.cells[cell].shore is some(shore) {
+    shore.paint.clearness == 0
+  } else {
+    not is_beside_a_line(cell, laid.pieces, laid.grid)
+  }
+
+  looks_all_round(laid, cell)
+  prove every direction: Direction {
+    if laid.outlook(link_from(cell, direction, laid.grid)) is some(found) {
+      found.nearest.shore.paint.clearness == 0
     } else {
       every piece in laid.pieces {
         not crosses(piece.start, piece.end, link_from(cell, direction, laid.grid), laid.grid)
