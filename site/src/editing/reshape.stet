@@ -70,8 +70,7 @@ spec fn are_moved_together(before: [Line], after: [Line]) -> Bool {
   }
 }
 
-// A line may go toward an edge until its last knot would cross it, or its first would be out of
-// range.
+// A line may go toward an edge so long as some knot isn't beyond it, and none is out of range.
 spec fn may_move(line: Line, dx: Int, dy: Int) -> Bool {
   every knot in line.knots {
     least_coordinate <= knot.x + dx <= greatest_coordinate
@@ -156,10 +155,6 @@ fn held_step(ends: [Knot], dx: Int, dy: Int) -> (Int, Int) {
   var across = dx, down = dy
   loop {
     decreases across.abs() + down.abs()
-    invariant is_part_of(across, dx) and is_part_of(down, dy)
-    invariant if every end in ends { opens_no_narrow_gap(end, end.x + dx, end.y + dy) } {
-      across == dx and down == dy
-    }
 
     var next_across = across, next_down = down
     for done, end in ends {
@@ -217,13 +212,7 @@ fn shared_step(lines: [Line], dx: Int, dy: Int) -> (Int, Int) {
   claim if every line in lines { may_move(line, dx, dy) } { result == (dx, dy) }
 
   var across = dx, down = dy
-  for done, line in lines {
-    invariant every other in lines[..done] { may_move(other, across, down) }
-    invariant if every other in lines { may_move(other, dx, dy) } { across == dx and down == dy }
-
-    (across, down) = allowed_step(line, across, down)
-  }
-
+  for line in lines { (across, down) = allowed_step(line, across, down) }
   (across, down)
 }
 

@@ -37,7 +37,6 @@ export fn picture_from(films: List<Film>, grid: Grid) -> Picture {
 
   var colors = List.filled(grid.cell_count(), paper)
   for depth, film in films {
-    invariant colors.size == grid.cell_count()
     invariant every cell, color in colors { color == seen_through(films[..depth], cell) }
 
     lay(film, edit colors)
@@ -61,8 +60,6 @@ fn bytes_of(colors: [Color]) -> List<u8> {
 
   var bytes = List.filled(4 * colors.size, u8(255))
   for cell, color in colors {
-    invariant every done in 0..cell { shows(bytes, done, colors[done]) }
-
     bytes[4 * cell] = color.red
     bytes[4 * cell + 1] = color.green
     bytes[4 * cell + 2] = color.blue

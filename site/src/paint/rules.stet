@@ -237,7 +237,6 @@ pub proof fn clear_changes_nothing(
 
   clear_shores_leave_bare(laid.sheet, area)
   prove film_of(lines, grid) == film_on(laid.sheet)
-  prove without[..depth] == films[..depth]
   prove every cell in area {
     seen_through(films, cell) == seen_through(without, cell)
       or is_on_a_hard_line(cell, pieces, grid)

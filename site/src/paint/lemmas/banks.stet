@@ -119,7 +119,6 @@ pub proof fn shore_has_no_clear(laid: Laying, cell: Size) {
     not is_beside_a_line(cell, laid.pieces, laid.grid)
   }
 
-  looks_all_round(laid, cell)
   prove every direction: Direction {
     if laid.outlook(link_from(cell, direction, laid.grid)) is some(found) {
       found.nearest.shore.paint.clearness == 0

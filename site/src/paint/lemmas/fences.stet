@@ -141,6 +141,8 @@ proof fn stretch_misses(rail: Rail, whole: Int, here: Point, there: Point) {
     stretch_has_same_sides(rail, whole, here)
     stretch_has_same_sides(rail, whole, there)
     stays_between(rail.start.x, rail.end.x, rail.from, whole, here.x)
+
+    // So does the stretch's other end.
     stays_between(rail.start.x, rail.end.x, rail.to, whole, here.x)
 
     // The same goes for y.

@@ -69,5 +69,7 @@ pub proof fn clear_shores_leave_bare(sheet: Sheet, area: List<Size>) {
   }
 
   area_fits(sheet, area)
+
+  // A patch like that is filled with Clear, and never reaches the solver.
   prove has_no_color(cut_out(sheet, area).cells)
 }
