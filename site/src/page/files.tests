@@ -1,8 +1,9 @@
 import test_tabs { becomes_true, css, open_blank_tab, open_tab, wait }
-import ../drawing/figures { through }
+import ../drawing/figures { layered, through }
 import ../paint/picture { paper }
 import ../visitor {
-  begin_drag, blank_page, blue, color_at, draw_horizon, red, selected_horizon, yellow,
+  begin_drag, blank_page, blue, color_at, draw_horizon, horizon, red, saved_drawing,
+  selected_horizon, yellow,
 }
 
 with test_tabs
@@ -40,6 +41,15 @@ test "a painting that an earlier version saved is still there, and can be change
   tab.press("x")
   tab.reload()
   expect color_at(tab, 600, 100) == blue
+}
+
+test "a painting from before there were layers is one layer, and keeps the ones that are added" {
+  tab = open_tab("/")
+  tab.store(:unsent, "painting", json.fill(`{"lines": [?]}`, horizon), is_heard: false)
+  tab.reload()
+  expect tab.texts(css(".choose")) == ["Layer 1"] and color_at(tab, 600, 700) == red
+  tab.click("Add a layer")
+  expect saved_drawing(tab) == layered([[horizon], []])
 }
 
 test "two tabs show the same painting, and neither can undo the other's work" {
