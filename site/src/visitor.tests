@@ -1,6 +1,6 @@
 // What the page tests do and look at. Positions are in page units.
 import json
-import test_tabs { BrowserTab, becomes_true, css, open_tab, role }
+import test_tabs { BrowserTab, TestFile, becomes_true, css, open_tab, role, wait }
 import ./drawing/drawing { Drawing }
 import ./drawing/figures { cleared, through }
 import ./drawing/line { Line, page_width }
@@ -32,6 +32,19 @@ pub fn page_with(drawing: Drawing) -> BrowserTab {
 
 pub fn saved_drawing(tab: BrowserTab) -> Drawing {
   Drawing.from_file(tab.stored(:unsent, "painting") else "") else panic("it's saved")
+}
+
+pub fn saved_png(tab: BrowserTab) -> TestFile {
+  count = tab.downloads().size
+  for target in ["Save", "The picture, as a PNG"] { tab.click(target) }
+
+  // The browser encodes it in real time, which one long wait would skip.
+  for _ in 0..1000 {
+    if tab.downloads().get(count) is some(png) { return png }
+    wait(5ms)
+  }
+
+  panic("no picture was saved")
 }
 
 pub fn surface() -> Text { css(".stage > svg") }

@@ -2,7 +2,7 @@ import test_tabs { becomes_true, css, open_blank_tab, open_tab, wait }
 import ../drawing/figures { layered, through }
 import ../paint/picture { paper }
 import ../visitor {
-  begin_drag, blank_page, blue, color_at, draw_horizon, horizon, red, saved_drawing,
+  begin_drag, blank_page, blue, color_at, draw_horizon, horizon, red, saved_drawing, saved_png,
   selected_horizon, yellow,
 }
 
@@ -117,10 +117,8 @@ test "a file of another kind is refused, and the painting stays" {
 test "the picture is saved at full size, even while the page shows a draft" {
   tab = blank_page()
   draw_horizon(tab)
-  tab.click("Save")
-  tab.click("The picture, as a PNG")
-  expect becomes_true(5s, () => tab.downloads().size == 1)
-  png = tab.downloads()[0]
+  png = saved_png(tab)
+  expect tab.downloads().size == 1
   expect png.name == "painting.png" and png.body[1..4] == "PNG".bytes
   expect png.body.be32(16) == 1200 and png.body.be32(20) == 800
 }

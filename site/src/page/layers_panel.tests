@@ -2,7 +2,8 @@ import test_tabs { BrowserTab, becomes_true, css, open_tab, wait }
 import ../drawing/figures { layered }
 import ../editing/tool { Tool }
 import ../visitor {
-  blue, box, color_at, drag, horizon, page_with, red, saved_drawing, square, surface, white, yellow,
+  blue, box, color_at, drag, horizon, page_with, red, saved_drawing, saved_png, square, surface,
+  white, yellow,
 }
 
 with test_tabs
@@ -12,34 +13,21 @@ const table_and_square = layered([[horizon], [square]])
 fn listed(tab: BrowserTab) -> List<Text> { tab.texts(css(".choose")) }
 fn current(tab: BrowserTab) -> List<Text> { tab.texts(css(".choose[aria-pressed=true]")) }
 
-fn png_of(tab: BrowserTab) -> List<u8> {
-  count = tab.downloads().size
-  for target in ["Save", "The picture, as a PNG"] { tab.click(target) }
-
-  // The browser encodes it in real time, which one long wait would skip.
-  for _ in 0..1000 {
-    if tab.downloads().get(count) is some(png) { return png.body }
-    wait(100ms)
-  }
-
-  panic("no picture was saved")
-}
-
 test "a layer that's hidden or moved to the back leaves the horizon alone, until one Undo" {
   set_time_limit(3m)
   tab = page_with(layered([[horizon]]))
-  alone = png_of(tab)
+  alone = saved_png(tab).body
   tab.close()
   both = page_with(table_and_square)
-  with_square = png_of(both)
+  with_square = saved_png(both).body
   for control in ["Hide layer 2", "Move the layer back"] {
     both.click(control)
-    expect color_at(both, 400, 450) == blue and png_of(both) == alone
+    expect color_at(both, 400, 450) == blue and saved_png(both).body == alone
     both.click("Undo")
     expect color_at(both, 400, 450) == yellow and both.is_disabled("Undo")
   }
 
-  expect with_square != alone and png_of(both) == with_square
+  expect with_square != alone and saved_png(both).body == with_square
 }
 
 test "the layers' order, and which are hidden, outlast a reload, a file, New and another tab" {
