@@ -1,0 +1,38 @@
+// How near things are to each other, worked out exactly.
+import ../geometry { turn }
+import ../grid { Point, fine_per_unit }
+
+pub fn is_within(units: u8, a: Point, b: Point) -> Bool {
+  (dx, dy, reach) = (a.x - b.x, a.y - b.y, Int(units) * fine_per_unit)
+  dx * dx + dy * dy <= reach * reach
+}
+
+// Whether two convex shapes have any point in common. Each is given by its corners, in order, and
+// may be just a segment or a point.
+pub fn touches(a: [Point], b: [Point]) -> Bool {
+  not are_apart(a, b, point => point.x)
+    and not are_apart(a, b, point => point.y)
+    and not has_a_dividing_side(a, b)
+    and not has_a_dividing_side(b, a)
+}
+
+fn has_a_dividing_side(shape: [Point], other: [Point]) -> Bool {
+  for at, start in shape {
+    end = shape[(at + 1) % shape.size]
+    if are_apart(shape, other, point => side_of(start, end, point)) { return true }
+  }
+
+  false
+}
+
+fn are_apart(a: [Point], b: [Point], measure: fn(Point) -> Int) -> Bool {
+  a.all(first => b.all(second => measure(first) < measure(second)))
+    or a.all(first => b.all(second => measure(first) > measure(second)))
+}
+
+// This is negative on the left of the way from `start` to `end`, and positive on its right.
+pub fn side_of(start: Point, end: Point, point: Point) -> Int {
+  claim result == turn(start, end, point)
+
+  (end.x - start.x) * (point.y - start.y) - (end.y - start.y) * (point.x - start.x)
+}

@@ -1,0 +1,34 @@
+// On so small a grid, corners often coincide or lie in line.
+type Step = Int where 0 <= it <= 4
+
+fn points_at(places: [(Step, Step)]) -> List<Point> { places.map(((x, y)) => Point { x, y }) }
+
+fn lies_on(point: Point, start: Point, end: Point) -> Bool {
+  side_of(start, end, point) == 0
+    and min(start.x, end.x) <= point.x <= max(start.x, end.x)
+    and min(start.y, end.y) <= point.y <= max(start.y, end.y)
+}
+
+fn segments_meet(a: Point, b: Point, c: Point, d: Point) -> Bool {
+  (side_of(a, b, c) * side_of(a, b, d) < 0 and side_of(c, d, a) * side_of(c, d, b) < 0)
+    or [a, b].any(end => lies_on(end, c, d))
+    or [c, d].any(end => lies_on(end, a, b))
+}
+
+test "two segments touch if they cross, or an end of one is on the other" (
+  places: [(Step, Step); 4],
+) {
+  [a, b, c, d] = points_at(places) else panic("there are four")
+  expect touches([a, b], [c, d]) == segments_meet(a, b, c, d)
+  expect touches([a], [c, d]) == lies_on(a, c, d)
+}
+
+test "a segment touches a shape that it's wholly inside, but not one that it only passes" {
+  diamond = points_at([(2, 0), (4, 2), (2, 4), (0, 2)])
+  expect touches(diamond, points_at([(2, 1), (2, 2)]))
+  expect touches(diamond, points_at([(0, 0), (1, 1)]))
+  expect not touches(diamond, points_at([(0, 1), (1, 0)]))
+}
+
+expect is_within(5, Point { x: 0, y: 0 }, Point { x: 3000, y: -4000 })
+expect not is_within(5, Point { x: 0, y: 0 }, Point { x: 3001, y: -4000 })

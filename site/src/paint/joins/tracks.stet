@@ -1,0 +1,93 @@
+// The courses of a layer's lines, filed by place, so that what's near a join is quick to find.
+import ../../drawing/line { page_height, page_width }
+import ../grid { Point, fine_per_unit }
+import ../pieces { Piece }
+import ./contact { touches }
+
+// A track has the points of a line's pieces, and then each end a second time. That spare point can
+// be moved to carry the line further.
+pub type Track = List<Point> where it.size >= 4
+
+// The part of a line's track from its point `at` to the next.
+pub data Leg { line: Size, at: Size }
+
+const bin_size = 8 * fine_per_unit
+const bin_columns = page_width * fine_per_unit / bin_size + 1
+const bin_rows = page_height * fine_per_unit / bin_size + 1
+
+// Each bin is a square of the page, and lists the legs that may be in it.
+pub type Tracks { pub readonly all: List<Track>, bins: List<List<Leg>> }
+  claim @bins.size == bin_columns * bin_rows
+  claim every bin in @bins {
+    every leg in bin { has_leg(@all, leg) }
+  }
+
+pub spec fn has_leg(all: [Track], leg: Leg) -> Bool {
+  leg.line < all.size and leg.at + 1 < all[leg.line].size
+}
+
+pub fn Tracks.of(drawn: [List<Piece>]) -> Tracks {
+  proved require every pieces in drawn { pieces.size > 0 }
+
+  all = drawn.map(pieces => track_of(pieces))
+  var bins = List.filled(bin_columns * bin_rows, List<Leg>())
+  for line, track in all {
+    for at in 0..track.size - 1 { file(edit bins, Leg { line, at }, track[at..at + 2]) }
+  }
+
+  Tracks { all, bins }
+}
+
+fn track_of(pieces: [Piece]) -> Track {
+  proved require pieces.size > 0
+
+  start = pieces[0].start
+  [start, start] + pieces.map(piece => piece.end) + [pieces[pieces.size - 1].end]
+}
+
+fn file(edit bins: [List<Leg>], leg: Leg, ends: [Point]) {
+  (first, last) = corner_bins(ends)
+  for row in first.row..=last.row {
+    for column in first.column..=last.column { bins[row * bin_columns + column].push(leg) }
+  }
+}
+
+data Bin { column: Int, row: Int }
+
+// The first and last of the bins that a shape may be in. If it's off the page, they're out of
+// order.
+fn corner_bins(shape: [Point]) -> (Bin, Bin) {
+  var first = Bin { column: bin_columns, row: bin_rows }, last = Bin { column: -1, row: -1 }
+  for point in shape {
+    (column, row) = (point.x.floor_div(bin_size), point.y.floor_div(bin_size))
+    first = Bin { column: min(first.column, max(column, 0)), row: min(first.row, max(row, 0)) }
+    last = Bin {
+      column: max(last.column, min(column, bin_columns - 1)),
+      row: max(last.row, min(row, bin_rows - 1)),
+    }
+  }
+
+  (first, last)
+}
+
+pub fn Tracks.ends_of(self, leg: Leg) -> [Point; 2] {
+  proved require has_leg(@all, leg)
+
+  [@all[leg.line][leg.at], @all[leg.line][leg.at + 1]]
+}
+
+// Whether `test` holds for any leg that touches a convex shape on the page. It may be asked about a
+// leg more than once, but never about one of no length.
+pub fn Tracks.any_touching(self, shape: [Point], test: fn(Leg) -> Bool) -> Bool {
+  (first, last) = corner_bins(shape)
+  for row in first.row..=last.row {
+    for column in first.column..=last.column {
+      for leg in @bins[row * bin_columns + column] {
+        ends = @ends_of(leg)
+        if ends[0] != ends[1] and touches(shape, ends) and test(leg) { return true }
+      }
+    }
+  }
+
+  false
+}
