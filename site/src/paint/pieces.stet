@@ -119,7 +119,7 @@ fn point_of(sample: Sample, line: Line) -> Point {
   Point { x: start.x + steps * dx, y: start.y + steps * dy }
 }
 
-fn point_at(knot: Knot) -> Point {
+pub fn point_at(knot: Knot) -> Point {
   Point { x: knot.x * fine_per_unit, y: knot.y * fine_per_unit }
 }
 

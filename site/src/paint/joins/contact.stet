@@ -3,8 +3,12 @@ import ../geometry { turn }
 import ../grid { Point, fine_per_unit }
 
 pub fn is_within(units: u8, a: Point, b: Point) -> Bool {
-  (dx, dy, reach) = (a.x - b.x, a.y - b.y, Int(units) * fine_per_unit)
-  dx * dx + dy * dy <= reach * reach
+  reach = Int(units) * fine_per_unit
+  squared_distance(a, b) <= reach * reach
+}
+
+pub fn squared_distance(a: Point, b: Point) -> Int {
+  (a.x - b.x) * (a.x - b.x) + (a.y - b.y) * (a.y - b.y)
 }
 
 // Whether two convex shapes have any point in common. Each is given by its corners, in order, and

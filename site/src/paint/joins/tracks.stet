@@ -70,6 +70,13 @@ fn corner_bins(shape: [Point]) -> (Bin, Bin) {
   (first, last)
 }
 
+// A line's track, starting from one of its ends.
+pub fn Tracks.inward(self, line: Size, is_last: Bool) -> Track {
+  proved require line < @all.size
+
+  if is_last { @all[line].reversed() } else { @all[line] }
+}
+
 pub fn Tracks.ends_of(self, leg: Leg) -> [Point; 2] {
   proved require has_leg(@all, leg)
 
