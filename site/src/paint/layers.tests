@@ -7,15 +7,15 @@ import ./color { Color, rgb }
 import ./grid { Grid, draft_grid, finished_grid }
 import ./picture { Picture, film_of, paper, picture_from, pixel }
 
-fn stacked(layers: [List<Line>], grid: Grid = finished_grid) -> Picture {
+pub fn stacked(layers: [List<Line>], grid: Grid = finished_grid) -> Picture {
   picture_from(layers.map(lines => film_of(lines, grid)), grid)
 }
 
-fn color_in(picture: Picture, x: Int, y: Int) -> Color {
+pub fn color_in(picture: Picture, x: Int, y: Int) -> Color {
   pixel(picture.bytes, y * picture.width + x)
 }
 
-fn plain(color: Color) -> List<Line> { [through([(100, 100), (200, 150)], color, color)] }
+pub fn plain(color: Color) -> List<Line> { [through([(100, 100), (200, 150)], color, color)] }
 
 test "a square hides the horizon behind it, and leaves the rest as it was" {
   set_time_limit(120s)

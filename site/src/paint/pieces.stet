@@ -6,6 +6,7 @@ import ../drawing/vector { Vector }
 import ./geometry { turn }
 import ./grid { Fine, Point, farthest, fine_per_unit }
 import ./inset { Inset, inset_of }
+import ./joins/joins { joined_pieces }
 import ./pigment { Paint }
 
 pub data Piece {
@@ -19,24 +20,10 @@ pub data Piece {
 
 // The lines' order is forgotten here, so nothing after this can depend on it.
 pub fn all_pieces(lines: [Line]) -> List<Piece> {
-  // Every line is there, and nothing else is.
-  claim every line in lines {
-    every piece in pieces_of(line) { result.has(piece) }
-  }
-
-  claim every piece in result {
-    any line in lines { pieces_of(line).has(piece) }
-  }
-
-  sorted = lines.sorted()
-  pieces = sorted.flat_map(pieces_of)
-  prove every line in sorted {
-    every piece in pieces_of(line) { pieces.has(piece) }
-  }
-
-  pieces
+  joined_pieces(lines.sorted()).flatten()
 }
 
+// A line's pieces, as it's drawn.
 pub fn pieces_of(line: Line) -> List<Piece> {
   // The pieces go from the line's first knot to its last, with no break.
   claim result.size > 0 and every at in 1..result.size { result[at - 1].end == result[at].start }

@@ -12,6 +12,10 @@ pub data End { line: Size, is_last: Bool, point: Point }
 
 pub data Join { first: End, second: End }
 
+pub fn Join.middle(self) -> Point {
+  Point { x: (@first.point.x + @second.point.x) / 2, y: (@first.point.y + @second.point.y) / 2 }
+}
+
 // `tracks` has the lines as they're drawn.
 pub fn joins_of(lines: [Line], tracks: Tracks) -> List<Join> {
   proved require tracks.all.size == lines.size

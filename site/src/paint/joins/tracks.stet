@@ -77,6 +77,18 @@ pub fn Tracks.inward(self, line: Size, is_last: Bool) -> Track {
   if is_last { @all[line].reversed() } else { @all[line] }
 }
 
+// Moves the point that's so many steps in from one of a track's ends.
+pub fn Tracks.move(edit self, line: Size, is_last: Bool, steps: Size, to: Point) {
+  proved require line < @all.size, steps < @all[line].size
+
+  size = @all[line].size
+  moved = if is_last { size - 1 - steps } else { steps }
+  @all[line][moved] = to
+  for at in max(moved - 1, 0)..min(moved + 1, size - 1) {
+    file(edit @bins, Leg { line, at }, @all[line][at..at + 2])
+  }
+}
+
 pub fn Tracks.ends_of(self, leg: Leg) -> [Point; 2] {
   proved require has_leg(@all, leg)
 
