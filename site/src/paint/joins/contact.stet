@@ -34,6 +34,27 @@ fn are_apart(a: [Point], b: [Point], measure: fn(Point) -> Int) -> Bool {
     or a.all(first => b.all(second => measure(first) > measure(second)))
 }
 
+// How many times some segments cross a path. There's no answer if they graze it, or stop on it,
+// since then it depends on which side a point that's exactly on it is taken to be.
+pub fn crossings(path: [Point], segments: [[Point; 2]]) -> Size? {
+  var leftward = 0, rightward = 0
+  for at in 1..path.size {
+    step = [path[at - 1], path[at]]
+    for segment in segments {
+      if straddles(step, segment, -1) and straddles(segment, step, -1) { leftward += 1 }
+      if straddles(step, segment, 1) and straddles(segment, step, 1) { rightward += 1 }
+    }
+  }
+
+  if leftward == rightward { leftward } else { none }
+}
+
+// Whether just one end of a segment is strictly on a side of `way`: -1 for left, or 1 for right.
+fn straddles(segment: [Point; 2], way: [Point; 2], side: i8) -> Bool {
+  (side * side_of(way[0], way[1], segment[0]) > 0)
+    != (side * side_of(way[0], way[1], segment[1]) > 0)
+}
+
 // This is negative on the left of the way from `start` to `end`, and positive on its right.
 pub fn side_of(start: Point, end: Point, point: Point) -> Int {
   claim result == turn(start, end, point)

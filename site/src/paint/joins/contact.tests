@@ -30,5 +30,21 @@ test "a segment touches a shape that it's wholly inside, but not one that it onl
   expect not touches(diamond, points_at([(0, 1), (1, 0)]))
 }
 
+test "a line crosses a path once even at a corner of each, and one that only touches has no count" {
+  path = points_at([(0, 2), (2, 2), (4, 2)])
+  (places, count) = each(
+    ([(1, 0), (1, 1), (1, 4)], some(1)),
+    ([(2, 0), (2, 2), (2, 4)], some(1)),
+    ([(1, 0), (2, 4), (3, 0)], some(2)),
+    ([(1, 0), (2, 1), (3, 0)], some(0)),
+    ([(1, 0), (2, 2), (3, 0)], none),
+    ([(1, 0), (1, 1), (1, 2)], none),
+    ([(1, 0), (1, 2), (3, 2)], none),
+  )
+
+  [a, b, c] = places.map(((x, y)) => Point { x, y }) else panic("there are three")
+  expect crossings(path, [[a, b], [b, c]]) == count
+}
+
 expect is_within(5, Point { x: 0, y: 0 }, Point { x: 3000, y: -4000 })
 expect not is_within(5, Point { x: 0, y: 0 }, Point { x: 3001, y: -4000 })

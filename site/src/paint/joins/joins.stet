@@ -2,6 +2,7 @@
 // lines themselves.
 import ../../drawing/line { Line }
 import ../pieces { Piece, pieces_of }
+import ./bends { bend }
 import ./ends { joins_of }
 import ./tracks { Track, Tracks }
 
@@ -16,6 +17,11 @@ pub fn joined_pieces(lines: [Line]) -> List<List<Piece>> {
       tracks.move(end.line, end.is_last, 0, join.middle())
       is_joined[end.line] = true
     }
+  }
+
+  // Every gap is bridged first, so that no bend can stray into one.
+  for join in joins {
+    if join.first.point != join.second.point { bend(edit tracks, join) }
   }
 
   List.filled_by(lines.size, line => {

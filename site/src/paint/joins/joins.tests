@@ -36,9 +36,9 @@ fn shows_the_square(picture: Picture) -> Bool {
   true
 }
 
-test "a square of four strokes holds its paint, though they stop short of its corners" {
+test "a square of four strokes holds its paint, whether they stop short or run past" {
   set_time_limit(120s)
-  expect shows_the_square(stacked([plain(blue), square_of_strokes(-4)]))
+  expect shows_the_square(stacked([plain(blue), square_of_strokes(each(-4, 8))]))
 }
 
 pub const west = through([(0, 400), (594, 400)], blue, red)

@@ -110,3 +110,14 @@ pub fn Tracks.any_touching(self, shape: [Point], test: fn(Leg) -> Bool) -> Bool 
 
   false
 }
+
+// This may list a leg more than once.
+pub fn Tracks.touching(self, shape: [Point]) -> List<Leg> {
+  var found = List<Leg>()
+  _ = @any_touching(shape, leg => {
+    found.push(leg)
+    false
+  })
+
+  found
+}

@@ -1,0 +1,116 @@
+// A join starts as a straight bridge between its two ends. That holds paint in, but if the lines
+// run past each other they stick out, and beyond their crossing each shows its inner color outside.
+// So they're bent until the ends themselves meet, as far as that disturbs no other line.
+import ../grid { Point }
+import ./contact { crossings, is_within, touches }
+import ./ends { End, Join, is_inside_page, widest_gap }
+import ./tracks { Leg, Track, Tracks }
+
+// How many legs of each line bend. A leg is about 3 units long, and an end moves by 6 at most.
+const usual_legs = 16
+const fewest_legs = 3
+
+// A line near a join, from the meeting point inward. Only the points before `anchor` move.
+data Tail { end: End, bridged: List<Point>, bent: List<Point>, anchor: Size }
+  where bent.size == bridged.size and anchor < bent.size
+
+// The join has to be bridged already. It stays that way if there's no room to bend.
+pub fn bend(edit tracks: Tracks, join: Join) {
+  proved require join.first.line < tracks.all.size, join.second.line < tracks.all.size
+
+  first = tracks.inward(join.first.line, join.first.is_last)
+  second = tracks.inward(join.second.line, join.second.is_last)
+
+  // Lines that cross at a sharp angle do so far from their ends, and have to bend from beyond that.
+  close = max(points_beside(first, second), points_beside(second, first))
+  var legs = max(usual_legs, close)
+  while legs >= fewest_legs {
+    a = Tail.of(join.first, first, legs, close)
+    b = Tail.of(join.second, second, legs, close)
+    if disturbs_nothing(a, b, tracks) and is_untangled(path_of(a.bent, b.bent)) {
+      for tail in [a, b] {
+        for steps in 1..tail.anchor {
+          tracks.move(tail.end.line, tail.end.is_last, steps, tail.bent[steps])
+        }
+      }
+
+      return
+    }
+
+    legs = legs * 3 / 4
+  }
+}
+
+// The other half of a line is left for its other end.
+fn middle_of(track: Track) -> Size { (track.size - 1) / 2 }
+
+// For how many points a track stays as close to another as two ends that join. The extra unit is
+// because the points of the two aren't abreast.
+fn points_beside(track: Track, other: Track) -> Size {
+  half = other[..middle_of(other) + 1]
+  track[..middle_of(track)].find_where(
+    point => not half.any(it => is_within(widest_gap + 1, point, it))
+  ) else middle_of(track)
+}
+
+// The end goes all the way to the meeting point, and each point after it goes a little less far.
+// The tail is at least `close` points long, so that it takes in any place where the lines cross.
+fn Tail.of(end: End, track: Track, legs: Size, close: Size) -> Tail {
+  anchor = min(legs + 1, middle_of(track))
+  bridged = track[..min(max(anchor, close), middle_of(track)) + 2].list()
+  (dx, dy) = (track[0].x - track[1].x, track[0].y - track[1].y)
+  var bent = bridged
+  for at in 1..anchor {
+    (part, whole) = (anchor - at, anchor - 1)
+    bent[at] = Point { x: bent[at].x + dx * part / whole, y: bent[at].y + dy * part / whole }
+  }
+
+  Tail { end, bridged, bent, anchor }
+}
+
+fn Tail.has(self, leg: Leg, tracks: Tracks) -> Bool {
+  proved require leg.line < tracks.all.size
+
+  steps = if @end.is_last { tracks.all[leg.line].size - 2 - leg.at } else { leg.at }
+  leg.line == @end.line and steps < @bent.size - 1
+}
+
+// The way along one tail to the join, and on along the other.
+fn path_of(first: [Point], second: [Point]) -> List<Point> {
+  var path = first.reversed() + second
+  path.dedup()
+  path
+}
+
+fn is_untangled(path: [Point]) -> Bool {
+  for later in 3..path.size {
+    for earlier in 1..later - 1 {
+      if touches(path[earlier - 1..earlier + 1], path[later - 1..later + 1]) { return false }
+    }
+  }
+
+  true
+}
+
+// A bend mustn't carry a line over another, or away from one that it's sealed against, or off the
+// page's edge. So the only lines that it may sweep over are those that go right across it.
+fn disturbs_nothing(a: Tail, b: Tail, tracks: Tracks) -> Bool {
+  var swept = Set<Leg>()
+  for tail in [a, b] {
+    for at in 0..tail.anchor {
+      if not is_inside_page(tail.bridged[at]) or not is_inside_page(tail.bent[at]) { return false }
+      shape = [tail.bridged[at], tail.bridged[at + 1], tail.bent[at + 1], tail.bent[at]]
+      for leg in tracks.touching(shape) {
+        if not a.has(leg, tracks) and not b.has(leg, tracks) { swept.add(leg) }
+      }
+    }
+  }
+
+  (bridged, bent) = (path_of(a.bridged, b.bridged), path_of(a.bent, b.bent))
+  swept.keys().group_by(leg => leg.line).all((_, legs) => {
+    segments = legs.map(leg => tracks.ends_of(leg))
+    before = crossings(bridged, segments) else return false
+    after = crossings(bent, segments) else return false
+    before > 0 and after > 0 and before % 2 == after % 2
+  })
+}
