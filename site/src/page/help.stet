@@ -13,6 +13,10 @@ pub view Help(on.close) {
           "Go round a shape clockwise, and the right color fills it. A closed, hard line keeps every color on its own side."
         </li>
         <li>
+          <strong>"Or use several strokes. "</strong>
+          "Two hard lines join where their ends nearly meet, unless a third end is near too, or a hard line runs between them. Pull an end away to open the gap again."
+        </li>
+        <li>
           <strong>"Shade it. "</strong>
           "With Recolor, click just inside the outline: a pale color where the light falls, and a dark one opposite."
         </li>
