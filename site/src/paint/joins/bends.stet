@@ -1,21 +1,33 @@
 // A join starts as a straight bridge between its two ends. That holds paint in, but if the lines
 // run past each other they stick out, and beyond their crossing each shows its inner color outside.
 // So they're bent until the ends themselves meet, as far as that disturbs no other line.
-import ../grid { Point }
-import ./contact { crossings, is_within, touches }
+import ../grid { Point, farthest }
+import ./contact { crossings, is_within, side_of, squared_distance, touches }
 import ./ends { End, Join, is_inside_page, widest_gap }
 import ./tracks { Leg, Track, Tracks }
 
-// How many legs of each line bend. A leg is about 3 units long, and an end moves by 6 at most.
-const usual_legs = 16
+// How many legs of each line bend. A leg is about 3 units long.
+const usual_legs = 24
 const fewest_legs = 3
 
 // A line near a join, from the meeting point inward. Only the points before `anchor` move.
 data Tail { end: End, bridged: List<Point>, bent: List<Point>, anchor: Size }
-  where bent.size == bridged.size and anchor < bent.size
+  where bent.size == bridged.size and 0 < anchor < bent.size
 
 // The join has to be bridged already. It stays that way if there's no room to bend.
 pub fn bend(edit tracks: Tracks, join: Join) {
+  proved require join.first.line < tracks.all.size, join.second.line < tracks.all.size
+
+  (a, b) = tails_for(join, tracks) else return
+  for tail in [a, b] {
+    for steps in 0..tail.anchor {
+      tracks.move(tail.end.line, tail.end.is_last, steps, tail.bent[steps])
+    }
+  }
+}
+
+// The gentlest bend that there's room for.
+fn tails_for(join: Join, tracks: Tracks) -> (Tail, Tail)? {
   proved require join.first.line < tracks.all.size, join.second.line < tracks.all.size
 
   first = tracks.inward(join.first.line, join.first.is_last)
@@ -23,22 +35,34 @@ pub fn bend(edit tracks: Tracks, join: Join) {
 
   // Lines that cross at a sharp angle do so far from their ends, and have to bend from beyond that.
   close = max(points_beside(first, second), points_beside(second, first))
-  var legs = max(usual_legs, close)
-  while legs >= fewest_legs {
-    a = Tail.of(join.first, first, legs, close)
-    b = Tail.of(join.second, second, legs, close)
-    if disturbs_nothing(a, b, tracks) and is_untangled(path_of(a.bent, b.bent)) {
-      for tail in [a, b] {
-        for steps in 1..tail.anchor {
-          tracks.move(tail.end.line, tail.end.is_last, steps, tail.bent[steps])
-        }
-      }
-
-      return
+  for meeting in [corner_of(first, second), join.middle()].filter_map(it => it) {
+    var legs = max(usual_legs, close)
+    while legs >= fewest_legs {
+      a = Tail.of(join.first, first, meeting, legs, close)
+      b = Tail.of(join.second, second, meeting, legs, close)
+      if is_untangled(path_of(a.bent, b.bent)) and disturbs_nothing(a, b, tracks) { return (a, b) }
+      legs = legs * 3 / 4
     }
-
-    legs = legs * 3 / 4
   }
+
+  none
+}
+
+// Where two lines would meet if each were only lengthened or shortened, which keeps their shape.
+// It counts as between their ends if it's no further from either than they are from each other.
+fn corner_of(first: Track, second: Track) -> Point? {
+  (end, behind) = (first[1], first[2])
+  end_side = F64(side_of(second[1], second[2], end))
+  behind_side = F64(side_of(second[1], second[2], behind))
+  if end_side == behind_side { return none }
+  share = end_side / (end_side - behind_side)
+  corner = Point {
+    x: try (F64(end.x) + F64(behind.x - end.x) * share).round().to_int(-farthest, farthest),
+    y: try (F64(end.y) + F64(behind.y - end.y) * share).round().to_int(-farthest, farthest),
+  }
+
+  gap = squared_distance(end, second[1])
+  if [end, second[1]].all(it => squared_distance(it, corner) <= gap) { corner } else { none }
 }
 
 // The other half of a line is left for its other end.
@@ -55,11 +79,12 @@ fn points_beside(track: Track, other: Track) -> Size {
 
 // The end goes all the way to the meeting point, and each point after it goes a little less far.
 // The tail is at least `close` points long, so that it takes in any place where the lines cross.
-fn Tail.of(end: End, track: Track, legs: Size, close: Size) -> Tail {
+fn Tail.of(end: End, track: Track, meeting: Point, legs: Size, close: Size) -> Tail {
   anchor = min(legs + 1, middle_of(track))
   bridged = track[..min(max(anchor, close), middle_of(track)) + 2].list()
-  (dx, dy) = (track[0].x - track[1].x, track[0].y - track[1].y)
+  (dx, dy) = (meeting.x - track[1].x, meeting.y - track[1].y)
   var bent = bridged
+  bent[0] = meeting
   for at in 1..anchor {
     (part, whole) = (anchor - at, anchor - 1)
     bent[at] = Point { x: bent[at].x + dx * part / whole, y: bent[at].y + dy * part / whole }

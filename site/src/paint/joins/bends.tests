@@ -57,11 +57,11 @@ test "an outline of strokes holds its paint, however they miss its corners" (see
   expect keeps_colors_apart(lines, draft_grid)
   expect all_pieces(lines.reversed()) == all_pieces(lines)
 
-  // No point strays further than half of the widest gap.
+  // No point strays further than the widest gap.
   for at, painted in joined_pieces(lines) {
     for index, piece in pieces_of(lines[at]) {
-      expect is_within(6, piece.start, painted[index + 1].start)
-      expect is_within(6, piece.end, painted[index + 1].end)
+      expect is_within(12, piece.start, painted[index + 1].start)
+      expect is_within(12, piece.end, painted[index + 1].end)
     }
   }
 }
@@ -94,8 +94,24 @@ test "strokes that cross at a sharp angle meet between their ends, and no longer
   expect all_pieces(spire(overshoot)).map(piece => piece.end.x).max() == (800 + overshoot) * 1000
 }
 
-// These run 8 units past the corner at (800, 200). A bend would take the first up by 4.
-const corner: List<Line> = [stroke([(0, 200), (808, 200)]), stroke([(800, 192), (800, 800)])]
+test "strokes that miss a square corner meet at that corner, and stay straight" {
+  (first, second) = (each(-8, -4, 0, 8), each(-8, 0, 3, 8))
+  lines = [stroke([(0, 200), (800 + first, 200)]), stroke([(800, 200 - second), (800, 800)])]
+  expect all_pieces(lines).all(piece => {
+    (piece.end.y == 200_000 and piece.end.x <= 800_000)
+      or (piece.end.x == 800_000 and piece.end.y >= 200_000)
+  })
+}
+
+test "a wall that cuts off the corner keeps the join on its own side" {
+  set_time_limit(120s)
+  lines = [stroke([(0, 200), (792, 200)]), stroke([(800, 208), (800, 800)])]
+  wall = through([(597, 0), (1200, 603)], red, blue)
+  expect keeps_colors_apart(lines + [wall])
+}
+
+// These cross at too sharp an angle to meet there. They meet at (804, 196), so the first bends up.
+const corner: List<Line> = [stroke([(0, 200), (808, 200)]), stroke([(800, 192), (0, 792)])]
 
 fn sticks_out(lines: [Line]) -> Bool { joined_pieces(lines)[0].any(piece => piece.end.x > 804_000) }
 
@@ -108,7 +124,7 @@ fn stays_below(x: Int, y: Int, lines: [Line]) -> Bool {
 
 test "a line that goes right across a corner doesn't stop it from bending" {
   across = each(through([(795, 0), (795, 800)]), through([(0, 203), (1200, 203)]), Line {
-    ..through([(600, 400), (1000, 0)]),
+    ..through([(404, 336), (1204, 56)]),
     softness: 20,
   })
 
