@@ -2,7 +2,7 @@
 // run past each other they stick out, and beyond their crossing each shows its inner color outside.
 // So they're bent until the ends themselves meet, as far as that disturbs no other line.
 import ../grid { Point, farthest }
-import ./contact { crossings, is_within, side_of, squared_distance, touches }
+import ./contact { crossings, is_untangled, is_within, side_of, squared_distance }
 import ./ends { End, Join, is_inside_page, widest_gap }
 import ./tracks { Leg, Track, Tracks }
 
@@ -105,16 +105,6 @@ fn path_of(first: [Point], second: [Point]) -> List<Point> {
   var path = first.reversed() + second
   path.dedup()
   path
-}
-
-fn is_untangled(path: [Point]) -> Bool {
-  for later in 3..path.size {
-    for earlier in 1..later - 1 {
-      if touches(path[earlier - 1..earlier + 1], path[later - 1..later + 1]) { return false }
-    }
-  }
-
-  true
 }
 
 // A bend mustn't carry a line over another, or away from one that it's sealed against, or off the

@@ -34,6 +34,25 @@ fn are_apart(a: [Point], b: [Point], measure: fn(Point) -> Int) -> Bool {
     or a.all(first => b.all(second => measure(first) > measure(second)))
 }
 
+// Whether no step of a path touches any but the one before it and the one after.
+pub fn is_untangled(path: [Point]) -> Bool {
+  var longest = 1
+  for at in 1..path.size { longest = max(longest, span_between(path[at - 1], path[at])) }
+  for later in 3..path.size {
+    var earlier = 1
+    while earlier < later - 1 {
+      if touches(path[earlier - 1..earlier + 1], path[later - 1..later + 1]) { return false }
+
+      // From far away, it takes the path many steps to get here.
+      earlier += max(span_between(path[earlier], path[later]) / longest - 1, 1)
+    }
+  }
+
+  true
+}
+
+fn span_between(a: Point, b: Point) -> Int { max((a.x - b.x).abs(), (a.y - b.y).abs()) }
+
 // How many times some segments cross a path. There's no answer if they graze it, or stop on it,
 // since then it depends on which side a point that's exactly on it is taken to be.
 pub fn crossings(path: [Point], segments: [[Point; 2]]) -> Size? {

@@ -30,6 +30,28 @@ test "a segment touches a shape that it's wholly inside, but not one that it onl
   expect not touches(diamond, points_at([(0, 1), (1, 0)]))
 }
 
+type Move = Int where -1 <= it <= 2
+
+test "a path is tangled if any two steps touch, other than neighbors" (moves: [(Move, Move); 9]) {
+  // It goes out along a straight line, and wanders back.
+  var path = List.filled_by(8, x => Point { x: 7 - x, y: 0 })
+  for (dx, dy) in moves {
+    last = path[path.size - 1]
+    path.push(Point { x: last.x + dx.abs(), y: last.y + if path.size == 8 { 2 } else { -dy % 2 } })
+  }
+
+  var is_tangled = false
+  for later in 1..path.size {
+    for earlier in 1..later - 1 {
+      if segments_meet(path[earlier - 1], path[earlier], path[later - 1], path[later]) {
+        is_tangled = true
+      }
+    }
+  }
+
+  expect is_untangled(path) == not is_tangled
+}
+
 test "a line crosses a path once even at a corner of each, and one that only touches has no count" {
   path = points_at([(0, 2), (2, 2), (4, 2)])
   (places, count) = each(

@@ -8,8 +8,8 @@ import ./tracks { Track, Tracks }
 
 // Each line's pieces, as they're painted.
 pub fn joined_pieces(lines: [Line]) -> List<List<Piece>> {
-  drawn = lines.map(pieces_of)
-  var tracks = Tracks.of(drawn)
+  var pieces = lines.map(pieces_of)
+  var tracks = Tracks.of(pieces)
   joins = joins_of(lines, tracks)
   var is_joined = List.filled(lines.size, false)
   for join in joins {
@@ -24,9 +24,11 @@ pub fn joined_pieces(lines: [Line]) -> List<List<Piece>> {
     if join.first.point != join.second.point { bend(edit tracks, join) }
   }
 
-  List.filled_by(lines.size, line => {
-    if is_joined[line] { laid_along(tracks.all[line], drawn[line]) } else { drawn[line] }
-  })
+  for line, track in tracks.all {
+    if is_joined[line] { pieces[line] = laid_along(track, pieces[line]) }
+  }
+
+  pieces
 }
 
 // The legs to a track's spare points have the colors of the line's ends.
