@@ -20,7 +20,28 @@ pub data Piece {
 
 // The lines' order is forgotten here, so nothing after this can depend on it.
 pub fn all_pieces(lines: [Line]) -> List<Piece> {
-  joined_pieces(lines.sorted()).flatten()
+  // Every line is there, and nothing else is.
+  claim result == joined_pieces(lines.sorted()).flatten()
+
+  // That includes each loop and soft line, just as it's drawn.
+  claim every line in lines {
+    if line.is_loop or line.softness > 0 {
+      every piece in pieces_of(line) { result.has(piece) }
+    }
+  }
+
+  sorted = lines.sorted()
+  joined = joined_pieces(sorted)
+  pieces = joined.flatten()
+  prove every each_line in joined {
+    every piece in each_line { pieces.has(piece) }
+  }
+
+  prove every line in sorted {
+    if line.is_loop or line.softness > 0 { joined.has(pieces_of(line)) }
+  }
+
+  pieces
 }
 
 // A line's pieces, as it's drawn.

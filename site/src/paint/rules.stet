@@ -6,10 +6,13 @@ import ./color { Color }
 import ./film { Film }
 import ./geometry { crosses, is_in_view, is_on_a_hard_line, lies_along, setback }
 import ./grid { Grid, Link }
+import ./joins/ends { Join }
+import ./joins/joins { joined_pieces, joins_in }
 import ./lemmas/banks {
   edges_are_on_hard_lines, is_beside_a_line, sees_no_clear, sees_no_color, sees_only,
   shore_has_no_clear, shore_is_a_bank_in_view,
 }
+import ./lemmas/chains { Stroke, a_chain_has_no_break, rails_of }
 import ./lemmas/fences { Fence }
 import ./lemmas/likeness { areas_alike, cells_alike, look_alike_from }
 import ./lemmas/pixels {
@@ -46,6 +49,52 @@ pub proof fn a_hard_loop_is_a_fence(lines: List<Line>, ring: Line) {
   require all_pieces(lines) returns _, pieces_of(ring) returns _
 
   claim Fence.along(pieces_of(ring)).is_made_of(all_pieces(lines))
+
+  prove every piece in pieces_of(ring) { piece.softness == 0 and all_pieces(lines).has(piece) }
+}
+
+// No paint passes through a join: lines that are joined in a ring make such a fence too. The ring
+// numbers them in their sorted order.
+pub proof fn joined_lines_are_a_fence(lines: List<Line>, ring: List<Stroke>) {
+  require all_pieces(lines) returns _, joined_pieces(lines.sorted()) returns _
+  require joins_in(lines.sorted()) returns _, ring.size > 0
+  require every at in 1..ring.size { leads_to(ring[at - 1], ring[at], joins_in(lines.sorted())) }
+  require leads_to(ring[ring.size - 1], ring[0], joins_in(lines.sorted()))
+
+  claim Fence { rails: rails_of(ring, joined_pieces(lines.sorted())), whole: 1 }.is_made_of(
+    all_pieces(lines)
+  )
+
+  (sorted, joined) = (lines.sorted(), joined_pieces(lines.sorted()))
+  prove every at, stroke in ring {
+    leads_to(ring[if at == 0 { ring.size - 1 } else { at - 1 }], stroke, joins_in(sorted))
+  }
+
+  prove every stroke in ring {
+    stroke.line < sorted.size and sorted[stroke.line].softness == 0
+  }
+
+  prove every pieces in joined {
+    every piece in pieces { all_pieces(lines).has(piece) }
+  }
+
+  a_chain_has_no_break(ring, joined, all_pieces(lines))
+}
+
+spec fn leads_to(stroke: Stroke, next: Stroke, joins: [Join]) -> Bool {
+  any join in joins {
+    join.has(stroke.line, stroke.is_forward) and join.has(next.line, not next.is_forward)
+  }
+}
+
+// If no ends join, the painter gets just the pieces of each line as it's drawn.
+pub proof fn no_join_changes_nothing(lines: List<Line>) {
+  require all_pieces(lines) returns _, joined_pieces(lines.sorted()) returns _
+  require joins_in(lines.sorted()) returns _, joins_in(lines.sorted()).is_empty()
+
+  claim all_pieces(lines) == lines.sorted().map(pieces_of).flatten()
+
+  prove joined_pieces(lines.sorted()) == lines.sorted().map(pieces_of)
 }
 
 // Second, nothing gets into an area. Two drawings that look the same from inside one give it the

@@ -1,10 +1,10 @@
 // A join starts as a straight bridge between its two ends. That holds paint in, but if the lines
 // run past each other they stick out, and beyond their crossing each shows its inner color outside.
 // So they're bent until the ends themselves meet, as far as that disturbs no other line.
-import ../grid { Point, farthest }
-import ./contact { crossings, is_untangled, is_within, side_of, squared_distance }
-import ./ends { End, Join, is_inside_page, widest_gap }
-import ./tracks { Leg, Track, Tracks }
+import ../grid { Fine, Point, farthest }
+import ./contact { crossings, is_untangled, is_within, side_of }
+import ./ends { End, Join, is_closed, is_inside_page, moves_only, widest_gap }
+import ./tracks { Leg, Track, Tracks, has_leg }
 
 // How many legs of each line bend. A leg is about 3 units long.
 const usual_legs = 24
@@ -17,13 +17,14 @@ data Tail { end: End, bridged: List<Point>, bent: List<Point>, anchor: Size }
 // The join has to be bridged already. It stays that way if there's no room to bend.
 pub fn bend(edit tracks: Tracks, join: Join) {
   proved require join.first.line < tracks.all.size, join.second.line < tracks.all.size
+  proved require join.first.line != join.second.line
+  claim tracks.matches(old tracks)
+  claim if is_closed(join, old tracks) { is_closed(join, tracks) }
+  claim moves_only(join, old tracks, tracks)
 
   (a, b) = tails_for(join, tracks) else return
-  for tail in [a, b] {
-    for steps in 0..tail.anchor {
-      tracks.move(tail.end.line, tail.end.is_last, steps, tail.bent[steps])
-    }
-  }
+  tracks.reroute(a.end.line, a.end.is_last, a.bent[..a.anchor])
+  tracks.reroute(b.end.line, b.end.is_last, b.bent[..b.anchor])
 }
 
 // The gentlest bend that there's room for.
@@ -35,11 +36,13 @@ fn tails_for(join: Join, tracks: Tracks) -> (Tail, Tail)? {
 
   // Lines that cross at a sharp angle do so far from their ends, and have to bend from beyond that.
   close = max(points_beside(first, second), points_beside(second, first))
-  for meeting in [corner_of(first, second), join.middle()].filter_map(it => it) {
+  for choice in [corner_of(first, second), join.middle()] {
+    meeting = choice else continue
+    if not join.is_around(meeting) { continue }
     var legs = max(usual_legs, close)
     while legs >= fewest_legs {
-      a = Tail.of(join.first, first, meeting, legs, close)
-      b = Tail.of(join.second, second, meeting, legs, close)
+      a = try Tail.of(join.first, first, meeting, legs, close)
+      b = try Tail.of(join.second, second, meeting, legs, close)
       if is_untangled(path_of(a.bent, b.bent)) and disturbs_nothing(a, b, tracks) { return (a, b) }
       legs = legs * 3 / 4
     }
@@ -49,20 +52,16 @@ fn tails_for(join: Join, tracks: Tracks) -> (Tail, Tail)? {
 }
 
 // Where two lines would meet if each were only lengthened or shortened, which keeps their shape.
-// It counts as between their ends if it's no further from either than they are from each other.
 fn corner_of(first: Track, second: Track) -> Point? {
   (end, behind) = (first[1], first[2])
   end_side = F64(side_of(second[1], second[2], end))
   behind_side = F64(side_of(second[1], second[2], behind))
   if end_side == behind_side { return none }
   share = end_side / (end_side - behind_side)
-  corner = Point {
+  Point {
     x: try (F64(end.x) + F64(behind.x - end.x) * share).round().to_int(-farthest, farthest),
     y: try (F64(end.y) + F64(behind.y - end.y) * share).round().to_int(-farthest, farthest),
   }
-
-  gap = squared_distance(end, second[1])
-  if [end, second[1]].all(it => squared_distance(it, corner) <= gap) { corner } else { none }
 }
 
 // The other half of a line is left for its other end.
@@ -79,22 +78,29 @@ fn points_beside(track: Track, other: Track) -> Size {
 
 // The end goes all the way to the meeting point, and each point after it goes a little less far.
 // The tail is at least `close` points long, so that it takes in any place where the lines cross.
-fn Tail.of(end: End, track: Track, meeting: Point, legs: Size, close: Size) -> Tail {
+fn Tail.of(end: End, track: Track, meeting: Point, legs: Size, close: Size) -> Tail? {
+  claim if result is some(tail) {
+    tail.end == end and tail.bent[0] == meeting and tail.anchor < track.size
+  }
+
   anchor = min(legs + 1, middle_of(track))
   bridged = track[..min(max(anchor, close), middle_of(track)) + 2].list()
   (dx, dy) = (meeting.x - track[1].x, meeting.y - track[1].y)
   var bent = bridged
-  bent[0] = meeting
   for at in 1..anchor {
-    (part, whole) = (anchor - at, anchor - 1)
-    bent[at] = Point { x: bent[at].x + dx * part / whole, y: bent[at].y + dy * part / whole }
+    (part, whole) = (i128(anchor - at), anchor - 1)
+    bent[at] = Point {
+      x: try Fine.of(bent[at].x + dx * part / whole),
+      y: try Fine.of(bent[at].y + dy * part / whole),
+    }
   }
 
+  bent[0] = meeting
   Tail { end, bridged, bent, anchor }
 }
 
 fn Tail.has(self, leg: Leg, tracks: Tracks) -> Bool {
-  proved require leg.line < tracks.all.size
+  proved require has_leg(tracks.all, leg)
 
   steps = if @end.is_last { tracks.all[leg.line].size - 2 - leg.at } else { leg.at }
   leg.line == @end.line and steps < @bent.size - 1
@@ -110,22 +116,29 @@ fn path_of(first: [Point], second: [Point]) -> List<Point> {
 // A bend mustn't carry a line over another, or away from one that it's sealed against, or off the
 // page's edge. So the only lines that it may sweep over are those that go right across it.
 fn disturbs_nothing(a: Tail, b: Tail, tracks: Tracks) -> Bool {
-  var swept = Set<Leg>()
+  var swept = List<Leg>()
   for tail in [a, b] {
+    invariant every leg in swept { has_leg(tracks.all, leg) }
+
     for at in 0..tail.anchor {
+      invariant every leg in swept { has_leg(tracks.all, leg) }
+
       if not is_inside_page(tail.bridged[at]) or not is_inside_page(tail.bent[at]) { return false }
       shape = [tail.bridged[at], tail.bridged[at + 1], tail.bent[at + 1], tail.bent[at]]
-      for leg in tracks.touching(shape) {
-        if not a.has(leg, tracks) and not b.has(leg, tracks) { swept.add(leg) }
-      }
+      swept.append(tracks.touching(shape))
     }
   }
 
+  var by_line = Map<Size, Set<[Point; 2]>>()
+  for leg in swept {
+    if a.has(leg, tracks) or b.has(leg, tracks) { continue }
+    by_line.get_or_insert(leg.line, Set()).add(tracks.ends_of(leg))
+  }
+
   (bridged, bent) = (path_of(a.bridged, b.bridged), path_of(a.bent, b.bent))
-  swept.keys().group_by(leg => leg.line).all((_, legs) => {
-    segments = legs.map(leg => tracks.ends_of(leg))
-    before = crossings(bridged, segments) else return false
-    after = crossings(bent, segments) else return false
+  by_line.all((_, segments) => {
+    before = crossings(bridged, segments.keys()) else return false
+    after = crossings(bent, segments.keys()) else return false
     before > 0 and after > 0 and before % 2 == after % 2
   })
 }

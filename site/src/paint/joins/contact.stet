@@ -56,16 +56,20 @@ fn span_between(a: Point, b: Point) -> Int { max((a.x - b.x).abs(), (a.y - b.y).
 // How many times some segments cross a path. There's no answer if they graze it, or stop on it,
 // since then it depends on which side a point that's exactly on it is taken to be.
 pub fn crossings(path: [Point], segments: [[Point; 2]]) -> Size? {
-  var leftward = 0, rightward = 0
+  (leftward, rightward) = (steps_crossed(path, segments, -1), steps_crossed(path, segments, 1))
+  if leftward.size == rightward.size { leftward.size } else { none }
+}
+
+fn steps_crossed(path: [Point], segments: [[Point; 2]], side: i8) -> List<Size> {
+  var found = List<Size>()
   for at in 1..path.size {
     step = [path[at - 1], path[at]]
     for segment in segments {
-      if straddles(step, segment, -1) and straddles(segment, step, -1) { leftward += 1 }
-      if straddles(step, segment, 1) and straddles(segment, step, 1) { rightward += 1 }
+      if straddles(step, segment, side) and straddles(segment, step, side) { found.push(at) }
     }
   }
 
-  if leftward == rightward { leftward } else { none }
+  found
 }
 
 // Whether just one end of a segment is strictly on a side of `way`: -1 for left, or 1 for right.

@@ -1,11 +1,12 @@
 import ../../drawing/figures { circle, through }
 import ../../drawing/line { Knot }
-import ../pieces { pieces_of }
+import ./joins { joins_in }
 
 // The knots that are joined, with the earlier line's first.
 fn joined_in(lines: [Line]) -> List<[(Int, Int); 2]> {
-  joins = joins_of(lines, Tracks.of(lines.map(pieces_of)))
-  joins.map(join => [place_of(join.first), place_of(join.second)]).sorted_by(it => (it[0], it[1]))
+  joins_in(lines)
+    .map(join => [place_of(join.first), place_of(join.second)])
+    .sorted_by(it => (it[0], it[1]))
 }
 
 fn place_of(end: End) -> (Int, Int) { (end.point.x / 1000, end.point.y / 1000) }

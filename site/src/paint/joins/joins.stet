@@ -1,39 +1,142 @@
 // Closes the gaps between ends that join. This changes the pieces that are painted, and never the
 // lines themselves.
 import ../../drawing/line { Line }
+import ../grid { Point }
 import ../pieces { Piece, pieces_of }
 import ./bends { bend }
-import ./ends { joins_of }
+import ./ends { Join, is_closed, is_loose, joins_of }
 import ./tracks { Track, Tracks }
+
+pub fn joins_in(lines: [Line]) -> List<Join> {
+  claim every join in result { is_loose(join.first, lines) and is_loose(join.second, lines) }
+
+  joins_of(lines, Tracks.of(lines.map(pieces_of)))
+}
+
+pub spec fn is_joined(line: Size, is_last: Bool, lines: [Line]) -> Bool {
+  any join in joins_in(lines) { join.has(line, is_last) }
+}
+
+// Where a line's pieces start or stop.
+pub spec fn tip_of(all: [List<Piece>], line: Size, is_last: Bool) -> Point? {
+  pieces = try all.get(line)
+  if is_last { pieces.last()?.end } else { pieces.first()?.start }
+}
 
 // Each line's pieces, as they're painted.
 pub fn joined_pieces(lines: [Line]) -> List<List<Piece>> {
-  var pieces = lines.map(pieces_of)
-  var tracks = Tracks.of(pieces)
-  joins = joins_of(lines, tracks)
-  var is_joined = List.filled(lines.size, false)
-  for join in joins {
-    for end in [join.first, join.second] {
-      tracks.move(end.line, end.is_last, 0, join.middle())
-      is_joined[end.line] = true
+  claim result.size == lines.size
+
+  // A line that joins nothing is just as it's drawn, and an end that joins nothing stays put.
+  claim every line, it in lines {
+    is_joined(line, false, lines) or is_joined(line, true, lines) or result[line] == pieces_of(it)
+  }
+
+  claim every line in 0..lines.size {
+    every is_last: Bool {
+      is_joined(line, is_last, lines)
+        or tip_of(result, line, is_last) == tip_of(lines.map(pieces_of), line, is_last)
     }
   }
 
-  // Every gap is bridged first, so that no bend can stray into one.
-  for join in joins {
-    if join.first.point != join.second.point { bend(edit tracks, join) }
+  // So a loop or a soft line is never changed.
+  claim every line, it in lines {
+    if it.is_loop or it.softness > 0 { result[line] == pieces_of(it) }
+  }
+
+  // The lines of a join meet at one point, between their ends, and no line has a break.
+  claim every join in joins_in(lines) {
+    tip_of(result, join.first.line, join.first.is_last) is some(meeting)
+      and join.is_around(meeting)
+      and tip_of(result, join.second.line, join.second.is_last) == meeting
+  }
+
+  claim every pieces in result {
+    pieces.size > 0 and every at in 1..pieces.size { pieces[at - 1].end == pieces[at].start }
+  }
+
+  // Each line keeps its own colors, and is as hard as it was.
+  claim every line, it in lines {
+    only_moves(pieces_of(it), result[line])
+      and every piece in result[line] { piece.softness == it.softness }
+  }
+
+  var pieces = lines.map(pieces_of)
+  spec drawn = pieces
+  var tracks = Tracks.of(pieces)
+  joins = joins_of(lines, tracks)
+  prove every join in joins { is_loose(join.first, lines) and is_loose(join.second, lines) }
+  close(edit tracks, joins)
+  var has_join = List.filled(lines.size, false)
+  for at, join in joins {
+    invariant has_join.size == lines.size and every line, is_so in has_join {
+      is_so == any it in joins[..at] { it.first.line == line or it.second.line == line }
+    }
+
+    has_join[join.first.line] = true
+    has_join[join.second.line] = true
+  }
+
+  prove every line, it in lines {
+    if it.is_loop or it.softness > 0 { not has_join[line] }
   }
 
   for line, track in tracks.all {
-    if is_joined[line] { pieces[line] = laid_along(track, pieces[line]) }
+    invariant pieces.size == lines.size and every other, it in pieces {
+      it
+        == if other < line and has_join[other] {
+          laid_along(tracks.all[other], drawn[other])
+        } else {
+          drawn[other]
+        }
+    }
+
+    prove track.size == pieces[line].size + 3
+    if has_join[line] { pieces[line] = laid_along(track, pieces[line]) }
   }
 
   pieces
 }
 
+// Whether each painted piece is one of the drawn ones, apart from where it lies.
+pub spec fn only_moves(drawn: [Piece], painted: [Piece]) -> Bool {
+  every piece in painted {
+    any it in drawn { piece == Piece { ..it, start: piece.start, end: piece.end } }
+  }
+}
+
+fn close(edit tracks: Tracks, joins: [Join]) {
+  proved require every join in joins { join.first.line < join.second.line < tracks.all.size }
+  proved require every a in joins {
+    every b in joins {
+      a == b or not (a.has(b.first.line, b.first.is_last) or a.has(b.second.line, b.second.is_last))
+    }
+  }
+
+  claim tracks.matches(old tracks) and every join in joins { is_closed(join, tracks) }
+  claim every line: Size {
+    every is_last: Bool {
+      any join in joins { join.has(line, is_last) }
+        or tracks.tip(line, is_last) == (old tracks).tip(line, is_last)
+    }
+  }
+
+  // Every gap is bridged first, so that no bend can stray into one.
+  for join in joins {
+    tracks.reroute(join.first.line, join.first.is_last, [join.middle()])
+    tracks.reroute(join.second.line, join.second.is_last, [join.middle()])
+  }
+
+  for join in joins {
+    if join.first.point != join.second.point { bend(edit tracks, join) }
+  }
+}
+
 // The legs to a track's spare points have the colors of the line's ends.
 fn laid_along(track: Track, pieces: [Piece]) -> List<Piece> {
   proved require track.size == pieces.size + 3
+  claim result.size == track.size - 1 and only_moves(pieces, result)
+  claim every at, piece in result { piece.start == track[at] and piece.end == track[at + 1] }
 
   List.filled_by(track.size - 1, at => Piece {
     ..pieces[(at - 1).clamp(0, pieces.size - 1)],

@@ -4,12 +4,10 @@ import ../../drawing/bank { Bank, Stop }
 import ../../drawing/figures { circle, cleared, through }
 import ../../examples/examples { Example }
 import ../../visitor { blue, red, white, yellow }
-import ../color { Color }
 import ../grid { Grid, Point, draft_grid, finished_grid }
 import ../layers { color_in, plain, stacked }
 import ../picture { Picture }
 import ../pieces { all_pieces }
-import ../pigment { Paint }
 
 // Four strokes go clockwise round a square, and each runs this far past both its corners.
 pub fn square_of_strokes(past: Int) -> List<Line> {

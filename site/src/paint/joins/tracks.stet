@@ -28,12 +28,15 @@ pub spec fn has_leg(all: [Track], leg: Leg) -> Bool {
 
 pub fn Tracks.of(drawn: [List<Piece>]) -> Tracks {
   proved require every pieces in drawn { pieces.size > 0 }
+  claim result.all.size == drawn.size and every line, pieces in drawn {
+    result.all[line].size == pieces.size + 3
+      and result.tip(line, false) == pieces[0].start
+      and result.tip(line, true) == pieces[pieces.size - 1].end
+  }
 
   all = drawn.map(pieces => track_of(pieces))
   var bins = List.filled(bin_columns * bin_rows, List<Leg>())
-  for line, track in all {
-    for at in 0..track.size - 1 { file(edit bins, Leg { line, at }, track[at..at + 2]) }
-  }
+  for line, track in all { file(edit bins, line, track, 0, track.size - 1) }
 
   Tracks { all, bins }
 }
@@ -45,10 +48,22 @@ fn track_of(pieces: [Piece]) -> Track {
   [start, start] + pieces.map(piece => piece.end) + [pieces[pieces.size - 1].end]
 }
 
-fn file(edit bins: [List<Leg>], leg: Leg, ends: [Point]) {
-  (first, last) = corner_bins(ends)
-  for row in first.row..=last.row {
-    for column in first.column..=last.column { bins[row * bin_columns + column].push(leg) }
+// Files the legs between two points of a track. They may still be listed where they were before.
+fn file(edit bins: [List<Leg>], line: Size, track: [Point], from: Size, to: Size) {
+  proved require bins.size == bin_columns * bin_rows, to < track.size
+  claim every index, bin in bins {
+    every leg in bin {
+      (old bins)[index].has(leg) or (leg.line == line and leg.at < to)
+    }
+  }
+
+  for at in from..to {
+    (first, last) = corner_bins(track[at..at + 2])
+    for row in first.row..=last.row {
+      for column in first.column..=last.column {
+        bins[row * bin_columns + column].push(Leg { line, at })
+      }
+    }
   }
 }
 
@@ -57,6 +72,9 @@ data Bin { column: Int, row: Int }
 // The first and last of the bins that a shape may be in. If it's off the page, they're out of
 // order.
 fn corner_bins(shape: [Point]) -> (Bin, Bin) {
+  claim 0 <= result.0.column and result.1.column < bin_columns
+  claim 0 <= result.0.row and result.1.row < bin_rows
+
   var first = Bin { column: bin_columns, row: bin_rows }, last = Bin { column: -1, row: -1 }
   for point in shape {
     (column, row) = (point.x.floor_div(bin_size), point.y.floor_div(bin_size))
@@ -77,16 +95,37 @@ pub fn Tracks.inward(self, line: Size, is_last: Bool) -> Track {
   if is_last { @all[line].reversed() } else { @all[line] }
 }
 
-// Moves the point that's so many steps in from one of a track's ends.
-pub fn Tracks.move(edit self, line: Size, is_last: Bool, steps: Size, to: Point) {
-  proved require line < @all.size, steps < @all[line].size
+// Where a track starts or stops.
+pub spec fn Tracks.tip(self, line: Size, is_last: Bool) -> Point? {
+  track = try @all.get(line)
+  track[if is_last { track.size - 1 } else { 0 }]
+}
 
-  size = @all[line].size
-  moved = if is_last { size - 1 - steps } else { steps }
-  @all[line][moved] = to
-  for at in max(moved - 1, 0)..min(moved + 1, size - 1) {
-    file(edit @bins, Leg { line, at }, @all[line][at..at + 2])
+// Whether the tracks are those of the same lines, however their points have moved.
+pub spec fn Tracks.matches(self, other: Tracks) -> Bool {
+  @all.size == other.all.size and every line, track in @all { track.size == other.all[line].size }
+}
+
+// Replaces the points at one end of a track. They're given from that end inward.
+pub fn Tracks.reroute(edit self, line: Size, is_last: Bool, points: [Point]) {
+  proved require line < @all.size, 0 < points.size < @all[line].size
+  claim @matches(old self) and @tip(line, is_last) == points[0]
+  claim every other: Size {
+    every side: Bool {
+      (other, side) == (line, is_last) or @tip(other, side) == (old self).tip(other, side)
+    }
   }
+
+  track = @all[line]
+  first = if is_last { track.size - points.size } else { 0 }
+  rerouted: Track = if is_last {
+    track[..first] + points.reversed()
+  } else {
+    points + track[points.size..]
+  }
+
+  file(edit @bins, line, rerouted, max(first - 1, 0), min(first + points.size, track.size - 1))
+  @all[line] = rerouted
 }
 
 pub fn Tracks.ends_of(self, leg: Leg) -> [Point; 2] {
@@ -113,8 +152,12 @@ pub fn Tracks.any_touching(self, shape: [Point], test: fn(Leg) -> Bool) -> Bool 
 
 // This may list a leg more than once.
 pub fn Tracks.touching(self, shape: [Point]) -> List<Leg> {
+  claim every leg in result { has_leg(@all, leg) }
+
   var found = List<Leg>()
   _ = @any_touching(shape, leg => {
+    invariant every it in found { has_leg(@all, it) }
+
     found.push(leg)
     false
   })
