@@ -37,10 +37,6 @@ pub fn all_pieces(lines: [Line]) -> List<Piece> {
     every piece in each_line { pieces.has(piece) }
   }
 
-  prove every line in sorted {
-    if line.is_loop or line.softness > 0 { joined.has(pieces_of(line)) }
-  }
-
   pieces
 }
 

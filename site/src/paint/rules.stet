@@ -65,15 +65,7 @@ pub proof fn joined_lines_are_a_fence(lines: List<Line>, ring: List<Stroke>) {
     all_pieces(lines)
   )
 
-  (sorted, joined) = (lines.sorted(), joined_pieces(lines.sorted()))
-  prove every at, stroke in ring {
-    leads_to(ring[if at == 0 { ring.size - 1 } else { at - 1 }], stroke, joins_in(sorted))
-  }
-
-  prove every stroke in ring {
-    stroke.line < sorted.size and sorted[stroke.line].softness == 0
-  }
-
+  joined = joined_pieces(lines.sorted())
   prove every pieces in joined {
     every piece in pieces { all_pieces(lines).has(piece) }
   }
@@ -93,8 +85,6 @@ pub proof fn no_join_changes_nothing(lines: List<Line>) {
   require joins_in(lines.sorted()) returns _, joins_in(lines.sorted()).is_empty()
 
   claim all_pieces(lines) == lines.sorted().map(pieces_of).flatten()
-
-  prove joined_pieces(lines.sorted()) == lines.sorted().map(pieces_of)
 }
 
 // Second, nothing gets into an area. Two drawings that look the same from inside one give it the

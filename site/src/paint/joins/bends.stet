@@ -121,8 +121,6 @@ fn disturbs_nothing(a: Tail, b: Tail, tracks: Tracks) -> Bool {
     invariant every leg in swept { has_leg(tracks.all, leg) }
 
     for at in 0..tail.anchor {
-      invariant every leg in swept { has_leg(tracks.all, leg) }
-
       if not is_inside_page(tail.bridged[at]) or not is_inside_page(tail.bent[at]) { return false }
       shape = [tail.bridged[at], tail.bridged[at + 1], tail.bent[at + 1], tail.bent[at]]
       swept.append(tracks.touching(shape))

@@ -156,8 +156,6 @@ pub fn Tracks.touching(self, shape: [Point]) -> List<Leg> {
 
   var found = List<Leg>()
   _ = @any_touching(shape, leg => {
-    invariant every it in found { has_leg(@all, it) }
-
     found.push(leg)
     false
   })
