@@ -5,7 +5,7 @@ import ../drawing/figures { layered }
 import ../drawing/line { Line }
 import ../paint/joins/joins { east_from, square_of_strokes, west }
 import ../paint/layers { plain }
-import ../visitor { begin_drag, blue, color_at, drag, page_with, red, saved_png, yellow }
+import ../visitor { begin_drag, blue, box, color_at, drag, page_with, red, saved_png, yellow }
 
 with test_tabs
 
@@ -80,15 +80,16 @@ test "a square in a painting that's already there is joined" {
 }
 
 fn png_of(lines: List<Line>) -> List<u8> {
-  tab = page_with(Drawing.of(lines))
+  tab = page_with(layered([plain(blue), lines]))
   png = saved_png(tab).body
   tab.close()
   png
 }
 
-test "the PNG of a joined horizon is that of an unbroken one" {
+test "the PNG of joined strokes is that of one unbroken line" {
   set_time_limit(3m)
   expect png_of([west, east_from(606)]) == png_of([east_from(0)])
+  expect png_of(square_of_strokes(-4)) == png_of([box(400, 200, 800, 600, yellow)])
 }
 
 test "the help says that ends join" {
