@@ -4,7 +4,7 @@
 
 Positions are in page units. Blue is (20, 53, 184), red is (215, 38, 61) and yellow is
 (255, 210, 31). Lines are hard unless it says otherwise. Each bug was seen on the page, in Chromium.
-The drags were made in a window of 1280 by 800, apart from bug 1's, whose size doesn't matter.
+The drags in bugs 2 and 3 depend on the window's size, which was 1280 by 800.
 
 ### Bugs, worst first
 
@@ -69,8 +69,9 @@ README.md names or implies each of these, and each could spoil a painting.
 ### What else was tried
 
 - In a native build of the same code, some 13,000 outlines of two to eight strokes that miss their
-  corners. Polygons, spikes, lenses, crescents, circles and clouds all held their paint. Some hearts,
-  teardrops and strokes with a flick didn't, though most of those also fail if their ends meet exactly.
+  corners. Polygons, spikes, lenses, crescents, circles and clouds held their paint wherever their
+  ends joined. Some hearts, teardrops and strokes with a flick didn't, though most of those also fail
+  if their ends meet exactly.
 - 12,000 pairs of ends, most with loops, walls or soft lines close by, against the same lines with no
   joins. Strokes that overlap exactly, at 208 slants and lengths, held their paint when alone.
 - Up to 2,000 ends in one place, and 800 copies of one line. Each took under 0.1 s to cut into pieces.
