@@ -77,3 +77,100 @@ README.md names or implies each of these, and each could spoil a painting.
 - Up to 2,000 ends in one place, and 800 copies of one line. Each took under 0.1 s to cut into pieces.
 - On the page: full storage (it says so), replacing a painting from a second tab and getting it back
   after a reload, opening it twice, and 150 random steps. Nothing was lost, and nothing panicked.
+
+## 2027-01-09, a second look, at the tools (176a449)
+
+The review above was mostly about joins, so this one is about Draw, Adjust and Recolor. Its bugs are
+numbered on from those. Each was seen on the released page, in Chromium, in a window of 1280 by 800.
+The units and colors are as above.
+
+### Bugs, worst first
+
+**4. A stroke that runs a little past its start, at a tip, tints the page and can get over 200
+points.** Make the back layer blue all over, add a layer, and make the pen Clear on its left and
+yellow on its right. In one stroke, drag from (600, 200) through (750, 600) and (450, 600) to
+(614, 200).
+
+- Right: a triangle with a few points, and blue all round it. That's what it is if the stroke ends at
+  (600, 200). README.md says that a stroke that ends near its start closes, and a circle's overshoot
+  is trimmed. It admits that a loop's sides can fail to stay apart, but only in a shape that's some
+  3 pixels wide. This one is 300 units wide.
+- Seen: the tip glows green. (600, 170) is (89, 173, 100), and even (300, 100) is (39, 88, 153).
+- The loop also has 219 points, which cover its outline. So once it's selected, a drag from
+  (600, 600) to (600, 700) pulls one point out into a twist. It moves the whole of the good triangle.
+- A narrower triangle, through (700, 600) and (500, 600), gets 194 points if it ends at (609, 202). If
+  it ends at (610, 200) it has only 6, but still glows. The stroke does cross itself at the tip, so an
+  owner might allow the glow, but hardly the points.
+
+**5. Beside a side that two lines share, Recolor colors a bank that's hidden there.** Take a loop from
+(300, 300) to (600, 500) that's yellow inside, and then one from (600, 300) to (900, 500) that's red
+inside. Both are clockwise rectangles, and white outside. With a blue brush and **The whole side**,
+click at (610, 400), inside the red one.
+
+- Right: the red rectangle turns blue, and the page stays white. README.md says that a click colors a
+  line "at that place, on that side", and that it's the inner bank that shows at a shared side. That
+  is what happens if the two loops are listed the other way round.
+- Seen: the rectangle stays red, and the page outside turns blue. (100, 100) goes from white to
+  (32, 67, 190). With **One spot**, (610, 400) stays red, and (600, 290) becomes (169, 198, 236).
+- A house on a horizon does it too. Take a line from (0, 500) to (1200, 500), blue above, and then a
+  loop from (400, 300) to (800, 500), yellow inside and blue outside. One spot of red at (600, 490)
+  leaves the house yellow, and turns the sky at (380, 490) to (82, 59, 119).
+
+**6. Just outside a joined corner, Recolor colors the inside of the shape.** Take the ticket's case 2,
+whose square is painted with clean corners. With one spot of red, click at (830, 204), which is 30
+units outside it.
+
+- Right: the outside gets the red, and the square stays yellow, as it does for a loop.
+- Seen: the outside stays blue, and (700, 210), inside, goes from yellow to (227, 82, 51).
+- Ends that meet exactly can do it too. Take three lines with the same colors, from (500, 600) to
+  (600, 200), on to (700, 600), and back. A click at (615, 190) makes (600, 300) orange, at
+  (240, 135, 41).
+
+**7. In a narrow shape, a color that's dragged along one side jumps to the opposite side.** Draw a
+loop clockwise from (400, 300) to (800, 340), yellow inside. With Recolor, put a spot of red at
+(600, 305). With Adjust, drag that color's handle from (600, 326) to (610, 326).
+
+- Right: the red slides 10 units along the top, as it does if the loop is 100 high.
+- Seen: it leaps to the bottom. (600, 302) goes from (218, 49, 58) to (252, 197, 33), and (600, 337)
+  from (255, 207, 31) to (217, 45, 59). A loop that's 48 high does the same.
+
+**8. A stroke with Shift isn't straight if it ends near the page's edge.** Hold Shift, and drag from
+(100, 60) to (1100, 11).
+
+- Right: one straight line that reaches the edge. README.md says both that such a stroke goes all the
+  way to the edge, and that Shift keeps it straight.
+- Seen: it has six points, sags near its end, and hooks up to (1100, 0). It's 14 units from straight.
+  From (300, 600) to (1000, 11), it's 10 units off. One from (100, 10) to (1100, 10) has a hook at
+  each end.
+
+### For the owner to decide
+
+- **A loop all round the page paints nothing.** It's a natural way to make a background. Draw through
+  (-15, -15), (1215, -15), (1215, 815) and (-15, 815), and back to the start, and the page stays bare
+  paper. README.md says so, but SPEC.md says that an area bordered by one color fills with it.
+- **Duplicate takes a horizon off the page's edge.** The copy of a line from (0, 400) to (1200, 400)
+  starts at (30, 370), and dragging it up keeps that gap. If it's blue above and red below, and is
+  dragged up by 200, the sky at (10, 150) is (54, 59, 142). Should the edge hold a copy's ends?
+- **Adding a point can bend a line far from that point.** Take a smooth line through (200, 600),
+  (600, 200) and (1000, 600), and double-click at (317, 317). Its other half moves by 15 units.
+- **A long scribble holds up the page when it's let go.** 150 sweeps of 1,000 units, in one stroke
+  that closes, froze it for 5 s.
+
+### What else was tried
+
+None of this lost any work, or panicked.
+
+- On the page, 20 random drawings kept the same bytes with their lines shuffled and an all-Clear layer
+  in front, and a yellow loop among them stayed exactly yellow.
+- Killing the browser a second after New and a stroke. Both paintings were there afterward. A tab that
+  came back by Back, or from being frozen, took in the other tab's strokes before it saved its own.
+- Files that were cut short, empty, deeply nested, out of range, from a later version, or had two
+  layers with one number. Each was refused. One with a byte-order mark opened, as did lines of no
+  length.
+- Drawing, double-tapping and dragging by touch at a phone's size, keys after the focused button has
+  gone, and a drag with 40 pauses, after which the picture was finished at once.
+- In a native build, 129 spirals, hatchings and random drawings, with soft lines and Clear, against
+  the solver with many more corrections. At every eighth pixel, the worst was 23 levels off, which is
+  near what README.md says.
+- In that build, 4,000 strokes. No oval crossed itself when it closed, and nor did any polygon that
+  began in the middle of a side. Of 1,286 leaves and polygons that began at a tip, 71 did (bug 4).
