@@ -54,10 +54,12 @@ pub fn blank_page() -> BrowserTab {
   tab = open_tab("/")
   tab.click("New")
   tab.click("Blank page")
-  tab.click("Pure red")
-  tab.click("Right color")
-  tab.click("Pure blue")
+  choose_pen(tab, "Pure red", "Pure blue")
   tab
+}
+
+pub fn choose_pen(tab: BrowserTab, left: Str, right: Str) {
+  for target in ["Left color", left, "Right color", right] { tab.click(target) }
 }
 
 // Presses at the first point, and moves through the rest without letting go.

@@ -1,11 +1,13 @@
 // Joins, as someone who's painting sees them.
 import test_tabs { BrowserTab, css }
 import ../drawing/drawing { Drawing }
-import ../drawing/figures { layered }
+import ../drawing/figures { circle, layered, through }
 import ../drawing/line { Line }
 import ../paint/joins/joins { east_from, square_of_strokes, west }
 import ../paint/layers { plain }
-import ../visitor { begin_drag, blue, box, color_at, drag, page_with, red, saved_png, yellow }
+import ../visitor {
+  begin_drag, blue, box, choose_pen, color_at, drag, page_with, red, saved_png, yellow,
+}
 
 with test_tabs
 
@@ -90,6 +92,21 @@ test "the PNG of joined strokes is that of one unbroken line" {
   set_time_limit(3m)
   expect png_of([west, east_from(606)]) == png_of([east_from(0)])
   expect png_of(square_of_strokes(-4)) == png_of([box(400, 200, 800, 600, yellow)])
+}
+
+test "the sky stays out of the ground, whatever rests on the overlap of a horizon's strokes" {
+  set_time_limit(3m)
+  resting = each(
+    through([(600, 200), (600, 400)], blue, blue),
+    circle(606, 350, 50, inside: yellow, outside: blue),
+    Line { ..through([(500, 400), (700, 400)], blue, red), softness: 10 },
+  )
+
+  tab = page_with(Drawing.of([resting]))
+  choose_pen(tab, "Pure red", "Pure blue")
+  drag(tab, [(606, 400), (-10, 400)])
+  drag(tab, [(1210, 400), (594, 400)])
+  expect color_at(tab, 600, 405) == red and color_at(tab, 600, 450) == red
 }
 
 test "the help says that ends join" {
