@@ -18,7 +18,7 @@ fn keeps_colors_apart(lines: [Line], grid: Grid = finished_grid) -> Bool {
 // A stroke of a clockwise outline, which is blue outside and yellow inside.
 fn stroke(points: [(Int, Int)]) -> Line { through(points, blue, yellow) }
 
-fn reversed(it: Line) -> Line {
+pub fn reversed(it: Line) -> Line {
   Line { ..it, knots: it.knots.reversed(), left: it.right, right: it.left }
 }
 

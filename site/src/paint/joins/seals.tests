@@ -1,0 +1,77 @@
+// No paint passes through a join, whatever touches it or lies along it.
+import ../../drawing/figures { blue, red, through }
+import ../../drawing/line { Line }
+import ../areas { areas_of }
+import ../color { Color }
+import ../grid { Grid, Square, draft_grid }
+import ../sheet { Sheet }
+import ./bends { reversed }
+import ./joins { joins_in }
+
+// The colors that spread to a point of the page.
+fn colors_reaching(point: (Int, Int), lines: [Line], grid: Grid = draft_grid) -> List<Color> {
+  sheet = Sheet.of(lines, grid)
+  (column, row) = (point.0 * 1000 / grid.cell_size, point.1 * 1000 / grid.cell_size)
+  cell = grid.index_of(Square { column, row })
+  area = areas_of(sheet).first_where(it => it.has(cell)) else panic("each cell is in an area")
+  Set.of(area.filter_map(at => sheet.cells[at].shore?.paint.color())).keys()
+}
+
+fn first_two_join(lines: [Line]) -> Bool {
+  joins_in(lines).any(join => join.first.line == 0 and join.second.line == 1)
+}
+
+// Points that are counted in steps of `way` from the page's middle are exactly in line.
+data Slope { way: (Int, Int) }
+
+fn Slope.at(self, along: Int, up: Int = 0) -> (Int, Int) {
+  (600 + along * @way.0 + up * @way.1, 400 + along * @way.1 - up * @way.0)
+}
+
+const ways = [(1, 0), (0, 1), (-1, 0), (1, 1), (2, -1), (-1, 3)]
+
+type Guest = pole | roof | haze | wisp
+
+// It rests on the slope from above, and is blue all over.
+fn Guest.line(self, slope: Slope, foot: Int) -> Line {
+  steps: List<(Int, Int)> = match self {
+    :pole => [(foot + 10, 50), (foot, 0)]
+    :roof => [(foot - 30, 50), (foot + 30, 50), (foot, 0)]
+    :haze => [(-50, 0), (50, 0)]
+    :wisp => [(-50, 0), (foot, 0)]
+  }
+
+  Line {
+    ..through(steps.map(((along, up)) => slope.at(along, up: up)), blue, blue),
+    is_loop: self == :roof,
+    softness: if self is :haze | :wisp { 10 } else { 0 },
+  }
+}
+
+test "two strokes in line keep the sky out of the ground, whatever rests on them" (
+  choices: (u8, u8, u8),
+  are_reversed: (Bool, Bool),
+) {
+  set_time_limit(3m)
+  slope = Slope { way: ways[choices.0 % ways.size] }
+  most = 12 / (slope.way.0.abs() + slope.way.1.abs())
+  overlap = most - choices.1 % (most + 3)
+  var lines = [(-700, overlap), (0, 700)].map(
+    ((from, to)) => through([slope.at(from), slope.at(to)], blue, red)
+  )
+  if are_reversed.0 { lines[0] = reversed(lines[0]) }
+  if are_reversed.1 { lines[1] = reversed(lines[1]) }
+  lines.push(Guest.all[each(0..4)].line(slope, choices.2 % (most + 5) - 2))
+  if first_two_join(lines) { expect colors_reaching(slope.at(0, up: -50), lines) == [red] }
+}
+
+test "a stroke that's drawn over another keeps the sky out of the ground where they end at a wall" {
+  short = each(4, 12)
+  lines = [
+    through([(0, 400), (606, 400)], blue, red),
+    through([(each(0, 560), 400), (606 - short, 400)], blue, red),
+    through([(606, 0), (606, 800)], red, red),
+  ]
+
+  expect first_two_join(lines) and colors_reaching((300, 600), lines) == [red]
+}
