@@ -78,6 +78,13 @@ fn straddles(segment: [Point; 2], way: [Point; 2], side: i8) -> Bool {
     != (side * side_of(way[0], way[1], segment[1]) > 0)
 }
 
+// Whether the way from `start` turns right round at `turning`, to get to `end`.
+pub fn doubles_back(start: Point, turning: Point, end: Point) -> Bool {
+  side_of(start, turning, end) == 0
+    and (start.x - turning.x) * (end.x - turning.x) + (start.y - turning.y) * (end.y - turning.y)
+      > 0
+}
+
 // This is negative on the left of the way from `start` to `end`, and positive on its right.
 pub fn side_of(start: Point, end: Point, point: Point) -> Int {
   claim result == turn(start, end, point)

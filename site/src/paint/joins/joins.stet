@@ -4,6 +4,7 @@ import ../../drawing/line { Line }
 import ../grid { Point }
 import ../pieces { Piece, pieces_of }
 import ./bends { bend }
+import ./contact { doubles_back }
 import ./ends { Join, is_closed, is_loose, joins_of }
 import ./tracks { Track, Tracks }
 
@@ -57,7 +58,7 @@ pub fn joined_pieces(lines: [Line]) -> List<List<Piece>> {
 
   // Each line keeps its own colors, and is as hard as it was.
   claim every line, it in lines {
-    only_moves(pieces_of(it), result[line])
+    keeps_its_colors(pieces_of(it), result[line])
       and every piece in result[line] { piece.softness == it.softness }
   }
 
@@ -98,10 +99,21 @@ pub fn joined_pieces(lines: [Line]) -> List<List<Piece>> {
   pieces
 }
 
-// Whether each painted piece is one of the drawn ones, apart from where it lies.
-pub spec fn only_moves(drawn: [Piece], painted: [Piece]) -> Bool {
+// Whether each painted piece is one of the drawn ones, apart from where it lies and which way its
+// colors face.
+pub spec fn keeps_its_colors(drawn: [Piece], painted: [Piece]) -> Bool {
   every piece in painted {
-    any it in drawn { piece == Piece { ..it, start: piece.start, end: piece.end } }
+    any it in drawn {
+      piece == Piece {
+        ..it,
+        start: piece.start,
+        end: piece.end,
+        left: piece.left,
+        right: piece.right,
+      }
+        and (piece.left == it.left or piece.left == it.right)
+        and (piece.right == it.left or piece.right == it.right)
+    }
   }
 }
 
@@ -135,12 +147,26 @@ fn close(edit tracks: Tracks, joins: [Join]) {
 // The legs to a track's spare points have the colors of the line's ends.
 fn laid_along(track: Track, pieces: [Piece]) -> List<Piece> {
   proved require track.size == pieces.size + 3
-  claim result.size == track.size - 1 and only_moves(pieces, result)
+  claim result.size == track.size - 1 and keeps_its_colors(pieces, result)
   claim every at, piece in result { piece.start == track[at] and piece.end == track[at + 1] }
 
-  List.filled_by(track.size - 1, at => Piece {
-    ..pieces[(at - 1).clamp(0, pieces.size - 1)],
-    start: track[at],
-    end: track[at + 1],
+  List.filled_by(track.size - 1, at => {
+    own = Piece {
+      ..pieces[(at - 1).clamp(0, pieces.size - 1)],
+      start: track[at],
+      end: track[at + 1],
+    }
+
+    if bridges_backward(track, at) {
+      Piece { ..own, left: own.right, right: own.left }
+    } else {
+      own
+    }
   })
+}
+
+// A bridge that runs back along its own line has that line's left on its right.
+fn bridges_backward(track: Track, at: Size) -> Bool {
+  (at == 0 and doubles_back(track[2], track[1], track[0]))
+    or (at == track.size - 2 and doubles_back(track[at - 1], track[at], track[at + 1]))
 }

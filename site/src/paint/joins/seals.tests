@@ -28,7 +28,7 @@ fn Slope.at(self, along: Int, up: Int = 0) -> (Int, Int) {
   (600 + along * @way.0 + up * @way.1, 400 + along * @way.1 - up * @way.0)
 }
 
-const ways = [(1, 0), (0, 1), (-1, 0), (1, 1), (2, -1), (-1, 3)]
+const ways = [(1, 0), (0, 1), (-1, 0), (1, 1), (2, -1), (-1, 2)]
 
 type Guest = pole | roof | haze | wisp
 
