@@ -1,8 +1,8 @@
 // Joins, as someone who's painting sees them.
 import test_tabs { BrowserTab, css }
 import ../drawing/drawing { Drawing }
-import ../drawing/figures { circle, layered, through }
-import ../drawing/line { Line }
+import ../drawing/figures { circle, cleared, layered, through }
+import ../drawing/line { Knot, Line }
 import ../paint/joins/joins { east_from, square_of_strokes, west }
 import ../paint/layers { plain }
 import ../visitor {
@@ -107,6 +107,29 @@ test "the sky stays out of the ground, whatever rests on the overlap of a horizo
   drag(tab, [(606, 400), (-10, 400)])
   drag(tab, [(1210, 400), (594, 400)])
   expect color_at(tab, 600, 405) == red and color_at(tab, 600, 450) == red
+}
+
+test "a heart of two lines that cross at its dip is yellow all through" {
+  set_time_limit(3m)
+  halves = [
+    [(597, 324), (657, 242), (758, 282), (728, 420), (597, 594)],
+    [(597, 601), (472, 420), (442, 282), (543, 242), (602, 318)],
+  ].map(points => Line {
+    ..cleared(through(points, right: yellow)),
+    knots: points.map(((x, y)) => Knot { x, y }),
+  })
+
+  tab = page_with(layered([plain(blue), halves]))
+  expect color_at(tab, 600, 340) == yellow and color_at(tab, 600, 450) == yellow
+  expect color_at(tab, 100, 700) == blue
+}
+
+test "a square whose last stroke ends in a flick doesn't glow" {
+  set_time_limit(3m)
+  tab = page_with(layered([plain(blue), square_of_strokes(-4)[1..].list()]))
+  choose_pen(tab, "Clear", "Pure yellow")
+  drag(tab, [(400, 200), (800, 200), each((800, 192), (794, 196), (796, 194))])
+  expect color_at(tab, 820, 180) == blue and color_at(tab, 780, 220) == yellow
 }
 
 test "the help says that ends join" {
