@@ -79,7 +79,7 @@ test "halves of a horizon hold their paint however they overlap, and neither dou
 }
 
 // Its sides cross at (800, 400), and end 10 units apart.
-fn spire(overshoot: Int) -> List<Line> {
+pub fn spire(overshoot: Int) -> List<Line> {
   flare = 5 * 800 / overshoot
   [
     stroke([(0, 400 - flare), (800 + overshoot, 405)]),

@@ -1,11 +1,13 @@
 // No paint passes through a join, whatever touches it or lies along it.
-import ../../drawing/figures { blue, red, through }
-import ../../drawing/line { Line }
+import random
+import ../../drawing/figures { blue, red, through, yellow }
+import ../../drawing/line { Knot, Line }
+import ../../drawing/vector { Vector }
 import ../areas { areas_of }
 import ../color { Color }
 import ../grid { Grid, Square, draft_grid }
 import ../sheet { Sheet }
-import ./bends { reversed }
+import ./bends { reversed, spire }
 import ./joins { joins_in }
 
 // The colors that spread to a point of the page.
@@ -74,4 +76,67 @@ test "a stroke that's drawn over another keeps the sky out of the ground where t
   ]
 
   expect first_two_join(lines) and colors_reaching((300, 600), lines) == [red]
+}
+
+fn out_from_middle(degrees: Int, distance: F64) -> Knot {
+  angle = F64(degrees).to_radians()
+  spoke = Vector { x: angle.cos(), y: angle.sin() } * distance
+  Knot.at(Vector { x: 600.0, y: 400.0 } + spoke, is_corner: true)
+}
+
+// On so small a lattice, points often coincide or lie in line.
+fn any_near_middle(edit dice: random.Rng) -> (Int, Int) {
+  (594 + 2 * dice.below(7), 394 + 2 * dice.below(7))
+}
+
+// It comes straight in from the margin, with blue on its left, and ends in any small scrawl.
+fn any_flicked(edit dice: random.Rng, degrees: Int) -> Line {
+  var knots = [750.0, 20.0].map(distance => out_from_middle(degrees, distance))
+  for _ in 0..=dice.below(3) {
+    (x, y) = any_near_middle(edit dice)
+    knots.push(Knot { x, y, is_corner: dice.below(2) == 0 })
+  }
+
+  Line { ..through([(0, 0), (0, 0)], blue, red), knots }
+}
+
+test "two strokes that join keep their colors apart, however their ends are tangled" (seed: u64) {
+  set_time_limit(3m)
+  var dice = random.new(seed)
+  (from, turn) = (15 * dice.below(24), 30 + 15 * dice.below(21))
+  var lines: List<Line> = [any_flicked(edit dice, from), any_flicked(edit dice, from + turn)]
+  lines[1].knots.reverse()
+  for edit it in lines {
+    if dice.below(2) == 0 { it = reversed(it) }
+  }
+
+  // A soft speck gets in the way of a bend.
+  speck = through([any_near_middle(edit dice), any_near_middle(edit dice)], yellow, yellow)
+  if dice.below(2) == 0 { lines.push(Line { ..speck, softness: 5 }) }
+  if not first_two_join(lines) { return }
+  for (degrees, color) in [(from + 15, blue), (from - 15, red)] {
+    place = out_from_middle(degrees, 300.0)
+    expect colors_reaching((place.x, place.y), lines).filter(it => it != yellow) == [color]
+  }
+}
+
+test "strokes that cross far from their ends keep their colors apart, though they can't bend" {
+  overshoot = each(40, 100, 200)
+  tip = Line {
+    ..through([(800 + overshoot, 395), (800 + overshoot, 405)], blue, blue),
+    softness: 5,
+  }
+
+  expect colors_reaching((1100, 100), spire(overshoot) + [tip]) == [blue]
+}
+
+test "a horizon that's gone over twice keeps its colors, though the two strokes weave" {
+  lines = [
+    through([(0, 400), (606, 400)], blue, red),
+    through([(0, 396), (450, 396), (500, 404), (550, 396), (602, 404)], blue, red),
+    through([(606, 0), (606, 800)], yellow, yellow),
+  ]
+
+  expect first_two_join(lines)
+  expect not colors_reaching((300, 600), lines).has(blue)
 }
