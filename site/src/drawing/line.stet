@@ -37,6 +37,10 @@ pub type Softness = Int where 0 <= it <= softest
 // Left and right are as someone sees them who walks from the first knot to the last.
 pub type Side = left | right
 
+pub fn Side.other(self) -> Side {
+  if self == :left { :right } else { :left }
+}
+
 pub data Line {
   knots: List<Knot>,
   is_loop: Bool = false,

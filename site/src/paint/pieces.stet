@@ -1,7 +1,7 @@
 // Cuts lines into the short straight pieces that are laid over the grid.
 import ../drawing/bank { Bank }
 import ../drawing/curve { Curve, Sample, straight_ends }
-import ../drawing/line { Coordinate, Knot, Line, Softness }
+import ../drawing/line { Coordinate, Knot, Line, Side, Softness }
 import ../drawing/vector { Vector }
 import ./geometry { turn }
 import ./grid { Fine, Point, farthest, fine_per_unit }
@@ -16,6 +16,10 @@ pub data Piece {
   right: Paint,
   softness: Softness,
   inset: Inset,
+}
+
+pub fn Piece.paint(self, side: Side) -> Paint {
+  if side == :left { @left } else { @right }
 }
 
 // The lines' order is forgotten here, so nothing after this can depend on it.

@@ -65,15 +65,23 @@ fn corner_of(first: Track, second: Track) -> Point? {
 }
 
 // The other half of a line is left for its other end.
-fn middle_of(track: Track) -> Size { (track.size - 1) / 2 }
+pub fn middle_of(track: Track) -> Size { (track.size - 1) / 2 }
 
-// For how many points a track stays as close to another as two ends that join. The extra unit is
-// because the points of the two aren't abreast.
-fn points_beside(track: Track, other: Track) -> Size {
+// The first point, from `from` on, where a track isn't as close to another as two ends that join.
+// The extra unit is because the points of the two aren't abreast.
+pub fn points_beside(track: Track, other: Track, from: Size = 0) -> Size {
   half = other[..middle_of(other) + 1]
-  track[..middle_of(track)].find_where(
-    point => not half.any(it => is_within(widest_gap + 1, point, it))
-  ) else middle_of(track)
+
+  // Each point is likely to be beside the same stretch as the last.
+  var abreast = 0
+  for at in from..middle_of(track) {
+    ahead = half[abreast..].find_where(it => is_within(widest_gap + 1, track[at], it))
+    abreast = ahead.map(steps => abreast + steps)
+      else half.find_where(it => is_within(widest_gap + 1, track[at], it))
+      else return at
+  }
+
+  middle_of(track)
 }
 
 // The end goes all the way to the meeting point, and each point after it goes a little less far.

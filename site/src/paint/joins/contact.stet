@@ -36,8 +36,7 @@ fn are_apart(a: [Point], b: [Point], measure: fn(Point) -> Int) -> Bool {
 
 // Whether no step of a path touches any but the one before it and the one after.
 pub fn is_untangled(path: [Point]) -> Bool {
-  var longest = 1
-  for at in 1..path.size { longest = max(longest, span_between(path[at - 1], path[at])) }
+  longest = longest_step(path)
   for later in 3..path.size {
     var earlier = 1
     while earlier < later - 1 {
@@ -51,7 +50,13 @@ pub fn is_untangled(path: [Point]) -> Bool {
   true
 }
 
-fn span_between(a: Point, b: Point) -> Int { max((a.x - b.x).abs(), (a.y - b.y).abs()) }
+pub fn longest_step(path: [Point]) -> Int {
+  var longest = 1
+  for at in 1..path.size { longest = max(longest, span_between(path[at - 1], path[at])) }
+  longest
+}
+
+pub fn span_between(a: Point, b: Point) -> Int { max((a.x - b.x).abs(), (a.y - b.y).abs()) }
 
 // How many times some segments cross a path. There's no answer if they graze it, or stop on it,
 // since then it depends on which side a point that's exactly on it is taken to be.

@@ -6,7 +6,8 @@ import ../pieces { Piece, pieces_of }
 import ./bends { bend }
 import ./contact { doubles_back }
 import ./ends { Join, is_closed, is_loose, joins_of }
-import ./tracks { Track, Tracks }
+import ./tracks { Leg, Track, Tracks }
+import ./twists { Facing, Facings, hide_twists }
 
 pub fn joins_in(lines: [Line]) -> List<Join> {
   claim every join in result { is_loose(join.first, lines) and is_loose(join.second, lines) }
@@ -68,6 +69,8 @@ pub fn joined_pieces(lines: [Line]) -> List<List<Piece>> {
   joins = joins_of(lines, tracks)
   prove every join in joins { is_loose(join.first, lines) and is_loose(join.second, lines) }
   close(edit tracks, joins)
+  var facings: Facings = Map()
+  for join in joins { hide_twists(edit facings, join, tracks, pieces) }
   var has_join = List.filled(lines.size, false)
   for at, join in joins {
     invariant has_join.size == lines.size and every line, is_so in has_join {
@@ -86,14 +89,16 @@ pub fn joined_pieces(lines: [Line]) -> List<List<Piece>> {
     invariant pieces.size == lines.size and every other, it in pieces {
       it
         == if other < line and has_join[other] {
-          laid_along(tracks.all[other], drawn[other])
+          laid_along(other, tracks.all[other], drawn[other], facings)
         } else {
           drawn[other]
         }
     }
 
     prove track.size == pieces[line].size + 3
-    if has_join[line] { pieces[line] = laid_along(track, pieces[line]) }
+    if has_join[line] {
+      pieces[line] = laid_along(line, track, pieces[line], facings)
+    }
   }
 
   pieces
@@ -145,24 +150,45 @@ fn close(edit tracks: Tracks, joins: [Join]) {
 }
 
 // The legs to a track's spare points have the colors of the line's ends.
-fn laid_along(track: Track, pieces: [Piece]) -> List<Piece> {
+fn laid_along(line: Size, track: Track, pieces: [Piece], facings: Facings) -> List<Piece> {
   proved require track.size == pieces.size + 3
-  claim result.size == track.size - 1 and keeps_its_colors(pieces, result)
-  claim every at, piece in result { piece.start == track[at] and piece.end == track[at + 1] }
+  claim keeps_its_colors(pieces, result)
+  claim result.first()?.start == track[0] and result.last()?.end == track[track.size - 1]
+  claim every at in 1..result.size { result[at - 1].end == result[at].start }
 
-  List.filled_by(track.size - 1, at => {
+  var laid = List<Piece>()
+  for at in 0..track.size - 1 {
     own = Piece {
       ..pieces[(at - 1).clamp(0, pieces.size - 1)],
       start: track[at],
       end: track[at + 1],
     }
 
+    var rest = own
     if bridges_backward(track, at) {
-      Piece { ..own, left: own.right, right: own.left }
-    } else {
-      own
+      rest = faced(own, Facing { start: own.start, left: :right, right: :left })
     }
-  })
+
+    if facings.get(Leg { line, at }) is some(along_leg) {
+      for facing in along_leg {
+        if facing.start != rest.start { laid.push(Piece { ..rest, end: facing.start }) }
+        rest = faced(own, facing)
+      }
+    }
+
+    laid.push(rest)
+  }
+
+  laid
+}
+
+fn faced(piece: Piece, facing: Facing) -> Piece {
+  Piece {
+    ..piece,
+    start: facing.start,
+    left: piece.paint(facing.left),
+    right: piece.paint(facing.right),
+  }
 }
 
 // A bridge that runs back along its own line has that line's left on its right.

@@ -1,0 +1,114 @@
+// Joined lines can still cross or double back near their join, if they end in a flick or no bend
+// could part them. Such a twist lies to one side of the lines, and would show both their colors
+// there. So each of its banks takes the color of the side that it faces. No wall is taken away, so
+// whatever is sealed against the twist stays sealed.
+import ../../drawing/line { Side }
+import ../grid { Point }
+import ../pieces { Piece }
+import ../pigment { Paint }
+import ../tint { fully_clear }
+import ./bends { middle_of, points_beside }
+import ./contact { is_untangled, is_within }
+import ./ends { End, Join }
+import ./tangles { cuts_in, sides_faced }
+import ./tracks { Leg, Track, Tracks }
+
+// A twist may go this far from its join, and further for as long as the lines run side by side.
+const widest_twist = 30
+
+// From `start` on, these are the banks whose colors a leg shows on its left and its right.
+pub data Facing { start: Point, left: Side, right: Side }
+
+// Each leg's facings are in order along it.
+pub type Facings = Map<Leg, List<Facing>>
+
+// A part of the way along the first line to the join, and on along the second. That way may go
+// against the direction that a line was drawn in.
+data Step { leg: Leg, is_forward: Bool, start: Point, end: Point }
+
+// `drawn` has each line's pieces.
+pub fn hide_twists(edit facings: Facings, join: Join, tracks: Tracks, drawn: [List<Piece>]) {
+  proved require join.first.line < tracks.all.size, join.second.line < tracks.all.size
+  proved require drawn.size == tracks.all.size, every pieces in drawn { pieces.size > 0 }
+
+  if is_retraced(paints_at(join.first, drawn), paints_at(join.second, drawn)) { return }
+  whole = steps_through(join, tracks)
+  if is_untangled(path_of(whole)) { return }
+  steps = cut_where_they_meet(whole)
+  sides = sides_faced(path_of(steps)) else return
+  for at, step in steps {
+    (left, right) = sides[at]
+    edit along_leg = facings.get_or_insert(step.leg, [])
+    if step.is_forward {
+      along_leg.push(Facing { start: step.start, left, right })
+    } else {
+      along_leg.insert(0, Facing { start: step.end, left: right.other(), right: left.other() })
+    }
+  }
+}
+
+// What's on the left and the right of someone who walks to an end.
+fn paints_at(end: End, drawn: [List<Piece>]) -> (Paint, Paint) {
+  proved require end.line < drawn.size, drawn[end.line].size > 0
+
+  pieces = drawn[end.line]
+  (first, last) = (pieces[0], pieces[pieces.size - 1])
+  if end.is_last { (last.left, last.right) } else { (first.right, first.left) }
+}
+
+// Lines that come to a join with like colors on like sides are one stroke that's gone over twice,
+// and not two parts of an outline. Their colors face the right way however they cross.
+fn is_retraced(a: (Paint, Paint), b: (Paint, Paint)) -> Bool {
+  contrast(a.0, b.0) + contrast(a.1, b.1) < contrast(a.0, b.1) + contrast(a.1, b.0)
+}
+
+fn contrast(first: Paint, second: Paint) -> Int {
+  (a, b) = (first.tint(), second.tint())
+  (Int(a.color.red) - b.color.red).abs()
+    + (Int(a.color.green) - b.color.green).abs()
+    + (Int(a.color.blue) - b.color.blue).abs()
+    + (Int(a.clearness) - b.clearness).abs() * 255 / fully_clear
+}
+
+fn steps_through(join: Join, tracks: Tracks) -> List<Step> {
+  proved require join.first.line < tracks.all.size, join.second.line < tracks.all.size
+
+  first = tracks.inward(join.first.line, join.first.is_last)
+  second = tracks.inward(join.second.line, join.second.is_last)
+  legs = max(legs_in_reach(first, second), legs_in_reach(second, first))
+  arriving = steps_from(join.first, first, legs).reversed().map(step => {
+    Step { ..step, is_forward: not step.is_forward, start: step.end, end: step.start }
+  })
+
+  arriving + steps_from(join.second, second, legs)
+}
+
+fn legs_in_reach(track: Track, other: Track) -> Size {
+  near = track.find_where(point => not is_within(widest_twist, track[0], point)) else track.size
+  points_beside(track, other, from: near)
+}
+
+fn steps_from(end: End, inward: Track, legs: Size) -> List<Step> {
+  List.filled_by(min(legs, middle_of(inward)), at => Step {
+    leg: Leg { line: end.line, at: if end.is_last { inward.size - 2 - at } else { at } },
+    is_forward: not end.is_last,
+    start: inward[at],
+    end: inward[at + 1],
+  }).filter(step => step.start != step.end)
+}
+
+fn path_of(steps: [Step]) -> List<Point> {
+  last = steps.last() else return []
+  steps.map(step => step.start) + [last.end]
+}
+
+fn cut_where_they_meet(steps: [Step]) -> List<Step> {
+  var parts = List<Step>()
+  for at, cuts in cuts_in(path_of(steps)) {
+    for index in 1..cuts.size {
+      parts.push(Step { ..steps[at], start: cuts[index - 1], end: cuts[index] })
+    }
+  }
+
+  parts
+}
