@@ -1,7 +1,15 @@
 import test_tabs { BrowserTab, css }
+import ../drawing/bank { Bank, Stop }
+import ../drawing/drawing { Drawing }
+import ../drawing/figures { cleared, layered, through }
+import ../drawing/line { Line }
+import ../paint/color { Color }
+import ../paint/joins/joins { square_of_strokes }
+import ../paint/layers { plain }
 import ../paint/picture { paper }
 import ../visitor {
-  blank_page, blue, color_at, drag, draw_horizon, red, selected_horizon, surface, yellow,
+  blank_page, blue, box, color_at, drag, draw_horizon, page_with, red, saved_drawing,
+  selected_horizon, surface, white, yellow,
 }
 
 with test_tabs
@@ -42,6 +50,74 @@ test "a click beyond a sharp tip colors the outside of the shape" {
   tab.click("The whole side")
   drag(tab, [(each(535, 665), 150)])
   expect color_at(tab, 100, 100) == yellow and color_at(tab, 600, 400) == blue
+}
+
+fn recoloring(drawing: Drawing, color: Str) -> BrowserTab {
+  tab = page_with(drawing)
+  for target in ["Recolor", color] { tab.click(target) }
+  tab
+}
+
+fn in_either_order(lines: [Line]) -> Drawing { Drawing.of(each(lines.list(), lines.reversed())) }
+
+fn is_reddish(color: Color) -> Bool { color.red > 150 and color.green < 100 and color.blue < 100 }
+
+test "a click beside a house on a horizon colors the house or the ground, whichever it's in" {
+  set_time_limit(3m)
+  house = Line { ..box(400, 300, 800, 500, yellow), left: Bank.of(blue) }
+  tab = recoloring(
+    in_either_order([through([(0, 500), (1200, 500)], blue, white), house]),
+    "Pure red",
+  )
+  drag(tab, [(600, 490)])
+  expect is_reddish(color_at(tab, 600, 490)) and color_at(tab, 380, 490) == blue
+  tab.click("Undo")
+  drag(tab, [(600, 510)])
+  expect is_reddish(color_at(tab, 600, 510))
+  expect color_at(tab, 600, 490) == yellow and color_at(tab, 380, 490) == blue
+}
+
+test "a click beside a side that two shapes share colors the one that it's in" {
+  set_time_limit(3m)
+  shapes = [box(300, 300, 600, 500, yellow), box(600, 300, 900, 500, red)]
+  tab = recoloring(
+    in_either_order(shapes.map(it => Line { ..it, left: Bank.of(white) })),
+    "Pure blue",
+  )
+  tab.click("The whole side")
+  for (x, first, second) in [(610, yellow, blue), (590, blue, red)] {
+    drag(tab, [(x, 400)])
+    expect color_at(tab, 450, 400) == first and color_at(tab, 750, 400) == second
+    expect color_at(tab, 100, 100) == white
+    tab.click("Undo")
+  }
+}
+
+test "a click just outside a corner that strokes run past colors the outside" {
+  set_time_limit(3m)
+  tab = recoloring(layered([plain(blue), square_of_strokes(8)]), "Pure red")
+  drag(tab, [(830, 204)])
+  expect is_reddish(color_at(tab, 810, 210)) and color_at(tab, 700, 210) == yellow
+}
+
+test "a click beyond a tip where two strokes meet colors the outside" {
+  set_time_limit(3m)
+  sides = [[(500, 600), (600, 200)], [(600, 200), (700, 600)], [(700, 600), (500, 600)]]
+  strokes = sides.map(ends => cleared(through(ends, right: yellow)))
+  tab = recoloring(layered([plain(blue), strokes]), "Pure red")
+  drag(tab, [(615, 190)])
+  expect color_at(tab, 615, 190) != blue and color_at(tab, 600, 300) == yellow
+}
+
+test "a click by a sharp change replaces the color that it's in, or the newer if it's right there" {
+  sharp = Bank { stops: [red, blue].map(color => Stop { along: 5000, color }) }
+  tab = recoloring(
+    Drawing.of([Line { ..through([(0, 400), (1200, 400)]), left: sharp }]),
+    "Pure yellow",
+  )
+  (x, colors) = each((610, [red, yellow]), (600, [red, yellow]), (590, [yellow, blue]))
+  drag(tab, [(x, 390)])
+  expect saved_drawing(tab).layers[0].lines[0].left.stops.map(stop => stop.color) == colors
 }
 
 test "the brush can cover a whole side" {
