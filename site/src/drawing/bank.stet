@@ -93,9 +93,14 @@ spec fn Bank.goes_between(
 
 pub fn Bank.is_clear(self) -> Bool { @stops.all(stop => stop.tint().is_clear()) }
 
+// Of several stops at the nearest place, this is the one that shows at `along`.
 pub fn Bank.nearest_stop(self, along: Along, is_loop: Bool) -> Size {
-  @stops.find_min_by(stop => gap_between(stop.along, along, is_loop))
+  oldest = @stops.find_min_by(stop => gap_between(stop.along, along, is_loop))
     else panic("a bank has a stop")
+  place = @stops[oldest].along
+  is_behind = way_forward(place, along) == gap_between(place, along, is_loop)
+  if not is_behind { return oldest }
+  @stops.find_last_where(stop => stop.along == place) else panic("a stop is there")
 }
 
 pub fn gap_between(a: Along, b: Along, is_loop: Bool) -> Int {

@@ -3,11 +3,12 @@ import ../drawing/bank { line_end }
 import ../drawing/curve { Curve }
 import ../drawing/line { Knot, Line }
 import ../drawing/vector { Vector }
-import ./aim { Pointer, handle_under, nearest_spot, selection_at, spot_under }
+import ./aim { Pointer, handle_under, selection_at, spot_under }
 import ./editor { Editor }
 import ./pen { Pen }
 import ./recolor { Brush }
 import ./reshape { add_knot, drag_all_by, drag_by }
+import ./sighting { painted_lines, spot_in_view }
 import ./trail { snapped_to_edge }
 
 // A haul moves the whole of the current layer.
@@ -38,9 +39,9 @@ pub fn grab(edit editor: Editor, pointer: Pointer) -> Gesture? {
   :hold(Grip { part, before: try editor.selected_line(), pressed_at: pointer.point })
 }
 
-// Colors the bank that's nearest to the pointer, and takes hold of that color to slide it along.
+// Colors the bank that shows at the pointer, and takes hold of that color to slide it along.
 pub fn dab(edit editor: Editor, brush: Brush, pointer: Pointer) -> Gesture? {
-  spot = try nearest_spot(editor.lines(), pointer.point)
+  spot = try spot_in_view(editor.lines(), painted_lines(editor.lines()), pointer.point)
   editor.select(selection_at(editor.lines(), spot))
   editor.change_line((edit held, edit selection) => {
     reach = 2.0 * pointer.reach() / max(Curve.of(held).length(), 1.0) * F64(line_end)

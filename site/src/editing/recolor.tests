@@ -1,16 +1,19 @@
 // Recolor changes a color that shows where it's used.
 import random
 import ../drawing/drawing { Drawing }
-import ../drawing/figures { through, white }
+import ../drawing/figures { blue, red, through, white }
 import ../drawing/line { Side }
 import ../drawing/vector { Vector }
+import ../paint/areas { areas_of }
 import ../paint/color { Color, rgb }
+import ../paint/grid { finished_grid }
 import ../paint/joins/bends { reversed }
-import ../paint/joins/seals { colors_reaching }
 import ../paint/pigment { Paint }
+import ../paint/sheet { Sheet }
 import ./aim { Pointer }
 import ./editor { Editor }
 import ./gesture { dab }
+import ./sighting { painted_lines, spot_in_view }
 
 const black = Tint { color: rgb(0) }
 
@@ -63,14 +66,37 @@ test "a click replaces a color that reaches it, whatever order the lines are in"
   set_time_limit(3m)
   var dice = random.new(seed)
   lines = any_layer(edit dice)
+  sheet = Sheet.of(lines, finished_grid)
+  for area in areas_of(sheet) {
+    reaching = Set.of(area.filter_map(at => sheet.cells[at].shore?.paint.color()))
+    if reaching.is_empty() { continue }
+    for _ in 0..8 {
+      cell = area[dice.below(area.size)]
+      point = Vector { x: F64(cell % sheet.columns) + 0.5, y: F64(cell / sheet.columns) + 0.5 }
+      [replaced] = colors_replaced(lines, point) else panic("a click covers one side")
+      expect reaching.has(replaced) and colors_replaced(lines.reversed(), point) == [replaced]
+    }
+  }
+}
 
-  // This is the center of one of a draft's pixels.
-  (x, y) = (8 + 16 * dice.below(75), 8 + 16 * dice.below(50))
-  point = Vector { x: F64(x), y: F64(y) }
-  [replaced] = colors_replaced(lines, point) else panic("a click covers one side")
-  reaching = colors_reaching((x, y), lines)
-  expect reaching.has(replaced) or reaching.is_empty()
-  expect colors_replaced(lines.reversed(), point) == [replaced]
+test "an end that pokes through a wall by too little to show isn't colored from there" {
+  lines = [through([(600, 0), (592, 800)], red, blue), through([(200, 8), (600, 8)], white, white)]
+  expect colors_replaced(lines, Vector { x: 640.0, y: 8.0 }) == [red]
+}
+
+type Slant = Int where -100 <= it <= 100
+
+test "beyond a loose end, a click colors the side that it's on" (rise: Slant) {
+  (aside, color) = each((-3, red), (3, blue))
+  point = Vector { x: 700.0, y: F64(400 + rise + aside) }
+  expect colors_replaced([through([(500, 400 - rise), (600, 400)], red, blue)], point) == [color]
+}
+
+test "a spot goes on the nearest place of a slanting line" (rise: Slant, across: Slant) {
+  slope = through([(0, 400 - rise), (1200, 400 + rise)])
+  point = Vector { x: F64(600 + across), y: 100.0 }
+  expect spot_in_view([slope], painted_lines([slope]), point)?.place.along
+    == Curve.of(slope).place_nearest(point).along
 }
 
 type Quarter = Int where 0 <= it <= 4

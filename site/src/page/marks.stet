@@ -2,8 +2,9 @@
 import ../drawing/curve { Curve, Place }
 import ../drawing/line { Line, Side }
 import ../drawing/vector { Vector }
-import ../editing/aim { handle_point, nearest_spot }
+import ../editing/aim { handle_point }
 import ../editing/editor { Selection }
+import ../editing/sighting { painted_lines, spot_in_view }
 import ../editing/trail { closing_reach, would_close }
 import ../paint/tint { Tint }
 import ./studio
@@ -32,7 +33,9 @@ pub view Marks(pixel: F64, hover: Vector?) {
 
 // Shows where a click would put the brush's color.
 view NextDab(point: Vector, pixel: F64) {
-  spot = nearest_spot(studio.lines, point) else return
+  live painted = painted_lines(studio.lines)
+
+  spot = spot_in_view(studio.lines, @painted, point) else return
 
   <Pin
     class="next-dab"

@@ -1,4 +1,5 @@
 // What each cell sees along its links. Of several lines that cross one, it sees only the nearest.
+import ../drawing/line { Side }
 import ./crossings { links_crossed }
 import ./geometry {
   crosses, depth, is_blocked, lean, neighbor, paint_facing, run, runs_through, setback, turn,
@@ -136,7 +137,7 @@ pub fn Sight.of(piece: Piece, link: Link, grid: Grid) -> Sight {
   (dx, dy) = (piece.end.x - piece.start.x, piece.end.y - piece.start.y)
   (along, across) = if link.is_level() { (dx, dy) } else { (dy, dx) }
   is_with_link = (across > 0) == link.is_forward()
-  shows_right_bank = is_with_link == link.is_level()
+  shows_right_bank = side_seen(piece, link) == :right
 
   proof meets_within_a_cell(piece, link, grid)
 
@@ -164,6 +165,12 @@ pub fn Sight.of(piece: Piece, link: Link, grid: Grid) -> Sight {
     },
     beyond: (if shows_right_bank { piece.left } else { piece.right }).tint(),
   }
+}
+
+// The side of a piece that's seen along a link that it crosses.
+pub fn side_seen(piece: Piece, link: Link) -> Side {
+  across = if link.is_level() { piece.end.y - piece.start.y } else { piece.end.x - piece.start.x }
+  if ((across > 0) == link.is_forward()) == link.is_level() { :right } else { :left }
 }
 
 // The two centers are on opposite sides of the piece, so their distances from it add up to a cell.

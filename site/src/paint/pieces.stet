@@ -16,6 +16,14 @@ pub data Piece {
   right: Paint,
   softness: Softness,
   inset: Inset,
+  origin: Origin,
+}
+
+// Which of its line's drawn pieces a piece comes from, and which banks give it its left and right.
+pub data Origin { index: Size, left: Side = :left, right: Side = :right }
+
+pub fn Origin.bank(self, side: Side) -> Side {
+  if side == :left { @left } else { @right }
 }
 
 pub fn Piece.paint(self, side: Side) -> Paint {
@@ -84,6 +92,7 @@ pub fn pieces_of(line: Line) -> List<Piece> {
       right: line.right.paint_at(along, line.is_loop),
       softness: line.softness,
       inset,
+      origin: Origin { index },
     }
   })
 }
@@ -129,6 +138,10 @@ fn point_of(sample: Sample, line: Line) -> Point {
 
 pub fn point_at(knot: Knot) -> Point {
   Point { x: knot.x * fine_per_unit, y: knot.y * fine_per_unit }
+}
+
+pub fn position_of(point: Point) -> Vector {
+  Vector { x: F64(point.x), y: F64(point.y) } / F64(fine_per_unit)
 }
 
 fn nearest_point(point: Vector) -> Point {

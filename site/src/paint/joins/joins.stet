@@ -1,8 +1,8 @@
 // Closes the gaps between ends that join. This changes the pieces that are painted, and never the
 // lines themselves.
-import ../../drawing/line { Line }
+import ../../drawing/line { Line, Side }
 import ../grid { Point }
-import ../pieces { Piece, pieces_of }
+import ../pieces { Origin, Piece, pieces_of }
 import ./bends { bend }
 import ./contact { doubles_back }
 import ./ends { Join, is_closed, is_loose, joins_of }
@@ -113,11 +113,10 @@ pub spec fn keeps_its_colors(drawn: [Piece], painted: [Piece]) -> Bool {
         ..it,
         start: piece.start,
         end: piece.end,
-        left: piece.left,
-        right: piece.right,
+        left: it.paint(piece.origin.left),
+        right: it.paint(piece.origin.right),
+        origin: Origin { ..piece.origin, index: it.origin.index },
       }
-        and (piece.left == it.left or piece.left == it.right)
-        and (piece.right == it.left or piece.right == it.right)
     }
   }
 }
@@ -164,11 +163,8 @@ fn laid_along(line: Size, track: Track, pieces: [Piece], facings: Facings) -> Li
       end: track[at + 1],
     }
 
-    var rest = own
-    if bridges_backward(track, at) {
-      rest = faced(own, Facing { start: own.start, left: :right, right: :left })
-    }
-
+    left: Side = if bridges_backward(track, at) { :right } else { :left }
+    var rest = faced(own, Facing { start: own.start, left, right: left.other() })
     if facings.get(Leg { line, at }) is some(along_leg) {
       for facing in along_leg {
         if facing.start != rest.start { laid.push(Piece { ..rest, end: facing.start }) }
@@ -188,6 +184,7 @@ fn faced(piece: Piece, facing: Facing) -> Piece {
     start: facing.start,
     left: piece.paint(facing.left),
     right: piece.paint(facing.right),
+    origin: Origin { ..piece.origin, left: facing.left, right: facing.right },
   }
 }
 

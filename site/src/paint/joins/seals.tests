@@ -11,7 +11,7 @@ import ./bends { reversed, spire }
 import ./joins { joins_in }
 
 // The colors that spread to a point of the page.
-pub fn colors_reaching(point: (Int, Int), lines: [Line], grid: Grid = draft_grid) -> List<Color> {
+fn colors_reaching(point: (Int, Int), lines: [Line], grid: Grid = draft_grid) -> List<Color> {
   sheet = Sheet.of(lines, grid)
   (column, row) = (point.0 * 1000 / grid.cell_size, point.1 * 1000 / grid.cell_size)
   cell = grid.index_of(Square { column, row })

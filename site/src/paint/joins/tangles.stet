@@ -3,6 +3,7 @@
 import ../../drawing/line { Side }
 import ../../drawing/vector { Vector }
 import ../grid { Fine, Point }
+import ../pieces { position_of }
 import ./contact { longest_step, side_of, span_between, squared_distance, touches }
 
 // For each step, its two ends and the places where others meet it, in order.
@@ -68,8 +69,8 @@ fn cuts_across(step: [Point; 2], way: [Point; 2]) -> Bool {
 // For each step, the sides of the whole path that its left and its right face. The path has to be
 // cut already. There's no answer if it starts or stops in the midst of a tangle.
 //
-// This walks along just to the left of the path, and counts how many more times it has gone over the
-// path to the right than to the left.
+// This walks along just to the left of the path, and counts how many more times it has gone over
+// the path to the right than to the left.
 pub fn sides_faced(path: [Point]) -> List<(Side, Side)>? {
   claim if result is some(sides) { sides.size == path.size - 1 }
 
@@ -92,17 +93,17 @@ fn side_after(count: Int) -> Side {
   if count > 0 { :right } else { :left }
 }
 
-// In fine units, this is closer than two steps can pass without meeting.
-const hair = 1e-5
+// This is closer than two steps can pass without meeting.
+const hair = 1e-8
 
 fn beside(start: Point, end: Point, side: Side) -> Vector {
-  (from, to) = (vector_of(start), vector_of(end))
+  (from, to) = (position_of(start), position_of(end))
   (from + to) / 2.0 + (to - from).unit().turned_left() * (if side == :left { hair } else { -hair })
 }
 
 fn rightward_crossings(from: Vector, to: Vector, steps: [[Point; 2]]) -> Int {
   steps.sum(step => {
-    (start, end) = (vector_of(step[0]), vector_of(step[1]))
+    (start, end) = (position_of(step[0]), position_of(step[1]))
     if is_left_of(from, to, start) == is_left_of(from, to, end) { return 0 }
     Int(is_left_of(start, end, from)) - Int(is_left_of(start, end, to))
   })
@@ -111,5 +112,3 @@ fn rightward_crossings(from: Vector, to: Vector, steps: [[Point; 2]]) -> Int {
 fn is_left_of(start: Vector, end: Vector, point: Vector) -> Bool {
   (point - start).dot((end - start).turned_left()) > 0.0
 }
-
-fn vector_of(point: Point) -> Vector { Vector { x: F64(point.x), y: F64(point.y) } }

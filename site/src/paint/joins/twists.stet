@@ -89,12 +89,14 @@ fn legs_in_reach(track: Track, other: Track) -> Size {
 }
 
 fn steps_from(end: End, inward: Track, legs: Size) -> List<Step> {
-  List.filled_by(min(legs, middle_of(inward)), at => Step {
-    leg: Leg { line: end.line, at: if end.is_last { inward.size - 2 - at } else { at } },
-    is_forward: not end.is_last,
-    start: inward[at],
-    end: inward[at + 1],
-  }).filter(step => step.start != step.end)
+  List
+    .filled_by(min(legs, middle_of(inward)), at => Step {
+      leg: Leg { line: end.line, at: if end.is_last { inward.size - 2 - at } else { at } },
+      is_forward: not end.is_last,
+      start: inward[at],
+      end: inward[at + 1],
+    })
+    .filter(step => step.start != step.end)
 }
 
 fn path_of(steps: [Step]) -> List<Point> {
