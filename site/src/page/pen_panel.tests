@@ -2,10 +2,11 @@ import math { tau }
 import test_tabs { css, wait }
 import ../drawing/figures { layered }
 import ../paint/color { rgb }
+import ../paint/layers { plain }
 import ../paint/picture { paper }
 import ../visitor {
-  begin_drag, blank_page, blue, color_at, color_now_at, drag, draw_horizon, horizon, page_with, red,
-  saved_drawing, surface, yellow,
+  begin_drag, blank_page, blue, choose_pen, color_at, color_now_at, drag, draw_horizon, horizon,
+  page_with, red, saved_drawing, surface, yellow,
 }
 
 with test_tabs
@@ -114,4 +115,16 @@ test "in a new layer, a circle fills with the pen's color whichever way round it
   // Swapping a circle's colors makes a window.
   for key in ["ctrl+z", "n", "x"] { tab.press(key) }
   expect color_at(tab, 300, 450) == blue and color_at(tab, 900, 100) == yellow
+}
+
+test "a triangle that ends a little past its tip has a few points, and doesn't glow" {
+  set_time_limit(3m)
+  tab = page_with(layered([plain(blue), []]))
+  choose_pen(tab, "Clear", "Pure yellow")
+  (spread, end) = each((150, (614, 200)), (100, (609, 202)), (100, (610, 200)))
+  drag(tab, [(600, 200), (600 + spread, 600), (600 - spread, 600), end])
+  triangle = saved_drawing(tab).layers[1].lines[0]
+  expect triangle.is_loop and triangle.knots.size <= 12
+  expect color_at(tab, 600, 500) == yellow
+  expect color_at(tab, 600, 170) == blue and color_at(tab, 300, 100) == blue
 }
