@@ -1,4 +1,5 @@
 import math { tau }
+import random
 import ../drawing/figures { red, through }
 import ../paint/areas { areas_of }
 import ../paint/grid { draft_grid }
@@ -91,9 +92,55 @@ test "a closed stroke shows only its outer color to the rest of the page" (blade
   pixel = each(1.3, 3.5)
   outline = fitted(through([(0, 0), (1, 1)], left: red), blade.trail(pixel), pixel)
     else panic("it's long enough")
+  expect shows_only_red(outline)
+}
+
+fn shows_only_red(outline: Line) -> Bool {
   sheet = Sheet.of([outline], draft_grid)
   outside = areas_of(sheet).first_where(area => area.first() == 0) else panic("it has a corner")
-  expect outside.filter_map(at => sheet.cells[at].shore).all(shore => shore.paint.color() == red)
+  outside.filter_map(at => sheet.cells[at].shore).all(shore => shore.paint.color() == red)
+}
+
+// A clockwise triangle or leaf, whose sides cross at its tip. It starts `before` the tip and ends
+// `past` it, and stops short if either is negative.
+fn any_pointed(edit dice: random.Rng, before: F64, past: F64) -> List<Vector> {
+  (tilt, spread) = (tau * dice.float(), 0.3 + 1.5 * dice.float())
+  [out, back] = [tilt, tilt + spread].map(angle => Vector { x: angle.cos(), y: angle.sin() })
+    else panic("there are two")
+  (first, second) = (out * (100.0 + 60.0 * dice.float()), back * (100.0 + 60.0 * dice.float()))
+  bulge = F64(dice.below(2))
+  far_side = List.filled_by(21, step => {
+    (t, u) = (F64(step) / 20.0, F64(20 - step) / 20.0)
+    middle + (first * u + second * t) * (1.0 + bulge * (t * u).sqrt())
+  })
+
+  [middle - out * before] + far_side + [middle - back * past]
+}
+
+test "a stroke that closes at a tip has few knots, and no twist under 30 units" (seed: u64) {
+  set_time_limit(3m)
+  var dice = random.new(seed)
+  (before, past) = (38.0 * dice.float() - 10.0, 38.0 * dice.float() - 10.0)
+  trail = any_pointed(edit dice, before, past)
+  if trail[0].distance_to(trail[trail.size - 1]) >= 28.0 { return }
+  outline = fitted(through([(0, 0), (1, 1)], left: red), trail, [0.8, 1.3, 3.5][dice.below(3)])
+    else panic("it's long enough")
+  if outline.is_loop { expect outline.knots.size <= 20 and shows_only_red(outline) }
+}
+
+test "a twist at a stroke's start stays if it's 30 units across or more" {
+  (length, stays) = each((20, false), (29, false), (31, true), (60, true))
+  trail = [(-0.1, -F64(length)), (0.1, 300.0), (-0.1, 300.0), (0.1, -F64(length))].map(
+    ((lean, y)) => middle + Vector { x: lean * y.abs(), y }
+  )
+  outline = fitted(through([(0, 0), (1, 1)]), trail, each(0.8, 1.3)) else panic("it's long enough")
+  expect outline.is_loop and shows_only_red(outline) == not stays
+}
+
+test "a figure of eight keeps both its halves" {
+  eight = fit([(300, 300), (300, 500), (900, 300), (900, 500), (302, 301)]) else panic("no line")
+  expect eight.is_loop and not shows_only_red(eight)
+  expect eight.knots.any(knot => knot.x < 310) and eight.knots.any(knot => knot.x > 890)
 }
 
 // A circle that's drawn clockwise, and then `overshoot` farther. The lengths are in pixels.
