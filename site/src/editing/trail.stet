@@ -4,6 +4,7 @@
 import ../drawing/curve { Curve }
 import ../drawing/line { Knot, Line, page_height, page_width }
 import ../drawing/vector { Vector }
+import ./closing { smallest_twist, untwisted }
 
 const spacing = 4.0
 const tolerance = 3.5
@@ -22,13 +23,37 @@ const longest_overshoot = 15
 pub fn fitted(style: Line, trail: [Vector], pixel: F64) -> Line? {
   var points = evenly_spaced(trail, spacing * pixel)
   if points.size < 3 { return none }
-  loop_end = closing_index(points, pixel)
-  match loop_end {
-    some(end) => points.truncate(end - corner_arm / 2)
-    none => for end in [0, points.size - 1] { points[end] = snapped_to_edge(points[end], pixel) }
+  if closing_index(points, pixel) is some(end) {
+    return loop_along(style, points[..end + 1], pixel)
   }
 
-  is_loop = loop_end is not none
+  for end in [0, points.size - 1] { points[end] = snapped_to_edge(points[end], pixel) }
+  line_along(style, points, pixel, is_loop: false)
+}
+
+fn loop_along(style: Line, points: [Vector], pixel: F64) -> Line {
+  // With no crossing to close at, the last few points are left out, to ease the way to the start.
+  eased = points[..points.size - 1 - corner_arm / 2]
+  ring = untwisted(points) else untwisted(eased) else eased.list()
+  whole = line_along(style, ring, pixel, is_loop: true)
+  if not has_a_twist(whole) or crosses_itself(ring + [ring[0]]) { return whole }
+
+  // A hook or a sliver at the start can be too fine for the curve, which then has to start later.
+  for start in 1..ring.size / 4 {
+    if ring[start].distance_to(ring[0]) >= smallest_twist { break }
+    shorter = line_along(style, ring[start..], pixel, is_loop: true)
+    if not has_a_twist(shorter) { return shorter }
+  }
+
+  whole
+}
+
+fn has_a_twist(it: Line) -> Bool {
+  samples = Curve.of(it).samples
+  untwisted(samples[..samples.size - 1].map(sample => sample.point)) is not none
+}
+
+fn line_along(style: Line, points: [Vector], pixel: F64, is_loop: Bool) -> Line {
   corners = corners_of(points, is_loop)
   is_outline = is_loop and not crosses_itself(points + [points[0]])
   var chosen = corners + [0]
@@ -44,11 +69,12 @@ pub fn fitted(style: Line, trail: [Vector], pixel: F64) -> Line? {
     // The curve's samples are a little way apart, so even a perfect fit seems to miss slightly.
     var strays = strays_from(path, points, chosen, max(tolerance * pixel, 2.5))
 
-    // A thin shape needs a closer fit. If its sides met or crossed, its inner color would face out.
-    if strays.is_empty()
-        and is_outline
-        and (knots.size < 3 or crosses_itself(path.samples.map(sample => sample.point))) {
-      strays = strays_from(path, points, chosen, 0.0)
+    // A shape needs a closer fit where its sides meet or cross, or its inner color would face out.
+    if strays.is_empty() and is_outline {
+      spans = crossing_spans(path)
+      strays = strays_from(path, points, chosen, 0.0).filter(stray => {
+        knots.size < 3 or spans.has(chosen.partition_point(index => index < stray) - 1)
+      })
     }
 
     if strays.is_empty() { return line }
@@ -96,13 +122,31 @@ fn closing_index(points: [Vector], pixel: F64) -> Int? {
 
 fn crosses_itself(path: [Vector]) -> Bool {
   for later in 1..path.size {
-    for earlier in 1..later - 1 {
-      (a, b, c, d) = (path[earlier - 1], path[earlier], path[later - 1], path[later])
-      if separates(a, b, c, d) and separates(c, d, a, b) { return true }
-    }
+    if step_crossed_by(later, path) is not none { return true }
   }
 
   false
+}
+
+fn crossing_spans(path: Curve) -> Set<Int> {
+  var spans = Set<Int>()
+  points = path.samples.map(sample => sample.point)
+  for later in 1..points.size {
+    earlier = step_crossed_by(later, points) else continue
+    for at in [earlier, later] { spans.add(path.samples[at].span) }
+  }
+
+  spans
+}
+
+// An earlier step that this one crosses. A step has the index of the point that it leads to.
+fn step_crossed_by(later: Int, path: [Vector]) -> Int? {
+  for earlier in 1..later - 1 {
+    (a, b, c, d) = (path[earlier - 1], path[earlier], path[later - 1], path[later])
+    if separates(a, b, c, d) and separates(c, d, a, b) { return earlier }
+  }
+
+  none
 }
 
 // Whether two points are on opposite sides of the way from `start` to `end`, beyond any rounding.

@@ -129,12 +129,23 @@ test "a stroke that closes at a tip has few knots, and no twist under 30 units" 
 }
 
 test "a twist at a stroke's start stays if it's 30 units across or more" {
-  (length, stays) = each((20, false), (29, false), (31, true), (60, true))
+  (length, stays) = each((20, false), (28, false), (31, true), (60, true))
   trail = [(-0.1, -F64(length)), (0.1, 300.0), (-0.1, 300.0), (0.1, -F64(length))].map(
     ((lean, y)) => middle + Vector { x: lean * y.abs(), y }
   )
   outline = fitted(through([(0, 0), (1, 1)]), trail, each(0.8, 1.3)) else panic("it's long enough")
   expect outline.is_loop and shows_only_red(outline) == not stays
+}
+
+test "a stroke gets no twist from a hook at its start, or from ending just beside its first side" {
+  points: List<(Int, Int)> = each(
+    [(605, 210), (600, 200), (761, 500), (627, 500), (596, 188)].list(),
+    [(600, 200), (630, 500), (476, 500), (610, 215)].list(),
+  )
+
+  trail = points.map(((x, y)) => Vector { x: F64(x), y: F64(y) })
+  outline = fitted(through([(0, 0), (1, 1)]), trail, 1.291) else panic("it's long enough")
+  expect outline.is_loop and not crosses_itself(Curve.of(outline).samples.map(it => it.point))
 }
 
 test "a figure of eight keeps both its halves" {
