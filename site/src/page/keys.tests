@@ -1,8 +1,10 @@
 import test_tabs { BrowserTab, css, open_tab, role }
 import ../paint/picture { paper }
 import ../visitor {
-  begin_drag, blank_page, blue, color_at, drag, draw_horizon, red, selected_horizon, surface,
+  begin_drag, blank_page, blue, color_at, drag, draw_horizon, page_with, red, saved_drawing,
+  selected_horizon, surface,
 }
+import ../drawing/drawing
 
 with test_tabs
 
@@ -62,6 +64,21 @@ test "Shift keeps a stroke straight" {
   drag(tab, [(-10, 400), (600, 100), (1210, 400)])
   tab.key_up("shift")
   expect color_at(tab, 600, 300) == red
+}
+
+test "a stroke with Shift has two points, even if it ends near the page's edge" {
+  tab = page_with(drawing.Drawing.of([]))
+  (drawn, landed) = each(
+    ([(100, 60), (1100, 11)], [(100, 60), (1100, 0)]),
+    ([(100, 10), (1100, 10)], [(100, 0), (1100, 0)]),
+    ([(8, 300), (1192, 500)], [(0, 300), (1200, 500)]),
+  )
+
+  tab.key_down("shift")
+  drag(tab, drawn)
+  tab.key_up("shift")
+  expect saved_drawing(tab).layers[0].lines[0].knots.map(knot => (Int(knot.x), Int(knot.y)))
+    == landed
 }
 
 test "keys don't reach the painting from behind the help" {
