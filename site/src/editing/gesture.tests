@@ -117,3 +117,24 @@ test "an open line's end lands where a drawn one would, and no other point snaps
   expected.knots[index] = line.Knot.at(landing, is_corner: true)
   expect dragged(held, from, to, pixel: pixel) == expected
 }
+
+type Margin = Int where -30 <= it <= 30
+
+test "a stroke with Shift goes straight between its ends, however the pointer wanders" (
+  depths: (Margin, Margin),
+  wandering: List<(Drift, Drift)>,
+) {
+  ends = [(Edge.all[each(0..4)], 200, depths.0), (Edge.all[each(0..4)], 500, depths.1)]
+  [start, end] = ends.map(((edge, along, depth)) => vector_of(edge.point(along, depth)))
+    else panic("there are two")
+  var editor = Editor(Drawing.of([]))
+  var gesture =
+    Gesture.sketch(Pen { left: Tint { color: red }, right: Tint { color: blue } }, [start])
+  for point in wandering.map(((x, y)) => start + vector_of((x, y))) + [end] {
+    gesture.drag(edit editor, Pointer { point, pixel: 1.0, has_shift: true })
+  }
+
+  gesture.finish(edit editor, Pointer { point: end, pixel: 1.0, has_shift: each(true, false) })
+  expect editor.lines()[0].knots.map(knot => (Int(knot.x), Int(knot.y)))
+    == ends.map(((edge, along, depth)) => edge.point(along, if 0 < depth < 12 { 0 } else { depth }))
+}
