@@ -1,5 +1,5 @@
-// Drops the twist that a stroke gets by running past its start. A ring is a trail that has closed, so
-// its last point leads on to its first.
+// Drops the twist that a stroke gets by running past its start. A ring is a trail that has closed,
+// so its last point leads on to its first.
 import ../drawing/vector { Vector }
 
 // This is in page units. A twist at a ring's start that's any smaller is a slip of the hand.
@@ -13,7 +13,8 @@ pub fn untwisted(ring: [Vector]) -> List<Vector>? {
 }
 
 fn without_a_twist(ring: [Vector]) -> List<Vector>? {
-  steps = List.filled_by(ring.size, at => (at, [ring[at], ring[(at + 1) % ring.size]]))
+  steps = List
+    .filled_by(ring.size, at => (at, [ring[at], ring[(at + 1) % ring.size]]))
     .filter(((_, ends)) => ends.any(end => end.distance_to(ring[0]) < smallest_twist))
   for (earlier, first) in steps {
     for (later, second) in steps {

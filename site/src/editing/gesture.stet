@@ -13,7 +13,7 @@ import ./trail { snapped_to_edge }
 
 // A haul moves the whole of the current layer.
 pub type Gesture =
-  | sketch(pen: Pen, points: List<Vector>)
+  | sketch(pen: Pen, points: List<Vector>, is_straight: Bool)
   | hold(Grip)
   | haul(pressed_at: Vector, has_moved: Bool)
 
@@ -59,10 +59,14 @@ pub fn dab(edit editor: Editor, brush: Brush, pointer: Pointer) -> Gesture? {
 
 pub fn Gesture.drag(edit self, edit editor: Editor, pointer: Pointer) {
   match edit self {
-    :sketch(pen, points) => {
+    :sketch(pen, points, is_straight) => {
       // Shift makes the stroke a straight line from where it began.
       if pointer.has_shift { points.truncate(1) }
-      if points.last() != pointer.point { points.push(pointer.point) }
+      if points.last() != pointer.point {
+        points.push(pointer.point)
+        is_straight = pointer.has_shift
+      }
+
       preview_added(edit editor, pen.rough_line(points))
     }
     :hold(grip) => {
@@ -104,8 +108,8 @@ fn Grip.carry(self, edit editor: Editor, shift: Vector, pixel: F64) {
 }
 
 pub fn Gesture.finish(self, edit editor: Editor, pointer: Pointer) {
-  if self is :sketch(pen, points) {
-    preview_added(edit editor, pen.finished_line(points, pointer.pixel))
+  if self is :sketch(pen, points, is_straight) {
+    preview_added(edit editor, pen.finished_line(points, pointer.pixel, is_straight: is_straight))
   }
 
   editor.commit()

@@ -129,7 +129,7 @@ test "a stroke with Shift goes straight between its ends, however the pointer wa
     else panic("there are two")
   var editor = Editor(Drawing.of([]))
   var gesture =
-    Gesture.sketch(Pen { left: Tint { color: red }, right: Tint { color: blue } }, [start])
+    Gesture.sketch(Pen { left: Tint { color: red }, right: Tint { color: blue } }, [start], false)
   for point in wandering.map(((x, y)) => start + vector_of((x, y))) + [end] {
     gesture.drag(edit editor, Pointer { point, pixel: 1.0, has_shift: true })
   }

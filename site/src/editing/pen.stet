@@ -4,7 +4,7 @@ import ../drawing/line { Knot, Line, Side, Softness, page_height, page_width }
 import ../drawing/vector { Vector }
 import ../paint/tint { Tint, clear }
 import ./recolor { has_clear_only_inside }
-import ./trail { fitted }
+import ./trail { fitted, straightened }
 
 pub data Pen { left: Tint, right: Tint, softness: Softness = 0 }
 
@@ -32,8 +32,10 @@ fn Pen.line_through(self, take knots: List<Knot>) -> Line {
   Line { knots, left: Bank.of_tint(@left), right: Bank.of_tint(@right), softness: @softness }
 }
 
-pub fn Pen.finished_line(self, points: [Vector], pixel: F64) -> Line? {
-  drawn = try fitted(try @rough_line(points), points, pixel)
+pub fn Pen.finished_line(self, points: [Vector], pixel: F64, is_straight: Bool = false) -> Line? {
+  rough = try @rough_line(points)
+  if is_straight { return straightened(rough, points, pixel) }
+  drawn = try fitted(rough, points, pixel)
   if has_clear_only_inside(drawn) {
     Line { ..drawn, left: drawn.right, right: drawn.left }
   } else {

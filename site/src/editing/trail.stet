@@ -31,6 +31,14 @@ pub fn fitted(style: Line, trail: [Vector], pixel: F64) -> Line? {
   line_along(style, points, pixel, is_loop: false)
 }
 
+// The same for a trail that's to be one straight line. Both its ends could snap to one place.
+pub fn straightened(style: Line, trail: [Vector], pixel: F64) -> Line? {
+  points = evenly_spaced(trail, spacing * pixel)
+  if points.size < 3 { return none }
+  knots = [0, points.size - 1].map(end => Knot.at(snapped_to_edge(points[end], pixel)))
+  if knots[0] == knots[1] { none } else { Line { ..style, knots } }
+}
+
 fn loop_along(style: Line, points: [Vector], pixel: F64) -> Line {
   // With no crossing to close at, the last few points are left out, to ease the way to the start.
   eased = points[..points.size - 1 - corner_arm / 2]

@@ -22,7 +22,7 @@ pub view Marks(pixel: F64, hover: Vector?) {
       <Knots selected={selected} selection={selection} pixel={pixel}/>
     }
   }
-  if studio.drag?.gesture is some(:sketch(_, points)) { <Sketch points={points} pixel={pixel}/> }
+  if studio.drag?.gesture is some(:sketch(_, points, _)) { <Sketch points={points} pixel={pixel}/> }
   if studio.tool == :recolor
       and studio.drag is none
       and not studio.is_sampling

@@ -71,7 +71,7 @@ pub fn press(id: Int, pointer: Pointer) {
   finish_changes()
   if @editor.layer().is_hidden { return }
   begun: Gesture? = match @tool {
-    :draw => :sketch(@pen, [pointer.point])
+    :draw => :sketch(@pen, [pointer.point], false)
     :adjust => grab(edit @editor, pointer)
     :recolor => dab(edit @editor, @brush, pointer)
     :move => :haul(pointer.point, false)
