@@ -64,6 +64,8 @@ pub fn pieces_of(line: Line) -> List<Piece> {
       and keeps_one_color(line.right, piece.right)
   }
 
+  claim every index, piece in result { piece.origin == Origin { index } }
+
   // Only a bank with some Clear on it gives any to a piece.
   claim every piece in result {
     adds_no_clear(line.left, piece.left) and adds_no_clear(line.right, piece.right)

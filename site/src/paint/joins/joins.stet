@@ -87,12 +87,11 @@ pub fn joined_pieces(lines: [Line]) -> List<List<Piece>> {
 
   for line, track in tracks.all {
     invariant pieces.size == lines.size and every other, it in pieces {
-      it
-        == if other < line and has_join[other] {
-          laid_along(other, tracks.all[other], drawn[other], facings)
-        } else {
-          drawn[other]
-        }
+      if other < line and has_join[other] {
+        follows(tracks.all[other], it) and keeps_its_colors(drawn[other], it)
+      } else {
+        it == drawn[other]
+      }
     }
 
     prove track.size == pieces[line].size + 3
@@ -151,12 +150,13 @@ fn close(edit tracks: Tracks, joins: [Join]) {
 // The legs to a track's spare points have the colors of the line's ends.
 fn laid_along(line: Size, track: Track, pieces: [Piece], facings: Facings) -> List<Piece> {
   proved require track.size == pieces.size + 3
-  claim keeps_its_colors(pieces, result)
-  claim result.first()?.start == track[0] and result.last()?.end == track[track.size - 1]
-  claim every at in 1..result.size { result[at - 1].end == result[at].start }
+  claim follows(track, result) and keeps_its_colors(pieces, result)
 
   var laid = List<Piece>()
   for at in 0..track.size - 1 {
+    invariant laid.size >= at and keeps_its_colors(pieces, laid)
+    invariant leads_between(laid, track[0], track[at])
+
     own = Piece {
       ..pieces[(at - 1).clamp(0, pieces.size - 1)],
       start: track[at],
@@ -167,6 +167,10 @@ fn laid_along(line: Size, track: Track, pieces: [Piece], facings: Facings) -> Li
     var rest = faced(own, Facing { start: own.start, left, right: left.other() })
     if facings.get(Leg { line, at }) is some(along_leg) {
       for facing in along_leg {
+        invariant laid.size >= at and keeps_its_colors(pieces, laid)
+        invariant leads_between(laid, track[0], rest.start)
+        invariant rest.end == own.end and keeps_its_colors(pieces, [rest])
+
         if facing.start != rest.start { laid.push(Piece { ..rest, end: facing.start }) }
         rest = faced(own, facing)
       }
@@ -176,6 +180,17 @@ fn laid_along(line: Size, track: Track, pieces: [Piece], facings: Facings) -> Li
   }
 
   laid
+}
+
+spec fn follows(track: Track, pieces: [Piece]) -> Bool {
+  pieces.size > 0 and leads_between(pieces, track[0], track[track.size - 1])
+}
+
+spec fn leads_between(pieces: [Piece], from: Point, to: Point) -> Bool {
+  if pieces.is_empty() { return from == to }
+  pieces[0].start == from
+    and pieces[pieces.size - 1].end == to
+    and every at in 1..pieces.size { pieces[at - 1].end == pieces[at].start }
 }
 
 fn faced(piece: Piece, facing: Facing) -> Piece {

@@ -76,8 +76,10 @@ pub fn sides_faced(path: [Point]) -> List<(Side, Side)>? {
 
   if path.size < 2 { return none }
   longest = longest_step(path)
-  var sides = List<(Side, Side)>(), count = 0, walker = beside(path[0], path[1], :left)
+  var sides = List<(Side, Side)>(), count = i128(0), walker = beside(path[0], path[1], :left)
   for at in 0..path.size - 1 {
+    invariant count.abs() <= at * (1 << 63)
+
     near = steps_near(path[at], path, longest)
     (left, right) = (beside(path[at], path[at + 1], :left), beside(path[at], path[at + 1], :right))
     count += rightward_crossings(walker, left, near)
@@ -89,7 +91,7 @@ pub fn sides_faced(path: [Point]) -> List<(Side, Side)>? {
   if sides.first() == plain and sides.last() == plain { sides } else { none }
 }
 
-fn side_after(count: Int) -> Side {
+fn side_after(count: i128) -> Side {
   if count > 0 { :right } else { :left }
 }
 
