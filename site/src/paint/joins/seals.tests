@@ -4,8 +4,8 @@ import ../../drawing/figures { blue, red, through, yellow }
 import ../../drawing/line { Knot, Line }
 import ../../drawing/vector { Vector }
 import ../areas { areas_of }
-import ../color { Color }
-import ../grid { Grid, Square, draft_grid }
+import ../color { Color, rgb }
+import ../grid { Grid, Square, draft_grid, finished_grid }
 import ../sheet { Sheet }
 import ./bends { reversed, spire }
 import ./joins { joins_in }
@@ -128,6 +128,16 @@ test "strokes that cross far from their ends keep their colors apart, though the
   }
 
   expect colors_reaching((1100, 100), spire(overshoot) + [tip]) == [blue]
+}
+
+test "a flick at a corner keeps inner colors in, though each is like the other line's outer one" {
+  (cream, navy) = (rgb(0xffe9a8), rgb(0x101860))
+  lines = [
+    through([(0, 200), (800, 200), (796, 194)], blue, yellow),
+    through([(800, 204), (800, 800)], cream, navy),
+  ]
+
+  expect colors_reaching((900, 100), lines, grid: finished_grid).sorted() == [blue, cream]
 }
 
 test "a horizon that's gone over twice keeps its colors, though the two strokes weave" {

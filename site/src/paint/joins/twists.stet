@@ -31,8 +31,14 @@ pub fn hide_twists(edit facings: Facings, join: Join, tracks: Tracks, drawn: [Li
   proved require join.first.line < tracks.all.size, join.second.line < tracks.all.size
   proved require drawn.size == tracks.all.size, every pieces in drawn { pieces.size > 0 }
 
-  if is_retraced(paints_at(join.first, drawn), paints_at(join.second, drawn)) { return }
-  whole = steps_through(join, tracks)
+  first = tracks.inward(join.first.line, join.first.is_last)
+  second = tracks.inward(join.second.line, join.second.is_last)
+  are_side_by_side = points_beside(first, second) >= points_near(first)
+  if is_retraced(paints_at(join.first, drawn), paints_at(join.second, drawn), are_side_by_side) {
+    return
+  }
+
+  whole = steps_through(join, first, second)
   if is_untangled(path_of(whole)) { return }
   steps = cut_where_they_meet(whole)
   sides = sides_faced(path_of(steps)) else return
@@ -56,10 +62,13 @@ fn paints_at(end: End, drawn: [List<Piece>]) -> (Paint, Paint) {
   if end.is_last { (last.left, last.right) } else { (first.right, first.left) }
 }
 
-// Lines that come to a join with like colors on like sides are one stroke that's gone over twice,
-// and not two parts of an outline. Their colors face the right way however they cross.
-fn is_retraced(a: (Paint, Paint), b: (Paint, Paint)) -> Bool {
-  contrast(a.0, b.0) + contrast(a.1, b.1) < contrast(a.0, b.1) + contrast(a.1, b.0)
+// Lines that come to a join with the same colors on the same sides are one stroke that's gone over
+// twice, and not two parts of an outline. Their colors face the right way however they cross. If
+// they come side by side, it's enough that their colors are more alike that way round.
+fn is_retraced(a: (Paint, Paint), b: (Paint, Paint), are_side_by_side: Bool) -> Bool {
+  a == b
+    or (are_side_by_side
+      and contrast(a.0, b.0) + contrast(a.1, b.1) < contrast(a.0, b.1) + contrast(a.1, b.0))
 }
 
 fn contrast(first: Paint, second: Paint) -> Int {
@@ -70,11 +79,7 @@ fn contrast(first: Paint, second: Paint) -> Int {
     + (Int(a.clearness) - b.clearness).abs() * 255 / fully_clear
 }
 
-fn steps_through(join: Join, tracks: Tracks) -> List<Step> {
-  proved require join.first.line < tracks.all.size, join.second.line < tracks.all.size
-
-  first = tracks.inward(join.first.line, join.first.is_last)
-  second = tracks.inward(join.second.line, join.second.is_last)
+fn steps_through(join: Join, first: Track, second: Track) -> List<Step> {
   legs = max(legs_in_reach(first, second), legs_in_reach(second, first))
   arriving = steps_from(join.first, first, legs).reversed().map(step => {
     Step { ..step, is_forward: not step.is_forward, start: step.end, end: step.start }
@@ -84,8 +89,11 @@ fn steps_through(join: Join, tracks: Tracks) -> List<Step> {
 }
 
 fn legs_in_reach(track: Track, other: Track) -> Size {
-  near = track.find_where(point => not is_within(widest_twist, track[0], point)) else track.size
-  points_beside(track, other, from: near)
+  points_beside(track, other, from: points_near(track))
+}
+
+fn points_near(track: Track) -> Size {
+  track.find_where(point => not is_within(widest_twist, track[0], point)) else track.size
 }
 
 fn steps_from(end: End, inward: Track, legs: Size) -> List<Step> {
