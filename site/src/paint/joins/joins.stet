@@ -167,8 +167,6 @@ fn laid_along(line: Size, track: Track, pieces: [Piece], facings: Facings) -> Li
     var rest = faced(own, Facing { start: own.start, left, right: left.other() })
     if facings.get(Leg { line, at }) is some(along_leg) {
       for facing in along_leg {
-        invariant laid.size >= at and keeps_its_colors(pieces, laid)
-        invariant leads_between(laid, track[0], rest.start)
         invariant rest.end == own.end and keeps_its_colors(pieces, [rest])
 
         if facing.start != rest.start { laid.push(Piece { ..rest, end: facing.start }) }

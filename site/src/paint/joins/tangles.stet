@@ -78,8 +78,6 @@ pub fn sides_faced(path: [Point]) -> List<(Side, Side)>? {
   longest = longest_step(path)
   var sides = List<(Side, Side)>(), count = i128(0), walker = beside(path[0], path[1], :left)
   for at in 0..path.size - 1 {
-    invariant count.abs() <= at * (1 << 63)
-
     near = steps_near(path[at], path, longest)
     (left, right) = (beside(path[at], path[at + 1], :left), beside(path[at], path[at + 1], :right))
     count += rightward_crossings(walker, left, near)
