@@ -34,6 +34,11 @@ pub fn saved_drawing(tab: BrowserTab) -> Drawing {
   Drawing.from_file(tab.stored(:unsent, "painting") else "") else panic("it's saved")
 }
 
+// The points of the back layer's first line.
+pub fn saved_knots(tab: BrowserTab) -> List<(Int, Int)> {
+  saved_drawing(tab).layers[0].lines[0].knots.map(knot => (Int(knot.x), Int(knot.y)))
+}
+
 pub fn saved_png(tab: BrowserTab) -> TestFile {
   count = tab.downloads().size
   for target in ["Save", "The picture, as a PNG"] { tab.click(target) }

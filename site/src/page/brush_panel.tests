@@ -120,6 +120,21 @@ test "a click by a sharp change replaces the color that it's in, or the newer if
   expect saved_drawing(tab).layers[0].lines[0].left.stops.map(stop => stop.color) == colors
 }
 
+test "a line in the margin is colored from the margin, and not from the page" {
+  set_time_limit(3m)
+  outside = through([(-20, 200), (-20, 600)], blue, blue)
+  inside = through([(600, 0), (600, 800)], white, white)
+  (x, recolored, shown) = each(
+    (-10, [Line { ..outside, left: Bank.of(red) }, inside], white),
+    (30, [outside, Line { ..inside, right: Bank.of(red) }], red),
+  )
+
+  tab = recoloring(Drawing.of([outside, inside]), "Pure red")
+  tab.click("The whole side")
+  drag(tab, [(x, 400)])
+  expect saved_drawing(tab) == Drawing.of(recolored) and color_at(tab, 300, 400) == shown
+}
+
 test "the brush can cover a whole side" {
   tab = yellow_brush()
   tab.click("The whole side")

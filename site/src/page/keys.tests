@@ -1,10 +1,11 @@
 import test_tabs { BrowserTab, css, open_tab, role }
+import ../drawing/drawing { Drawing }
+import ../drawing/figures { through }
 import ../paint/picture { paper }
 import ../visitor {
   begin_drag, blank_page, blue, color_at, drag, draw_horizon, page_with, red, saved_drawing,
-  selected_horizon, surface,
+  saved_knots, selected_horizon, surface,
 }
-import ../drawing/drawing
 
 with test_tabs
 
@@ -58,6 +59,29 @@ test "an arrow that's held down is one step to undo" {
   expect color_at(tab, 600, 402) == blue
 }
 
+test "a copy goes toward the middle of the page, and is what the arrows then move" {
+  (ends, copied) = each(
+    ([(900, 600), (1000, 700)], [(870, 571), (970, 671)]),
+    ([(100, 600), (1000, 100)], [(130, 571), (1030, 71)]),
+  )
+
+  tab = page_with(Drawing.of([through(ends)]))
+  for key in ["n", "ctrl+d", "down"] { tab.press(key) }
+  expect saved_drawing(tab) == Drawing.of([through(ends), through(copied)])
+}
+
+test "Undo goes back 200 steps, and no further" {
+  set_time_limit(5m)
+  tab = page_with(Drawing.of([through([(100, 400), (300, 400)])]))
+  expect tab.is_disabled("Undo")
+  tab.press("n")
+  for key in ["right", "ctrl+z"] {
+    for _ in 0..205 { tab.press(key) }
+  }
+
+  expect saved_knots(tab) == [(105, 400), (305, 400)] and tab.is_disabled("Undo")
+}
+
 test "Shift keeps a stroke straight" {
   tab = blank_page()
   tab.key_down("shift")
@@ -67,7 +91,7 @@ test "Shift keeps a stroke straight" {
 }
 
 test "a stroke with Shift has two points, even if it ends near the page's edge" {
-  tab = page_with(drawing.Drawing.of([]))
+  tab = page_with(Drawing.of([]))
   (drawn, landed) = each(
     ([(100, 60), (1100, 11)], [(100, 60), (1100, 0)]),
     ([(100, 10), (1100, 10)], [(100, 0), (1100, 0)]),
@@ -77,8 +101,16 @@ test "a stroke with Shift has two points, even if it ends near the page's edge" 
   tab.key_down("shift")
   drag(tab, drawn)
   tab.key_up("shift")
-  expect saved_drawing(tab).layers[0].lines[0].knots.map(knot => (Int(knot.x), Int(knot.y)))
-    == landed
+  expect saved_knots(tab) == landed
+}
+
+test "a stroke with Shift draws nothing if both its ends would snap to one corner" {
+  tab = page_with(Drawing.of([]))
+  tab.key_down("shift")
+  drag(tab, [(2, 14), (14, 2)])
+  expect saved_drawing(tab).line_count() == 0
+  drag(tab, [(2, 14), (40, 2)])
+  expect saved_drawing(tab).line_count() == 1 and saved_knots(tab) == [(0, 0), (40, 0)]
 }
 
 test "keys don't reach the painting from behind the help" {

@@ -126,6 +126,12 @@ test "the keyboard can add, choose, move and delete a layer" {
   expect listed(tab) == ["Layer 2", "Layer 3"] and current(tab) == ["Layer 2"]
 }
 
+test "a new layer takes the lowest number that's free" {
+  tab = page_with(layered([[horizon], [square], []]))
+  for target in ["Layer 2", "Delete the layer", "Layer 3", "Add a layer"] { tab.click(target) }
+  expect saved_drawing(tab).layers.map(layer => Int(layer.number)) == [1, 3, 2]
+}
+
 test "a layer can be dragged to another place in the list" {
   tab = page_with(layered([[horizon], [square], []]))
   tab.press_in("Move Layer 1", "space")

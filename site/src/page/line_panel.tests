@@ -1,9 +1,12 @@
 import test_tabs { css, role }
-import ../drawing/figures { layered }
+import ../drawing/bank { Bank, Stop }
+import ../drawing/drawing { Drawing }
+import ../drawing/figures { layered, levels_apart, through }
+import ../paint/color { Color }
 import ../paint/picture { paper }
 import ../visitor {
-  blank_page, blue, color_at, drag, horizon, page_with, red, saved_drawing, selected_horizon,
-  square, surface, yellow,
+  blank_page, blue, box, color_at, drag, horizon, page_with, red, saved_drawing, saved_knots,
+  saved_png, selected_horizon, square, surface, yellow,
 }
 
 with test_tabs
@@ -34,6 +37,16 @@ test "a color can be added partway along, moved and removed" {
 
   tab.click("Remove this color")
   expect color_at(tab, 295, 402) == blue
+}
+
+test "a click by a sharp change selects the color on its own side" {
+  sharp = Bank { stops: [red, blue].map(color => Stop { along: 5000, color }) }
+  tab = page_with(Drawing.of([Line { ..through([(0, 400), (1200, 400)]), left: sharp }]))
+  (x, colors) = each((610, [red, yellow]), (590, [yellow, blue]))
+  tab.click("Adjust")
+  drag(tab, [(x, 396)])
+  tab.click("Pure yellow")
+  expect saved_drawing(tab).layers[0].lines[0].left.stops.map(stop => stop.color) == colors
 }
 
 test "softening a line lets its colors cross, and can be undone" {
@@ -72,6 +85,20 @@ test "closing a line seals it, and its points can be smoothed or removed" {
   expect color_at(tab, 720, 300) == blue
   tab.click("Remove point")
   expect tab.count(css(".knot")) == 3 and color_at(tab, 680, 220) == red
+}
+
+test "opening a loop keeps its points and lets its colors meet, and can be undone and redone" {
+  set_time_limit(3m)
+  tab = page_with(Drawing.of([Line { ..box(400, 200, 800, 600, yellow), left: Bank.of(blue) }]))
+  tab.press("n")
+  tab.click("Open the loop")
+  expect saved_knots(tab) == [(400, 200), (800, 200), (800, 600), (400, 600)]
+  expect levels_apart(color_at(tab, 400, 400), Color { red: 168, green: 206, blue: 57 }) <= 4
+  opened = saved_png(tab).body
+  tab.press("ctrl+z")
+  expect color_at(tab, 600, 400) == yellow
+  tab.press("ctrl+y")
+  expect saved_png(tab).body == opened
 }
 
 test "a line can be sent to another layer by keyboard, as one step" {

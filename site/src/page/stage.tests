@@ -5,7 +5,7 @@ import ../drawing/figures { layered, through }
 import ../drawing/line { Line }
 import ../visitor {
   begin_drag, blank_page, blue, color_at, drag, draw_horizon, box, horizon, page_with, red,
-  saved_drawing, square, surface, white, yellow,
+  saved_drawing, saved_knots, square, surface, white, yellow,
 }
 
 with test_tabs
@@ -76,10 +76,6 @@ fn selected_ground() -> BrowserTab {
   tab
 }
 
-fn saved_knots(tab: BrowserTab) -> List<(Int, Int)> {
-  saved_drawing(tab).layers[0].lines[0].knots.map(knot => (Int(knot.x), Int(knot.y)))
-}
-
 test "a horizon that's lowered by an unsteady hand keeps the sky out of the ground" {
   set_time_limit(120s)
   tab = selected_ground()
@@ -127,6 +123,14 @@ test "an end in the margin stops on the edge, whether its line is dragged or its
 
     tab.click("Undo")
   }
+}
+
+test "a point that's dragged beyond the margin stops at the margin's edge" {
+  tab = page_with(Drawing.of([through([(300, 300), (500, 300)])]))
+  tab.click("Adjust")
+  drag(tab, [(400, 300)])
+  drag(tab, [(500, 300), (1300, 860)])
+  expect saved_knots(tab) == [(300, 300), (1230, 830)]
 }
 
 fn shine(x: Int, y: Int) -> Line {
