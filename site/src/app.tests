@@ -1,10 +1,9 @@
 import test_tabs { css, open_tab }
-import ./drawing/figures { layered }
 import ./paint/color { Color, rgb }
 import ./paint/picture { paper }
-import ./visitor {
-  blank_page, color_at, drag, horizon, page_with, selected_horizon, square, surface, yellow,
-}
+import ./testing/colors { yellow }
+import ./testing/figures { horizon, layered, square }
+import ./testing/visitor { blank_page, color_at, drag, page_with, selected_horizon, surface }
 
 with test_tabs
 

@@ -1,5 +1,6 @@
 import math { tau }
-import ./figures { circle, through }
+import ../testing/figures { circle, through }
+import ../testing/measures { turn }
 
 test "four knots on a circle give that circle" {
   curve = Curve.of(circle(400, 300, 100))
@@ -33,11 +34,6 @@ test "any curve passes through every knot, and a loop ends where it began" (line
 }
 
 type Step = Int where 0 <= it <= 20
-
-// This is positive if the way from a to b and on to c turns right.
-fn turn(a: (Int, Int), b: (Int, Int), c: (Int, Int)) -> Int {
-  (b.0 - a.0) * (c.1 - a.1) - (b.1 - a.1) * (c.0 - a.0)
-}
 
 test "every point inside a triangle is on one side of it, and every point outside on the other" (
   corners: [(Step, Step); 3],

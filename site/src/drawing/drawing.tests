@@ -1,4 +1,5 @@
-import ./figures { layered, through }
+import ../paint/color { rgb }
+import ../testing/figures { layered, through }
 
 test "any painting reads back from its file, however large it is" (line: Line, is_hidden: Bool) {
   many = Layer { number: 7, lines: List.filled(each(1, 300), line), is_hidden }
@@ -12,8 +13,8 @@ test "a file from before there were layers opens as one layer" {
     "is_loop":false,"left":\{"stops":[\{"along":5000,"color":\{"red":215,"green":38,"blue":61}}]},
     "right":\{"stops":[\{"along":5000,"color":\{"red":31,"green":79,"blue":209}}]},"softness":0}]}
     """
-  expect Drawing.from_file(file)?.layers
-    == [Layer { number: 1, lines: [through([(0, 0), (1000, 0)])] }]
+  saved = through([(0, 0), (1000, 0)], left: rgb(0xd7263d), right: rgb(0x1f4fd1))
+  expect Drawing.from_file(file)?.layers == [Layer { number: 1, lines: [saved] }]
 }
 
 test "a file that's damaged is refused" {

@@ -1,7 +1,8 @@
 import ../drawing/bank { Bank, Stop }
 import ../drawing/drawing { Drawing }
-import ../drawing/figures { blue, circle, clear_bank, red, through, yellow }
 import ../paint/tint { clear }
+import ../testing/colors { blue, red, yellow }
+import ../testing/figures { circle, clear_bank, through }
 
 fn selecting(chosen: Line) -> Editor {
   var editor = Editor(Drawing.of([chosen]))

@@ -1,4 +1,4 @@
-import ../drawing/figures { circle, layered, through }
+import ../testing/figures { circle, layered, through }
 
 const first = through([(0, 0), (100, 0)])
 const second = circle(300, 300, 50)

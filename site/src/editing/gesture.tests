@@ -1,6 +1,7 @@
 import ../drawing/drawing { Drawing }
-import ../drawing/figures { blue, red, through }
 import ../paint/tint { Tint }
+import ../testing/colors { blue, red }
+import ../testing/figures { through }
 import ./editor { Selection }
 
 // This goes well past the 40 units that an edge holds an end for, in both directions.

@@ -1,5 +1,5 @@
-import ../drawing/figures { circle, layered }
 import ../drawing/line { Line }
+import ../testing/figures { circle, layered }
 import ./editor { Selection }
 
 fn numbers(editor: Editor) -> List<Int> { editor.drawing.layers.map(layer => Int(layer.number)) }

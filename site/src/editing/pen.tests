@@ -1,5 +1,6 @@
 import math { tau }
-import ../drawing/figures { blue, clear_bank, yellow }
+import ../testing/colors { blue, yellow }
+import ../testing/figures { clear_bank }
 
 const solid = Tint { color: yellow }
 

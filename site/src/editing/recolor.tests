@@ -1,15 +1,15 @@
 // Recolor changes a color that shows where it's used.
 import random
 import ../drawing/drawing { Drawing }
-import ../drawing/figures { blue, red, through, white }
 import ../drawing/line { Side }
 import ../drawing/vector { Vector }
 import ../paint/areas { areas_of }
 import ../paint/color { Color, rgb }
 import ../paint/grid { finished_grid }
-import ../paint/joins/bends { reversed }
 import ../paint/pigment { Paint }
 import ../paint/sheet { Sheet }
+import ../testing/colors { blue, red, white }
+import ../testing/figures { reversed, through }
 import ./aim { Pointer }
 import ./editor { Editor }
 import ./gesture { dab }

@@ -1,4 +1,4 @@
-import ../drawing/figures { circle, through }
+import ../testing/figures { circle, through }
 
 test "a line moves freely until it would leave the page" {
   var ring = circle(300, 300, 50)

@@ -1,9 +1,10 @@
 import math { tau }
 import random
-import ../drawing/figures { red, through }
 import ../paint/areas { areas_of }
 import ../paint/grid { draft_grid }
 import ../paint/sheet { Sheet }
+import ../testing/colors { red }
+import ../testing/figures { through }
 
 fn fit(points: [(Int, Int)]) -> Line? {
   fitted(through([(0, 0), (1, 1)]), points.map(((x, y)) => Vector { x: F64(x), y: F64(y) }), 1.0)

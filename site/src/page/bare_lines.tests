@@ -1,5 +1,5 @@
 import test_tabs { css, role }
-import ../visitor { blank_page, draw_horizon }
+import ../testing/visitor { blank_page, draw_horizon }
 
 with test_tabs
 

@@ -1,15 +1,13 @@
 import test_tabs { BrowserTab, css }
 import ../drawing/bank { Bank, Stop }
 import ../drawing/drawing { Drawing }
-import ../drawing/figures { cleared, layered, through }
 import ../drawing/line { Line }
 import ../paint/color { Color }
-import ../paint/joins/joins { square_of_strokes }
-import ../paint/layers { plain }
 import ../paint/picture { paper }
-import ../visitor {
-  blank_page, blue, box, color_at, drag, draw_horizon, page_with, red, saved_drawing,
-  selected_horizon, surface, white, yellow,
+import ../testing/colors { blue, red, white, yellow }
+import ../testing/figures { box, cleared, layered, plain, square_of_strokes, through }
+import ../testing/visitor {
+  blank_page, color_at, drag, draw_horizon, page_with, saved_drawing, selected_horizon, surface,
 }
 
 with test_tabs
@@ -64,7 +62,7 @@ fn is_reddish(color: Color) -> Bool { color.red > 150 and color.green < 100 and 
 
 test "a click beside a house on a horizon colors the house or the ground, whichever it's in" {
   set_time_limit(3m)
-  house = Line { ..box(400, 300, 800, 500, yellow), left: Bank.of(blue) }
+  house = box(400, 300, 800, 500, yellow, outside: blue)
   tab = recoloring(
     in_either_order([through([(0, 500), (1200, 500)], blue, white), house]),
     "Pure red",
@@ -79,11 +77,12 @@ test "a click beside a house on a horizon colors the house or the ground, whiche
 
 test "a click beside a side that two shapes share colors the one that it's in" {
   set_time_limit(3m)
-  shapes = [box(300, 300, 600, 500, yellow), box(600, 300, 900, 500, red)]
-  tab = recoloring(
-    in_either_order(shapes.map(it => Line { ..it, left: Bank.of(white) })),
-    "Pure blue",
-  )
+  shapes = [
+    box(300, 300, 600, 500, yellow, outside: white),
+    box(600, 300, 900, 500, red, outside: white),
+  ]
+
+  tab = recoloring(in_either_order(shapes), "Pure blue")
   tab.click("The whole side")
   for (x, first, second) in [(610, yellow, blue), (590, blue, red)] {
     drag(tab, [(x, 400)])

@@ -1,11 +1,10 @@
 import test_tabs { BrowserTab, css }
-import ../drawing/figures { layered, levels_apart }
 import ../drawing/line { Line }
 import ../paint/color { Color }
 import ../paint/picture { paper }
-import ../visitor {
-  blank_page, blue, color_at, drag, draw_horizon, horizon, page_with, red, square, surface, yellow,
-}
+import ../testing/colors { levels_apart, red, yellow }
+import ../testing/figures { horizon, layered, square }
+import ../testing/visitor { blank_page, color_at, drag, draw_horizon, page_with, surface }
 
 with test_tabs
 

@@ -1,6 +1,7 @@
 import test_tabs { BrowserTab, css, wait }
-import ../drawing/figures { layered }
-import ../visitor { blue, box, color_at, drag, horizon, page_with, red, square, white, yellow }
+import ../testing/colors { blue, red, white, yellow }
+import ../testing/figures { box, horizon, layered, square }
+import ../testing/visitor { color_at, drag, page_with }
 
 with test_tabs
 

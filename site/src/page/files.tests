@@ -1,9 +1,9 @@
 import test_tabs { becomes_true, css, open_blank_tab, open_tab, wait }
-import ../drawing/figures { layered, through }
 import ../paint/picture { paper }
-import ../visitor {
-  begin_drag, blank_page, blue, color_at, draw_horizon, horizon, red, saved_drawing, saved_png,
-  selected_horizon, yellow,
+import ../testing/colors { blue, red, yellow }
+import ../testing/figures { horizon, layered, through }
+import ../testing/visitor {
+  begin_drag, blank_page, color_at, draw_horizon, saved_drawing, saved_png, selected_horizon,
 }
 
 with test_tabs

@@ -1,6 +1,8 @@
 import json
 import test_tabs { becomes_true, css, open_tab, role, wait }
-import ../visitor { blank_page, color_at, draw_horizon, horizon, red, saved_drawing }
+import ../testing/colors { red }
+import ../testing/figures { horizon }
+import ../testing/visitor { blank_page, color_at, draw_horizon, saved_drawing }
 
 with test_tabs
 

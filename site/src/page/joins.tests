@@ -1,13 +1,12 @@
 // Joins, as someone who's painting sees them.
 import test_tabs { BrowserTab, css }
 import ../drawing/drawing { Drawing }
-import ../drawing/figures { circle, cleared, layered, through }
 import ../drawing/line { Knot, Line }
-import ../paint/joins/joins { east_from, square_of_strokes, west }
-import ../paint/layers { plain }
-import ../visitor {
-  begin_drag, blue, box, choose_pen, color_at, drag, page_with, red, saved_png, yellow,
+import ../testing/colors { blue, red, yellow }
+import ../testing/figures {
+  box, circle, cleared, east_from, layered, plain, square_of_strokes, through, west_half,
 }
+import ../testing/visitor { begin_drag, choose_pen, color_at, drag, page_with, saved_png }
 
 with test_tabs
 
@@ -34,20 +33,20 @@ fn is_sealed(tab: BrowserTab) -> Bool {
 
 test "an end that's nudged within reach joins, the file keeps its points, and Undo parts them" {
   set_time_limit(3m)
-  tab = page_with(Drawing.of([west, east_from(607)]))
+  tab = page_with(Drawing.of([west_half, east_from(607)]))
   expect not is_sealed(tab)
   for key in ["n", "n", ".", "left"] { tab.press(key) }
   expect is_sealed(tab)
   for target in ["Save", "The lines, to open again later"] { tab.click(target) }
   expect Drawing.from_file(tab.downloads()[0].body.utf8_lossy())
-    == Drawing.of([west, east_from(606)])
+    == Drawing.of([west_half, east_from(606)])
   tab.click("Undo")
   expect not is_sealed(tab)
 }
 
 test "a join shows while an end is being dragged, and opens as it's pulled away" {
   set_time_limit(3m)
-  tab = page_with(Drawing.of([west, east_from(700)]))
+  tab = page_with(Drawing.of([west_half, east_from(700)]))
   for key in ["n", "n"] { tab.press(key) }
   begin_drag(tab, [(700, 400), (604, 400)])
   expect is_sealed(tab)
@@ -58,7 +57,7 @@ test "a join shows while an end is being dragged, and opens as it's pulled away"
 
 test "a line joins when it's sent to the other's layer, and not after it's sent away" {
   set_time_limit(3m)
-  apart = layered([[west], [east_from(606)]])
+  apart = layered([[west_half], [east_from(606)]])
   tab = page_with(apart)
   expect not is_sealed(tab)
   send_a_line(tab)
@@ -90,7 +89,7 @@ fn png_of(lines: List<Line>) -> List<u8> {
 
 test "the PNG of joined strokes is that of one unbroken line" {
   set_time_limit(3m)
-  expect png_of([west, east_from(606)]) == png_of([east_from(0)])
+  expect png_of([west_half, east_from(606)]) == png_of([east_from(0)])
   expect png_of(square_of_strokes(-4)) == png_of([box(400, 200, 800, 600, yellow)])
 }
 

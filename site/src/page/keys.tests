@@ -1,10 +1,11 @@
 import test_tabs { BrowserTab, css, open_tab, role }
 import ../drawing/drawing { Drawing }
-import ../drawing/figures { through }
 import ../paint/picture { paper }
-import ../visitor {
-  begin_drag, blank_page, blue, color_at, drag, draw_horizon, page_with, red, saved_drawing,
-  saved_knots, selected_horizon, surface,
+import ../testing/colors { blue, red }
+import ../testing/figures { through }
+import ../testing/visitor {
+  begin_drag, blank_page, color_at, drag, draw_horizon, page_with, saved_drawing, saved_knots,
+  selected_horizon, surface,
 }
 
 with test_tabs

@@ -1,10 +1,8 @@
 import test_tabs { BrowserTab, becomes_true, css, open_tab, wait }
-import ../drawing/figures { layered }
 import ../editing/tool { Tool }
-import ../visitor {
-  blue, box, color_at, drag, horizon, page_with, red, saved_drawing, saved_png, square, surface,
-  white, yellow,
-}
+import ../testing/colors { blue, white, yellow }
+import ../testing/figures { box, horizon, layered, square }
+import ../testing/visitor { color_at, drag, page_with, saved_drawing, saved_png, surface }
 
 with test_tabs
 

@@ -1,12 +1,12 @@
 import test_tabs { css, role }
 import ../drawing/bank { Bank, Stop }
 import ../drawing/drawing { Drawing }
-import ../drawing/figures { layered, levels_apart, through }
 import ../paint/color { Color }
 import ../paint/picture { paper }
-import ../visitor {
-  blank_page, blue, box, color_at, drag, horizon, page_with, red, saved_drawing, saved_knots,
-  saved_png, selected_horizon, square, surface, yellow,
+import ../testing/colors { blue, levels_apart, red, yellow }
+import ../testing/figures { box, horizon, layered, square, through }
+import ../testing/visitor {
+  blank_page, color_at, drag, page_with, saved_drawing, saved_knots, saved_png, selected_horizon,
 }
 
 with test_tabs
@@ -89,7 +89,7 @@ test "closing a line seals it, and its points can be smoothed or removed" {
 
 test "opening a loop keeps its points and lets its colors meet, and can be undone and redone" {
   set_time_limit(3m)
-  tab = page_with(Drawing.of([Line { ..box(400, 200, 800, 600, yellow), left: Bank.of(blue) }]))
+  tab = page_with(Drawing.of([box(400, 200, 800, 600, yellow, outside: blue)]))
   tab.press("n")
   tab.click("Open the loop")
   expect saved_knots(tab) == [(400, 200), (800, 200), (800, 600), (400, 600)]

@@ -1,12 +1,12 @@
 import math { tau }
 import test_tabs { css, wait }
-import ../drawing/figures { layered }
 import ../paint/color { rgb }
-import ../paint/layers { plain }
 import ../paint/picture { paper }
-import ../visitor {
-  begin_drag, blank_page, blue, choose_pen, color_at, color_now_at, drag, draw_horizon, horizon,
-  page_with, red, saved_drawing, surface, yellow,
+import ../testing/colors { blue, red, yellow }
+import ../testing/figures { horizon, layered, plain }
+import ../testing/visitor {
+  begin_drag, blank_page, choose_pen, color_at, color_now_at, drag, draw_horizon, page_with,
+  saved_drawing, surface,
 }
 
 with test_tabs

@@ -1,11 +1,12 @@
 import json
 import test_tabs { BrowserTab, css, open_tab }
 import ../drawing/drawing { Drawing }
-import ../drawing/figures { layered, through }
 import ../drawing/line { Line }
-import ../visitor {
-  begin_drag, blank_page, blue, color_at, drag, draw_horizon, box, horizon, page_with, red,
-  saved_drawing, saved_knots, square, surface, white, yellow,
+import ../testing/colors { blue, red, white, yellow }
+import ../testing/figures { box, horizon, layered, square, through }
+import ../testing/visitor {
+  begin_drag, blank_page, color_at, drag, draw_horizon, page_with, saved_drawing, saved_knots,
+  surface,
 }
 
 with test_tabs

@@ -1,5 +1,5 @@
-import ../drawing/figures { circle, through }
 import ../drawing/line { Line }
+import ../testing/figures { circle, through }
 import ./grid { Grid }
 
 // Each of these cells is 50 units wide, and there are 24 by 16 of them.

@@ -1,17 +1,18 @@
 // Paintings from before there were layers have to look exactly as they did.
 import crc
-import ../drawing/figures { blue, circle, through, white, yellow }
 import ../drawing/line { Line }
 import ../examples/examples { Example }
+import ../testing/colors { white }
+import ../testing/figures { circle, through }
+import ../testing/pictures { picture_of }
 import ./color { rgb }
 import ./grid { draft_grid, finished_grid }
-import ./picture { picture_of }
 
 // Only their outer colors tell these rings apart, and those sort the other way round as paints.
 const twins: List<Line> = [
-  circle(600, 400, 275, inside: yellow, outside: rgb(0x808080)),
-  circle(600, 400, 275, inside: yellow, outside: rgb(0x808000)),
-  Line { ..through([(0, 100), (1200, 333)], white, blue), softness: 20 },
+  circle(600, 400, 275, inside: rgb(0xffd91f), outside: rgb(0x808080)),
+  circle(600, 400, 275, inside: rgb(0xffd91f), outside: rgb(0x808000)),
+  Line { ..through([(0, 100), (1200, 333)], white, rgb(0x1f4fd1)), softness: 20 },
 ]
 
 // The checksums are of the draft and the finished picture, as the page painted them then.

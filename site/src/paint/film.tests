@@ -1,4 +1,4 @@
-import ../drawing/figures { blue, yellow }
+import ../testing/colors { blue, yellow }
 import ./tint { clear }
 
 test "a film gives back every pixel that was put in it" (specks: List<Speck>, tints: List<Tint>) {

@@ -1,5 +1,6 @@
-import ../drawing/figures { circle, through }
 import ../drawing/line { Line }
+import ../testing/figures { circle, through }
+import ../testing/measures { turn }
 import ./pieces { pieces_of }
 
 fn inset_of_loop(corners: [(Int, Int)]) -> Inset {
@@ -26,11 +27,6 @@ test "a loop that crosses itself, goes round twice or has a spike stays where it
 }
 
 type Step = Int where 0 <= it <= 12
-
-// This is positive if the way from a to b and on to c turns right.
-fn turn(a: (Int, Int), b: (Int, Int), c: (Int, Int)) -> Int {
-  (b.0 - a.0) * (c.1 - a.1) - (b.1 - a.1) * (c.0 - a.0)
-}
 
 test "a loop of five sides is inset just if no two of them cross" (steps: [(Step, Step); 5]) {
   corners = steps.map(((x, y)) => (97 * x, 61 * y))

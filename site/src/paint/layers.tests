@@ -1,21 +1,12 @@
 // What layers look like, one in front of another.
 import ../drawing/bank { Bank, Stop }
-import ../drawing/figures { clear_bank, cleared, levels_apart, through }
 import ../drawing/line { Knot, Line, Softness }
-import ../visitor { blue, box, horizon, red, square, white, yellow }
+import ../testing/colors { blue, levels_apart, red, white, yellow }
+import ../testing/figures { box, clear_bank, cleared, horizon, plain, square, through }
+import ../testing/pictures { color_in, stacked }
 import ./color { Color, rgb }
 import ./grid { Grid, draft_grid, finished_grid }
 import ./picture { Picture, film_of, paper, picture_from, pixel }
-
-pub fn stacked(layers: [List<Line>], grid: Grid = finished_grid) -> Picture {
-  picture_from(layers.map(lines => film_of(lines, grid)), grid)
-}
-
-pub fn color_in(picture: Picture, x: Int, y: Int) -> Color {
-  pixel(picture.bytes, y * picture.width + x)
-}
-
-pub fn plain(color: Color) -> List<Line> { [through([(100, 100), (200, 150)], color, color)] }
 
 test "a square hides the horizon behind it, and leaves the rest as it was" {
   set_time_limit(120s)

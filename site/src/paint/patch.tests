@@ -1,8 +1,8 @@
 import ../drawing/bank { Bank, Stop }
-import ../drawing/figures { blue, circle, red, through, white, yellow }
 import ../drawing/line { Line }
+import ../testing/colors { blue, largest_difference, red, white, yellow }
+import ../testing/figures { circle, through }
 import ./grid { Grid }
-import ./model { largest_difference }
 import ./sheet { Sheet }
 
 const coarse = Grid { cell_size: 20_000 }

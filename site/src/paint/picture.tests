@@ -1,11 +1,14 @@
 import ../drawing/bank { Bank }
 import ../drawing/curve { Curve }
-import ../drawing/figures { blue, circle, cleared, levels_apart, red, through, white, yellow }
 import ../drawing/line { Knot, Softness }
 import ../drawing/vector { Vector }
 import ../examples/examples { Example }
+import ../testing/colors { blue, largest_difference, levels_apart, red, white, yellow }
+import ../testing/figures { circle, cleared, through }
+import ../testing/measures { turn }
+import ../testing/model { modeled_paints }
+import ../testing/pictures { color_in, picture_of }
 import ./grid { draft_grid, finished_grid }
-import ./model { largest_difference, modeled_paints }
 import ./pigment { mix, seen_over }
 
 // Each pixel is 10 units wide.
@@ -13,13 +16,6 @@ const small = Grid { cell_size: 10_000 }
 
 // Each pixel is 50 units wide, with its center on a multiple of 25.
 const tiny = Grid { cell_size: 50_000 }
-
-// A painting of one layer.
-pub fn picture_of(lines: List<Line>, grid: Grid) -> Picture {
-  picture_from([film_of(lines, grid)], grid)
-}
-
-fn Picture.color_at(self, column: Int, row: Int) -> Color { pixel(@bytes, row * @width + column) }
 
 test "blue and yellow lines meet in green" {
   picture = picture_of(
@@ -30,16 +26,16 @@ test "blue and yellow lines meet in green" {
     small,
   )
 
-  middle = picture.color_at(60, 40)
+  middle = color_in(picture, 60, 40)
   expect Int(middle.green) > Int(max(middle.red, middle.blue)) + 60
-  expect picture.color_at(5, 40) == blue and picture.color_at(115, 40) == yellow
+  expect color_in(picture, 5, 40) == blue and color_in(picture, 115, 40) == yellow
 }
 
 // How many pixels of a column are visibly neither of a level line's two colors.
 fn blend_width(softness: Softness) -> Int {
   level = Line { ..through([(0, 400), (1200, 400)], white, blue), softness }
   picture = picture_of([level], small)
-  List.filled_by(80, row => picture.color_at(60, row).red).count(it => blue.red + 10 < it < 245)
+  List.filled_by(80, row => color_in(picture, 60, row).red).count(it => blue.red + 10 < it < 245)
 }
 
 test "the softer a line is, the wider its colors blend" {
@@ -50,21 +46,21 @@ test "the softer a line is, the wider its colors blend" {
 test "a draft is as soft as the finished picture" {
   // On both grids the line runs between two rows, and the pixel's center is 45 units below it.
   level = Line { ..through([(0, 390), (1200, 390)], white, blue), softness: 100 }
-  coarse = picture_of([level], Grid { cell_size: 30_000 }).color_at(20, 14)
-  fine = picture_of([level], small).color_at(60, 43)
+  coarse = color_in(picture_of([level], Grid { cell_size: 30_000 }), 20, 14)
+  fine = color_in(picture_of([level], small), 60, 43)
   expect fine.red > blue.red + 20 and (Int(coarse.red) - fine.red).abs() <= 3
 }
 
 test "a soft line's blur stops at a hard line" {
   soft = Line { ..through([(0, 380), (1200, 380)], red, yellow), softness: 100 }
   picture = picture_of([soft, through([(0, 400), (1200, 400)], yellow, blue)], small)
-  for row in 40..80 { expect picture.color_at(60, row) == blue }
+  for row in 40..80 { expect color_in(picture, 60, row) == blue }
 }
 
 test "a pixel that a line runs through shows both of its colors" {
   picture = picture_of([through([(0, 403), (1200, 403)], white, blue)], small)
-  expect picture.color_at(60, 39) == white and picture.color_at(60, 41) == blue
-  expect blue.red < picture.color_at(60, 40).red < 128
+  expect color_in(picture, 60, 39) == white and color_in(picture, 60, 41) == blue
+  expect blue.red < color_in(picture, 60, 40).red < 128
 }
 
 // These lines often run through centers, along links, and through each other's knots.
@@ -101,7 +97,7 @@ fn pixels_where(picture: Picture, is_wanted: fn(F64) -> Bool) -> List<Color> {
     for column in 0..picture.width {
       center = Vector { x: F64(column * 50 + 25), y: F64(row * 50 + 25) }
       if is_wanted(center.distance_to(Vector { x: 600.0, y: 400.0 })) {
-        found.push(picture.color_at(column, row))
+        found.push(color_in(picture, column, row))
       }
     }
   }
@@ -194,12 +190,7 @@ test "a smoothed edge takes no color from beyond a second line" {
     through([(0, 380), (1200, 380)], white, white),
     through([(0, 410), (1200, 410)], white, red),
   ]
-  expect picture_of(lines, tiny).color_at(12, 7) == white
-}
-
-// This is positive if the way from a to b and on to c turns right.
-fn turn(a: (Int, Int), b: (Int, Int), c: (Int, Int)) -> Int {
-  (b.0 - a.0) * (c.1 - a.1) - (b.1 - a.1) * (c.0 - a.0)
+  expect color_in(picture_of(lines, tiny), 12, 7) == white
 }
 
 // The most that any pixel differs from the slow model's, in levels of 255.

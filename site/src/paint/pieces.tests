@@ -1,4 +1,4 @@
-import ../drawing/figures { through }
+import ../testing/figures { through }
 
 test "the pieces of a straight side lie exactly on it, and are near where they belong" (
   from: Knot,

@@ -1,4 +1,4 @@
-import ../drawing/figures { levels_apart }
+import ../testing/colors { levels_apart }
 import ./color { rgb }
 
 fn half_and_half(first: u32, second: u32) -> Color {

@@ -2,28 +2,16 @@
 // wall in their own way, so they also check that the claims' geometry means what it says.
 import random
 import ../drawing/bank { Bank, Stop, line_end }
-import ../drawing/figures { blue, circle, red, through, white, yellow }
 import ../drawing/line { Coordinate, Knot, page_height, page_width }
 import ../drawing/vector { Vector }
-import ../visitor
+import ../testing/colors { blue, largest_difference, red, white, yellow }
+import ../testing/figures { circle, through }
+import ../testing/measures { center_of, clearance, width_of_cell }
+import ../testing/pictures { color_in, picture_of }
 import ./color { rgb }
 import ./grid { draft_grid, finished_grid }
-import ./model { largest_difference }
-import ./picture { picture_of }
 import ./pigment { mix }
 import ./tint { Tint }
-
-fn center_of(column: Int, row: Int, grid: Grid) -> Vector {
-  Vector { x: F64(column) + 0.5, y: F64(row) + 0.5 } * width_of_cell(grid)
-}
-
-fn width_of_cell(grid: Grid) -> F64 { F64(grid.cell_size) / 1000.0 }
-
-// How far a point is to the right of a straight line, in page units.
-fn clearance(point: Vector, wall: Line) -> F64 {
-  (start, end) = (wall.knots[0].point(), wall.knots[1].point())
-  (start - point).dot((end - start).unit().turned_left())
-}
 
 // The ends of this line are on opposite edges of the page, or beyond them.
 data Chord {
@@ -78,10 +66,10 @@ fn blue_to_white(x: Int) -> Paint {
 }
 
 test "two colors at one place on a bank make a sharp change there" {
-  left = Bank { stops: [red, visitor.blue].map(color => Stop { along: 5000, color }) }
+  left = Bank { stops: [red, blue].map(color => Stop { along: 5000, color }) }
   picture = picture_of([Line { ..through([(0, 400), (1200, 400)]), left }], finished_grid)
-  for (x, color) in [(300, red), (900, visitor.blue)] {
-    expect largest_difference(Paint.of(pixel(picture.bytes, 398 * 1200 + x)), Paint.of(color)) <= 4
+  for (x, color) in [(300, red), (900, blue)] {
+    expect largest_difference(Paint.of(color_in(picture, x, 398)), Paint.of(color)) <= 4
   }
 }
 
@@ -129,7 +117,7 @@ fn pixels_within(walls: [Line], lines: List<Line>, grid: Grid) -> List<Color> {
     for column in 0..picture.width {
       center = center_of(column, row, grid)
       if walls.all(wall => clearance(center, wall) > 0.501 * width_of_cell(grid)) {
-        found.push(pixel(picture.bytes, row * picture.width + column))
+        found.push(color_in(picture, column, row))
       }
     }
   }

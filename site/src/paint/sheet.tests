@@ -1,4 +1,5 @@
-import ../drawing/figures { blue, red, through, white, yellow }
+import ../testing/colors { blue, red, white, yellow }
+import ../testing/figures { through }
 import ./color { Color }
 import ./crossings { links_crossed }
 

@@ -1,69 +1,44 @@
 // Shapes whose sides lie exactly on other lines.
 import ../drawing/bank { Bank }
-import ../drawing/figures { through }
 import ../drawing/line { Knot, Line, Softness }
-import ../drawing/vector { Vector }
-import ../visitor { blue, red, white, yellow }
+import ../testing/colors { blue, red, white, yellow }
+import ../testing/figures { box, horizon, polygon, reversed }
+import ../testing/measures { center_of, clearance, width_of_cell }
+import ../testing/pictures { color_in, picture_of }
 import ./color { Color, rgb }
 import ./grid { Grid, draft_grid, finished_grid }
-import ./picture { picture_of, pixel }
-
-// The corners go clockwise.
-fn shape(corners: [(Int, Int)], inside: Color, outside: Color = blue) -> Line {
-  Line { ..through(corners, left: outside, right: inside), is_loop: true }
-}
-
-fn box(west: Int, north: Int, east: Int, south: Int) -> List<(Int, Int)> {
-  [(west, north), (east, north), (east, south), (west, south)]
-}
-
-// The same line, drawn from its other end.
-fn turned_round(it: Line) -> Line {
-  Line { ..it, knots: it.knots.reversed(), left: it.right, right: it.left }
-}
-
-// How far a point is to the right of the nearest of a convex shape's sides, or of a straight line.
-fn clearance(point: Vector, it: Line) -> F64 {
-  var least = 1e9
-  for at in 0..it.knots.size - (if it.is_loop { 0 } else { 1 }) {
-    (start, end) = (it.knots[at].point(), it.knots[(at + 1) % it.knots.size].point())
-    least = min(least, (start - point).dot((end - start).unit().turned_left()))
-  }
-
-  least
-}
 
 // Each pixel has to have the right bank's color of the first of `layers` that it's on the right of,
 // or else `rest`, if that's given. This leaves out the pixels that one of them runs through.
 fn expect_fills(lines: List<Line>, grid: Grid, layers: [Line], rest: Color?) {
   picture = picture_of(lines, grid)
-  width = F64(grid.cell_size) / 1000.0
+  width = width_of_cell(grid)
   for index in 0..picture.width * picture.height {
     (column, row) = (index % picture.width, index / picture.width)
-    center = Vector { x: F64(column) + 0.5, y: F64(row) + 0.5 } * width
+    center = center_of(column, row, grid)
     if layers.any(it => clearance(center, it).abs() < 0.5 * width - 1e-9) { continue }
     layer = layers.first_where(it => clearance(center, it) > 0.0)
     wanted = layer?.right.stops[0].color else rest else continue
-    expect (column, row, pixel(picture.bytes, index)) == (column, row, wanted)
+    expect (column, row, color_in(picture, column, row)) == (column, row, wanted)
   }
 }
 
 // Tries two lines in either order and drawn either way round, on both of the page's grids.
 fn expect_fills_however_drawn(first: Line, second: Line, rest: Color) {
-  var lines = [first, second].map(it => if each(false, true) { turned_round(it) } else { it })
+  var lines = [first, second].map(it => if each(false, true) { reversed(it) } else { it })
   expect_fills(lines, finished_grid, [first, second], rest)
   lines.reverse()
   expect_fills(lines, draft_grid, [first, second], rest)
 }
 
-const yellow_square = shape(box(300, 300, 500, 500), yellow)
+const yellow_square = box(300, 300, 500, 500, yellow, outside: blue)
 
 test "two squares that share a side keep their own colors" {
   set_time_limit(120s)
   outside = each(blue, white, rgb(0x000000))
   expect_fills_however_drawn(
-    shape(box(300, 300, 500, 500), yellow, outside: outside),
-    shape(box(500, 300, 700, 500), red, outside: outside),
+    box(300, 300, 500, 500, yellow, outside: outside),
+    box(500, 300, 700, 500, red, outside: outside),
     outside,
   )
 }
@@ -71,32 +46,31 @@ test "two squares that share a side keep their own colors" {
 test "two triangles that share a slanting side keep their own colors" {
   set_time_limit(120s)
   expect_fills_however_drawn(
-    shape([(300, 200), (700, 500), (300, 500)], yellow),
-    shape([(300, 200), (700, 200), (700, 500)], red),
+    polygon([(300, 200), (700, 500), (300, 500)], yellow),
+    polygon([(300, 200), (700, 200), (700, 500)], red),
     blue,
   )
 }
 
 test "a square that stands on a horizon keeps its color, and so does the ground" {
   set_time_limit(120s)
-  horizon = through([(0, 500), (1200, 500)], left: blue, right: red)
   expect_fills_however_drawn(yellow_square, horizon, blue)
 }
 
 test "a square against the inside of a box keeps its color, and so does all that's round it" {
   set_time_limit(120s)
-  around = shape(box(300, 200, 800, 600), blue, outside: white)
+  around = box(300, 200, 800, 600, blue, outside: white)
   expect_fills_however_drawn(yellow_square, around, white)
 }
 
 test "a hard loop beats a soft line that lies on it, from outside too" {
-  soft = Line { ..shape(box(300, 300, 500, 500), red, outside: white), softness: 40 }
+  soft = Line { ..box(300, 300, 500, 500, red, outside: white), softness: 40 }
   lines = [yellow_square, Line { ..soft, is_loop: each(false, true) }]
   expect_fills(lines, draft_grid, [yellow_square], blue)
 }
 
 test "between loops of the same area, the colors on each side settle it" {
-  lines = [yellow_square, shape(box(300, 300, 500, 500), red, outside: white)]
+  lines = [yellow_square, box(300, 300, 500, 500, red, outside: white)]
   expect_fills(lines, draft_grid, [lines[1]], blue)
 }
 
@@ -119,7 +93,7 @@ data Style { inside: Color, outside: Color, is_turned: Bool }
 
 fn Style.drawn(self, it: Line) -> Line {
   colored = Line { ..it, left: Bank.of(@outside), right: Bank.of(@inside) }
-  if @is_turned { turned_round(colored) } else { colored }
+  if @is_turned { reversed(colored) } else { colored }
 }
 
 // Its centers are at 10, 30 and so on, so lines often run exactly through them.
@@ -154,11 +128,11 @@ test "a loop keeps out the colors of any line that lies along it from outside" (
   choices: (u8, u8),
   is_smooth: Bool,
 ) {
-  host = styles.0.drawn(shape(lattice.points(hosts[choices.0 % hosts.size]), yellow))
+  host = styles.0.drawn(polygon(lattice.points(hosts[choices.0 % hosts.size]), yellow))
   (is_loop, steps) = neighbors[choices.1 % neighbors.size]
   knots = lattice.points(steps).map(((x, y)) => Knot { x, y, is_corner: is_loop or not is_smooth })
   neighbor = styles.1.drawn(Line { ..host, knots, is_loop, softness: softness else 0 })
-  expect_fills([host, neighbor], coarse, [shape(lattice.points(heart), styles.0.inside)], none)
+  expect_fills([host, neighbor], coarse, [polygon(lattice.points(heart), styles.0.inside)], none)
 }
 
 test "a loop's outer color doesn't get past a larger loop that it lies along" (
@@ -166,8 +140,8 @@ test "a loop's outer color doesn't get past a larger loop that it lies along" (
   inner: Style,
   outer: Style,
 ) {
-  small = shape(lattice.points([(1, 0), (3, 0), (1, 2)]), inner.inside)
-  large = shape(lattice.points([(0, 0), (5, 0), (0, 5)]), outer.inside)
+  small = polygon(lattice.points([(1, 0), (3, 0), (1, 2)]), inner.inside)
+  large = polygon(lattice.points([(0, 0), (5, 0), (0, 5)]), outer.inside)
   lines = [Style { ..inner, outside: outer.inside }.drawn(small), outer.drawn(large)]
   expect_fills(lines, coarse, [small, large], outer.outside)
 }
@@ -177,9 +151,9 @@ test "a loop keeps out the colors of a line that shares a curved side" (
   styles: (Style, Style),
 ) {
   lattice = Lattice { ..given, skew: 0 }
-  var host = shape(lattice.points([(0, 0), (2, -1), (4, 0), (0, 4)]), yellow)
+  var host = polygon(lattice.points([(0, 0), (2, -1), (4, 0), (0, 4)]), yellow)
   host.knots[1].is_corner = false
   neighbor = Line { ..host, knots: host.knots[..3].list(), is_loop: false }
   lines = [styles.0.drawn(host), styles.1.drawn(neighbor)]
-  expect_fills(lines, coarse, [shape(lattice.points(heart), styles.0.inside)], none)
+  expect_fills(lines, coarse, [polygon(lattice.points(heart), styles.0.inside)], none)
 }

@@ -1,7 +1,8 @@
 import random
-import ../../drawing/figures { blue, red, through, yellow }
 import ../../drawing/line { Knot, Line }
 import ../../drawing/vector { Vector }
+import ../../testing/colors { blue, red, yellow }
+import ../../testing/figures { reversed, spire, stroke, through }
 import ../areas { areas_of }
 import ../grid { Grid, draft_grid, finished_grid }
 import ../pieces { all_pieces, pieces_of }
@@ -14,15 +15,6 @@ fn keeps_colors_apart(lines: [Line], grid: Grid = finished_grid) -> Bool {
   sheet = Sheet.of(lines, grid)
   areas_of(sheet).all(area => Set.of(area.filter_map(at => sheet.cells[at].shore?.paint)).size <= 1)
 }
-
-// A stroke of a clockwise outline, which is blue outside and yellow inside.
-fn stroke(points: [(Int, Int)]) -> Line { through(points, blue, yellow) }
-
-pub fn reversed(it: Line) -> Line {
-  Line { ..it, knots: it.knots.reversed(), left: it.right, right: it.left }
-}
-
-fn place_of(point: Vector) -> (Int, Int) { (Knot.at(point).x, Knot.at(point).y) }
 
 // Anywhere that's at most 12 units from the corner.
 fn any_miss(edit dice: random.Rng) -> Vector {
@@ -76,15 +68,6 @@ test "halves of a horizon hold their paint however they overlap, and neither dou
   lines = [stroke([(0, 400), (600, 400)]), stroke([(x, y), (1200, y)])]
   expect keeps_colors_apart(lines)
   expect all_pieces(lines).all(piece => piece.start.x <= piece.end.x)
-}
-
-// Its sides cross at (800, 400), and end 10 units apart.
-pub fn spire(overshoot: Int) -> List<Line> {
-  flare = 5 * 800 / overshoot
-  [
-    stroke([(0, 400 - flare), (800 + overshoot, 405)]),
-    stroke([(800 + overshoot, 395), (0, 400 + flare)]),
-  ]
 }
 
 test "strokes that cross at a sharp angle meet between their ends, and no longer cross" {

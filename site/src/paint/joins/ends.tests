@@ -1,5 +1,5 @@
-import ../../drawing/figures { circle, through }
 import ../../drawing/line { Knot }
+import ../../testing/figures { circle, east_from, hatching, through, west_half }
 import ./joins { joins_in }
 
 // The knots that are joined, with the earlier line's first.
@@ -11,11 +11,10 @@ fn joined_in(lines: [Line]) -> List<[(Int, Int); 2]> {
 
 fn place_of(end: End) -> (Int, Int) { (end.point.x / 1000, end.point.y / 1000) }
 
-const west = through([(0, 400), (594, 400)])
-const east = through([(606, 400), (1200, 400)])
+const east_half = east_from(606)
 
 fn are_joined_beside(others: [Line]) -> Bool {
-  joined_in([west, east] + others).has([(594, 400), (606, 400)])
+  joined_in([west_half, east_half] + others).has([(594, 400), (606, 400)])
 }
 
 test "ends join from 12 units apart, whether they stop short or run past each other" {
@@ -32,19 +31,19 @@ test "ends join from 12 units apart, whether they stop short or run past each ot
   )
 
   other = through(each([(x, y), (1200, y)], [(1200, y), (x, y)]))
-  expect joined_in([west, other]) == if is_near { [[(594, 400), (x, y)]] } else { [] }
+  expect joined_in([west_half, other]) == if is_near { [[(594, 400), (x, y)]] } else { [] }
 }
 
 test "a soft line or a loop neither joins nor counts as a third end" {
   other = through([(600, 405), (600, 700), (700, 700)])
   unjoinable = each(Line { ..other, softness: 1 }, Line { ..other, is_loop: true })
-  expect joined_in([west, unjoinable]) == [] and are_joined_beside([unjoinable])
-  expect joined_in([west, other]).size == 1 and joined_in([west, east, other]) == []
+  expect joined_in([west_half, unjoinable]) == [] and are_joined_beside([unjoinable])
+  expect joined_in([west_half, other]).size == 1 and joined_in([west_half, east_half, other]) == []
 }
 
 test "a line's two ends don't join each other, and a third that's near both joins neither" {
   hook = through([(600, 400), (700, 300), (700, 500), (600, 405)])
-  expect joined_in([hook]) == [] and joined_in([hook, west]) == []
+  expect joined_in([hook]) == [] and joined_in([hook, west_half]) == []
 }
 
 test "an end on the page's edge or beyond it neither joins nor counts as a third end" {
@@ -59,8 +58,7 @@ test "an end on the page's edge or beyond it neither joins nor counts as a third
 }
 
 test "an end doesn't join one that has another choice" {
-  hatching = List.filled_by(each(3, 10), at => through([(400 + 8 * at, 300), (480 + 8 * at, 500)]))
-  expect joined_in(hatching) == [] and joined_in(hatching[..2]).size == 2
+  expect joined_in(hatching(each(3, 10))) == [] and joined_in(hatching(2)).size == 2
 }
 
 test "the ends at an exact corner both count against a join that's near them" {
@@ -69,7 +67,7 @@ test "the ends at an exact corner both count against a join that's near them" {
 }
 
 test "an end doesn't join the middle of a line" {
-  expect joined_in([west, through([(598, 100), (598, 700)])]) == []
+  expect joined_in([west_half, through([(598, 100), (598, 700)])]) == []
 }
 
 test "a hard line that crosses or touches the gap parts two ends, and a soft one doesn't" {
@@ -87,7 +85,7 @@ test "a hard line that crosses or touches the gap parts two ends, and a soft one
 
 test "a line parts two ends even if one of them is its own" {
   six = through([(600, 0), (600, 500), (500, 500), (500, 400), (594, 400)])
-  expect joined_in([six, east]) == []
+  expect joined_in([six, east_half]) == []
 }
 
 test "an end that's behind a wall doesn't count as a third" {
@@ -97,7 +95,8 @@ test "an end that's behind a wall doesn't count as a third" {
 test "an end that's exactly on a wall is on the side that it comes from" {
   wall = through([(594, 0), (594, 800)])
   expect not are_joined_beside([wall])
-  expect joined_in([wall, west, through([(590, 405), (300, 800)])]) == [[(594, 400), (590, 405)]]
+  expect joined_in([wall, west_half, through([(590, 405), (300, 800)])])
+    == [[(594, 400), (590, 405)]]
 }
 
 // These are on a circle, from which lines can run outward without coming between any two of them.

@@ -1,25 +1,15 @@
 // What joined lines look like.
 import crc
 import ../../drawing/bank { Bank, Stop }
-import ../../drawing/figures { circle, cleared, through }
 import ../../examples/examples { Example }
-import ../../visitor { blue, red, white, yellow }
+import ../../testing/colors { blue, red, white, yellow }
+import ../../testing/figures {
+  circle, east_from, hatching, plain, square_of_strokes, through, west_half,
+}
+import ../../testing/pictures { color_in, stacked }
 import ../grid { Grid, Point, draft_grid, finished_grid }
-import ../layers { color_in, plain, stacked }
 import ../picture { Picture }
 import ../pieces { all_pieces }
-
-// Four strokes go clockwise round a square, and each runs this far past both its corners.
-pub fn square_of_strokes(past: Int) -> List<Line> {
-  sides = [
-    [(400 - past, 200), (800 + past, 200)],
-    [(800, 200 - past), (800, 600 + past)],
-    [(800 + past, 600), (400 - past, 600)],
-    [(400, 600 + past), (400, 200 - past)],
-  ]
-
-  sides.map(ends => cleared(through(ends, right: yellow)))
-}
 
 // Whether it's exactly yellow from 12 units inside that square, and blue from 12 units outside it.
 fn shows_the_square(picture: Picture) -> Bool {
@@ -39,19 +29,16 @@ test "a square of four strokes holds its paint, whether they stop short or run p
   expect shows_the_square(stacked([plain(blue), square_of_strokes(each(-4, 8))]))
 }
 
-pub const west = through([(0, 400), (594, 400)], blue, red)
-pub fn east_from(x: Int) -> Line { through([(x, 400), (1200, 400)], blue, red) }
-
 test "two halves of a horizon paint as one, from 12 units apart" {
   set_time_limit(120s)
   grid = each(draft_grid, finished_grid)
-  expect stacked([[west, east_from(606)]], grid)
+  expect stacked([[west_half, east_from(606)]], grid)
     == stacked([[through([(0, 400), (1200, 400)], blue, red)]], grid)
 }
 
 test "each line keeps its own colors, right up to the join" {
   fading = Bank { stops: [Stop { along: 0, color: white }, Stop { along: 9900, color: blue }] }
-  lines = [Line { ..west, left: fading }, through([(1200, 408), (602, 408)], yellow, white)]
+  lines = [Line { ..west_half, left: fading }, through([(1200, 408), (602, 408)], yellow, white)]
   for at, pieces in joined_pieces(lines) {
     var (painted, drawn) =
       (pieces.map(it => (it.left, it.right)), pieces_of(lines[at]).map(it => (it.left, it.right)))
@@ -70,18 +57,15 @@ test "ends on either side of a ring take no color across it" {
   expect [(604, 395), (604, 405), (750, 400)].all(((x, y)) => color_in(picture, x, y) == yellow)
 }
 
-const hatching =
-  List.filled_by(10, at => through([(400 + 8 * at, 300), (480 + 8 * at, 500)], blue, yellow))
-
 // The checksums are of the draft and the finished picture, from before any ends joined. The other
 // five examples are in earlier.tests.
 const unjoined: List<(List<List<Line>>, u32, u32)> = [
-  ([[west, east_from(607)]], 4265351115, 1784317744),
-  ([[Line { ..west, softness: 10 }, east_from(606)]], 1019907959, 1561040058),
-  ([[west, Line { ..east_from(606), softness: 10 }]], 1712227348, 34197838),
-  ([[west], [east_from(606)]], 1391345119, 2559618592),
-  ([[east_from(606)], [west]], 2622478993, 3036140986),
-  ([hatching], 2841855030, 3420136910),
+  ([[west_half, east_from(607)]], 4265351115, 1784317744),
+  ([[Line { ..west_half, softness: 10 }, east_from(606)]], 1019907959, 1561040058),
+  ([[west_half, Line { ..east_from(606), softness: 10 }]], 1712227348, 34197838),
+  ([[west_half], [east_from(606)]], 1391345119, 2559618592),
+  ([[east_from(606)], [west_half]], 2622478993, 3036140986),
+  ([hatching(10)], 2841855030, 3420136910),
   ([[400, 410].map(y => through([(0, y), (1200, y)], blue, red))], 836213595, 805792915),
   (Example.apple.drawing().showing(), 445199070, 3749503033),
 ]

@@ -1,13 +1,13 @@
 // No paint passes through a join, whatever touches it or lies along it.
 import random
-import ../../drawing/figures { blue, red, through, yellow }
 import ../../drawing/line { Knot, Line }
 import ../../drawing/vector { Vector }
+import ../../testing/colors { blue, red, yellow }
+import ../../testing/figures { reversed, spire, through }
 import ../areas { areas_of }
 import ../color { Color, rgb }
 import ../grid { Grid, Square, draft_grid, finished_grid }
 import ../sheet { Sheet }
-import ./bends { reversed, spire }
 import ./joins { joins_in }
 
 // The colors that spread to a point of the page.

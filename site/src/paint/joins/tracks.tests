@@ -1,4 +1,4 @@
-import ../../drawing/figures { through }
+import ../../testing/figures { through }
 import ../pieces { pieces_of }
 
 // These are near two corners of the page, and may be off it.

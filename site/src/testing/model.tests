@@ -1,11 +1,9 @@
 // A slow model of the spreading and the softening. It shares no code with the meshes or the
 // multigrid solver: it works on the whole sheet, in F64, by conjugate gradients, and stops only
 // when there's next to no error left.
-import ../drawing/figures { levels_apart }
-import ./areas { areas_of }
-import ./color { rgb }
-import ./pigment { Paint, seen_over }
-import ./sheet { Sheet, Wall }
+import ../paint/areas { areas_of }
+import ../paint/pigment { Paint }
+import ../paint/sheet { Sheet, Wall }
 
 data Amounts {
   red: F64 = 0.0,
@@ -122,13 +120,4 @@ fn at_rest(columns: Size, springs: [Spring]) -> List<Amounts> {
   }
 
   values
-}
-
-// Thin paint is judged over both black and white.
-pub fn largest_difference(a: Paint, b: Paint) -> Int {
-  if a.clearness == 0 and b.clearness == 0 { return levels_apart(a.color(), b.color()) }
-  gaps = [rgb(0), rgb(0xffffff)].map(
-    behind => levels_apart(seen_over(a.tint(), behind), seen_over(b.tint(), behind))
-  )
-  max(gaps[0], gaps[1])
 }

@@ -1,25 +1,9 @@
 // What the page tests do and look at. Positions are in page units.
 import json
 import test_tabs { BrowserTab, TestFile, becomes_true, css, open_tab, role, wait }
-import ./drawing/drawing { Drawing }
-import ./drawing/figures { cleared, through }
-import ./drawing/line { Line, page_width }
-import ./paint/color { Color, rgb }
-
-// These are the palette's.
-pub const red = rgb(0xd7263d)
-pub const yellow = rgb(0xffd21f)
-pub const blue = rgb(0x1435b8)
-pub const white = rgb(0xffffff)
-
-pub const horizon = through([(0, 500), (1200, 500)], left: blue, right: red)
-pub const square = box(300, 400, 500, 600, yellow)
-
-// A loop that's Clear outside.
-pub fn box(west: Int, north: Int, east: Int, south: Int, inside: Color) -> Line {
-  corners = [(west, north), (east, north), (east, south), (west, south)]
-  Line { ..cleared(through(corners, right: inside)), is_loop: true }
-}
+import ../drawing/drawing { Drawing }
+import ../drawing/line { page_width }
+import ../paint/color { Color }
 
 // A page that has this painting, with its front layer current and nothing to undo.
 pub fn page_with(drawing: Drawing) -> BrowserTab {
