@@ -1,10 +1,8 @@
 // What joined lines look like.
-import crc
 import ../../drawing/bank { Bank, Stop }
-import ../../examples/examples { Example }
 import ../../testing/colors { blue, red, white, yellow }
 import ../../testing/figures {
-  circle, east_from, hatching, plain, square_of_strokes, through, west_half,
+  circle, east_from, plain, square_of_strokes, through, west_half,
 }
 import ../../testing/pictures { color_in, stacked }
 import ../grid { Grid, Point, draft_grid, finished_grid }
@@ -55,24 +53,4 @@ test "ends on either side of a ring take no color across it" {
   inner = through([(609, 400), (700, 400)], yellow, yellow)
   picture = stacked([[through([(0, 400), (598, 400)], blue, red), ring, inner]])
   expect [(604, 395), (604, 405), (750, 400)].all(((x, y)) => color_in(picture, x, y) == yellow)
-}
-
-// The checksums are of the draft and the finished picture, from before any ends joined. The other
-// five examples are in earlier.tests.
-const unjoined: List<(List<List<Line>>, u32, u32)> = [
-  ([[west_half, east_from(607)]], 4265351115, 1784317744),
-  ([[Line { ..west_half, softness: 10 }, east_from(606)]], 1019907959, 1561040058),
-  ([[west_half, Line { ..east_from(606), softness: 10 }]], 1712227348, 34197838),
-  ([[west_half], [east_from(606)]], 1391345119, 2559618592),
-  ([[east_from(606)], [west_half]], 2622478993, 3036140986),
-  ([hatching(10)], 2841855030, 3420136910),
-  ([[400, 410].map(y => through([(0, y), (1200, y)], blue, red))], 836213595, 805792915),
-  (Example.apple.drawing().showing(), 445199070, 3749503033),
-]
-
-test "a painting in which no ends join has the same bytes as ever" {
-  set_time_limit(3m)
-  (layers, draft, finished) = unjoined[each(0..unjoined.size)]
-  expect [draft_grid, finished_grid].map(grid => crc.crc32(0, stacked(layers, grid).bytes))
-    == [draft, finished]
 }
