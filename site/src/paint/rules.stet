@@ -74,9 +74,7 @@ pub proof fn joined_lines_are_a_fence(lines: List<Line>, ring: List<Stroke>) {
 }
 
 spec fn leads_to(stroke: Stroke, next: Stroke, joins: [Join]) -> Bool {
-  any join in joins {
-    join.has(stroke.line, stroke.is_forward) and join.has(next.line, not next.is_forward)
-  }
+  any join in joins { join.has(stroke.exit()) and join.has(next.entry()) }
 }
 
 // If no ends join, the painter gets just the pieces of each line as it's drawn.

@@ -3,8 +3,8 @@
 // So they're bent until the ends themselves meet, as far as that disturbs no other line.
 import ../grid { Fine, Point, farthest }
 import ./contact { crossings, is_untangled, is_within, side_of }
-import ./ends { End, Join, is_closed, is_inside_page, moves_only, widest_gap }
-import ./tracks { Leg, Track, Tracks, has_leg }
+import ./ends { Join, is_closed, is_inside_page, moves_only, widest_gap }
+import ./tracks { End, Leg, Track, Tracks, has_leg }
 
 // How many legs of each line bend. A leg is about 3 units long.
 const usual_legs = 24
@@ -23,16 +23,16 @@ pub fn bend(edit tracks: Tracks, join: Join) {
   claim moves_only(join, old tracks, tracks)
 
   (a, b) = tails_for(join, tracks) else return
-  tracks.reroute(a.end.line, a.end.is_last, a.bent[..a.anchor])
-  tracks.reroute(b.end.line, b.end.is_last, b.bent[..b.anchor])
+  tracks.reroute(a.end, a.bent[..a.anchor])
+  tracks.reroute(b.end, b.bent[..b.anchor])
 }
 
 // The gentlest bend that there's room for.
 fn tails_for(join: Join, tracks: Tracks) -> (Tail, Tail)? {
   proved require join.first.line < tracks.all.size, join.second.line < tracks.all.size
 
-  first = tracks.inward(join.first.line, join.first.is_last)
-  second = tracks.inward(join.second.line, join.second.is_last)
+  first = tracks.inward(join.first)
+  second = tracks.inward(join.second)
 
   // Lines that cross at a sharp angle do so far from their ends, and have to bend from beyond that.
   close = max(points_beside(first, second), points_beside(second, first))

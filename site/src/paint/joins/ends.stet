@@ -3,77 +3,81 @@ import ../../drawing/line { Line, page_height, page_width }
 import ../grid { Point, fine_per_unit }
 import ../pieces { is_at, point_at }
 import ./contact { is_within, side_of, squared_distance, touches }
-import ./tracks { Leg, Tracks, has_leg }
+import ./tracks { End, Leg, Tracks, has_leg }
 
 pub const widest_gap = 12
 
-// `line` is an index into the layer's lines.
-pub data End { line: Size, is_last: Bool, point: Point }
-
-pub data Join { first: End, second: End }
+// `gap` has the points that the two ends are drawn at.
+pub data Join { first: End, second: End, gap: (Point, Point) }
 
 // A point counts as between two ends if it's no further from either than they are from each other.
 pub fn Join.is_around(self, point: Point) -> Bool {
-  gap = squared_distance(@first.point, @second.point)
-  squared_distance(@first.point, point) <= gap and squared_distance(@second.point, point) <= gap
+  width = squared_distance(@gap.0, @gap.1)
+  squared_distance(@gap.0, point) <= width and squared_distance(@gap.1, point) <= width
 }
 
 pub fn Join.middle(self) -> Point {
   claim @is_around(result)
 
-  Point { x: (@first.point.x + @second.point.x) / 2, y: (@first.point.y + @second.point.y) / 2 }
+  Point { x: (@gap.0.x + @gap.1.x) / 2, y: (@gap.0.y + @gap.1.y) / 2 }
 }
 
-pub spec fn Join.has(self, line: Size, is_last: Bool) -> Bool {
-  (@first.line, @first.is_last) == (line, is_last)
-    or (@second.line, @second.is_last) == (line, is_last)
-}
+pub spec fn Join.has(self, end: End) -> Bool { @first == end or @second == end }
 
 pub spec fn is_closed(join: Join, tracks: Tracks) -> Bool {
-  meeting = tracks.tip(join.first.line, join.first.is_last) else return false
-  join.is_around(meeting) and tracks.tip(join.second.line, join.second.is_last) == meeting
+  meeting = tracks.tip(join.first) else return false
+  join.is_around(meeting) and tracks.tip(join.second) == meeting
 }
 
 // Whether every end but a join's own has stayed where it was.
 pub spec fn moves_only(join: Join, before: Tracks, after: Tracks) -> Bool {
-  every line: Size {
-    every is_last: Bool {
-      join.has(line, is_last) or after.tip(line, is_last) == before.tip(line, is_last)
-    }
-  }
+  every end: End { join.has(end) or after.tip(end) == before.tip(end) }
+}
+
+// The search for joins goes by place, so it keeps each end's point beside it.
+data Candidate { end: End, point: Point }
+
+spec fn Join.candidates(self) -> (Candidate, Candidate) {
+  (Candidate { end: @first, point: @gap.0 }, Candidate { end: @second, point: @gap.1 })
+}
+
+pub spec fn has_loose_ends(join: Join, lines: [Line]) -> Bool {
+  (first, second) = join.candidates()
+  is_loose(first, lines) and is_loose(second, lines)
 }
 
 // An end of a hard, open line, which is inside the page and not on its edge.
-pub spec fn is_loose(end: End, lines: [Line]) -> Bool {
-  it = lines.get(end.line) else return false
-  knot = if end.is_last { it.last_knot() } else { it.knots[0] }
+spec fn is_loose(own: Candidate, lines: [Line]) -> Bool {
+  it = lines.get(own.end.line) else return false
+  knot = if own.end.is_last { it.last_knot() } else { it.knots[0] }
   it.softness == 0
     and not it.is_loop
-    and is_at(end.point, knot)
+    and is_at(own.point, knot)
     and 0 < knot.x < page_width
     and 0 < knot.y < page_height
 }
 
-pub spec fn could_join(a: End, b: End, lines: [Line], tracks: Tracks) -> Bool {
+spec fn could_join(a: Candidate, b: Candidate, lines: [Line], tracks: Tracks) -> Bool {
   (dx, dy) = (a.point.x - b.point.x, a.point.y - b.point.y)
   tracks.all.size == lines.size
     and is_loose(a, lines)
     and is_loose(b, lines)
-    and a.line != b.line
+    and a.end.line != b.end.line
     and dx * dx + dy * dy <= 144 * fine_per_unit * fine_per_unit
     and not are_parted(a, b, lines, tracks)
 }
 
-pub spec fn could_join_only(a: End, b: End, lines: [Line], tracks: Tracks) -> Bool {
+spec fn could_join_only(a: Candidate, b: Candidate, lines: [Line], tracks: Tracks) -> Bool {
   could_join(a, b, lines, tracks)
-    and every other: End { other == b or not could_join(a, other, lines, tracks) }
+    and every other: Candidate { other == b or not could_join(a, other, lines, tracks) }
 }
 
 // Two ends join just if each could join the other, and no third. The earlier line's comes first.
 pub spec fn is_a_join(join: Join, lines: [Line], tracks: Tracks) -> Bool {
+  (first, second) = join.candidates()
   join.first.line < join.second.line
-    and could_join_only(join.first, join.second, lines, tracks)
-    and could_join_only(join.second, join.first, lines, tracks)
+    and could_join_only(first, second, lines, tracks)
+    and could_join_only(second, first, lines, tracks)
 }
 
 // `tracks` has the lines as they're drawn.
@@ -81,31 +85,31 @@ pub fn joins_of(lines: [Line], tracks: Tracks) -> List<Join> {
   proved require tracks.all.size == lines.size
   claim every join: Join { result.has(join) == is_a_join(join, lines, tracks) }
 
-  ends = loose_ends(lines).sorted_by(end => end.point.x)
+  ends = loose_ends(lines).sorted_by(it => it.point.x)
   var joins = List<Join>()
   for at, first in ends {
     invariant every join: Join {
-      joins.has(join) == (ends[..at].has(join.first) and is_a_join(join, lines, tracks))
+      joins.has(join) == (ends[..at].has(join.candidates().0) and is_a_join(join, lines, tracks))
     }
 
     second = only_match(first, ends, lines, tracks) else continue
-    if first.line < second.line and only_match(second, ends, lines, tracks) == first {
-      joins.push(Join { first, second })
+    if first.end.line < second.end.line and only_match(second, ends, lines, tracks) == first {
+      joins.push(Join { first: first.end, second: second.end, gap: (first.point, second.point) })
     }
   }
 
   joins
 }
 
-fn loose_ends(lines: [Line]) -> List<End> {
-  claim every end: End { result.has(end) == is_loose(end, lines) }
+fn loose_ends(lines: [Line]) -> List<Candidate> {
+  claim every it: Candidate { result.has(it) == is_loose(it, lines) }
 
-  var ends = List<End>()
+  var ends = List<Candidate>()
   for line, it in lines {
     if it.is_loop or it.softness > 0 { continue }
     for is_last in [false, true] {
       point = point_at(it.knots[if is_last { it.knots.size - 1 } else { 0 }])
-      if is_inside_page(point) { ends.push(End { line, is_last, point }) }
+      if is_inside_page(point) { ends.push(Candidate { end: End { line, is_last }, point }) }
     }
   }
 
@@ -117,22 +121,22 @@ pub fn is_inside_page(point: Point) -> Bool {
 }
 
 // The end that this one could join, unless there are several. `ends` go from left to right.
-fn only_match(end: End, ends: [End], lines: [Line], tracks: Tracks) -> End? {
-  proved require tracks.all.size == lines.size, is_loose(end, lines)
+fn only_match(own: Candidate, ends: [Candidate], lines: [Line], tracks: Tracks) -> Candidate? {
+  proved require tracks.all.size == lines.size, is_loose(own, lines)
   proved require ends.is_sorted_by(it => it.point.x)
-  proved require every other: End { ends.has(other) == is_loose(other, lines) }
-  claim every other: End {
-    (result == other) == could_join_only(end, other, lines, tracks)
+  proved require every other: Candidate { ends.has(other) == is_loose(other, lines) }
+  claim every other: Candidate {
+    (result == other) == could_join_only(own, other, lines, tracks)
   }
 
-  near = ends_near(end, ends)
-  var found: End? = none
+  near = ends_near(own, ends)
+  var found: Candidate? = none
   for at, other in near {
-    invariant every earlier: End {
-      (found == earlier) == (near[..at].has(earlier) and could_join(end, earlier, lines, tracks))
+    invariant every earlier: Candidate {
+      (found == earlier) == (near[..at].has(earlier) and could_join(own, earlier, lines, tracks))
     }
 
-    if other.line == end.line or are_parted(end, other, lines, tracks) { continue }
+    if other.end.line == own.end.line or are_parted(own, other, lines, tracks) { continue }
     if found is some(earlier) and earlier != other { return none }
     found = other
   }
@@ -141,22 +145,22 @@ fn only_match(end: End, ends: [End], lines: [Line], tracks: Tracks) -> End? {
 }
 
 // The nearest come first, since in a crowd of ends they're the likeliest to settle a match.
-fn ends_near(end: End, ends: [End]) -> List<End> {
+fn ends_near(own: Candidate, ends: [Candidate]) -> List<Candidate> {
   proved require ends.is_sorted_by(it => it.point.x)
-  claim every other: End {
-    result.has(other) == (ends.has(other) and is_within(widest_gap, end.point, other.point))
+  claim every other: Candidate {
+    result.has(other) == (ends.has(other) and is_within(widest_gap, own.point, other.point))
   }
 
   reach = widest_gap * fine_per_unit
-  rest = ends[ends.partition_point(other => other.point.x < end.point.x - reach)..]
-  rest[..rest.partition_point(other => other.point.x <= end.point.x + reach)]
-    .filter(other => is_within(widest_gap, end.point, other.point))
-    .sorted_by(other => squared_distance(end.point, other.point))
+  rest = ends[ends.partition_point(other => other.point.x < own.point.x - reach)..]
+  rest[..rest.partition_point(other => other.point.x <= own.point.x + reach)]
+    .filter(other => is_within(widest_gap, own.point, other.point))
+    .sorted_by(other => squared_distance(own.point, other.point))
 }
 
 // Whether a hard line comes between two ends. Joining them would take paint across it.
-fn are_parted(a: End, b: End, lines: [Line], tracks: Tracks) -> Bool {
-  proved require tracks.all.size == lines.size, a.line < lines.size, b.line < lines.size
+fn are_parted(a: Candidate, b: Candidate, lines: [Line], tracks: Tracks) -> Bool {
+  proved require tracks.all.size == lines.size, a.end.line < lines.size, b.end.line < lines.size
 
   gap = [a.point, b.point]
   a.point != b.point and tracks.any_touching(gap, leg => {
@@ -182,13 +186,12 @@ fn stays_by(gap: [Point], end: Point, stretch: [Point]) -> Bool {
 }
 
 // Whether an end is exactly on a leg, and comes to it from the side that `other` is on.
-fn stops_on(leg: Leg, end: End, other: Point, tracks: Tracks) -> Bool {
-  proved require has_leg(tracks.all, leg), end.line < tracks.all.size
+fn stops_on(leg: Leg, own: Candidate, other: Point, tracks: Tracks) -> Bool {
+  proved require has_leg(tracks.all, leg), own.end.line < tracks.all.size
 
   wall = tracks.ends_of(leg)
-  if not touches(wall, [end.point]) { return false }
-  behind =
-    tracks.inward(end.line, end.is_last).first_where(point => point != end.point) else return false
+  if not touches(wall, [own.point]) { return false }
+  behind = tracks.inward(own.end).first_where(point => point != own.point) else return false
   sides = [behind, other].map(point => side_of(wall[0], wall[1], point))
   sides.all(side => side < 0) or sides.all(side => side > 0)
 }

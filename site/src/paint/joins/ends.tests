@@ -5,11 +5,11 @@ import ./joins { joins_in }
 // The knots that are joined, with the earlier line's first.
 fn joined_in(lines: [Line]) -> List<[(Int, Int); 2]> {
   joins_in(lines)
-    .map(join => [place_of(join.first), place_of(join.second)])
+    .map(join => [place_of(join.gap.0), place_of(join.gap.1)])
     .sorted_by(it => (it[0], it[1]))
 }
 
-fn place_of(end: End) -> (Int, Int) { (end.point.x / 1000, end.point.y / 1000) }
+fn place_of(point: Point) -> (Int, Int) { (point.x / 1000, point.y / 1000) }
 
 const east_half = east_from(606)
 

@@ -5,24 +5,28 @@ import ../grid { Point }
 import ../pieces { Origin, Piece, pieces_of }
 import ./bends { bend }
 import ./contact { doubles_back }
-import ./ends { Join, is_closed, is_loose, joins_of }
-import ./tracks { Leg, Track, Tracks }
+import ./ends { Join, has_loose_ends, is_closed, joins_of }
+import ./tracks { End, Leg, Track, Tracks }
 import ./twists { Facing, Facings, hide_twists }
 
 pub fn joins_in(lines: [Line]) -> List<Join> {
-  claim every join in result { is_loose(join.first, lines) and is_loose(join.second, lines) }
+  claim every join in result { has_loose_ends(join, lines) }
 
   joins_of(lines, Tracks.of(lines.map(pieces_of)))
 }
 
-pub spec fn is_joined(line: Size, is_last: Bool, lines: [Line]) -> Bool {
-  any join in joins_in(lines) { join.has(line, is_last) }
+spec fn is_joined(end: End, joins: [Join]) -> Bool {
+  any join in joins { join.has(end) }
+}
+
+spec fn has_a_join(line: Size, joins: [Join]) -> Bool {
+  any join in joins { join.first.line == line or join.second.line == line }
 }
 
 // Where a line's pieces start or stop.
-pub spec fn tip_of(all: [List<Piece>], line: Size, is_last: Bool) -> Point? {
-  pieces = try all.get(line)
-  if is_last { pieces.last()?.end } else { pieces.first()?.start }
+pub spec fn tip_of(all: [List<Piece>], end: End) -> Point? {
+  pieces = try all.get(end.line)
+  if end.is_last { pieces.last()?.end } else { pieces.first()?.start }
 }
 
 // Each line's pieces, as they're painted.
@@ -31,14 +35,11 @@ pub fn joined_pieces(lines: [Line]) -> List<List<Piece>> {
 
   // A line that joins nothing is just as it's drawn, and an end that joins nothing stays put.
   claim every line, it in lines {
-    is_joined(line, false, lines) or is_joined(line, true, lines) or result[line] == pieces_of(it)
+    has_a_join(line, joins_in(lines)) or result[line] == pieces_of(it)
   }
 
-  claim every line in 0..lines.size {
-    every is_last: Bool {
-      is_joined(line, is_last, lines)
-        or tip_of(result, line, is_last) == tip_of(lines.map(pieces_of), line, is_last)
-    }
+  claim every end: End {
+    is_joined(end, joins_in(lines)) or tip_of(result, end) == tip_of(lines.map(pieces_of), end)
   }
 
   // So a loop or a soft line is never changed.
@@ -48,9 +49,9 @@ pub fn joined_pieces(lines: [Line]) -> List<List<Piece>> {
 
   // The lines of a join meet at one point, between their ends, and no line has a break.
   claim every join in joins_in(lines) {
-    tip_of(result, join.first.line, join.first.is_last) is some(meeting)
+    tip_of(result, join.first) is some(meeting)
       and join.is_around(meeting)
-      and tip_of(result, join.second.line, join.second.is_last) == meeting
+      and tip_of(result, join.second) == meeting
   }
 
   claim every pieces in result {
@@ -67,15 +68,14 @@ pub fn joined_pieces(lines: [Line]) -> List<List<Piece>> {
   spec drawn = pieces
   var tracks = Tracks.of(pieces)
   joins = joins_of(lines, tracks)
-  prove every join in joins { is_loose(join.first, lines) and is_loose(join.second, lines) }
+  prove every join in joins { has_loose_ends(join, lines) }
   close(edit tracks, joins)
   var facings: Facings = Map()
   for join in joins { hide_twists(edit facings, join, tracks, pieces) }
   var has_join = List.filled(lines.size, false)
   for at, join in joins {
-    invariant has_join.size == lines.size and every line, is_so in has_join {
-      is_so == any it in joins[..at] { it.first.line == line or it.second.line == line }
-    }
+    invariant has_join.size == lines.size
+      and every line, is_so in has_join { is_so == has_a_join(line, joins[..at]) }
 
     has_join[join.first.line] = true
     has_join[join.second.line] = true
@@ -123,27 +123,22 @@ pub spec fn keeps_its_colors(drawn: [Piece], painted: [Piece]) -> Bool {
 fn close(edit tracks: Tracks, joins: [Join]) {
   proved require every join in joins { join.first.line < join.second.line < tracks.all.size }
   proved require every a in joins {
-    every b in joins {
-      a == b or not (a.has(b.first.line, b.first.is_last) or a.has(b.second.line, b.second.is_last))
-    }
+    every b in joins { a == b or not (a.has(b.first) or a.has(b.second)) }
   }
 
   claim tracks.matches(old tracks) and every join in joins { is_closed(join, tracks) }
-  claim every line: Size {
-    every is_last: Bool {
-      any join in joins { join.has(line, is_last) }
-        or tracks.tip(line, is_last) == (old tracks).tip(line, is_last)
-    }
+  claim every end: End {
+    is_joined(end, joins) or tracks.tip(end) == (old tracks).tip(end)
   }
 
   // Every gap is bridged first, so that no bend can stray into one.
   for join in joins {
-    tracks.reroute(join.first.line, join.first.is_last, [join.middle()])
-    tracks.reroute(join.second.line, join.second.is_last, [join.middle()])
+    tracks.reroute(join.first, [join.middle()])
+    tracks.reroute(join.second, [join.middle()])
   }
 
   for join in joins {
-    if join.first.point != join.second.point { bend(edit tracks, join) }
+    if join.gap.0 != join.gap.1 { bend(edit tracks, join) }
   }
 }
 

@@ -1,9 +1,7 @@
 // What joined lines look like.
 import ../../drawing/bank { Bank, Stop }
 import ../../testing/colors { blue, red, white, yellow }
-import ../../testing/figures {
-  circle, east_from, plain, square_of_strokes, through, west_half,
-}
+import ../../testing/figures { circle, east_from, plain, square_of_strokes, through, west_half }
 import ../../testing/pictures { color_in, stacked }
 import ../grid { Grid, Point, draft_grid, finished_grid }
 import ../picture { Picture }

@@ -8,6 +8,9 @@ import ./contact { touches }
 // be moved to carry the line further.
 pub type Track = List<Point> where it.size >= 4
 
+// One of a line's two ends. `line` is an index into the layer's lines.
+pub data End { line: Size, is_last: Bool }
+
 // The part of a line's track from its point `at` to the next.
 pub data Leg { line: Size, at: Size }
 
@@ -30,8 +33,8 @@ pub fn Tracks.of(drawn: [List<Piece>]) -> Tracks {
   proved require every pieces in drawn { pieces.size > 0 }
   claim result.all.size == drawn.size and every line, pieces in drawn {
     result.all[line].size == pieces.size + 3
-      and result.tip(line, false) == pieces[0].start
-      and result.tip(line, true) == pieces[pieces.size - 1].end
+      and result.tip(End { line, is_last: false }) == pieces[0].start
+      and result.tip(End { line, is_last: true }) == pieces[pieces.size - 1].end
   }
 
   all = drawn.map(pieces => track_of(pieces))
@@ -89,16 +92,16 @@ fn corner_bins(shape: [Point]) -> (Bin, Bin) {
 }
 
 // A line's track, starting from one of its ends.
-pub fn Tracks.inward(self, line: Size, is_last: Bool) -> Track {
-  proved require line < @all.size
+pub fn Tracks.inward(self, end: End) -> Track {
+  proved require end.line < @all.size
 
-  if is_last { @all[line].reversed() } else { @all[line] }
+  if end.is_last { @all[end.line].reversed() } else { @all[end.line] }
 }
 
 // Where a track starts or stops.
-pub spec fn Tracks.tip(self, line: Size, is_last: Bool) -> Point? {
-  track = try @all.get(line)
-  track[if is_last { track.size - 1 } else { 0 }]
+pub spec fn Tracks.tip(self, end: End) -> Point? {
+  track = try @all.get(end.line)
+  track[if end.is_last { track.size - 1 } else { 0 }]
 }
 
 // Whether the tracks are those of the same lines, however their points have moved.
@@ -107,25 +110,21 @@ pub spec fn Tracks.matches(self, other: Tracks) -> Bool {
 }
 
 // Replaces the points at one end of a track. They're given from that end inward.
-pub fn Tracks.reroute(edit self, line: Size, is_last: Bool, points: [Point]) {
-  proved require line < @all.size, 0 < points.size < @all[line].size
-  claim @matches(old self) and @tip(line, is_last) == points[0]
-  claim every other: Size {
-    every side: Bool {
-      (other, side) == (line, is_last) or @tip(other, side) == (old self).tip(other, side)
-    }
-  }
+pub fn Tracks.reroute(edit self, end: End, points: [Point]) {
+  proved require end.line < @all.size, 0 < points.size < @all[end.line].size
+  claim @matches(old self) and @tip(end) == points[0]
+  claim every other: End { other == end or @tip(other) == (old self).tip(other) }
 
-  track = @all[line]
-  first = if is_last { track.size - points.size } else { 0 }
-  rerouted: Track = if is_last {
+  track = @all[end.line]
+  first = if end.is_last { track.size - points.size } else { 0 }
+  rerouted: Track = if end.is_last {
     track[..first] + points.reversed()
   } else {
     points + track[points.size..]
   }
 
-  file(edit @bins, line, rerouted, max(first - 1, 0), min(first + points.size, track.size - 1))
-  @all[line] = rerouted
+  file(edit @bins, end.line, rerouted, max(first - 1, 0), min(first + points.size, track.size - 1))
+  @all[end.line] = rerouted
 }
 
 pub fn Tracks.ends_of(self, leg: Leg) -> [Point; 2] {

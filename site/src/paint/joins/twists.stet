@@ -9,9 +9,9 @@ import ../pigment { Paint }
 import ../tint { fully_clear }
 import ./bends { middle_of, points_beside }
 import ./contact { is_untangled, is_within }
-import ./ends { End, Join }
+import ./ends { Join }
 import ./tangles { cuts_in, sides_faced }
-import ./tracks { Leg, Track, Tracks }
+import ./tracks { End, Leg, Track, Tracks }
 
 // A twist may go this far from its join, and further for as long as the lines run side by side.
 const widest_twist = 30
@@ -31,8 +31,8 @@ pub fn hide_twists(edit facings: Facings, join: Join, tracks: Tracks, drawn: [Li
   proved require join.first.line < tracks.all.size, join.second.line < tracks.all.size
   proved require drawn.size == tracks.all.size, every pieces in drawn { pieces.size > 0 }
 
-  first = tracks.inward(join.first.line, join.first.is_last)
-  second = tracks.inward(join.second.line, join.second.is_last)
+  first = tracks.inward(join.first)
+  second = tracks.inward(join.second)
   are_side_by_side = points_beside(first, second) >= points_near(first)
   if is_retraced(paints_at(join.first, drawn), paints_at(join.second, drawn), are_side_by_side) {
     return

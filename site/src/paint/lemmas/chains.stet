@@ -1,14 +1,15 @@
 // Lines that meet end to end make one unbroken run of rails.
 import ../grid { Point }
 import ../joins/joins { tip_of }
+import ../joins/tracks { End }
 import ../pieces { Piece }
 import ./fences { Post, Rail, is_tight, meets }
 
 // One line of a chain, which may be followed from either end.
 pub spec data Stroke { line: Size, is_forward: Bool }
 
-pub spec fn Stroke.entry(self, all: [List<Piece>]) -> Point? { tip_of(all, @line, not @is_forward) }
-pub spec fn Stroke.exit(self, all: [List<Piece>]) -> Point? { tip_of(all, @line, @is_forward) }
+pub spec fn Stroke.entry(self) -> End { End { line: @line, is_last: not @is_forward } }
+pub spec fn Stroke.exit(self) -> End { End { line: @line, is_last: @is_forward } }
 
 // `all` has each line's pieces.
 pub spec fn rails_of(chain: [Stroke], all: [List<Piece>]) -> [Rail] {
@@ -49,20 +50,22 @@ pub proof fn a_chain_has_no_break(chain: [Stroke], all: [List<Piece>], pieces: [
     stroke.line < all.size and is_a_wall(all[stroke.line], pieces)
   }
 
-  require every at in 1..chain.size { chain[at - 1].exit(all) == chain[at].entry(all) }
+  require every at in 1..chain.size {
+    tip_of(all, chain[at - 1].exit()) == tip_of(all, chain[at].entry())
+  }
 
   claim runs_between(
     rails_of(chain, all),
-    chain[0].entry(all),
-    chain[chain.size - 1].exit(all),
+    tip_of(all, chain[0].entry()),
+    tip_of(all, chain[chain.size - 1].exit()),
     pieces,
   )
 
   last = chain[chain.size - 1]
   prove runs_between(
     rails_along(all[last.line], last.is_forward),
-    last.entry(all),
-    last.exit(all),
+    tip_of(all, last.entry()),
+    tip_of(all, last.exit()),
     pieces,
   )
   if chain.size > 1 { a_chain_has_no_break(chain[..chain.size - 1], all, pieces) }
