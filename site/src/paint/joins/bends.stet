@@ -1,10 +1,11 @@
 // A join starts as a straight bridge between its two ends. That holds paint in, but if the lines
 // run past each other they stick out, and beyond their crossing each shows its inner color outside.
 // So they're bent until the ends themselves meet, as far as that disturbs no other line.
-import ../grid { Fine, Point, farthest }
+import ../grid { Point, farthest }
 import ./contact { crossings, is_untangled, is_within, side_of }
 import ./ends { Join, is_closed, is_inside_page, moves_only, widest_gap }
-import ./tracks { End, Leg, Track, Tracks, has_leg }
+import ./track { End, Leg, Track, bent_to, counted_from, end_piece, middle_of }
+import ./tracks { Tracks, has_leg }
 
 // How many legs of each line bend. A leg is about 3 units long.
 const usual_legs = 24
@@ -53,9 +54,9 @@ fn tails_for(join: Join, tracks: Tracks) -> (Tail, Tail)? {
 
 // Where two lines would meet if each were only lengthened or shortened, which keeps their shape.
 fn corner_of(first: Track, second: Track) -> Point? {
-  (end, behind) = (first[1], first[2])
-  end_side = F64(side_of(second[1], second[2], end))
-  behind_side = F64(side_of(second[1], second[2], behind))
+  ([end, behind], [other_end, other_behind]) = (end_piece(first), end_piece(second))
+  end_side = F64(side_of(other_end, other_behind, end))
+  behind_side = F64(side_of(other_end, other_behind, behind))
   if end_side == behind_side { return none }
   share = end_side / (end_side - behind_side)
   Point {
@@ -63,9 +64,6 @@ fn corner_of(first: Track, second: Track) -> Point? {
     y: try (F64(end.y) + F64(behind.y - end.y) * share).round().to_int(-farthest, farthest),
   }
 }
-
-// The other half of a line is left for its other end.
-pub fn middle_of(track: Track) -> Size { (track.size - 1) / 2 }
 
 // The first point, from `from` on, where a track isn't as close to another as two ends that join.
 // The extra unit is because the points of the two aren't abreast.
@@ -84,34 +82,22 @@ pub fn points_beside(track: Track, other: Track, from: Size = 0) -> Size {
   middle_of(track)
 }
 
-// The end goes all the way to the meeting point, and each point after it goes a little less far.
 // The tail is at least `close` points long, so that it takes in any place where the lines cross.
 fn Tail.of(end: End, track: Track, meeting: Point, legs: Size, close: Size) -> Tail? {
   claim if result is some(tail) {
     tail.end == end and tail.bent[0] == meeting and tail.anchor < track.size
   }
 
-  anchor = min(legs + 1, middle_of(track))
+  moved = try bent_to(meeting, track, legs)
+  anchor = moved.size
   bridged = track[..min(max(anchor, close), middle_of(track)) + 2].list()
-  (dx, dy) = (meeting.x - track[1].x, meeting.y - track[1].y)
-  var bent = bridged
-  for at in 1..anchor {
-    (part, whole) = (i128(anchor - at), anchor - 1)
-    bent[at] = Point {
-      x: try Fine.of(bent[at].x + dx * part / whole),
-      y: try Fine.of(bent[at].y + dy * part / whole),
-    }
-  }
-
-  bent[0] = meeting
-  Tail { end, bridged, bent, anchor }
+  Tail { end, bridged, bent: moved + bridged[anchor..], anchor }
 }
 
 fn Tail.has(self, leg: Leg, tracks: Tracks) -> Bool {
   proved require has_leg(tracks.all, leg)
 
-  steps = if @end.is_last { tracks.all[leg.line].size - 2 - leg.at } else { leg.at }
-  leg.line == @end.line and steps < @bent.size - 1
+  leg.line == @end.line and counted_from(@end, tracks.all[leg.line], leg.at) < @bent.size - 1
 }
 
 // The way along one tail to the join, and on along the other.

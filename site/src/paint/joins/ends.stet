@@ -3,7 +3,8 @@ import ../../drawing/line { Line, page_height, page_width }
 import ../grid { Point, fine_per_unit }
 import ../pieces { is_at, point_at }
 import ./contact { is_within, side_of, squared_distance, touches }
-import ./tracks { End, Leg, Tracks, has_leg }
+import ./track { End, Leg }
+import ./tracks { Tracks, has_leg }
 
 pub const widest_gap = 12
 

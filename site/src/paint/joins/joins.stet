@@ -6,7 +6,8 @@ import ../pieces { Origin, Piece, pieces_of }
 import ./bends { bend }
 import ./contact { doubles_back }
 import ./ends { Join, has_loose_ends, is_closed, joins_of }
-import ./tracks { End, Leg, Track, Tracks }
+import ./track { End, Leg, Track, is_track_for, piece_on }
+import ./tracks { Tracks }
 import ./twists { Facing, Facings, hide_twists }
 
 pub fn joins_in(lines: [Line]) -> List<Join> {
@@ -94,7 +95,7 @@ pub fn joined_pieces(lines: [Line]) -> List<List<Piece>> {
       }
     }
 
-    prove track.size == pieces[line].size + 3
+    prove is_track_for(pieces[line], track)
     if has_join[line] {
       pieces[line] = laid_along(line, track, pieces[line], facings)
     }
@@ -142,9 +143,8 @@ fn close(edit tracks: Tracks, joins: [Join]) {
   }
 }
 
-// The legs to a track's spare points have the colors of the line's ends.
 fn laid_along(line: Size, track: Track, pieces: [Piece], facings: Facings) -> List<Piece> {
-  proved require track.size == pieces.size + 3
+  proved require is_track_for(pieces, track)
   claim follows(track, result) and keeps_its_colors(pieces, result)
 
   var laid = List<Piece>()
@@ -152,12 +152,7 @@ fn laid_along(line: Size, track: Track, pieces: [Piece], facings: Facings) -> Li
     invariant laid.size >= at and keeps_its_colors(pieces, laid)
     invariant leads_between(laid, track[0], track[at])
 
-    own = Piece {
-      ..pieces[(at - 1).clamp(0, pieces.size - 1)],
-      start: track[at],
-      end: track[at + 1],
-    }
-
+    own = piece_on(track, at, pieces)
     left: Side = if bridges_backward(track, at) { :right } else { :left }
     var rest = faced(own, Facing { start: own.start, left, right: left.other() })
     if facings.get(Leg { line, at }) is some(along_leg) {

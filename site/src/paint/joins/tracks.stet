@@ -1,18 +1,9 @@
-// The courses of a layer's lines, filed by place, so that what's near a join is quick to find.
+// The tracks of a layer's lines, filed by place, so that what's near a join is quick to find.
 import ../../drawing/line { page_height, page_width }
 import ../grid { Point, fine_per_unit }
 import ../pieces { Piece }
 import ./contact { touches }
-
-// A track has the points of a line's pieces, and then each end a second time. That spare point can
-// be moved to carry the line further.
-pub type Track = List<Point> where it.size >= 4
-
-// One of a line's two ends. `line` is an index into the layer's lines.
-pub data End { line: Size, is_last: Bool }
-
-// The part of a line's track from its point `at` to the next.
-pub data Leg { line: Size, at: Size }
+import ./track { End, Leg, Track, is_track_for, track_of }
 
 const bin_size = 8 * fine_per_unit
 const bin_columns = page_width * fine_per_unit / bin_size + 1
@@ -32,7 +23,7 @@ pub spec fn has_leg(all: [Track], leg: Leg) -> Bool {
 pub fn Tracks.of(drawn: [List<Piece>]) -> Tracks {
   proved require every pieces in drawn { pieces.size > 0 }
   claim result.all.size == drawn.size and every line, pieces in drawn {
-    result.all[line].size == pieces.size + 3
+    is_track_for(pieces, result.all[line])
       and result.tip(End { line, is_last: false }) == pieces[0].start
       and result.tip(End { line, is_last: true }) == pieces[pieces.size - 1].end
   }
@@ -42,13 +33,6 @@ pub fn Tracks.of(drawn: [List<Piece>]) -> Tracks {
   for line, track in all { file(edit bins, line, track, 0, track.size - 1) }
 
   Tracks { all, bins }
-}
-
-fn track_of(pieces: [Piece]) -> Track {
-  proved require pieces.size > 0
-
-  start = pieces[0].start
-  [start, start] + pieces.map(piece => piece.end) + [pieces[pieces.size - 1].end]
 }
 
 // Files the legs between two points of a track. They may still be listed where they were before.

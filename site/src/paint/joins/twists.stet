@@ -7,11 +7,12 @@ import ../grid { Point }
 import ../pieces { Piece }
 import ../pigment { Paint }
 import ../tint { fully_clear }
-import ./bends { middle_of, points_beside }
+import ./bends { points_beside }
 import ./contact { is_untangled, is_within }
 import ./ends { Join }
 import ./tangles { cuts_in, sides_faced }
-import ./tracks { End, Leg, Track, Tracks }
+import ./track { End, Leg, Track, counted_from, middle_of }
+import ./tracks { Tracks }
 
 // A twist may go this far from its join, and further for as long as the lines run side by side.
 const widest_twist = 30
@@ -99,7 +100,7 @@ fn points_near(track: Track) -> Size {
 fn steps_from(end: End, inward: Track, legs: Size) -> List<Step> {
   List
     .filled_by(min(legs, middle_of(inward)), at => Step {
-      leg: Leg { line: end.line, at: if end.is_last { inward.size - 2 - at } else { at } },
+      leg: Leg { line: end.line, at: counted_from(end, inward, at) },
       is_forward: not end.is_last,
       start: inward[at],
       end: inward[at + 1],

@@ -1,7 +1,7 @@
 // Lines that meet end to end make one unbroken run of rails.
 import ../grid { Point }
 import ../joins/joins { tip_of }
-import ../joins/tracks { End }
+import ../joins/track { End }
 import ../pieces { Piece }
 import ./fences { Post, Rail, is_tight, meets }
 
