@@ -1,14 +1,13 @@
 // Closes the gaps between ends that join. This changes the pieces that are painted, and never the
 // lines themselves.
-import ../../drawing/line { Line, Side }
+import ../../drawing/line { Line }
 import ../grid { Point }
 import ../pieces { Origin, Piece, pieces_of }
 import ./bends { bend }
-import ./contact { doubles_back }
 import ./ends { Join, has_loose_ends, is_closed, joins_of }
+import ./facings { Facings, LegFacing, faced, facings_of }
 import ./track { End, Leg, Track, is_track_for, piece_on }
 import ./tracks { Tracks }
-import ./twists { Facing, Facings, hide_twists }
 
 pub fn joins_in(lines: [Line]) -> List<Join> {
   claim every join in result { has_loose_ends(join, lines) }
@@ -71,8 +70,7 @@ pub fn joined_pieces(lines: [Line]) -> List<List<Piece>> {
   joins = joins_of(lines, tracks)
   prove every join in joins { has_loose_ends(join, lines) }
   close(edit tracks, joins)
-  var facings: Facings = Map()
-  for join in joins { hide_twists(edit facings, join, tracks, pieces) }
+  facings = facings_of(joins, tracks, pieces)
   var has_join = List.filled(lines.size, false)
   for at, join in joins {
     invariant has_join.size == lines.size
@@ -153,15 +151,13 @@ fn laid_along(line: Size, track: Track, pieces: [Piece], facings: Facings) -> Li
     invariant leads_between(laid, track[0], track[at])
 
     own = piece_on(track, at, pieces)
-    left: Side = if bridges_backward(track, at) { :right } else { :left }
-    var rest = faced(own, Facing { start: own.start, left, right: left.other() })
-    if facings.get(Leg { line, at }) is some(along_leg) {
-      for facing in along_leg {
-        invariant rest.end == own.end and keeps_its_colors(pieces, [rest])
+    facing = facings.get(Leg { line, at }) else LegFacing {}
+    var rest = faced(own, facing.first)
+    for cut in facing.cuts {
+      invariant rest.end == own.end and keeps_its_colors(pieces, [rest])
 
-        if facing.start != rest.start { laid.push(Piece { ..rest, end: facing.start }) }
-        rest = faced(own, facing)
-      }
+      laid.push(Piece { ..rest, end: cut.point })
+      rest = Piece { ..faced(own, cut.facing), start: cut.point }
     }
 
     laid.push(rest)
@@ -179,20 +175,4 @@ spec fn leads_between(pieces: [Piece], from: Point, to: Point) -> Bool {
   pieces[0].start == from
     and pieces[pieces.size - 1].end == to
     and every at in 1..pieces.size { pieces[at - 1].end == pieces[at].start }
-}
-
-fn faced(piece: Piece, facing: Facing) -> Piece {
-  Piece {
-    ..piece,
-    start: facing.start,
-    left: piece.paint(facing.left),
-    right: piece.paint(facing.right),
-    origin: Origin { ..piece.origin, left: facing.left, right: facing.right },
-  }
-}
-
-// A bridge that runs back along its own line has that line's left on its right.
-fn bridges_backward(track: Track, at: Size) -> Bool {
-  (at == 0 and doubles_back(track[2], track[1], track[0]))
-    or (at == track.size - 2 and doubles_back(track[at - 1], track[at], track[at + 1]))
 }

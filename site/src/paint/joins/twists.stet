@@ -2,7 +2,6 @@
 // could part them. Such a twist lies to one side of the lines, and would show both their colors
 // there. So each of its banks takes the color of the side that it faces. No wall is taken away, so
 // whatever is sealed against the twist stays sealed.
-import ../../drawing/line { Side }
 import ../grid { Point }
 import ../pieces { Piece }
 import ../pigment { Paint }
@@ -10,48 +9,48 @@ import ../tint { fully_clear }
 import ./bends { points_beside }
 import ./contact { is_untangled, is_within }
 import ./ends { Join }
+import ./facings { Facing }
 import ./tangles { cuts_in, sides_faced }
 import ./track { End, Leg, Track, counted_from, middle_of }
-import ./tracks { Tracks }
 
 // A twist may go this far from its join, and further for as long as the lines run side by side.
 const widest_twist = 30
 
-// From `start` on, these are the banks whose colors a leg shows on its left and its right.
-pub data Facing { start: Point, left: Side, right: Side }
-
-// Each leg's facings are in order along it.
-pub type Facings = Map<Leg, List<Facing>>
-
 // A part of the way along the first line to the join, and on along the second. That way may go
 // against the direction that a line was drawn in.
-data Step { leg: Leg, is_forward: Bool, start: Point, end: Point }
+pub data Step { leg: Leg, is_forward: Bool, start: Point, end: Point, facing: Facing = Facing {} }
 
-// `drawn` has each line's pieces.
-pub fn hide_twists(edit facings: Facings, join: Join, tracks: Tracks, drawn: [List<Piece>]) {
-  proved require join.first.line < tracks.all.size, join.second.line < tracks.all.size
-  proved require drawn.size == tracks.all.size, every pieces in drawn { pieces.size > 0 }
+fn Step.reversed(self) -> Step {
+  Step {
+    leg: @leg,
+    is_forward: not @is_forward,
+    start: @end,
+    end: @start,
+    facing: @facing.reversed(),
+  }
+}
 
-  first = tracks.inward(join.first)
-  second = tracks.inward(join.second)
+// The steps in and round a join's twist, if it has one that can be hidden. Each line's go the way
+// that it was drawn. The tracks start from the join, and `drawn` has each line's pieces.
+pub fn twist_at(join: Join, first: Track, second: Track, drawn: [List<Piece>]) -> List<Step> {
+  proved require join.first.line < drawn.size, join.second.line < drawn.size
+  proved require every pieces in drawn { pieces.size > 0 }
+
   are_side_by_side = points_beside(first, second) >= points_near(first)
   if is_retraced(paints_at(join.first, drawn), paints_at(join.second, drawn), are_side_by_side) {
-    return
+    return []
   }
 
   whole = steps_through(join, first, second)
-  if is_untangled(path_of(whole)) { return }
-  steps = cut_where_they_meet(whole)
-  sides = sides_faced(path_of(steps)) else return
-  for at, step in steps {
-    (left, right) = sides[at]
-    edit along_leg = facings.get_or_insert(step.leg, [])
-    if step.is_forward {
-      along_leg.push(Facing { start: step.start, left, right })
-    } else {
-      along_leg.insert(0, Facing { start: step.end, left: right.other(), right: left.other() })
-    }
+  if is_untangled(path_of(whole)) { return [] }
+  var steps = cut_where_they_meet(whole)
+  sides = sides_faced(path_of(steps)) else return []
+  for at, edit step in steps {
+    step.facing = Facing { left: sides[at].0, right: sides[at].1 }
   }
+
+  steps.filter(step => step.is_forward)
+    + steps.filter(step => not step.is_forward).reversed().map(Step.reversed)
 }
 
 // What's on the left and the right of someone who walks to an end.
@@ -82,11 +81,8 @@ fn contrast(first: Paint, second: Paint) -> Int {
 
 fn steps_through(join: Join, first: Track, second: Track) -> List<Step> {
   legs = max(legs_in_reach(first, second), legs_in_reach(second, first))
-  arriving = steps_from(join.first, first, legs).reversed().map(step => {
-    Step { ..step, is_forward: not step.is_forward, start: step.end, end: step.start }
-  })
-
-  arriving + steps_from(join.second, second, legs)
+  steps_from(join.first, first, legs).reversed().map(Step.reversed)
+    + steps_from(join.second, second, legs)
 }
 
 fn legs_in_reach(track: Track, other: Track) -> Size {
