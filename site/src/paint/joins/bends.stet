@@ -3,7 +3,7 @@
 // So they're bent until the ends themselves meet, as far as that disturbs no other line.
 import ../grid { Point, farthest }
 import ./contact { crossings, is_untangled, is_within, side_of }
-import ./ends { Join, is_closed, is_inside_page, moves_only, widest_gap }
+import ./ends { Join, is_closed, is_inside_page, is_joined, moves_only, widest_gap }
 import ./track { End, Leg, Track, bent_to, counted_from, end_piece, middle_of }
 import ./tracks { Tracks, has_leg }
 
@@ -15,8 +15,30 @@ const fewest_legs = 3
 data Tail { end: End, bridged: List<Point>, bent: List<Point>, anchor: Size }
   where bent.size == bridged.size and 0 < anchor < bent.size
 
+pub fn close_gaps(edit tracks: Tracks, joins: [Join]) {
+  proved require every join in joins { join.first.line < join.second.line < tracks.all.size }
+  proved require every a in joins {
+    every b in joins { a == b or not (a.has(b.first) or a.has(b.second)) }
+  }
+
+  claim tracks.matches(old tracks) and every join in joins { is_closed(join, tracks) }
+  claim every end: End {
+    is_joined(end, joins) or tracks.tip(end) == (old tracks).tip(end)
+  }
+
+  // Every gap is bridged first, so that no bend can stray into one.
+  for join in joins {
+    tracks.reroute(join.first, [join.middle()])
+    tracks.reroute(join.second, [join.middle()])
+  }
+
+  for join in joins {
+    if join.gap.0 != join.gap.1 { bend(edit tracks, join) }
+  }
+}
+
 // The join has to be bridged already. It stays that way if there's no room to bend.
-pub fn bend(edit tracks: Tracks, join: Join) {
+fn bend(edit tracks: Tracks, join: Join) {
   proved require join.first.line < tracks.all.size, join.second.line < tracks.all.size
   proved require join.first.line != join.second.line
   claim tracks.matches(old tracks)

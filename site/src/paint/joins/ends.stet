@@ -25,6 +25,14 @@ pub fn Join.middle(self) -> Point {
 
 pub spec fn Join.has(self, end: End) -> Bool { @first == end or @second == end }
 
+pub spec fn is_joined(end: End, joins: [Join]) -> Bool {
+  any join in joins { join.has(end) }
+}
+
+pub spec fn has_a_join(line: Size, joins: [Join]) -> Bool {
+  any join in joins { join.first.line == line or join.second.line == line }
+}
+
 pub spec fn is_closed(join: Join, tracks: Tracks) -> Bool {
   meeting = tracks.tip(join.first) else return false
   join.is_around(meeting) and tracks.tip(join.second) == meeting

@@ -3,8 +3,8 @@
 import ../../drawing/line { Line }
 import ../grid { Point }
 import ../pieces { Origin, Piece, pieces_of }
-import ./bends { bend }
-import ./ends { Join, has_loose_ends, is_closed, joins_of }
+import ./bends { close_gaps }
+import ./ends { Join, has_a_join, has_loose_ends, is_joined, joins_of }
 import ./facings { Facings, LegFacing, faced, facings_of }
 import ./track { End, Leg, Track, is_track_for, piece_on }
 import ./tracks { Tracks }
@@ -13,14 +13,6 @@ pub fn joins_in(lines: [Line]) -> List<Join> {
   claim every join in result { has_loose_ends(join, lines) }
 
   joins_of(lines, Tracks.of(lines.map(pieces_of)))
-}
-
-spec fn is_joined(end: End, joins: [Join]) -> Bool {
-  any join in joins { join.has(end) }
-}
-
-spec fn has_a_join(line: Size, joins: [Join]) -> Bool {
-  any join in joins { join.first.line == line or join.second.line == line }
 }
 
 // Where a line's pieces start or stop.
@@ -64,42 +56,13 @@ pub fn joined_pieces(lines: [Line]) -> List<List<Piece>> {
       and every piece in result[line] { piece.softness == it.softness }
   }
 
-  var pieces = lines.map(pieces_of)
-  spec drawn = pieces
-  var tracks = Tracks.of(pieces)
+  drawn = lines.map(pieces_of)
+  var tracks = Tracks.of(drawn)
   joins = joins_of(lines, tracks)
   prove every join in joins { has_loose_ends(join, lines) }
-  close(edit tracks, joins)
-  facings = facings_of(joins, tracks, pieces)
-  var has_join = List.filled(lines.size, false)
-  for at, join in joins {
-    invariant has_join.size == lines.size
-      and every line, is_so in has_join { is_so == has_a_join(line, joins[..at]) }
-
-    has_join[join.first.line] = true
-    has_join[join.second.line] = true
-  }
-
-  prove every line, it in lines {
-    if it.is_loop or it.softness > 0 { not has_join[line] }
-  }
-
-  for line, track in tracks.all {
-    invariant pieces.size == lines.size and every other, it in pieces {
-      if other < line and has_join[other] {
-        follows(tracks.all[other], it) and keeps_its_colors(drawn[other], it)
-      } else {
-        it == drawn[other]
-      }
-    }
-
-    prove is_track_for(pieces[line], track)
-    if has_join[line] {
-      pieces[line] = laid_along(line, track, pieces[line], facings)
-    }
-  }
-
-  pieces
+  close_gaps(edit tracks, joins)
+  facings = facings_of(joins, tracks, drawn)
+  with_joined_lines_laid(drawn, joins, tracks, facings)
 }
 
 // Whether each painted piece is one of the drawn ones, apart from where it lies and which way its
@@ -119,26 +82,56 @@ pub spec fn keeps_its_colors(drawn: [Piece], painted: [Piece]) -> Bool {
   }
 }
 
-fn close(edit tracks: Tracks, joins: [Join]) {
-  proved require every join in joins { join.first.line < join.second.line < tracks.all.size }
-  proved require every a in joins {
-    every b in joins { a == b or not (a.has(b.first) or a.has(b.second)) }
+// Each line that joins another is laid along its track, and the rest stay as they're drawn.
+fn with_joined_lines_laid(
+  take pieces: List<List<Piece>>,
+  joins: [Join],
+  tracks: Tracks,
+  facings: Facings,
+) -> List<List<Piece>> {
+  proved require pieces.size == tracks.all.size
+  proved require every line, it in pieces { is_track_for(it, tracks.all[line]) }
+  proved require every join in joins { join.first.line < join.second.line < pieces.size }
+  claim result.size == (old pieces).size and every line, it in result {
+    if has_a_join(line, joins) {
+      follows(tracks.all[line], it) and keeps_its_colors((old pieces)[line], it)
+    } else {
+      it == (old pieces)[line]
+    }
   }
 
-  claim tracks.matches(old tracks) and every join in joins { is_closed(join, tracks) }
-  claim every end: End {
-    is_joined(end, joins) or tracks.tip(end) == (old tracks).tip(end)
+  has_join = lines_with_joins(joins, pieces.size)
+  for line, track in tracks.all {
+    invariant pieces.size == (old pieces).size and every other, it in pieces {
+      if other < line and has_join[other] {
+        follows(tracks.all[other], it) and keeps_its_colors((old pieces)[other], it)
+      } else {
+        it == (old pieces)[other]
+      }
+    }
+
+    if has_join[line] {
+      pieces[line] = laid_along(line, track, pieces[line], facings)
+    }
   }
 
-  // Every gap is bridged first, so that no bend can stray into one.
-  for join in joins {
-    tracks.reroute(join.first, [join.middle()])
-    tracks.reroute(join.second, [join.middle()])
+  pieces
+}
+
+fn lines_with_joins(joins: [Join], count: Size) -> List<Bool> {
+  proved require every join in joins { join.first.line < join.second.line < count }
+  claim result.size == count and every line, is_so in result { is_so == has_a_join(line, joins) }
+
+  var has_join = List.filled(count, false)
+  for at, join in joins {
+    invariant has_join.size == count
+      and every line, is_so in has_join { is_so == has_a_join(line, joins[..at]) }
+
+    has_join[join.first.line] = true
+    has_join[join.second.line] = true
   }
 
-  for join in joins {
-    if join.gap.0 != join.gap.1 { bend(edit tracks, join) }
-  }
+  has_join
 }
 
 fn laid_along(line: Size, track: Track, pieces: [Piece], facings: Facings) -> List<Piece> {
