@@ -1,6 +1,7 @@
 // The smooth path through a line's knots, as a chain of short straight pieces.
 import ./bank { Along, line_end }
 import ./line { Knot, Line, Side }
+import ./segment { side_from }
 import ./vector { Vector }
 
 // Pieces of about this length look like a curve.
@@ -22,9 +23,7 @@ pub fn Place.beside(self, side: Side, distance: F64) -> Vector {
   @point + @heading.turned_left() * (if side == :left { distance } else { -distance })
 }
 
-pub fn Place.side_of(self, point: Vector) -> Side {
-  if (point - @point).dot(@heading.turned_left()) >= 0.0 { :left } else { :right }
-}
+pub fn Place.side_of(self, point: Vector) -> Side { side_from(@point, @heading, point) }
 
 pub fn Curve.of(line: Line) -> Curve {
   claim identical(result.samples[0].point, line.knots[0].point())

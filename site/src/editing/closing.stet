@@ -1,5 +1,6 @@
 // Drops the twist that a stroke gets by running past its start. A ring is a trail that has closed,
 // so its last point leads on to its first.
+import ../drawing/segment { meeting_of }
 import ../drawing/vector { Vector }
 
 // This is in page units. A twist at a ring's start that's any smaller is a slip of the hand.
@@ -19,7 +20,7 @@ fn without_a_twist(ring: [Vector]) -> List<Vector>? {
   for (earlier, first) in steps {
     for (later, second) in steps {
       if not (1 < later - earlier < ring.size - 1) { continue }
-      crossing = crossing_of(first, second) else continue
+      crossing = meeting_of(first, second) else continue
 
       // A crossing parts the ring in two, and the twist is the shorter.
       between = [crossing] + ring[earlier + 1..later + 1]
@@ -30,18 +31,4 @@ fn without_a_twist(ring: [Vector]) -> List<Vector>? {
   }
 
   none
-}
-
-// Two steps count as crossing even if it's at the very end of one.
-fn crossing_of(a: [Vector; 2], b: [Vector; 2]) -> Vector? {
-  share = try share_at(a, b)
-  _ = try share_at(b, a)
-  a[0] + (a[1] - a[0]) * share
-}
-
-// How far along a step it comes into line with `way`, from 0 to 1.
-fn share_at(step: [Vector; 2], way: [Vector; 2]) -> F64? {
-  across = (way[1] - way[0]).turned_left()
-  (from, to) = ((step[0] - way[0]).dot(across), (step[1] - way[0]).dot(across))
-  if from * to > 0.0 or (from - to).abs() < 1e-6 { none } else { from / (from - to) }
 }

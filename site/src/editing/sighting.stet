@@ -2,6 +2,7 @@
 // be joined, or hidden by others that they lie along.
 import ../drawing/curve { Curve, Place }
 import ../drawing/line { Line, Side, page_height, page_width }
+import ../drawing/segment { side_from }
 import ../drawing/vector { Vector }
 import ../paint/crossings { links_crossed }
 import ../paint/grid { finished_grid }
@@ -114,9 +115,7 @@ fn only_bank_facing(point: Vector, piece: Piece, line: Size, painted: [PaintedLi
 
 fn bank_facing(point: Vector, piece: Piece) -> Side {
   (start, end) = (position_of(piece.start), position_of(piece.end))
-  piece.origin.bank(
-    if (point - start).dot((end - start).turned_left()) >= 0.0 { :left } else { :right }
-  )
+  piece.origin.bank(side_from(start, end - start, point))
 }
 
 fn nearest_on(piece: Piece, point: Vector) -> Vector {

@@ -3,6 +3,7 @@
 // `pixel` is the size of one in page units.
 import ../drawing/curve { Curve }
 import ../drawing/line { Knot, Line, page_height, page_width }
+import ../drawing/segment { cut_across }
 import ../drawing/vector { Vector }
 import ./closing { smallest_twist, untwisted }
 
@@ -149,18 +150,12 @@ fn crossing_spans(path: Curve) -> Set<Int> {
 
 // An earlier step that this one crosses. A step has the index of the point that it leads to.
 fn step_crossed_by(later: Int, path: [Vector]) -> Int? {
+  step = [path[later - 1], path[later]]
   for earlier in 1..later - 1 {
-    (a, b, c, d) = (path[earlier - 1], path[earlier], path[later - 1], path[later])
-    if separates(a, b, c, d) and separates(c, d, a, b) { return earlier }
+    if cut_across([path[earlier - 1], path[earlier]], step) { return earlier }
   }
 
   none
-}
-
-// Whether two points are on opposite sides of the way from `start` to `end`, beyond any rounding.
-fn separates(start: Vector, end: Vector, first: Vector, second: Vector) -> Bool {
-  across = (end - start).turned_left()
-  (first - start).dot(across) * (second - start).dot(across) < -1e-9
 }
 
 pub fn snapped_to_edge(point: Vector, pixel: F64) -> Vector {

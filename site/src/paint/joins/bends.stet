@@ -2,7 +2,7 @@
 // run past each other they stick out, and beyond their crossing each shows its inner color outside.
 // So they're bent until the ends themselves meet, as far as that disturbs no other line.
 import ../grid { Point, farthest }
-import ./contact { crossings, is_untangled, is_within, side_of }
+import ./contact { crossings, is_untangled, is_within, offsets_from }
 import ./ends { Join, is_closed, is_inside_page, is_joined, moves_only, widest_gap }
 import ./track { End, Leg, Track, bent_to, counted_from, end_piece, middle_of }
 import ./tracks { Tracks, has_leg }
@@ -76,9 +76,9 @@ fn tails_for(join: Join, tracks: Tracks) -> (Tail, Tail)? {
 
 // Where two lines would meet if each were only lengthened or shortened, which keeps their shape.
 fn corner_of(first: Track, second: Track) -> Point? {
-  ([end, behind], [other_end, other_behind]) = (end_piece(first), end_piece(second))
-  end_side = F64(side_of(other_end, other_behind, end))
-  behind_side = F64(side_of(other_end, other_behind, behind))
+  [end, behind] = end_piece(first)
+  offsets = offsets_from(end_piece(second), [end, behind])
+  (end_side, behind_side) = (F64(offsets.0), F64(offsets.1))
   if end_side == behind_side { return none }
   share = end_side / (end_side - behind_side)
   Point {

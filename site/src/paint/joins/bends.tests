@@ -7,7 +7,7 @@ import ../areas { areas_of }
 import ../grid { Grid, draft_grid, finished_grid }
 import ../pieces { all_pieces, pieces_of }
 import ../sheet { Sheet }
-import ./contact { side_of }
+import ./contact { offset_from }
 import ./joins { joined_pieces }
 
 // Whether each area is bordered by one color, which is how paint comes to be exact.
@@ -102,7 +102,7 @@ fn sticks_out(lines: [Line]) -> Bool { joined_pieces(lines)[0].any(piece => piec
 fn stays_below(x: Int, y: Int, lines: [Line]) -> Bool {
   point = Point { x: x * 1000, y: y * 1000 }
   piece = joined_pieces(lines)[0].first_where(it => it.end.x >= point.x) else return false
-  side_of(piece.start, piece.end, point) < 0 or piece.end.y == 200_000
+  offset_from(piece.start, piece.end, point) < 0 or piece.end.y == 200_000
 }
 
 test "a line that goes right across a corner doesn't stop it from bending" {

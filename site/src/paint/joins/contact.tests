@@ -4,13 +4,14 @@ type Step = Int where 0 <= it <= 4
 fn points_at(places: [(Step, Step)]) -> List<Point> { places.map(((x, y)) => Point { x, y }) }
 
 fn lies_on(point: Point, start: Point, end: Point) -> Bool {
-  side_of(start, end, point) == 0
+  offset_from(start, end, point) == 0
     and min(start.x, end.x) <= point.x <= max(start.x, end.x)
     and min(start.y, end.y) <= point.y <= max(start.y, end.y)
 }
 
 fn segments_meet(a: Point, b: Point, c: Point, d: Point) -> Bool {
-  (side_of(a, b, c) * side_of(a, b, d) < 0 and side_of(c, d, a) * side_of(c, d, b) < 0)
+  (offset_from(a, b, c) * offset_from(a, b, d) < 0
+      and offset_from(c, d, a) * offset_from(c, d, b) < 0)
     or [a, b].any(end => lies_on(end, c, d))
     or [c, d].any(end => lies_on(end, a, b))
 }

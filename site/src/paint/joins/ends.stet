@@ -2,7 +2,7 @@
 import ../../drawing/line { Line, page_height, page_width }
 import ../grid { Point, fine_per_unit }
 import ../pieces { is_at, point_at }
-import ./contact { is_within, side_of, squared_distance, touches }
+import ./contact { is_within, offsets_from, squared_distance, touches }
 import ./track { End, Leg }
 import ./tracks { Tracks, has_leg }
 
@@ -201,6 +201,6 @@ fn stops_on(leg: Leg, own: Candidate, other: Point, tracks: Tracks) -> Bool {
   wall = tracks.ends_of(leg)
   if not touches(wall, [own.point]) { return false }
   behind = tracks.inward(own.end).first_where(point => point != own.point) else return false
-  sides = [behind, other].map(point => side_of(wall[0], wall[1], point))
-  sides.all(side => side < 0) or sides.all(side => side > 0)
+  (own_side, other_side) = offsets_from(wall, [behind, other])
+  max(own_side, other_side) < 0 or min(own_side, other_side) > 0
 }

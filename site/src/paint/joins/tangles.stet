@@ -1,10 +1,11 @@
 // Works out which side of a path is which, where it crosses itself or doubles back. A path's step
 // `at` goes from that point to the next, and no step is of no length.
 import ../../drawing/line { Side }
+import ../../drawing/segment { rightward_crossing }
 import ../../drawing/vector { Vector }
 import ../grid { Fine, Point }
 import ../pieces { position_of }
-import ./contact { longest_step, side_of, span_between, squared_distance, touches }
+import ./contact { cut_across, longest_step, offsets_from, span_between, squared_distance, touches }
 
 // For each step, its two ends and the places where others meet it, in order.
 pub fn cuts_in(path: [Point]) -> List<List<Point>> {
@@ -46,11 +47,12 @@ const many_points = 100
 // The crossing is kept exactly on one of the steps if it can be, since another line may lie along
 // that.
 fn crossing_of(a: [Point; 2], b: [Point; 2]) -> Point? {
-  if not cuts_across(a, b) or not cuts_across(b, a) { return none }
+  if not cut_across(a, b) { return none }
   is_on_a = (points_on(a), a[0].x, a[0].y) > (points_on(b), b[0].x, b[0].y)
   ([start, end], across) = if is_on_a { (a, b) } else { (b, a) }
-  var part = i128(side_of(across[0], across[1], start).abs())
-  var whole = part + side_of(across[0], across[1], end).abs()
+  (from, to) = offsets_from(across, [start, end])
+  var part = i128(from.abs())
+  var whole = part + to.abs()
   count = points_on([start, end])
   if count >= many_points { (part, whole) = (part * count / whole, i128(count)) }
   Point {
@@ -60,11 +62,6 @@ fn crossing_of(a: [Point; 2], b: [Point; 2]) -> Point? {
 }
 
 fn points_on(step: [Point; 2]) -> Int { (step[1].x - step[0].x).gcd(step[1].y - step[0].y) }
-
-fn cuts_across(step: [Point; 2], way: [Point; 2]) -> Bool {
-  (from, to) = (side_of(way[0], way[1], step[0]), side_of(way[0], way[1], step[1]))
-  min(from, to) < 0 < max(from, to)
-}
 
 // For each step, the sides of the whole path that its left and its right face. The path has to be
 // cut already. There's no answer if it starts or stops in the midst of a tangle.
@@ -93,7 +90,8 @@ fn side_after(count: i128) -> Side {
   if count > 0 { :right } else { :left }
 }
 
-// This is closer than two steps can pass without meeting.
+// This is closer than two steps can pass without meeting. It's far less than a fine unit, which is
+// why the walk can't be in whole numbers.
 const hair = 1e-8
 
 fn beside(start: Point, end: Point, side: Side) -> Vector {
@@ -102,13 +100,5 @@ fn beside(start: Point, end: Point, side: Side) -> Vector {
 }
 
 fn rightward_crossings(from: Vector, to: Vector, steps: [[Point; 2]]) -> Int {
-  steps.sum(step => {
-    (start, end) = (position_of(step[0]), position_of(step[1]))
-    if is_left_of(from, to, start) == is_left_of(from, to, end) { return 0 }
-    Int(is_left_of(start, end, from)) - Int(is_left_of(start, end, to))
-  })
-}
-
-fn is_left_of(start: Vector, end: Vector, point: Vector) -> Bool {
-  (point - start).dot((end - start).turned_left()) > 0.0
+  steps.sum(step => rightward_crossing([from, to], [position_of(step[0]), position_of(step[1])]))
 }
