@@ -25,19 +25,24 @@ pub fn Place.beside(self, side: Side, distance: F64) -> Vector {
 
 pub fn Place.side_of(self, point: Vector) -> Side { side_from(@point, @heading, point) }
 
-pub fn Curve.of(line: Line) -> Curve {
-  claim identical(result.samples[0].point, line.knots[0].point())
-  claim identical(result.samples[result.samples.size - 1].point, line.last_knot().point())
+pub fn Curve.of(line: Line) -> Curve { Curve.through(line.knots, line.is_loop) }
+
+pub fn Curve.through(knots: [Knot], is_loop: Bool) -> Curve {
+  require knots.size >= 2
+  claim identical(result.samples[0].point, knots[0].point())
+  claim identical(
+    result.samples[result.samples.size - 1].point,
+    knots[if is_loop { 0 } else { knots.size - 1 }].point(),
+  )
   claim result.samples[0].span == 0
-  claim result.samples[result.samples.size - 1].span
-    == line.knots.size - (if line.is_loop { 1 } else { 2 })
+  claim result.samples[result.samples.size - 1].span == knots.size - (if is_loop { 1 } else { 2 })
 
-  var last = Sample { point: line.knots[0].point(), distance: 0.0, span: 0 }
+  var last = Sample { point: knots[0].point(), distance: 0.0, span: 0 }
   var samples: List<Sample> = [last]
-  for span in 0..line.knots.size - (if line.is_loop { 0 } else { 1 }) {
-    invariant identical(samples[samples.size - 1].point, line.knots[span % line.knots.size].point())
+  for span in 0..knots.size - (if is_loop { 0 } else { 1 }) {
+    invariant identical(samples[samples.size - 1].point, knots[span % knots.size].point())
 
-    arc = Arc.between(line, span, (span + 1) % line.knots.size)
+    arc = Arc.between(knots, is_loop, span, (span + 1) % knots.size)
     steps = (arc.start.distance_to(arc.end) / piece_length).ceil().to_int_clamped(1, 2000)
     for step in 1..=steps {
       point = if step == steps { arc.end } else { arc.point_at(step, steps) }
@@ -118,16 +123,16 @@ fn curves_at(line: Line, index: Int) -> Bool {
   (back, here) = (line.knots[(index + count - 1) % count], line.knots[index])
   ahead = line.knots[(index + 1) % count]
   (here.x - back.x) * (ahead.y - here.y) != (here.y - back.y) * (ahead.x - here.x)
-    and heading_at(line, index) is not none
+    and heading_at(line.knots, line.is_loop, index) is not none
 }
 
 // The cubic Bézier curve from one knot to the next.
 data Arc { start: Vector, leaving: Vector, arriving: Vector, end: Vector }
 
-fn Arc.between(line: Line, from: Int, to: Int) -> Arc {
-  (start, end) = (line.knots[from].point(), line.knots[to].point())
+fn Arc.between(knots: [Knot], is_loop: Bool, from: Int, to: Int) -> Arc {
+  (start, end) = (knots[from].point(), knots[to].point())
   chord = end - start
-  (first, second) = (heading_at(line, from), heading_at(line, to))
+  (first, second) = (heading_at(knots, is_loop, from), heading_at(knots, is_loop, to))
 
   // An end that's free to point anywhere mirrors the other, which gives an even bend.
   leaving = first else mirrored(second else chord.unit(), chord.unit())
@@ -147,13 +152,13 @@ fn Arc.point_at(self, step: Int, steps: Int) -> Vector {
 }
 
 // The direction of the line as it passes a knot. There's none at a corner or a loose end.
-fn heading_at(line: Line, index: Int) -> Vector? {
-  count = line.knots.size
-  is_loose_end = not line.is_loop and (index == 0 or index == count - 1)
-  if is_loose_end or line.knots[index].is_corner { return none }
-  here = line.knots[index].point()
-  back = here - line.knots[(index + count - 1) % count].point()
-  ahead = line.knots[(index + 1) % count].point() - here
+fn heading_at(knots: [Knot], is_loop: Bool, index: Int) -> Vector? {
+  count = knots.size
+  is_loose_end = not is_loop and (index == 0 or index == count - 1)
+  if is_loose_end or knots[index].is_corner { return none }
+  here = knots[index].point()
+  back = here - knots[(index + count - 1) % count].point()
+  ahead = knots[(index + 1) % count].point() - here
 
   // The nearer neighbor counts for more, so that the line doesn't swing wide between close knots.
   (back.unit() * ahead.length().sqrt() + ahead.unit() * back.length().sqrt()).unit()

@@ -28,14 +28,19 @@ pub fn Pen.plain_line(self) -> Line {
   @line_through([1, 2].map(third => Knot { x: third * page_width / 3, y: page_height / 2 }))
 }
 
-fn Pen.line_through(self, take knots: List<Knot>) -> Line {
-  Line { knots, left: Bank.of_tint(@left), right: Bank.of_tint(@right), softness: @softness }
+fn Pen.line_through(self, take knots: List<Knot>, is_loop: Bool = false) -> Line {
+  Line {
+    knots,
+    is_loop,
+    left: Bank.of_tint(@left),
+    right: Bank.of_tint(@right),
+    softness: @softness,
+  }
 }
 
 pub fn Pen.finished_line(self, points: [Vector], pixel: F64, is_straight: Bool = false) -> Line? {
-  rough = try @rough_line(points)
-  if is_straight { return straightened(rough, points, pixel) }
-  drawn = try fitted(rough, points, pixel)
+  course = try if is_straight { straightened(points, pixel) } else { fitted(points, pixel) }
+  drawn = @line_through(course.knots, is_loop: course.is_loop)
   if has_clear_only_inside(drawn) {
     Line { ..drawn, left: drawn.right, right: drawn.left }
   } else {

@@ -2,7 +2,7 @@
 // closely but leaves out the hand's tremble. The lengths here are in pixels of the screen, and
 // `pixel` is the size of one in page units.
 import ../drawing/curve { Curve }
-import ../drawing/line { Knot, Line, page_height, page_width }
+import ../drawing/line { Knot, page_height, page_width }
 import ../drawing/segment { cut_across }
 import ../drawing/vector { Vector }
 import ./closing { smallest_twist, untwisted }
@@ -20,49 +20,52 @@ const smallest_loop = 12.0
 const corner_arm = 4
 const longest_overshoot = 15
 
-// Gives a line like `style` the trail's shape. A trail that went nowhere makes no line.
-pub fn fitted(style: Line, trail: [Vector], pixel: F64) -> Line? {
+// All that a trail settles about a line. The pen gives it the rest.
+pub data Course { knots: List<Knot>, is_loop: Bool } where knots.size >= 2
+
+fn Course.curve(self) -> Curve { Curve.through(@knots, @is_loop) }
+
+// A trail that went nowhere makes no line.
+pub fn fitted(trail: [Vector], pixel: F64) -> Course? {
   var points = evenly_spaced(trail, spacing * pixel)
   if points.size < 3 { return none }
-  if closing_index(points, pixel) is some(end) {
-    return loop_along(style, points[..end + 1], pixel)
-  }
+  if closing_index(points, pixel) is some(end) { return loop_along(points[..end + 1], pixel) }
 
   for end in [0, points.size - 1] { points[end] = snapped_to_edge(points[end], pixel) }
-  line_along(style, points, pixel, is_loop: false)
+  course_along(points, pixel, is_loop: false)
 }
 
 // The same for a trail that's to be one straight line. Both its ends could snap to one place.
-pub fn straightened(style: Line, trail: [Vector], pixel: F64) -> Line? {
+pub fn straightened(trail: [Vector], pixel: F64) -> Course? {
   points = evenly_spaced(trail, spacing * pixel)
   if points.size < 3 { return none }
   knots = [0, points.size - 1].map(end => Knot.at(snapped_to_edge(points[end], pixel)))
-  if knots[0] == knots[1] { none } else { Line { ..style, knots } }
+  if knots[0] == knots[1] { none } else { Course { knots, is_loop: false } }
 }
 
-fn loop_along(style: Line, points: [Vector], pixel: F64) -> Line {
+fn loop_along(points: [Vector], pixel: F64) -> Course {
   // With no crossing to close at, the last few points are left out, to ease the way to the start.
   eased = points[..points.size - 1 - corner_arm / 2]
   ring = untwisted(points) else untwisted(eased) else eased.list()
-  whole = line_along(style, ring, pixel, is_loop: true)
+  whole = course_along(ring, pixel, is_loop: true)
   if not has_a_twist(whole) or crosses_itself(ring + [ring[0]]) { return whole }
 
   // A hook or a sliver at the start can be too fine for the curve, which then has to start later.
   for start in 1..ring.size / 4 {
     if ring[start].distance_to(ring[0]) >= smallest_twist { break }
-    shorter = line_along(style, ring[start..], pixel, is_loop: true)
+    shorter = course_along(ring[start..], pixel, is_loop: true)
     if not has_a_twist(shorter) { return shorter }
   }
 
   whole
 }
 
-fn has_a_twist(it: Line) -> Bool {
-  samples = Curve.of(it).samples
+fn has_a_twist(it: Course) -> Bool {
+  samples = it.curve().samples
   untwisted(samples[..samples.size - 1].map(sample => sample.point)) is not none
 }
 
-fn line_along(style: Line, points: [Vector], pixel: F64, is_loop: Bool) -> Line {
+fn course_along(points: [Vector], pixel: F64, is_loop: Bool) -> Course {
   corners = corners_of(points, is_loop)
   is_outline = is_loop and not crosses_itself(points + [points[0]])
   var chosen = corners + [0]
@@ -72,8 +75,8 @@ fn line_along(style: Line, points: [Vector], pixel: F64, is_loop: Bool) -> Line 
     chosen.sort()
     chosen.dedup()
     knots = chosen.map(index => Knot.at(points[index], is_corner: corners.has(index)))
-    line = Line { ..style, knots, is_loop }
-    path = Curve.of(line)
+    course = Course { knots, is_loop }
+    path = course.curve()
 
     // The curve's samples are a little way apart, so even a perfect fit seems to miss slightly.
     var strays = strays_from(path, points, chosen, max(tolerance * pixel, 2.5))
@@ -86,7 +89,7 @@ fn line_along(style: Line, points: [Vector], pixel: F64, is_loop: Bool) -> Line 
       })
     }
 
-    if strays.is_empty() { return line }
+    if strays.is_empty() { return course }
     chosen.extend(strays)
   }
 }

@@ -1,13 +1,20 @@
 import math { tau }
 import random
+import ../drawing/line { Line }
 import ../paint/areas { areas_of }
 import ../paint/grid { draft_grid }
 import ../paint/sheet { Sheet }
-import ../testing/colors { red }
-import ../testing/figures { through }
+import ../paint/tint { Tint }
+import ../testing/colors { blue, red }
+import ./pen { Pen }
+
+// The line is red on its left.
+fn drawn(trail: [Vector], pixel: F64) -> Line? {
+  Pen { left: Tint { color: red }, right: Tint { color: blue } }.finished_line(trail, pixel)
+}
 
 fn fit(points: [(Int, Int)]) -> Line? {
-  fitted(through([(0, 0), (1, 1)]), points.map(((x, y)) => Vector { x: F64(x), y: F64(y) }), 1.0)
+  drawn(points.map(((x, y)) => Vector { x: F64(x), y: F64(y) }), 1.0)
 }
 
 fn knots_of(points: [(Int, Int)]) -> List<(Int, Int)> {
@@ -91,8 +98,7 @@ fn Blade.trail(self, pixel: F64) -> List<Vector> {
 test "a closed stroke shows only its outer color to the rest of the page" (blade: Blade) {
   set_time_limit(120s)
   pixel = each(1.3, 3.5)
-  outline = fitted(through([(0, 0), (1, 1)], left: red), blade.trail(pixel), pixel)
-    else panic("it's long enough")
+  outline = drawn(blade.trail(pixel), pixel) else panic("it's long enough")
   expect shows_only_red(outline)
 }
 
@@ -124,8 +130,7 @@ test "a stroke that closes at a tip has few knots, and no twist under 30 units" 
   (before, past) = (38.0 * dice.float() - 10.0, 38.0 * dice.float() - 10.0)
   trail = any_pointed(edit dice, before, past)
   if trail[0].distance_to(trail[trail.size - 1]) >= 28.0 { return }
-  outline = fitted(through([(0, 0), (1, 1)], left: red), trail, [0.8, 1.3, 3.5][dice.below(3)])
-    else panic("it's long enough")
+  outline = drawn(trail, [0.8, 1.3, 3.5][dice.below(3)]) else panic("it's long enough")
   if outline.is_loop { expect outline.knots.size <= 20 and shows_only_red(outline) }
 }
 
@@ -134,7 +139,7 @@ test "a twist at a stroke's start stays if it's 30 units across or more" {
   trail = [(-0.1, -F64(length)), (0.1, 300.0), (-0.1, 300.0), (0.1, -F64(length))].map(
     ((lean, y)) => middle + Vector { x: lean * y.abs(), y }
   )
-  outline = fitted(through([(0, 0), (1, 1)]), trail, each(0.8, 1.3)) else panic("it's long enough")
+  outline = drawn(trail, each(0.8, 1.3)) else panic("it's long enough")
   expect outline.is_loop and shows_only_red(outline) == not stays
 }
 
@@ -145,7 +150,7 @@ test "a stroke gets no twist from a hook at its start, or from ending just besid
   )
 
   trail = points.map(((x, y)) => Vector { x: F64(x), y: F64(y) })
-  outline = fitted(through([(0, 0), (1, 1)]), trail, 1.291) else panic("it's long enough")
+  outline = drawn(trail, 1.291) else panic("it's long enough")
   expect outline.is_loop and not crosses_itself(Curve.of(outline).samples.map(it => it.point))
 }
 
@@ -163,7 +168,7 @@ fn fit_circle(diameter: Int, overshoot: Int, pixel: F64 = 1.0) -> Line {
     middle + Vector { x: angle.cos(), y: angle.sin() } * (radius * pixel)
   })
 
-  fitted(through([(0, 0), (1, 1)]), trail, pixel) else panic("it's long enough")
+  drawn(trail, pixel) else panic("it's long enough")
 }
 
 // Whether a line is a loop that goes clockwise round the middle of the page, and never turns back.
