@@ -9,7 +9,7 @@ import ./pen { Pen }
 import ./recolor { Brush }
 import ./reshape { add_knot, drag_all_by, drag_by }
 import ./sighting { painted_lines, spot_in_view }
-import ./trail { snapped_to_edge }
+import ./snapping { snapped_to_edge }
 
 // A haul moves the whole of the current layer.
 pub type Gesture =

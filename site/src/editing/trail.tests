@@ -1,11 +1,13 @@
 import math { tau }
 import random
+import ../drawing/curve { Curve }
 import ../drawing/line { Line }
 import ../paint/areas { areas_of }
 import ../paint/grid { draft_grid }
 import ../paint/sheet { Sheet }
 import ../paint/tint { Tint }
 import ../testing/colors { blue, red }
+import ./fitting { form_of_ring }
 import ./pen { Pen }
 
 // The line is red on its left.
@@ -69,7 +71,7 @@ test "any stroke is followed closely" (spots: [(Spot, Spot); 6]) {
   if line.is_loop { return }
   path = Curve.of(line)
   for point in evenly_spaced(points.map(((x, y)) => Vector { x: F64(x), y: F64(y) }), spacing) {
-    expect path.place_nearest(point).point.distance_to(point) <= tolerance
+    expect path.place_nearest(point).point.distance_to(point) <= 3.5
   }
 }
 
@@ -124,7 +126,7 @@ fn any_pointed(edit dice: random.Rng, before: F64, past: F64) -> List<Vector> {
   [middle - out * before] + far_side + [middle - back * past]
 }
 
-test "a stroke that closes at a tip has few knots, and no twist under 30 units" (seed: u64) {
+test "a stroke that closes at a tip has few knots, and no curl under 30 units" (seed: u64) {
   set_time_limit(3m)
   var dice = random.new(seed)
   (before, past) = (38.0 * dice.float() - 10.0, 38.0 * dice.float() - 10.0)
@@ -134,7 +136,7 @@ test "a stroke that closes at a tip has few knots, and no twist under 30 units" 
   if outline.is_loop { expect outline.knots.size <= 20 and shows_only_red(outline) }
 }
 
-test "a twist at a stroke's start stays if it's 30 units across or more" {
+test "a curl at a stroke's start stays if it's 30 units across or more" {
   (length, stays) = each((20, false), (28, false), (31, true), (60, true))
   trail = [(-0.1, -F64(length)), (0.1, 300.0), (-0.1, 300.0), (0.1, -F64(length))].map(
     ((lean, y)) => middle + Vector { x: lean * y.abs(), y }
@@ -143,7 +145,7 @@ test "a twist at a stroke's start stays if it's 30 units across or more" {
   expect outline.is_loop and shows_only_red(outline) == not stays
 }
 
-test "a stroke gets no twist from a hook at its start, or from ending just beside its first side" {
+test "a stroke gets no curl from a hook at its start, or from ending just beside its first side" {
   points: List<(Int, Int)> = each(
     [(605, 210), (600, 200), (761, 500), (627, 500), (596, 188)].list(),
     [(600, 200), (630, 500), (476, 500), (610, 215)].list(),
@@ -151,7 +153,8 @@ test "a stroke gets no twist from a hook at its start, or from ending just besid
 
   trail = points.map(((x, y)) => Vector { x: F64(x), y: F64(y) })
   outline = drawn(trail, 1.291) else panic("it's long enough")
-  expect outline.is_loop and not crosses_itself(Curve.of(outline).samples.map(it => it.point))
+  path = Curve.of(outline).samples.map(it => it.point)
+  expect outline.is_loop and form_of_ring(path[..path.size - 1]) == :outline
 }
 
 test "a figure of eight keeps both its halves" {

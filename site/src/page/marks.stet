@@ -3,9 +3,10 @@ import ../drawing/curve { Curve, Place }
 import ../drawing/line { Line, Side }
 import ../drawing/vector { Vector }
 import ../editing/aim { handle_point }
+import ../editing/closing { closing_reach }
 import ../editing/editor { Selection }
 import ../editing/sighting { painted_lines, spot_in_view }
-import ../editing/trail { closing_reach, would_close }
+import ../editing/trail { would_close }
 import ../paint/tint { Tint }
 import ./studio
 
