@@ -15,14 +15,23 @@ import ./snapping { snapped_to_edge }
 pub type Gesture =
   | sketch(pen: Pen, points: List<Vector>, is_straight: Bool)
   | hold(Grip)
-  | haul(pressed_at: Vector, has_moved: Bool)
+  | haul(Press)
 
 // The selected line, or one of its handles, in the hand. `before` is that line at the press.
-pub data Grip { part: Part, before: Line, pressed_at: Vector, has_moved: Bool = false }
+pub data Grip { part: Part, before: Line, press: Press }
 pub type Part = whole_line | knot(index: Size) | stop(handle: Vector)
 
 // A press that wanders by fewer pixels than this is only a click, and moves nothing.
 const slack = 3.0
+
+pub data Press { point: Vector, has_moved: Bool = false }
+
+// How far the pointer has come since the press. There's no answer while it's still only a click.
+fn Press.follow(edit self, pointer: Pointer) -> Vector? {
+  shift = pointer.point - @point
+  if shift.length() > slack * pointer.pixel { @has_moved = true }
+  if @has_moved { shift } else { none }
+}
 
 // Selects what the pointer is on, and takes hold of it.
 pub fn grab(edit editor: Editor, pointer: Pointer) -> Gesture? {
@@ -36,7 +45,7 @@ pub fn grab(edit editor: Editor, pointer: Pointer) -> Gesture? {
     )
   }
 
-  :hold(Grip { part, before: try editor.selected_line(), pressed_at: pointer.point })
+  :hold(Grip { part, before: try editor.selected_line(), press: Press { point: pointer.point } })
 }
 
 // Colors the bank that shows at the pointer, and takes hold of that color to slide it along.
@@ -53,7 +62,7 @@ pub fn dab(edit editor: Editor, brush: Brush, pointer: Pointer) -> Gesture? {
   :hold(Grip {
     part: :stop(pointer.point),
     before: try editor.selected_line(),
-    pressed_at: pointer.point,
+    press: Press { point: pointer.point },
   })
 }
 
@@ -70,14 +79,11 @@ pub fn Gesture.drag(edit self, edit editor: Editor, pointer: Pointer) {
       preview_added(edit editor, pen.rough_line(points))
     }
     :hold(grip) => {
-      shift = pointer.point - grip.pressed_at
-      if shift.length() > slack * pointer.pixel { grip.has_moved = true }
-      if grip.has_moved { grip.carry(edit editor, shift, pointer.pixel) }
+      shift = grip.press.follow(pointer) else return
+      grip.carry(edit editor, shift, pointer.pixel)
     }
-    :haul(pressed_at, has_moved) => {
-      shift = pointer.point - pressed_at
-      if shift.length() > slack * pointer.pixel { has_moved = true }
-      if not has_moved { return }
+    :haul(press) => {
+      shift = press.follow(pointer) else return
       var lines = editor.committed_lines().list()
       drag_all_by(edit lines, whole_units(shift.x), whole_units(shift.y))
       editor.preview(lines)

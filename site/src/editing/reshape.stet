@@ -7,29 +7,17 @@ import ../drawing/line {
 // Moves a line as far as it can go without leaving the page altogether.
 pub fn move_by(edit line: Line, dx: Int, dy: Int) {
   claim is_only_moved(old line, line)
+  claim if stays_on_page(old line, dx, dy) { is_moved_by(old line, line, dx, dy) }
 
-  // It goes the whole way if that leaves it on the page.
-  claim if every knot in old line.knots {
-    0 <= knot.x + dx <= page_width and 0 <= knot.y + dy <= page_height
-  } {
-    line.knots[0].x == (old line.knots)[0].x + dx and line.knots[0].y == (old line.knots)[0].y + dy
-  }
-
-  (across, down) = allowed_step(line, dx, dy)
-  line = shifted(line, across, down)
+  var alone: List<Line> = [line]
+  move_all_by(edit alone, dx, dy)
+  line = copy alone[0]
 }
 
 // Moves lines together, as far as every one of them may go.
 pub fn move_all_by(edit lines: List<Line>, dx: Int, dy: Int) {
   claim are_moved_together(old lines, lines)
-  claim every at, before in old lines {
-    may_move(
-      before,
-      lines[at].knots[0].x - before.knots[0].x,
-      lines[at].knots[0].y - before.knots[0].y,
-    )
-  }
-
+  claim every at, before in old lines { was_free_to_move(before, lines[at]) }
   claim if every it in old lines { may_move(it, dx, dy) } {
     every at, it in lines { is_moved_by((old lines)[at], it, dx, dy) }
   }
@@ -82,6 +70,16 @@ spec fn may_move(line: Line, dx: Int, dy: Int) -> Bool {
     and (dy >= 0 or any knot in line.knots { knot.y + dy >= 0 })
 }
 
+spec fn was_free_to_move(before: Line, after: Line) -> Bool {
+  may_move(before, after.knots[0].x - before.knots[0].x, after.knots[0].y - before.knots[0].y)
+}
+
+spec fn stays_on_page(line: Line, dx: Int, dy: Int) -> Bool {
+  every knot in line.knots {
+    0 <= knot.x + dx <= page_width and 0 <= knot.y + dy <= page_height
+  }
+}
+
 // Whether a shift is part of the way that was wanted, or all of it.
 spec fn is_part_of(shift: Int, wanted: Int) -> Bool { min(wanted, 0) <= shift <= max(wanted, 0) }
 
@@ -91,49 +89,26 @@ const edge_hold = 40
 // Moves a line with the pointer. While an edge holds one of its ends, it only slides along that.
 pub fn drag_by(edit line: Line, dx: Int, dy: Int) {
   claim is_only_moved(old line, line)
-
-  // It goes the whole way if that leaves it on the page, and opens no narrow gap.
-  claim if (line.is_loop or every end in [old line.knots[0], old line.last_knot()] {
-    opens_no_narrow_gap(end, end.x + dx, end.y + dy)
-  })
-      and every knot in old line.knots {
-        0 <= knot.x + dx <= page_width and 0 <= knot.y + dy <= page_height
-      } {
-    line.knots[0].x == (old line.knots)[0].x + dx and line.knots[0].y == (old line.knots)[0].y + dy
+  claim if stays_on_page(old line, dx, dy) and leaves_no_gap(old line, dx, dy) {
+    is_moved_by(old line, line, dx, dy)
   }
 
-  // A drag never opens a narrow gap between an edge and an end that was on it or beyond it.
-  claim line.is_loop or every at in [0, line.knots.size - 1] {
-    opens_no_narrow_gap((old line.knots)[at], line.knots[at].x, line.knots[at].y)
-  }
+  claim left_no_gap(old line, line)
 
-  (free_x, free_y) = allowed_step(line, dx, dy)
-  (across, down) = held_step(ends_of(line), free_x, free_y)
-  line = shifted(line, across, down)
+  var alone: List<Line> = [line]
+  drag_all_by(edit alone, dx, dy)
+  line = copy alone[0]
 }
 
 // Moves lines together with the pointer. An edge that holds an end of one holds them all.
 pub fn drag_all_by(edit lines: List<Line>, dx: Int, dy: Int) {
   claim are_moved_together(old lines, lines)
-  claim every at, before in old lines {
-    may_move(
-      before,
-      lines[at].knots[0].x - before.knots[0].x,
-      lines[at].knots[0].y - before.knots[0].y,
-    )
-  }
-
+  claim every at, before in old lines { was_free_to_move(before, lines[at]) }
   claim if every it in old lines { may_move(it, dx, dy) and leaves_no_gap(it, dx, dy) } {
     every at, it in lines { is_moved_by((old lines)[at], it, dx, dy) }
   }
 
-  claim every at, before in old lines {
-    leaves_no_gap(
-      before,
-      lines[at].knots[0].x - before.knots[0].x,
-      lines[at].knots[0].y - before.knots[0].y,
-    )
-  }
+  claim every at, before in old lines { left_no_gap(before, lines[at]) }
 
   (free_x, free_y) = shared_step(lines, dx, dy)
   (across, down) = held_step(lines.flat_map(ends_of), free_x, free_y)
@@ -186,10 +161,15 @@ fn stopped_at_edge(coordinate: Int, shift: Int, page_size: Int) -> Int {
   if coordinate >= page_size and is_just_inside { page_size - coordinate } else { shift }
 }
 
+// A drag never opens a narrow gap between an edge and an end that was on it or beyond it.
 spec fn leaves_no_gap(line: Line, dx: Int, dy: Int) -> Bool {
   line.is_loop or every end in [line.knots[0], line.last_knot()] {
     opens_no_narrow_gap(end, end.x + dx, end.y + dy)
   }
+}
+
+spec fn left_no_gap(before: Line, after: Line) -> Bool {
+  leaves_no_gap(before, after.knots[0].x - before.knots[0].x, after.knots[0].y - before.knots[0].y)
 }
 
 spec fn opens_no_narrow_gap(end: Knot, x: Int, y: Int) -> Bool {

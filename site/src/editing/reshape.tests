@@ -8,9 +8,10 @@ test "a line moves freely until it would leave the page" {
   expect ring == circle(1250, -50, 50)
 }
 
-test "any line can be moved by any amount" (given: Line, dx: Int, dy: Int) {
-  var moved = copy given
+test "any line can be moved or dragged by any amount" (given: Line, dx: Int, dy: Int) {
+  var moved = copy given, dragged = copy given
   move_by(edit moved, dx, dy)
+  drag_by(edit dragged, dx, dy)
 }
 
 test "lines move together only as far as every one of them may" {
@@ -32,14 +33,4 @@ test "stopping one line's end on the edge doesn't leave another's just inside it
   var lines = each(given.list(), given.reversed())
   drag_all_by(edit lines, 70, 0)
   expect lines.sorted() == [-35, -5, 0].map(x => through([(x, 400), (615, 400)]))
-}
-
-test "a layer of one line moves just as that line does" (given: Line, dx: i16, dy: i16) {
-  var moved = copy given, dragged = copy given
-  var moved_layer: List<Line> = [given], dragged_layer: List<Line> = [given]
-  move_by(edit moved, dx, dy)
-  move_all_by(edit moved_layer, dx, dy)
-  drag_by(edit dragged, dx, dy)
-  drag_all_by(edit dragged_layer, dx, dy)
-  expect moved_layer == [moved] and dragged_layer == [dragged]
 }

@@ -5,7 +5,7 @@ import ../drawing/line { Side, Softness }
 import ../editing/aim { Pointer }
 import ../editing/change { Change, add_selected, delete_selected, duplicate_selected, nudge_layer }
 import ../editing/editor { Editor, Selection }
-import ../editing/gesture { Gesture, add_knot_under, dab, grab }
+import ../editing/gesture { Gesture, Press, add_knot_under, dab, grab }
 import ../editing/layering { LayerChange }
 import ../editing/pen { Pen }
 import ../editing/recolor { Brush }
@@ -74,7 +74,7 @@ pub fn press(id: Int, pointer: Pointer) {
     :draw => :sketch(@pen, [pointer.point], false)
     :adjust => grab(edit @editor, pointer)
     :recolor => dab(edit @editor, @brush, pointer)
-    :move => :haul(pointer.point, false)
+    :move => :haul(Press { point: pointer.point })
   }
 
   @drag = begun.map(it => Drag { pointer_id: id, gesture: it })
