@@ -8,7 +8,7 @@ import ./editor { Editor }
 import ./pen { Pen }
 import ./recolor { Brush }
 import ./reshape { add_knot, drag_all_by, drag_by }
-import ./sighting { painted_lines, spot_in_view }
+import ./sighting { PaintedLayer }
 import ./snapping { snapped_to_edge }
 
 // A haul moves the whole of the current layer.
@@ -50,7 +50,7 @@ pub fn grab(edit editor: Editor, pointer: Pointer) -> Gesture? {
 
 // Colors the bank that shows at the pointer, and takes hold of that color to slide it along.
 pub fn dab(edit editor: Editor, brush: Brush, pointer: Pointer) -> Gesture? {
-  spot = try spot_in_view(editor.lines(), painted_lines(editor.lines()), pointer.point)
+  spot = try PaintedLayer.of(editor.lines()).spot_in_view(pointer.point)
   editor.select(selection_at(editor.lines(), spot))
   editor.change_line((edit held, edit selection) => {
     reach = 2.0 * pointer.reach() / max(Curve.of(held).length(), 1.0) * F64(line_end)

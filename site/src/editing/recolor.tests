@@ -13,7 +13,7 @@ import ../testing/figures { reversed, through }
 import ./aim { Pointer }
 import ./editor { Editor }
 import ./gesture { dab }
-import ./sighting { painted_lines, spot_in_view }
+import ./sighting { PaintedLayer }
 
 const black = Tint { color: rgb(0) }
 
@@ -95,8 +95,14 @@ test "beyond a loose end, a click colors the side that it's on" (rise: Slant) {
 test "a spot goes on the nearest place of a slanting line" (rise: Slant, across: Slant) {
   slope = through([(0, 400 - rise), (1200, 400 + rise)])
   point = Vector { x: F64(600 + across), y: 100.0 }
-  expect spot_in_view([slope], painted_lines([slope]), point)?.place.along
+  expect PaintedLayer.of([slope]).spot_in_view(point)?.place.along
     == Curve.of(slope).place_nearest(point).along
+}
+
+test "of two lines that are just the same, a spot goes on the earlier" {
+  twin = through([(200, 400), (800, 400)])
+  layer = PaintedLayer.of([through([(900, 0), (900, 800)]), twin, twin])
+  expect layer.spot_in_view(Vector { x: 500.0, y: each(390.0, 410.0) })?.line == 1
 }
 
 type Quarter = Int where 0 <= it <= 4

@@ -8,7 +8,7 @@ import ../paint/crossings { links_crossed }
 import ../paint/grid { finished_grid }
 import ../paint/joins/joins { joined_pieces }
 import ../paint/outlook { Sight, side_seen }
-import ../paint/pieces { Piece, position_of }
+import ../paint/pieces { Piece, in_painting_order, position_of }
 import ./aim { Spot, nearest_spot }
 
 // A point that's exactly on a line counts as a hair to the right and lower, where its pixel is.
@@ -17,34 +17,46 @@ const hair = Vector { x: 0.01, y: 0.003 }
 // Going by pixels puts a distance out by less than this.
 const grain = 2.0
 
-pub data PaintedLine { line: Size, pieces: List<Piece> }
+// It has no pieces of no length.
+data PaintedLine { drawn: Line, pieces: List<Piece> }
 
-// These are in the painter's order, so nothing depends on the order that they were drawn in.
-pub fn painted_lines(lines: [Line]) -> List<PaintedLine> {
-  order = List.filled_by(lines.size, at => at).sorted_by(at => lines[at])
-  joined = joined_pieces(order.map(line => lines[line]))
-  List.filled_by(lines.size, at => PaintedLine {
-    line: order[at],
-    pieces: joined[at].filter(piece => piece.start != piece.end),
+// A layer's lines, and the same again as they're painted. It's too slow to make for each move of
+// the pointer.
+pub type PaintedLayer { lines: List<Line>, painted: List<PaintedLine> }
+
+pub fn PaintedLayer.of(take lines: List<Line>) -> PaintedLayer {
+  ordered = in_painting_order(lines)
+  joined = joined_pieces(ordered)
+  painted = List.filled_by(ordered.size, rank => PaintedLine {
+    drawn: ordered[rank],
+    pieces: joined[rank].filter(piece => piece.start != piece.end),
   })
+
+  PaintedLayer { lines, painted }
 }
 
-// `painted` comes from `painted_lines`, which is too slow to call for each move of the pointer.
-pub fn spot_in_view(lines: [Line], painted: [PaintedLine], point: Vector) -> Spot? {
-  // Nothing shows in the margin, so a line there is taken as it's drawn.
-  if is_in_margin(point)
-      and nearest_spot(lines, point) is some(spot)
-      and is_in_margin(spot.place.point) {
-    return spot
-  }
+// Where there's no paint to go by, the lines are taken as they're drawn.
+pub fn PaintedLayer.spot_in_view(self, point: Vector) -> Spot? {
+  @spot_in_margin(point) else @painted_spot(point) else nearest_spot(@lines, point)
+}
 
-  seen = nearest_sighting(painted, point + hair) else return nearest_spot(lines, point)
-  found = painted[seen.rank]
+// Nothing shows in the margin, but a line that's there can still be colored from there.
+fn PaintedLayer.spot_in_margin(self, point: Vector) -> Spot? {
+  if not is_in_margin(point) { return none }
+  spot = try nearest_spot(@lines, point)
+  if is_in_margin(spot.place.point) { spot } else { none }
+}
+
+// The nearest pixel that sees a line says which line it is. That pixel is only near the point, so
+// the place and the bank are then judged from the point itself.
+fn PaintedLayer.painted_spot(self, point: Vector) -> Spot? {
+  seen = try nearest_sighting(@painted, point + hair)
+  found = @painted[seen.rank]
   piece = piece_abreast(point, found.pieces, seen.at)
   Spot {
-    line: found.line,
-    place: drawn_place(point, piece, Curve.of(lines[found.line])),
-    side: only_bank_facing(point + hair, piece, found.line, painted) else seen.bank,
+    line: @lines.find(found.drawn) else panic("each painted line is one of the layer's"),
+    place: drawn_place(point, piece, Curve.of(found.drawn)),
+    side: bank_in_view(point + hair, piece, seen, @painted),
   }
 }
 
@@ -99,14 +111,15 @@ fn drawn_place(point: Vector, piece: Piece, curve: Curve) -> Place {
   if is_same { nearest } else { own }
 }
 
-// Beyond a loose end both banks show, and the nearest pixel may be beside either. So this gives the
-// one that faces the point, unless some other bank faces it from the same place.
-fn only_bank_facing(point: Vector, piece: Piece, line: Size, painted: [PaintedLine]) -> Side? {
+// Beyond a loose end both banks show, and the nearest pixel may be beside either. So this is the
+// bank that faces the point. If some other bank faces it from the same place, as at a corner or a
+// shared side, only the pixel can tell which shows.
+fn bank_in_view(point: Vector, piece: Piece, seen: Sighting, painted: [PaintedLine]) -> Side {
   (place, bank) = (nearest_on(piece, point), bank_facing(point, piece))
-  for it in painted {
+  for rank, it in painted {
     for other in it.pieces {
       if distance_from(other, place) > grain { continue }
-      if it.line != line or bank_facing(point, other) != bank { return none }
+      if rank != seen.rank or bank_facing(point, other) != bank { return seen.bank }
     }
   }
 

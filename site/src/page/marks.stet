@@ -5,7 +5,7 @@ import ../drawing/vector { Vector }
 import ../editing/aim { handle_point }
 import ../editing/closing { closing_reach }
 import ../editing/editor { Selection }
-import ../editing/sighting { painted_lines, spot_in_view }
+import ../editing/sighting { PaintedLayer }
 import ../editing/trail { would_close }
 import ../paint/tint { Tint }
 import ./studio
@@ -34,9 +34,9 @@ pub view Marks(pixel: F64, hover: Vector?) {
 
 // Shows where a click would put the brush's color.
 view NextDab(point: Vector, pixel: F64) {
-  live painted = painted_lines(studio.lines)
+  live painted = PaintedLayer.of(studio.lines)
 
-  spot = spot_in_view(studio.lines, @painted, point) else return
+  spot = @painted.spot_in_view(point) else return
 
   <Pin
     class="next-dab"

@@ -30,7 +30,9 @@ pub fn Piece.paint(self, side: Side) -> Paint {
   if side == :left { @left } else { @right }
 }
 
-// The lines' order is forgotten here, so nothing after this can depend on it.
+// The order that the lines were drawn in is forgotten here, so nothing after this can depend on it.
+pub fn in_painting_order(lines: [Line]) -> List<Line> { lines.sorted() }
+
 pub fn all_pieces(lines: [Line]) -> List<Piece> {
   // Every line is there, and nothing else is.
   claim result == joined_pieces(lines.sorted()).flatten()
@@ -42,8 +44,7 @@ pub fn all_pieces(lines: [Line]) -> List<Piece> {
     }
   }
 
-  sorted = lines.sorted()
-  joined = joined_pieces(sorted)
+  joined = joined_pieces(in_painting_order(lines))
   pieces = joined.flatten()
   prove every each_line in joined {
     every piece in each_line { pieces.has(piece) }
