@@ -9,7 +9,7 @@ import ./recolor { add_stop, has_clear_only_inside, roomiest_place }
 import ./reshape { add_knot, move_all_by, move_by }
 
 pub type Change =
-  | set_color(Tint)
+  | set_tint(Tint)
   | slide_color(Along)
   | add_color(Side)
   | remove_color
@@ -41,7 +41,7 @@ pub fn Change.preview(self, edit editor: Editor) {
 
 fn Change.apply(self, edit it: Line, edit selection: Selection) {
   match self {
-    :set_color(shade) => it.bank(selection.side).stops[selection.stop].recolor(shade)
+    :set_tint(shade) => it.bank(selection.side).stops[selection.stop].recolor(shade)
     :slide_color(along) => it.bank(selection.side).stops[selection.stop].along = along
     :add_color(side) => {
       (along, is_loop) = (roomiest_place(it.bank(side)), it.is_loop)
@@ -80,7 +80,7 @@ fn Change.apply(self, edit it: Line, edit selection: Selection) {
 
 fn swap_sides(edit it: Line, edit selection: Selection) {
   (it.left, it.right) = (it.right, it.left)
-  selection.side = if selection.side == :left { :right } else { :left }
+  selection.side = selection.side.other()
 }
 
 pub fn nudge_layer(edit editor: Editor, dx: Int, dy: Int) {

@@ -12,7 +12,7 @@ fn selecting(chosen: Line) -> Editor {
 
 test "a new color in the middle of a plain bank leaves both ends as they were" {
   var editor = selecting(through([(0, 0), (100, 0)], right: blue))
-  for step in [Change.add_color(:right), :set_color(Tint { color: yellow })] {
+  for step in [Change.add_color(:right), :set_tint(Tint { color: yellow })] {
     step.preview(edit editor)
   }
 
@@ -25,7 +25,7 @@ test "a new color in the middle of a plain bank leaves both ends as they were" {
 
 test "on a loop, the old color stays a quarter of the way round on either side" {
   var editor = selecting(circle(300, 300, 50, outside: red))
-  for step in [Change.add_color(:left), :set_color(Tint { color: yellow })] {
+  for step in [Change.add_color(:left), :set_tint(Tint { color: yellow })] {
     step.preview(edit editor)
   }
 
@@ -41,7 +41,7 @@ test "a color that's added where a bank fades to Clear is as thin as the paint t
   var editor = selecting(Line { ..through([(0, 0), (100, 0)]), left: fading })
   Change.add_color(:left).preview(edit editor)
   expect editor.lines()[0].left.stops[2] == Stop { along: 5000, color: blue, clearness: 2048 }
-  Change.set_color(Tint { color: red }).preview(edit editor)
+  Change.set_tint(Tint { color: red }).preview(edit editor)
   expect editor.lines()[0].left.stops[2] == Stop { along: 5000, color: red }
 }
 

@@ -8,7 +8,7 @@ import ./trail { fitted, straightened }
 
 pub data Pen { left: Tint, right: Tint, softness: Softness = 0 }
 
-pub fn Pen.color(self, side: Side) -> edit Tint {
+pub fn Pen.tint(self, side: Side) -> edit Tint {
   if side == :left { @left } else { @right }
 }
 

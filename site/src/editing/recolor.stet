@@ -5,15 +5,15 @@ import ../drawing/line { Line }
 import ../paint/tint { Tint }
 
 // What the Recolor tool puts on a bank.
-pub data Brush { color: Tint, covers_whole_side: Bool = false }
+pub data Brush { tint: Tint, covers_whole_side: Bool = false }
 
 // Colors one place of a bank, and returns the index of its stop. A stop that's within `reach` is
 // used again, so that stops don't pile up.
 pub fn Brush.dab(self, edit colors: Bank, along: Along, reach: Int, is_loop: Bool) -> Size {
-  claim colors.stops.get(result).map(Stop.tint) == @color
+  claim colors.stops.get(result).map(Stop.tint) == @tint
 
   if @covers_whole_side {
-    colors = Bank.of_tint(@color)
+    colors = Bank.of_tint(@tint)
     return 0
   }
 
@@ -21,7 +21,7 @@ pub fn Brush.dab(self, edit colors: Bank, along: Along, reach: Int, is_loop: Boo
   is_in_reach =
     colors.stops.size > 1 and gap_between(colors.stops[nearest].along, along, is_loop) <= reach
   index = if is_in_reach { nearest } else { add_stop(edit colors, along, is_loop) }
-  colors.stops[index].recolor(@color)
+  colors.stops[index].recolor(@tint)
   index
 }
 

@@ -52,7 +52,7 @@ fn colors_replaced(lines: List<Line>, point: Vector) -> List<Color> {
   var editor = Editor(Drawing.of(lines))
   _ = dab(
     edit editor,
-    Brush { color: black, covers_whole_side: true },
+    Brush { tint: black, covers_whole_side: true },
     Pointer { point, pixel: 1.0 },
   )
   colors_of(lines).filter(color => not colors_of(editor.lines()).has(color))
@@ -116,6 +116,6 @@ test "a spot makes up at least half of the paint where it's put" (
 ) {
   var colors = Bank { stops: places.map(place => Stop { along: 2500 * place, color: white }) }
   along = (2500 * near + offset).floor_mod(line_end + 1)
-  _ = Brush { color: black }.dab(edit colors, along, reach, is_loop)
+  _ = Brush { tint: black }.dab(edit colors, along, reach, is_loop)
   expect colors.paint_at(along, is_loop).red <= (Paint.of(white).red + 1) / 2
 }

@@ -7,8 +7,8 @@ pub view BrushPanel() {
 
   <section aria-label="Brush">
     <h2>"Your brush"</h2>
-    <div class="well"><Chip shade={studio.brush.color}/></div>
-    <Palette current={studio.brush.color}/>
+    <div class="well"><Chip shade={studio.brush.tint}/></div>
+    <Palette current={studio.brush.tint}/>
     <div class="segmented" role="group" aria-label="How much to cover">
       <button aria-pressed={not @is_whole} on.click={studio.set_brush_cover(false)}>
         "One spot"

@@ -51,7 +51,7 @@ pub view Palette(current: Tint) {
         class="plain"
         aria-label={swatch.name}
         aria-pressed={shade == current}
-        on.click={studio.choose_color(shade)}
+        on.click={studio.choose_tint(shade)}
       >
         <Chip shade={shade}/>
       </button>
@@ -59,7 +59,7 @@ pub view Palette(current: Tint) {
     <button
       class="plain clear"
       aria-pressed={current.is_clear()}
-      on.click={studio.choose_color(clear)}
+      on.click={studio.choose_tint(clear)}
     >
       <Chip shade={clear}/>
       <span class="name">"Clear"</span>
@@ -72,7 +72,7 @@ pub view Palette(current: Tint) {
       data-tip="Any color"
       class.checks={current.is_clear()}
       value={current.color.hex()}
-      on.input={if Color.from_hex(value) is some(color) { studio.try_color(Tint { color }) }}
+      on.input={if Color.from_hex(value) is some(color) { studio.try_tint(Tint { color }) }}
       on.change={studio.commit()}
     />
     <IconButton
@@ -85,14 +85,14 @@ pub view Palette(current: Tint) {
     <button
       class="small"
       disabled={current.is_clear()}
-      on.click={studio.choose_color(lighter(current))}
+      on.click={studio.choose_tint(lighter(current))}
     >
       <Icon name={icons.sun}/>"Lighter"
     </button>
     <button
       class="small"
       disabled={current.is_clear()}
-      on.click={studio.choose_color(darker(current))}
+      on.click={studio.choose_tint(darker(current))}
     >
       <Icon name={icons.moon}/>"Darker"
     </button>

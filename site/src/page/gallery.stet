@@ -4,13 +4,11 @@ import icons
 import widgets/dialog
 import ../drawing/drawing { Drawing }
 import ../examples/examples { Example }
-import ../paint/grid { Grid }
+import ../paint/grid { draft_grid }
 import ./controls { DialogHeader, IconButton }
 import ./easel { painted, put_picture }
 import ./shelf
 import ./studio
-
-const thumbnail_grid = Grid { cell_size: 3200 }
 
 pub view Gallery(on.close) {
   <dialog.Dialog class="gallery" aria-label="New painting" on.close={on.close()}>
@@ -48,9 +46,7 @@ view Tile(title: Text, drawing: Drawing, on.open, ...button) {
   }
 
   <button class="plain tile" aria-label={title} on.click={open()} ...>
-    <canvas
-      on.mount={put_picture(element, await painted(drawing.showing(), thumbnail_grid))}
-    ></canvas>
+    <canvas on.mount={put_picture(element, await painted(drawing.showing(), draft_grid))}></canvas>
     <strong>{title}</strong>
     <small>
       count = drawing.line_count()

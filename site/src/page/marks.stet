@@ -42,7 +42,7 @@ view NextDab(point: Vector, pixel: F64) {
     class="next-dab"
     place={spot.place}
     side={spot.side}
-    shade={studio.brush.color}
+    shade={studio.brush.tint}
     pixel={pixel}
   />
 }

@@ -14,7 +14,7 @@ pub view PenPanel() {
           aria-pressed={side == studio.pen_side}
           on.click={studio.choose_pen_side(side)}
         >
-          <Chip shade={studio.pen.color(side)}/>
+          <Chip shade={studio.pen.tint(side)}/>
           <span class="name">
             if side == :left { "Left color" } else { "Right color" }
           </span>
@@ -32,7 +32,7 @@ pub view PenPanel() {
         <Icon name={icons.arrow_up_down}/>
       </button>
     </div>
-    <Palette current={studio.pen.color(studio.pen_side)}/>
+    <Palette current={studio.pen.tint(studio.pen_side)}/>
     <SoftnessSlider
       softness={studio.pen.softness}
       on.slide={studio.set_pen_softness(value)}

@@ -59,7 +59,7 @@ pub view Stage() {
 fn press(event: PointerEvent) {
   pointer = pointer_of(event)
   if not studio.is_sampling { return studio.press(event.id, pointer) }
-  if color_shown_at(pointer.point) is some(color) { studio.choose_color(Tint { color }) }
+  if color_shown_at(pointer.point) is some(color) { studio.choose_tint(Tint { color }) }
 }
 
 // A pointer that leaves the stage is held at its edge, so nothing can be dragged out of reach.

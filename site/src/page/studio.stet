@@ -56,7 +56,7 @@ fn follow_other_tab() {
 pub var tool = Tool.draw
 pub var pen = Pen { left: Tint { color: rgb(0xffe9a8) }, right: Tint { color: rgb(0x6b3580) } }
 pub var pen_side = Side.left
-pub var brush = Brush { color: Tint { color: rgb(0x13909c) } }
+pub var brush = Brush { tint: Tint { color: rgb(0x13909c) } }
 
 // While this is on, the next press takes a color from the painting, and does nothing else.
 pub var is_sampling = false
@@ -189,18 +189,18 @@ pub fn choose_tool(chosen: Tool) {
 }
 
 // The palette's color goes to whatever the tool in hand has chosen.
-pub fn try_color(color: Tint) {
+pub fn try_tint(tint: Tint) {
   @is_sampling = false
   match @tool {
-    :draw => @pen.color(@pen_side) = color
-    :adjust => preview(:set_color(color))
-    :recolor => @brush.color = color
+    :draw => @pen.tint(@pen_side) = tint
+    :adjust => preview(:set_tint(tint))
+    :recolor => @brush.tint = tint
     :move => {}
   }
 }
 
-pub fn choose_color(color: Tint) {
-  try_color(color)
+pub fn choose_tint(tint: Tint) {
+  try_tint(tint)
   commit()
 }
 

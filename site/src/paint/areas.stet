@@ -1,15 +1,15 @@
 // Divides a sheet into areas. Two cells are in the same area if paint can get from one to the other
 // without crossing a hard line.
-import ./flood { are_joined, area_numbers, is_sealed }
+import ./flood { is_open_between, area_numbers, is_sealed }
 import ./sheet { Sheet }
 
 // An area lists its cells in order. Paint has no way out of it, and no wall divides it in two.
 pub spec fn is_area(sheet: Sheet, cells: [Size]) -> Bool {
-  is_within(sheet, cells)
+  are_cells_of(sheet, cells)
     and cells.size > 0
     and every cell in cells {
       every other in 0..sheet.cells.size {
-        if are_joined(sheet, cell, other) { cells.has(other) }
+        if is_open_between(sheet, cell, other) { cells.has(other) }
       }
     }
     and every inside: List<Bool> {
@@ -19,7 +19,8 @@ pub spec fn is_area(sheet: Sheet, cells: [Size]) -> Bool {
     }
 }
 
-pub spec fn is_within(sheet: Sheet, cells: [Size]) -> Bool {
+// Whether they're some of a sheet's cells, in order.
+pub spec fn are_cells_of(sheet: Sheet, cells: [Size]) -> Bool {
   is_ascending(cells) and every cell in cells { cell < sheet.cells.size }
 }
 
@@ -42,7 +43,7 @@ pub fn areas_of(sheet: Sheet) -> List<List<Size>> {
 }
 
 pub proof fn area_fits(sheet: Sheet, area: [Size]) {
-  require is_within(sheet, area)
+  require are_cells_of(sheet, area)
 
   claim area.size <= sheet.cells.size
 

@@ -19,7 +19,7 @@ table corrections_for(node_count: Int) -> Int {
   else        => 1
 }
 
-// Every group of linked nodes needs at least one that has a pull.
+// Every group of bonded nodes needs at least one that has a pull.
 pub fn settle(take mesh: Mesh, take targets: List<Wash>) -> List<Wash> {
   require targets.size == mesh.nodes.size
   proved require mesh.is_whole()
@@ -30,11 +30,11 @@ pub fn settle(take mesh: Mesh, take targets: List<Wash>) -> List<Wash> {
   var levels: List<Level> = [Level.of(mesh, finer_pulls: [])]
   levels[0].load_targets(targets)
 
-  // A node's coordinates have 16 bits, so by then all that are linked have been merged.
+  // A node's coordinates have 16 bits, so by then all that are bonded have been merged.
   for _ in 0..16 {
     invariant are_stacked(levels) and levels[0].values.size == old mesh.nodes.size
 
-    if levels[levels.size - 1].mesh.links.is_empty() { break }
+    if levels[levels.size - 1].mesh.bonds.is_empty() { break }
     coarser = levels[levels.size - 1].coarser()
     levels.push(coarser)
   }
@@ -90,7 +90,7 @@ spec fn Level.is_shaped_like(self, before: Level) -> Bool {
 }
 
 fn Level.of(take mesh: Mesh, take finer_pulls: List<F32>) -> Level {
-  eases = mesh.nodes.map(node => 1.0 / (node.pull + mesh.links_of(node).sum(link => link.weight)))
+  eases = mesh.nodes.map(node => 1.0 / (node.pull + mesh.bonds_of(node).sum(bond => bond.weight)))
   size = mesh.nodes.size
   Level {
     mesh,
@@ -166,7 +166,7 @@ fn Level.relax(edit self) {
 simd fn relax(mesh: Mesh, eases: [F32], loads: [Wash], edit values: [Wash]) {
   for index, node in mesh.nodes {
     var total = loads[index]
-    for link in mesh.links_of(node) { total += values[link.to] * link.weight }
+    for bond in mesh.bonds_of(node) { total += values[bond.to] * bond.weight }
     values[index] = total * eases[index]
   }
 }
@@ -181,7 +181,7 @@ simd fn Level.hand_error_to(edit self, edit coarser: Level) {
   for index, node in @mesh.nodes {
     value = @values[index]
     var unrest = @loads[index] - value * node.pull
-    for link in @mesh.links_of(node) { unrest += (@values[link.to] - value) * link.weight }
+    for bond in @mesh.bonds_of(node) { unrest += (@values[bond.to] - value) * bond.weight }
     coarser.loads[@parents[index]] += unrest
   }
 }
@@ -199,8 +199,8 @@ simd fn Level.rein_in(edit self) {
     value = @values[index]
     var force = value * @finer_pulls[index]
 
-    // The finer level's links are twice as strong as these.
-    for link in @mesh.links_of(node) { force += (value - @values[link.to]) * (2.0 * link.weight) }
+    // The finer level's bonds are twice as strong as these.
+    for bond in @mesh.bonds_of(node) { force += (value - @values[bond.to]) * (2.0 * bond.weight) }
     strain += force * value
     relief += @loads[index] * value * 2.0
   }

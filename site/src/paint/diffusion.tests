@@ -1,11 +1,11 @@
-import ./mesh { Link }
+import ./mesh { Bond }
 
 // A row of nodes, whose two ends are held firmly.
 fn chain(size: Int) -> Mesh {
   var mesh = Mesh {}
   for x in 0..size {
-    if x > 0 { mesh.links.push(Link { to: u32(x - 1), weight: 1.0 }) }
-    if x + 1 < size { mesh.links.push(Link { to: u32(x + 1), weight: 1.0 }) }
+    if x > 0 { mesh.bonds.push(Bond { to: u32(x - 1), weight: 1.0 }) }
+    if x + 1 < size { mesh.bonds.push(Bond { to: u32(x + 1), weight: 1.0 }) }
     mesh.finish_node(u16(x), 0, if x == 0 or x + 1 == size { 1000.0 } else { 0.0 })
   }
 

@@ -1,7 +1,8 @@
 // Numbers the areas of a sheet, by flooding each in turn.
 import ./sheet { Sheet }
 
-pub spec fn are_joined(sheet: Sheet, a: Size, b: Size) -> Bool {
+// Whether two cells are neighbors, with no wall between them.
+pub spec fn is_open_between(sheet: Sheet, a: Size, b: Size) -> Bool {
   leads_to(sheet, a, b) or leads_to(sheet, b, a)
 }
 
@@ -15,7 +16,7 @@ spec fn leads_to(sheet: Sheet, from: Size, to: Size) -> Bool {
 pub spec fn is_sealed(sheet: Sheet, inside: [Bool]) -> Bool {
   inside.size == sheet.cells.size and every a in 0..inside.size {
     every b in 0..inside.size {
-      if are_joined(sheet, a, b) { inside[a] == inside[b] }
+      if is_open_between(sheet, a, b) { inside[a] == inside[b] }
     }
   }
 }
@@ -46,7 +47,7 @@ pub fn area_numbers(sheet: Sheet) -> List<Int> {
 pub spec fn ends_only_at_walls(sheet: Sheet, numbers: [Int]) -> Bool {
   every a in 0..numbers.size {
     every b in 0..numbers.size {
-      if are_joined(sheet, a, b) { numbers[a] == numbers[b] }
+      if is_open_between(sheet, a, b) { numbers[a] == numbers[b] }
     }
   }
 }
@@ -76,7 +77,7 @@ fn flood(sheet: Sheet, edit numbers: List<Int>, seed: Size, number: Int) {
     invariant every waiting in frontier { waiting < numbers.size and numbers[waiting] == number }
     invariant every a in 0..numbers.size {
       every b in 0..numbers.size {
-        if are_joined(sheet, a, b) and numbers[a] == number {
+        if is_open_between(sheet, a, b) and numbers[a] == number {
           numbers[b] == number or frontier.has(a)
         }
       }

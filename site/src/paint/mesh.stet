@@ -1,42 +1,42 @@
-// A mesh is a set of nodes that pull on each other through links. It starts with a node for each
+// A mesh is a set of nodes that pull on each other through bonds. It starts with a node for each
 // cell, and can be made coarser and coarser, which is how paint gets across the page quickly.
 import ./grid { most_cells }
 
 part lemmas/merging
 
-pub data Link { to: u32, weight: F32 }
+pub data Bond { to: u32, weight: F32 }
 
 // `pull` is how firmly a node is held to a paint of its own.
-pub data Node { x: u16, y: u16, pull: F32, first_link: u32, links_end: u32 }
+pub data Node { x: u16, y: u16, pull: F32, first_bond: u32, bonds_end: u32 }
 
-pub data Mesh { nodes: List<Node> = [], links: List<Link> = [] }
+pub data Mesh { nodes: List<Node> = [], bonds: List<Bond> = [] }
 
-// Every link belongs to one node, and leads to a node that's there.
+// Every bond belongs to one node, and leads to a node that's there.
 pub spec fn Mesh.is_whole(self) -> Bool {
   @nodes.size <= most_cells
-    and @links.size <= 4 * most_cells
-    and @nodes.sum(link_count) == @links.size
-    and every node in @nodes { node.first_link <= node.links_end <= @links.size }
-    and every link in @links { link.to < @nodes.size }
+    and @bonds.size <= 4 * most_cells
+    and @nodes.sum(bond_count) == @bonds.size
+    and every node in @nodes { node.first_bond <= node.bonds_end <= @bonds.size }
+    and every bond in @bonds { bond.to < @nodes.size }
 }
 
-// Whether every link so far has been given to a node.
+// Whether every bond so far has been given to a node.
 pub spec fn Mesh.is_between_nodes(self) -> Bool {
-  @links_taken() == @links.size
-    and @nodes.sum(link_count) == @links.size
-    and every node in @nodes { node.first_link <= node.links_end <= @links.size }
+  @bonds_taken() == @bonds.size
+    and @nodes.sum(bond_count) == @bonds.size
+    and every node in @nodes { node.first_bond <= node.bonds_end <= @bonds.size }
 }
 
-spec fn link_count(node: Node) -> Int { Int(node.links_end) - node.first_link }
+spec fn bond_count(node: Node) -> Int { Int(node.bonds_end) - node.first_bond }
 
-pub inline fn Mesh.links_of(self, node: Node) -> [Link] { @links[node.first_link..node.links_end] }
+pub inline fn Mesh.bonds_of(self, node: Node) -> [Bond] { @bonds[node.first_bond..node.bonds_end] }
 
-// Adds a node, which gets all the links that have been added since the last one.
+// Adds a node, which gets all the bonds that have been added since the last one.
 pub inline fn Mesh.finish_node(edit self, x: u16, y: u16, pull: F32) {
-  @nodes.push(Node { x, y, pull, first_link: @links_taken(), links_end: u32(@links.size) })
+  @nodes.push(Node { x, y, pull, first_bond: @bonds_taken(), bonds_end: u32(@bonds.size) })
 }
 
-inline fn Mesh.links_taken(self) -> u32 { @nodes.last()?.links_end else 0 }
+inline fn Mesh.bonds_taken(self) -> u32 { @nodes.last()?.bonds_end else 0 }
 
 // `parents` says which node of the coarser mesh each node of the finer one has become part of.
 pub data Coarsening { mesh: Mesh, parents: List<u32> }
@@ -68,15 +68,15 @@ pub fn Mesh.coarsened(self) -> Coarsening {
   }
 
   var mesh = Mesh {}, start: u32 = 0
-  proof has_no_more_links(self, members, parents, ends.size)
+  proof has_no_more_bonds(self, members, parents, ends.size)
   for at, end in ends {
     invariant start == (if at == 0 { 0 } else { ends[at - 1] }) and mesh.nodes.size == at
-    invariant mesh.is_between_nodes() and mesh.links.size <= @links_among(members[..start])
-    invariant every link in mesh.links { link.to < ends.size }
+    invariant mesh.is_between_nodes() and mesh.bonds.size <= @bonds_among(members[..start])
+    invariant every bond in mesh.bonds { bond.to < ends.size }
 
-    prove @links_among(members[..end])
-      == @links_among(members[..start]) + @links_among(members[start..end])
-    prove @links_among(members[..end]) <= @links_among(members)
+    prove @bonds_among(members[..end])
+      == @bonds_among(members[..start]) + @bonds_among(members[start..end])
+    prove @bonds_among(members[..end]) <= @bonds_among(members)
     mesh.add_merged(self, members[start..end], parents)
     start = end
   }
@@ -86,7 +86,7 @@ pub fn Mesh.coarsened(self) -> Coarsening {
 
 const no_parent = u32.max_value()
 
-// Gives `parent` to a node and to all that it's linked to within its square, and lists them.
+// Gives `parent` to a node and to all that it's bonded to within its square, and lists them.
 fn Mesh.gather(self, seed: u32, parent: u32, edit parents: [u32], edit members: List<u32>) {
   proved require @is_whole() and @lists_members(members, parents, parent) and parent < most_cells
   proved require seed < parents.size and parents[seed] == no_parent
@@ -104,12 +104,12 @@ fn Mesh.gather(self, seed: u32, parent: u32, edit parents: [u32], edit members: 
     decreases @nodes.size - next
     invariant @lists_members(members, parents, parent + 1)
 
-    for link in @links_of(@nodes[members[next]]) {
-      other = @nodes[link.to]
-      if other.x / 2 == x and other.y / 2 == y and parents[link.to] == no_parent {
-        proof one_more_parent(self, parents, link.to, parent, parents.size)
-        parents[link.to] = parent
-        members.push(link.to)
+    for bond in @bonds_of(@nodes[members[next]]) {
+      other = @nodes[bond.to]
+      if other.x / 2 == x and other.y / 2 == y and parents[bond.to] == no_parent {
+        proof one_more_parent(self, parents, bond.to, parent, parents.size)
+        parents[bond.to] = parent
+        members.push(bond.to)
       }
     }
 
@@ -120,27 +120,27 @@ fn Mesh.gather(self, seed: u32, parent: u32, edit parents: [u32], edit members: 
 fn Mesh.add_merged(edit self, fine: Mesh, members: [u32], parents: [u32]) {
   proved require fine.is_whole() and parents.size == fine.nodes.size and @is_between_nodes()
   proved require members.size > 0 and every member in members { member < fine.nodes.size }
-  proved require @links.size + fine.links_among(members) <= 4 * most_cells
+  proved require @bonds.size + fine.bonds_among(members) <= 4 * most_cells
   claim never panics
   claim @is_between_nodes() and @nodes.size == old @nodes.size + 1
-  claim @links.size <= old @links.size + fine.links_among(members)
-  claim every at, link in @links { parents.has(link.to) or (old @links).get(at)?.to == link.to }
+  claim @bonds.size <= old @bonds.size + fine.bonds_among(members)
+  claim every at, bond in @bonds { parents.has(bond.to) or (old @bonds).get(at)?.to == bond.to }
 
   var pull = F32(0)
-  first_link = @links_taken()
+  first_bond = @bonds_taken()
   for done, member in members {
-    invariant first_link <= @links.size <= first_link + fine.links_among(members[..done])
-    invariant every at, it in @links { parents.has(it.to) or (old @links).get(at)?.to == it.to }
+    invariant first_bond <= @bonds.size <= first_bond + fine.bonds_among(members[..done])
+    invariant every at, it in @bonds { parents.has(it.to) or (old @bonds).get(at)?.to == it.to }
 
     pull += fine.nodes[member].pull
-    for link in fine.links_of(fine.nodes[member]) {
-      to = parents[link.to]
+    for bond in fine.bonds_of(fine.nodes[member]) {
+      to = parents[bond.to]
       if to == parents[member] { continue }
 
-      // Merged nodes are twice as far apart, so each link between them is half as strong.
-      match @links[first_link..].find_where(it => it.to == to) {
-        some(at) => @links[first_link + at].weight += link.weight / 2
-        none => @links.push(Link { to, weight: link.weight / 2 })
+      // Merged nodes are twice as far apart, so each bond between them is half as strong.
+      match @bonds[first_bond..].find_where(it => it.to == to) {
+        some(at) => @bonds[first_bond + at].weight += bond.weight / 2
+        none => @bonds.push(Bond { to, weight: bond.weight / 2 })
       }
     }
   }

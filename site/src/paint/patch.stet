@@ -3,7 +3,7 @@
 import ./areas { is_ascending }
 import ./diffusion { Wash, settle }
 import ./grid { CellSize, fine_per_unit, longest_row, most_cells }
-import ./mesh { Link, Mesh }
+import ./mesh { Bond, Mesh }
 import ./outlook { cell_parts }
 import ./pigment { Paint, clear_paint }
 import ./sheet { Cell, Wall }
@@ -126,41 +126,41 @@ pub fn rounded(amount: F32) -> i32 {
   i32((amount + 0.5).floor().to_int() else panic("paint is finite"))
 }
 
-// Links each cell to the neighbors that it can pass paint to.
+// Bonds each cell to the neighbors that it can pass paint to.
 inline fn Patch.mesh(self, lets_through: fn(Wall) -> Bool, pull_of: fn(Int) -> F32) -> Mesh {
   proved require @is_whole()
   claim result.is_whole() and result.nodes.size == @cells.size
 
   var mesh = Mesh {}
   mesh.nodes.reserve(@cells.size)
-  mesh.links.reserve(4 * @cells.size)
+  mesh.bonds.reserve(4 * @cells.size)
 
   // The cells are in order, so those above and below are found by two cursors that only advance.
   var above = 0, below = 0
   for at, index in @indexes {
-    invariant mesh.is_between_nodes() and mesh.nodes.size == at and mesh.links.size <= 4 * at
-    invariant every link in mesh.links { link.to < @cells.size }
+    invariant mesh.is_between_nodes() and mesh.nodes.size == at and mesh.bonds.size <= 4 * at
+    invariant every bond in mesh.bonds { bond.to < @cells.size }
     invariant 0 <= above <= at and 0 <= below and (below == 0 or below < @indexes.size)
 
     while @indexes[above] + @columns < index { above += 1 }
     while below + 1 < @indexes.size and @indexes[below] < index + @columns { below += 1 }
     if @indexes[above] + @columns == index and lets_through(@cells[above].below) {
-      mesh.links.push(link_to(above))
+      mesh.bonds.push(bond_to(above))
     }
 
     if @indexes[below] == index + @columns and lets_through(@cells[at].below) {
-      mesh.links.push(link_to(below))
+      mesh.bonds.push(bond_to(below))
     }
 
     if at + 1 < @indexes.size and lets_through(@cells[at].right) {
-      mesh.links.push(link_to(at + 1))
+      mesh.bonds.push(bond_to(at + 1))
     }
 
-    if at > 0 and lets_through(@cells[at - 1].right) { mesh.links.push(link_to(at - 1)) }
+    if at > 0 and lets_through(@cells[at - 1].right) { mesh.bonds.push(bond_to(at - 1)) }
     mesh.finish_node(u16(index % @columns), u16(index / @columns), pull_of(at))
   }
 
   mesh
 }
 
-fn link_to(node: Int) -> Link { Link { to: u32(node), weight: 1.0 } }
+fn bond_to(node: Int) -> Bond { Bond { to: u32(node), weight: 1.0 } }

@@ -1,7 +1,7 @@
 // Turns each layer's lines into a film, and the films into a picture. The rules that this keeps are
 // proved in rules.stet.
 import ../drawing/line { Line }
-import ./areas { area_fits, areas_never_overlap, areas_of, is_area, is_within }
+import ./areas { area_fits, areas_never_overlap, areas_of, is_area, are_cells_of }
 import ./color { Color, rgb }
 import ./film { Film, Speck }
 import ./grid { Grid, most_cells }
@@ -143,7 +143,7 @@ fn paints_of(sheet: Sheet) -> List<Paint> {
 
 fn paint_area(sheet: Sheet, area: [Size], edit paints: List<Paint>) {
   proved require paints.size == sheet.cells.size
-  proved require is_within(sheet, area)
+  proved require are_cells_of(sheet, area)
 
   claim paints.size == sheet.cells.size and is_painted_alone(sheet, area, paints)
   claim every cell in 0..paints.size { area.has(cell) or paints[cell] == (old paints)[cell] }
@@ -153,20 +153,20 @@ fn paint_area(sheet: Sheet, area: [Size], edit paints: List<Paint>) {
 }
 
 spec fn is_painted_alone(sheet: Sheet, area: [Size], paints: [Paint]) -> Bool {
-  is_within(sheet, area)
+  are_cells_of(sheet, area)
     and paints_alone(sheet, area) is some(painted)
     and every at, cell in area { cell < paints.size and painted.get(at) == paints[cell] }
 }
 
 // To a proof, this is none if the call doesn't return.
 pub fn paints_alone(sheet: Sheet, area: [Size]) -> List<Paint>? {
-  proved require is_within(sheet, area)
+  proved require are_cells_of(sheet, area)
 
   cut_out(sheet, area).paints()
 }
 
 pub fn cut_out(sheet: Sheet, area: [Size]) -> Patch {
-  proved require is_within(sheet, area)
+  proved require are_cells_of(sheet, area)
   claim result.is_whole()
   claim result.columns == sheet.columns and result.cell_size == sheet.cell_size
   claim result.indexes == area and result.cells.size == area.size

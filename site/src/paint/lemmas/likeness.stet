@@ -1,6 +1,6 @@
 // Two drawings that look the same from inside an area give it the same cells.
 import ../areas { is_area }
-import ../flood { are_joined, is_sealed }
+import ../flood { is_open_between, is_sealed }
 import ../geometry { crosses, hides, is_blocked, is_in_view, link_from, paint_facing }
 import ../grid { Direction, Grid, Link }
 import ../outlook { Sight }
@@ -99,10 +99,10 @@ pub proof fn cells_alike(a: Laying, b: Laying, cell: Size) {
 }
 
 proof fn stays_joined(a: Laying, b: Laying, cell: Size, other: Size) {
-  require a.is_sound(), b.is_sound(), a.grid == b.grid, are_joined(a.sheet, cell, other)
+  require a.is_sound(), b.is_sound(), a.grid == b.grid, is_open_between(a.sheet, cell, other)
   require look_alike(a.pieces, b.pieces, link_between(cell, other, a.grid), a.grid)
 
-  claim are_joined(b.sheet, cell, other)
+  claim is_open_between(b.sheet, cell, other)
 
   link = link_between(cell, other, a.grid)
   only_neighbors_are_joined(a, cell, other)
@@ -118,15 +118,15 @@ pub proof fn areas_alike(a: Laying, b: Laying, area: [Size]) {
 
   prove every cell in area {
     every other in 0..a.sheet.cells.size {
-      are_joined(a.sheet, cell, other) == are_joined(b.sheet, cell, other)
+      is_open_between(a.sheet, cell, other) == is_open_between(b.sheet, cell, other)
     }
   } by {
     link = link_between(cell, other, a.grid)
     prove link == link_from(cell, link.direction, a.grid)
-    if are_joined(a.sheet, cell, other) { stays_joined(a, b, cell, other) }
+    if is_open_between(a.sheet, cell, other) { stays_joined(a, b, cell, other) }
 
     // The same goes the other way round.
-    if are_joined(b.sheet, cell, other) { stays_joined(b, a, cell, other) }
+    if is_open_between(b.sheet, cell, other) { stays_joined(b, a, cell, other) }
   }
 
   same_joins_same_area(a.sheet, b.sheet, area)
@@ -135,7 +135,9 @@ pub proof fn areas_alike(a: Laying, b: Laying, area: [Size]) {
 proof fn same_joins_same_area(a: Sheet, b: Sheet, area: [Size]) {
   require is_area(a, area), a.cells.size == b.cells.size
   require every cell in area {
-    every other in 0..a.cells.size { are_joined(a, cell, other) == are_joined(b, cell, other) }
+    every other in 0..a.cells.size {
+      is_open_between(a, cell, other) == is_open_between(b, cell, other)
+    }
   }
 
   claim is_area(b, area)

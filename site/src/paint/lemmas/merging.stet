@@ -1,4 +1,4 @@
-// Merging takes each node once, so a coarser mesh never has more links than the finer one.
+// Merging takes each node once, so a coarser mesh never has more bonds than the finer one.
 part of mesh
 
 // `members` lists the nodes that have one of `count` parents, and lists each only once.
@@ -7,22 +7,22 @@ spec fn Mesh.lists_members(self, members: [u32], parents: [u32], count: Int) -> 
     and every parent in parents { parent == no_parent or parent < count }
     and every member in members { member < parents.size and parents[member] != no_parent }
     and members.size == parents.count(it => it != no_parent)
-    and @links_among(members) == @links_with_parents(parents, parents.size)
+    and @bonds_among(members) == @bonds_with_parents(parents, parents.size)
 }
 
-spec fn Mesh.links_among(self, members: [u32]) -> Int { members.sum(member => @links_at(member)) }
+spec fn Mesh.bonds_among(self, members: [u32]) -> Int { members.sum(member => @bonds_at(member)) }
 
-spec fn Mesh.links_at(self, index: Int) -> Int {
+spec fn Mesh.bonds_at(self, index: Int) -> Int {
   node = @nodes.get(index) else return 0
-  max(link_count(node), 0)
+  max(bond_count(node), 0)
 }
 
-spec fn Mesh.links_with_parents(self, parents: [u32], end: Int) -> Int {
+spec fn Mesh.bonds_with_parents(self, parents: [u32], end: Int) -> Int {
   require 0 <= end <= parents.size
 
   if end == 0 { return 0 }
-  @links_with_parents(parents, end - 1)
-    + if parents[end - 1] == no_parent { 0 } else { @links_at(end - 1) }
+  @bonds_with_parents(parents, end - 1)
+    + if parents[end - 1] == no_parent { 0 } else { @bonds_at(end - 1) }
 }
 
 proof fn one_more_parent(mesh: Mesh, parents: [u32], index: Int, parent: u32, end: Int) {
@@ -31,12 +31,12 @@ proof fn one_more_parent(mesh: Mesh, parents: [u32], index: Int, parent: u32, en
     parents[index] == no_parent,
     parent != no_parent
 
-  claim mesh.links_with_parents(parents.with_item_at(index, parent), end)
-    == mesh.links_with_parents(parents, end) + if index < end { mesh.links_at(index) } else { 0 }
+  claim mesh.bonds_with_parents(parents.with_item_at(index, parent), end)
+    == mesh.bonds_with_parents(parents, end) + if index < end { mesh.bonds_at(index) } else { 0 }
 }
 
-proof fn has_no_more_links(mesh: Mesh, members: [u32], parents: [u32], count: Int) {
+proof fn has_no_more_bonds(mesh: Mesh, members: [u32], parents: [u32], count: Int) {
   require mesh.is_whole(), mesh.lists_members(members, parents, count)
 
-  claim mesh.links_among(members) <= mesh.links.size
+  claim mesh.bonds_among(members) <= mesh.bonds.size
 }

@@ -1,5 +1,5 @@
 // A sheet's walls are just where the hard lines are.
-import ../flood { are_joined, is_sealed }
+import ../flood { is_open_between, is_sealed }
 import ../geometry { is_blocked, is_in_grid, neighbor }
 import ../grid { Grid, Link, Square }
 import ../outlook { Outlook, Surroundings, is_survey_of, outlook_along }
@@ -19,8 +19,11 @@ pub spec fn Laying.outlook(self, link: Link) -> Outlook? { outlook_along(@seen, 
 pub proof fn joined_unless_blocked(laid: Laying, link: Link) {
   require laid.is_sound(), is_in_grid(link, laid.grid)
 
-  claim are_joined(laid.sheet, laid.grid.index_of(link.from), laid.grid.index_of(neighbor(link)))
-    == not is_blocked(link, laid.pieces, laid.grid)
+  claim is_open_between(
+    laid.sheet,
+    laid.grid.index_of(link.from),
+    laid.grid.index_of(neighbor(link)),
+  ) == not is_blocked(link, laid.pieces, laid.grid)
 
   // A wall is kept by the cell above it or on its left, so the other cell has to look back.
   if not link.is_forward() {
@@ -47,7 +50,7 @@ pub spec fn link_between(a: Size, b: Size, grid: Grid) -> Link {
 }
 
 pub proof fn only_neighbors_are_joined(laid: Laying, a: Size, b: Size) {
-  require laid.is_sound(), are_joined(laid.sheet, a, b)
+  require laid.is_sound(), is_open_between(laid.sheet, a, b)
 
   claim is_in_grid(link_between(a, b, laid.grid), laid.grid)
   claim neighbor(link_between(a, b, laid.grid)) == laid.grid.square_at(b)
@@ -71,7 +74,7 @@ pub proof fn fence_seals(laid: Laying, fence: Fence) {
 
   prove every a in 0..laid.sheet.cells.size {
     every b in 0..laid.sheet.cells.size {
-      if are_joined(laid.sheet, a, b) {
+      if is_open_between(laid.sheet, a, b) {
         is_inside(fence, a, laid.grid) == is_inside(fence, b, laid.grid)
       }
     }
