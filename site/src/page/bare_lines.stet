@@ -6,6 +6,7 @@ import ../drawing/vector { Vector }
 import ../paint/tint { Tint }
 import ./marks { points_text }
 import ./studio
+import ./styles { css_color }
 
 const bank_width = 7.0
 
@@ -26,10 +27,9 @@ view BareLine(shown: Line) {
   for side in Side.all {
     if shown.bank(side).stops.any(stop => stop.clearness > 0) { <Checks path={@path} side={side}/> }
     for index, stripe in stripes(shown, @path, side) key index {
-      shade = stripe.shade.color
       <polyline
         points={points_text(stripe.points)}
-        stroke="rgb({shade.red} {shade.green} {shade.blue})"
+        stroke="{css_color(stripe.shade.color)}"
         stroke-opacity={stripe.shade.opacity()}
         stroke-width={bank_width}
       />

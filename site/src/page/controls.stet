@@ -5,6 +5,7 @@ import ../paint/color { Color, rgb }
 import ../paint/pigment { Paint, mix }
 import ../paint/tint { Tint, clear }
 import ./studio
+import ./styles { css_color }
 
 data Swatch { key name: Text, color: Color }
 
@@ -101,12 +102,10 @@ pub view Palette(current: Tint) {
 
 // Fills its parent with a color.
 pub view Chip(shade: Tint) {
-  color = shade.color
-
   if shade.clearness > 0 { <span class="chip-fill checks"></span> }
   <span
     class="chip-fill"
-    style.background-color="rgb({color.red} {color.green} {color.blue} / {shade.opacity()})"
+    style.background-color="{css_color(shade.color).with_alpha(shade.alpha())}"
   ></span>
 }
 

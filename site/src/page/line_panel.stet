@@ -7,6 +7,7 @@ import ../editing/change { Change }
 import ../editing/editor { Selection }
 import ./controls { Chip, IconButton, Palette, SoftnessSlider }
 import ./studio
+import ./styles { css_color }
 
 pub view LinePanel() {
   if studio.editor.selection is some(selection)
@@ -73,10 +74,9 @@ view Ribbon(colors: Bank, is_loop: Bool, side: Side, selection: Selection) {
         <linearGradient id="ribbon-{side.name}">
           for step in 0..=ribbon_steps {
             tint = colors.paint_at(step * line_end / ribbon_steps, is_loop).tint()
-            shade = tint.color
             <stop
               offset={F64(step) / F64(ribbon_steps)}
-              stop-color="rgb({shade.red} {shade.green} {shade.blue})"
+              stop-color="{css_color(tint.color)}"
               stop-opacity={tint.opacity()}
             />
           }

@@ -28,7 +28,7 @@ test "a color can be added partway along, moved and removed" {
   tab.type("Position", "25")
   expect tab.is_visible("#ffd21f on the right at 25%")
     and tab.is_visible("#1435b8 on the right at 100%")
-  expect tab.attribute(css("#ribbon-right stop:nth-child(11)"), "stop-color") == "rgb(255 210 31)"
+  expect tab.attribute(css("#ribbon-right stop:nth-child(11)"), "stop-color") == "#ffd21fff"
 
   (at_yellow, between) = (color_at(tab, 295, 402), color_at(tab, 750, 402))
   expect at_yellow.red > 240 and at_yellow.blue < 40

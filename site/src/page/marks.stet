@@ -9,6 +9,7 @@ import ../editing/sighting { PaintedLayer }
 import ../editing/trail { would_close }
 import ../paint/tint { Tint }
 import ./studio
+import ./styles { css_color }
 
 pub view Marks(pixel: F64, hover: Vector?) {
   if studio.tool != :draw {
@@ -86,7 +87,7 @@ view Knots(selected: Line, selection: Selection, pixel: F64) {
 // A color, on a short stalk from its place on the line.
 view Pin(place: Place, side: Side, shade: Tint, pixel: F64, ...g) {
   head = handle_point(place, side, pixel)
-  (color, radius) = (shade.color, 8.0 * pixel)
+  radius = 8.0 * pixel
   <g class="pin" ...>
     <line x1={place.point.x} y1={place.point.y} x2={head.x} y2={head.y}/>
     if shade.clearness > 0 {
@@ -99,7 +100,7 @@ view Pin(place: Place, side: Side, shade: Tint, pixel: F64, ...g) {
       cx={head.x}
       cy={head.y}
       r={radius}
-      fill="rgb({color.red} {color.green} {color.blue})"
+      fill="{css_color(shade.color)}"
       fill-opacity={shade.opacity()}
     />
   </g>

@@ -55,7 +55,7 @@ test "a color slides along its own bank" {
   pin = css(".pin.current circle")
   expect (tab.attribute(pin, "cx")?.to_float() else 0.0).is_near(900.0, 2.0)
   expect (tab.attribute(pin, "cy")?.to_float() else 0.0) > 410.0
-  expect tab.attribute(pin, "fill") == "rgb(20 53 184)"
+  expect tab.attribute(pin, "fill") == "#1435b8ff"
 }
 
 test "a drag that the browser cancels puts the line back" {

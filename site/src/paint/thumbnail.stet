@@ -13,8 +13,7 @@ pub fn thumbnail_of(film: Film, grid: Grid) -> Picture {
     for column in 0..width {
       tint =
         film.at(grid.index_of(Square { column: column * stride + 1, row: row * stride + 1 })).own
-      opacity = u8((tint.opacity() * 255.0).round().to_int_clamped(0, 255))
-      bytes.extend([tint.color.red, tint.color.green, tint.color.blue, opacity])
+      bytes.extend([tint.color.red, tint.color.green, tint.color.blue, tint.alpha()])
     }
   }
 

@@ -17,6 +17,9 @@ pub fn Tint.is_clear(self) -> Bool { @clearness == fully_clear }
 // How much of what's behind it hides, from 0 to 1.
 pub fn Tint.opacity(self) -> F64 { 1.0 - F64(@clearness) / F64(fully_clear) }
 
+// The same, from 0 to 255, as the browser takes it.
+pub fn Tint.alpha(self) -> u8 { u8((@opacity() * 255.0).round().to_int_clamped(0, 255)) }
+
 pub fn Tint.name(self) -> Text {
   if @is_clear() { return "Clear" }
   if @clearness == 0 { @color.hex() } else { "Thin {@color.hex()}" }
