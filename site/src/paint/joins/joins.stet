@@ -138,15 +138,23 @@ fn laid_along(line: Size, track: Track, pieces: [Piece], facings: Facings) -> Li
   proved require is_track_for(pieces, track)
   claim follows(track, result) and keeps_its_colors(pieces, result)
 
+  // The pieces go through every point of the track, in order, and no others but a twist's cuts.
+  claim result.map(piece => piece.start) == points_passed(line, track, track.size - 1, facings)
+
   var laid = List<Piece>()
   for at in 0..track.size - 1 {
     invariant laid.size >= at and keeps_its_colors(pieces, laid)
     invariant leads_between(laid, track[0], track[at])
+    invariant laid.map(piece => piece.start) == points_passed(line, track, at, facings)
 
     own = piece_on(track, at, pieces)
     facing = facings.get(Leg { line, at }) else LegFacing {}
     var rest = faced(own, facing.first)
-    for cut in facing.cuts {
+    for done, cut in facing.cuts {
+      invariant laid.map(piece => piece.start) + [rest.start]
+        == points_passed(line, track, at, facings)
+          + [track[at]]
+          + facing.cuts[..done].map(it => it.point)
       invariant rest.end == own.end and keeps_its_colors(pieces, [rest])
 
       laid.push(Piece { ..rest, end: cut.point })
@@ -157,6 +165,17 @@ fn laid_along(line: Size, track: Track, pieces: [Piece], facings: Facings) -> Li
   }
 
   laid
+}
+
+// The start of each of a track's first few legs, followed by the places where that leg is cut.
+spec fn points_passed(line: Size, track: Track, legs: Size, facings: Facings) -> [Point] {
+  require legs < track.size
+
+  if legs == 0 { return [] }
+  facing = facings.get(Leg { line, at: legs - 1 }) else LegFacing {}
+  points_passed(line, track, legs - 1, facings)
+    + [track[legs - 1]]
+    + facing.cuts.map(it => it.point)
 }
 
 spec fn follows(track: Track, pieces: [Piece]) -> Bool {
