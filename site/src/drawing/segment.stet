@@ -23,7 +23,9 @@ pub fn side_from(start: Vector, heading: Vector, point: Vector) -> Side {
 
 // Whether each goes right through the other. This is for telling whether a stroke crosses itself,
 // so touching doesn't count. Nor does a rounding error, or a straight side could seem to.
-pub fn cut_across(a: Segment, b: Segment) -> Bool { goes_through(b, a) and goes_through(a, b) }
+pub inline fn cut_across(a: Segment, b: Segment) -> Bool {
+  goes_through(a, b) and goes_through(b, a)
+}
 
 inline fn goes_through(segment: Segment, way: Segment) -> Bool {
   (from, to) = offsets_from(way, segment)
