@@ -94,7 +94,7 @@ fn with_joined_lines_laid(
   proved require every join in joins { join.first.line < join.second.line < pieces.size }
   claim result.size == (old pieces).size and every line, it in result {
     if has_a_join(line, joins) {
-      follows(tracks.all[line], it) and keeps_its_colors((old pieces)[line], it)
+      follows(line, tracks.all[line], facings, it) and keeps_its_colors((old pieces)[line], it)
     } else {
       it == (old pieces)[line]
     }
@@ -104,7 +104,7 @@ fn with_joined_lines_laid(
   for line, track in tracks.all {
     invariant pieces.size == (old pieces).size and every other, it in pieces {
       if other < line and has_join[other] {
-        follows(tracks.all[other], it) and keeps_its_colors((old pieces)[other], it)
+        follows(other, tracks.all[other], facings, it) and keeps_its_colors((old pieces)[other], it)
       } else {
         it == (old pieces)[other]
       }
@@ -136,10 +136,7 @@ fn lines_with_joins(joins: [Join], count: Size) -> List<Bool> {
 
 fn laid_along(line: Size, track: Track, pieces: [Piece], facings: Facings) -> List<Piece> {
   proved require is_track_for(pieces, track)
-  claim follows(track, result) and keeps_its_colors(pieces, result)
-
-  // The pieces go through every point of the track, in order, and no others but a twist's cuts.
-  claim result.map(piece => piece.start) == points_passed(line, track, track.size - 1, facings)
+  claim follows(line, track, facings, result) and keeps_its_colors(pieces, result)
 
   var laid = List<Piece>()
   for at in 0..track.size - 1 {
@@ -167,6 +164,13 @@ fn laid_along(line: Size, track: Track, pieces: [Piece], facings: Facings) -> Li
   laid
 }
 
+// Whether pieces go through every point of a track, in order, and no others but a twist's cuts.
+spec fn follows(line: Size, track: Track, facings: Facings, pieces: [Piece]) -> Bool {
+  pieces.size > 0
+    and leads_between(pieces, track[0], track[track.size - 1])
+    and pieces.map(piece => piece.start) == points_passed(line, track, track.size - 1, facings)
+}
+
 // The start of each of a track's first few legs, followed by the places where that leg is cut.
 spec fn points_passed(line: Size, track: Track, legs: Size, facings: Facings) -> [Point] {
   require legs < track.size
@@ -176,10 +180,6 @@ spec fn points_passed(line: Size, track: Track, legs: Size, facings: Facings) ->
   points_passed(line, track, legs - 1, facings)
     + [track[legs - 1]]
     + facing.cuts.map(it => it.point)
-}
-
-spec fn follows(track: Track, pieces: [Piece]) -> Bool {
-  pieces.size > 0 and leads_between(pieces, track[0], track[track.size - 1])
 }
 
 spec fn leads_between(pieces: [Piece], from: Point, to: Point) -> Bool {
