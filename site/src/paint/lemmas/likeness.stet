@@ -7,7 +7,7 @@ import ../outlook { Sight }
 import ../pieces { Piece }
 import ../sheet { Sheet }
 import ./banks { nearest_is_in_view }
-import ./walls { Laying, joined_unless_blocked, link_between, only_neighbors_are_joined }
+import ./walls { Laying, open_unless_blocked, link_between, only_neighbors_are_open }
 
 // This asks nothing of the pieces that are out of view, or of the banks that face away.
 pub spec fn look_alike_from(area: [Size], a: [Piece], b: [Piece], grid: Grid) -> Bool {
@@ -98,16 +98,16 @@ pub proof fn cells_alike(a: Laying, b: Laying, cell: Size) {
   outlooks_alike(a, b, link_from(cell, :down, a.grid))
 }
 
-proof fn stays_joined(a: Laying, b: Laying, cell: Size, other: Size) {
+proof fn stays_open(a: Laying, b: Laying, cell: Size, other: Size) {
   require a.is_sound(), b.is_sound(), a.grid == b.grid, is_open_between(a.sheet, cell, other)
   require look_alike(a.pieces, b.pieces, link_between(cell, other, a.grid), a.grid)
 
   claim is_open_between(b.sheet, cell, other)
 
   link = link_between(cell, other, a.grid)
-  only_neighbors_are_joined(a, cell, other)
+  only_neighbors_are_open(a, cell, other)
   blocked_alike(a.pieces, b.pieces, link, a.grid)
-  joined_unless_blocked(b, link)
+  open_unless_blocked(b, link)
 }
 
 pub proof fn areas_alike(a: Laying, b: Laying, area: [Size]) {
@@ -123,16 +123,16 @@ pub proof fn areas_alike(a: Laying, b: Laying, area: [Size]) {
   } by {
     link = link_between(cell, other, a.grid)
     prove link == link_from(cell, link.direction, a.grid)
-    if is_open_between(a.sheet, cell, other) { stays_joined(a, b, cell, other) }
+    if is_open_between(a.sheet, cell, other) { stays_open(a, b, cell, other) }
 
     // The same goes the other way round.
-    if is_open_between(b.sheet, cell, other) { stays_joined(b, a, cell, other) }
+    if is_open_between(b.sheet, cell, other) { stays_open(b, a, cell, other) }
   }
 
-  same_joins_same_area(a.sheet, b.sheet, area)
+  same_walls_same_area(a.sheet, b.sheet, area)
 }
 
-proof fn same_joins_same_area(a: Sheet, b: Sheet, area: [Size]) {
+proof fn same_walls_same_area(a: Sheet, b: Sheet, area: [Size]) {
   require is_area(a, area), a.cells.size == b.cells.size
   require every cell in area {
     every other in 0..a.cells.size {

@@ -16,7 +16,7 @@ pub spec fn Laying.is_sound(self) -> Bool {
 
 pub spec fn Laying.outlook(self, link: Link) -> Outlook? { outlook_along(@seen, link) }
 
-pub proof fn joined_unless_blocked(laid: Laying, link: Link) {
+pub proof fn open_unless_blocked(laid: Laying, link: Link) {
   require laid.is_sound(), is_in_grid(link, laid.grid)
 
   claim is_open_between(
@@ -49,7 +49,7 @@ pub spec fn link_between(a: Size, b: Size, grid: Grid) -> Link {
   }
 }
 
-pub proof fn only_neighbors_are_joined(laid: Laying, a: Size, b: Size) {
+pub proof fn only_neighbors_are_open(laid: Laying, a: Size, b: Size) {
   require laid.is_sound(), is_open_between(laid.sheet, a, b)
 
   claim is_in_grid(link_between(a, b, laid.grid), laid.grid)
@@ -57,7 +57,7 @@ pub proof fn only_neighbors_are_joined(laid: Laying, a: Size, b: Size) {
   claim not is_blocked(link_between(a, b, laid.grid), laid.pieces, laid.grid)
 
   link = link_between(a, b, laid.grid)
-  joined_unless_blocked(laid, link)
+  open_unless_blocked(laid, link)
 }
 
 pub spec fn is_inside(fence: Fence, cell: Size, grid: Grid) -> Bool {
@@ -79,7 +79,7 @@ pub proof fn fence_seals(laid: Laying, fence: Fence) {
       }
     }
   } by {
-    only_neighbors_are_joined(laid, a, b)
+    only_neighbors_are_open(laid, a, b)
     open_link_stays_on_one_side(fence, laid.pieces, link_between(a, b, laid.grid), laid.grid)
   }
 }
