@@ -35,7 +35,7 @@ pub fn in_painting_order(lines: [Line]) -> List<Line> { lines.sorted() }
 
 pub fn all_pieces(lines: [Line]) -> List<Piece> {
   // Every line is there, and nothing else is.
-  claim result == joined_pieces(lines.sorted()).flatten()
+  claim result == joined_pieces(in_painting_order(lines)).flatten()
 
   // That includes each loop and soft line, just as it's drawn.
   claim every line in lines {
