@@ -3,7 +3,6 @@
 import random
 import ../drawing/bank { Bank, Stop, line_end }
 import ../drawing/line { Coordinate, Knot, page_height, page_width }
-import ../drawing/vector { Vector }
 import ../testing/colors { blue, largest_difference, red, white, yellow }
 import ../testing/figures { circle, through }
 import ../testing/measures { center_of, clearance, width_of_cell }

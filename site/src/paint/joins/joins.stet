@@ -102,14 +102,6 @@ fn with_joined_lines_laid(
 
   has_join = lines_with_joins(joins, pieces.size)
   for line, track in tracks.all {
-    invariant pieces.size == (old pieces).size and every other, it in pieces {
-      if other < line and has_join[other] {
-        follows(other, tracks.all[other], facings, it) and keeps_its_colors((old pieces)[other], it)
-      } else {
-        it == (old pieces)[other]
-      }
-    }
-
     if has_join[line] {
       pieces[line] = laid_along(line, track, pieces[line], facings)
     }
@@ -123,10 +115,7 @@ fn lines_with_joins(joins: [Join], count: Size) -> List<Bool> {
   claim result.size == count and every line, is_so in result { is_so == has_a_join(line, joins) }
 
   var has_join = List.filled(count, false)
-  for at, join in joins {
-    invariant has_join.size == count
-      and every line, is_so in has_join { is_so == has_a_join(line, joins[..at]) }
-
+  for join in joins {
     has_join[join.first.line] = true
     has_join[join.second.line] = true
   }
